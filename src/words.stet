@@ -1,0 +1,69 @@
+// Splits text into words. The translation and the final text both go through here, so that they
+// agree on what a word is.
+import unicode
+
+// A word, or one punctuation mark. It's attached if no space comes before it.
+pub data Word { text: Text, is_attached: Bool }
+
+// Removes the differences that a word processor adds: curly quotes, and how accents are encoded.
+pub fn normalize(text: Str) -> Text {
+  if text.is_ascii() { return text }
+  unicode.nfc(text).replace("‘", "'").replace("’", "'").replace("“", "\"").replace("”", "\"")
+}
+
+pub fn is_word_char(c: Char) -> Bool {
+  c is 'a'..='z' | 'A'..='Z' | '0'..='9' | '\'' | '-'
+    or (Int(c) >= 128 and not is_separator(c) and not unicode.is_punctuation_or_symbol(c))
+}
+
+// Control characters count as spaces, so none of them reaches the terminal.
+fn is_separator(c: Char) -> Bool { c.is_space() or c.is_unsafe_to_print() or c == '\u{feff}' }
+
+// Appends the words of `text`. `is_attached` says whether it continues the text before it.
+pub fn add_words(edit words: List<Word>, text: Str, is_attached: Bool) {
+  var follows_text = is_attached, is_in_word = false
+  for c in text.chars {
+    if not is_separator(c) {
+      if not (is_in_word and is_word_char(c)) {
+        words.push(Word { text: "", is_attached: follows_text })
+      }
+
+      words[words.size - 1].text.push_char(c)
+    }
+
+    follows_text = not is_separator(c)
+    is_in_word = is_word_char(c)
+  }
+}
+
+pub fn split(text: Str) -> List<Word> {
+  var words = List<Word>()
+  add_words(edit words, normalize(text), false)
+  words
+}
+
+// Returns the words as they were written, on one line.
+pub fn join(words: [Word]) -> Text {
+  var text = ""
+  for at, word in words {
+    if at > 0 and not word.is_attached { text.add(" ") }
+    text.add(word.text)
+  }
+
+  text
+}
+
+pub fn lower(text: Str) -> Text {
+  if text.is_ascii() { text.lower_ascii() } else { unicode.lower(text) }
+}
+
+// Returns a key that two runs of words share if they differ only in capitals.
+pub fn caseless(words: [Word]) -> Text { words.map(word => lower(word.text)).join(" ") }
+
+// Returns a key that two runs of words share if they're the same letters, however they're divided.
+pub fn letters(words: [Word]) -> Text { caseless(words).replace(" ", "").replace("-", "") }
+
+pub fn with_first_letter(text: Str, change: fn(Char) -> Char) -> Text {
+  (first, size) = text.bytes.decode_char(0) else return ""
+  "{change(first)}{text[size..]}"
+}
