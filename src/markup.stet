@@ -1,0 +1,105 @@
+// Plover's markup for what an entry writes, such as "{^ing}" or "{.}".
+import ./words { Word }
+
+pub type Case = capitalized | lower | upper
+
+pub data Piece {
+  text: Text,
+  joins_before: Bool = false,
+  joins_after: Bool = false,
+  is_glue: Bool = false,      // It joins other glue, as fingerspelled letters and digits do.
+  is_suffix: Bool = false,    // It may change the spelling of the word before it.
+  passes_case: Bool = false,  // A capital that's due goes to the next piece, as after a quote.
+}
+
+pub type Action =
+  | write(Piece)
+  | next_case(Case)
+  | last_case(Case)
+  | reset        // Forgets any capital or join that's due.
+  | unsupported  // A command for the steno software, which writes nothing here.
+
+pub const undo = "=undo"
+
+pub fn plain(text: Str) -> Action {
+  :write(Piece { text, is_glue: text.bytes.all(byte => byte.is_digit()) })
+}
+
+// Reads what's between a pair of braces, when that's text with or without joins.
+fn parse_affix(command: Str) -> Piece {
+  inner = command.trim_prefix("^").trim_suffix("^")
+  text = inner.trim_prefix("~|")
+  joins_before = command.starts_with("^")
+  joins_after = command.ends_with("^")
+  Piece {
+    text,
+    joins_before,
+    joins_after,
+    is_suffix: joins_before and not joins_after and text.bytes.all(byte => byte.is_letter()),
+    passes_case: inner.starts_with("~|"),
+  }
+}
+
+fn is_software_command(command: Str) -> Bool {
+  ["#", "*", ":", "=", "plover:", "mode:"].any(start => command.lower_ascii().starts_with(start))
+}
+
+// Reads what's between a pair of braces.
+fn parse_command(command: Str) -> List<Action> {
+  mark = Piece { text: command, joins_before: true }
+  match command {
+    "" => [:reset]
+    "," | ":" | ";" => [:write(mark)]
+    "." | "?" | "!" => [:write(mark), :next_case(:capitalized)]
+    "-|" => [:next_case(:capitalized)]
+    ">" => [:next_case(:lower)]
+    "<" => [:next_case(:upper)]
+    "*-|" => [:last_case(:capitalized)]
+    "*>" => [:last_case(:lower)]
+    "*<" => [:last_case(:upper)]
+    _ if command.lower_ascii() is "#return" | "#tab" => [:write(parse_affix("^~|\n^"))]
+    _ if is_software_command(command) => [:unsupported]
+    _ if command.starts_with("&") => [:write(Piece { text: command[1..], is_glue: true })]
+    else => [:write(parse_affix(command))]
+  }
+}
+
+// Returns the position of the first `brace` that has no backslash before it.
+fn find_brace(text: Str, brace: u8) -> Size? {
+  for at, byte in text.bytes {
+    if byte == brace and (at == 0 or text[at - 1] != '\\') { return at }
+  }
+
+  none
+}
+
+fn unescape(text: Str) -> Text { text.replace(`\{`, `{`).replace(`\}`, `}`) }
+
+fn add_plain(edit actions: List<Action>, text: Str) {
+  if not text.is_blank() { actions.push(plain(unescape(text.trim()))) }
+}
+
+pub fn parse(definition: Str) -> List<Action> {
+  if definition.starts_with("=") and definition.size > 1 { return [:unsupported] }
+
+  normalized = words.normalize(definition)
+  var actions = List<Action>(), rest = normalized[..]
+  while find_brace(rest, '{') is some(open) and find_brace(rest[open..], '}') is some(length) {
+    add_plain(edit actions, rest[..open])
+    actions.append(parse_command(unescape(rest[open + 1..open + length])))
+    rest = rest[open + length + 1..]
+  }
+
+  add_plain(edit actions, rest)
+  actions
+}
+
+// Returns a definition that writes these words.
+pub fn definition_for(phrase: [Word]) -> Text {
+  if phrase is [first, ..] and first.text is "," | ":" | ";" | "." | "?" | "!" {
+    return "\{{first.text}}{definition_for(phrase[1..])}"
+  }
+
+  text = words.join(phrase).replace(`{`, `\{`).replace(`}`, `\}`)
+  if text.starts_with("=") { "\{}{text}" } else { text }
+}

@@ -1,0 +1,38 @@
+fn writes(text: Str) -> Action { :write(Piece { text }) }
+
+test "plain text is written as it is" {
+  expect parse("of the") == [writes("of the")]
+  expect parse(`\{a\} {b`) == [writes(`{a} {b`)]
+  expect parse("=") == [writes("=")]
+  expect parse("").is_empty()
+}
+
+test "affixes, glue and digits join their neighbors" {
+  expect parse(`{^ing}`) == [:write(Piece { text: "ing", joins_before: true, is_suffix: true })]
+  expect parse(`{re^}`) == [:write(Piece { text: "re", joins_after: true })]
+  expect parse(`{^}`) == [:write(Piece { text: "", joins_before: true, joins_after: true })]
+  expect parse(`{~|"^}`) == [:write(Piece { text: `"`, joins_after: true, passes_case: true })]
+  expect parse(`{>}{&a}`) == [:next_case(:lower), :write(Piece { text: "a", is_glue: true })]
+  expect parse("12") == [:write(Piece { text: "12", is_glue: true })]
+}
+
+test "a full stop capitalizes the next word" {
+  expect parse(`yes{.}`)
+    == [writes("yes"), :write(Piece { text: ".", joins_before: true }), :next_case(:capitalized)]
+}
+
+test "commands for the software are marked" {
+  definition = each(`{PLOVER:TOGGLE}`, `{MODE:CAPS}`, `{#BackSpace}`, `{*?}`, "=repeat_last_stroke")
+  expect parse(definition) == [:unsupported]
+}
+
+test "a definition for some words can't be taken for a command" {
+  expect definition_for(words.split(", sir")) == `{,}sir`
+  expect definition_for(words.split("Mr. Lee")) == "Mr. Lee"
+  expect parse(definition_for(words.split(`{^a}`))) == [writes(`{^a}`)]
+  expect parse(definition_for(words.split(undo))) == [:reset, writes(undo)]
+}
+
+test "any definition can be read" (definition: Text) {
+  expect parse(definition).size <= definition.size
+}
