@@ -1,0 +1,81 @@
+// A personal dictionary, in Plover's JSON format.
+import json
+import ./chords { Chord, Outline }
+import ./markup
+import ./words
+
+pub data Entry { definition: Text, actions: List<markup.Action> }
+
+type Layer {
+  entries: Map<Outline, Entry> = Map(),
+  depths: Map<Chord, Size> = Map(),  // The latest position, from 1, of each chord in any outline.
+}
+
+fn Layer.put(edit self, outline: [Chord], definition: Str) {
+  for at, chord in outline {
+    edit depth = @depths.get_or_insert(chord, 0)
+    depth = max(depth, at + 1)
+  }
+
+  @entries[outline] = Entry { definition, actions: markup.parse(definition) }
+}
+
+// The user's entries are shared, so that trying one more entry doesn't copy them all.
+pub type Dictionary {
+  original: Frozen<Layer>,
+  added: Layer = Layer {},
+  pub readonly invalid_outlines: Frozen<List<Text>>,
+}
+
+// As in Plover, the last entry for an outline wins. An entry whose outline isn't steno can never
+// match, so it's only noted.
+pub fn parse(source: [u8]) -> Dictionary {
+  document = json.parse_with(source, json.Options { allow_duplicates: true })
+  var layer = Layer {}, invalid_outlines = List<Text>()
+  for member in document.root().entries() {
+    definition = member.value.text()
+    match chords.parse_outline(member.name) {
+      some(outline) => layer.put(outline, definition)
+      none => invalid_outlines.push(member.name)
+    }
+  }
+
+  Dictionary { original: Frozen.of(layer), invalid_outlines: Frozen.of(invalid_outlines) }
+}
+
+pub fn Dictionary.get(self, outline: [Chord]) -> read Entry? {
+  @added.entries.get(outline) else @original.entries.get(outline)
+}
+
+pub fn Dictionary.has(self, outline: [Chord]) -> Bool { @get(outline) is not none }
+
+// Returns a dictionary with this entry added, or in place of the one for the same outline.
+pub fn Dictionary.with_entry(self, outline: [Chord], definition: Str) -> Dictionary {
+  var changed = copy self
+  changed.added.put(outline, definition)
+  changed
+}
+
+// No outline that ends with this chord is longer than the result. It's 0 if no outline has it.
+pub fn Dictionary.depth(self, chord: Chord) -> Size {
+  max(@added.depths.get(chord) else 0, @original.depths.get(chord) else 0)
+}
+
+// The asterisk erases unless the dictionary gives it another meaning.
+pub fn Dictionary.is_eraser(self, chord: Chord) -> Bool {
+  entry = @get([chord]) else return chord == chords.asterisk
+  entry.definition == markup.undo
+}
+
+// Returns each word that one of the user's entries writes, in lower case.
+pub fn Dictionary.vocabulary(self) -> Set<Text> {
+  var vocabulary = Set<Text>()
+  for _, entry in @original.entries {
+    for action in entry.actions {
+      :write(piece) = action else continue
+      for word in words.split(piece.text) { vocabulary.add(words.lower(word.text)) }
+    }
+  }
+
+  vocabulary
+}
