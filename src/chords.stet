@@ -15,9 +15,23 @@ pub type Outline = List<Chord>
 
 pub const asterisk = Chord { keys: 1 << 10 }
 
+// -Z, -D, -S and -G, which can be pressed along with a word's last chord to add their suffix.
+pub const suffix_keys = [
+  Chord { keys: 1 << 22 },
+  Chord { keys: 1 << 21 },
+  Chord { keys: 1 << 20 },
+  Chord { keys: 1 << 18 },
+]
+
 pub data InvalidChord { line_number: Int, text: Text }
 
 fn Chord.has_key(self, key: Int) -> Bool { ((@keys >> key) & 1) == 1 }
+
+// Returns none unless this chord has all of the other's keys, and more.
+pub fn Chord.without(self, other: Chord) -> Chord? {
+  if (@keys & other.keys) != other.keys or self == other { return none }
+  Chord { keys: @keys & ~other.keys }
+}
 
 // Reads a chord such as "KAT", "-G" or "1-9". Returns none if its keys aren't in steno order.
 pub fn parse(text: Str) -> Chord? {
@@ -54,6 +68,12 @@ pub fn Chord.text(self) -> Text {
   }
 
   if @has_key(0) and not has_digit { "#{text}" } else { text }
+}
+
+// Returns the digits that the chord writes, if it has only number keys.
+pub fn Chord.digits(self) -> Text? {
+  digits = @text().replace("-", "")
+  if digits.bytes.all(byte => byte.is_digit()) { digits } else { none }
 }
 
 pub fn parse_outline(text: Str) -> Outline? {

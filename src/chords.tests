@@ -39,3 +39,5 @@ test "Plover's log is read too" {
 }
 
 expect parse_outline("KAT//HROG") is none
+expect outline_text(suffix_keys) == "-Z/-D/-S/-G"
+expect parse_file("1-9 1K #").map(chord => chord.digits() else "none") == ["19", "none", "none"]
