@@ -1,0 +1,151 @@
+// The words that steno software would have written for some chords, before any proofreading.
+import unicode
+import ./chords { Chord }
+import ./dictionary { Dictionary }
+import ./markup { Action, Case, Piece }
+import ./orthography
+import ./span { Span }
+import ./translation { Translation }
+import ./words { Word }
+
+// The fewest chords that write whole words: an entry, or a word and its affixes. A chord that
+// writes nothing goes with the next unit.
+pub data Unit { chords: Span, words: Span }
+
+pub data Draft { translations: List<Translation>, units: List<Unit>, words: List<Word> }
+
+// Returns the translations that start within these chords.
+pub fn Draft.translations_in(self, chords: Span) -> [Translation] {
+  first = @translations.partition_point(part => part.chords.start < chords.start)
+  end = @translations.partition_point(part => part.chords.start < chords.end)
+  @translations[first..end]
+}
+
+type Writer {
+  units: List<Unit> = [],
+  words: List<Word> = [],
+  pending: Text = "",  // The text of the unit that's being written.
+  pending_is_attached: Bool = false,
+  pending_end: Size = 0,  // Where that unit's chords end.
+  joins_next: Bool = false,
+  follows_glue: Bool = false,
+  next_case: Case? = none,
+}
+
+fn Writer.last_unit(self) -> Unit {
+  @units.last() else Unit { chords: Span(0, 0), words: Span(0, 0) }
+}
+
+fn Writer.end_unit(edit self, chord_end: Size) {
+  previous = @last_unit()
+  @units.push(Unit {
+    chords: Span(previous.chords.end, chord_end),
+    words: Span(previous.words.end, @words.size),
+  })
+}
+
+// Makes a unit of the pending text, unless it has no words.
+fn Writer.flush(edit self) {
+  count = @words.size
+  words.add_words(edit @words, @pending, @pending_is_attached)
+  @pending.clear()
+  if @words.size > count { @end_unit(@pending_end) }
+}
+
+// Returns the text before the last word, and that word.
+fn split_last_word(text: Str) -> (Str, Str) {
+  unicode.split_suffix_where(text, c => words.is_word_char(c))
+}
+
+fn with_case(text: Str, case: Case) -> Text {
+  match case {
+    :capitalized => words.with_first_letter(text, c => unicode.title_char(c))
+    :lower => words.with_first_letter(text, c => unicode.lower_char(c))
+    :upper => {
+      (first, rest) = unicode.split_prefix_where(text, c => not c.is_space())
+      "{unicode.upper(first)}{rest}"
+    }
+  }
+}
+
+fn Writer.change_last_word(edit self, change: fn(Str) -> Text) {
+  (before, last) = split_last_word(@pending)
+  (kept, changed) = (before.size, change(last))
+  @pending.truncate(kept)
+  @pending.add(changed)
+}
+
+fn Writer.continues_word(self, text: Str) -> Bool {
+  (first, _) = text.bytes.decode_char(0) else return false
+  words.is_word_char(first) and not split_last_word(@pending).1.is_empty()
+}
+
+fn Writer.write(edit self, piece: Piece, chords: Span, known: Set<Text>) {
+  joins = @joins_next or piece.joins_before or (piece.is_glue and @follows_glue)
+  @joins_next = piece.joins_after
+  @follows_glue = piece.is_glue
+  if piece.text.is_empty() { return }
+
+  case = if piece.passes_case { none } else { @next_case.take() }
+  text = if case is some(due) { with_case(piece.text, due) } else { piece.text }
+
+  continues_word = joins and @continues_word(text)
+  if @pending_end <= chords.start and not continues_word {
+    is_attached = joins and @pending.trim_end().size == @pending.size
+    @flush()
+    @pending_is_attached = is_attached
+  } else if not joins {
+    @pending.add(" ")
+  }
+
+  @pending_end = chords.end
+  if continues_word and piece.is_suffix {
+    @change_last_word(word => orthography.add_suffix(word, text, known))
+  } else {
+    @pending.add(text)
+  }
+}
+
+fn Writer.perform(edit self, action: Action, chords: Span, known: Set<Text>) {
+  match action {
+    :write(piece) => @write(piece, chords, known)
+    :next_case(case) => @next_case = case
+    :last_case(case) => {
+      @change_last_word(word => with_case(word, case))
+      @pending_end = chords.end
+    }
+    :reset => {
+      @next_case = none
+      @joins_next = false
+      @follows_glue = false
+    }
+    :unsupported => {}
+  }
+}
+
+// What the software knew besides its dictionary. `known` is its word list, in lower case.
+pub data Setup { known: Set<Text> = Set(), starts_capitalized: Bool = false }
+
+pub fn from_translations(
+  take translations: List<Translation>,
+  written: [Chord],
+  dictionary: Dictionary,
+  setup: Setup,
+) -> Draft {
+  var writer = Writer { next_case: if setup.starts_capitalized { :capitalized } else { none } }
+  for part in translations {
+    part.each_action(
+      written,
+      dictionary,
+      action => writer.perform(action, part.chords, setup.known),
+    )
+  }
+
+  writer.flush()
+  if writer.last_unit().chords.end < written.size { writer.end_unit(written.size) }
+  Draft { translations, units: take writer.units, words: take writer.words }
+}
+
+pub fn Draft.new(written: [Chord], dictionary: Dictionary, setup: Setup) -> Draft {
+  from_translations(translation.translate(written, dictionary), written, dictionary, setup)
+}

@@ -1,0 +1,53 @@
+import ./samples
+
+fn draft_of(written: Str) -> Draft {
+  setup = Setup { known: Set.of(["restopping"]) }  // A long word doubles only if it's listed.
+  Draft(chords.parse_file(written), dictionary.parse(samples.entries), setup)
+}
+
+// Shows each unit as its number of chords and its words.
+fn units_of(written: Str) -> Text {
+  draft = draft_of(written)
+  draft.units.map(unit => "{unit.chords.size()}:{words.join(unit.words.of(draft.words))}").join("|")
+}
+
+test "chords are written as Plover writes them" {
+  (written, expected) = each(
+    ("-T KAT SAT TP-PL KWRE KW-BG SEUR", "the cat sat. Yes, sir"),
+    ("RE STOP -G KATS", "restopping cats"),
+    ("KPA KAT KPA*L OFT SEUR KA*PD", "Cat OF the Sir"),
+    ("KAT TP-PL A* PW* KAT TK-LS SAT", "cat. ab catsat"),
+    ("KAT TP-PL KW-GS KWRE KR-GS SAT", `cat. "Yes" sat`),
+    ("12 1-9 KAT TKPWHR", "1219 cat TKPWHR"),
+    ("KAT R-R SAT STKPWHR KWRE", "cat sat Q. Yes"),
+    ("KAT PHROLG SAT", "cat sat"),
+    ("-G KA*PD", "Ing"),
+  )
+  expect words.join(draft_of(written).words) == expected
+}
+
+test "a unit is the fewest chords that write whole words" {
+  expect units_of("RE STOP -G OFT TP-PL") == "3:restopping|1:of the|1:."
+  expect units_of("KPA KAT HROG R-R SEUR KA*PD KPA") == "3:Catalog|3:Sir|1:"
+  expect units_of("") == ""
+}
+
+test "a session can start with a capital" {
+  written = chords.parse_file("KAT SAT")
+  draft = Draft(written, dictionary.parse(samples.entries), Setup { starts_capitalized: true })
+  expect words.join(draft.words) == "Cat sat"
+}
+
+test "the units hold each chord and word once, and no word is cut" (strokes: List<samples.Stroke>) {
+  draft = draft_of(samples.chord_text(strokes))
+  var chord_end = 0, word_end = 0
+  for unit in draft.units {
+    expect unit.chords.start == chord_end and unit.words.start == word_end
+    expect draft.translations_in(unit.chords).sum(part => part.chords.size()) == unit.chords.size()
+    chord_end = unit.chords.end
+    word_end = unit.words.end
+  }
+
+  expect chord_end == strokes.size and word_end == draft.words.size
+  expect words.caseless(words.split(words.join(draft.words))) == words.caseless(draft.words)
+}
