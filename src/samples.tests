@@ -1,4 +1,7 @@
 // A small dictionary, and chords to draw sessions from, for the tests of other modules.
+import ./chords
+import ./dictionary { Dictionary }
+import ./session { Session }
 
 pub const entries: [u8] = embed "../test/dictionary.json"
 
@@ -21,3 +24,22 @@ pub table Stroke | text: Str {
 }
 
 pub fn chord_text(strokes: [Stroke]) -> Text { strokes.map(stroke => stroke.text).join(" ") }
+
+pub table FinalWord | text: Str {
+  the               | "the"
+  cat               | "cat"
+  capital           | "Cat"
+  cats              | "cats"
+  log               | "log"
+  catalog           | "catalog"
+  of                | "of"
+  unknown           | "Kowalski"
+  period            | "."
+}
+
+pub fn final_text(words: [FinalWord]) -> Text { words.map(word => word.text).join(" ") }
+
+pub fn load(pressed: Str, text: Str) -> (Session, Dictionary) {
+  personal = dictionary.parse(entries)
+  (Session(chords.parse_file(pressed), personal, text), personal)
+}

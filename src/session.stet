@@ -1,0 +1,43 @@
+// A practice session: what the stenographer pressed, and the text after proofreading.
+import unicode
+import ./chords { Chord }
+import ./dictionary { Dictionary }
+import ./draft { Setup }
+import ./erasing
+import ./words { Word }
+
+pub type Session {
+  pub readonly pressed: List<Chord>,  // Every chord.
+  pub readonly standing: List<Int>,   // The positions of those that weren't erased, or erasers.
+  pub readonly written: List<Chord>,  // The chords at those positions, which get translated.
+  pub readonly final_words: List<Word>,
+  pub readonly lower_words: List<Text>,
+  pub readonly setup: Setup,
+  word_numbers: Map<Text, Int>,
+}
+
+// The software's word list and its setting for the first capital aren't among the inputs. They're
+// taken from the final text, so that a wrong guess at them isn't counted against the stenographer.
+fn setup_for(text: Str, lower_words: [Text]) -> Setup {
+  first_letter = text.char_list().first_where(c => unicode.is_letter(c))
+  Setup {
+    known: Set.of(lower_words),
+    starts_capitalized: first_letter is some(letter) and unicode.is_upper(letter),
+  }
+}
+
+pub fn Session.new(take pressed: List<Chord>, dictionary: Dictionary, final_text: Str) -> Session {
+  standing = erasing.standing(pressed.map(chord => dictionary.is_eraser(chord)))
+  written = standing.map(at => pressed[at])
+  final_words = words.split(final_text)
+  lower_words = final_words.map(word => words.lower(word.text))
+  setup = setup_for(final_text, lower_words)
+  word_numbers =
+    Map.of_pairs(List.filled_by(final_words.size, at => (final_words[at].text, Int(at))))
+  Session { pressed, standing, written, final_words, lower_words, setup, word_numbers }
+}
+
+// Numbers words so that they're quick to compare. Those that the final text lacks all get -1.
+pub fn Session.numbered(self, some_words: [Word]) -> List<Int> {
+  some_words.map(word => @word_numbers.get(word.text) else -1)
+}
