@@ -5,7 +5,7 @@ const key_digits = " 12 3 4 50   6 7 8 9   "   // What each key writes with the 
 const first_vowel = 8
 const first_right_key = 13
 
-pub const key_count = 23
+const key_count = 23
 
 // The keys that were pressed together. Bit n stands for the nth key in steno order.
 pub type Chord { keys: u32 }
@@ -31,6 +31,18 @@ fn Chord.has_key(self, key: Int) -> Bool { ((@keys >> key) & 1) == 1 }
 pub fn Chord.without(self, other: Chord) -> Chord? {
   if (@keys & other.keys) != other.keys or self == other { return none }
   Chord { keys: @keys & ~other.keys }
+}
+
+pub fn Chord.union(self, other: Chord) -> Chord { Chord { keys: @keys | other.keys } }
+
+// Returns the chords that differ from this one by one key, and then those that differ by two.
+pub fn Chord.neighbors(self) -> List<Chord> {
+  var changes = List.filled_by(key_count, key => u32(1) << key)
+  for first in 0..key_count {
+    for second in 0..first { changes.push(changes[first] | changes[second]) }
+  }
+
+  changes.filter(change => change != @keys).map(change => Chord { keys: @keys ^ change })
 }
 
 // Reads a chord such as "KAT", "-G" or "1-9". Returns none if its keys aren't in steno order.
@@ -72,6 +84,7 @@ pub fn Chord.text(self) -> Text {
 
 // Returns the digits that the chord writes, if it has only number keys.
 pub fn Chord.digits(self) -> Text? {
+  if not @has_key(0) { return none }
   digits = @text().replace("-", "")
   if digits.bytes.all(byte => byte.is_digit()) { digits } else { none }
 }

@@ -7,6 +7,7 @@ import ./span { Span }
 pub type Source =
   | entry
   | folded(stem: Outline, suffix: Chord)  // Two entries, with the suffix's key in the last chord.
+  | number(digits: Text)
   | undefined
 
 pub data Translation { chords: Span, source: Source }
@@ -16,7 +17,7 @@ pub fn Translation.outlines(self, written: [Chord]) -> List<Outline> {
   match @source {
     :entry => [@chords.of(written)]
     :folded(stem, suffix) => [stem, [suffix]]
-    :undefined => []
+    :number(_) | :undefined => []
   }
 }
 
@@ -26,10 +27,8 @@ pub fn Translation.each_action(
   dictionary: Dictionary,
   perform: fn(markup.Action),
 ) {
-  if @source is :undefined {
-    chord = written[@chords.start]
-    return perform(markup.plain(chord.digits() else chord.text()))
-  }
+  if @source is :number(digits) { return perform(markup.plain(digits)) }
+  if @source is :undefined { return perform(markup.plain(written[@chords.start].text())) }
 
   for outline in @outlines(written) {
     entry = dictionary.get(outline) else panic("a translation's entries are in its dictionary")
@@ -53,6 +52,11 @@ fn find_folded(outline: [Chord], dictionary: Dictionary) -> Source? {
   none
 }
 
+// Returns how these chords translate as one, if they can.
+pub fn whole_source(outline: [Chord], dictionary: Dictionary) -> Source? {
+  find_entry(outline, dictionary) else find_folded(outline, dictionary)
+}
+
 // Returns the longest translation that ends at `end`, and replaces only whole earlier ones.
 fn longest_match(
   earlier: [Translation],
@@ -73,13 +77,26 @@ fn longest_match(
 }
 
 // Returns the most chords that an entry can have if this one ends it, with a suffix folded in.
-pub fn folded_depth(chord: Chord, dictionary: Dictionary) -> Size {
+fn folded_depth(chord: Chord, dictionary: Dictionary) -> Size {
   var depth: Size = 0
   for suffix in chords.suffix_keys {
     if chord.without(suffix) is some(rest) { depth = max(depth, dictionary.depth(rest)) }
   }
 
   depth
+}
+
+fn without_entry(chord: Chord) -> Source {
+  if chord.digits() is some(digits) { :number(digits) } else { :undefined }
+}
+
+// Returns false if the chord is undefined, whatever comes before and after it.
+pub fn may_translate(chord: Chord, dictionary: Dictionary) -> Bool {
+  dictionary.depth(chord) > 0 or folded_depth(chord, dictionary) > 0 or chord.digits() is not none
+}
+
+pub fn has_undefined(translations: [Translation]) -> Bool {
+  translations.any(part => part.source is :undefined)
 }
 
 // Translates chords that hold no erasers.
@@ -93,7 +110,7 @@ pub fn translate(written: [Chord], dictionary: Dictionary) -> List<Translation> 
       else longest_match(translations, end, folded_depth(chord, dictionary), chords => {
         find_folded(chords.of(written), dictionary)
       })
-      else Translation { chords: Span(at, end), source: :undefined }
+      else Translation { chords: Span(at, end), source: without_entry(chord) }
 
     while translations.last() is some(last) and last.chords.start >= found.chords.start {
       _ = translations.pop()
