@@ -5,7 +5,7 @@ import ./draft
 import ./session { Session }
 import ./span { Span }
 import ./translation { Translation }
-import ./words { Word }
+import ./words
 
 // The searches grow quickly with the number of chords, and no real word needs more than these.
 const max_divided_chords = 8
@@ -92,10 +92,9 @@ pub fn slips(
   })
 }
 
-// Returns how many of the final words have the same letters as `drafted`, counting from the first.
-pub fn same_letters(drafted: [Word], lower_words: [Text]) -> Size? {
-  letters = words.letters(drafted)
-  var rest = letters[..]
+// Returns how many of the final words spell these letters, counting from the first.
+pub fn same_letters(letters: Str, lower_words: [Text]) -> Size? {
+  var rest = letters
   for at, word in lower_words {
     rest = try rest.strip_prefix(word.replace("-", ""))
     if rest.is_empty() { return at + 1 }

@@ -34,10 +34,10 @@ test "a slip can be in a longer outline, a suffix or a number" {
 test "a chord that came apart is a slip" { expect slips_of("ST OP", 0).has("STOP=stop") }
 
 test "the same letters are found however they're divided" {
-  expect same_letters(words.split("In to"), ["into", "the"]) == 1
-  expect same_letters(words.split("well-known"), ["well", "known", "cat"]) == 2
-  expect same_letters(words.split("in"), ["into"]) is none
-  expect same_letters(words.split("into"), ["in"]) is none
+  expect same_letters("into", ["into", "the"]) == 1
+  expect same_letters("wellknown", ["well", "known", "cat"]) == 2
+  expect same_letters("in", ["into"]) is none
+  expect same_letters("into", ["in"]) is none
 }
 
 test "any other correction is named by what the dictionary has" {

@@ -3,6 +3,7 @@ import ./dictionary { Dictionary }
 import ./draft { Draft }
 import ./edits
 import ./session { Session }
+import ./span { Span }
 
 // A point on the shortest path of edits: how many written chords, draft words, final words and
 // errors come before it.
@@ -42,7 +43,7 @@ pub fn compare(session: Session, dictionary: Dictionary) -> Comparison {
   Comparison { draft: translated, errors: point.errors, checkpoints }
 }
 
-// Whether an edit falls in this unit of the draft, or just before it.
-pub fn Comparison.has_error(self, unit: Size) -> Bool {
-  @checkpoints[unit + 1].errors > @checkpoints[unit].errors
+// Whether an edit falls in these units of the draft, or just before them.
+pub fn Comparison.has_error(self, units: Span) -> Bool {
+  @checkpoints[units.end].errors > @checkpoints[units.start].errors
 }

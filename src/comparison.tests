@@ -24,7 +24,8 @@ test "an erased chord is no error, and leaves the entry before it whole" {
 test "an error is charged to the unit that it falls in" {
   (practice, personal) = samples.load("-T KAPT SAT OFT", "the cat sat of a")
   compared = compare(practice, personal)
-  expect List.filled_by(4, unit => compared.has_error(unit)) == [false, true, false, true]
+  expect List.filled_by(4, unit => compared.has_error(Span(unit, unit + 1)))
+    == [false, true, false, true]
 }
 
 test "a mistake that's erased changes nothing" (

@@ -21,6 +21,15 @@ pub fn Draft.translations_in(self, chords: Span) -> [Translation] {
   @translations[first..end]
 }
 
+// Returns the chords and words of one or more units.
+pub fn Draft.joined(self, units: Span) -> Unit {
+  (first, last) = (@units[units.start], @units[units.end - 1])
+  Unit {
+    chords: Span(first.chords.start, last.chords.end),
+    words: Span(first.words.start, last.words.end),
+  }
+}
+
 type Writer {
   units: List<Unit> = [],
   words: List<Word> = [],

@@ -53,6 +53,15 @@ pub fn join(words: [Word]) -> Text {
   text
 }
 
+pub fn starts_with(words: [Word], prefix: [Word]) -> Bool {
+  if prefix.size > words.size { return false }
+  for at, word in prefix {
+    if word.text != words[at].text { return false }
+  }
+
+  true
+}
+
 pub fn lower(text: Str) -> Text {
   if text.is_ascii() { text.lower_ascii() } else { unicode.lower(text) }
 }

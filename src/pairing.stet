@@ -1,0 +1,169 @@
+// Pairs the draft's units with the final words, so that as much as possible is right or explained.
+//
+// Many lists of edits are equally short, and one may match the "a" of "cat a log" by chance. So the
+// shortest list is only a guide, and this searches the pairings near it for the most likely one.
+import ./causes { Finding, Reading }
+import ./comparison { Comparison }
+import ./dictionary { Dictionary }
+import ./session { Session }
+import ./span { Span }
+import ./translation
+import ./words
+
+const search_radius = 6  // How many units the pairing may stray from the shortest list of edits.
+const max_units = 5      // The most units that one slip or division is taken to have broken into.
+
+// A right pair costs nothing, and an explained one costs less than leaving its parts unexplained.
+const unexplained_cost = 4  // For each unit or word.
+const opening_cost = 1      // For each unexplained run, so that one long run beats two short ones.
+
+pub type Fit = right | explained(Finding) | unexplained
+
+pub data Pair { units: Span, words: Span, fit: Fit }
+
+// The cheapest way found to pair everything up to some point, and the last pair on it.
+data Path { cost: Int, last: Pair }
+
+// The paths that have used a given number of units, for each number of words in `band`.
+data Column { band: Span, paths: List<Path?> }
+
+type Search {
+  session: read Session,
+  dictionary: read Dictionary,
+  compared: read Comparison,
+  columns: List<Column>,
+}
+
+// Neighboring bands overlap, so there's always a path from the start to the end.
+fn column_at(unit: Int, checkpoints: [comparison.Checkpoint]) -> Column {
+  first = checkpoints[max(unit - search_radius, 0)]
+  last = checkpoints[min(unit + 1 + search_radius, checkpoints.size - 1)]
+  band = Span(first.final_words, last.final_words + 1)
+  Column { band, paths: List.filled(band.size(), none) }
+}
+
+fn Search.path(self, unit: Size, word: Size) -> read Path? {
+  @columns[unit].paths[word - @columns[unit].band.start]
+}
+
+// Extends the path that ends where this pair starts, if that's the cheapest way to where it ends.
+fn Search.offer(edit self, take pair: Pair) {
+  before = @path(pair.units.start, pair.words.start) else return
+  size = pair.units.size() + pair.words.size()
+  cost = before.cost + match pair.fit {
+    :right => 0
+    :explained(_) => size - 1
+    :unexplained if before.last.fit is :unexplained => size * unexplained_cost
+    :unexplained => size * unexplained_cost + opening_cost
+  }
+
+  edit column = @columns[pair.units.end]
+  edit best = column.paths.get(pair.words.end - column.band.start) else return
+
+  // On a tie, a run that's open is worth keeping, since the next pair may continue it.
+  if best is some(known)
+      and (known.cost < cost or (known.cost == cost and pair.fit is not :unexplained)) {
+    return
+  }
+
+  best = Path { cost, last: pair }
+}
+
+// Offers to leave out one word or one unit, and to pair a unit with the very words that it wrote.
+fn Search.offer_plain_pairs(edit self, unit: Size) {
+  band = @columns[unit].band
+  final_words = @session.final_words[..]
+  for word in band.start..band.end {
+    @offer(Pair { units: Span(unit, unit), words: Span(word, word + 1), fit: :unexplained })
+    next = @compared.draft.units.get(unit) else continue
+
+    units = Span(unit, unit + 1)
+    drafted = next.words.of(@compared.draft.words)
+    if words.starts_with(final_words[word..], drafted) {
+      @offer(Pair { units, words: Span(word, word + drafted.size), fit: :right })
+    }
+
+    @offer(Pair { units, words: Span(word, word), fit: :unexplained })
+  }
+}
+
+// Offers to pair these units with final words that differ only in capitals, spaces and hyphens.
+fn Search.offer_same_letters(edit self, units: Span) {
+  whole = @compared.draft.joined(units)
+  if translation.has_undefined(@compared.draft.translations_in(whole.chords)) { return }
+
+  drafted = whole.words.of(@compared.draft.words)
+  letters = words.letters(drafted)
+  band = @columns[units.start].band
+  for word in band.start..band.end {
+    count = causes.same_letters(letters, @session.lower_words[word..]) else continue
+    corrected = Span(word, word + count)
+    is_recased = words.caseless(drafted) == words.caseless(corrected.of(@session.final_words))
+    finding = Finding { cause: if is_recased { :capitals } else { :division } }
+    @offer(Pair { units, words: corrected, fit: :explained(finding) })
+  }
+}
+
+fn Search.offer_readings(edit self, units: Span, readings: [Reading]) {
+  band = @columns[units.start].band
+  for reading in readings {
+    for word in band.start..band.end {
+      if @session.lower_words[word..].first_items(reading.lower_words.size) == reading.lower_words {
+        corrected = Span(word, word + reading.lower_words.size)
+        @offer(Pair { units, words: corrected, fit: :explained(reading.finding) })
+      }
+    }
+  }
+}
+
+// The first offer wins a tie, so the explanations that assume least come first.
+fn Search.offer_explanations(edit self, units: Span) {
+  if not @compared.has_error(units) { return }
+  @offer_same_letters(units)
+
+  chords = @compared.draft.joined(units).chords
+  written = chords.of(@session.written)
+  @offer_readings(units, causes.divisions(written, @session, @dictionary))
+  for unit in units.start..units.end {
+    if not @compared.has_error(Span(unit, unit + 1)) { continue }
+    suspects = @compared.draft.units[unit].chords
+    for at in suspects.start..suspects.end {
+      @offer_readings(units, causes.slips(written, at - chords.start, @session, @dictionary))
+    }
+  }
+}
+
+// Follows the cheapest path back from the end, and joins each unexplained run into one pair.
+fn Search.pairs(self) -> List<Pair> {
+  var pairs = List<Pair>(), unit = @columns.size - 1, word = @session.final_words.size
+  while unit > 0 or word > 0 {
+    pair = (@path(unit, word) else panic("some path reaches the end")).last
+    unit = pair.units.start
+    word = pair.words.start
+    if pair.fit is :unexplained and edit pairs.last() is some(later) and later.fit is :unexplained {
+      later.units.start = unit
+      later.words.start = word
+    } else {
+      pairs.push(pair)
+    }
+  }
+
+  pairs.reversed()
+}
+
+pub fn pair_up(session: Session, dictionary: Dictionary, compared: Comparison) -> List<Pair> {
+  unit_count = compared.draft.units.size
+  columns = List.filled_by(unit_count + 1, unit => column_at(unit, compared.checkpoints))
+  var search = Search { session, dictionary, compared, columns }
+  start = Pair { units: Span(0, 0), words: Span(0, 0), fit: :right }
+  search.columns[0].paths[0] = Path { cost: 0, last: start }
+
+  for unit in 0..=unit_count {
+    search.offer_plain_pairs(unit)
+    for end in unit + 1..=min(unit + max_units, unit_count) {
+      search.offer_explanations(Span(unit, end))
+    }
+  }
+
+  search.pairs()
+}
