@@ -4,6 +4,7 @@ import ./chords { Chord }
 import ./dictionary { Dictionary }
 import ./draft { Setup }
 import ./erasing
+import ./span { Span }
 import ./words { Word }
 
 pub type Session {
@@ -40,4 +41,11 @@ pub fn Session.new(take pressed: List<Chord>, dictionary: Dictionary, final_text
 // Numbers words so that they're quick to compare. Those that the final text lacks all get -1.
 pub fn Session.numbered(self, some_words: [Word]) -> List<Int> {
   some_words.map(word => @word_numbers.get(word.text) else -1)
+}
+
+// Returns where these written chords were pressed, from the first of them to the last.
+pub fn Session.pressed_span(self, written: Span) -> Span {
+  require not written.is_empty()
+
+  Span(@standing[written.start], @standing[written.end - 1] + 1)
 }

@@ -1,0 +1,71 @@
+import ./samples
+
+// Shows each row as its chords, its final words and its verdict.
+fn aligned(pressed: Str, text: Str) -> List<Text> {
+  (practice, personal) = samples.load(pressed, text)
+  align(practice, personal, comparison.compare(practice, personal)).map(row => {
+    verdict = match row.verdict {
+      :right => "right"
+      :erased => "erased"
+      :corrected(finding) => finding.cause.name
+    }
+
+    outline = chords.outline_text(row.pressed.of(practice.pressed))
+    "{outline}|{words.join(row.final_words.of(practice.final_words))}|{verdict}"
+  })
+}
+
+test "erased chords have their own row, unless they're inside an outline" {
+  expect aligned("* -T KAPT * KAT SAT * HROG SAT *", "the catalog") == [
+    "*||erased",
+    "-T|the|right",
+    "KAPT/*||erased",
+    "KAT/SAT/*/HROG|catalog|right",
+    "SAT/*||erased",
+  ]
+}
+
+test "added punctuation isn't taken for part of a missing word" {
+  expect aligned("KOE WAUL SKEU SKEU SAT", "(Kowalski) sat")
+    == ["|(|dropped", "KOE/WAUL/SKEU/SKEU|Kowalski|missing_entry", "|)|dropped", "SAT|sat|right"]
+  expect aligned("KOE WAUL SAT", "Kowal, sat")
+    == ["KOE/WAUL|Kowal|missing_entry", "|,|dropped", "SAT|sat|right"]
+}
+
+test "a drill is one correction for each try" {
+  expect aligned("KOE WAUL SKEU KOE WAUL SKEU", "Kowalski Kowalski")
+    == List.filled(2, "KOE/WAUL/SKEU|Kowalski|missing_entry")
+}
+
+test "a run with a word for each unit is one correction for each" {
+  expect aligned("TKPWHR THR", "glad their")
+    == ["TKPWHR|glad|missing_entry", "THR|their|wrong_word"]
+  expect aligned("TKPWHR TKPWHRAO", "glad!")
+    == ["TKPWHR|glad|missing_entry", "TKPWHRAO|!|missing_entry"]
+}
+
+test "every chord and word appears once, and only a row that's right says so" (
+  strokes: List<samples.Stroke>,
+  final_words: List<samples.FinalWord>,
+) {
+  (practice, personal) = samples.load(samples.chord_text(strokes), samples.final_text(final_words))
+  compared = comparison.compare(practice, personal)
+  var shown_chords = List<Text>(), shown_words = List<Text>()
+  for row in align(practice, personal, compared) {
+    drafted = row.draft_words.of(compared.draft.words).map(word => word.text)
+    corrected = row.final_words.of(practice.final_words).map(word => word.text)
+    expect (drafted == corrected) == (row.verdict is not :corrected(_))
+    shown_chords.append(row.pressed.of(practice.pressed).map(chord => chord.text()))
+    shown_words.append(corrected)
+  }
+
+  expect shown_chords.join(" ") == samples.chord_text(strokes)
+  expect shown_words.join(" ") == samples.final_text(final_words)
+}
+
+test "a session that needed no proofreading has no corrections" (strokes: List<samples.Stroke>) {
+  (blank, personal) = samples.load(samples.chord_text(strokes), "")
+  text = words.join(comparison.compare(blank, personal).draft.words)
+  rows = aligned(samples.chord_text(strokes), text)
+  expect rows.all(row => row.ends_with("|right") or row.ends_with("|erased"))
+}
