@@ -83,8 +83,8 @@ pub fn slips(
   var repairs = written[at].neighbors()
     .filter(chord => translation.may_translate(chord, dictionary))
     .map(chord => written[..at] + [chord] + written[at + 1..])
-  if written.get(at + 1) is some(next) {
-    repairs.push(written[..at] + [written[at].union(next)] + written[at + 2..])
+  if written.get(at + 1) is some(next) and written[at].merged_with(next) is some(whole) {
+    repairs.push(written[..at] + [whole] + written[at + 2..])
   }
 
   repairs.filter_map(repaired => {

@@ -31,7 +31,10 @@ test "a slip can be in a longer outline, a suffix or a number" {
   expect slips_of("13", 0).has("12=12")
 }
 
-test "a chord that came apart is a slip" { expect slips_of("ST OP", 0).has("STOP=stop") }
+test "a chord that came apart is a slip" {
+  expect slips_of("ST OP", 0).has("STOP=stop")
+  expect not slips_of("SAT SAT", 0).has("SAT=sat")
+}
 
 test "the same letters are found however they're divided" {
   expect same_letters("into", ["into", "the"]) == 1

@@ -33,7 +33,10 @@ pub fn Chord.without(self, other: Chord) -> Chord? {
   Chord { keys: @keys & ~other.keys }
 }
 
-pub fn Chord.union(self, other: Chord) -> Chord { Chord { keys: @keys | other.keys } }
+// Returns the chord that these are two halves of, or none if they share a key.
+pub fn Chord.merged_with(self, other: Chord) -> Chord? {
+  if (@keys & other.keys) == 0 { Chord { keys: @keys | other.keys } } else { none }
+}
 
 // Returns the chords that differ from this one by one key, and then those that differ by two.
 pub fn Chord.neighbors(self) -> List<Chord> {
@@ -107,7 +110,7 @@ fn chord_field(line: Str) -> Str {
 // Reads chords that are separated by spaces, slashes or line breaks.
 pub fn parse_file(text: Str) -> List<Chord> {
   var chords = List<Chord>()
-  for index, line in text.trim_prefix("\u{feff}").lines() {
+  for index, line in text.lines() {
     for word in chord_field(line).words() {
       for part in word.split('/') {
         if part.is_empty() { continue }

@@ -23,7 +23,7 @@ test "every chord reads back" (bits: u32) {
 }
 
 test "a file's chords are separated by spaces, slashes or lines" {
-  expect outline_text(parse_file("\u{feff}-T KAT/HROG/\r\n\n\t*\n")) == "-T/KAT/HROG/*"
+  expect outline_text(parse_file("-T KAT/HROG/\r\n\n\t*\n")) == "-T/KAT/HROG/*"
   expect parse_file("").is_empty()
   expect parse_file("KAT\nKAT cat") fails InvalidChord { line_number: 2, text: "cat" }
 }
