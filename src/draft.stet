@@ -1,6 +1,6 @@
 // The words that steno software would have written for some chords, before any proofreading.
 import unicode
-import ./chords { Chord }
+import ./chords { Chord, Outline }
 import ./dictionary { Dictionary }
 import ./markup { Action, Case, Piece }
 import ./orthography
@@ -19,6 +19,11 @@ pub fn Draft.translations_in(self, chords: Span) -> [Translation] {
   first = @translations.partition_point(part => part.chords.start < chords.start)
   end = @translations.partition_point(part => part.chords.start < chords.end)
   @translations[first..end]
+}
+
+// Counts the translations within `chords` that are made from this outline's entry.
+pub fn Draft.count_uses(self, outline: Outline, chords: Span, written: [Chord]) -> Size {
+  @translations_in(chords).count(part => part.outlines(written).has(outline))
 }
 
 // Returns the chords and words of one or more units.
