@@ -145,7 +145,7 @@ fn add_pair(
     :explained(finding) => :corrected(finding)
     :unexplained => {
       parts = compared.draft.translations_in(row.written)
-      cause = causes.unexplained(parts, pair.words.of(session.lower_words), vocabulary)
+      cause = causes.unexplained(parts, pair.words.of(session.final_words), vocabulary)
       :corrected(Finding { cause })
     }
   }

@@ -5,7 +5,7 @@ import ./draft
 import ./session { Session }
 import ./span { Span }
 import ./translation { Translation }
-import ./words
+import ./words { Word }
 
 // The searches grow quickly with the number of chords, and no real word needs more than these.
 const max_divided_chords = 8
@@ -104,10 +104,15 @@ pub fn same_letters(letters: Str, lower_words: [Text]) -> Size? {
 }
 
 // Names the cause of a correction that no slip or division explains.
-pub fn unexplained(parts: [Translation], lower_words: [Text], vocabulary: Set<Text>) -> Cause {
+pub fn unexplained(parts: [Translation], corrected: [Word], vocabulary: Set<Text>) -> Cause {
   if parts.is_empty() { return :dropped }
-  if lower_words.is_empty() { return :extra }
+  if corrected.is_empty() { return :extra }
 
-  is_writable = lower_words.all(word => vocabulary.has(word) or word.parse_digits(10) is not none)
+  is_writable = corrected.all(word => {
+    vocabulary.has(word.text)
+      or vocabulary.has(words.lower(word.text))
+      or word.text.bytes.all(byte => byte.is_digit())
+  })
+
   if translation.has_undefined(parts) or not is_writable { :missing_entry } else { :wrong_word }
 }

@@ -48,11 +48,12 @@ test "any other correction is named by what the dictionary has" {
     ("TKPWHR", "cat", Cause.missing_entry),
     ("KOE WAUL SKEU", "Kowalski", Cause.missing_entry),
     ("THR", "their", Cause.wrong_word),
+    ("THR", "Their", Cause.wrong_word),
     ("12", "90", Cause.wrong_word),
     ("", "cat", Cause.dropped),
     ("TKPWHR", "", Cause.extra),
   )
   (practice, personal) = samples.load(pressed, text)
   parts = translation.translate(practice.written, personal)
-  expect unexplained(parts, practice.lower_words, personal.vocabulary()) == cause
+  expect unexplained(parts, practice.final_words, personal.vocabulary()) == cause
 }

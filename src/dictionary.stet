@@ -67,13 +67,13 @@ pub fn Dictionary.is_eraser(self, chord: Chord) -> Bool {
   entry.definition == markup.undo
 }
 
-// Returns each word that one of the user's entries writes, in lower case.
+// Returns each word that one of the user's entries writes.
 pub fn Dictionary.vocabulary(self) -> Set<Text> {
   var vocabulary = Set<Text>()
   for _, entry in @original.entries {
     for action in entry.actions {
       :write(piece) = action else continue
-      for word in words.split(piece.text) { vocabulary.add(words.lower(word.text)) }
+      for word in words.split(piece.text) { vocabulary.add(word.text) }
     }
   }
 

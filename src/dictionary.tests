@@ -31,4 +31,4 @@ test "the dictionary can choose which chords erase" {
   expect dictionary.is_eraser(other) and not dictionary.is_eraser(chords.asterisk)
 }
 
-expect parse(`{"A": "A cat{.}", "-G": "{^ing}"}`).vocabulary() == Set.of(["a", "cat", ".", "ing"])
+expect parse(`{"A": "A cat{.}", "-G": "{^ing}"}`).vocabulary() == Set.of(["A", "cat", ".", "ing"])

@@ -94,12 +94,18 @@ pub fn parse(definition: Str) -> List<Action> {
   actions
 }
 
-// Returns a definition that writes these words.
-pub fn definition_for(phrase: [Word]) -> Text {
-  if phrase is [first, ..] and first.text is "," | ":" | ";" | "." | "?" | "!" {
-    return "\{{first.text}}{definition_for(phrase[1..])}"
-  }
+fn as_commands(marks: [Word]) -> Text { marks.map(mark => "\{{mark.text}}").join("") }
 
-  text = words.join(phrase).replace(`{`, `\{`).replace(`}`, `\}`)
-  if text.starts_with("=") { "\{}{text}" } else { text }
+// Returns a definition that writes these words. If `ends_sentence` is set, a full stop at their end
+// also capitalizes the next word.
+pub fn definition_for(phrase: [Word], ends_sentence: Bool = false) -> Text {
+  is_mark = phrase.map(word => word.text is "," | ":" | ";" | "." | "?" | "!")
+  start = is_mark.find(false) else phrase.size
+  has_stop =
+    ends_sentence and start < phrase.size and phrase[phrase.size - 1].text is "." | "?" | "!"
+  end = if has_stop { phrase.size - 1 } else { phrase.size }
+
+  text = words.join(phrase[start..end]).replace(`{`, `\{`).replace(`}`, `\}`)
+  definition = "{as_commands(phrase[..start])}{text}{as_commands(phrase[end..])}"
+  if definition.starts_with("=") { "\{}{definition}" } else { definition }
 }

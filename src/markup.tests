@@ -29,6 +29,8 @@ test "commands for the software are marked" {
 test "a definition for some words can't be taken for a command" {
   expect definition_for(words.split(", sir")) == `{,}sir`
   expect definition_for(words.split("Mr. Lee")) == "Mr. Lee"
+  expect definition_for(words.split("etc.")) == "etc."
+  expect definition_for(words.split("Q."), ends_sentence: true) == `Q{.}`
   expect parse(definition_for(words.split(`{^a}`))) == [writes(`{^a}`)]
   expect parse(definition_for(words.split(undo))) == [:reset, writes(undo)]
 }

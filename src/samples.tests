@@ -1,4 +1,5 @@
 // A small dictionary, and chords to draw sessions from, for the tests of other modules.
+import ./analysis { Analysis }
 import ./chords
 import ./dictionary { Dictionary }
 import ./session { Session }
@@ -42,4 +43,8 @@ pub fn final_text(words: [FinalWord]) -> Text { words.map(word => word.text).joi
 pub fn load(pressed: Str, text: Str) -> (Session, Dictionary) {
   personal = dictionary.parse(entries)
   (Session(chords.parse_file(pressed), personal, text), personal)
+}
+
+pub fn analyze(pressed: Str, text: Str) -> Analysis {
+  Analysis(chords.parse_file(pressed), dictionary.parse(entries), text)
 }

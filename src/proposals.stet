@@ -1,0 +1,105 @@
+// Entries that might mend a repeated problem. These are only guesses, which a trial has to confirm.
+import unicode
+import ./alignment { Row }
+import ./analysis { Analysis }
+import ./chords { Chord }
+import ./markup
+import ./span { Span }
+import ./trial { NewEntry }
+import ./words { Word }
+
+// A problem is repeated if it comes up in this many places.
+pub const min_places = 2
+
+// Enough for a correction and a neighbor on each side, as "their own" or "Yes, sir" need.
+const max_rows = 3
+
+type Index {
+  found: read Analysis,
+  rows: List<Row>,                    // Those that weren't erased.
+  row_of: List<Size>,                 // For each written chord.
+  positions: Map<Chord, List<Size>>,  // Where each chord was written.
+}
+
+fn Index.new(found: Analysis) -> Index {
+  rows = found.rows.filter(row => row.verdict is not :erased)
+  var row_of = List<Size>(), positions = Map<Chord, List<Size>>()
+  for at, row in rows { row_of.grow_by(row.written.size(), at) }
+  for at, chord in found.session.written { positions.get_or_insert(chord, []).push(at) }
+  Index { found, rows, row_of, positions }
+}
+
+fn has_correction(rows: [Row]) -> Bool { rows.any(row => row.verdict is :corrected(_)) }
+
+// `rows` isn't empty.
+fn final_words_of(rows: [Row]) -> Span {
+  Span(rows[0].final_words.start, rows[rows.size - 1].final_words.end)
+}
+
+// Whether these chords touch a correction, and have the phrase among the final words near them.
+fn Index.is_corrected_to(self, written: Span, phrase: [Text]) -> Bool {
+  first = max(@row_of[written.start] - 1, 0)
+  nearby = @rows[first..min(@row_of[written.end - 1] + 2, @rows.size)]
+  if not has_correction(nearby) { return false }
+
+  lower_words = final_words_of(nearby).of(@found.session.lower_words)
+  for at in 0..lower_words.size {
+    if lower_words[at..].first_items(phrase.size) == phrase { return true }
+  }
+
+  false
+}
+
+fn Index.is_repeated(self, outline: [Chord], phrase: [Text]) -> Bool {
+  var places = 0
+  for start in @positions.get(outline[0]) else panic("the outline is from this session") {
+    if @found.session.written[start..].first_items(outline.size) != outline { continue }
+    if @is_corrected_to(Span(start, start + outline.size), phrase) { places += 1 }
+    if places == min_places { return true }
+  }
+
+  false
+}
+
+fn is_capitalized(word: Word) -> Bool {
+  word.text.bytes.decode_char(0) is some((first, _)) and unicode.is_upper(first)
+}
+
+// A capital may be there only because a sentence starts. So if the word is also known in lower
+// case, that spelling comes first.
+fn definitions(phrase: Span, final_words: [Word], known: Set<Text>) -> List<Text> {
+  ends_sentence = final_words.get(phrase.end) is some(next) and is_capitalized(next)
+  as_written = markup.definition_for(phrase.of(final_words), ends_sentence)
+
+  first = final_words[phrase.start]
+  is_pronoun = first.text == "I" or first.text.starts_with("I'")
+  if is_pronoun or not is_capitalized(first) or not known.has(words.lower(first.text)) {
+    return [as_written]
+  }
+
+  [words.with_first_letter(as_written, c => unicode.lower_char(c)), as_written]
+}
+
+// Returns each entry once. Those that are made from fewer rows come first.
+pub fn propose(found: Analysis) -> List<NewEntry> {
+  index = Index(found)
+  var known = found.dictionary.vocabulary()
+  for word in found.session.final_words { known.add(word.text) }
+
+  var entries = Set<NewEntry>()
+  for size in 1..=max_rows {
+    for end in size..=index.rows.size {
+      rows = index.rows[end - size..end]
+      outline = found.session.written[rows[0].written.start..rows[size - 1].written.end]
+      phrase = final_words_of(rows)
+      if not has_correction(rows) or outline.is_empty() or phrase.is_empty() { continue }
+      if not index.is_repeated(outline, phrase.of(found.session.lower_words)) { continue }
+
+      for definition in definitions(phrase, found.session.final_words, known) {
+        entries.add(NewEntry { outline, definition })
+      }
+    }
+  }
+
+  entries.keys()
+}
