@@ -71,6 +71,12 @@ pub fn divisions(written: [Chord], session: Session, dictionary: Dictionary) -> 
   readings
 }
 
+// Any extra word near such a chord could be explained away as a slip for it.
+fn is_silent(chord: Chord, dictionary: Dictionary) -> Bool {
+  entry = dictionary.get([chord]) else return false
+  not entry.actions.any(action => action is :write(piece) and not piece.text.is_blank())
+}
+
 // Returns what these chords write if the one at `at` was up to two keys off, or was the first half
 // of a chord that came apart. The likeliest slips come first.
 pub fn slips(
@@ -81,7 +87,9 @@ pub fn slips(
 ) -> List<Reading> {
   if written.size > max_slipped_chords { return [] }
   var repairs = written[at].neighbors()
-    .filter(chord => translation.may_translate(chord, dictionary))
+    .filter(
+      chord => translation.may_translate(chord, dictionary) and not is_silent(chord, dictionary)
+    )
     .map(chord => written[..at] + [chord] + written[at + 1..])
   if written.get(at + 1) is some(next) and written[at].merged_with(next) is some(whole) {
     repairs.push(written[..at] + [whole] + written[at + 2..])

@@ -14,7 +14,8 @@ const search_radius = 6  // How many units the pairing may stray from the shorte
 const max_units = 5      // The most units that one slip or division is taken to have broken into.
 
 // A right pair costs nothing, and an explained one costs less than leaving its parts unexplained.
-const unexplained_cost = 4  // For each unit or word.
+const unexplained_cost = 4  // For a unit or a word alone.
+const replacement_cost = 5  // For a unit and a word together.
 const opening_cost = 1      // For each unexplained run, so that one long run beats two short ones.
 
 pub type Fit = right | explained(Finding) | unexplained
@@ -53,8 +54,10 @@ fn Search.offer(edit self, take pair: Pair) {
   cost = before.cost + match pair.fit {
     :right => 0
     :explained(_) => size - 1
-    :unexplained if before.last.fit is :unexplained => size * unexplained_cost
-    :unexplained => size * unexplained_cost + opening_cost
+    :unexplained => {
+      opening = if before.last.fit is :unexplained { 0 } else { opening_cost }
+      opening + if size == 1 { unexplained_cost } else { replacement_cost }
+    }
   }
 
   edit column = @columns[pair.units.end]
@@ -69,7 +72,7 @@ fn Search.offer(edit self, take pair: Pair) {
   best = Path { cost, last: pair }
 }
 
-// Offers to leave out one word or one unit, and to pair a unit with the very words that it wrote.
+// Offers to leave a word, a unit or both unexplained, and to pair a unit with the words it wrote.
 fn Search.offer_plain_pairs(edit self, unit: Size) {
   band = @columns[unit].band
   final_words = @session.final_words[..]
@@ -84,6 +87,7 @@ fn Search.offer_plain_pairs(edit self, unit: Size) {
     }
 
     @offer(Pair { units, words: Span(word, word), fit: :unexplained })
+    @offer(Pair { units, words: Span(word, word + 1), fit: :unexplained })
   }
 }
 

@@ -43,3 +43,10 @@ test "either side can be empty" {
   expect paired("", "") == "" and paired("KPA", "") == "1:"
   expect paired("", "a cat") == "0:a cat (?)" and paired("A KAT", "") == "2: (?)"
 }
+
+test "a wrong or extra word isn't taken for a slip that would swallow it" {
+  expect paired("KAT SAT", "kit sat") == "1:kit (?) | 1:sat"
+  expect paired("KAT SAT", "sat") == "1: (?) | 1:sat"
+  expect paired("KAPT HROG", "ox catalog") == "0:ox (?) | 2:catalog (slip)"
+  expect paired("KAPT HROG", "ox log") == "1:ox (?) | 1:log"
+}
