@@ -11,6 +11,7 @@ pub type Analysis {
   pub readonly compared: Comparison,
   pub readonly rows: List<Row>,
 }
+  claim @compared.errors == comparison.compare(@session, @dictionary).errors
 
 pub fn Analysis.new(take pressed: List<Chord>, take personal: Dictionary, text: Str) -> Analysis {
   practice = Session(pressed, personal, text)

@@ -96,7 +96,7 @@ pub fn propose(found: Analysis) -> List<NewEntry> {
       if not index.is_repeated(outline, phrase.of(found.session.lower_words)) { continue }
 
       for definition in definitions(phrase, found.session.final_words, known) {
-        entries.add(NewEntry { outline, definition })
+        entries.add(NewEntry { outline: copy outline, definition })
       }
     }
   }

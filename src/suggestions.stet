@@ -1,0 +1,143 @@
+// Chooses which of the proposed entries to suggest.
+import cores
+import ./alignment { Row }
+import ./analysis { Analysis }
+import ./chords { Outline }
+import ./comparison
+import ./dictionary { Dictionary }
+import ./proposals
+import ./trial { Trial }
+
+// An entry that a suggestion would replace, with the positions of all the rows that use it.
+pub data Replaced { definition: Text, right_rows: List<Int>, corrected_rows: List<Int> }
+
+pub data Suggestion { trial: Trial, replaced: Replaced? }
+
+pub data Advice { suggestions: List<Suggestion>, errors_with_all: Size }
+
+fn uses_entry(found: Analysis, row: Row, outline: Outline) -> Bool {
+  found.compared.draft.count_uses(outline, row.written, found.session.written) > 0
+}
+
+// Whether `replaced` has the entry that this outline has now, if any, and every row where that
+// entry was right.
+spec fn discloses(found: Analysis, outline: Outline, replaced: Replaced?) -> Bool {
+  existing = found.dictionary.get(outline) else return replaced is none
+  replaced is some(shown)
+    and shown.definition == existing.definition
+    and every at, row in found.rows {
+      if row.verdict is :right and uses_entry(found, row, outline) { shown.right_rows.has(at) }
+    }
+}
+
+fn replaced_entry(found: Analysis, outline: Outline) -> Replaced? {
+  claim discloses(found, outline, result)
+
+  existing = try found.dictionary.get(outline)
+  var right_rows = List<Int>(), corrected_rows = List<Int>()
+  for at, row in found.rows {
+    if not uses_entry(found, row, outline) { continue }
+    if row.verdict is :right { right_rows.push(at) } else { corrected_rows.push(at) }
+  }
+
+  Replaced { definition: existing.definition, right_rows, corrected_rows }
+}
+
+// For the claims: translates the session again with this entry, and counts its errors.
+fn errors_with_entry(found: Analysis, entry: trial.NewEntry) -> Size {
+  changed = found.dictionary.with_entry(entry.outline, entry.definition)
+  comparison.compare(found.session, changed).errors
+}
+
+fn is_worthwhile(tried: Trial, errors_before: Size) -> Bool {
+  tried.errors < errors_before and trial.count(tried.fixed) >= proposals.min_places
+}
+
+// Lower is better. Damage counts double, since it spoils what was right. Among equals, adding an
+// entry is safer than replacing one, and a shorter outline is of more use.
+fn rank(tried: Trial, personal: Dictionary) -> (Int, Bool, Int) {
+  cost = 2 * trial.count(tried.damaged) - trial.count(tried.fixed)
+  (cost, personal.has(tried.entry.outline), tried.entry.outline.size)
+}
+
+// Returns the proposals that are worthwhile on their own, best first.
+fn worthwhile_trials(found: Analysis) -> List<Trial> {
+  claim every tried in result {
+    if errors_with_entry(found, tried.entry) returns errors {
+      errors == tried.errors and errors < found.compared.errors
+    }
+  }
+
+  trials = cores.map(proposals.propose(found), entry => {
+    trial.run(entry, found.session, found.dictionary, found.compared)
+  })
+
+  trials
+    .filter(tried => is_worthwhile(tried, found.compared.errors))
+    .sorted_by(tried => rank(tried, found.dictionary))
+}
+
+fn errors_with(found: Analysis, trials: [Trial]) -> Size {
+  var changed = copy found.dictionary
+  for tried in trials {
+    changed = changed.with_entry(tried.entry.outline, tried.entry.definition)
+  }
+
+  comparison.compare(found.session, changed).errors
+}
+
+// Several proposals often mend the same places. This keeps each one that still helps on top of the
+// better ones.
+fn choose_helpful(found: Analysis, ranked: [Trial]) -> List<Trial> {
+  claim every tried in result { ranked.has(tried) }
+
+  var chosen = List<Trial>(), errors = found.compared.errors
+  for tried in ranked {
+    invariant every kept in chosen { ranked.has(kept) }
+
+    if chosen.any(other => other.entry.outline == tried.entry.outline) { continue }
+    chosen.push(tried)
+    errors_now = errors_with(found, chosen)
+    if errors_now < errors { errors = errors_now } else { _ = chosen.pop() }
+  }
+
+  chosen
+}
+
+// Drops each entry that the others have made needless, as a whole name does its first part.
+fn drop_needless(found: Analysis, helpful: [Trial]) -> List<Trial> {
+  claim every tried in result { helpful.has(tried) }
+
+  var chosen = copy helpful, errors = errors_with(found, helpful)
+  for at in reverse 0..helpful.size {
+    invariant every kept in chosen { helpful.has(kept) }
+
+    tried = chosen.remove(at)
+    errors_now = errors_with(found, chosen)
+    if errors_now <= errors { errors = errors_now } else { chosen.insert(at, tried) }
+  }
+
+  chosen
+}
+
+pub fn advise(found: Analysis) -> Advice {
+  // Each entry reduces the errors when the session is translated again.
+  claim every suggestion in result.suggestions {
+    if errors_with_entry(found, suggestion.trial.entry) returns errors {
+      errors == suggestion.trial.errors and errors < found.compared.errors
+    }
+  }
+
+  // No entry is replaced without the passages where it was right.
+  claim every suggestion in result.suggestions {
+    discloses(found, suggestion.trial.entry.outline, suggestion.replaced)
+  }
+
+  chosen = drop_needless(found, choose_helpful(found, worthwhile_trials(found)))
+  Advice {
+    suggestions: chosen.map(tried => {
+      Suggestion { trial: tried, replaced: replaced_entry(found, tried.entry.outline) }
+    }),
+    errors_with_all: errors_with(found, chosen),
+  }
+}
