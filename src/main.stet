@@ -8,8 +8,10 @@ import ./analysis { Analysis }
 import ./chords
 import ./dictionary
 import ./report
+import ./suggestions
 
-// Aligns a practice session's CHORDS with its final TEXT, and classifies each correction.
+// Aligns a practice session's CHORDS with its final TEXT, classifies each correction, and suggests
+// entries for the DICTIONARY.
 data Options {
   chords: cli.File,      // the raw chords, or Plover's stroke log
   dictionary: cli.File,  // the dictionary, in Plover's JSON format
@@ -71,7 +73,8 @@ fn warn(found: Analysis) {
 fn run(options: Options) {
   found = analyze(options)
   warn(found)
-  io.with_stdout(add => add(report.whole(found))) catch e {
+  text = report.whole(found, suggestions.advise(found))
+  io.with_stdout(add => add(text)) catch e {
     fail Failure.write_failed("the output is incomplete: {e}")
   }
 }

@@ -38,9 +38,100 @@ test "each kind of correction is shown" with scenarios {
       dropped: 1
       extra: 1
 
+    No entries to suggest.
+
     """
   with_session(pressed, "The cat sat into their cat log. Kowalski sat yes, Sir", () => {
     expect run_command(arguments) == CommandResult { stdout: expected }
+  })
+}
+
+test "a suggestion shows what it fixes and damages, and where the old entry was right"
+    with scenarios {
+  pressed = """
+    THR KAPT SAT TP-PL A KAPT SAT THR TP-PL THR HROG TP-PL
+    SEUR KW-BG THR STOP TP-PL KWRE TO * THR KATS TP-PL
+    """
+  text = "Their cat sat. A cat sat there. Their log. Sir, their stop. Yes their cats."
+  expected = """
+    1. Add "KAPT": "cat"
+       Fixes 2 places and damages 0. Errors go from 6 to 4.
+       Fixes:
+         chord 2: Their [cat] sat. A cat  ("KAPT" becomes "cat")
+         chord 6: cat sat. A [cat] sat there. Their  ("KAPT" becomes "cat")
+
+    2. Replace "THR": "their"
+       Fixes 4 places and damages 1. Errors go from 6 to 3.
+       Fixes:
+         chord 1: [Their] cat sat. A  ("There" becomes "Their")
+         chord 10: cat sat there. [Their] log. Sir,  ("There" becomes "Their")
+         chord 15: log. Sir, [their] stop. Yes their  ("there" becomes "their")
+         and 1 more
+       Damages:
+         chord 8: . A cat sat [there]. Their log.  ("there" becomes "their")
+       The old entry, "there", was right in 1 passage:
+         chord 8: . A cat sat [there]. Their log.
+       It was part of 4 corrections:
+         chord 1: [Their] cat sat. A  (was "There")
+         chord 10: cat sat there. [Their] log. Sir,  (was "There")
+         chord 15: log. Sir, [their] stop. Yes their  (was "there")
+         chord 21: their stop. Yes [their] cats.  (was "there")
+
+    With all of them, errors go from 6 to 1.
+
+    """
+  with_session(pressed, text, () => {
+    expect run_command(arguments).stdout.cut_text("Suggested entries\n\n").1 == expected
+  })
+}
+
+test "however many passages an old entry had right, all are shown" with scenarios {
+  // Each use has a neighbor of its own, so that no phrase can stand in for the replacement.
+  neighbors: List<Text> = ["1", "2", "3", "4", "5", "0"].flat_map(
+    left => ["6", "7", "8", "9", "67", "78", "89"].map(right => "{left}{right}")
+  )
+  pressed = neighbors.map(number => "THR {number}").join(" ")
+  text = List.filled_by(42, at => "{if at < 20 { "there" } else { "their" }} {neighbors[at]}")
+  with_session(pressed, text.join(" "), () => {
+    output = run_command(arguments).stdout
+    right = output.cut_text("was right in 20 passages:\n").1 else panic("no replacement")
+    for at, line in right.lines()[..20] { expect line.starts_with("     chord {2 * at + 1}: ") }
+    expect output.count(`("there" becomes "their")`) == 3 + 20  // The first fixes, and all damage.
+  })
+}
+
+// Runs the tool with these entries pasted at the end of the dictionary, and reads its error count.
+fn errors_with(entries: [Text]) -> Int {
+  original = samples.entries.utf8_lossy()
+  pasted = entries.map(entry => ",{entry}").join("")
+  write_file("changed", "{original.trim().trim_suffix("}")}{pasted}}")
+  summary = run_command("chords changed text").stdout.cut_text("\n\n").1 else panic("no summary")
+  summary.lines()[1].cut(' ').0.to_int() else panic("no error count")
+}
+
+test "pasting what's suggested into the dictionary gives the errors that were promised" (
+  strokes: List<samples.Stroke>,
+  final_words: List<samples.FinalWord>,
+) with scenarios {
+  // Saying it all twice makes every problem a repeated one.
+  pressed = "{samples.chord_text(strokes.first_items(12))} SAT ".repeat(2)
+  text = "{samples.final_text(final_words.first_items(12))} sat ".repeat(2)
+  with_session(pressed, text, () => {
+    output = run_command(arguments).stdout
+    before = errors_with([])
+    var entries = List<Text>()
+    lines = output.lines()
+    for at, line in lines {
+      entry = line.cut_text(". Add ").1 else line.cut_text(". Replace ").1 else continue
+      after = errors_with([entry])
+      expect after < before and lines[at + 1].ends_with("Errors go from {before} to {after}.")
+      entries.push(entry)
+    }
+
+    if entries.size > 1 {
+      after = errors_with(entries)
+      expect after < before and output.ends_with("errors go from {before} to {after}.\n")
+    }
   })
 }
 

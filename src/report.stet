@@ -1,11 +1,18 @@
 // The text that the program prints.
+import json
 import ./alignment { Row }
 import ./analysis { Analysis }
 import ./causes { Cause }
 import ./chords
 import ./columns
 import ./session { Session }
+import ./span { Span }
+import ./suggestions { Advice, Replaced, Suggestion }
+import ./trial { Place, Trial }
 import ./words
+
+const context_words = 4
+const fixes_shown = 3
 
 // A chord that was erased, or is an eraser, is in brackets.
 fn pressed_text(row: Row, session: Session) -> Text {
@@ -31,7 +38,7 @@ fn verdict_text(row: Row) -> Text {
   }
 }
 
-pub fn alignment_table(found: Analysis) -> Text {
+fn alignment_table(found: Analysis) -> Text {
   var cells: List<List<Text>> = [["No.", "Chords", "Translation", "Final text", "Correction"]]
   for row in found.rows {
     cells.push([
@@ -48,15 +55,12 @@ pub fn alignment_table(found: Analysis) -> Text {
 
 fn counted(count: Int, noun: Str) -> Text { count.with_noun(noun, "{noun}s") }
 
-pub fn summary(found: Analysis) -> Text {
-  pressed = found.session.pressed.size
-  erased = pressed - found.session.written.size
+fn summary(found: Analysis) -> Text {
+  Session { pressed, written, final_words, .. } = found.session
   corrections = found.rows.count(row => row.verdict is :corrected(_))
-  var text = """
-    {counted(pressed, "chord")} ({erased} erased or erasing), {counted(found.session.final_words.size, "final word")}
-    {counted(found.compared.errors, "error")} in {counted(corrections, "correction")}
-
-    """
+  var text = "{counted(pressed.size, "chord")} ({pressed.size - written.size} erased or erasing), "
+  text.add("{counted(final_words.size, "final word")}\n")
+  text.add("{counted(found.compared.errors, "error")} in {counted(corrections, "correction")}\n")
   for cause in Cause.all {
     count = found.rows.count(row => row.verdict is :corrected(finding) and finding.cause == cause)
     if count > 0 { text.add("  {cause.label}: {count}\n") }
@@ -65,4 +69,81 @@ pub fn summary(found: Analysis) -> Text {
   text
 }
 
-pub fn whole(found: Analysis) -> Text { "{alignment_table(found)}\n{summary(found)}" }
+// Returns the final words of a passage in brackets, among their neighbors.
+fn passage(written: Span, final_words: Span, session: Session) -> Text {
+  before = words.join(session.final_words[..final_words.start].last_items(context_words))
+  after = words.join(session.final_words[final_words.end..].first_items(context_words))
+  gap = if session.final_words.get(final_words.end)?.is_attached == true { "" } else { " " }
+  quoted = "{before} [{words.join(final_words.of(session.final_words))}]{gap}{after}"
+  "chord {session.standing[written.start] + 1}: {quoted.trim()}"
+}
+
+fn place_line(place: Place, session: Session) -> Text {
+  times = if place.times > 1 { ", {place.times} times" } else { "" }
+  change = "{json.quote(place.before)} becomes {json.quote(place.after)}{times}"
+  "{passage(place.written, place.final_words, session)}  ({change})"
+}
+
+fn row_line(row: Row, found: Analysis) -> Text {
+  line = passage(row.written, row.final_words, found.session)
+  if row.verdict is :right { return line }
+  "{line}  (was {json.quote(words.join(row.draft_words.of(found.compared.draft.words)))})"
+}
+
+fn section(heading: Str, lines: [Text]) -> Text {
+  if lines.is_empty() { return "" }
+  "   {heading}:\n{lines.map(line => "     {line}\n").join("")}"
+}
+
+// Only the fixed places are ever cut short, since the others are the reasons to refuse an entry.
+fn fixed_lines(places: [Place], session: Session) -> List<Text> {
+  var lines = places.first_items(fixes_shown).map(place => place_line(place, session))
+  if places.size > fixes_shown { lines.push("and {trial.count(places[fixes_shown..])} more") }
+  lines
+}
+
+fn replaced_text(replaced: Replaced, found: Analysis) -> Text {
+  subject = "The old entry, {json.quote(replaced.definition)},"
+  right = replaced.right_rows.map(at => row_line(found.rows[at], found))
+  corrected = replaced.corrected_rows.map(at => row_line(found.rows[at], found))
+  right_text = if right.is_empty() {
+    "   {subject} was never right in this session.\n"
+  } else {
+    section("{subject} was right in {counted(right.size, "passage")}", right)
+  }
+
+  right_text + section("It was part of {counted(corrected.size, "correction")}", corrected)
+}
+
+fn suggestion_text(suggestion: Suggestion, found: Analysis) -> Text {
+  Trial { entry, errors, fixed, damaged } = suggestion.trial
+  verb = if suggestion.replaced is none { "Add" } else { "Replace" }
+  var text = "{verb} \"{chords.outline_text(entry.outline)}\": {json.quote(entry.definition)}\n"
+  text.add("   Fixes {counted(trial.count(fixed), "place")} and damages {trial.count(damaged)}.")
+  text.add(" Errors go from {found.compared.errors} to {errors}.\n")
+  text.add(section("Fixes", fixed_lines(fixed, found.session)))
+  text.add(section("Damages", damaged.map(place => place_line(place, found.session))))
+  if suggestion.replaced is some(replaced) { text.add(replaced_text(replaced, found)) }
+  text
+}
+
+fn advice_text(advice: Advice, found: Analysis) -> Text {
+  if advice.suggestions.is_empty() { return "No entries to suggest.\n" }
+
+  var text = "Suggested entries\n"
+  for at, suggestion in advice.suggestions {
+    text.add("\n{at + 1}. {suggestion_text(suggestion, found)}")
+  }
+
+  if advice.suggestions.size > 1 {
+    text.add(
+      "\nWith all of them, errors go from {found.compared.errors} to {advice.errors_with_all}.\n"
+    )
+  }
+
+  text
+}
+
+pub fn whole(found: Analysis, advice: Advice) -> Text {
+  "{alignment_table(found)}\n{summary(found)}\n{advice_text(advice, found)}"
+}
