@@ -53,7 +53,7 @@ fn alignment_table(found: Analysis) -> Text {
   columns.lay_out(cells)
 }
 
-fn counted(count: Int, noun: Str) -> Text { count.with_noun(noun, "{noun}s") }
+fn counted(count: Int, noun: Str) -> Text { "{count} {noun}{if count == 1 { "" } else { "s" }}" }
 
 fn summary(found: Analysis) -> Text {
   Session { pressed, written, final_words, .. } = found.session

@@ -1,0 +1,131 @@
+#!/usr/bin/env python3
+"""Runs the built program on a made-up hour of dictation, with a full-size dictionary.
+
+The mistakes are planted, so their causes are known. To try another size, pass a number of words.
+"""
+import collections
+import itertools
+import json
+import os
+import random
+import re
+import subprocess
+import sys
+import time
+
+KEYS = "STKPWHRAO*EUFRPBLGTSDZ"
+STAR = KEYS.index("*")
+WORD_COUNT = int(sys.argv[1]) if len(sys.argv) > 1 else 12_000
+rng = random.Random(1)
+
+
+def spell(chord):
+    has_middle = any(7 <= key < 12 for key in chord)
+    left = "".join(KEYS[key] for key in sorted(chord) if key < 12)
+    right = "".join(KEYS[key] for key in sorted(chord) if key >= 12)
+    return left + ("-" if right and not has_middle else "") + right
+
+
+def outline_text(outline):
+    return "/".join(map(spell, outline))
+
+
+def new_chord():
+    left = rng.sample(range(7), rng.randint(1, 3))
+    vowels = rng.sample([7, 8, 10, 11], rng.randint(1, 2))
+    return frozenset(left + vowels + rng.sample(range(12, 22), rng.randint(1, 3)))
+
+
+def new_word():
+    return "".join(rng.choices("abcdefghijklmnopqrstuvwxyz", k=rng.randint(5, 9)))
+
+
+def make_dictionary():
+    entries = {}
+    while len(entries) < 40_000:
+        entries[(new_chord(),)] = new_word()
+    chords = [outline[0] for outline in entries]
+    while len(entries) < 140_000:
+        entries[tuple(rng.choices(chords, k=rng.randint(2, 4)))] = new_word()
+    return entries
+
+
+def dictate(entries):
+    """Returns the chords, the final words, and each planted cause by its first chord's number."""
+    outlines = list(entries)
+    spoken = outlines[:3000] + outlines[-3000:]
+    weights = list(itertools.accumulate(1 / rank for rank in range(1, len(spoken) + 1)))
+    names = [((new_chord() | {STAR}, new_chord() | {STAR}), new_word().title()) for _ in range(60)]
+    phrases = [outline for outline in outlines[40_000:40_200] if len(outline) == 2]
+    chords, words, planted = [], [], {}
+    while len(words) < WORD_COUNT:
+        outline = rng.choices(spoken, cum_weights=weights)[0]
+        said, cause, luck = [entries[outline]], None, rng.random()
+        if luck < 0.03 and words:
+            outline, cause = (outline[0] ^ {rng.randrange(22)},) + outline[1:], "finger slip"
+        elif luck < 0.045 and words:
+            outline, name = rng.choice(names)
+            said, cause = [name], "missing entry"
+        elif luck < 0.05 and words:
+            outline, cause = rng.choice(phrases), "wrong division"
+            said = [entries[(chord,)] for chord in outline]
+        elif luck < 0.07:
+            chords += [spell(new_chord()), "*"]
+        if cause:
+            planted[len(chords) + 1] = cause
+        chords += map(spell, outline)
+        words += said
+    return chords, words, planted
+
+
+def run(dictionary):
+    with open("dictionary.json", "w") as file:
+        json.dump(dictionary, file)
+    command = [os.environ["PROGRAM"], "chords.txt", "dictionary.json", "text.txt"]
+    return subprocess.run(command, check=True, capture_output=True, text=True).stdout
+
+
+def table_rows(output):
+    header, *lines = output.split("\n\n")[0].splitlines()
+    titles = ["No.", "Chords", "Translation", "Final text", "Correction"]
+    starts = [header.index(title) for title in titles]
+    return [[line[a:b].strip() for a, b in zip(starts, starts[1:] + [None])] for line in lines]
+
+
+def error_count(output):
+    return int(re.search(r"^(\d+) errors? in ", output, re.M)[1])
+
+
+entries = make_dictionary()
+chords, words, planted = dictate(entries)
+dictionary = {outline_text(outline): word for outline, word in entries.items()}
+for name, items in [("chords.txt", chords), ("text.txt", words)]:
+    with open(name, "w") as file:
+        file.write("\n".join(items))
+
+started = time.monotonic()
+output = run(dictionary)
+print(f"{len(words)} words and {error_count(output)} errors: {time.monotonic() - started:.1f} s")
+
+rows = table_rows(output)
+assert [chord.strip("[]") for row in rows for chord in row[1].split()] == chords
+assert [word for row in rows for word in row[3].split()] == words
+
+# Two unexplained corrections that touch can't always be told apart, so a few may be missed.
+found = {int(row[0]): row[4].split(":")[0] for row in rows if row[0]}
+for cause, count in collections.Counter(planted.values()).items():
+    named = sum(found.get(at) == cause for at in planted if planted[at] == cause)
+    print(f"{cause}: {named} of {count}")
+    assert named >= 0.95 * count
+
+suggested = re.findall(r"^\d+\. (?:Add|Replace) (.*)\n.* to (\d+)\.$", output, re.M)
+print(f"{len(suggested)} suggestions")
+assert len(suggested) >= 40
+assert all(int(promised) < error_count(output) for _, promised in suggested)
+
+last_entry, promised = suggested[-1]
+assert error_count(run(dictionary | json.loads("{" + last_entry + "}"))) == int(promised)
+
+everything = json.loads("{" + ",".join(entry for entry, _ in suggested) + "}")
+promised = re.search(r"With all of them, errors go from \d+ to (\d+)", output)[1]
+assert error_count(run(dictionary | everything)) == int(promised) < error_count(output)
