@@ -1,109 +1,125 @@
 // The shortest list of edits that turns one list into another (Levenshtein's distance).
 //
 // Suggestions are judged by counting these, so the list has to be the shortest however long it is,
-// which the diff library doesn't promise. The search runs from both ends, one edit at a time, and
-// divides the problem where they meet. Its time grows with the square of the number of edits, and
-// its memory with the size of the lists.
+// which the diff library doesn't promise. This finds where a shortest path crosses the middle of
+// the source, and does the same for each half (Hirschberg, 1975). It works on 64 rows of the table
+// at once (Myers, 1999), and only near its diagonal (Ukkonen, 1985). So its time grows with the
+// size of the lists times the number of edits, and its memory with their size alone.
 
 pub type Edit = keep | replace | delete | insert
 
-const unreached = -2  // One more step from here is still before the start.
+const block_size = 64
 
-// How far a search gets with a given number of edits. Diagonal k holds the points (i, i + k), where
-// the first i items of the source have become the first i + k of the target.
-type Front {
-  source: [Int],
-  target: [Int],
-  edit_count: Int,
-  furthest: List<Int>,  // The greatest i on each diagonal, with a spare one on either side.
+// The diagonals of the table, as a column less its row, that a path may use.
+data Band { low: Int, high: Int }
+
+// Returns the band that holds every path of at most `budget` edits. It's the same from either end.
+fn band_for(source: [Size], target: [Size], budget: Int) -> Band {
+  difference = target.size - source.size
+  spare = max(budget - difference.abs(), 0) / 2
+  Band { low: min(difference, 0) - spare, high: max(difference, 0) + spare }
 }
 
-fn Front.new(source: [Int], target: [Int]) -> Front {
-  furthest = List.filled(source.size + target.size + 3, unreached)
-  var front = Front { source, target, edit_count: 0, furthest }
-  front.slide(0, 0)
-  front
-}
+// `steps` holds how much each cell of a row exceeds the one to its left: -1, 0 or 1. This moves it
+// down past the rows of `block`. `masks` has a slot for each item, and is all zeros between calls.
+fn descend(edit steps: [i8], block: [Size], target: [Size], edit masks: [u64]) {
+  require 1 <= block.size <= block_size and steps.size == target.size
 
-fn Front.lowest(self) -> Int { max(-@edit_count, -@source.size) }
-fn Front.highest(self) -> Int { min(@edit_count, @target.size) }
-fn Front.reach(self, diagonal: Int) -> Int { @furthest[diagonal + @source.size + 1] }
+  for row, item in block { masks[item] |= u64(1) << row }
+  last_row = block.size - 1
 
-// Follows a diagonal for as long as the items are equal.
-fn Front.slide(edit self, diagonal: Int, from: Int) {
-  end = min(@source.size, @target.size - diagonal)
-  var at = min(from, end)
-  while at < end and @source[at] == @target[at + diagonal] { at += 1 }
-  @furthest[diagonal + @source.size + 1] = at
-}
+  // Each bit says whether a cell of the column is one more, or one less, than the cell above.
+  var rises = u64.max_value(), falls: u64 = 0
+  for column, item in target {
+    carried_gain: u64 = if steps[column] > 0 { 1 } else { 0 }
+    carried_loss: u64 = if steps[column] < 0 { 1 } else { 0 }
+    matches = masks[item] | carried_loss
+    vertical = masks[item] | falls
+    horizontal = (((matches & rises) +% rises) ^ rises) | matches
 
-fn Front.advance(edit self) {
-  @edit_count += 1
-  var below = unreached
-  for diagonal in @lowest()..@highest() + 1 {
-    here = @reach(diagonal)
-    @slide(diagonal, max(below, max(here, @reach(diagonal + 1)) + 1))
-    below = here
-  }
-}
+    // These say the same of a cell and the one to its left.
+    gains = falls | ~(horizontal | rises)
+    losses = rises & horizontal
+    steps[column] = i8((gains >> last_row) & 1) - i8((losses >> last_row) & 1)
 
-// Returns the forward search's furthest point on a diagonal where the two searches have met.
-fn meeting_point(forward: Front, backward: Front) -> (Int, Int)? {
-  last = forward.target.size - forward.source.size
-  low = max(forward.lowest(), last - backward.highest())
-  high = min(forward.highest(), last - backward.lowest())
-  for diagonal in low..high + 1 {
-    at = forward.reach(diagonal)
-    if at + backward.reach(last - diagonal) >= forward.source.size { return (at, at + diagonal) }
+    gains_above = (gains <<% 1) | carried_gain
+    rises = (losses <<% 1) | carried_loss | ~(vertical | gains_above)
+    falls = gains_above & vertical
   }
 
-  none
+  for item in block { masks[item] = 0 }
 }
 
-// Returns a point on a shortest path that has half of its edits on each side.
-fn middle(source: [Int], target: [Int]) -> (Int, Int) {
-  (reversed_source, reversed_target) = (source.reversed(), target.reversed())
-  var forward = Front(source, target), backward = Front(reversed_source, reversed_target)
+// Returns the edits from all of `source` to each prefix of `target`. A count may be too high if its
+// shortest path leaves the band, but it's never too low.
+fn distances(source: [Size], target: [Size], band: Band, edit masks: [u64]) -> List<Int> {
+  var steps = List.filled(target.size, i8(1))
+  for top in 0..source.size by block_size {
+    block = source[top..].first_items(block_size)
+    left = max(top + band.low, 0)
+    right = min(top + block.size + band.high, target.size)
+    descend(edit steps[left..right], block, target[left..right], edit masks)
+  }
+
+  var row: List<Int> = [source.size]
+  for at, step in steps { row.push(row[at] + step) }
+  row
+}
+
+// Where a shortest path crosses the middle row, and how many edits it has on each side.
+data Crossing { column: Size, edits_before: Int, edits_after: Int }
+
+// `guess` is the likely number of edits. A wrong guess only takes longer.
+fn crossing(source: [Size], target: [Size], guess: Int, edit masks: [u64]) -> Crossing {
+  middle = source.size / 2
+  var budget = max(guess, (target.size - source.size).abs())
   loop {
-    if meeting_point(forward, backward) is some(point) { return point }
-    if forward.edit_count == backward.edit_count { forward.advance() } else { backward.advance() }
+    band = band_for(source, target, budget)
+    before = distances(source[..middle], target, band, edit masks)
+    after = distances(source[middle..].reversed(), target.reversed(), band, edit masks).reversed()
+
+    var column: Size = 0
+    for at in 1..before.size {
+      if before[at] + after[at] < before[column] + after[column] { column = at }
+    }
+
+    total = before[column] + after[column]
+    if total <= budget {
+      return Crossing { column, edits_before: before[column], edits_after: after[column] }
+    }
+
+    budget = min(total, 4 * budget + block_size)
   }
 }
 
-fn add_edits(edit edits: List<Edit>, whole_source: [Int], whole_target: [Int]) {
-  var same = 0
-  while same < min(whole_source.size, whole_target.size)
-      and whole_source[same] == whole_target[same] {
-    same += 1
-  }
-
-  edits.grow_by(same, :keep)
-  (source, target) = (whole_source[same..], whole_target[same..])
-  if source.is_empty() or target.is_empty() {
+fn add_edits(
+  edit edits: List<Edit>,
+  source: [Size],
+  target: [Size],
+  guess: Int,
+  edit masks: [u64],
+) {
+  if source == target {
+    edits.grow_by(source.size, :keep)
+  } else if source.is_empty() or target.is_empty() {
     edits.grow_by(source.size, :delete)
     edits.grow_by(target.size, :insert)
-    return
-  }
-
-  // With one edit left, dividing wouldn't make the problem smaller.
-  if source[1..] == target[1..] {
-    edits.push(:replace)
-    edits.grow_by(source.size - 1, :keep)
-  } else if source[1..] == target {
-    edits.push(:delete)
-    edits.grow_by(target.size, :keep)
-  } else if source == target[1..] {
-    edits.push(:insert)
-    edits.grow_by(source.size, :keep)
+  } else if source is [item] {
+    at = target.find(item) else 0
+    edits.grow_by(at, :insert)
+    edits.push(if target[at] == item { :keep } else { :replace })
+    edits.grow_by(target.size - at - 1, :insert)
   } else {
-    (i, j) = middle(source, target)
-    add_edits(edit edits, source[..i], target[..j])
-    add_edits(edit edits, source[i..], target[j..])
+    middle = source.size / 2
+    Crossing { column, edits_before, edits_after } = crossing(source, target, guess, edit masks)
+    add_edits(edit edits, source[..middle], target[..column], edits_before, edit masks)
+    add_edits(edit edits, source[middle..], target[column..], edits_after, edit masks)
   }
 }
 
-pub fn shortest(source: [Int], target: [Int]) -> List<Edit> {
-  var edits = List<Edit>()
-  add_edits(edit edits, source, target)
+// The items should be small numbers, since each takes a slot in a table.
+pub fn shortest(source: [Size], target: [Size]) -> List<Edit> {
+  var edits = List<Edit>(), masks = List.filled(((source + target).max() else 0) + 1, u64(0))
+  add_edits(edit edits, source, target, 0, edit masks)
   edits
 }

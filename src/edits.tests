@@ -1,7 +1,7 @@
 import random
 
 // The textbook's table.
-fn plain_distance(source: [Int], target: [Int]) -> Int {
+fn plain_distance(source: [Size], target: [Size]) -> Int {
   var row = List.filled_by(target.size + 1, j => Int(j))
   for i, item in source {
     var next: List<Int> = [i + 1]
@@ -15,7 +15,7 @@ fn plain_distance(source: [Int], target: [Int]) -> Int {
   row[target.size]
 }
 
-fn check(source: [Int], target: [Int]) {
+fn check(source: [Size], target: [Size]) {
   edits = shortest(source, target)
   var i = 0, j = 0
   for step in edits {
@@ -29,7 +29,7 @@ fn check(source: [Int], target: [Int]) {
 }
 
 // Numbers from 1 up stand for every list of zeros and ones.
-fn bits(number: Int) -> List<Int> { number.to_radix(2, 1).bytes[1..].map(digit => Int(digit)) }
+fn bits(number: Int) -> List<Size> { number.to_radix(2, 1).bytes[1..].map(digit => Size(digit)) }
 
 test "every pair of short lists gets a shortest list of edits" {
   for source in 1..128 {
@@ -40,7 +40,17 @@ test "every pair of short lists gets a shortest list of edits" {
 test "so do longer ones, of very different sizes too" (seed: u64) {
   var rng = random.new(seed)
   kinds = rng.below(8) + 2
-  source = List.filled_by(rng.below(150), _ => rng.below(kinds))
-  check(source, List.filled_by(rng.below(150), _ => rng.below(kinds)))
+  source = List.filled_by(rng.below(150), _ => Size(rng.below(kinds)))
+  check(source, List.filled_by(rng.below(150), _ => Size(rng.below(kinds))))
   check(source, source.filter(_ => rng.below(10) > 0))
+}
+
+test "so do lists of many blocks, whose shortest path strays far from the diagonal" {
+  var rng = random.new(u64(each(0..40)))
+  source = List.filled_by(700, _ => Size(rng.below(50)))
+  var target = source.filter(_ => rng.below(20) > 0)
+  moved = target.split_off(target.size - rng.below(300))
+  at = rng.below(target.size)
+  check(source, target[..at] + moved + target[at..])
+  check(target[..at] + moved + target[at..], source)
 }

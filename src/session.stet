@@ -14,7 +14,7 @@ pub type Session {
   pub readonly final_words: List<Word>,
   pub readonly lower_words: List<Text>,
   pub readonly setup: Setup,
-  word_numbers: Map<Text, Int>,
+  word_numbers: Map<Text, Size>,
 }
 
 // The software's word list and its setting for the first capital aren't among the inputs. They're
@@ -34,13 +34,13 @@ pub fn Session.new(take pressed: List<Chord>, dictionary: Dictionary, final_text
   lower_words = final_words.map(word => words.lower(word.text))
   setup = setup_for(final_text, lower_words)
   word_numbers =
-    Map.of_pairs(List.filled_by(final_words.size, at => (final_words[at].text, Int(at))))
+    Map.of_pairs(List.filled_by(final_words.size, at => (final_words[at].text, Size(at + 1))))
   Session { pressed, standing, written, final_words, lower_words, setup, word_numbers }
 }
 
-// Numbers words so that they're quick to compare. Those that the final text lacks all get -1.
-pub fn Session.numbered(self, some_words: [Word]) -> List<Int> {
-  some_words.map(word => @word_numbers.get(word.text) else -1)
+// Numbers words so that they're quick to compare. Those that the final text lacks all get 0.
+pub fn Session.numbered(self, some_words: [Word]) -> List<Size> {
+  some_words.map(word => @word_numbers.get(word.text) else 0)
 }
 
 // Returns where these written chords were pressed, from the first of them to the last.
