@@ -104,7 +104,12 @@ fn choose_helpful(found: Analysis, ranked: [Trial]) -> List<Trial> {
   chosen
 }
 
-// Drops each entry that the others have made needless, as a whole name does its first part.
+fn shares_a_chord(first: Trial, second: Trial) -> Bool {
+  first.entry.outline.any(chord => second.entry.outline.has(chord))
+}
+
+// Drops each entry that the others have made needless, as a whole name does its first part. To save
+// time, it only tries those that share a chord with another.
 fn drop_needless(found: Analysis, helpful: [Trial]) -> List<Trial> {
   claim every tried in result { helpful.has(tried) }
 
@@ -112,6 +117,7 @@ fn drop_needless(found: Analysis, helpful: [Trial]) -> List<Trial> {
   for at in reverse 0..helpful.size {
     invariant every kept in chosen { helpful.has(kept) }
 
+    if chosen.count(other => shares_a_chord(other, helpful[at])) == 1 { continue }
     tried = chosen.remove(at)
     errors_now = errors_with(found, chosen)
     if errors_now <= errors { errors = errors_now } else { chosen.insert(at, tried) }
