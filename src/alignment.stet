@@ -41,8 +41,6 @@ fn covers(rows: [Row], pressed: [Chord], final_words: [Word]) -> Bool {
   chord_end == pressed.size and word_end == final_words.size
 }
 
-fn is_punctuation(word: Word) -> Bool { not word.text.char_list().any(c => words.is_word_char(c)) }
-
 // Whether the items are the same run, `times` times over.
 fn repeats<T: Equal>(items: [T], times: Size) -> Bool {
   period = items.size / times
@@ -80,8 +78,8 @@ fn divide(pair: Pair, session: Session, compared: Comparison) -> List<Pair> {
     return divide_evenly(pair, session, compared)
   }
 
-  first = corrected.find_where(word => not is_punctuation(word)) else return [pair]
-  last = corrected.find_last_where(word => not is_punctuation(word)) else first
+  first = corrected.find_where(word => not word.is_punctuation()) else return [pair]
+  last = corrected.find_last_where(word => not word.is_punctuation()) else first
   inner = Span(pair.words.start + first, pair.words.start + last + 1)
   before = Pair {
     ..pair,

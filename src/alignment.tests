@@ -32,6 +32,10 @@ test "added punctuation isn't taken for part of a missing word" {
     == ["KOE/WAUL|Kowal|missing_entry", "|,|dropped", "SAT|sat|right"]
 }
 
+test "a dash that was added isn't a wrong division" {
+  expect aligned("KAT SAT", "cat--sat") == ["KAT|cat|right", "|--|dropped", "SAT|sat|right"]
+}
+
 test "a drill is one correction for each try" {
   expect aligned("KOE WAUL SKEU KOE WAUL SKEU", "Kowalski Kowalski")
     == List.filled(2, "KOE/WAUL/SKEU|Kowalski|missing_entry")

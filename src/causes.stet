@@ -104,7 +104,7 @@ pub fn slips(
 pub fn same_letters(letters: Str, lower_words: [Text]) -> Size? {
   var rest = letters
   for at, word in lower_words {
-    rest = try rest.strip_prefix(word.replace("-", ""))
+    rest = try rest.strip_prefix(words.without_hyphens(word))
     if rest.is_empty() { return at + 1 }
   }
 

@@ -6,9 +6,11 @@ import unicode
 pub data Word { text: Text, is_attached: Bool }
 
 // Removes the differences that a word processor adds: curly quotes, and how accents are encoded.
+// A dash, which transcripts type as two hyphens, gets spaces so that it's a word of its own.
 pub fn normalize(text: Str) -> Text {
-  if text.is_ascii() { return text }
-  unicode.nfc(text).replace("‘", "'").replace("’", "'").replace("“", "\"").replace("”", "\"")
+  spaced = text.replace("--", " -- ")
+  if spaced.is_ascii() { return spaced }
+  unicode.nfc(spaced).replace("‘", "'").replace("’", "'").replace("“", "\"").replace("”", "\"")
 }
 
 pub fn is_word_char(c: Char) -> Bool {
@@ -69,8 +71,21 @@ pub fn lower(text: Str) -> Text {
 // Returns a key that two runs of words share if they differ only in capitals.
 pub fn caseless(words: [Word]) -> Text { words.map(word => lower(word.text)).join(" ") }
 
+fn is_dash(text: Str) -> Bool { text.bytes.all(byte => byte == '-') }
+
+pub fn Word.is_punctuation(self) -> Bool {
+  is_dash(@text) or not @text.char_list().any(c => is_word_char(c))
+}
+
+// A hyphen only divides letters, but a dash is kept.
+pub fn without_hyphens(text: Str) -> Text {
+  if is_dash(text) { text } else { text.replace("-", "") }
+}
+
 // Returns a key that two runs of words share if they're the same letters, however they're divided.
-pub fn letters(words: [Word]) -> Text { caseless(words).replace(" ", "").replace("-", "") }
+pub fn letters(words: [Word]) -> Text {
+  words.map(word => without_hyphens(lower(word.text))).join("")
+}
 
 pub fn with_first_letter(text: Str, change: fn(Char) -> Char) -> Text {
   (first, size) = text.bytes.decode_char(0) else return ""
