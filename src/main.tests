@@ -176,3 +176,40 @@ test "a reader that goes away ends the tool with 141" with scenarios {
     expect process.wait_for_exit(1m) == 141
   })
 }
+
+// Bits of markup and awkward text, to build definitions and final texts from.
+table Fragment | text: Str {
+  open         | `{`
+  close        | `}`
+  join         | "^"
+  glue         | "&"
+  backslash    | `\`
+  equals       | "="
+  space        | " "
+  hyphen       | "-"
+  stop         | "."
+  suffix       | `{^ing}`
+  upper        | `{*<}`
+  letter       | "a"
+  accent       | "\u{301}"
+  sharp_s      | "ß"
+  dotted_i     | "İ"
+  escape       | "\u{1b}"
+}
+
+fn joined(fragments: [Fragment]) -> Text { fragments.map(fragment => fragment.text).join("") }
+
+test "odd entries and texts get a report, with nothing in it that a terminal would act on" (
+  cat: List<Fragment>,
+  log: List<Fragment>,
+  text: List<Fragment>,
+  strokes: List<samples.Stroke>,
+) {
+  personal = dictionary.parse(`{}`)
+    .with_entry(chords.parse_file("KAT"), joined(cat))
+    .with_entry(chords.parse_file("HROG"), joined(log))
+  pressed = "KAT HROG {samples.chord_text(strokes.first_items(6))} SAT ".repeat(2)
+  found =
+    Analysis(chords.parse_file(pressed), personal, "{joined(text.first_items(20))} SAT ".repeat(2))
+  expect not report.whole(found, suggestions.advise(found)).contains("\u{1b}")
+}

@@ -19,15 +19,16 @@ fn uses_entry(found: Analysis, row: Row, outline: Outline) -> Bool {
   found.compared.draft.count_uses(outline, row.written, found.session.written) > 0
 }
 
-// Whether `replaced` has the entry that this outline has now, if any, and every row where that
-// entry was right.
+// Whether `replaced` has the entry that this outline has now, if any, and every row that uses it.
+// A corrected row counts too, since the entry may have been right there and its suffix wrong.
 spec fn discloses(found: Analysis, outline: Outline, replaced: Replaced?) -> Bool {
   existing = found.dictionary.get(outline) else return replaced is none
-  replaced is some(shown)
-    and shown.definition == existing.definition
-    and every at, row in found.rows {
-      if row.verdict is :right and uses_entry(found, row, outline) { shown.right_rows.has(at) }
+  shown = replaced else return false
+  shown.definition == existing.definition and every at, row in found.rows {
+    if uses_entry(found, row, outline) {
+      if row.verdict is :right { shown.right_rows.has(at) } else { shown.corrected_rows.has(at) }
     }
+  }
 }
 
 fn replaced_entry(found: Analysis, outline: Outline) -> Replaced? {
