@@ -73,3 +73,9 @@ test "a session that needed no proofreading has no corrections" (strokes: List<s
   rows = aligned(samples.chord_text(strokes), text)
   expect rows.all(row => row.ends_with("|right") or row.ends_with("|erased"))
 }
+
+test "another word of the final text doesn't change a spelling that was right" {
+  rows = aligned("-S -S -S -S R-R -S -S KPA -S", "sseses ssS")
+    + aligned("-S -S -S KA*PD -S R-R -S -S KPA -S", "Sseses ssS")
+  expect rows.all(row => row.ends_with("|right"))
+}

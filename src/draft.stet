@@ -36,9 +36,11 @@ pub fn Draft.joined(self, units: Span) -> Unit {
 }
 
 type Writer {
+  known: read Set<Text>,
   units: List<Unit> = [],
   words: List<Word> = [],
-  pending: Text = "",  // The text of the unit that's being written.
+  pending: Text = "",                 // The text of the unit that's being written.
+  pending_suffixes: List<Text> = [],  // Still to be added to its last word.
   pending_is_attached: Bool = false,
   pending_end: Size = 0,  // Where that unit's chords end.
   joins_next: Bool = false,
@@ -60,6 +62,7 @@ fn Writer.end_unit(edit self, chord_end: Size) {
 
 // Makes a unit of the pending text, unless it has no words.
 fn Writer.flush(edit self) {
+  @add_suffixes()
   count = @words.size
   words.add_words(edit @words, @pending, @pending_is_attached)
   @pending.clear()
@@ -89,12 +92,19 @@ fn Writer.change_last_word(edit self, change: fn(Str) -> Text) {
   @pending.add(changed)
 }
 
+fn Writer.add_suffixes(edit self) {
+  if @pending_suffixes.is_empty() { return }
+  spelled = orthography.add_suffixes(split_last_word(@pending).1, @pending_suffixes, @known)
+  @change_last_word(_ => spelled)
+  @pending_suffixes.clear()
+}
+
 fn Writer.continues_word(self, text: Str) -> Bool {
   (first, _) = text.bytes.decode_char(0) else return false
   words.is_word_char(first) and not split_last_word(@pending).1.is_empty()
 }
 
-fn Writer.write(edit self, piece: Piece, chords: Span, known: Set<Text>) {
+fn Writer.write(edit self, piece: Piece, chords: Span) {
   joins = @joins_next or piece.joins_before or (piece.is_glue and @follows_glue)
   @joins_next = piece.joins_after
   @follows_glue = piece.is_glue
@@ -104,6 +114,9 @@ fn Writer.write(edit self, piece: Piece, chords: Span, known: Set<Text>) {
   text = if case is some(due) { with_case(piece.text, due) } else { piece.text }
 
   continues_word = joins and @continues_word(text)
+  is_suffix = continues_word and piece.is_suffix
+  if not is_suffix { @add_suffixes() }
+
   if @pending_end <= chords.start and not continues_word {
     is_attached = joins and @pending.trim_end().size == @pending.size
     @flush()
@@ -113,18 +126,15 @@ fn Writer.write(edit self, piece: Piece, chords: Span, known: Set<Text>) {
   }
 
   @pending_end = chords.end
-  if continues_word and piece.is_suffix {
-    @change_last_word(word => orthography.add_suffix(word, text, known))
-  } else {
-    @pending.add(text)
-  }
+  if is_suffix { @pending_suffixes.push(text) } else { @pending.add(text) }
 }
 
-fn Writer.perform(edit self, action: Action, chords: Span, known: Set<Text>) {
+fn Writer.perform(edit self, action: Action, chords: Span) {
   match action {
-    :write(piece) => @write(piece, chords, known)
+    :write(piece) => @write(piece, chords)
     :next_case(case) => @next_case = case
     :last_case(case) => {
+      if case is :upper { @add_suffixes() }  // The other cases change only the first letter.
       @change_last_word(word => with_case(word, case))
       @pending_end = chords.end
     }
@@ -146,13 +156,13 @@ pub fn from_translations(
   dictionary: Dictionary,
   setup: Setup,
 ) -> Draft {
-  var writer = Writer { next_case: if setup.starts_capitalized { :capitalized } else { none } }
+  var writer = Writer {
+    known: setup.known,
+    next_case: if setup.starts_capitalized { :capitalized } else { none },
+  }
+
   for part in translations {
-    part.each_action(
-      written,
-      dictionary,
-      action => writer.perform(action, part.chords, setup.known),
-    )
+    part.each_action(written, dictionary, action => writer.perform(action, part.chords))
   }
 
   writer.flush()

@@ -35,7 +35,9 @@ fn parse_affix(command: Str) -> Piece {
     text,
     joins_before,
     joins_after,
-    is_suffix: joins_before and not joins_after and text.bytes.all(byte => byte.is_letter()),
+    is_suffix: joins_before
+      and not joins_after
+      and text.bytes.all(byte => byte.is_letter() or byte == '\''),
     passes_case: inner.starts_with("~|"),
   }
 }

@@ -1,6 +1,8 @@
 // English spelling rules for adding a suffix to a word.
 import ./words
 
+const max_choices = 16  // Every spelling of a word with four suffixes.
+
 fn is_vowel(letter: u8) -> Bool { letter is 'a' | 'e' | 'i' | 'o' | 'u' }
 fn is_consonant(letter: u8) -> Bool { letter.is_letter() and not is_vowel(letter) }
 
@@ -27,6 +29,7 @@ data Ending { dropped: Size, text: Text, doubles: Bool = false }
 fn ending_by_rule(word: Str, suffix: Str) -> Ending? {
   [.., second_last, last] = word.bytes else return none
   first = try suffix.bytes.first()
+  if not first.is_letter() { return none }
   starts_with_vowel = is_vowel(first) or suffix == "y"
 
   if last == 'y' and is_consonant(second_last) {
@@ -55,15 +58,24 @@ fn ending_by_rule(word: Str, suffix: Str) -> Ending? {
   none
 }
 
-// No rule tells "admitted" from "visited", so steno software asks a word list. `known` stands in
-// for that list, and is in lower case.
-pub fn add_suffix(word: Str, suffix: Str, known: Set<Text>) -> Text {
+// Returns the ways to spell a word with a suffix, the likelier first.
+fn spellings(word: Str, suffix: Str) -> List<Text> {
   plain = "{word}{suffix}"
   lower = word.lower_ascii()
-  ending = ending_by_rule(lower, suffix) else return plain
+  ending = ending_by_rule(lower, suffix) else return [plain]
   ruled = "{word[..word.size - ending.dropped]}{ending.text}"
-  if known.has(words.lower(ruled)) { return ruled }
+  if ending.doubles and syllable_count(lower) > 1 { [plain, ruled] } else { [ruled, plain] }
+}
 
-  doubles_long_word = ending.doubles and syllable_count(lower) > 1
-  if known.has(words.lower(plain)) or doubles_long_word { plain } else { ruled }
+// No rule tells "admitted" from "visited", so steno software asks a word list. `known` stands in
+// for that list, and is in lower case. It may have "beginnings" without "beginning", so it's only
+// asked about the finished word.
+pub fn add_suffixes(word: Str, suffixes: [Text], known: Set<Text>) -> Text {
+  var choices: List<Text> = [word]
+  for suffix in suffixes {
+    choices = choices.flat_map(choice => spellings(choice, suffix))
+    choices.truncate(max_choices)
+  }
+
+  choices.first_where(choice => known.has(words.lower(choice))) else choices[0]
 }

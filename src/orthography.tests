@@ -1,7 +1,12 @@
+fn add_suffix(word: Str, suffix: Str, known: Set<Text>) -> Text {
+  add_suffixes(word, [suffix], known)
+}
+
 test "a suffix follows the spelling rules" {
   (word, suffix, expected) = each(
     ("walk", "ed", "walked"),
     ("party", "s", "parties"),
+    ("party", "'s", "party's"),
     ("day", "s", "days"),
     ("Try", "ed", "Tried"),
     ("try", "ing", "trying"),
@@ -30,6 +35,12 @@ test "a known word settles what the rules can't" {
   expect add_suffix("Admit", "ed", known) == "Admitted"
   expect add_suffix("be", "ing", known) == "being"
   expect add_suffix("stomach", "s", known) == "stomachs"
+}
+
+test "only the finished word has to be known" {
+  known: Set<Text> = Set.of(["beginnings", "planer", "planners"])
+  expect add_suffixes("begin", ["ing", "s"], known) == "beginnings"
+  expect add_suffixes("plan", ["er", "s"], known) == "planners"
 }
 
 test "a suffix can follow any text" (word: Text) {
