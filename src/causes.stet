@@ -85,6 +85,8 @@ pub fn slips(
   session: Session,
   dictionary: Dictionary,
 ) -> List<Reading> {
+  require at < written.size
+
   if written.size > max_slipped_chords { return [] }
   var repairs = written[at].neighbors()
     .filter(
