@@ -1,8 +1,8 @@
 # Notes
 
 ## Open questions
-- SPEC.md names no file formats or steno theory. The program follows Plover's: English steno order, a JSON dictionary, and `*` to erase. A dictionary in RTF/CRE has to be converted first.
-- SPEC.md doesn't say what an error is. Here it's a word or punctuation mark that has to be added, removed or replaced to turn the translation into the final text, by the shortest way.
+- SPEC.md names no file formats or steno theory. The program follows Plover's: English steno order, one JSON dictionary, and `*` to erase. A dictionary in RTF/CRE has to be converted first.
+- SPEC.md doesn't say what an error is. Here it's a word or punctuation mark that has to be added, removed or replaced to turn the translation into the final text, by the shortest way. Capitals count.
 - SPEC.md doesn't say how often a problem has to repeat. Here a suggestion has to fix two places.
 
 ## Rules that must always hold
@@ -12,3 +12,14 @@
 4. I'm never told to replace an entry without seeing every passage where it was right.
 5. I see every place that a suggested entry would damage.
 6. My files are never changed.
+
+## Other rules
+- An entry of `=undo` makes its chord an eraser, and any other entry for `*` stops it from being one. An eraser with nothing left to erase does nothing.
+- The longest entry wins, but never takes part of an earlier one. A chord with no entry may have -Z, -D, -S or -G folded in as a suffix. Otherwise it writes its digits or its raw steno.
+- If two entries have the same keys, the last wins. One whose outline isn't steno is skipped, with a warning.
+- `{#Return}` and `{#Tab}` separate words. Other commands, such as `{MODE:CAPS}` and `{*?}`, write nothing, and get a warning if the session uses them.
+- Each punctuation mark counts as a word, and so does `--`. Hyphens and apostrophes belong to their word. Line breaks, spaces around punctuation, curly quotes and the encoding of accents make no difference.
+- The translation starts with a capital if the final text does. Where a suffix could be spelled two ways, as in "admitted" and "visited", a spelling that's in the final text wins.
+- A slip or a division is looked for across at most five translated words or phrases. A division spans at most 8 chords, and a slip 24. If both would explain a correction, it's a division.
+- A place is fixed if it has fewer errors with the entry, and damaged if it has more. Only the first three fixed places are quoted.
+- A suggestion may take in a neighboring word, as "their own" does. Suggestions are ordered by places fixed less twice the places damaged, and one that adds nothing to the others is left out.

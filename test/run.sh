@@ -33,3 +33,9 @@ expect_text err 'no such file or folder'
 
 expect_exit 0 "$PROGRAM" --help
 expect_text out usage
+
+# README.md's example.
+example=$(dirname "$0")/../example
+expect_exit 0 "$PROGRAM" "$example/chords.txt" "$example/dictionary.json" "$example/text.txt"
+expect_text out '2. Add "THR/KHRAOEUPBT": "their client"'
+expect_text out 'With all of them, errors go from 13 to 3.'
