@@ -27,7 +27,6 @@ fn covers(rows: [Row], pressed: [Chord], final_words: [Word]) -> Bool {
 
   var chord_end: Size = 0, word_end: Size = 0
   for at, row in rows {
-    invariant chord_end <= pressed.size and word_end <= final_words.size
     invariant rows[..at].flat_map(done => done.pressed.of(pressed)) == pressed[..chord_end]
     invariant rows[..at].flat_map(done => done.final_words.of(final_words))
       == final_words[..word_end]

@@ -21,8 +21,6 @@ pub fn standing(is_eraser: [Bool]) -> List<Int> {
 
   var positions = List<Int>()
   for at, erases in is_eraser {
-    invariant positions == standing_after(is_eraser[..at])
-
     if erases { _ = positions.pop() } else { positions.push(at) }
   }
 

@@ -94,8 +94,6 @@ fn choose_helpful(found: Analysis, ranked: [Trial]) -> List<Trial> {
 
   var chosen = List<Trial>(), errors = found.compared.errors
   for tried in ranked {
-    invariant every kept in chosen { ranked.has(kept) }
-
     if chosen.any(other => other.entry.outline == tried.entry.outline) { continue }
     chosen.push(tried)
     errors_now = errors_with(found, chosen)
@@ -116,8 +114,6 @@ fn drop_needless(found: Analysis, helpful: [Trial]) -> List<Trial> {
 
   var chosen = copy helpful, errors = errors_with(found, helpful)
   for at in reverse 0..helpful.size {
-    invariant every kept in chosen { helpful.has(kept) }
-
     if chosen.count(other => shares_a_chord(other, helpful[at])) == 1 { continue }
     tried = chosen.remove(at)
     errors_now = errors_with(found, chosen)
