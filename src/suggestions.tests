@@ -4,7 +4,8 @@ import ./samples
 fn suggested(pressed: Str, text: Str) -> List<Text> {
   advise(samples.analyze(pressed, text)).suggestions.map(suggestion => {
     Trial { entry, fixed, damaged, .. } = suggestion.trial
-    "{chords.outline_text(entry.outline)}={entry.definition} +{trial.count(fixed)} -{trial.count(damaged)}"
+    outline = chords.outline_text(entry.outline)
+    "{outline}={entry.definition} +{trial.count(fixed)} -{trial.count(damaged)}"
   })
 }
 

@@ -10,7 +10,8 @@ pub data Word { text: Text, is_attached: Bool }
 pub fn normalize(text: Str) -> Text {
   spaced = text.replace("--", " -- ")
   if spaced.is_ascii() { return spaced }
-  unicode.nfc(spaced).replace("‘", "'").replace("’", "'").replace("“", "\"").replace("”", "\"")
+  composed = unicode.nfc(spaced)
+  composed.replace("‘", "'").replace("’", "'").replace("“", "\"").replace("”", "\"")
 }
 
 pub fn is_word_char(c: Char) -> Bool {
