@@ -100,6 +100,36 @@ test "however many passages an old entry had right, all are shown" with scenario
   })
 }
 
+fn expect_report(pressed: Str, entries: Str, text: Str, expected: Str) {
+  with_session(pressed, text, () => {
+    write_file("dictionary", entries)
+    expect run_command(arguments) == CommandResult { stdout: expected }
+  })
+}
+
+test "an untranslated chord with an asterisk or the number bar is one error" with scenarios {
+  pressed = "KA*R SAT TP-PL HE WAS #KRUB TP-PL"
+  entries = `{"HE": "he", "SAT": "sat", "WAS": "was", "TP-PL": "{.}"}`
+  text = "Carr sat. He was tired.\n"
+  expect_report(pressed, entries, text, """
+    No.  Chords  Translation  Final text  Correction
+    1    KA*R    KA*R         Carr        missing entry
+    2    SAT     sat          sat
+    3    TP-PL   .            .
+    4    HE      He           He
+    5    WAS     was          was
+    6    #KRUB   #KRUB        tired       missing entry
+    7    TP-PL   .            .
+
+    7 chords (0 erased or erasing), 7 final words
+    2 errors in 2 corrections
+      missing entry: 2
+
+    No entries to suggest.
+
+    """)
+}
+
 // Runs the tool with these entries pasted at the end of the dictionary, and reads its error count.
 fn errors_with(entries: [Text]) -> Int {
   original = samples.entries.utf8_lossy()
