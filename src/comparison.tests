@@ -1,4 +1,7 @@
+import ./chords
 import ./samples
+import ./translation
+import ./words
 
 fn errors(pressed: Str, text: Str) -> Int {
   (practice, personal) = samples.load(pressed, text)
@@ -38,4 +41,72 @@ test "a mistake that's erased changes nothing" (
   text = samples.final_text(final_words)
   expect errors(samples.chord_text(before + [mistake, :eraser] + after), text)
     == errors(samples.chord_text(before + after), text)
+}
+
+// Draws from the whole keyboard. Returns none for a chord that the sample dictionary may translate.
+fn undefined_chord(bits: u32, has_asterisk: Bool, has_number_bar: Bool) -> Text? {
+  var text = if has_number_bar { "#" } else { "" }
+  for key, letter in "STKPWHRAO*EUFRPBLGTSDZ".bytes {
+    if key == 12 and not text.bytes.any(byte => "AO*EU".has(byte)) { text.add("-") }
+    if (letter == '*' and has_asterisk) or ((bits >> key) & 1) == 1 { text.push(letter) }
+  }
+
+  chord = try chords.parse(text)
+  personal = dictionary.parse(samples.entries)
+  if personal.is_eraser(chord) or translation.may_translate(chord, personal) { return none }
+  chord.text()
+}
+
+// Where a chord may stand: among which chords, and in what text. Each has "_" in the chord's place.
+table Surroundings | pressed: Str      | text: Str {
+  alone            | "_"               | "_"
+  in_phrase        | "A _ SAT TP-PL"   | "a _ sat."
+  twice            | "_ _"             | "_ _"
+  in_quotes        | "A KW-GS _ KR-GS" | `a "_"`
+  prefixed         | "A RE _"          | "a re_"
+  suffixed         | "A _ -S"          | "a _s"
+  compound         | "A _ TK-LS SAT"   | "a _sat"
+}
+
+test "an untranslated chord is one error whatever its keys, and none if it's left in the text" (
+  bits: u32,
+  has_asterisk: Bool,
+  has_number_bar: Bool,
+) {
+  steno = undefined_chord(bits, has_asterisk, has_number_bar) else return
+  for around in Surroundings.all {
+    pressed = around.pressed.replace("_", steno)
+    places = around.text.count("_")
+    corrected = around.text.replace("_", "ox")
+    (blank, personal) = samples.load(pressed, "")
+    left_in = words.join(compare(blank, personal).draft.words)
+
+    expect errors(pressed, corrected) == places
+    expect errors(pressed, left_in) == 0
+    expect errors("{pressed} TO {pressed}", "{corrected} to {left_in}") == places
+  }
+
+  expect errors("A {steno} SAT", "a sat") == 1
+}
+
+test "raw steno that was left in the text is still one word once its chord has an entry" (
+  bits: u32,
+  has_asterisk: Bool,
+  has_number_bar: Bool,
+) {
+  steno = undefined_chord(bits, has_asterisk, has_number_bar) else return
+  (practice, personal) = samples.load("A {steno} SAT", "a {steno} sat")
+  outline = chords.parse_file(steno)
+  expect compare(practice, personal.with_entry(outline, "ox")).errors == 1
+  expect compare(practice, personal.with_entry(outline, steno)).errors == 0
+}
+
+test "an asterisk or a number sign that isn't raw steno is a word of its own" {
+  expect errors("A", "a #12") == 2 and errors("A", "a 5*6") == 3
+  expect errors("A PW*", "a b*") == 1
+
+  (practice, personal) = samples.load("A S KA*R T", "a #Carr*")
+  marked =
+    personal.with_entry(chords.parse_file("S"), `{~|#^}`).with_entry(chords.parse_file("T"), `{^*}`)
+  expect compare(practice, marked).errors == 1
 }
