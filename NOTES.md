@@ -8,10 +8,11 @@
 ## Rules that must always hold
 1. Every chord that I wrote, erased or not, and every word of my final text appears once in the alignment, in order.
 2. A chord that I erased never reaches the translation, and erasing takes back nothing else.
-3. If I add a suggested entry and translate the session again, I get fewer errors.
+3. If I paste a suggested entry into my dictionary, I get just the number of errors that the report promised, and that's fewer than before.
 4. I'm never told to replace an entry without seeing every passage where it was right.
 5. I see every place that a suggested entry would damage.
 6. My files are never changed.
+7. An untranslated chord that stands for one word is one error, whichever keys are in it.
 
 ## Other rules
 - An entry of `=undo` makes its chord an eraser, and any other entry for `*` stops it from being one. An eraser with nothing left to erase does nothing.
@@ -19,6 +20,7 @@
 - If two entries have the same keys, the last wins. One whose outline isn't steno is skipped, with a warning.
 - `{#Return}` and `{#Tab}` separate words. Other commands, such as `{MODE:CAPS}` and `{*?}`, write nothing, and get a warning if the session uses them.
 - Each punctuation mark counts as a word, and so does `--`. Hyphens and apostrophes belong to their word. Line breaks, spaces around punctuation, curly quotes and the encoding of accents make no difference.
+- When errors are counted, raw steno is one word, together with any affix. So is any text that spells one of the session's chords, even a chord that has an entry. The summary's number of final words still counts each `*` and `#` as a mark.
 - The translation starts with a capital if the final text does. Where a suffix could be spelled two ways, as in "admitted" and "visited", a spelling that's in the final text wins.
 - A slip or a division is looked for across at most five translated words or phrases. A division spans at most 8 chords, and a slip 24. If both would explain a correction, it's a division.
 - A place is fixed if it has fewer errors with the entry, and damaged if it has more. Only the first three fixed places are quoted.

@@ -2,8 +2,10 @@
 import ./dictionary { Dictionary }
 import ./draft { Draft }
 import ./edits
+import ./raw_steno
 import ./session { Session }
 import ./span { Span }
+import ./words { Word }
 
 // A point on the shortest path of edits: how many written chords, draft words, final words and
 // errors come before it.
@@ -16,21 +18,52 @@ pub type Comparison {
   pub readonly checkpoints: List<Checkpoint>,
 }
 
-fn Checkpoint.pass(edit self, step: edits.Edit) {
-  if step is not :insert { @draft_words += 1 }
-  if step is not :delete { @final_words += 1 }
+// Some words as errors are counted: in runs, each of which is a word or a chord's raw steno.
+data Counted { runs: List<Span>, numbers: List<Size>, passed: Size = 0 }
+
+fn Counted.new(
+  some_words: [Word],
+  steno: Set<Text>,
+  session: Session,
+  edit steno_numbers: Map<Text, Size>,
+) -> Counted {
+  runs = raw_steno.group(some_words, steno)
+  numbers = runs.map(run => {
+    if run.size() == 1 { return session.number(some_words[run.start]) }
+    unused = session.final_words.size + 1 + steno_numbers.size
+    steno_numbers.get_or_insert(words.join(run.of(some_words)), unused)
+  })
+
+  Counted { runs, numbers }
+}
+
+// Returns where the next run ends.
+fn Counted.pass(edit self) -> Size {
+  @passed += 1
+  @runs[@passed - 1].end
+}
+
+fn Checkpoint.pass(edit self, step: edits.Edit, edit drafted: Counted, edit corrected: Counted) {
+  if step is not :insert { @draft_words = drafted.pass() }
+  if step is not :delete { @final_words = corrected.pass() }
   if step is not :keep { @errors += 1 }
 }
 
 pub fn compare(session: Session, dictionary: Dictionary) -> Comparison {
   translated = Draft(session.written, dictionary, session.setup)
-  steps = edits.shortest(session.numbered(translated.words), session.numbered(session.final_words))
+
+  // Raw steno that was left in the final text stays one word if its chord is given an entry.
+  steno = session.steno.union(translated.steno)
+  var steno_numbers = Map<Text, Size>()
+  var drafted = Counted(translated.words, steno, session, edit steno_numbers)
+  var corrected = Counted(session.final_words, steno, session, edit steno_numbers)
+  steps = edits.shortest(drafted.numbers, corrected.numbers)
 
   var point = Checkpoint { chords: 0, draft_words: 0, final_words: 0, errors: 0 }, next = 0
   var checkpoints: List<Checkpoint> = [point]
   for unit in translated.units {
     while point.draft_words < unit.words.end {
-      point.pass(steps[next])
+      point.pass(steps[next], edit drafted, edit corrected)
       next += 1
     }
 
@@ -38,7 +71,7 @@ pub fn compare(session: Session, dictionary: Dictionary) -> Comparison {
     checkpoints.push(point)
   }
 
-  for step in steps[next..] { point.pass(step) }
+  for step in steps[next..] { point.pass(step, edit drafted, edit corrected) }
   checkpoints.push(point)
   Comparison { draft: translated, errors: point.errors, checkpoints }
 }

@@ -60,7 +60,7 @@ fn undefined_chord(bits: u32, has_asterisk: Bool, has_number_bar: Bool) -> Text?
 // Where a chord may stand: among which chords, and in what text. Each has "_" in the chord's place.
 table Surroundings | pressed: Str      | text: Str {
   alone            | "_"               | "_"
-  in_phrase        | "A _ SAT TP-PL"   | "a _ sat."
+  in_phrase        | "A _ KW-BG SAT"   | "a _, sat"
   twice            | "_ _"             | "_ _"
   in_quotes        | "A KW-GS _ KR-GS" | `a "_"`
   prefixed         | "A RE _"          | "a re_"

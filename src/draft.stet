@@ -4,6 +4,7 @@ import ./chords { Chord, Outline }
 import ./dictionary { Dictionary }
 import ./markup { Action, Case, Piece }
 import ./orthography
+import ./raw_steno
 import ./span { Span }
 import ./translation { Translation }
 import ./words { Word }
@@ -12,7 +13,12 @@ import ./words { Word }
 // writes nothing goes with the next unit.
 pub data Unit { chords: Span, words: Span }
 
-pub data Draft { translations: List<Translation>, units: List<Unit>, words: List<Word> }
+pub data Draft {
+  translations: List<Translation>,
+  units: List<Unit>,
+  words: List<Word>,
+  steno: Set<Text>,  // The raw steno that it has, with any affixes.
+}
 
 // Returns the translations that start within these chords.
 pub fn Draft.translations_in(self, chords: Span) -> [Translation] {
@@ -39,12 +45,15 @@ type Writer {
   known: read Set<Text>,
   units: List<Unit> = [],
   words: List<Word> = [],
+  steno: Set<Text> = Set(),
   pending: Text = "",                 // The text of the unit that's being written.
   pending_suffixes: List<Text> = [],  // Still to be added to its last word.
   pending_is_attached: Bool = false,
+  pending_has_steno: Bool = false,
   pending_end: Size = 0,  // Where that unit's chords end.
   joins_next: Bool = false,
   follows_glue: Bool = false,
+  follows_steno: Bool = false,
   next_case: Case? = none,
 }
 
@@ -65,7 +74,12 @@ fn Writer.flush(edit self) {
   @add_suffixes()
   count = @words.size
   words.add_words(edit @words, @pending, @pending_is_attached)
+  if @pending_has_steno {
+    for spelling in raw_steno.spellings_in(@pending) { @steno.add(spelling) }
+  }
+
   @pending.clear()
+  @pending_has_steno = false
   if @words.size > count { @end_unit(@pending_end) }
 }
 
@@ -99,9 +113,10 @@ fn Writer.add_suffixes(edit self) {
   @pending_suffixes.clear()
 }
 
-fn Writer.continues_word(self, text: Str) -> Bool {
-  (first, _) = text.bytes.decode_char(0) else return false
-  words.is_word_char(first) and not split_last_word(@pending).1.is_empty()
+fn Writer.continues_word(self, piece: Piece) -> Bool {
+  (first, _) = piece.text.bytes.decode_char(0) else return false
+  (piece.is_steno or words.is_word_char(first))
+    and (@follows_steno or not split_last_word(@pending).1.is_empty())
 }
 
 fn Writer.write(edit self, piece: Piece, chords: Span) {
@@ -113,7 +128,7 @@ fn Writer.write(edit self, piece: Piece, chords: Span) {
   case = if piece.passes_case { none } else { @next_case.take() }
   text = if case is some(due) { with_case(piece.text, due) } else { piece.text }
 
-  continues_word = joins and @continues_word(text)
+  continues_word = joins and @continues_word(piece)
   is_suffix = continues_word and piece.is_suffix
   if not is_suffix { @add_suffixes() }
 
@@ -126,6 +141,8 @@ fn Writer.write(edit self, piece: Piece, chords: Span) {
   }
 
   @pending_end = chords.end
+  if not is_suffix { @follows_steno = piece.is_steno }
+  if piece.is_steno { @pending_has_steno = true }
   if is_suffix { @pending_suffixes.push(text) } else { @pending.add(text) }
 }
 
@@ -167,7 +184,12 @@ pub fn from_translations(
 
   writer.flush()
   if writer.last_unit().chords.end < written.size { writer.end_unit(written.size) }
-  Draft { translations, units: take writer.units, words: take writer.words }
+  Draft {
+    translations,
+    units: take writer.units,
+    words: take writer.words,
+    steno: take writer.steno,
+  }
 }
 
 pub fn Draft.new(written: [Chord], dictionary: Dictionary, setup: Setup) -> Draft {

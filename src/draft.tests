@@ -29,6 +29,7 @@ test "chords are written as Plover writes them" {
 test "a unit is the fewest chords that write whole words" {
   expect units_of("RE STOP -G OFT TP-PL") == "3:restopping|1:of the|1:."
   expect units_of("KPA KAT HROG R-R SEUR KA*PD KPA") == "3:Catalog|3:Sir|1:"
+  expect units_of("RE #KRUB KA* -S -S") == "2:re#KRUB|3:KA*ss"
   expect units_of("") == ""
 }
 

@@ -10,6 +10,7 @@ pub data Piece {
   is_glue: Bool = false,      // It joins other glue, as fingerspelled letters and digits do.
   is_suffix: Bool = false,    // It may change the spelling of the word before it.
   passes_case: Bool = false,  // A capital that's due goes to the next piece, as after a quote.
+  is_steno: Bool = false,     // It's the keys of a chord that has no entry.
 }
 
 pub type Action =

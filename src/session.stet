@@ -14,6 +14,7 @@ pub type Session {
   pub readonly final_words: List<Word>,
   pub readonly lower_words: List<Text>,
   pub readonly setup: Setup,
+  pub readonly steno: Set<Text>,  // The raw steno of each written chord that isn't one word.
   word_numbers: Map<Text, Size>,
 }
 
@@ -33,15 +34,14 @@ pub fn Session.new(take pressed: List<Chord>, dictionary: Dictionary, final_text
   final_words = words.split(final_text)
   lower_words = final_words.map(word => words.lower(word.text))
   setup = setup_for(final_text, lower_words)
+  steno = Set.of(written.map(chord => chord.text()).filter(text => words.split(text).size > 1))
   word_numbers =
     Map.of_pairs(List.filled_by(final_words.size, at => (final_words[at].text, Size(at + 1))))
-  Session { pressed, standing, written, final_words, lower_words, setup, word_numbers }
+  Session { pressed, standing, written, final_words, lower_words, setup, steno, word_numbers }
 }
 
 // Numbers words so that they're quick to compare. Those that the final text lacks all get 0.
-pub fn Session.numbered(self, some_words: [Word]) -> List<Size> {
-  some_words.map(word => @word_numbers.get(word.text) else 0)
-}
+pub fn Session.number(self, word: Word) -> Size { @word_numbers.get(word.text) else 0 }
 
 // Returns where these written chords were pressed, from the first of them to the last.
 pub fn Session.pressed_span(self, written: Span) -> Span {

@@ -28,7 +28,9 @@ pub fn Translation.each_action(
   perform: fn(markup.Action),
 ) {
   if @source is :number(digits) { return perform(markup.plain(digits)) }
-  if @source is :undefined { return perform(markup.plain(written[@chords.start].text())) }
+  if @source is :undefined {
+    return perform(:write(markup.Piece { text: written[@chords.start].text(), is_steno: true }))
+  }
 
   for outline in @outlines(written) {
     entry = dictionary.get(outline) else panic("a translation's entries are in its dictionary")

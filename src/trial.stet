@@ -2,6 +2,7 @@
 import ./chords { Outline }
 import ./comparison { Checkpoint, Comparison }
 import ./dictionary { Dictionary }
+import ./raw_steno
 import ./session { Session }
 import ./span { Span }
 import ./words { Word }
@@ -43,8 +44,8 @@ fn drafted(compared: Comparison, start: Checkpoint, end: Checkpoint) -> [Word] {
 }
 
 // Counts the words at the end that are right in both translations. The paths may meet a little
-// after a change, and those words are no part of it.
-fn unchanged_ending(before: [Word], after: [Word], corrected: [Word]) -> Size {
+// after a change, and those words are no part of it. The last keys of raw steno aren't such a word.
+fn unchanged_ending(before: [Word], after: [Word], corrected: [Word], steno: Set<Text>) -> Size {
   var size = 0
   while size < min(min(before.size, after.size), corrected.size) {
     text = corrected[corrected.size - 1 - size].text
@@ -55,7 +56,9 @@ fn unchanged_ending(before: [Word], after: [Word], corrected: [Word]) -> Size {
     size += 1
   }
 
-  size
+  raw_steno.group(before, steno)
+    .filter(run => run.start >= before.size - size)
+    .sum(run => run.size())
 }
 
 // `before` is the session's comparison with `dictionary`.
@@ -77,7 +80,8 @@ pub fn run(entry: NewEntry, session: Session, dictionary: Dictionary, before: Co
     old_words = drafted(before, start.before, end.before)
     new_words = drafted(after, start.after, end.after)
     corrected = Span(start.before.final_words, end.before.final_words)
-    unchanged = unchanged_ending(old_words, new_words, corrected.of(session.final_words))
+    unchanged =
+      unchanged_ending(old_words, new_words, corrected.of(session.final_words), before.draft.steno)
     place = Place {
       written,
       final_words: Span(corrected.start, corrected.end - unchanged),

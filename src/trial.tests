@@ -40,6 +40,11 @@ test "each try of a drill is a place, and a side effect that helps isn't" {
   expect (errors, period.errors) == (2, 0) and count(period.fixed) == 1
 }
 
+test "raw steno is quoted whole, even if its last keys spell the final word" {
+  (_, trial) = tried("#KR*E", "E", "A #KR*E SAT", "a E sat")
+  expect changes(trial.fixed) == ["#KR*E>E"]
+}
+
 test "an entry that changes no word fixes and damages nothing" (
   strokes: List<samples.Stroke>,
   final_words: List<samples.FinalWord>,
