@@ -130,6 +130,112 @@ test "an untranslated chord with an asterisk or the number bar is one error" wit
     """)
 }
 
+test "an entry keeps the capitals of an abbreviation" with scenarios {
+  pressed = "A*EUDZ WAS THR TP-PL HE SAT TP-PL A*EUDZ WAS TP-PL"
+  entries =
+    `{"WAS": "was", "THR": "there", "TP-PL": "{.}", "HE": "he", "SAT": "sat", ` + `"AEUDZ": "aids"}`
+  text = "AIDS was there. He sat. AIDS was.\n"
+  expect_report(pressed, entries, text, """
+    No.  Chords  Translation  Final text  Correction
+    1    A*EUDZ  A*EUDZ       AIDS        finger slip: meant AEUDZ
+    2    WAS     was          was
+    3    THR     there        there
+    4    TP-PL   .            .
+    5    HE      He           He
+    6    SAT     sat          sat
+    7    TP-PL   .            .
+    8    A*EUDZ  A*EUDZ       AIDS        finger slip: meant AEUDZ
+    9    WAS     was          was
+    10   TP-PL   .            .
+
+    10 chords (0 erased or erasing), 10 final words
+    2 errors in 2 corrections
+      finger slip: 2
+
+    Suggested entries
+
+    1. Add "A*EUDZ": "AIDS"
+       Fixes 2 places and damages 0. Errors go from 2 to 0.
+       Fixes:
+         chord 1: [AIDS] was there. He  ("A*EUDZ" becomes "AIDS")
+         chord 8: . He sat. [AIDS] was.  ("A*EUDZ" becomes "AIDS")
+
+    """)
+}
+
+test "an entry keeps the capital of the A. that starts an answer" with scenarios {
+  pressed = "STKPWHR TKEUD U SAOE H-F -FRPBLGT KWRE TP-PL STKPWHR WAS HE H-F -FRPBLGT HE WAS TP-PL"
+  entries = `{"STKPWHR": "{^\n^}Q{.}", "-FRPBLGTS": "{^\n^}A{.}", "TKEUD": "did", "U": "you", `
+    + `"SAOE": "see", "H-F": "{?}", "KWRE": "yes", "TP-PL": "{.}", "WAS": "was", `
+    + `"HE": "he", "AEU": "a"}`
+  text = "Q. Did you see?\nA. Yes.\nQ. Was he?\nA. He was.\n"
+  expect_report(pressed, entries, text, """
+    No.  Chords    Translation  Final text  Correction
+    1    STKPWHR   Q.           Q.
+    2    TKEUD     Did          Did
+    3    U         you          you
+    4    SAOE      see          see
+    5    H-F       ?            ?
+    6    -FRPBLGT  -FRPBLGT     A.          finger slip: meant -FRPBLGTS
+    7    KWRE      yes          Yes         capitals
+    8    TP-PL     .            .
+    9    STKPWHR   Q.           Q.
+    10   WAS       Was          Was
+    11   HE        he           he
+    12   H-F       ?            ?
+    13   -FRPBLGT  -FRPBLGT     A.          finger slip: meant -FRPBLGTS
+    14   HE        he           He          capitals
+    15   WAS       was          was
+    16   TP-PL     .            .
+
+    16 chords (0 erased or erasing), 20 final words
+    6 errors in 4 corrections
+      finger slip: 2
+      capitals: 2
+
+    Suggested entries
+
+    1. Add "-FRPBLGT": "A\{.}"
+       Fixes 2 places and damages 0. Errors go from 6 to 0.
+       Fixes:
+         chord 6: Did you see? [A. Yes]. Q. Was  ("-FRPBLGT yes" becomes "A. Yes")
+         chord 13: . Was he? [A. He] was.  ("-FRPBLGT he" becomes "A. He")
+
+    """)
+}
+
+test "an entry drops the capital of an A that starts a sentence" with scenarios {
+  pressed = "AEUF KAR SAT TP-PL AEUF HRAUR WAS THR TP-PL"
+  entries = `{"AEU": "a", "KAR": "car", "SAT": "sat", "TP-PL": "{.}", "HRAUR": "lawyer", `
+    + `"WAS": "was", "THR": "there"}`
+  text = "A car sat. A lawyer was there.\n"
+  expect_report(pressed, entries, text, """
+    No.  Chords  Translation  Final text  Correction
+    1    AEUF    AEUF         A           finger slip: meant AEU
+    2    KAR     car          car
+    3    SAT     sat          sat
+    4    TP-PL   .            .
+    5    AEUF    AEUF         A           finger slip: meant AEU
+    6    HRAUR   lawyer       lawyer
+    7    WAS     was          was
+    8    THR     there        there
+    9    TP-PL   .            .
+
+    9 chords (0 erased or erasing), 9 final words
+    2 errors in 2 corrections
+      finger slip: 2
+
+    Suggested entries
+
+    1. Add "AEUF": "a"
+       Fixes 2 places and damages 0. Errors go from 2 to 0.
+       Fixes:
+         chord 1: [A] car sat. A  ("AEUF" becomes "A")
+         chord 5: A car sat. [A] lawyer was there.  ("AEUF" becomes "A")
+
+    """)
+}
+
 // Runs the tool with these entries pasted at the end of the dictionary, and reads its error count.
 fn errors_with(entries: [Text]) -> Int {
   original = samples.entries.utf8_lossy()
