@@ -13,6 +13,7 @@
 5. I see every place that a suggested entry would damage.
 6. My files are never changed.
 7. An untranslated chord that stands for one word is one error, whichever keys are in it.
+8. A suggested entry spells each word as my final text does. The only difference allowed is a small first letter, on a word that has no other capital.
 
 ## Other rules
 - An entry of `=undo` makes its chord an eraser, and any other entry for `*` stops it from being one. An eraser with nothing left to erase does nothing.

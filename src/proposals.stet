@@ -65,6 +65,17 @@ fn is_capitalized(word: Word) -> Bool {
   word.text.bytes.decode_char(0) is some((first, _)) and unicode.is_upper(first)
 }
 
+// Whether the first of these words has its capitals wherever it stands, as "I", "AIDS" and "A." do.
+fn keeps_capitals(final_words: [Word]) -> Bool {
+  first = final_words[0].text
+  letters = first.char_list()
+  has_stop = final_words.get(1) == Word { text: ".", is_attached: true }
+  first == "I"
+    or first.starts_with("I'")
+    or letters[1..].any(letter => unicode.is_upper(letter))
+    or (letters.size == 1 and has_stop)
+}
+
 // A capital may be there only because a sentence starts. So if the word is also known in lower
 // case, that spelling comes first.
 fn definitions(phrase: Span, final_words: [Word], known: Set<Text>) -> List<Text> {
@@ -72,10 +83,8 @@ fn definitions(phrase: Span, final_words: [Word], known: Set<Text>) -> List<Text
   as_written = markup.definition_for(phrase.of(final_words), ends_sentence)
 
   first = final_words[phrase.start]
-  is_pronoun = first.text == "I" or first.text.starts_with("I'")
-  if is_pronoun or not is_capitalized(first) or not known.has(words.lower(first.text)) {
-    return [as_written]
-  }
+  may_be_lower = is_capitalized(first) and known.has(words.lower(first.text))
+  if not may_be_lower or keeps_capitals(final_words[phrase.start..]) { return [as_written] }
 
   [words.with_first_letter(as_written, c => unicode.lower_char(c)), as_written]
 }

@@ -27,3 +27,10 @@ test "a capital that may only start a sentence is tried both ways" {
   expect proposed("HRAOE SAT TP-PL HRAOE", "Lee sat. Lee") == ["HRAOE=Lee"]
   expect proposed("EU SAT TP-PL EU STOP A", "I sat. I stop i") == ["EU=I"]
 }
+
+test "a word with a later capital, or a letter with a full stop, is only tried as it was written" {
+  expect proposed("TKPWHR SAT TP-PL TKPWHR", "THE COURT sat. THE COURT") == ["TKPWHR=THE COURT"]
+  expect proposed("TKPWHR SAT TP-PL TKPWHR", "CataLog sat. CataLog") == ["TKPWHR=CataLog"]
+  expect proposed("TKPWHR TP-PL KAT TKPWHR TP-PL", "A. Cat A.")
+    == ["TKPWHR=A", `TKPWHR/TP-PL=A{.}`, "TKPWHR/TP-PL=A."]
+}
