@@ -236,6 +236,150 @@ test "an entry drops the capital of an A that starts a sentence" with scenarios 
     """)
 }
 
+test "a speaker's entry has the colon, and the capital after it" with scenarios {
+  pressed = "STPHAO HE SAT TP-PL STPHAO U SAT TP-PL"
+  entries = `{"HE": "he", "SAT": "sat", "U": "you", "TP-PL": "{.}", "-T": "the"}`
+  text = "THE COURT: He sat.\nTHE COURT: You sat.\n"
+  expect_report(pressed, entries, text, """
+    No.  Chords  Translation  Final text  Correction
+    1    STPHAO  STPHAO       THE COURT   missing entry
+                              :           dropped
+    2    HE      he           He          capitals
+    3    SAT     sat          sat
+    4    TP-PL   .            .
+    5    STPHAO  STPHAO       THE COURT   missing entry
+                              :           dropped
+    6    U       you          You         capitals
+    7    SAT     sat          sat
+    8    TP-PL   .            .
+
+    8 chords (0 erased or erasing), 12 final words
+    8 errors in 6 corrections
+      missing entry: 2
+      capitals: 2
+      dropped: 2
+
+    Suggested entries
+
+    1. Add "STPHAO": "THE COURT:\{-|}"
+       Fixes 2 places and damages 0. Errors go from 8 to 0.
+       Fixes:
+         chord 1: [THE COURT: He] sat. THE COURT  ("STPHAO he" becomes "THE COURT: He")
+         chord 5: : He sat. [THE COURT: You] sat.  ("STPHAO you" becomes "THE COURT: You")
+
+    """)
+}
+
+test "a speaker's entry leaves out the question mark before it" with scenarios {
+  pressed = "STKPWHR TKEUD U SAOE H-F SKWRAO KWRE TP-PL STKPWHR WAS HE H-F SKWRAO HE WAS TP-PL"
+  entries = `{"STKPWHR": "{^\n^}Q{.}", "TKEUD": "did", "U": "you", "SAOE": "see", "H-F": "{?}", `
+    + `"KWRE": "yes", "TP-PL": "{.}", "WAS": "was", "HE": "he", "-T": "the"}`
+  text = "Q. Did you see?\nTHE WITNESS: Yes.\nQ. Was he?\nTHE WITNESS: He was.\n"
+  expect_report(pressed, entries, text, """
+    No.  Chords   Translation  Final text   Correction
+    1    STKPWHR  Q.           Q.
+    2    TKEUD    Did          Did
+    3    U        you          you
+    4    SAOE     see          see
+    5    H-F      ?            ?
+    6    SKWRAO   SKWRAO       THE WITNESS  missing entry
+                               :            dropped
+    7    KWRE     yes          Yes          capitals
+    8    TP-PL    .            .
+    9    STKPWHR  Q.           Q.
+    10   WAS      Was          Was
+    11   HE       he           he
+    12   H-F      ?            ?
+    13   SKWRAO   SKWRAO       THE WITNESS  missing entry
+                               :            dropped
+    14   HE       he           He           capitals
+    15   WAS      was          was
+    16   TP-PL    .            .
+
+    16 chords (0 erased or erasing), 22 final words
+    8 errors in 6 corrections
+      missing entry: 2
+      capitals: 2
+      dropped: 2
+
+    Suggested entries
+
+    1. Add "SKWRAO": "THE WITNESS:\{-|}"
+       Fixes 2 places and damages 0. Errors go from 8 to 0.
+       Fixes:
+         chord 6: Did you see? [THE WITNESS: Yes]. Q. Was  ("SKWRAO yes" becomes "THE WITNESS: Yes")
+         chord 13: . Was he? [THE WITNESS: He] was.  ("SKWRAO he" becomes "THE WITNESS: He")
+
+    """)
+}
+
+test "a speaker's name may have a full stop" with scenarios {
+  pressed = "SKWROEPBS HE SAT TP-PL SKWROEPBS U SAT TP-PL"
+  entries = `{"HE": "he", "SAT": "sat", "U": "you", "TP-PL": "{.}"}`
+  text = "MR. JONES: He sat.\nMR. JONES: You sat.\n"
+  expect_report(pressed, entries, text, """
+    No.  Chords     Translation  Final text  Correction
+    1    SKWROEPBS  SKWROEPBS    MR. JONES   missing entry
+                                 :           dropped
+    2    HE         he           He          capitals
+    3    SAT        sat          sat
+    4    TP-PL      .            .
+    5    SKWROEPBS  SKWROEPBS    MR. JONES   missing entry
+                                 :           dropped
+    6    U          you          You         capitals
+    7    SAT        sat          sat
+    8    TP-PL      .            .
+
+    8 chords (0 erased or erasing), 14 final words
+    10 errors in 6 corrections
+      missing entry: 2
+      capitals: 2
+      dropped: 2
+
+    Suggested entries
+
+    1. Add "SKWROEPBS": "MR. JONES:\{-|}"
+       Fixes 2 places and damages 0. Errors go from 10 to 0.
+       Fixes:
+         chord 1: [MR. JONES: He] sat. MR.  ("SKWROEPBS he" becomes "MR. JONES: He")
+         chord 5: : He sat. [MR. JONES: You] sat.  ("SKWROEPBS you" becomes "MR. JONES: You")
+
+    """)
+}
+
+test "a comma that was added after a name stays out of its entry" with scenarios {
+  pressed = "SKWROEPBS HE SAT TP-PL SKWROEPBS U SAT TP-PL"
+  entries = `{"HE": "he", "SAT": "sat", "U": "you", "TP-PL": "{.}"}`
+  text = "Jones, he sat. Jones, you sat.\n"
+  expect_report(pressed, entries, text, """
+    No.  Chords     Translation  Final text  Correction
+    1    SKWROEPBS  SKWROEPBS    Jones       missing entry
+                                 ,           dropped
+    2    HE         he           he
+    3    SAT        sat          sat
+    4    TP-PL      .            .
+    5    SKWROEPBS  SKWROEPBS    Jones       missing entry
+                                 ,           dropped
+    6    U          you          you
+    7    SAT        sat          sat
+    8    TP-PL      .            .
+
+    8 chords (0 erased or erasing), 10 final words
+    4 errors in 4 corrections
+      missing entry: 2
+      dropped: 2
+
+    Suggested entries
+
+    1. Add "SKWROEPBS": "Jones"
+       Fixes 2 places and damages 0. Errors go from 4 to 2.
+       Fixes:
+         chord 1: [Jones], he sat.  ("SKWROEPBS" becomes "Jones")
+         chord 5: , he sat. [Jones], you sat.  ("SKWROEPBS" becomes "Jones")
+
+    """)
+}
+
 // Runs the tool with these entries pasted at the end of the dictionary, and reads its error count.
 fn errors_with(entries: [Text]) -> Int {
   original = samples.entries.utf8_lossy()
