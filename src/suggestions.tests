@@ -107,3 +107,75 @@ test "an entry spells each word as the final text does, but for a capital that s
     }
   }
 }
+
+table NameWord | text: Str {
+  the          | "THE"
+  court        | "COURT"
+  title        | "MR."
+  surname      | "O'BRIEN-ÉTÉ"
+}
+
+// How the speech before a speaker's ends.
+table LeadIn    | pressed: Str        | text: Str {
+  stop          | "SAT TP-PL"         | "sat."
+  question      | "SAT H-F"           | "sat?"
+  interrupted   | "SAT"               | "sat"
+  added_dash    | "SAT"               | "sat --"
+  added_stop    | "SAT"               | "sat."
+  new_line      | "SAT TP-PL R-R"     | "sat.\n"
+  capitals      | "-T TP-B TP-PL"     | "the FBI."
+  only_capitals | "H-F TP-B TP-PL"    | "? FBI."
+  abbreviation  | "-T *US"            | "the U.S."
+  pronoun       | "SAT EU"            | "sat I"
+  examiner      | "SAT TP-PL STKPWHR" | "sat. Q."
+}
+
+table Opening | pressed: Str | text: Str {
+  yes         | "KWRE"       | "Yes"
+  there       | "THR"        | "There"
+  number      | "12"         | "12"
+}
+
+type Name = List<NameWord> where 1 <= it.size <= 3
+type ChordCount = Int where 1 <= it <= 4
+type Speeches = List<(LeadIn, Opening)> where 2 <= it.size <= 4
+
+// Returns the entries that are suggested when these chords start each speech.
+fn entries_for(speaker: Str, name: Str, speeches: [(LeadIn, Opening)]) -> List<Text> {
+  var personal = dictionary.parse(samples.entries)
+  more = [("H-F", `{?}`), ("KHR-PB", `{:}{-|}`), ("TP-B", "FBI"), ("*US", "U.S."), ("EU", "I")]
+  for (outline, definition) in more {
+    personal = personal.with_entry(chords.parse_file(outline), definition)
+  }
+
+  var pressed = "", text = ""
+  for (lead_in, opening) in speeches {
+    pressed.add("{lead_in.pressed} {speaker} {opening.pressed} ")
+    text.add("{lead_in.text} {name}: {opening.text} ")
+  }
+
+  advise(Analysis(chords.parse_file(pressed), personal, text)).suggestions.map(suggestion => {
+    "{chords.outline_text(suggestion.trial.entry.outline)}={suggestion.trial.entry.definition}"
+  })
+}
+
+test "a speaker gets one entry, for just their chords, whatever is said around them" (
+  name_words: Name,
+  chord_count: ChordCount,
+  speeches: Speeches,
+) {
+  name = name_words.map(word => word.text).join(" ")
+  speaker = ["STPHAOFRPB", "SKWRAOLGTS", "#KWR*EUFRP", "TKPWOEPBLG"][..chord_count].join("/")
+  outline = chords.outline_text(chords.parse_file(speaker))
+  expect entries_for(speaker, name, speeches) == ["{outline}={name}:\{-|}"]
+}
+
+test "a colon that has a chord of its own stays out of a speaker's entry" (
+  name_words: Name,
+  speeches: Speeches,
+) {
+  name = name_words.map(word => word.text).join(" ")
+  entries = entries_for("STPHAOFRPB KHR-PB", name, speeches)
+  expect not entries.any(entry => entry.contains(":") or entry.contains("KHR-PB"))
+  if not name.ends_with(".") { expect entries == ["STPHAOFRPB={name}"] }
+}
