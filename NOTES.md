@@ -4,6 +4,7 @@
 - SPEC.md names no file formats or steno theory. The program follows Plover's: English steno order, one JSON dictionary, and `*` to erase. A dictionary in RTF/CRE has to be converted first.
 - SPEC.md doesn't say what an error is. Here it's a word or punctuation mark that has to be added, removed or replaced to turn the translation into the final text, by the shortest way. Capitals count.
 - SPEC.md doesn't say how often a problem has to repeat. Here a suggestion has to fix two places.
+- A speaker's name is only words in capitals, so "JUROR 3:" and "MR. McDONALD:" don't get their colon. Should they?
 
 ## Rules that must always hold
 1. Every chord that I wrote, erased or not, and every word of my final text appears once in the alignment, in order.
@@ -26,3 +27,5 @@
 - A slip or a division is looked for across at most five translated words or phrases. A division spans at most 8 chords, and a slip 24. If both would explain a correction, it's a division.
 - A place is fixed if it has fewer errors with the entry, and damaged if it has more. Only the first three fixed places are quoted.
 - A suggestion may take in a neighboring word, as "their own" does. Suggestions are ordered by places fixed less twice the places damaged, and one that adds nothing to the others is left out.
+- A speaker's name doesn't reach back past a full stop or a "Q." that has its own chord, nor into capitals that were translated rightly in the middle of a sentence, as in "the U.S. THE COURT:". A chord before it that writes no word, such as one for a new line, stays out of its entry.
+- A speaker's chords aren't always told apart from a wrong word right beside them. That place then offers no speaker's entry, though it counts as a repeat. If a speaker's chords could have several entries, the one that leaves the fewest errors is suggested.

@@ -27,6 +27,13 @@ pub fn Draft.translations_in(self, chords: Span) -> [Translation] {
   @translations[first..end]
 }
 
+// Returns the units that start within these chords.
+pub fn Draft.units_in(self, chords: Span) -> [Unit] {
+  first = @units.partition_point(unit => unit.chords.start < chords.start)
+  end = @units.partition_point(unit => unit.chords.start < chords.end)
+  @units[first..end]
+}
+
 // Counts the translations within `chords` that are made from this outline's entry.
 pub fn Draft.count_uses(self, outline: Outline, chords: Span, written: [Chord]) -> Size {
   @translations_in(chords).count(part => part.outlines(written).has(outline))

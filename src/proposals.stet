@@ -5,6 +5,7 @@ import ./analysis { Analysis }
 import ./chords { Chord }
 import ./markup
 import ./span { Span }
+import ./speakers
 import ./trial { NewEntry }
 import ./words { Word }
 
@@ -95,13 +96,27 @@ pub fn propose(found: Analysis) -> List<NewEntry> {
   var known = found.dictionary.vocabulary()
   for word in found.session.final_words { known.add(word.text) }
 
+  var speaker_at = Map<Int, NewEntry>()  // By row.
+  for speaker in speakers.find(found, index.rows, min_places) {
+    for at in speaker.rows.start..speaker.rows.end { speaker_at[at] = speaker.entry }
+  }
+
   var entries = Set<NewEntry>()
   for size in 1..=max_rows {
     for end in size..=index.rows.size {
       rows = index.rows[end - size..end]
+      if not has_correction(rows) { continue }
+
+      // A speaker's entry takes the place of all others for the same rows.
+      named = List.filled_by(size, at => end - size + at).first_where(at => speaker_at.has(at))
+      if named is some(at) {
+        entries.add(speaker_at[at])
+        continue
+      }
+
       outline = found.session.written[rows[0].written.start..rows[size - 1].written.end]
       phrase = final_words_of(rows)
-      if not has_correction(rows) or outline.is_empty() or phrase.is_empty() { continue }
+      if outline.is_empty() or phrase.is_empty() { continue }
       if not index.is_repeated(outline, phrase.of(found.session.lower_words)) { continue }
 
       for definition in definitions(phrase, found.session.final_words, known) {

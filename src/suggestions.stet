@@ -6,6 +6,7 @@ import ./chords { Outline }
 import ./comparison
 import ./dictionary { Dictionary }
 import ./proposals
+import ./speakers
 import ./trial { Trial }
 
 // An entry that a suggestion would replace, with the positions of all the rows that use it.
@@ -61,6 +62,13 @@ fn rank(tried: Trial, personal: Dictionary) -> (Int, Bool, Int) {
   (cost, personal.has(tried.entry.outline), tried.entry.outline.size)
 }
 
+// Half of a speaker's entry fixes as many places as the whole, so there the errors have to decide.
+fn is_outdone(tried: Trial, trials: [Trial]) -> Bool {
+  rivals = trials.filter(other => other.entry.outline == tried.entry.outline)
+  rivals.any(other => speakers.is_speaker_entry(other.entry))
+    and rivals.any(other => other.errors < tried.errors)
+}
+
 // Returns the proposals that are worthwhile on their own, best first.
 fn worthwhile_trials(found: Analysis) -> List<Trial> {
   claim every tried in result {
@@ -73,8 +81,9 @@ fn worthwhile_trials(found: Analysis) -> List<Trial> {
     trial.run(entry, found.session, found.dictionary, found.compared)
   })
 
-  trials
-    .filter(tried => is_worthwhile(tried, found.compared.errors))
+  worthwhile = trials.filter(tried => is_worthwhile(tried, found.compared.errors))
+  worthwhile
+    .filter(tried => not is_outdone(tried, worthwhile))
     .sorted_by(tried => rank(tried, found.dictionary))
 }
 

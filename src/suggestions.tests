@@ -115,19 +115,19 @@ table NameWord | text: Str {
   surname      | "O'BRIEN-ÉTÉ"
 }
 
-// How the speech before a speaker's ends.
-table LeadIn    | pressed: Str        | text: Str {
-  stop          | "SAT TP-PL"         | "sat."
-  question      | "SAT H-F"           | "sat?"
-  interrupted   | "SAT"               | "sat"
-  added_dash    | "SAT"               | "sat --"
-  added_stop    | "SAT"               | "sat."
-  new_line      | "SAT TP-PL R-R"     | "sat.\n"
-  capitals      | "-T TP-B TP-PL"     | "the FBI."
-  only_capitals | "H-F TP-B TP-PL"    | "? FBI."
-  abbreviation  | "-T *US"            | "the U.S."
-  pronoun       | "SAT EU"            | "sat I"
-  examiner      | "SAT TP-PL STKPWHR" | "sat. Q."
+// How the speech before a speaker's ends. "_" stands for its last word.
+table LeadIn    | pressed: Str      | text: Str {
+  stop          | "_ TP-PL"         | "_."
+  question      | "_ H-F"           | "_?"
+  interrupted   | "_"               | "_"
+  added_dash    | "_"               | "_ --"
+  added_stop    | "_"               | "_."
+  new_line      | "_ TP-PL R-R"     | "_.\n"
+  capitals      | "-T TP-B TP-PL"   | "the FBI."
+  only_capitals | "H-F TP-B TP-PL"  | "? FBI."
+  abbreviation  | "-T *US"          | "the U.S."
+  pronoun       | "_ EU"            | "_ I"
+  examiner      | "_ TP-PL STKPWHR" | "_. Q."
 }
 
 table Opening | pressed: Str | text: Str {
@@ -140,6 +140,12 @@ type Name = List<NameWord> where 1 <= it.size <= 3
 type ChordCount = Int where 1 <= it <= 4
 type Speeches = List<(LeadIn, Opening)> where 2 <= it.size <= 4
 
+fn entries_in(pressed: Str, personal: Dictionary, text: Str) -> List<Text> {
+  advise(Analysis(chords.parse_file(pressed), personal, text)).suggestions.map(suggestion => {
+    "{chords.outline_text(suggestion.trial.entry.outline)}={suggestion.trial.entry.definition}"
+  })
+}
+
 // Returns the entries that are suggested when these chords start each speech.
 fn entries_for(speaker: Str, name: Str, speeches: [(LeadIn, Opening)]) -> List<Text> {
   var personal = dictionary.parse(samples.entries)
@@ -148,15 +154,16 @@ fn entries_for(speaker: Str, name: Str, speeches: [(LeadIn, Opening)]) -> List<T
     personal = personal.with_entry(chords.parse_file(outline), definition)
   }
 
+  // These differ, so that punctuation that's added after them isn't a repeated problem too.
+  last_words = [("SAT", "sat"), ("STOP", "stop"), ("WAUL", "wall"), ("OEPB", "own")]
   var pressed = "", text = ""
-  for (lead_in, opening) in speeches {
-    pressed.add("{lead_in.pressed} {speaker} {opening.pressed} ")
-    text.add("{lead_in.text} {name}: {opening.text} ")
+  for at, (lead_in, opening) in speeches {
+    (chord, word) = last_words[at]
+    pressed.add("{lead_in.pressed.replace("_", chord)} {speaker} {opening.pressed} ")
+    text.add("{lead_in.text.replace("_", word)} {name}: {opening.text} ")
   }
 
-  advise(Analysis(chords.parse_file(pressed), personal, text)).suggestions.map(suggestion => {
-    "{chords.outline_text(suggestion.trial.entry.outline)}={suggestion.trial.entry.definition}"
-  })
+  entries_in(pressed, personal, text)
 }
 
 test "a speaker gets one entry, for just their chords, whatever is said around them" (
@@ -175,7 +182,39 @@ test "a colon that has a chord of its own stays out of a speaker's entry" (
   speeches: Speeches,
 ) {
   name = name_words.map(word => word.text).join(" ")
-  entries = entries_for("STPHAOFRPB KHR-PB", name, speeches)
-  expect not entries.any(entry => entry.contains(":") or entry.contains("KHR-PB"))
-  if not name.ends_with(".") { expect entries == ["STPHAOFRPB={name}"] }
+  expect entries_for("STPHAOFRPB KHR-PB", name, speeches) == ["STPHAOFRPB={name}"]
+}
+
+test "no chord of a speaker's is left out for the punctuation that was added before the name" {
+  speeches: List<(LeadIn, Opening)> = [(:added_dash, :number), (:added_stop, :there)]
+  expect entries_for("STPHAOFRPB SKWRAOLGTS TKPWOEPBLG", "JONES", speeches)
+    == [`STPHAOFRPB/SKWRAOLGTS/TKPWOEPBLG=JONES:{-|}`]
+}
+
+test "a speaker's chord is told apart from an untranslated word beside it" {
+  expect suggested(
+    "TKPWHR HRAOE SAT TP-PL HRAOE TKPWHR KWRE",
+    "THE COURT: Lee sat. Lee THE COURT: Yes",
+  ) == [`TKPWHR=THE COURT:{-|} +2 -0`]
+}
+
+test "a speaker's entry replaces a half-written one, and takes in a title that has a chord" {
+  pressed = "PHR SKWROEPBS KWRE TP-PL PHR SKWROEPBS SAT"
+  personal = dictionary.parse(`{"PHR": "MR.", "KWRE": "yes", "SAT": "sat", "TP-PL": "{.}"}`)
+  text = "MR. JONES: Yes. MR. JONES: Sat"
+  expect entries_in(pressed, personal, text) == [`PHR/SKWROEPBS=MR. JONES:{-|}`]
+  halved = personal.with_entry(chords.parse_file("PHR SKWROEPBS"), "MR. JONES")
+  expect entries_in(pressed, halved, text) == [`PHR/SKWROEPBS=MR. JONES:{-|}`]
+}
+
+test "a name that's also used in a sentence still gets its colon, if that leaves fewer errors" {
+  expect suggested(
+    "TKPWHR SAT TP-PL TKPWHR KWRE TP-PL TKPWHR STOP TP-PL TKPWHR THR",
+    "THE COURT sat. THE COURT: Yes. THE COURT: Stop. THE COURT: There",
+  ) == [`TKPWHR=THE COURT:{-|} +3 -0`]
+}
+
+test "words that aren't all in capitals don't get their colon" {
+  expect suggested("TKPWHR KWRE TP-PL TKPWHR SAT", "Mr. Jones: yes. Mr. Jones: sat")
+    == ["TKPWHR=Mr. Jones +2 -0"]
 }

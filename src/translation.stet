@@ -38,6 +38,15 @@ pub fn Translation.each_action(
   }
 }
 
+pub fn Translation.is_silent(self, written: [Chord], dictionary: Dictionary) -> Bool {
+  var is_silent = true
+  @each_action(written, dictionary, action => {
+    if action.writes_words() { is_silent = false }
+  })
+
+  is_silent
+}
+
 fn find_entry(outline: [Chord], dictionary: Dictionary) -> Source? {
   if dictionary.has(outline) { :entry } else { none }
 }

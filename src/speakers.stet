@@ -1,0 +1,184 @@
+// Guesses which words name a speaker, and which chords were meant for them. A label is the words
+// that go into a speaker's entry, such as "THE COURT:".
+import unicode
+import ./alignment { Row }
+import ./analysis { Analysis }
+import ./causes
+import ./markup
+import ./span { Span }
+import ./trial { NewEntry }
+import ./words { Word }
+
+const capitalize_next = `{-|}`
+
+// A speaker's entry, and the rows of one place that it stands for.
+pub data Speaker { entry: NewEntry, rows: Span }
+
+pub fn is_speaker_entry(entry: NewEntry) -> Bool { entry.definition.ends_with(capitalize_next) }
+
+fn definition_for(label: [Word]) -> Text {
+  text = markup.definition_for(label)
+  if text.ends_with(":") { "{text}{capitalize_next}" } else { text }
+}
+
+fn is_in_capitals(word: Word) -> Bool {
+  letters = word.text.char_list()
+  letters.any(c => unicode.is_upper(c)) and not letters.any(c => unicode.is_lower(c))
+}
+
+fn has_cause(row: Row, cause: causes.Cause) -> Bool {
+  row.verdict is :corrected(finding) and finding.cause == cause
+}
+
+type Search {
+  found: read Analysis,
+  rows: [Row],  // Those that weren't erased.
+  final_words: [Word],
+}
+
+fn Search.words_of(self, row: Row) -> [Word] { row.final_words.of(@final_words) }
+
+fn Search.row_of(self, word: Size) -> Size {
+  @rows.partition_point(row => row.final_words.end <= word)
+}
+
+// A run of undefined chords may have been dealt out, one to each word and punctuation mark. This
+// says whether the rows on both sides of a boundary could come from one such run.
+fn Search.continues_run(self, row: Size) -> Bool {
+  row > 0 and @rows[row - 1..row + 1].all(side => has_cause(side, :missing_entry))
+}
+
+// Returns the rows that have any of these words, or a chord of theirs that was dealt to a mark.
+fn Search.rows_of(self, label: Span) -> Span {
+  var start = @row_of(label.start)
+  while @continues_run(start) and @words_of(@rows[start - 1]).all(word => word.is_punctuation()) {
+    start -= 1
+  }
+
+  Span(start, @row_of(label.end - 1) + 1)
+}
+
+fn Search.chords_of(self, label: Span) -> Span {
+  rows = @rows_of(label)
+  Span(@rows[rows.start].written.start, @rows[rows.end - 1].written.end)
+}
+
+// Whether a chord wrote this punctuation mark, or was meant for it alone.
+fn Search.is_written(self, mark: Size) -> Bool {
+  at = @row_of(mark)
+  row = @rows[at]
+  drafted = row.draft_words.of(@found.compared.draft.words)
+  drafted.any(word => word.text == @final_words[mark].text)
+    or (row.final_words.start == mark and not row.written.is_empty() and not @continues_run(at))
+}
+
+// Returns the name that comes before this colon. Capitals that belong to the speech before it, as
+// in "the FBI. THE COURT:", are left out where the chords show that.
+fn Search.name_before(self, colon: Size) -> Span? {
+  last = try @final_words[..colon].find_last_where(word => word.text != ".")
+  if not is_in_capitals(@final_words[last]) { return none }
+
+  other =
+    @final_words[..last].find_last_where(word => not is_in_capitals(word) and word.text != ".")
+  var start = if other is some(at) { at + 1 } else { 0 }
+  while @final_words[start].text == "." { start += 1 }
+
+  for row in @rows[@row_of(start)..@row_of(last)] {
+    ends_a_speech = row.verdict is :right
+      and 0 < start
+      and row.final_words.start <= start
+      and not @final_words[start - 1].is_punctuation()
+    stands_alone = words.join(@words_of(row)) is "." | "Q." | "A."
+      and not (row.written.is_empty() or has_cause(row, :missing_entry))
+    if ends_a_speech or stands_alone { start = row.final_words.end }
+  }
+
+  Span(start, colon)
+}
+
+// Returns the chords that were meant for just these words. If their rows have other words too,
+// that's only known when there's a unit for each of those, and one left over.
+fn Search.own_chords(self, label: Span) -> Span? {
+  draft = @found.compared.draft
+  rows = @rows_of(label).of(@rows)
+  with_chords = rows.filter(row => not row.written.is_empty())
+  start = min((try with_chords.first()).final_words.start, label.start)
+  end = max((try with_chords.last()).final_words.end, label.end)
+  before = @final_words[start..label.start].count(word => not word.is_punctuation())
+  after = @final_words[label.end..end].count(word => not word.is_punctuation())
+
+  var chords = @chords_of(label)
+  if before + after > 0 {
+    units = draft.units_in(chords)
+    if units.size != before + 1 + after { return none }
+    chords = units[before].chords
+  }
+
+  // A unit takes in any chord before it that writes nothing, such as one that starts a new line.
+  first = try draft.translations_in(chords)
+    .first_where(part => not part.is_silent(@found.session.written, @found.dictionary))
+  Span(first.chords.start, chords.end)
+}
+
+// Whether the label at `other` ends with the same words as `label`, and has these chords.
+fn Search.repeats(self, label: Span, chords: Span, other: Span) -> Bool {
+  ending = other.of(@final_words).last_items(label.size())
+  if not words.starts_with(ending, label.of(@final_words)) { return false }
+
+  outline = chords.of(@found.session.written)
+  written = @chords_of(other).of(@found.session.written)
+  for at in 0..written.size {
+    if written[at..].first_items(outline.size) == outline { return true }
+  }
+
+  false
+}
+
+// Whether the row's only correction is the capital that starts a speech.
+fn Search.lacks_first_capital(self, row: Row) -> Bool {
+  drafted = words.join(row.draft_words.of(@found.compared.draft.words))
+  has_cause(row, :capitals)
+    and words.with_first_letter(drafted, c => unicode.title_char(c)) == words.join(@words_of(row))
+}
+
+// Returns the entry for the longest ending of this label that enough of the labels share.
+fn Search.speaker(self, whole: Span, labels: [Span], min_places: Size) -> Speaker? {
+  for start in whole.start..whole.end {
+    if not is_in_capitals(@final_words[start]) { continue }
+    label = Span(start, whole.end)
+    chords = @own_chords(label) else continue
+
+    var places = 0
+    for other in labels {
+      if @repeats(label, chords, other) { places += 1 }
+      if places == min_places { break }
+    }
+
+    if places < min_places { continue }
+    var rows = @rows_of(label)
+    if @rows.get(rows.end) is some(next) and @lacks_first_capital(next) { rows.end += 1 }
+    definition = definition_for(label.of(@final_words))
+    entry = NewEntry { outline: copy chords.of(@found.session.written), definition }
+    return Speaker { entry, rows }
+  }
+
+  none
+}
+
+// Returns the name before this colon, and the colon too if no chord wrote it.
+fn Search.label_at(self, colon: Size) -> Span? {
+  name = try @name_before(colon)
+  if not @is_written(colon) { return Span(name.start, colon + 1) }
+  if @row_of(colon - 1) < @row_of(colon) { name } else { none }
+}
+
+// Returns each place where a speaker is named who comes up in at least `min_places`.
+pub fn find(found: Analysis, rows: [Row], min_places: Size) -> List<Speaker> {
+  search = Search { found, rows, final_words: found.session.final_words }
+  var labels = List<Span>()
+  for at, word in found.session.final_words {
+    if word.text == ":" and search.label_at(at) is some(label) { labels.push(label) }
+  }
+
+  labels.filter_map(label => search.speaker(label, labels, min_places))
+}
