@@ -74,7 +74,7 @@ pub fn divisions(written: [Chord], session: Session, dictionary: Dictionary) -> 
 // Any extra word near such a chord could be explained away as a slip for it.
 fn is_silent(chord: Chord, dictionary: Dictionary) -> Bool {
   entry = dictionary.get([chord]) else return false
-  not entry.actions.any(action => action.writes_words())
+  not entry.actions.any(action => action is :write(piece) and not piece.text.is_blank())
 }
 
 // Returns what these chords write if the one at `at` was up to two keys off, or was the first half

@@ -26,8 +26,6 @@ pub fn plain(text: Str) -> Action {
   :write(Piece { text, is_glue: text.bytes.all(byte => byte.is_digit()) })
 }
 
-pub fn Action.writes_words(self) -> Bool { self is :write(piece) and not piece.text.is_blank() }
-
 // Reads what's between a pair of braces, when that's text with or without joins.
 fn parse_affix(command: Str) -> Piece {
   inner = command.trim_prefix("^").trim_suffix("^")

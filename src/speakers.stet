@@ -55,7 +55,11 @@ fn Search.rows_of(self, label: Span) -> Span {
     start -= 1
   }
 
-  Span(start, @row_of(label.end - 1) + 1)
+  // If the label's last full stop was matched by chance, its own chords are left over after that.
+  last = @row_of(label.end - 1)
+  has_leftover =
+    @rows[last].verdict is :right and @rows.get(last + 1) is some(next) and has_cause(next, :extra)
+  Span(start, if has_leftover { last + 2 } else { last + 1 })
 }
 
 fn Search.chords_of(self, label: Span) -> Span {
@@ -63,13 +67,32 @@ fn Search.chords_of(self, label: Span) -> Span {
   Span(@rows[rows.start].written.start, @rows[rows.end - 1].written.end)
 }
 
-// Whether a chord wrote this punctuation mark, or was meant for it alone.
-fn Search.is_written(self, mark: Size) -> Bool {
+// Whether a chord wrote the punctuation mark after this name, or was meant for it alone.
+fn Search.has_written_mark(self, name: Span) -> Bool {
+  mark = name.end
   at = @row_of(mark)
   row = @rows[at]
   drafted = row.draft_words.of(@found.compared.draft.words)
-  drafted.any(word => word.text == @final_words[mark].text)
-    or (row.final_words.start == mark and not row.written.is_empty() and not @continues_run(at))
+  if drafted.any(word => word.text == @final_words[mark].text) { return true }
+
+  has_own_row = row.final_words.start == mark and not row.written.is_empty()
+  has_own_row and not @continues_run(at) and @own_chords(name) is not none
+}
+
+// Whether this row belongs to what's said before a name that would otherwise begin at `start`.
+fn Search.is_before_name(self, at: Size, start: Size) -> Bool {
+  row = @rows[at]
+  if row.written.is_empty() or has_cause(row, :missing_entry) { return false }
+
+  match words.join(@words_of(row))[..] {
+    "Q." | "A." => true
+    // Else it only matched the stop of "MR." by chance.
+    "." => not @rows[at - 1].written.is_empty()
+    else => {
+      is_in_sentence = start > 0 and not @final_words[start - 1].is_punctuation()
+      row.verdict is :right and row.final_words.start <= start and is_in_sentence
+    }
+  }
 }
 
 // Returns the name that comes before this colon. Capitals that belong to the speech before it, as
@@ -83,14 +106,8 @@ fn Search.name_before(self, colon: Size) -> Span? {
   var start = if other is some(at) { at + 1 } else { 0 }
   while @final_words[start].text == "." { start += 1 }
 
-  for row in @rows[@row_of(start)..@row_of(last)] {
-    ends_a_speech = row.verdict is :right
-      and 0 < start
-      and row.final_words.start <= start
-      and not @final_words[start - 1].is_punctuation()
-    stands_alone = words.join(@words_of(row)) is "." | "Q." | "A."
-      and not (row.written.is_empty() or has_cause(row, :missing_entry))
-    if ends_a_speech or stands_alone { start = row.final_words.end }
+  for at in @row_of(start)..@row_of(last) {
+    if @is_before_name(at, start) { start = @rows[at].final_words.end }
   }
 
   Span(start, colon)
@@ -114,9 +131,9 @@ fn Search.own_chords(self, label: Span) -> Span? {
     chords = units[before].chords
   }
 
-  // A unit takes in any chord before it that writes nothing, such as one that starts a new line.
+  // A chord for a new line, or for the mark that ends the speech before, may be in these rows too.
   first = try draft.translations_in(chords)
-    .first_where(part => not part.is_silent(@found.session.written, @found.dictionary))
+    .first_where(part => part.writes_word(@found.session.written, @found.dictionary))
   Span(first.chords.start, chords.end)
 }
 
@@ -168,7 +185,7 @@ fn Search.speaker(self, whole: Span, labels: [Span], min_places: Size) -> Speake
 // Returns the name before this colon, and the colon too if no chord wrote it.
 fn Search.label_at(self, colon: Size) -> Span? {
   name = try @name_before(colon)
-  if not @is_written(colon) { return Span(name.start, colon + 1) }
+  if not @has_written_mark(name) { return Span(name.start, colon + 1) }
   if @row_of(colon - 1) < @row_of(colon) { name } else { none }
 }
 

@@ -122,6 +122,7 @@ table LeadIn    | pressed: Str      | text: Str {
   interrupted   | "_"               | "_"
   added_dash    | "_"               | "_ --"
   added_stop    | "_"               | "_."
+  changed_stop  | "_ TP-PL"         | "_?"
   new_line      | "_ TP-PL R-R"     | "_.\n"
   capitals      | "-T TP-B TP-PL"   | "the FBI."
   only_capitals | "H-F TP-B TP-PL"  | "? FBI."
@@ -189,6 +190,13 @@ test "no chord of a speaker's is left out for the punctuation that was added bef
   speeches: List<(LeadIn, Opening)> = [(:added_dash, :number), (:added_stop, :there)]
   expect entries_for("STPHAOFRPB SKWRAOLGTS TKPWOEPBLG", "JONES", speeches)
     == [`STPHAOFRPB/SKWRAOLGTS/TKPWOEPBLG=JONES:{-|}`]
+}
+
+test "a full stop that was changed isn't taken for the one in a speaker's name" {
+  speeches: List<(LeadIn, Opening)> = [(:stop, :yes), (:changed_stop, :yes)]
+  expect entries_for("STPHAOFRPB", "MR. JONES", speeches) == [`STPHAOFRPB=MR. JONES:{-|}`]
+  expect entries_for("STPHAOFRPB", "DR.", speeches) == [`STPHAOFRPB=DR.:{-|}`]
+  expect entries_for("STPHAOFRPB KHR-PB", "DR.", speeches) == ["STPHAOFRPB=DR."]
 }
 
 test "a speaker's chord is told apart from an untranslated word beside it" {

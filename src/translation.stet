@@ -3,6 +3,7 @@ import ./chords { Chord, Outline }
 import ./dictionary { Dictionary }
 import ./markup
 import ./span { Span }
+import ./words
 
 pub type Source =
   | entry
@@ -38,13 +39,16 @@ pub fn Translation.each_action(
   }
 }
 
-pub fn Translation.is_silent(self, written: [Chord], dictionary: Dictionary) -> Bool {
-  var is_silent = true
+// Whether this writes more than spaces and punctuation.
+pub fn Translation.writes_word(self, written: [Chord], dictionary: Dictionary) -> Bool {
+  var has_word = @source is :undefined
   @each_action(written, dictionary, action => {
-    if action.writes_words() { is_silent = false }
+    if action is :write(piece) and words.split(piece.text).any(word => not word.is_punctuation()) {
+      has_word = true
+    }
   })
 
-  is_silent
+  has_word
 }
 
 fn find_entry(outline: [Chord], dictionary: Dictionary) -> Source? {
