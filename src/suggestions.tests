@@ -186,6 +186,21 @@ test "a colon that has a chord of its own stays out of a speaker's entry" (
   expect entries_for("STPHAOFRPB KHR-PB", name, speeches) == ["STPHAOFRPB={name}"]
 }
 
+test "the Q. or A. that starts a speech gets its full stop, and nothing around it" {
+  letter = each("Q", "A")
+  (chords_before, before) = each(("TP-PL", "."), ("TP-PL R-R", ".\n"), ("", " --"))
+  opening = each(Opening.all)
+  pressed = "SAT {chords_before} TKPWHR {opening.pressed} STOP {chords_before} TKPWHR KWRE"
+  text = "sat{before} {letter}. {opening.text} stop{before} {letter}. Yes"
+  expect suggested(pressed, text) == ["TKPWHR={letter}\{.} +2 -0"]
+}
+
+test "a letter's full stop stays out if it has a chord, or ends a sentence" {
+  expect suggested("TKPWHR TP-PL KWRE TP-PL TKPWHR TP-PL SAT", "A. Yes. A. Sat")
+    == ["TKPWHR=A +2 -0"]
+  expect suggested("SAT TKPWHR 12 STOP TKPWHR 34", "sat A. 12 stop A. 34") == ["TKPWHR=A +2 -0"]
+}
+
 test "no chord of a speaker's is left out for the punctuation that was added before the name" {
   speeches: List<(LeadIn, Opening)> = [(:added_dash, :number), (:added_stop, :there)]
   expect entries_for("STPHAOFRPB SKWRAOLGTS TKPWOEPBLG", "JONES", speeches)
