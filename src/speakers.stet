@@ -1,5 +1,5 @@
 // Guesses which words name a speaker, and which chords were meant for them. A label is the words
-// that go into a speaker's entry, such as "THE COURT:".
+// that go into a speaker's entry, such as "THE COURT:", or the "A." that starts an answer.
 import unicode
 import ./alignment { Row }
 import ./analysis { Analysis }
@@ -16,8 +16,10 @@ pub data Speaker { entry: NewEntry, rows: Span }
 
 pub fn is_speaker_entry(entry: NewEntry) -> Bool { entry.definition.ends_with(capitalize_next) }
 
+fn is_lettered(label: [Word]) -> Bool { words.join(label) is "Q." | "A." }
+
 fn definition_for(label: [Word]) -> Text {
-  text = markup.definition_for(label)
+  text = markup.definition_for(label, ends_sentence: is_lettered(label))
   if text.ends_with(":") { "{text}{capitalize_next}" } else { text }
 }
 
@@ -86,7 +88,7 @@ fn Search.is_before_name(self, at: Size, start: Size) -> Bool {
 
   match words.join(@words_of(row))[..] {
     "Q." | "A." => true
-    // Else it only matched the stop of "MR." by chance.
+    // After words with no chords, it may only have matched the stop of "MR." by chance.
     "." => not @rows[at - 1].written.is_empty()
     else => {
       is_in_sentence = start > 0 and not @final_words[start - 1].is_punctuation()
@@ -183,10 +185,22 @@ fn Search.speaker(self, whole: Span, labels: [Span], min_places: Size) -> Speake
 }
 
 // Returns the name before this colon, and the colon too if no chord wrote it.
-fn Search.label_at(self, colon: Size) -> Span? {
+fn Search.named_label(self, colon: Size) -> Span? {
   name = try @name_before(colon)
   if not @has_written_mark(name) { return Span(name.start, colon + 1) }
   if @row_of(colon - 1) < @row_of(colon) { name } else { none }
+}
+
+// Returns the "Q." or "A." that ends with this full stop, if it starts a speech and no chord wrote
+// the stop.
+fn Search.lettered_label(self, stop: Size) -> Span? {
+  if stop == 0 or not is_lettered(@final_words[stop - 1..stop + 1]) { return none }
+
+  letter = Span(stop - 1, stop)
+  starts_speech = @final_words[..letter.start].last_items(1).all(word => word.is_punctuation())
+  is_abbreviation = [letter.start, stop + 1].any(at => @final_words.get(at)?.is_attached == true)
+  if not starts_speech or is_abbreviation or @has_written_mark(letter) { return none }
+  Span(letter.start, stop + 1)
 }
 
 // Returns each place where a speaker is named who comes up in at least `min_places`.
@@ -194,7 +208,8 @@ pub fn find(found: Analysis, rows: [Row], min_places: Size) -> List<Speaker> {
   search = Search { found, rows, final_words: found.session.final_words }
   var labels = List<Span>()
   for at, word in found.session.final_words {
-    if word.text == ":" and search.label_at(at) is some(label) { labels.push(label) }
+    if word.text == ":" and search.named_label(at) is some(label) { labels.push(label) }
+    if word.text == "." and search.lettered_label(at) is some(label) { labels.push(label) }
   }
 
   labels.filter_map(label => search.speaker(label, labels, min_places))

@@ -199,6 +199,8 @@ test "a letter's full stop stays out if it has a chord, or ends a sentence" {
   expect suggested("TKPWHR TP-PL KWRE TP-PL TKPWHR TP-PL SAT", "A. Yes. A. Sat")
     == ["TKPWHR=A +2 -0"]
   expect suggested("SAT TKPWHR 12 STOP TKPWHR 34", "sat A. 12 stop A. 34") == ["TKPWHR=A +2 -0"]
+  expect suggested("SAT TKPWHR KWRE STOP TKPWHR THR", "sat A. Yes stop A. There")
+    == ["TKPWHR=A +2 -0"]
 }
 
 test "no chord of a speaker's is left out for the punctuation that was added before the name" {
