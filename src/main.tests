@@ -389,13 +389,7 @@ fn errors_with(entries: [Text]) -> Int {
   summary.lines()[1].cut(' ').0.to_int() else panic("no error count")
 }
 
-test "pasting what's suggested into the dictionary gives the errors that were promised" (
-  strokes: List<samples.Stroke>,
-  final_words: List<samples.FinalWord>,
-) with scenarios {
-  // Saying it all twice makes every problem a repeated one.
-  pressed = "{samples.chord_text(strokes.first_items(12))} SAT ".repeat(2)
-  text = "{samples.final_text(final_words.first_items(12))} sat ".repeat(2)
+fn expect_promises_kept(pressed: Str, text: Str) {
   with_session(pressed, text, () => {
     output = run_command(arguments).stdout
     before = errors_with([])
@@ -413,6 +407,42 @@ test "pasting what's suggested into the dictionary gives the errors that were pr
       expect after < before and output.ends_with("errors go from {before} to {after}.\n")
     }
   })
+}
+
+test "pasting what's suggested into the dictionary gives the errors that were promised" (
+  strokes: List<samples.Stroke>,
+  final_words: List<samples.FinalWord>,
+) with scenarios {
+  // Saying it all twice makes every problem a repeated one.
+  pressed = "{samples.chord_text(strokes.first_items(12))} SAT ".repeat(2)
+  text = "{samples.final_text(final_words.first_items(12))} sat ".repeat(2)
+  expect_promises_kept(pressed, text)
+}
+
+table CourtPhrase | pressed: Str | text: Str {
+  speaker         | "STPHAO"     | "THE COURT:"
+  in_sentence     | "STPHAO"     | "THE COURT"
+  titled          | "PHR *EPL"   | "MR. JONES:"
+  answer          | "-FRPBLGT"   | "A."
+  abbreviation    | "A*EUDZ"     | "AIDS"
+  corrected       | "KA*R"       | "Carr"
+  left_in         | "KA*R"       | "KA*R"
+  suffix          | "-S"         | ""
+  suffix_in       | "KA*R -S"    | "KA*Rs"
+  number_bar      | "#KRUB"      | "Yes"
+  word            | "SAT"        | "Sat"
+  stop            | "TP-PL"      | "."
+  added_stop      | ""           | "."
+  added_colon     | ""           | ":"
+}
+
+test "the promised errors hold for speakers and raw steno too" (phrases: List<CourtPhrase>)
+    with scenarios {
+  said = phrases.first_items(8) + phrases.first_items(6)
+  expect_promises_kept(
+    said.map(phrase => phrase.pressed).join(" "),
+    said.map(phrase => phrase.text).join(" "),
+  )
 }
 
 fn refusal(exit_code: Int, message: Str) -> CommandResult {
