@@ -25,6 +25,7 @@
 - When errors are counted, raw steno is one word, together with any affix. So is any text that spells one of the session's chords, even a chord that has an entry. The summary's number of final words still counts each `*` and `#` as a mark.
 - The translation starts with a capital if the final text does. Where a suffix could be spelled two ways, as in "admitted" and "visited", a spelling that's in the final text wins.
 - A slip or a division is looked for across at most five translated words or phrases. A division spans at most 8 chords, and a slip 24. If both would explain a correction, it's a division.
+- A cell of the table wraps at 26 columns. A longer word is never cut, and the cells after it start on the next line, under their own headings.
 - A place is fixed if it has fewer errors with the entry, and damaged if it has more. Only the first three fixed places are quoted.
 - A suggestion may take in a neighboring word, as "their own" does. Suggestions are ordered by places fixed less twice the places damaged, and one that adds nothing to the others is left out.
 - A speaker's name doesn't reach back past a full stop or a "Q." that has its own chord, nor into capitals that were translated rightly in the middle of a sentence, as in "the U.S. THE COURT:". A chord before it that writes only punctuation or a new line stays out of its entry.

@@ -3,10 +3,15 @@ import unicode
 import unicode/wrapping
 
 const max_width = 26
+const gap = "  "
 
 fn wrap(cell: Str) -> List<Text> {
   if cell.size <= max_width { return [cell] }
   wrapping.at_spaces(cell, F64(max_width), line => F64(unicode.display_width(line)))
+}
+
+fn add_line(edit text: Text, line: Str) {
+  if not line.is_blank() { text.add("{line.trim_end()}\n") }
 }
 
 // Each row has the same number of cells. The last column isn't wrapped.
@@ -22,11 +27,18 @@ pub fn lay_out(rows: [List<Text>]) -> Text {
     for index in 0..(cells.map(lines => lines.size).max() else 1) {
       var line = ""
       for column, lines in cells {
-        line.add("{unicode.pad_end(lines.get(index) else "", widths[column])}  ")
+        piece = lines.get(index) else ""
+        line.add("{unicode.pad_end(piece, widths[column])}{gap}")
+
+        // A word that overflows would push the next cells under the wrong headings.
+        if unicode.display_width(piece) > widths[column] {
+          add_line(edit text, line)
+          line = " ".repeat(widths[..column + 1].sum(width => width + gap.size))
+        }
       }
 
       if index == 0 { line.add(row[last]) }
-      text.add("{line.trim_end()}\n")
+      add_line(edit text, line)
     }
   }
 
@@ -36,4 +48,10 @@ pub fn lay_out(rows: [List<Text>]) -> Text {
 test "a long cell goes on below, within its column" {
   expect lay_out([["é", "one two three four five six seven", "end"], ["abc", "", ""]])
     == "é    one two three four five     end\n     six seven\nabc\n"
+}
+
+test "the cells after a word that's too long for its column start on the next line" {
+  long = "x".repeat(30)
+  expect lay_out([[long, "ab", "end"], [long, "", ""]])
+    == "{long}\n{" ".repeat(28)}ab  end\n{long}\n"
 }

@@ -1,0 +1,113 @@
+// These tests read the printed report back, as a person would, and compare it with the inputs.
+import unicode
+import ./samples
+
+// What stands under each heading in one line of the table.
+data TableLine { number: Text, chords: Text, translation: Text, final_text: Text, correction: Text }
+
+// A word belongs to the column that it starts in on the screen.
+fn read_table(report: Str) -> List<TableLine> {
+  lines = report.cut_text("\n\n").0.lines()
+  starts = ["No.", "Chords", "Translation", "Final text", "Correction"].map(title => {
+    lines[0].bytes.find_bytes(title) else panic("the table has every heading")
+  })
+
+  lines[1..].map(line => {
+    var cells = List.filled(starts.size, List<Text>()), position = 0
+    for word in line.split(' ') {
+      column = starts.count(start => start <= position) - 1
+      if not word.is_empty() { cells[column].push(word) }
+      position += unicode.display_width(word) + 1
+    }
+
+    [number, pressed, translation, final_text, correction] = cells.map(
+      cell => cell.join(" ")
+    ) else {
+      panic("the table has five columns")
+    }
+
+    TableLine { number, chords: pressed, translation, final_text, correction }
+  })
+}
+
+fn spaced_words(texts: [Text]) -> List<Text> {
+  texts.flat_map(text => text.words().map(word => copy word))
+}
+
+// Runs of chords and words that fill a cell, or are too long for one.
+table ChordRun  | text: Str {
+  word          | "KAT"
+  other_word    | "SAT"
+  undefined     | "STKPWHRAO*EUFRPBLGTSDZ"
+  eraser        | "*"
+  many_erasers  | "* * * * * * * * *"
+  erased_inside | "KAT TKPWHR * TKPWHRAO * STOP SAT * * HROG"
+  many_words    | "OFT OFT OFT OFT OFT"
+  long_word     | "THAEUR -G -G -G -G -G -G -G -G -G -G -G -G -G -G -G -G -G -G -G -G"
+  punctuation   | "KW-GS KWRE KW-BG KR-GS"
+  silent        | "R-R"
+}
+
+table WordRun | text: Str {
+  word        | "cat"
+  other_word  | "sat"
+  many_words  | "an ox and the elk stood by the old mill all day"
+  full_cell   | "abcdefghijklmnopqrstuvwxyz"
+  one_over    | "abcdefghijklmnopqrstuvwxyzé"
+  long_word   | "Llanfairpwllgwyngyllgogerychwyrndrobwllllantysiliogogogoch"
+  wide        | "東京地方裁判所 民事第一部 東京地方裁判所民事第一部合議係"
+  accents     | "éé ééé éééé ééééé éééééé"
+  punctuation | `"Yes,"`
+  bracketed   | "[KAT]"
+}
+
+type ChordRuns = List<ChordRun> where it.size <= 6
+type WordRuns = List<WordRun> where it.size <= 6
+
+// Shows the chords as the table should, with those that are erased or erase in brackets.
+fn with_brackets(pressed: [Text]) -> List<Text> {
+  var shown = pressed.map(chord => "[{chord}]"), standing = List<Size>()
+  for at, chord in pressed {
+    if chord == "*" { _ = standing.pop() } else { standing.push(at) }
+  }
+
+  for at in standing { shown[at] = pressed[at] }
+  shown
+}
+
+fn expect_table_holds(pressed: Str, text: Str) {
+  found = samples.analyze(pressed, text)
+  lines = read_table(whole(found, Advice { suggestions: [], errors_with_all: 0 }))
+  expect spaced_words(lines.map(line => line.chords)) == with_brackets(spaced_words([pressed]))
+
+  // A mark may be in another row than its word, so spaces are left out.
+  expect lines.map(line => line.final_text).join("").replace(" ", "") == text.replace(" ", "")
+  expect words.split(lines.map(line => line.final_text).join(" ")).size == words.split(text).size
+  expect words.caseless(words.split(lines.map(line => line.translation).join(" ")))
+    == words.caseless(found.compared.draft.words)
+
+  var chord_count = 0
+  for line in lines {
+    if not line.number.is_empty() { expect line.number == "{chord_count + 1}" }
+    chord_count += line.chords.words().count()
+  }
+
+  expect lines.count(line => not line.number.is_empty())
+    == found.rows.count(row => not row.pressed.is_empty())
+  expect lines.map(line => line.correction).filter(cell => not cell.is_empty())
+    == found.rows.map(row => verdict_text(row)).filter(cell => not cell.is_empty())
+}
+
+test "the printed table has each chord and final word once, in order, under its heading" (
+  chord_runs: ChordRuns,
+  word_runs: WordRuns,
+) {
+  expect_table_holds(
+    chord_runs.map(run => run.text).join(" "),
+    word_runs.map(run => run.text).join(" "),
+  )
+}
+
+test "so it does for every kind of cell beside every other" {
+  expect_table_holds("{each(ChordRun.all).text} SAT", "{each(WordRun.all).text} sat")
+}
