@@ -10,6 +10,10 @@ import ./dictionary
 import ./report
 import ./suggestions
 
+// No file is ever changed, even if package.stet's limits are widened.
+claim never uses files except [files.read]
+claim never uses programs
+
 // Aligns a practice session's CHORDS with its final TEXT, classifies each correction, and suggests
 // entries for the DICTIONARY.
 data Options {

@@ -39,3 +39,10 @@ example=$(dirname "$0")/../example
 expect_exit 0 "$PROGRAM" "$example/chords.txt" "$example/dictionary.json" "$example/text.txt"
 expect_text out '2. Add "THR/KHRAOEUPBT": "their client"'
 expect_text out 'With all of them, errors go from 13 to 3.'
+
+# A run that suggests entries leaves its files as they were, and makes no others.
+mkdir session
+cp "$example"/* session
+(cd session && "$PROGRAM" chords.txt dictionary.json text.txt) > out
+expect_text out 'Suggested entries'
+diff -r "$example" session
