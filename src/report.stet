@@ -75,7 +75,8 @@ fn passage(written: Span, final_words: Span, session: Session) -> Text {
   after = words.join(session.final_words[final_words.end..].first_items(context_words))
   gap = if session.final_words.get(final_words.end)?.is_attached == true { "" } else { " " }
   quoted = "{before} [{words.join(final_words.of(session.final_words))}]{gap}{after}"
-  "chord {session.standing[written.start] + 1}: {quoted.trim()}"
+  first_chord = min(written.start, session.standing.size - 1)  // Words may follow the last chord.
+  "chord {session.standing[first_chord] + 1}: {quoted.trim()}"
 }
 
 fn place_line(place: Place, session: Session) -> Text {

@@ -1,6 +1,7 @@
 // These tests read the printed report back, as a person would, and compare it with the inputs.
 import unicode
 import ./samples
+import ./suggestions
 
 // What stands under each heading in one line of the table.
 data TableLine { number: Text, chords: Text, translation: Text, final_text: Text, correction: Text }
@@ -110,4 +111,14 @@ test "the printed table has each chord and final word once, in order, under its 
 
 test "so it does for every kind of cell beside every other" {
   expect_table_holds("{each(ChordRun.all).text} SAT", "{each(WordRun.all).text} sat")
+}
+
+test "damage after the last chord is reported at that chord" {
+  // Once no chord writes KA*Rs, it's no longer raw steno in the final text, and is three words.
+  found = samples.analyze(
+    "KA*R -S SAT KA*R STOP KA*R KAT KA*R TO KA*R OEPB",
+    "Carrs sat Carr stop Carr cat Carr to Carr own KA*Rs",
+  )
+  expect whole(found, suggestions.advise(found))
+    .ends_with("Damages:\n     chord 11: Carr to Carr own [KA*Rs]  (\"\" becomes \"\")\n")
 }
