@@ -1,19 +1,5 @@
 import random
-
-// The textbook's table.
-fn plain_distance(source: [Size], target: [Size]) -> Int {
-  var row = List.filled_by(target.size + 1, j => Int(j))
-  for i, item in source {
-    var next: List<Int> = [i + 1]
-    for j, other in target {
-      next.push(min(row[j] + (if item == other { 0 } else { 1 }), min(row[j + 1], next[j]) + 1))
-    }
-
-    row = next
-  }
-
-  row[target.size]
-}
+import ./samples
 
 fn check(source: [Size], target: [Size]) {
   edits = shortest(source, target)
@@ -25,7 +11,7 @@ fn check(source: [Size], target: [Size]) {
   }
 
   expect (i, j) == (source.size, target.size)
-  expect edits.count(step => step is not :keep) == plain_distance(source, target)
+  expect edits.count(step => step is not :keep) == samples.plain_distance(source, target)
 }
 
 // Numbers from 1 up stand for every list of zeros and ones.

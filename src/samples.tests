@@ -48,3 +48,18 @@ pub fn load(pressed: Str, text: Str) -> (Session, Dictionary) {
 pub fn analyze(pressed: Str, text: Str) -> Analysis {
   Analysis(chords.parse_file(pressed), dictionary.parse(entries), text)
 }
+
+// Counts the fewest edits by the textbook's table.
+pub fn plain_distance<T: Equal>(source: [T], target: [T]) -> Int {
+  var row = List.filled_by(target.size + 1, j => Int(j))
+  for i, item in source {
+    var next: List<Int> = [i + 1]
+    for j, other in target {
+      next.push(min(row[j] + (if item == other { 0 } else { 1 }), min(row[j + 1], next[j]) + 1))
+    }
+
+    row = next
+  }
+
+  row[target.size]
+}

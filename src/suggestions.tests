@@ -236,7 +236,7 @@ test "a name that's also used in a sentence still gets its colon, if that leaves
   expect suggested(
     "TKPWHR SAT TP-PL TKPWHR KWRE TP-PL TKPWHR STOP TP-PL TKPWHR THR",
     "THE COURT sat. THE COURT: Yes. THE COURT: Stop. THE COURT: There",
-  ) == [`TKPWHR=THE COURT:{-|} +3 -0`]
+  ) == [`TKPWHR=THE COURT:{-|} +3 -1`]  // The first "sat" gets a capital.
 }
 
 test "words that aren't all in capitals don't get their colon" {

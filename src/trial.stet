@@ -9,7 +9,7 @@ import ./words { Word }
 
 pub data NewEntry { outline: Outline, definition: Text }
 
-// A passage whose number of errors changes. `times` is more than 1 where the entry is used
+// A passage that the entry makes better or worse. `times` is more than 1 where the entry is used
 // several times in a row.
 pub data Place { written: Span, final_words: Span, before: Text, after: Text, times: Size }
 
@@ -61,6 +61,23 @@ fn unchanged_ending(before: [Word], after: [Word], corrected: [Word], steno: Set
     .sum(run => run.size())
 }
 
+fn tally(some_words: [Word]) -> Map<Text, Int> {
+  var counts = Map<Text, Int>()
+  for word in some_words { counts.increment(word.text) }
+  counts
+}
+
+// A passage may hold a fix and damage together, as when the paths don't meet within a drill. Its
+// errors then needn't rise, but it loses a word that it had right, or gets its first wrong one.
+fn hides_damage(before: [Word], after: [Word], corrected: [Word], uses: Size) -> Bool {
+  (had, has, wanted) = (tally(before), tally(after), tally(corrected))
+  loses_word =
+    had.any((text, times) => (has.get(text) else 0) < min(times, wanted.get(text) else 0))
+  had_wrong_word = had.any((text, times) => times > (wanted.get(text) else 0))
+  has_wrong_word = has.any((text, times) => times > (wanted.get(text) else 0))
+  loses_word or (uses > 1 and has_wrong_word and not had_wrong_word)
+}
+
 // `before` is the session's comparison with `dictionary`.
 pub fn run(entry: NewEntry, session: Session, dictionary: Dictionary, before: Comparison) -> Trial {
   claim result.entry == entry
@@ -73,12 +90,12 @@ pub fn run(entry: NewEntry, session: Session, dictionary: Dictionary, before: Co
   for at in 1..points.size {
     (start, end) = (points[at - 1], points[at])
     change = (end.after.errors - start.after.errors) - (end.before.errors - start.before.errors)
-    if change == 0 { continue }
+    old_words = drafted(before, start.before, end.before)
+    new_words = drafted(after, start.after, end.after)
+    if change == 0 and old_words == new_words { continue }
 
     written = Span(start.before.chords, end.before.chords)
     uses = after.draft.count_uses(entry.outline, written, session.written)
-    old_words = drafted(before, start.before, end.before)
-    new_words = drafted(after, start.after, end.after)
     corrected = Span(start.before.final_words, end.before.final_words)
     unchanged =
       unchanged_ending(old_words, new_words, corrected.of(session.final_words), before.draft.steno)
@@ -91,7 +108,12 @@ pub fn run(entry: NewEntry, session: Session, dictionary: Dictionary, before: Co
     }
 
     // A side effect, such as the next word's capital, counts as a place only if it does harm.
-    if change > 0 { damaged.push(place) } else if uses > 0 { fixed.push(place) }
+    if change < 0 and uses > 0 { fixed.push(place) }
+    if change > 0 {
+      damaged.push(place)
+    } else if hides_damage(old_words, new_words, corrected.of(session.final_words), uses) {
+      damaged.push(Place { ..place, times: 1 })
+    }
   }
 
   Trial { entry, errors: after.errors, fixed, damaged }

@@ -1,3 +1,4 @@
+import ./draft { Draft }
 import ./samples
 
 // Returns the errors before and after, and the trial.
@@ -63,4 +64,153 @@ test "more errors never go without a damaged place" (
   (errors, trial) =
     tried(stroke.text, word.text, samples.chord_text(strokes), samples.final_text(final_words))
   expect trial.errors <= errors or not trial.damaged.is_empty()
+}
+
+// An entry, what its chords wrote before, and whether the entry keeps those words.
+table Change | pressed: Str | before: Str | after: Str   | keeps_words: Bool {
+  other_word | "THR"        | "there"     | "their"      | false
+  joined     | "TPH TO"     | "in to"     | "into"       | false
+  divided    | "KAT HROG"   | "catalog"   | "cat log"    | false
+  shortened  | "OFT"        | "of the"    | "the"        | false
+  one_of_two | "THR OEPB"   | "there own" | "their own"  | false
+  word_after | "THR"        | "there"     | "there is"   | true
+  word_first | "SEUR"       | "sir"       | "dear sir"   | true
+  word_in    | "KWRE SEUR"  | "yes sir"   | "yes my sir" | true
+}
+
+// One try of a drill. It wants what the entry writes, or was right without the entry.
+type Try = wanted | was_right | wanted_without_chords | chords_without_words
+type Drill = List<Try> where it.size <= 7
+
+data RightTry { written: Span, final_words: Span }
+
+fn drilled(change: Change, drill: [Try]) -> (Trial, List<RightTry>) {
+  var pressed = "", text = "", right_tries = List<RightTry>()
+  for one in drill {
+    (first_chord, first_word) = (pressed.words().count(), text.words().count())
+    if one is not :wanted_without_chords { pressed.add("{change.pressed} ") }
+    if one is :wanted | :wanted_without_chords { text.add("{change.after} ") }
+    if one is :was_right {
+      text.add("{change.before} ")
+      right_tries.push(RightTry {
+        written: Span(first_chord, pressed.words().count()),
+        final_words: Span(first_word, text.words().count()),
+      })
+    }
+  }
+
+  (tried(change.pressed, change.after, pressed, text).1, right_tries)
+}
+
+fn overlap(first: Span, second: Span) -> Bool {
+  first.start < second.end and second.start < first.end
+}
+
+fn touches(places: [Place], written: Span) -> Bool {
+  places.any(place => overlap(place.written, written))
+}
+
+fn quotes(places: [Place], final_words: Span) -> Bool {
+  places.any(place => overlap(place.final_words, final_words))
+}
+
+test "in a drill, each try that was right is listed as damaged, and no other drill has damage" {
+  change = each(Change.all)
+  for number in 2..128 {
+    drill =
+      number.to_radix(2, 1).bytes[1..].map(bit => if bit == '1' { Try.was_right } else { :wanted })
+    (trial, right_tries) = drilled(change, drill)
+    expect trial.damaged.is_empty() == right_tries.is_empty()
+
+    // A drill's chords are all alike, so a lost word is found by the final words that are quoted.
+    // An added word has none of those, and is found by its chords.
+    for right in right_tries {
+      expect if change.keeps_words {
+        touches(trial.damaged, right.written)
+      } else {
+        quotes(trial.damaged, right.final_words)
+      }
+    }
+  }
+}
+
+test "a try that was right isn't hidden by others that were dropped or are extra" (
+  change: Change,
+  drill: Drill,
+) {
+  (trial, right_tries) = drilled(change, drill)
+  if drill.all(one => one is :wanted | :wanted_without_chords) { expect trial.damaged.is_empty() }
+  if not change.keeps_words and not right_tries.is_empty() {
+    expect right_tries.any(right => quotes(trial.damaged, right.final_words))
+  }
+}
+
+test "a fix doesn't hide the damage beside it" {
+  (errors, drill) =
+    tried("TPH/TO", "into", "TPH TO TPH TO TPH TO TPH TO TPH TO", "into into in to into")
+  expect (errors, drill.errors) == (8, 2)
+  expect changes(drill.damaged) == ["in to in to in to in to>into into into into"]
+  expect count(drill.damaged) == 1
+
+  (_, speaker) = tried("TKPWHR", `THE COURT:{-|}`, "TKPWHR SAT", "THE COURT sat")
+  expect changes(speaker.damaged) == ["TKPWHR sat>THE COURT: Sat"]
+}
+
+fn texts_of(some_words: [Word]) -> List<Text> { some_words.map(word => word.text) }
+
+type Strokes = List<samples.Stroke> where it.size <= 3
+type FinalWords = List<samples.FinalWord> where it.size <= 3
+type Passages = List<(Strokes, FinalWords)> where it.size <= 4
+type Outlined = List<samples.Stroke> where 1 <= it.size <= 2
+
+// Each passage stands between two long runs of words that are right and that nothing else has. No
+// shortest path leaves those, so a passage's errors can be counted by themselves.
+test "the places agree with a plain count of each passage's errors" (
+  passages: Passages,
+  outlined: Outlined,
+  phrase: FinalWords,
+) {
+  var personal = dictionary.parse(samples.entries), pressed = "", text = ""
+  var parts = List<(Span, List<Text>)>()
+  for at, (strokes, final_words) in passages {
+    fences = ["STKPW-F", "STKPW-L"].map(chord => "{chord}{["T", "S", "D", "Z"][at]}")
+    runs = fences.map(chord => List.filled_by(8, n => "{chord.lower_ascii()}{n}").join(" "))
+    for side, chord in fences {
+      personal = personal.with_entry(chords.parse_file(chord), "\{}{runs[side]}")
+    }
+
+    start = pressed.words().count()
+    said = strokes.filter(stroke => stroke is not :eraser)
+    pressed.add("{fences[0]} {samples.chord_text(said)} {fences[1]} ")
+    wanted = "{runs[0]} {samples.final_text(final_words)} {runs[1]} "
+    text.add(wanted)
+    parts.push((Span(start, pressed.words().count()), texts_of(words.split(wanted))))
+  }
+
+  practice = Session(chords.parse_file(pressed), personal, text)
+  outline = chords.parse_file(samples.chord_text(outlined))
+  entry = NewEntry { outline, definition: samples.final_text(phrase) }
+  changed = personal.with_entry(entry.outline, entry.definition)
+  trial = run(entry, practice, personal, comparison.compare(practice, personal))
+
+  var total = 0
+  for (written, wanted) in parts {
+    old_words = texts_of(Draft(written.of(practice.written), personal, practice.setup).words)
+    new_words = texts_of(Draft(written.of(practice.written), changed, practice.setup).words)
+    before = samples.plain_distance(old_words, wanted)
+    after = samples.plain_distance(new_words, wanted)
+    total += after
+
+    if after > before { expect touches(trial.damaged, written) }
+    if after == 0 or new_words == old_words { expect not touches(trial.damaged, written) }
+    if before == 0 or new_words == old_words { expect not touches(trial.fixed, written) }
+
+    // A change of markup may help only by a side effect, which isn't a fixed place.
+    writes_word = outlined is [:the | :cat | :log | :slipped_cat | :undefined]
+    if after < before and writes_word and not phrase.is_empty() {
+      expect touches(trial.fixed, written)
+    }
+  }
+
+  expect trial.errors == total
 }
