@@ -161,18 +161,45 @@ fn texts_of(some_words: [Word]) -> List<Text> { some_words.map(word => word.text
 type Strokes = List<samples.Stroke> where it.size <= 3
 type FinalWords = List<samples.FinalWord> where it.size <= 3
 type Passages = List<(Strokes, FinalWords)> where it.size <= 4
-type Outlined = List<samples.Stroke> where 1 <= it.size <= 2
+
+data Passage { written: Span, wanted: List<Text> }
+
+fn expect_places_fit(
+  entry: NewEntry,
+  practice: Session,
+  personal: Dictionary,
+  passages: [Passage],
+) {
+  changed = personal.with_entry(entry.outline, entry.definition)
+  trial = run(entry, practice, personal, comparison.compare(practice, personal))
+
+  // A change of markup may help only by a side effect, which isn't a fixed place.
+  changes_word = chords.outline_text(entry.outline) is "-T" | "KAT" | "HROG" | "KAPT" | "TKPWHR"
+    and not entry.definition.is_empty()
+
+  var total = 0
+  for Passage { written, wanted } in passages {
+    old_words = texts_of(Draft(written.of(practice.written), personal, practice.setup).words)
+    new_words = texts_of(Draft(written.of(practice.written), changed, practice.setup).words)
+    before = samples.plain_distance(old_words, wanted)
+    after = samples.plain_distance(new_words, wanted)
+    total += after
+
+    if after > before { expect touches(trial.damaged, written) }
+    if after < before and changes_word { expect touches(trial.fixed, written) }
+    if after == 0 or new_words == old_words { expect not touches(trial.damaged, written) }
+    if before == 0 or new_words == old_words { expect not touches(trial.fixed, written) }
+  }
+
+  expect trial.errors == total
+}
 
 // Each passage stands between two long runs of words that are right and that nothing else has. No
 // shortest path leaves those, so a passage's errors can be counted by themselves.
-test "the places agree with a plain count of each passage's errors" (
-  passages: Passages,
-  outlined: Outlined,
-  phrase: FinalWords,
-) {
+test "the places agree with a plain count of each passage's errors" (drawn: Passages) {
   var personal = dictionary.parse(samples.entries), pressed = "", text = ""
-  var parts = List<(Span, List<Text>)>()
-  for at, (strokes, final_words) in passages {
+  var passages = List<Passage>(), entries = Set<NewEntry>()
+  for at, (strokes, final_words) in drawn {
     fences = ["STKPW-F", "STKPW-L"].map(chord => "{chord}{["T", "S", "D", "Z"][at]}")
     runs = fences.map(chord => List.filled_by(8, n => "{chord.lower_ascii()}{n}").join(" "))
     for side, chord in fences {
@@ -184,33 +211,18 @@ test "the places agree with a plain count of each passage's errors" (
     pressed.add("{fences[0]} {samples.chord_text(said)} {fences[1]} ")
     wanted = "{runs[0]} {samples.final_text(final_words)} {runs[1]} "
     text.add(wanted)
-    parts.push((Span(start, pressed.words().count()), texts_of(words.split(wanted))))
-  }
+    passages.push(Passage {
+      written: Span(start, pressed.words().count()),
+      wanted: texts_of(words.split(wanted)),
+    })
 
-  practice = Session(chords.parse_file(pressed), personal, text)
-  outline = chords.parse_file(samples.chord_text(outlined))
-  entry = NewEntry { outline, definition: samples.final_text(phrase) }
-  changed = personal.with_entry(entry.outline, entry.definition)
-  trial = run(entry, practice, personal, comparison.compare(practice, personal))
-
-  var total = 0
-  for (written, wanted) in parts {
-    old_words = texts_of(Draft(written.of(practice.written), personal, practice.setup).words)
-    new_words = texts_of(Draft(written.of(practice.written), changed, practice.setup).words)
-    before = samples.plain_distance(old_words, wanted)
-    after = samples.plain_distance(new_words, wanted)
-    total += after
-
-    if after > before { expect touches(trial.damaged, written) }
-    if after == 0 or new_words == old_words { expect not touches(trial.damaged, written) }
-    if before == 0 or new_words == old_words { expect not touches(trial.fixed, written) }
-
-    // A change of markup may help only by a side effect, which isn't a fixed place.
-    writes_word = outlined is [:the | :cat | :log | :slipped_cat | :undefined]
-    if after < before and writes_word and not phrase.is_empty() {
-      expect touches(trial.fixed, written)
+    // An entry that suits one passage may well damage another.
+    for size in 1..=said.size {
+      outline = chords.parse_file(samples.chord_text(said[..size]))
+      entries.add(NewEntry { outline, definition: samples.final_text(final_words) })
     }
   }
 
-  expect trial.errors == total
+  practice = Session(chords.parse_file(pressed), personal, text)
+  for entry in entries { expect_places_fit(entry, practice, personal, passages) }
 }
