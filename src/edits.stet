@@ -7,7 +7,22 @@
 // size of the lists times the number of edits, and its memory with their size alone.
 part proofs/edits
 
+import ./distance
+
 pub type Edit = keep | replace | delete | insert
+
+// Whether these edits turn the source into the target.
+pub spec fn turns(edits: [Edit], source: [Size], target: [Size]) -> Bool {
+  last = edits.last() else return source.size == 0 and target.size == 0
+  i = if last is :insert { source.size } else { source.size - 1 }
+  j = if last is :delete { target.size } else { target.size - 1 }
+  i >= 0
+    and j >= 0
+    and (last is not :keep or source[i] == target[j])
+    and turns(edits[..edits.size - 1], source[..i], target[..j])
+}
+
+pub spec fn error_count(edits: [Edit]) -> Int { edits.count(step => step is not :keep) }
 
 const block_size = 64
 
@@ -16,6 +31,9 @@ data Band { low: Int, high: Int }
 
 // Returns the band that holds every path of at most `budget` edits. It's the same from either end.
 fn band_for(source: [Size], target: [Size], budget: Int) -> Band {
+  claim result.low <= 0 <= result.high and result.low + result.high == target.size - source.size
+  claim result.high - result.low + 1 >= budget
+
   difference = target.size - source.size
   spare = max(budget - difference.abs(), 0) / 2
   Band { low: min(difference, 0) - spare, high: max(difference, 0) + spare }
@@ -95,19 +113,36 @@ fn descend(edit steps: [i8], block: [Size], target: [Size], edit masks: [u64]) {
 // Returns the edits from all of `source` to each prefix of `target`. A count may be too high if its
 // shortest path leaves the band, but it's never too low.
 fn distances(source: [Size], target: [Size], band: Band, edit masks: [u64]) -> List<Int> {
-  proved require is_clear(masks)
-  claim is_clear(masks)
+  proved require is_clear(masks) and band.low <= 0 <= band.high
+  claim is_clear(masks) and result.size == target.size + 1
+  claim every column in 0..result.size {
+    fits(source, target, band, source.size, column, result[column])
+  }
 
-  var steps = List.filled(target.size, i8(1))
-  for top in 0..source.size by block_size {
+  var steps = List.filled(target.size, i8(1)), top = 0
+  proof first_row(source, target, band, steps)
+  while top < source.size {
+    invariant is_clear(masks)
+      and 0 <= top <= source.size
+      and is_row(source, target, band, top, steps)
+
     block = source[top..].first_items(block_size)
     left = max(top + band.low, 0)
     right = min(top + block.size + band.high, target.size)
+    spec above = steps
     descend(edit steps[left..right], block, target[left..right], edit masks)
+    proof next_row(source, target, band, top, block.size, left, right, above, steps)
+    top += block.size
   }
 
   var row: List<Int> = [source.size]
-  for at, step in steps { row.push(row[at] + step) }
+  for at, step in steps {
+    invariant row.size == at + 1
+    invariant every column in 0..=at { row[column] == source.size + steps[..column].sum() }
+
+    row.push(row[at] + step)
+  }
+
   row
 }
 
@@ -117,22 +152,32 @@ data Crossing { column: Size, edits_before: Int, edits_after: Int }
 // `guess` is the likely number of edits. A wrong guess only takes longer.
 fn crossing(source: [Size], target: [Size], guess: Int, edit masks: [u64]) -> Crossing {
   proved require is_clear(masks)
-  claim is_clear(masks)
+  claim is_clear(masks) and result.column <= target.size
+  claim edits_via(source, target, source.size / 2, result.column)
+    == distance.between(source, target)
 
   middle = source.size / 2
   var budget = max(guess, (target.size - source.size).abs())
   loop {
+    invariant is_clear(masks)
+
     band = band_for(source, target, budget)
     before = distances(source[..middle], target, band, edit masks)
     after = distances(source[middle..].reversed(), target.reversed(), band, edit masks).reversed()
 
     var column: Size = 0
     for at in 1..before.size {
+      invariant column < at
+      invariant every other in 0..at {
+        before[column] + after[column] <= before[other] + after[other]
+      }
+
       if before[at] + after[at] < before[column] + after[column] { column = at }
     }
 
     total = before[column] + after[column]
     if total <= budget {
+      proof halves_meet(source, target, band, middle, before, after, column)
       return Crossing { column, edits_before: before[column], edits_after: after[column] }
     }
 
@@ -149,27 +194,47 @@ fn add_edits(
 ) {
   proved require is_clear(masks)
   claim is_clear(masks)
+  claim error_count(edits) == error_count(old edits) + distance.between(source, target)
+  claim (old edits).is_prefix_of(edits) and turns(edits[(old edits).size..], source, target)
 
+  spec start = edits.size
   if source == target {
     edits.grow_by(source.size, :keep)
+    proof distance.none_if_equal(source)
+    proof all_alike(edits[start..], :keep, source, target)
+    prove distance.between(source, target) == 0
+    prove edits == old edits + edits[start..]
   } else if source.is_empty() or target.is_empty() {
     edits.grow_by(source.size, :delete)
     edits.grow_by(target.size, :insert)
+    proof all_alike(
+      edits[start..],
+      if source.is_empty() { :insert } else { :delete },
+      source,
+      target,
+    )
   } else if source is [item] {
     at = target.find(item) else 0
     edits.grow_by(at, :insert)
     edits.push(if target[at] == item { :keep } else { :replace })
     edits.grow_by(target.size - at - 1, :insert)
+    proof distance.from_one_item(item, target)
+    proof among_inserts(edits[start..], at, source, target)
   } else {
     middle = source.size / 2
     Crossing { column, edits_before, edits_after } = crossing(source, target, guess, edit masks)
     add_edits(edit edits, source[..middle], target[..column], edits_before, edit masks)
+    spec first_half = edits[start..]
     add_edits(edit edits, source[middle..], target[column..], edits_after, edit masks)
+    proof in_two_parts(edits[start..], source, target, first_half.size, middle, column)
   }
 }
 
 // The items should be small numbers, since each takes a slot in a table.
 pub fn shortest(source: [Size], target: [Size]) -> List<Edit> {
+  claim turns(result, source, target)
+  claim error_count(result) == distance.between(source, target)
+
   var edits = List<Edit>(), masks = List.filled(((source + target).max() else 0) + 1, u64(0))
   add_edits(edit edits, source, target, 0, edit masks)
   edits

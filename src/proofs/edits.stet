@@ -107,3 +107,330 @@ proof fn column_follows(
       == cell(steps, block, target, row + 1, column) - cell(steps, block, target, row, column)
   }
 }
+
+// The band: no count is too low, and none is too high on a path that's short enough for the band.
+
+spec fn fits(
+  source: [Size],
+  target: [Size],
+  band: Band,
+  row: Int,
+  column: Int,
+  count: Int,
+) -> Bool {
+  require 0 <= row <= source.size, 0 <= column <= target.size
+
+  fewest = distance.between(source[..row], target[..column])
+  still_due = (band.low + band.high - (column - row)).abs()
+  count == fewest or (count > fewest and fewest + still_due > band.high - band.low + 1)
+}
+
+spec fn is_row(source: [Size], target: [Size], band: Band, row: Int, steps: [i8]) -> Bool {
+  0 <= row <= source.size
+    and steps.size == target.size
+    and are_steps(steps)
+    and (every column in 0..steps.size { column < row + band.high or steps[column] == 1 })
+    and every column in 0..=steps.size {
+      fits(source, target, band, row, column, row + steps[..column].sum())
+    }
+}
+
+proof fn first_row(source: [Size], target: [Size], band: Band, steps: [i8]) {
+  require steps.size == target.size, every step in steps { step == 1 }
+  claim is_row(source, target, band, 0, steps)
+
+  prove every column in 0..=steps.size { steps[..column].sum() == column }
+}
+
+// Left of the band, each row just adds one.
+proof fn fits_below(
+  source: [Size],
+  target: [Size],
+  band: Band,
+  top: Int,
+  rows: Int,
+  column: Int,
+  count: Int,
+) {
+  require 0 <= top, 0 <= rows, top + rows <= source.size, 0 <= column <= target.size
+  require column == 0 or column <= top + band.low, fits(source, target, band, top, column, count)
+  require column > 0 or count == top
+  claim fits(source, target, band, top + rows, column, count + rows)
+
+  distance.joined(source[..top], target[..column], source[top..top + rows], [])
+  prove source[..top] + source[top..top + rows] == source[..top + rows]
+}
+
+// So does each column to the right of it.
+proof fn fits_beside(
+  source: [Size],
+  target: [Size],
+  band: Band,
+  row: Int,
+  column: Int,
+  count: Int,
+) {
+  require 0 <= row <= source.size, 0 <= column < target.size, column >= row + band.high
+  require fits(source, target, band, row, column, count)
+  claim fits(source, target, band, row, column + 1, count + 1)
+
+  if row > 0 { distance.table_step(source, target, row - 1, column) }
+}
+
+proof fn fits_by_rule(
+  source: [Size],
+  target: [Size],
+  band: Band,
+  row: Int,
+  column: Int,
+  corner: Int,
+  above: Int,
+  beside: Int,
+) {
+  require 0 <= row < source.size, 0 <= column < target.size
+  require fits(source, target, band, row, column, corner)
+  require fits(source, target, band, row, column + 1, above)
+  require fits(source, target, band, row + 1, column, beside)
+  claim fits(
+    source,
+    target,
+    band,
+    row + 1,
+    column + 1,
+    min(corner + if source[row] == target[column] { 0 } else { 1 }, min(above, beside) + 1),
+  )
+
+  distance.table_step(source, target, row, column)
+}
+
+proof fn cell_fits(
+  source: [Size],
+  target: [Size],
+  band: Band,
+  top: Int,
+  size: Int,
+  left: Int,
+  right: Int,
+  steps: [i8],
+  row: Int,
+  column: Int,
+) {
+  require is_row(source, target, band, top, steps), 0 <= row <= size, top + size <= source.size
+  require left == max(top + band.low, 0), 0 <= column <= right - left, right <= target.size
+  decreases row + column
+
+  spec (window, block, items) = (steps[left..right], source[top..top + size], target[left..right])
+  spec corner = top + steps[..left].sum()
+  claim fits(
+    source,
+    target,
+    band,
+    top + row,
+    left + column,
+    corner + cell(window, block, items, row, column),
+  )
+
+  if row == 0 {
+    prove steps[..left + column] == steps[..left] + window[..column]
+    prove steps[..left + column].sum() == steps[..left].sum() + window[..column].sum()
+  } else if column == 0 {
+    fits_below(source, target, band, top, row, left, corner)
+  } else {
+    cell_fits(source, target, band, top, size, left, right, steps, row - 1, column - 1)
+    cell_fits(source, target, band, top, size, left, right, steps, row - 1, column)
+    cell_fits(source, target, band, top, size, left, right, steps, row, column - 1)
+    fits_by_rule(
+      source,
+      target,
+      band,
+      top + row - 1,
+      left + column - 1,
+      corner + cell(window, block, items, row - 1, column - 1),
+      corner + cell(window, block, items, row - 1, column),
+      corner + cell(window, block, items, row, column - 1),
+    )
+  }
+}
+
+proof fn next_row(
+  source: [Size],
+  target: [Size],
+  band: Band,
+  top: Int,
+  size: Int,
+  left: Int,
+  right: Int,
+  above: [i8],
+  steps: [i8],
+) {
+  require is_row(source, target, band, top, above), 1 <= size, top + size <= source.size
+  require left == max(top + band.low, 0), right == min(top + size + band.high, target.size)
+  require left <= right, steps.size == above.size, are_steps(steps)
+
+  spec (window, block, items) = (above[left..right], source[top..top + size], target[left..right])
+
+  require every column in 0..steps.size { left <= column < right or steps[column] == above[column] }
+  require every column in 0..right - left {
+    steps[left..right][column] == step_below(window, block, items, column)
+  }
+
+  claim is_row(source, target, band, top + size, steps)
+
+  bottom = top + size
+  prove every column in 0..=left {
+    fits(source, target, band, bottom, column, bottom + steps[..column].sum())
+  } by {
+    prove steps[..column] == above[..column]
+    fits_below(source, target, band, top, size, column, top + above[..column].sum())
+  }
+
+  prove steps[..left] == above[..left]
+  prove every column in left..=right {
+    size + steps[..column].sum()
+      == above[..left].sum() + cell(window, block, items, size, column - left)
+  } by {
+    if column > left {
+      prove steps[..column].sum() == steps[..column - 1].sum() + steps[column - 1]
+      prove steps[column - 1] == steps[left..right][column - 1 - left]
+    }
+  }
+
+  prove every column in left..=right {
+    fits(source, target, band, bottom, column, bottom + steps[..column].sum())
+  } by {
+    cell_fits(source, target, band, top, size, left, right, above, size, column - left)
+  }
+
+  prove every column in right..=steps.size {
+    fits(source, target, band, bottom, column, bottom + steps[..column].sum())
+  } by {
+    if column > right {
+      prove steps[..column].sum() == steps[..column - 1].sum() + 1
+      fits_beside(source, target, band, bottom, column - 1, bottom + steps[..column - 1].sum())
+    }
+  }
+}
+
+// The middle row: the cheapest crossing is on a shortest path, if the band can hold its edits.
+
+spec fn edits_via(source: [Size], target: [Size], row: Int, column: Int) -> Int {
+  require 0 <= row <= source.size, 0 <= column <= target.size
+
+  distance.between(source[..row], target[..column])
+    + distance.between(source[row..], target[column..])
+}
+
+proof fn from_the_end(source: [Size], target: [Size], column: Int) {
+  require 0 <= column <= target.size
+  claim distance.between(
+    source.reversed()[..source.size],
+    target.reversed()[..target.size - column],
+  ) == distance.between(source, target[column..])
+
+  prove source.reversed()[..source.size] == source.reversed()
+  prove target.reversed()[..target.size - column] == target[column..].reversed()
+
+  distance.same_from_either_end(source, target[column..])
+}
+
+proof fn halves_meet(
+  source: [Size],
+  target: [Size],
+  band: Band,
+  row: Int,
+  before: [Int],
+  after: [Int],
+  column: Int,
+) {
+  require 0 <= row <= source.size, 0 <= column <= target.size
+  require before.size == target.size + 1, after.size == target.size + 1
+  require band.low + band.high == target.size - source.size
+  require every at in 0..before.size { fits(source[..row], target, band, row, at, before[at]) }
+  require every at in 0..after.size {
+    fits(
+      source[row..].reversed(),
+      target.reversed(),
+      band,
+      source.size - row,
+      target.size - at,
+      after[at],
+    )
+  }
+
+  require every at in 0..before.size { before[column] + after[column] <= before[at] + after[at] }
+  require before[column] + after[column] <= band.high - band.low + 1
+  claim edits_via(source, target, row, column) == distance.between(source, target)
+
+  prove source[..row] + source[row..] == source and target[..column] + target[column..] == target
+
+  distance.joined(source[..row], target[..column], source[row..], target[column..])
+  from_the_end(source[row..], target, column)
+  prove edits_via(source, target, row, column) <= before[column] + after[column]
+
+  best = distance.crossing(source, target, row)
+  distance.divided(source, target, row)
+  from_the_end(source[row..], target, best)
+  prove edits_via(source, target, row, best) <= band.high - band.low + 1
+  prove fits(source[..row], target, band, row, best, before[best])
+  prove source[..row][..row] == source[..row]
+  prove before[best] == distance.between(source[..row], target[..best])
+  prove after[best] == distance.between(source[row..], target[best..])
+}
+
+// The edits themselves.
+
+proof fn all_alike(edits: [Edit], kind: Edit, source: [Size], target: [Size]) {
+  require every step in edits { step == kind }
+  require source.size == if kind is :insert { 0 } else { edits.size }
+  require target.size == if kind is :delete { 0 } else { edits.size }
+  require kind is not :keep or source == target
+  claim turns(edits, source, target)
+  claim error_count(edits) == if kind is :keep { 0 } else { edits.size }
+
+  if edits.size > 0 {
+    all_alike(
+      edits[..edits.size - 1],
+      kind,
+      source[..max(source.size - 1, 0)],
+      target[..max(target.size - 1, 0)],
+    )
+  }
+}
+
+proof fn among_inserts(edits: [Edit], at: Int, source: [Size], target: [Size]) {
+  require source.size == 1, 0 <= at < edits.size, edits.size == target.size
+  require every other in 0..edits.size { other == at or edits[other] is :insert }
+  require edits[at] is :replace or (edits[at] is :keep and source[0] == target[at])
+  claim turns(edits, source, target)
+  claim error_count(edits) == edits.size - if edits[at] is :keep { 1 } else { 0 }
+
+  last = edits.size - 1
+  if at == last {
+    all_alike(edits[..last], :insert, source[..0], target[..last])
+  } else {
+    among_inserts(edits[..last], at, source[..1], target[..last])
+  }
+}
+
+proof fn in_two_parts(
+  edits: [Edit],
+  source: [Size],
+  target: [Size],
+  at: Int,
+  row: Int,
+  column: Int,
+) {
+  require 0 <= at <= edits.size, 0 <= row <= source.size, 0 <= column <= target.size
+  require turns(edits[..at], source[..row], target[..column])
+  require turns(edits[at..], source[row..], target[column..])
+  claim turns(edits, source, target)
+
+  if at < edits.size {
+    last = edits.size - 1
+    i = if edits[last] is :insert { source.size } else { source.size - 1 }
+    j = if edits[last] is :delete { target.size } else { target.size - 1 }
+    prove row <= i and column <= j
+    prove turns(edits[at..][..last - at], source[row..][..i - row], target[column..][..j - column])
+    in_two_parts(edits[..last], source[..i], target[..j], at, row, column)
+  }
+}
