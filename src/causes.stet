@@ -34,6 +34,8 @@ fn reading(
   session: Session,
   dictionary: Dictionary,
 ) -> Reading? {
+  proved require translation.cover(translations, written.size)
+
   if translation.has_undefined(translations) { return none }
   other = draft.from_translations(translations, written, dictionary, session.setup)
   if other.words.is_empty() { return none }
@@ -47,8 +49,12 @@ fn reading(
 
 // Translates each part of the chords on its own. Bit n of `cuts` ends a part after chord n.
 fn divide(written: [Chord], cuts: Int, dictionary: Dictionary) -> List<Translation>? {
+  claim if result is some(found) { translation.cover(found, written.size) }
+
   var parts = List<Translation>(), start = 0
   for at in 0..written.size {
+    invariant translation.cover(parts, start) and start <= at and (at < written.size or start == at)
+
     if at + 1 < written.size and ((cuts >> at) & 1) == 0 { continue }
     part = Span(start, at + 1)
     source = try translation.whole_source(part.of(written), dictionary)

@@ -13,12 +13,22 @@ import ./words { Word }
 // writes nothing goes with the next unit.
 pub data Unit { chords: Span, words: Span }
 
-pub data Draft {
-  translations: List<Translation>,
-  units: List<Unit>,
-  words: List<Word>,
-  steno: Set<Text>,  // The raw steno that it has, with any affixes.
+// Whether each of these chords and words is in just one of the units, in order.
+pub spec fn cover(units: [Unit], chord_count: Int, word_count: Int) -> Bool {
+  span.tile(units.map(unit => unit.chords), 0, chord_count)
+    and span.tile(units.map(unit => unit.words), 0, word_count)
+    and every unit in units { unit.chords.start < unit.chords.end }
 }
+
+pub type Draft {
+  pub readonly chord_count: Size,
+  pub readonly translations: List<Translation>,
+  pub readonly units: List<Unit>,
+  pub readonly words: List<Word>,
+  pub readonly steno: Set<Text>,  // The raw steno that it has, with any affixes.
+}
+  claim translation.cover(@translations, @chord_count)
+  claim cover(@units, @chord_count, @words.size)
 
 // Returns the translations that start within these chords.
 pub fn Draft.translations_in(self, chords: Span) -> [Translation] {
@@ -63,21 +73,32 @@ type Writer {
   follows_steno: Bool = false,
   next_case: Case? = none,
 }
+  claim cover(@units, last_of(@units).chords.end, @words.size)
+  claim last_of(@units).chords.end < @pending_end
+    or (@pending.is_empty() and @pending_suffixes.is_empty())
 
-fn Writer.last_unit(self) -> Unit {
-  @units.last() else Unit { chords: Span(0, 0), words: Span(0, 0) }
+fn last_of(units: [Unit]) -> Unit {
+  units.last() else Unit { chords: Span(0, 0), words: Span(0, 0) }
 }
 
-fn Writer.end_unit(edit self, chord_end: Size) {
-  previous = @last_unit()
-  @units.push(Unit {
+fn end_unit(edit units: List<Unit>, chord_end: Size, word_end: Size) {
+  previous = last_of(units)
+  units.push(Unit {
     chords: Span(previous.chords.end, chord_end),
-    words: Span(previous.words.end, @words.size),
+    words: Span(previous.words.end, word_end),
   })
+}
+
+// Whether the writer has got no further than these chords, and has ended no unit within them.
+spec fn Writer.is_at(self, chords: Span) -> Bool {
+  last_of(@units).chords.end <= chords.start < chords.end and @pending_end <= chords.end
 }
 
 // Makes a unit of the pending text, unless it has no words.
 fn Writer.flush(edit self) {
+  claim last_of(@units).chords.end <= max(last_of(old @units).chords.end, @pending_end)
+  claim @pending_end == old @pending_end and @pending.is_empty() and @pending_suffixes.is_empty()
+
   @add_suffixes()
   count = @words.size
   words.add_words(edit @words, @pending, @pending_is_attached)
@@ -87,7 +108,7 @@ fn Writer.flush(edit self) {
 
   @pending.clear()
   @pending_has_steno = false
-  if @words.size > count { @end_unit(@pending_end) }
+  if @words.size > count { end_unit(edit @units, @pending_end, @words.size) }
 }
 
 // Returns the text before the last word, and that word.
@@ -107,6 +128,8 @@ fn with_case(text: Str, case: Case) -> Text {
 }
 
 fn Writer.change_last_word(edit self, change: fn(Str) -> Text) {
+  proved require last_of(@units).chords.end < @pending_end
+
   (before, last) = split_last_word(@pending)
   (kept, changed) = (before.size, change(last))
   @pending.truncate(kept)
@@ -127,6 +150,9 @@ fn Writer.continues_word(self, piece: Piece) -> Bool {
 }
 
 fn Writer.write(edit self, piece: Piece, chords: Span) {
+  proved require @is_at(chords)
+  claim @is_at(chords)
+
   joins = @joins_next or piece.joins_before or (piece.is_glue and @follows_glue)
   @joins_next = piece.joins_after
   @follows_glue = piece.is_glue
@@ -154,13 +180,16 @@ fn Writer.write(edit self, piece: Piece, chords: Span) {
 }
 
 fn Writer.perform(edit self, action: Action, chords: Span) {
+  proved require @is_at(chords)
+  claim @is_at(chords)
+
   match action {
     :write(piece) => @write(piece, chords)
     :next_case(case) => @next_case = case
     :last_case(case) => {
+      @pending_end = chords.end
       if case is :upper { @add_suffixes() }  // The other cases change only the first letter.
       @change_last_word(word => with_case(word, case))
-      @pending_end = chords.end
     }
     :reset => {
       @next_case = none
@@ -180,25 +209,43 @@ pub fn from_translations(
   dictionary: Dictionary,
   setup: Setup,
 ) -> Draft {
+  proved require translation.cover(translations, written.size)
+  claim result.chord_count == written.size
+
   var writer = Writer {
     known: setup.known,
     next_case: if setup.starts_capitalized { :capitalized } else { none },
   }
 
-  for part in translations {
-    part.each_action(written, dictionary, action => writer.perform(action, part.chords))
+  for at, part in translations {
+    spec done = if at == 0 { 0 } else { translations[at - 1].chords.end }
+
+    invariant last_of(writer.units).chords.end <= done and writer.pending_end <= done
+
+    part.each_action(written, dictionary, action => {
+      invariant writer.is_at(part.chords)
+
+      writer.perform(action, part.chords)
+    })
   }
 
   writer.flush()
-  if writer.last_unit().chords.end < written.size { writer.end_unit(written.size) }
+  var units = take writer.units
+  if last_of(units).chords.end < written.size {
+    end_unit(edit units, written.size, writer.words.size)
+  }
+
   Draft {
+    chord_count: written.size,
     translations,
-    units: take writer.units,
+    units,
     words: take writer.words,
     steno: take writer.steno,
   }
 }
 
 pub fn Draft.new(written: [Chord], dictionary: Dictionary, setup: Setup) -> Draft {
+  claim result.chord_count == written.size
+
   from_translations(translation.translate(written, dictionary), written, dictionary, setup)
 }

@@ -13,3 +13,24 @@ pub fn at(position: Size) -> Span { Span(position, position) }
 pub fn Span.part(self, index: Size, count: Size) -> Span {
   Span(@start + @size() * index / count, @start + @size() * (index + 1) / count)
 }
+
+// Whether each span starts where the one before it ends, all the way from `start` to `end`.
+pub spec fn tile(spans: [Span], start: Int, end: Int) -> Bool {
+  if spans.size == 0 { return start == end }
+  spans[0].start == start
+    and spans[spans.size - 1].end == end
+    and every at in 1..spans.size { spans[at - 1].end == spans[at].start }
+}
+
+pub proof fn tiles_are_in_order(spans: [Span], start: Int, end: Int) {
+  require tile(spans, start, end)
+  claim every j in 0..spans.size {
+    every i in 0..j { spans[i].end <= spans[j].start }
+  }
+
+  claim start <= end and every one in spans { start <= one.start and one.end <= end }
+
+  if spans.size > 1 {
+    tiles_are_in_order(spans[..spans.size - 1], start, spans[spans.size - 1].start)
+  }
+}

@@ -13,6 +13,12 @@ pub type Source =
 
 pub data Translation { chords: Span, source: Source }
 
+// Whether each of `count` chords is in just one of these translations, in order.
+pub spec fn cover(translations: [Translation], count: Int) -> Bool {
+  span.tile(translations.map(part => part.chords), 0, count)
+    and every part in translations { part.chords.start < part.chords.end }
+}
+
 // Returns the outlines of the entries that this is made from.
 pub fn Translation.outlines(self, written: [Chord]) -> List<Outline> {
   match @source {
@@ -79,6 +85,12 @@ fn longest_match(
   max_size: Size,
   find: fn(Span) -> Source?,
 ) -> Translation? {
+  claim if result is some(found) {
+    found.chords.end == end
+      and (found.chords.start == end - 1
+        or any part in earlier { part.chords.start == found.chords.start })
+  }
+
   var longest: Translation? = none, start = end - 1, next = earlier.size
   while end - start <= max_size {
     chords = Span(start, end)
@@ -116,8 +128,12 @@ pub fn has_undefined(translations: [Translation]) -> Bool {
 
 // Translates chords that hold no erasers.
 pub fn translate(written: [Chord], dictionary: Dictionary) -> List<Translation> {
+  claim cover(result, written.size)
+
   var translations = List<Translation>()
   for at, chord in written {
+    invariant cover(translations, at)
+
     end = at + 1
     found = longest_match(translations, end, dictionary.depth(chord), chords => {
       find_entry(chords.of(written), dictionary)
@@ -127,7 +143,13 @@ pub fn translate(written: [Chord], dictionary: Dictionary) -> List<Translation> 
       })
       else Translation { chords: Span(at, end), source: without_entry(chord) }
 
+    spec earlier = translations
+    proof span.tiles_are_in_order(earlier.map(part => part.chords), 0, at)
     while translations.last() is some(last) and last.chords.start >= found.chords.start {
+      invariant translations.size <= earlier.size and translations == earlier[..translations.size]
+      invariant translations.size == earlier.size
+        or earlier[translations.size].chords.start >= found.chords.start
+
       _ = translations.pop()
     }
 

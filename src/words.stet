@@ -24,6 +24,8 @@ fn is_separator(c: Char) -> Bool { c.is_space() or c.is_unsafe_to_print() or c =
 
 // Appends the words of `text`. `is_attached` says whether it continues the text before it.
 pub fn add_words(edit words: List<Word>, text: Str, is_attached: Bool) {
+  claim words.size >= (old words).size and (not text.is_empty() or words.size == (old words).size)
+
   var follows_text = is_attached, is_in_word = false
   for c in text.chars {
     if not is_separator(c) {
