@@ -47,10 +47,22 @@ pub fn split(text: Str) -> List<Word> {
   words
 }
 
+// Whether no space divides these words.
+pub spec fn are_attached(words: [Word]) -> Bool {
+  every at in 1..words.size { words[at].is_attached }
+}
+
+// The words' text, without the spaces between them.
+pub spec fn spelling(words: [Word]) -> [u8] { words.flat_map(word => word.text.bytes) }
+
 // Returns the words as they were written, on one line.
 pub fn join(words: [Word]) -> Text {
+  claim if are_attached(words) { result.bytes == spelling(words) }
+
   var text = ""
   for at, word in words {
+    invariant if are_attached(words) { text.bytes == spelling(words[..at]) }
+
     if at > 0 and not word.is_attached { text.add(" ") }
     text.add(word.text)
   }
