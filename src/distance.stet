@@ -114,3 +114,28 @@ pub proof fn same_from_either_end<T: Exact>(source: [T], target: [T]) {
   reversed_twice(source)
   reversed_twice(target)
 }
+
+// Only which items are equal matters, so they can be numbered first.
+pub proof fn same_if_numbered<T: Exact, N: Exact>(
+  source: [T],
+  target: [T],
+  source_numbers: [N],
+  target_numbers: [N],
+) {
+  require source_numbers.size == source.size, target_numbers.size == target.size
+  require every i in 0..source.size {
+    every j in 0..target.size {
+      (source[i] == target[j]) == (source_numbers[i] == target_numbers[j])
+    }
+  }
+
+  decreases source.size + target.size
+  claim between(source, target) == between(source_numbers, target_numbers)
+
+  if source.size > 0 and target.size > 0 {
+    (i, j) = (source.size - 1, target.size - 1)
+    same_if_numbered(source[..i], target[..j], source_numbers[..i], target_numbers[..j])
+    same_if_numbered(source[..i], target, source_numbers[..i], target_numbers)
+    same_if_numbered(source, target[..j], source_numbers, target_numbers[..j])
+  }
+}

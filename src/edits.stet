@@ -24,6 +24,10 @@ pub spec fn turns(edits: [Edit], source: [Size], target: [Size]) -> Bool {
 
 pub spec fn error_count(edits: [Edit]) -> Int { edits.count(step => step is not :keep) }
 
+// How many items of the source, and of the target, these edits pass.
+pub spec fn source_count(edits: [Edit]) -> Int { edits.count(step => step is not :insert) }
+pub spec fn target_count(edits: [Edit]) -> Int { edits.count(step => step is not :delete) }
+
 const block_size = 64
 
 // The diagonals of the table, as a column less its row, that a path may use.

@@ -17,6 +17,13 @@ pub type Session {
   pub readonly steno: Set<Text>,  // The raw steno of each written chord that isn't one word.
   word_numbers: Map<Text, Size>,
 }
+  claim @standing.size == @written.size
+  claim every index, at in @standing { 0 <= at < @pressed.size and @written[index] == @pressed[at] }
+  claim every index in 1..@standing.size { @standing[index - 1] < @standing[index] }
+  claim every word in @final_words { @word_numbers.has(word.text) }
+  claim every text, number in @word_numbers {
+    1 <= number <= @final_words.size and @final_words[number - 1].text == text
+  }
 
 // The software's word list and its setting for the first capital aren't among the inputs. They're
 // taken from the final text, so that a wrong guess at them isn't counted against the stenographer.

@@ -434,3 +434,14 @@ proof fn in_two_parts(
     in_two_parts(edits[..last], source[..i], target[..j], at, row, column)
   }
 }
+
+pub proof fn passes_every_item(edits: [Edit], source: [Size], target: [Size]) {
+  require turns(edits, source, target)
+  claim source_count(edits) == source.size and target_count(edits) == target.size
+
+  if edits.last() is some(last) {
+    i = if last is :insert { source.size } else { source.size - 1 }
+    j = if last is :delete { target.size } else { target.size - 1 }
+    passes_every_item(edits[..edits.size - 1], source[..i], target[..j])
+  }
+}
