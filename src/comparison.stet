@@ -11,14 +11,42 @@ import ./span { Span }
 import ./words { Word }
 
 // A point on the shortest path of edits: how many written chords, draft words, final words and
-// errors come before it.
-pub data Checkpoint { chords: Size, draft_words: Size, final_words: Size, errors: Size }
+// errors come before it. Its items are its words as errors are counted.
+pub data Checkpoint {
+  chords: Size = 0,
+  draft_words: Size = 0,
+  final_words: Size = 0,
+  draft_items: Size = 0,
+  final_items: Size = 0,
+  errors: Size = 0,
+}
+
+pub spec fn Checkpoint.is_up_to(self, later: Checkpoint) -> Bool {
+  @chords <= later.chords
+    and @draft_words <= later.draft_words
+    and @final_words <= later.final_words
+}
 
 pub type Comparison {
   pub readonly draft: Draft,
   pub readonly errors: Size,
   // One at the start, one as each unit ends, and one after any final words that are left over.
   pub readonly checkpoints: List<Checkpoint>,
+}
+  claim @checkpoints.size == @draft.units.size + 2 and @checkpoints[0] == Checkpoint {}
+  claim every j in 0..@checkpoints.size {
+    every i in 0..j { @checkpoints[i].is_up_to(@checkpoints[j]) }
+  }
+  claim @checkpoints.last() is some(end)
+    and end.errors == @errors
+    and end.chords == @draft.chord_count
+    and end.draft_words == @draft.words.size
+
+// Whether this reaches the session's last chord and its last word.
+pub spec fn Comparison.is_of(self, session: Session) -> Bool {
+  @draft.chord_count == session.written.size
+    and @checkpoints.last() is some(end)
+    and end.final_words == session.final_words.size
 }
 
 // The words as errors are counted: each item has one word's text, or all of a chord's raw steno.
@@ -30,8 +58,27 @@ pub spec fn items(some_words: [Word], runs: [Span]) -> [[Text]] {
   )
 }
 
+// Whether the first `count` runs end at this word.
+pub spec fn ends_run(runs: [Span], count: Int, word: Int) -> Bool {
+  0 <= count <= runs.size and word == if count == 0 { 0 } else { runs[count - 1].end }
+}
+
+pub spec fn has_fewest_edits(
+  start: Checkpoint,
+  end: Checkpoint,
+  source: [[Text]],
+  target: [[Text]],
+) -> Bool {
+  start.draft_items <= end.draft_items <= source.size
+    and start.final_items <= end.final_items <= target.size
+    and end.errors - start.errors == distance.between(
+      source[start.draft_items..end.draft_items],
+      target[start.final_items..end.final_items],
+    )
+}
+
 // Some words as errors are counted: in runs, each of which is a word or a chord's raw steno.
-data Counted { runs: List<Span>, numbers: List<Size>, passed: Size = 0 }
+data Counted { runs: List<Span>, numbers: List<Size> }
 
 fn Counted.new(
   some_words: [Word],
@@ -42,8 +89,8 @@ fn Counted.new(
   proved require are_distinct(steno_numbers, session)
   claim are_distinct(steno_numbers, session)
   claim every texts, number in old steno_numbers { steno_numbers.get(texts) == number }
-  claim result.passed == 0 and result.runs == raw_steno.group(some_words, steno)
-  claim result.numbers.size == result.runs.size
+  claim result.runs == raw_steno.group(some_words, steno)
+  claim span.tile(result.runs, 0, some_words.size) and result.numbers.size == result.runs.size
   claim every at, run in result.runs {
     is_numbered(some_words, run, result.numbers[at], session, steno_numbers)
   }
@@ -68,68 +115,111 @@ fn Counted.new(
   Counted { runs, numbers }
 }
 
-// Returns where the next run ends.
-fn Counted.pass(edit self) -> Size {
-  @passed += 1
-  @runs[@passed - 1].end
+fn Checkpoint.pass(edit self, step: edits.Edit, drafted: Counted, corrected: Counted) {
+  if step is not :insert {
+    @draft_words = drafted.runs[@draft_items].end
+    @draft_items += 1
+  }
+
+  if step is not :delete {
+    @final_words = corrected.runs[@final_items].end
+    @final_items += 1
+  }
+
+  if step is not :keep { @errors += 1 }
 }
 
-fn Checkpoint.pass(edit self, step: edits.Edit, edit drafted: Counted, edit corrected: Counted) {
-  if step is not :insert { @draft_words = drafted.pass() }
-  if step is not :delete { @final_words = corrected.pass() }
-  if step is not :keep { @errors += 1 }
+// Follows the steps through the units.
+fn checkpoints_along(
+  steps: [edits.Edit],
+  translated: Draft,
+  drafted: Counted,
+  corrected: Counted,
+) -> List<Checkpoint> {
+  claim result.size == translated.units.size + 2 and result[0] == Checkpoint {}
+  claim result[result.size - 1].chords == translated.chord_count
+  claim is_after(result[result.size - 1], steps, steps.size, drafted, corrected)
+  claim every j in 0..result.size {
+    every i in 0..=j {
+      are_in_order(result[i], result[j], steps, drafted, corrected)
+    }
+  }
+
+  var point = Checkpoint {}, next = 0
+  var checkpoints: List<Checkpoint> = [point]
+  spec var positions: List<Int> = [0]
+  for index, unit in translated.units {
+    invariant checkpoints.size == index + 1 and checkpoints[0] == Checkpoint {}
+    invariant point.chords == if index == 0 { 0 } else { translated.units[index - 1].chords.end }
+    invariant is_after(point, steps, next, drafted, corrected)
+    invariant lead_to(checkpoints, positions, point.chords, next, steps, drafted, corrected)
+
+    while point.draft_words < unit.words.end {
+      invariant is_after(point, steps, next, drafted, corrected)
+      invariant lead_to(checkpoints, positions, point.chords, next, steps, drafted, corrected)
+
+      point.pass(steps[next], drafted, corrected)
+      next += 1
+    }
+
+    point.chords = unit.chords.end
+    checkpoints.push(point)
+    spec positions = positions + [next]
+  }
+
+  for at in next..steps.size {
+    invariant is_after(point, steps, at, drafted, corrected)
+
+    point.pass(steps[at], drafted, corrected)
+  }
+
+  checkpoints.push(point)
+  spec positions = positions + [steps.size]
+  prove lead_to(checkpoints, positions, point.chords, steps.size, steps, drafted, corrected)
+  proof positions_are_in_order(checkpoints, positions, point.chords, steps, drafted, corrected)
+  checkpoints
 }
 
 pub fn compare(session: Session, dictionary: Dictionary) -> Comparison {
   claim identical(result.draft, Draft(session.written, dictionary, session.setup))
+  claim result.is_of(session)
 
   // The errors are the fewest edits that turn the translation into the final text.
   spec all_steno = session.steno.union(result.draft.steno)
-  claim result.errors == distance.between(
-    items(result.draft.words, raw_steno.group(result.draft.words, all_steno)),
-    items(session.final_words, raw_steno.group(session.final_words, all_steno)),
-  )
+  spec draft_runs = raw_steno.group(result.draft.words, all_steno)
+  spec final_runs = raw_steno.group(session.final_words, all_steno)
+  spec source = items(result.draft.words, draft_runs)
+  spec target = items(session.final_words, final_runs)
+  claim result.errors == distance.between(source, target)
+
+  // So are the errors between any two checkpoints, for the words between them.
+  claim every point in result.checkpoints {
+    ends_run(draft_runs, point.draft_items, point.draft_words)
+      and ends_run(final_runs, point.final_items, point.final_words)
+  }
+
+  claim every j in 0..result.checkpoints.size {
+    every i in 0..j {
+      has_fewest_edits(result.checkpoints[i], result.checkpoints[j], source, target)
+    }
+  }
 
   translated = Draft(session.written, dictionary, session.setup)
 
   // Raw steno that was left in the final text stays one word if its chord is given an entry.
   steno = session.steno.union(translated.steno)
   var steno_numbers = Map<List<Text>, Size>()
-  var drafted = Counted(translated.words, steno, session, edit steno_numbers)
-  var corrected = Counted(session.final_words, steno, session, edit steno_numbers)
+  drafted = Counted(translated.words, steno, session, edit steno_numbers)
+  corrected = Counted(session.final_words, steno, session, edit steno_numbers)
   steps = edits.shortest(drafted.numbers, corrected.numbers)
+  checkpoints = checkpoints_along(steps, translated, drafted, corrected)
+
+  proof edits.passes_every_item(steps, drafted.numbers, corrected.numbers)
   proof numbers_stand_for_items(translated.words, drafted, corrected, session, steno_numbers)
-  proof distance.same_if_numbered(
-    items(translated.words, drafted.runs),
-    items(session.final_words, corrected.runs),
-    drafted.numbers,
-    corrected.numbers,
+  proof path_is_shortest(
+    checkpoints, steps, drafted, corrected, translated.words, session.final_words,
   )
-
-  var point = Checkpoint { chords: 0, draft_words: 0, final_words: 0, errors: 0 }, next = 0
-  var checkpoints: List<Checkpoint> = [point]
-  for unit in translated.units {
-    invariant 0 <= next <= steps.size and point.errors == edits.error_count(steps[..next])
-
-    while point.draft_words < unit.words.end {
-      invariant 0 <= next <= steps.size and point.errors == edits.error_count(steps[..next])
-
-      point.pass(steps[next], edit drafted, edit corrected)
-      next += 1
-    }
-
-    point.chords = unit.chords.end
-    checkpoints.push(point)
-  }
-
-  for at in next..steps.size {
-    invariant point.errors == edits.error_count(steps[..at])
-
-    point.pass(steps[at], edit drafted, edit corrected)
-  }
-
-  checkpoints.push(point)
-  Comparison { draft: translated, errors: point.errors, checkpoints }
+  Comparison { draft: translated, errors: checkpoints[checkpoints.size - 1].errors, checkpoints }
 }
 
 // Whether an edit falls in these units of the draft, or just before them.

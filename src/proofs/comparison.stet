@@ -1,4 +1,5 @@
-// Why comparing numbers is the same as comparing words. None of this is compiled.
+// Why the errors and the checkpoints are those of a shortest path between the words. None of this
+// is compiled.
 part of comparison
 
 // Each spelling of raw steno has a number of its own, after those of the final words.
@@ -21,6 +22,21 @@ spec fn is_numbered(
   steno_numbers.get(some_words[run.start..run.end].map(word => word.text)) == number
 }
 
+spec fn numbers_match(
+  source: [[Text]],
+  target: [[Text]],
+  drafted: Counted,
+  corrected: Counted,
+) -> Bool {
+  source.size == drafted.numbers.size
+    and target.size == corrected.numbers.size
+    and every i in 0..source.size {
+      every j in 0..target.size {
+        (source[i] == target[j]) == (drafted.numbers[i] == corrected.numbers[j])
+      }
+    }
+}
+
 proof fn numbers_stand_for_items(
   draft_words: [Word],
   drafted: Counted,
@@ -38,10 +54,157 @@ proof fn numbers_stand_for_items(
     is_numbered(session.final_words, run, corrected.numbers[at], session, steno_numbers)
   }
 
-  claim every i in 0..drafted.runs.size {
-    every j in 0..corrected.runs.size {
-      (items(draft_words, drafted.runs)[i] == items(session.final_words, corrected.runs)[j])
-        == (drafted.numbers[i] == corrected.numbers[j])
+  claim numbers_match(
+    items(draft_words, drafted.runs),
+    items(session.final_words, corrected.runs),
+    drafted,
+    corrected,
+  )
+}
+
+// Whether the point comes after just the first `count` steps.
+spec fn is_after(
+  point: Checkpoint,
+  steps: [edits.Edit],
+  count: Int,
+  drafted: Counted,
+  corrected: Counted,
+) -> Bool {
+  0 <= count <= steps.size
+    and point.errors == edits.error_count(steps[..count])
+    and point.draft_items == edits.source_count(steps[..count])
+    and point.final_items == edits.target_count(steps[..count])
+    and ends_run(drafted.runs, point.draft_items, point.draft_words)
+    and ends_run(corrected.runs, point.final_items, point.final_words)
+}
+
+// Whether each point comes after that many steps, in order, and none is past this chord or step.
+spec fn lead_to(
+  points: [Checkpoint],
+  positions: [Int],
+  chord: Int,
+  step: Int,
+  steps: [edits.Edit],
+  drafted: Counted,
+  corrected: Counted,
+) -> Bool {
+  positions.size == points.size and every j in 0..points.size {
+    is_after(points[j], steps, positions[j], drafted, corrected)
+      and points[j].chords <= chord
+      and positions[j] <= step
+      and every i in 0..j {
+        points[i].chords <= points[j].chords and positions[i] <= positions[j]
+      }
+  }
+}
+
+spec fn are_in_order(
+  start: Checkpoint,
+  end: Checkpoint,
+  steps: [edits.Edit],
+  drafted: Counted,
+  corrected: Counted,
+) -> Bool {
+  start.chords <= end.chords and any later in 0..=steps.size {
+    is_after(end, steps, later, drafted, corrected)
+      and any earlier in 0..=later { is_after(start, steps, earlier, drafted, corrected) }
+  }
+}
+
+proof fn positions_are_in_order(
+  points: [Checkpoint],
+  positions: [Int],
+  chord: Int,
+  steps: [edits.Edit],
+  drafted: Counted,
+  corrected: Counted,
+) {
+  require lead_to(points, positions, chord, steps.size, steps, drafted, corrected)
+  claim every j in 0..points.size {
+    every i in 0..=j {
+      are_in_order(points[i], points[j], steps, drafted, corrected)
     }
+  }
+}
+
+proof fn stretch_is_shortest(
+  start: Checkpoint,
+  end: Checkpoint,
+  steps: [edits.Edit],
+  drafted: Counted,
+  corrected: Counted,
+  source: [[Text]],
+  target: [[Text]],
+) {
+  require are_in_order(start, end, steps, drafted, corrected),
+    numbers_match(source, target, drafted, corrected)
+  require edits.turns(steps, drafted.numbers, corrected.numbers)
+  require edits.error_count(steps) == distance.between(drafted.numbers, corrected.numbers)
+  claim has_fewest_edits(start, end, source, target)
+
+  prove every later in 0..=steps.size {
+    every earlier in 0..=later {
+      if is_after(start, steps, earlier, drafted, corrected)
+          and is_after(end, steps, later, drafted, corrected) {
+        has_fewest_edits(start, end, source, target)
+      }
+    }
+  } by {
+    edits.part_is_shortest(steps, drafted.numbers, corrected.numbers, earlier, later)
+    distance.same_if_numbered(
+      source[start.draft_items..end.draft_items],
+      target[start.final_items..end.final_items],
+      drafted.numbers[start.draft_items..end.draft_items],
+      corrected.numbers[start.final_items..end.final_items],
+    )
+  }
+}
+
+proof fn path_is_shortest(
+  points: [Checkpoint],
+  steps: [edits.Edit],
+  drafted: Counted,
+  corrected: Counted,
+  draft_words: [Word],
+  final_words: [Word],
+) {
+  spec (source, target) = (items(draft_words, drafted.runs), items(final_words, corrected.runs))
+
+  require numbers_match(source, target, drafted, corrected)
+  require span.tile(drafted.runs, 0, draft_words.size),
+    span.tile(corrected.runs, 0, final_words.size)
+  require edits.turns(steps, drafted.numbers, corrected.numbers)
+  require edits.error_count(steps) == distance.between(drafted.numbers, corrected.numbers)
+  require every j in 0..points.size {
+    every i in 0..=j {
+      are_in_order(points[i], points[j], steps, drafted, corrected)
+    }
+  }
+
+  claim edits.error_count(steps) == distance.between(source, target)
+  claim every point in points {
+    ends_run(drafted.runs, point.draft_items, point.draft_words)
+      and ends_run(corrected.runs, point.final_items, point.final_words)
+  }
+
+  claim every j in 0..points.size {
+    every i in 0..j {
+      points[i].is_up_to(points[j]) and has_fewest_edits(points[i], points[j], source, target)
+    }
+  }
+
+  distance.same_if_numbered(source, target, drafted.numbers, corrected.numbers)
+  span.tiles_are_in_order(drafted.runs, 0, draft_words.size)
+  span.tiles_are_in_order(corrected.runs, 0, final_words.size)
+  prove every j in 0..points.size {
+    are_in_order(points[j], points[j], steps, drafted, corrected)
+  }
+
+  prove every j in 0..points.size {
+    every i in 0..j {
+      points[i].is_up_to(points[j]) and has_fewest_edits(points[i], points[j], source, target)
+    }
+  } by {
+    stretch_is_shortest(points[i], points[j], steps, drafted, corrected, source, target)
   }
 }

@@ -445,3 +445,67 @@ pub proof fn passes_every_item(edits: [Edit], source: [Size], target: [Size]) {
     passes_every_item(edits[..edits.size - 1], source[..i], target[..j])
   }
 }
+
+proof fn starts_to_turn(edits: [Edit], source: [Size], target: [Size], end: Int) {
+  require turns(edits, source, target), 0 <= end <= edits.size
+
+  spec (i, j) = (source_count(edits[..end]), target_count(edits[..end]))
+  claim i <= source.size and j <= target.size and turns(edits[..end], source[..i], target[..j])
+
+  passes_every_item(edits, source, target)
+  if end < edits.size {
+    last = edits[edits.size - 1]
+    rows = if last is :insert { source.size } else { source.size - 1 }
+    columns = if last is :delete { target.size } else { target.size - 1 }
+    starts_to_turn(edits[..edits.size - 1], source[..rows], target[..columns], end)
+  }
+}
+
+// No list of edits is shorter than the distance, from any point of it to its end.
+proof fn none_is_shorter(edits: [Edit], source: [Size], target: [Size], start: Int) {
+  require turns(edits, source, target), 0 <= start <= edits.size
+
+  spec (i, j) = (source_count(edits[..start]), target_count(edits[..start]))
+  claim i <= source.size and j <= target.size
+  claim distance.between(source[i..], target[j..])
+    <= error_count(edits) - error_count(edits[..start])
+
+  passes_every_item(edits, source, target)
+  starts_to_turn(edits, source, target, start)
+  if start < edits.size {
+    last = edits[edits.size - 1]
+    rows = if last is :insert { source.size } else { source.size - 1 }
+    columns = if last is :delete { target.size } else { target.size - 1 }
+    none_is_shorter(edits[..edits.size - 1], source[..rows], target[..columns], start)
+    prove source[i..][..rows - i] == source[..rows][i..]
+    prove target[j..][..columns - j] == target[..columns][j..]
+  }
+}
+
+// Each part of a shortest list is a shortest list too.
+pub proof fn part_is_shortest(edits: [Edit], source: [Size], target: [Size], start: Int, end: Int) {
+  require turns(edits, source, target), error_count(edits) == distance.between(source, target)
+  require 0 <= start <= end <= edits.size
+
+  spec (top, bottom) = (source_count(edits[..start]), source_count(edits[..end]))
+  spec (left, right) = (target_count(edits[..start]), target_count(edits[..end]))
+  claim top <= bottom <= source.size and left <= right <= target.size
+  claim error_count(edits[..end]) - error_count(edits[..start])
+    == distance.between(source[top..bottom], target[left..right])
+
+  starts_to_turn(edits, source, target, start)
+  starts_to_turn(edits, source, target, end)
+  prove edits[..end][..start] == edits[..start]
+  none_is_shorter(edits[..start], source[..top], target[..left], 0)
+  none_is_shorter(edits[..end], source[..bottom], target[..right], start)
+  none_is_shorter(edits, source, target, end)
+  prove source[..top][0..] == source[..top] and target[..left][0..] == target[..left]
+  prove source[..bottom][top..] == source[top..bottom]
+    and target[..right][left..] == target[left..right]
+  distance.joined(source[..top], target[..left], source[top..bottom], target[left..right])
+  distance.joined(source[..bottom], target[..right], source[bottom..], target[right..])
+  prove source[..top] + source[top..bottom] == source[..bottom]
+    and source[..bottom] + source[bottom..] == source
+  prove target[..left] + target[left..right] == target[..right]
+    and target[..right] + target[right..] == target
+}
