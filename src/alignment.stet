@@ -151,6 +151,8 @@ fn add_pair(
 }
 
 pub fn align(session: Session, dictionary: Dictionary, compared: Comparison) -> List<Row> {
+  proved require compared.is_of(session)
+
   // Every chord and every final word appears once, in order.
   claim result.flat_map(row => row.pressed.of(session.pressed)) == session.pressed
   claim result.flat_map(row => row.final_words.of(session.final_words)) == session.final_words

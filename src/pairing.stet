@@ -2,6 +2,8 @@
 //
 // Many lists of edits are equally short, and one may match the "a" of "cat a log" by chance. So the
 // shortest list is only a guide, and this searches the pairings near it for the most likely one.
+part proofs/pairing
+
 import ./causes { Finding, Reading }
 import ./comparison { Comparison }
 import ./dictionary { Dictionary }
@@ -22,6 +24,12 @@ pub type Fit = right | explained(Finding) | unexplained
 
 pub data Pair { units: Span, words: Span, fit: Fit }
 
+// Whether each of these units and words is in just one of the pairs, in order.
+pub spec fn cover(pairs: [Pair], units: Span, final_words: Span) -> Bool {
+  span.tile(pairs.map(pair => pair.units), units.start, units.end)
+    and span.tile(pairs.map(pair => pair.words), final_words.start, final_words.end)
+}
+
 // The cheapest way found to pair everything up to some point, and the last pair on it.
 data Path { cost: Int, last: Pair }
 
@@ -34,6 +42,7 @@ type Search {
   compared: read Comparison,
   columns: List<Column>,
 }
+  claim @columns.size == @compared.draft.units.size + 1 and are_linked(@columns)
 
 // Neighboring bands overlap, so there's always a path from the start to the end.
 fn column_at(unit: Int, checkpoints: [comparison.Checkpoint]) -> Column {
@@ -49,6 +58,13 @@ fn Search.path(self, unit: Size, word: Size) -> read Path? {
 
 // Extends the path that ends where this pair starts, if that's the cheapest way to where it ends.
 fn Search.offer(edit self, take pair: Pair) {
+  proved require not (pair.units.is_empty() and pair.words.is_empty())
+  claim grows(old @columns, @columns)
+  claim if is_reached(old @columns, pair.units.start, pair.words.start)
+      and has_cell(@columns, pair.units.end, pair.words.end) {
+    is_reached(@columns, pair.units.end, pair.words.end)
+  }
+
   before = @path(pair.units.start, pair.words.start) else return
   size = pair.units.size() + pair.words.size()
   cost = before.cost + match pair.fit {
@@ -74,9 +90,19 @@ fn Search.offer(edit self, take pair: Pair) {
 
 // Offers to leave a word, a unit or both unexplained, and to pair a unit with the words it wrote.
 fn Search.offer_plain_pairs(edit self, unit: Size) {
+  proved require unit < @columns.size and is_reached(@columns, unit, @columns[unit].band.start)
+  claim grows(old @columns, @columns)
+  claim every word in @columns[unit].band.start..@columns[unit].band.end {
+    is_passed(@columns, unit, word)
+  }
+
   band = @columns[unit].band
   final_words = @session.final_words[..]
   for word in band.start..band.end {
+    invariant grows(old @columns, @columns)
+      and (word == band.end or is_reached(@columns, unit, word))
+    invariant every done in band.start..word { is_passed(@columns, unit, done) }
+
     @offer(Pair { units: Span(unit, unit), words: Span(word, word + 1), fit: :unexplained })
     next = @compared.draft.units.get(unit) else continue
 
@@ -93,6 +119,9 @@ fn Search.offer_plain_pairs(edit self, unit: Size) {
 
 // Offers to pair these units with final words that differ only in capitals, spaces and hyphens.
 fn Search.offer_same_letters(edit self, units: Span) {
+  proved require not units.is_empty()
+  claim grows(old @columns, @columns)
+
   whole = @compared.draft.joined(units)
   if translation.has_undefined(@compared.draft.translations_in(whole.chords)) { return }
 
@@ -109,6 +138,9 @@ fn Search.offer_same_letters(edit self, units: Span) {
 }
 
 fn Search.offer_readings(edit self, units: Span, readings: [Reading]) {
+  proved require not units.is_empty()
+  claim grows(old @columns, @columns)
+
   band = @columns[units.start].band
   for reading in readings {
     for word in band.start..band.end {
@@ -122,6 +154,9 @@ fn Search.offer_readings(edit self, units: Span, readings: [Reading]) {
 
 // The first offer wins a tie, so the explanations that assume least come first.
 fn Search.offer_explanations(edit self, units: Span) {
+  proved require not units.is_empty()
+  claim grows(old @columns, @columns)
+
   if not @compared.has_error(units) { return }
   @offer_same_letters(units)
 
@@ -139,8 +174,18 @@ fn Search.offer_explanations(edit self, units: Span) {
 
 // Follows the cheapest path back from the end, and joins each unexplained run into one pair.
 fn Search.pairs(self) -> List<Pair> {
+  proved require is_reached(@columns, @columns.size - 1, @session.final_words.size)
+  claim never panics
+  claim terminates
+  claim cover(result, Span(0, @compared.draft.units.size), Span(0, @session.final_words.size))
+
   var pairs = List<Pair>(), unit = @columns.size - 1, word = @session.final_words.size
   while unit > 0 or word > 0 {
+    decreases unit + word
+    invariant is_reached(@columns, unit, word)
+      and unit + word + pairs.size <= @columns.size - 1 + @session.final_words.size
+    invariant lead_back(pairs, @columns.size - 1, @session.final_words.size, unit, word)
+
     pair = (@path(unit, word) else panic("some path reaches the end")).last
     unit = pair.units.start
     word = pair.words.start
@@ -156,15 +201,35 @@ fn Search.pairs(self) -> List<Pair> {
 }
 
 pub fn pair_up(session: Session, dictionary: Dictionary, compared: Comparison) -> List<Pair> {
-  unit_count = compared.draft.units.size
-  columns = List.filled_by(unit_count + 1, unit => column_at(unit, compared.checkpoints))
-  var search = Search { session, dictionary, compared, columns }
-  start = Pair { units: Span(0, 0), words: Span(0, 0), fit: :right }
-  search.columns[0].paths[0] = Path { cost: 0, last: start }
+  proved require compared.is_of(session)
+  claim cover(result, Span(0, compared.draft.units.size), Span(0, session.final_words.size))
 
-  for unit in 0..=unit_count {
+  unit_count = compared.draft.units.size
+  var columns = List.filled_by(unit_count + 1, unit => column_at(unit, compared.checkpoints))
+  start = Pair { units: Span(0, 0), words: Span(0, 0), fit: :right }
+  columns[0].paths[0] = Path { cost: 0, last: start }
+  spec first = columns
+  prove every unit in 0..unit_count {
+    has_cell(first, unit, first[unit + 1].band.start)
+      and has_cell(first, unit + 1, first[unit + 1].band.start)
+  }
+
+  prove has_cell(first, unit_count, session.final_words.size)
+
+  var search = Search { session, dictionary, compared, columns }
+  for unit in 0..unit_count + 1 {
+    invariant grows(first, search.columns)
+    invariant if unit <= unit_count {
+      is_reached(search.columns, unit, first[unit].band.start)
+    } else {
+      is_reached(search.columns, unit_count, session.final_words.size)
+    }
+
     search.offer_plain_pairs(unit)
-    for end in unit + 1..=min(unit + max_units, unit_count) {
+    spec passed = search.columns
+    for end in unit + 1..min(unit + max_units, unit_count) + 1 {
+      invariant grows(passed, search.columns)
+
       search.offer_explanations(Span(unit, end))
     }
   }
