@@ -1,12 +1,13 @@
 // Sets every chord that was pressed beside the final words, and classifies each correction.
+part proofs/alignment
+
 import ./causes { Finding }
-import ./chords { Chord }
 import ./comparison { Comparison }
 import ./dictionary { Dictionary }
+import ./draft { Draft }
 import ./pairing { Pair }
 import ./session { Session }
 import ./span { Span }
-import ./words { Word }
 
 pub type Verdict = right | erased | corrected(Finding)
 
@@ -18,26 +19,25 @@ pub data Row {
   verdict: Verdict,
 }
 
-// Whether each row starts where the one before it ends, from the first chord and word to the last.
-fn covers(rows: [Row], pressed: [Chord], final_words: [Word]) -> Bool {
-  claim if result { rows.flat_map(row => row.pressed.of(pressed)) == pressed }
-  claim if result {
-    rows.flat_map(row => row.final_words.of(final_words)) == final_words
+// Whether each row starts where the one before it ends, in all four columns, up to these positions.
+pub spec fn cover(
+  rows: [Row],
+  pressed: Int,
+  written: Int,
+  draft_words: Int,
+  final_words: Int,
+) -> Bool {
+  span.tile(rows.map(row => row.pressed), 0, pressed)
+    and span.tile(rows.map(row => row.written), 0, written)
+    and span.tile(rows.map(row => row.draft_words), 0, draft_words)
+    and span.tile(rows.map(row => row.final_words), 0, final_words)
+}
+
+// Whether the chords that a row translates were pressed within it.
+pub spec fn Row.holds_its_chords(self, session: Session) -> Bool {
+  @written.end <= session.standing.size and every at in @written.start..@written.end {
+    @pressed.start <= session.standing[at] < @pressed.end
   }
-
-  var chord_end: Size = 0, word_end: Size = 0
-  for at, row in rows {
-    invariant rows[..at].flat_map(done => done.pressed.of(pressed)) == pressed[..chord_end]
-    invariant rows[..at].flat_map(done => done.final_words.of(final_words))
-      == final_words[..word_end]
-
-    if row.pressed.start != chord_end or row.final_words.start != word_end { return false }
-    chord_end = row.pressed.end
-    word_end = row.final_words.end
-    if chord_end > pressed.size or word_end > final_words.size { return false }
-  }
-
-  chord_end == pressed.size and word_end == final_words.size
 }
 
 // Whether the items are the same run, `times` times over.
@@ -48,6 +48,8 @@ fn repeats<T: Equal>(items: [T], times: Size) -> Bool {
 
 // Divides an unexplained run evenly if it's a drill of one phrase, or has a word for each unit.
 fn divide_evenly(pair: Pair, session: Session, compared: Comparison) -> List<Pair> {
+  claim pairing.cover(result, pair.units, pair.words)
+
   (unit_count, word_count) = (pair.units.size(), pair.words.size())
   if unit_count == 0 or word_count == 0 { return [pair] }
 
@@ -68,6 +70,8 @@ fn divide_evenly(pair: Pair, session: Session, compared: Comparison) -> List<Pai
 // Divides an unexplained run into separate corrections. Punctuation that the proofreader added at
 // either end is one of its own, so that it isn't taken for part of a word.
 fn divide(pair: Pair, session: Session, compared: Comparison) -> List<Pair> {
+  claim pairing.cover(result, pair.units, pair.words)
+
   corrected = pair.words.of(session.final_words)
   if pair.units.is_empty() { return [pair] }
 
@@ -87,8 +91,10 @@ fn divide(pair: Pair, session: Session, compared: Comparison) -> List<Pair> {
   }
 
   after = Pair { ..pair, units: span.at(pair.units.end), words: Span(inner.end, pair.words.end) }
-  divided = [before] + divide_evenly(Pair { ..pair, words: inner }, session, compared) + [after]
-  divided.filter(part => not (part.units.is_empty() and part.words.is_empty()))
+  var divided = divide_evenly(Pair { ..pair, words: inner }, session, compared)
+  if not before.words.is_empty() { divided.insert(0, before) }
+  if not after.words.is_empty() { divided.push(after) }
+  divided
 }
 
 // Returns a row with nothing in it, where these rows end.
@@ -128,6 +134,15 @@ fn add_pair(
   compared: Comparison,
   vocabulary: Set<Text>,
 ) {
+  proved require compared.is_of(session)
+    and reach(rows, pair.units.start, pair.words.start, session, compared.draft)
+  claim reach(rows, pair.units.end, pair.words.end, session, compared.draft)
+
+  proof span.tiles_are_in_order(
+    compared.draft.units.map(unit => unit.chords),
+    0,
+    session.written.size,
+  )
   var row = Row { ..empty_row_after(rows), final_words: pair.words }
   if not pair.units.is_empty() {
     whole = compared.draft.joined(pair.units)
@@ -156,23 +171,38 @@ pub fn align(session: Session, dictionary: Dictionary, compared: Comparison) -> 
   // Every chord and every final word appears once, in order.
   claim result.flat_map(row => row.pressed.of(session.pressed)) == session.pressed
   claim result.flat_map(row => row.final_words.of(session.final_words)) == session.final_words
+  claim cover(
+    result, session.pressed.size, session.written.size, compared.draft.words.size,
+    session.final_words.size,
+  )
+  claim every row in result { row.holds_its_chords(session) }
 
   vocabulary = dictionary.vocabulary()
   var rows = List<Row>()
-  for pair in pairing.pair_up(session, dictionary, compared) {
+  pairs = pairing.pair_up(session, dictionary, compared)
+  for at, pair in pairs {
+    invariant reach_pair(rows, pairs, at, 0, 0, session, compared.draft)
+
     parts: List<Pair> = if pair.fit is :unexplained {
       divide(pair, session, compared)
     } else {
       [pair]
     }
 
-    for part in parts { add_pair(edit rows, part, session, compared, vocabulary) }
+    for index, part in parts {
+      invariant reach_pair(
+        rows, parts, index, pair.units.start, pair.words.start, session, compared.draft,
+      )
+
+      add_pair(edit rows, part, session, compared, vocabulary)
+    }
   }
 
   add_erased(edit rows, session.pressed.size)
-  if not covers(rows, session.pressed, session.final_words) {
-    panic("the alignment lost or repeated a chord or a word")
-  }
-
+  prove cover(
+    rows, session.pressed.size, session.written.size, compared.draft.words.size,
+    session.final_words.size,
+  )
+  proof hold_all(rows, session)
   rows
 }

@@ -1,4 +1,6 @@
 import ./samples
+import ./chords
+import ./words
 
 // Shows each row as its chords, its final words and its verdict.
 fn aligned(pressed: Str, text: Str) -> List<Text> {

@@ -19,7 +19,9 @@ pub type Session {
 }
   claim @standing.size == @written.size
   claim every index, at in @standing { 0 <= at < @pressed.size and @written[index] == @pressed[at] }
-  claim every index in 1..@standing.size { @standing[index - 1] < @standing[index] }
+  claim every j in 0..@standing.size {
+    every i in 0..j { @standing[i] < @standing[j] }
+  }
   claim every word in @final_words { @word_numbers.has(word.text) }
   claim every text, number in @word_numbers {
     1 <= number <= @final_words.size and @final_words[number - 1].text == text
