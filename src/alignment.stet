@@ -1,4 +1,6 @@
 // Sets every chord that was pressed beside the final words, and classifies each correction.
+must only panic explicitly
+
 part proofs/alignment
 
 import ./causes { Finding }
@@ -42,6 +44,8 @@ pub spec fn Row.holds_its_chords(self, session: Session) -> Bool {
 
 // Whether the items are the same run, `times` times over.
 fn repeats<T: Equal>(items: [T], times: Size) -> Bool {
+  require times > 0
+
   period = items.size / times
   items.size % times == 0 and items[period..] == items[..items.size - period]
 }

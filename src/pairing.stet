@@ -2,6 +2,8 @@
 //
 // Many lists of edits are equally short, and one may match the "a" of "cat a log" by chance. So the
 // shortest list is only a guide, and this searches the pairings near it for the most likely one.
+must only panic explicitly
+
 part proofs/pairing
 
 import ./causes { Finding, Reading }
@@ -34,7 +36,7 @@ pub spec fn cover(pairs: [Pair], units: Span, final_words: Span) -> Bool {
 data Path { cost: Int, last: Pair }
 
 // The paths that have used a given number of units, for each number of words in `band`.
-data Column { band: Span, paths: List<Path?> }
+data Column { band: Span, paths: List<Path?> } where paths.size > 0
 
 type Search {
   session: read Session,
@@ -43,9 +45,16 @@ type Search {
   columns: List<Column>,
 }
   claim @columns.size == @compared.draft.units.size + 1 and are_linked(@columns)
+  claim @compared.is_of(@session)
+    and every column in @columns { column.band.end <= @session.final_words.size + 1 }
 
 // Neighboring bands overlap, so there's always a path from the start to the end.
-fn column_at(unit: Int, checkpoints: [comparison.Checkpoint]) -> Column {
+fn column_at(unit: Size, checkpoints: [comparison.Checkpoint]) -> Column {
+  proved require unit < checkpoints.size
+  proved require every j, point in checkpoints {
+    point.final_words < 1 << 56 and every i in 0..j { checkpoints[i].is_up_to(point) }
+  }
+
   first = checkpoints[max(unit - search_radius, 0)]
   last = checkpoints[min(unit + 1 + search_radius, checkpoints.size - 1)]
   band = Span(first.final_words, last.final_words + 1)
@@ -53,12 +62,16 @@ fn column_at(unit: Int, checkpoints: [comparison.Checkpoint]) -> Column {
 }
 
 fn Search.path(self, unit: Size, word: Size) -> read Path? {
+  proved require has_cell(@columns, unit, word)
+
   @columns[unit].paths[word - @columns[unit].band.start]
 }
 
 // Extends the path that ends where this pair starts, if that's the cheapest way to where it ends.
 fn Search.offer(edit self, take pair: Pair) {
   proved require not (pair.units.is_empty() and pair.words.is_empty())
+  proved require has_cell(@columns, pair.units.start, pair.words.start)
+    and pair.units.end < @columns.size
   claim grows(old @columns, @columns)
   claim if is_reached(old @columns, pair.units.start, pair.words.start)
       and has_cell(@columns, pair.units.end, pair.words.end) {
@@ -119,7 +132,7 @@ fn Search.offer_plain_pairs(edit self, unit: Size) {
 
 // Offers to pair these units with final words that differ only in capitals, spaces and hyphens.
 fn Search.offer_same_letters(edit self, units: Span) {
-  proved require not units.is_empty()
+  proved require units.start < units.end < @columns.size
   claim grows(old @columns, @columns)
 
   whole = @compared.draft.joined(units)
@@ -138,7 +151,7 @@ fn Search.offer_same_letters(edit self, units: Span) {
 }
 
 fn Search.offer_readings(edit self, units: Span, readings: [Reading]) {
-  proved require not units.is_empty()
+  proved require units.start < units.end < @columns.size
   claim grows(old @columns, @columns)
 
   band = @columns[units.start].band
@@ -154,7 +167,7 @@ fn Search.offer_readings(edit self, units: Span, readings: [Reading]) {
 
 // The first offer wins a tie, so the explanations that assume least come first.
 fn Search.offer_explanations(edit self, units: Span) {
-  proved require not units.is_empty()
+  proved require units.start < units.end < @columns.size
   claim grows(old @columns, @columns)
 
   if not @compared.has_error(units) { return }

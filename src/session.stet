@@ -17,7 +17,7 @@ pub type Session {
   pub readonly steno: Set<Text>,  // The raw steno of each written chord that isn't one word.
   word_numbers: Map<Text, Size>,
 }
-  claim @standing.size == @written.size
+  claim @standing.size == @written.size and @lower_words.size == @final_words.size
   claim every index, at in @standing { 0 <= at < @pressed.size and @written[index] == @pressed[at] }
   claim every j in 0..@standing.size {
     every i in 0..j { @standing[i] < @standing[j] }

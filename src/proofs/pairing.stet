@@ -21,8 +21,9 @@ spec fn is_passed(columns: [Column], unit: Int, word: Int) -> Bool {
 spec fn are_linked(columns: [Column]) -> Bool {
   every unit, column in columns {
     column.paths.size == column.band.end - column.band.start and every at, path in column.paths {
-      if path is some(Path { last, .. }) {
-        last.units.end == unit
+      if path is some(Path { cost, last }) {
+        0 <= cost <= (opening_cost + replacement_cost) * (unit + last.words.end)
+          and last.units.end == unit
           and last.words.end == column.band.start + at
           and is_reached(columns, last.units.start, last.words.start)
           and (last.units.start < unit
