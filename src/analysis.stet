@@ -12,6 +12,11 @@ pub type Analysis {
   pub readonly rows: List<Row>,
 }
   claim @compared.errors == comparison.compare(@session, @dictionary).errors
+  claim @compared.is_of(@session)
+  claim alignment.cover(
+    @rows, @session.pressed.size, @session.written.size, @compared.draft.words.size,
+    @session.final_words.size,
+  )
 
 pub fn Analysis.new(take pressed: List<Chord>, take personal: Dictionary, text: Str) -> Analysis {
   practice = Session(pressed, personal, text)

@@ -32,6 +32,10 @@ pub type Draft {
 
 // Returns the translations that start within these chords.
 pub fn Draft.translations_in(self, chords: Span) -> [Translation] {
+  claim every part in @translations { result.has(part) == chords.has(part.chords.start) }
+  claim every part in result { @translations.has(part) }
+
+  proof span.tiles_are_in_order(@translations.map(part => part.chords), 0, @chord_count)
   first = @translations.partition_point(part => part.chords.start < chords.start)
   end = @translations.partition_point(part => part.chords.start < chords.end)
   @translations[first..end]
@@ -46,6 +50,10 @@ pub fn Draft.units_in(self, chords: Span) -> [Unit] {
 
 // Counts the translations within `chords` that are made from this outline's entry.
 pub fn Draft.count_uses(self, outline: Outline, chords: Span, written: [Chord]) -> Size {
+  claim (result > 0) == any part in @translations {
+    chords.has(part.chords.start) and part.uses(outline, written)
+  }
+
   @translations_in(chords).count(part => part.outlines(written).has(outline))
 }
 

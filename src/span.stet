@@ -4,6 +4,7 @@ pub data Span { start: Size, end: Size } where start <= end
 pub fn Span.new(start: Size, end: Size) -> Span { Span { start, end } }
 pub fn Span.size(self) -> Size { @end - @start }
 pub fn Span.is_empty(self) -> Bool { @start == @end }
+pub spec fn Span.has(self, position: Int) -> Bool { @start <= position < @end }
 pub fn Span.of<T>(self, items: [T]) -> [T] { items[@start..@end] }
 
 // Returns the empty span at a position.
@@ -33,4 +34,12 @@ pub proof fn tiles_are_in_order(spans: [Span], start: Int, end: Int) {
   if spans.size > 1 {
     tiles_are_in_order(spans[..spans.size - 1], start, spans[spans.size - 1].start)
   }
+}
+
+pub proof fn some_tile_has(spans: [Span], end: Int, position: Int) {
+  require tile(spans, 0, end), 0 <= position < end
+  claim any one in spans { one.has(position) }
+
+  last = spans[spans.size - 1]
+  if position < last.start { some_tile_has(spans[..spans.size - 1], last.start, position) }
 }

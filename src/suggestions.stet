@@ -6,6 +6,7 @@ import ./chords { Outline }
 import ./comparison
 import ./dictionary { Dictionary }
 import ./proposals
+import ./span
 import ./speakers
 import ./trial { Trial }
 
@@ -20,14 +21,21 @@ fn uses_entry(found: Analysis, row: Row, outline: Outline) -> Bool {
   found.compared.draft.count_uses(outline, row.written, found.session.written) > 0
 }
 
-// Whether `replaced` has the entry that this outline has now, if any, and every row that uses it.
-// A corrected row counts too, since the entry may have been right there and its suffix wrong.
+// Whether `replaced` has the entry that this outline has now, if any, and a row for every use of
+// it. A corrected row counts too, since the entry may have been right there and its suffix wrong.
 spec fn discloses(found: Analysis, outline: Outline, replaced: Replaced?) -> Bool {
   existing = found.dictionary.get(outline) else return replaced is none
   shown = replaced else return false
-  shown.definition == existing.definition and every at, row in found.rows {
-    if uses_entry(found, row, outline) {
-      if row.verdict is :right { shown.right_rows.has(at) } else { shown.corrected_rows.has(at) }
+  shown.definition == existing.definition and every part in found.compared.draft.translations {
+    if part.uses(outline, found.session.written) {
+      any at, row in found.rows {
+        row.written.has(part.chords.start)
+          and if row.verdict is :right {
+            shown.right_rows.has(at)
+          } else {
+            shown.corrected_rows.has(at)
+          }
+      }
     }
   }
 }
@@ -38,8 +46,36 @@ fn replaced_entry(found: Analysis, outline: Outline) -> Replaced? {
   existing = try found.dictionary.get(outline)
   var right_rows = List<Int>(), corrected_rows = List<Int>()
   for at, row in found.rows {
+    invariant every done in 0..at {
+      every part in found.compared.draft.translations {
+        if part.uses(outline, found.session.written)
+            and found.rows[done].written.has(part.chords.start) {
+          if found.rows[done].verdict is :right {
+            right_rows.has(done)
+          } else {
+            corrected_rows.has(done)
+          }
+        }
+      }
+    }
+
     if not uses_entry(found, row, outline) { continue }
     if row.verdict is :right { right_rows.push(at) } else { corrected_rows.push(at) }
+  }
+
+  proof span.tiles_are_in_order(
+    found.compared.draft.translations.map(part => part.chords),
+    0,
+    found.session.written.size,
+  )
+  prove every part in found.compared.draft.translations {
+    any row in found.rows { row.written.has(part.chords.start) }
+  } by {
+    span.some_tile_has(
+      found.rows.map(row => row.written),
+      found.session.written.size,
+      part.chords.start,
+    )
   }
 
   Replaced { definition: existing.definition, right_rows, corrected_rows }

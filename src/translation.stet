@@ -19,8 +19,18 @@ pub spec fn cover(translations: [Translation], count: Int) -> Bool {
     and every part in translations { part.chords.start < part.chords.end }
 }
 
+// Whether this outline's entry writes any of it: as the whole, as a stem or as a folded suffix.
+pub spec fn Translation.uses(self, outline: [Chord], written: [Chord]) -> Bool {
+  if @source is :folded(stem, suffix) { return outline == stem or outline == [suffix] }
+  @source is :entry
+    and @chords.end <= written.size
+    and outline == written[@chords.start..@chords.end]
+}
+
 // Returns the outlines of the entries that this is made from.
 pub fn Translation.outlines(self, written: [Chord]) -> List<Outline> {
+  claim every outline: Outline { result.has(outline) == @uses(outline, written) }
+
   match @source {
     :entry => [@chords.of(written)]
     :folded(stem, suffix) => [stem, [suffix]]
