@@ -3,7 +3,7 @@ part proofs/comparison
 
 import ./dictionary { Dictionary }
 import ./distance
-import ./draft { Draft }
+import ./draft { Draft, Unit }
 import ./edits
 import ./raw_steno
 import ./session { Session }
@@ -21,8 +21,10 @@ pub data Checkpoint {
   errors: Size = 0,
 }
 
+// Whether this is the same checkpoint as `later`, or comes before it in the chords or the text.
 pub spec fn Checkpoint.is_up_to(self, later: Checkpoint) -> Bool {
-  @chords <= later.chords
+  (self == later or @chords < later.chords or @final_words < later.final_words)
+    and @chords <= later.chords
     and @draft_words <= later.draft_words
     and @final_words <= later.final_words
 }
@@ -90,7 +92,7 @@ fn Counted.new(
   claim are_distinct(steno_numbers, session)
   claim every texts, number in old steno_numbers { steno_numbers.get(texts) == number }
   claim result.runs == raw_steno.group(some_words, steno)
-  claim span.tile(result.runs, 0, some_words.size) and result.numbers.size == result.runs.size
+  claim divide(result.runs, some_words.size) and result.numbers.size == result.runs.size
   claim every at, run in result.runs {
     is_numbered(some_words, run, result.numbers[at], session, steno_numbers)
   }
@@ -138,6 +140,7 @@ fn checkpoints_along(
 ) -> List<Checkpoint> {
   claim result.size == translated.units.size + 2 and result[0] == Checkpoint {}
   claim result[result.size - 1].chords == translated.chord_count
+  claim every at, unit in translated.units { ends_unit(result[at + 1], unit) }
   claim is_after(result[result.size - 1], steps, steps.size, drafted, corrected)
   claim every j in 0..result.size {
     every i in 0..=j {
@@ -150,6 +153,7 @@ fn checkpoints_along(
   spec var positions: List<Int> = [0]
   for index, unit in translated.units {
     invariant checkpoints.size == index + 1 and checkpoints[0] == Checkpoint {}
+    invariant every done in 0..index { ends_unit(checkpoints[done + 1], translated.units[done]) }
     invariant point.chords == if index == 0 { 0 } else { translated.units[index - 1].chords.end }
     invariant is_after(point, steps, next, drafted, corrected)
     invariant lead_to(checkpoints, positions, point.chords, next, steps, drafted, corrected)
@@ -216,6 +220,7 @@ pub fn compare(session: Session, dictionary: Dictionary) -> Comparison {
 
   proof edits.passes_every_item(steps, drafted.numbers, corrected.numbers)
   proof numbers_stand_for_items(translated.words, drafted, corrected, session, steno_numbers)
+  proof only_the_end_repeats(checkpoints, translated)
   proof path_is_shortest(
     checkpoints, steps, drafted, corrected, translated.words, session.final_words,
   )

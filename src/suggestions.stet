@@ -3,7 +3,7 @@ import cores
 import ./alignment { Row }
 import ./analysis { Analysis }
 import ./chords { Outline }
-import ./comparison
+import ./comparison { Comparison }
 import ./dictionary { Dictionary }
 import ./proposals
 import ./span
@@ -81,10 +81,9 @@ fn replaced_entry(found: Analysis, outline: Outline) -> Replaced? {
   Replaced { definition: existing.definition, right_rows, corrected_rows }
 }
 
-// For the claims: translates the session again with this entry, and counts its errors.
-fn errors_with_entry(found: Analysis, entry: trial.NewEntry) -> Size {
-  changed = found.dictionary.with_entry(entry.outline, entry.definition)
-  comparison.compare(found.session, changed).errors
+// For the claims: translates the session again with this entry, and compares it with the text.
+fn with_entry(found: Analysis, entry: trial.NewEntry) -> Comparison {
+  comparison.compare(found.session, found.dictionary.with_entry(entry.outline, entry.definition))
 }
 
 fn is_worthwhile(tried: Trial, errors_before: Size) -> Bool {
@@ -108,8 +107,11 @@ fn is_outdone(tried: Trial, trials: [Trial]) -> Bool {
 // Returns the proposals that are worthwhile on their own, best first.
 fn worthwhile_trials(found: Analysis) -> List<Trial> {
   claim every tried in result {
-    if errors_with_entry(found, tried.entry) returns errors {
-      errors == tried.errors and errors < found.compared.errors
+    if with_entry(found, tried.entry) returns after {
+      after.errors == tried.errors
+        and after.errors < found.compared.errors
+        and trial.lists_damage(tried.damaged, found.session, found.compared, after)
+        and trial.are_fixed(tried.fixed, found.compared, after)
     }
   }
 
@@ -171,8 +173,16 @@ fn drop_needless(found: Analysis, helpful: [Trial]) -> List<Trial> {
 pub fn advise(found: Analysis) -> Advice {
   // Each entry reduces the errors when the session is translated again.
   claim every suggestion in result.suggestions {
-    if errors_with_entry(found, suggestion.trial.entry) returns errors {
-      errors == suggestion.trial.errors and errors < found.compared.errors
+    if with_entry(found, suggestion.trial.entry) returns after {
+      after.errors == suggestion.trial.errors and after.errors < found.compared.errors
+    }
+  }
+
+  // No damage goes unlisted, and each place that's called fixed has fewer errors.
+  claim every suggestion in result.suggestions {
+    if with_entry(found, suggestion.trial.entry) returns after {
+      trial.lists_damage(suggestion.trial.damaged, found.session, found.compared, after)
+        and trial.are_fixed(suggestion.trial.fixed, found.compared, after)
     }
   }
 

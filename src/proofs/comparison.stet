@@ -160,6 +160,37 @@ proof fn stretch_is_shortest(
   }
 }
 
+spec fn divide(runs: [Span], word_count: Int) -> Bool {
+  span.tile(runs, 0, word_count) and every run in runs { run.start < run.end }
+}
+
+proof fn runs_advance(runs: [Span], word_count: Int, i: Int, start: Int, j: Int, end: Int) {
+  require divide(runs, word_count), ends_run(runs, i, start), ends_run(runs, j, end), i <= j
+  claim start <= end <= word_count and (start == end) == (i == j)
+
+  span.tiles_are_in_order(runs, 0, word_count)
+}
+
+spec fn ends_unit(point: Checkpoint, unit: Unit) -> Bool {
+  point.chords == unit.chords.end and point.draft_words >= unit.words.end
+}
+
+// Two checkpoints have the same chords only once all of the translation has been passed.
+proof fn only_the_end_repeats(points: [Checkpoint], translated: Draft) {
+  require points.size == translated.units.size + 2, points[0] == Checkpoint {}
+  require every at, unit in translated.units { ends_unit(points[at + 1], unit) }
+  require points[points.size - 1].chords == translated.chord_count
+  claim every j in 0..points.size {
+    every i in 0..j {
+      points[i].chords < points[j].chords or points[i].draft_words >= translated.words.size
+    }
+  }
+
+  span.tiles_are_in_order(translated.units.map(unit => unit.chords), 0, translated.chord_count)
+  prove every at in 1..points.size - 1 { ends_unit(points[at], translated.units[at - 1]) }
+  prove every at in 0..points.size - 2 { points[at].chords == translated.units[at].chords.start }
+}
+
 proof fn path_is_shortest(
   points: [Checkpoint],
   steps: [edits.Edit],
@@ -171,8 +202,13 @@ proof fn path_is_shortest(
   spec (source, target) = (items(draft_words, drafted.runs), items(final_words, corrected.runs))
 
   require numbers_match(source, target, drafted, corrected)
-  require span.tile(drafted.runs, 0, draft_words.size),
-    span.tile(corrected.runs, 0, final_words.size)
+  require divide(drafted.runs, draft_words.size), divide(corrected.runs, final_words.size)
+  require every j in 0..points.size {
+    every i in 0..j {
+      points[i].chords < points[j].chords or points[i].draft_words >= draft_words.size
+    }
+  }
+
   require edits.turns(steps, drafted.numbers, corrected.numbers)
   require edits.error_count(steps) == distance.between(drafted.numbers, corrected.numbers)
   require every j in 0..points.size {
@@ -194,8 +230,6 @@ proof fn path_is_shortest(
   }
 
   distance.same_if_numbered(source, target, drafted.numbers, corrected.numbers)
-  span.tiles_are_in_order(drafted.runs, 0, draft_words.size)
-  span.tiles_are_in_order(corrected.runs, 0, final_words.size)
   prove every j in 0..points.size {
     are_in_order(points[j], points[j], steps, drafted, corrected)
   }
@@ -205,6 +239,15 @@ proof fn path_is_shortest(
       points[i].is_up_to(points[j]) and has_fewest_edits(points[i], points[j], source, target)
     }
   } by {
-    stretch_is_shortest(points[i], points[j], steps, drafted, corrected, source, target)
+    (start, end) = (points[i], points[j])
+    stretch_is_shortest(start, end, steps, drafted, corrected, source, target)
+    runs_advance(
+      drafted.runs, draft_words.size, start.draft_items, start.draft_words, end.draft_items,
+      end.draft_words,
+    )
+    runs_advance(
+      corrected.runs, final_words.size, start.final_items, start.final_words, end.final_items,
+      end.final_words,
+    )
   }
 }
