@@ -91,9 +91,33 @@ fn row_line(row: Row, found: Analysis) -> Text {
   "{line}  (was {json.quote(words.join(row.draft_words.of(found.compared.draft.words)))})"
 }
 
+// Whether the text has a line for each place that the entry damages, and for each row that uses the
+// entry that it would replace.
+spec fn warns_of(text: [u8], suggestion: Suggestion, found: Analysis) -> Bool {
+  (every place in suggestion.trial.damaged {
+    if place_line(place, found.session) returns line { text.contains(line) }
+  }) and if suggestion.replaced is some(replaced) { quotes_rows(text, replaced, found) }
+}
+
+spec fn quotes_rows(text: [u8], replaced: Replaced, found: Analysis) -> Bool {
+  every at in replaced.right_rows + replaced.corrected_rows {
+    0 <= at < found.rows.size
+      and if row_line(found.rows[at], found) returns line { text.contains(line) }
+  }
+}
+
 fn section(heading: Str, lines: [Text]) -> Text {
+  claim every line in lines { result.contains(line) }
+
   if lines.is_empty() { return "" }
-  "   {heading}:\n{lines.map(line => "     {line}\n").join("")}"
+  var text = "   {heading}:\n"
+  for at, line in lines {
+    invariant every done in lines[..at] { text.contains(done) }
+
+    text.add("     {line}\n")
+  }
+
+  text
 }
 
 // Only the fixed places are ever cut short, since the others are the reasons to refuse an entry.
@@ -104,6 +128,8 @@ fn fixed_lines(places: [Place], session: Session) -> List<Text> {
 }
 
 fn replaced_text(replaced: Replaced, found: Analysis) -> Text {
+  claim quotes_rows(result, replaced, found)
+
   subject = "The old entry, {json.quote(replaced.definition)},"
   right = replaced.right_rows.map(at => row_line(found.rows[at], found))
   corrected = replaced.corrected_rows.map(at => row_line(found.rows[at], found))
@@ -117,6 +143,8 @@ fn replaced_text(replaced: Replaced, found: Analysis) -> Text {
 }
 
 fn suggestion_text(suggestion: Suggestion, found: Analysis) -> Text {
+  claim warns_of(result, suggestion, found)
+
   Trial { entry, errors, fixed, damaged } = suggestion.trial
   verb = if suggestion.replaced is none { "Add" } else { "Replace" }
   var text = "{verb} \"{chords.outline_text(entry.outline)}\": {json.quote(entry.definition)}\n"
@@ -129,10 +157,14 @@ fn suggestion_text(suggestion: Suggestion, found: Analysis) -> Text {
 }
 
 fn advice_text(advice: Advice, found: Analysis) -> Text {
+  claim every suggestion in advice.suggestions { warns_of(result, suggestion, found) }
+
   if advice.suggestions.is_empty() { return "No entries to suggest.\n" }
 
   var text = "Suggested entries\n"
   for at, suggestion in advice.suggestions {
+    invariant every done in advice.suggestions[..at] { warns_of(text, done, found) }
+
     text.add("\n{at + 1}. {suggestion_text(suggestion, found)}")
   }
 
@@ -146,5 +178,7 @@ fn advice_text(advice: Advice, found: Analysis) -> Text {
 }
 
 pub fn whole(found: Analysis, advice: Advice) -> Text {
+  claim every suggestion in advice.suggestions { warns_of(result, suggestion, found) }
+
   "{alignment_table(found)}\n{summary(found)}\n{advice_text(advice, found)}"
 }

@@ -1,5 +1,6 @@
 // These tests read the printed report back, as a person would, and compare it with the inputs.
 import unicode
+import ./draft { Draft }
 import ./samples
 import ./suggestions
 
@@ -121,4 +122,62 @@ test "damage after the last chord is reported at that chord" {
   )
   expect whole(found, suggestions.advise(found))
     .ends_with("Damages:\n     chord 11: Carr to Carr own [KA*Rs]  (\"\" becomes \"\")\n")
+}
+
+// The chord and the bracketed words of each passage under a heading of one printed suggestion.
+fn passages_under(heading: Str, suggestion: Str) -> List<Text> {
+  lines = (suggestion.cut_text(heading).1 else return []).lines()[1..].map(line => copy line)
+  end = lines.find_where(line => not line.starts_with("     chord ")) else lines.size
+  lines[..end].map(line => {
+    "{line.trim().cut(':').0} {(line.cut('[').1 else panic("words are quoted")).cut(']').0}"
+  })
+}
+
+fn cited(pressed: Int, final_words: Span, session: Session) -> Text {
+  "chord {pressed + 1} {words.join(final_words.of(session.final_words))}"
+}
+
+// Ways to use the entry for KAT, rightly or not, and to seem to.
+table Use        | pressed: Str | text: Str {
+  right          | "KAT"        | "cat"
+  wrong          | "KAT"        | "kit"
+  extra          | "KAT"        | ""
+  after_erasing  | "KAPT * KAT" | "cat"
+  erased         | "SAT KAT *"  | "sat"
+  with_suffix    | "KAT -S"     | "cats"
+  with_prefix    | "RE KAT"     | "recat"
+  folded         | "KATS"       | "cats"
+  in_other_entry | "KAT HROG"   | "catalog"
+}
+
+type Uses = List<Use> where it.size <= 5
+
+test "a printed replacement quotes each use of the old entry, and each damaged place" (
+  drawn: Uses,
+) {
+  // With this many corrections a replacement pays. Each use has a number of its own after it.
+  uses = drawn + List.filled(7, Use.wrong)
+  pressed = List.filled_by(uses.size, at => "{uses[at].pressed} {"1 ".repeat(at + 1)}").join("")
+  text = List.filled_by(uses.size, at => "{uses[at].text} {"1".repeat(at + 1)} ").join("")
+  found = samples.analyze(pressed, text)
+  advice = suggestions.advise(found)
+  printed = (whole(found, advice).cut_text(`Replace "KAT": "kit"`).1
+    else panic("it's suggested")).cut_text("\n\n").0
+
+  // A row uses the entry if a word that's planted in it turns up there.
+  planted = found.dictionary.with_entry(chords.parse_file("KAT"), "zebra")
+  var right = List<Text>(), corrected = List<Text>()
+  for row in found.rows {
+    written = Draft(row.written.of(found.session.written), planted, found.session.setup)
+    if not words.caseless(written.words).contains("zebra") { continue }
+    passage = cited(row.pressed.start, row.final_words, found.session)
+    if row.verdict is :right { right.push(passage) } else { corrected.push(passage) }
+  }
+
+  expect passages_under("was right in", printed) == right
+  expect passages_under("It was part of", printed) == corrected
+  right_count = drawn.count(use => use.text.contains("cat") and use is not :in_other_entry)
+  expect right.size == right_count
+  expect passages_under("Damages:", printed) == right
+  expect printed.contains("and damages {right_count}.")
 }
