@@ -28,6 +28,7 @@
 - A cell of the table wraps at 26 columns. A longer word is never cut, and the cells after it start on the next line, under their own headings.
 - A place is fixed if it has fewer errors with the entry, and damaged if it has more. Only the first three fixed places are quoted.
 - A fix and damage that are side by side, as in a drill, may come out as one passage. So a passage also counts as one damaged place if it loses a word that it had right, or if the entry is used there more than once and gives it its first wrong word. It can then be in both lists.
+- An entry whose stop comes before a word in small letters cancels the capital, as in `{.}{}com`.
 - A suggestion may take in a neighboring word, as "their own" does. Suggestions are ordered by places fixed less twice the places damaged, and one that adds nothing to the others is left out.
 - A speaker's name doesn't reach back past a full stop or a "Q." that has its own chord, nor into capitals that were translated rightly in the middle of a sentence, as in "the U.S. THE COURT:". A chord before it that writes only punctuation or a new line stays out of its entry.
 - A speaker's chords aren't always told apart from a wrong word right beside them. That place then offers no speaker's entry, though it counts as a repeat. If a speaker's chords could have several entries, the one that leaves the fewest errors is suggested.

@@ -11,7 +11,7 @@ fn wrap(cell: Str) -> List<Text> {
 }
 
 fn add_line(edit text: Text, line: Str) {
-  if not line.is_blank() { text.add("{line.trim_end()}\n") }
+  if not line.trim_end().is_empty() { text.add("{line.trim_end()}\n") }
 }
 
 // Each row has the same number of cells. The last column isn't wrapped.

@@ -1,4 +1,5 @@
 // Plover's markup for what an entry writes, such as "{^ing}" or "{.}".
+import unicode
 import ./words { Word }
 
 pub type Case = capitalized | lower | upper
@@ -79,7 +80,9 @@ fn find_brace(text: Str, brace: u8) -> Size? {
 fn unescape(text: Str) -> Text { text.replace(`\{`, `{`).replace(`\}`, `}`) }
 
 fn add_plain(edit actions: List<Action>, text: Str) {
-  if not text.is_blank() { actions.push(plain(unescape(text.trim()))) }
+  // An invisible joiner is blank, but it's a word of a final text, so it has to be one here too.
+  if text.is_blank() and words.split(text).is_empty() { return }
+  actions.push(plain(unescape(text.trim())))
 }
 
 pub fn parse(definition: Str) -> List<Action> {
@@ -109,6 +112,13 @@ pub fn definition_for(phrase: [Word], ends_sentence: Bool = false) -> Text {
   end = if has_stop { phrase.size - 1 } else { phrase.size }
 
   text = words.join(phrase[start..end]).replace(`{`, `\{`).replace(`}`, `\}`)
-  definition = "{as_commands(phrase[..start])}{text}{as_commands(phrase[end..])}"
+
+  // A stop before the words would give the first a capital, and a backslash would escape one after.
+  follows_stop = start > 0 and phrase[start - 1].text is "." | "?" | "!"
+  would_change = follows_stop and words.with_first_letter(text, c => unicode.title_char(c)) != text
+  before = "{as_commands(phrase[..start])}{if would_change { `{}` } else { "" }}"
+  after = "{if has_stop and text.ends_with(`\`) { " " } else { "" }}{as_commands(phrase[end..])}"
+
+  definition = "{before}{text}{after}"
   if definition.starts_with("=") { "\{}{definition}" } else { definition }
 }

@@ -1,3 +1,7 @@
+import ./chords
+import ./dictionary
+import ./draft { Draft, Setup }
+
 fn writes(text: Str) -> Action { :write(Piece { text }) }
 
 test "plain text is written as it is" {
@@ -38,3 +42,30 @@ test "a definition for some words can't be taken for a command" {
 test "any definition can be read" (definition: Text) {
   expect parse(definition).size <= definition.size
 }
+
+// Translates one chord that has this definition.
+fn written_by(definition: Str) -> List<Text> {
+  outline = chords.parse_file("S")
+  personal = dictionary.parse(`{}`).with_entry(outline, definition)
+  Draft(outline, personal, Setup {}).words.map(word => word.text)
+}
+
+test "a definition for some words writes just those words, whatever marks are in them" {
+  pieces = ["", "ox", "Ox", " ", ".", ",", "?", "-", "=", "^", "&", "1", `\`, `{`, `}`, "é"]
+  (first, ends_sentence) = (each(pieces), each(false, true))
+  for second in pieces {
+    for third in pieces {
+      for fourth in ["", ".", " ox"] {
+        phrase = words.split("{first}{second}{third}{fourth}")
+        expect written_by(definition_for(phrase, ends_sentence)) == phrase.map(word => word.text)
+      }
+    }
+  }
+}
+
+test "so does one for any text" (text: Text, ends_sentence: Bool) {
+  phrase = words.split(text)
+  expect written_by(definition_for(phrase, ends_sentence)) == phrase.map(word => word.text)
+}
+
+expect written_by(definition_for(words.split("\u{200d}"))) == ["\u{200d}"]

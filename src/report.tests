@@ -61,6 +61,7 @@ table WordRun | text: Str {
   accents     | "éé ééé éééé ééééé éééééé"
   punctuation | `"Yes,"`
   bracketed   | "[KAT]"
+  invisible   | "abcdefghijklmnopqrstuvwxyz \u{200d}"
 }
 
 type ChordRuns = List<ChordRun> where it.size <= 6

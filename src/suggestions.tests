@@ -243,3 +243,8 @@ test "words that aren't all in capitals don't get their colon" {
   expect suggested("TKPWHR KWRE TP-PL TKPWHR SAT", "Mr. Jones: yes. Mr. Jones: sat")
     == ["TKPWHR=Mr. Jones +2 -0"]
 }
+
+test "an entry that starts with a full stop gives no capital to a word that has none" {
+  expect suggested("SAT TP-PL KAT STOP TP-PL KAT", "sat. cat's paw stop. cat's paw")
+    == [`TP-PL/KAT={.}{}cat's paw +2 -0`]
+}
