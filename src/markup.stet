@@ -1,4 +1,6 @@
 // Plover's markup for what an entry writes, such as "{^ing}" or "{.}".
+part proofs/markup
+
 import unicode
 import ./words { Word }
 
@@ -100,18 +102,45 @@ pub fn parse(definition: Str) -> List<Action> {
   actions
 }
 
-fn as_commands(marks: [Word]) -> Text { marks.map(mark => "\{{mark.text}}").join("") }
+fn as_commands(marks: [Word]) -> Text {
+  claim words.bare(result) == words.bare(words.spelling(marks))
+
+  var commands = ""
+  for at, mark in marks {
+    invariant words.bare(commands) == words.bare(words.spelling(marks[..at]))
+
+    commands.add("\{{mark.text}}")
+  }
+
+  commands
+}
+
+fn escape(text: Str) -> Text {
+  claim words.bare(result) == words.bare(text)
+
+  proof replacing_keeps_letters(text, `{`, `\{`)
+  proof replacing_keeps_letters(text.replace(`{`, `\{`), `}`, `\}`)
+  text.replace(`{`, `\{`).replace(`}`, `\}`)
+}
+
+// Whether the definition has just the letters and marks of these words, with the same capitals.
+pub spec fn spells(definition: [u8], phrase: [Word]) -> Bool {
+  words.bare(definition) == words.bare(words.spelling(phrase))
+}
 
 // Returns a definition that writes these words. If `ends_sentence` is set, a full stop at their end
 // also capitalizes the next word.
 pub fn definition_for(phrase: [Word], ends_sentence: Bool = false) -> Text {
+  claim spells(result, phrase)
+  claim not result.starts_with("=")
+
   is_mark = phrase.map(word => word.text is "," | ":" | ";" | "." | "?" | "!")
   start = is_mark.find(false) else phrase.size
   has_stop =
     ends_sentence and start < phrase.size and phrase[phrase.size - 1].text is "." | "?" | "!"
   end = if has_stop { phrase.size - 1 } else { phrase.size }
 
-  text = words.join(phrase[start..end]).replace(`{`, `\{`).replace(`}`, `\}`)
+  text = escape(words.join(phrase[start..end]))
 
   // A stop before the words would give the first a capital, and a backslash would escape one after.
   follows_stop = start > 0 and phrase[start - 1].text is "." | "?" | "!"
@@ -120,5 +149,10 @@ pub fn definition_for(phrase: [Word], ends_sentence: Bool = false) -> Text {
   after = "{if has_stop and text.ends_with(`\`) { " " } else { "" }}{as_commands(phrase[end..])}"
 
   definition = "{before}{text}{after}"
+  prove phrase == phrase[..start] + phrase[start..end] + phrase[end..]
+  prove spells(before, phrase[..start])
+  prove spells(after, phrase[end..])
+  proof spelled_in_parts(before, text, after, phrase[..start], phrase[start..end], phrase[end..])
+  prove spells(definition, phrase)
   if definition.starts_with("=") { "\{}{definition}" } else { definition }
 }

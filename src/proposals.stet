@@ -66,6 +66,28 @@ fn is_capitalized(word: Word) -> Bool {
   word.text.bytes.decode_char(0) is some((first, _)) and unicode.is_upper(first)
 }
 
+// Whether `small` is this word with a small first letter, and the word has no other capital.
+spec fn is_small_form(small: Text, word: Text) -> Bool {
+  word.bytes.decode_char(0) is some((first, size))
+    and small.bytes == "{unicode.lower_char(first)}".bytes + word.bytes[size..]
+    and every letter in word.chars.remaining()[1..] { not unicode.is_upper(letter) }
+}
+
+spec fn spells(definition: [u8], phrase: [Word]) -> Bool {
+  markup.spells(definition, phrase)
+    or (phrase.size > 0 and any small: Word {
+      is_small_form(small.text, phrase[0].text) and markup.spells(definition, [small] + phrase[1..])
+    })
+}
+
+// Whether the entry spells some words just as the final text does, but for a small first letter.
+pub spec fn spells_final_words(entry: NewEntry, final_words: [Word]) -> Bool {
+  speakers.spells_label(entry.definition, final_words) or any phrase: Span {
+    phrase.end <= final_words.size
+      and spells(entry.definition, final_words[phrase.start..phrase.end])
+  }
+}
+
 // Whether the first of these words has its capitals wherever it stands, as "I", "AIDS" and "A." do.
 fn keeps_capitals(final_words: [Word]) -> Bool {
   first = final_words[0].text
@@ -80,6 +102,10 @@ fn keeps_capitals(final_words: [Word]) -> Bool {
 // A capital may be there only because a sentence starts. So if the word is also known in lower
 // case, that spelling comes first.
 fn definitions(phrase: Span, final_words: [Word], known: Set<Text>) -> List<Text> {
+  proved require not phrase.is_empty()
+  claim phrase.end <= final_words.size
+  claim every definition in result { spells(definition, final_words[phrase.start..phrase.end]) }
+
   ends_sentence = final_words.get(phrase.end) is some(next) and is_capitalized(next)
   as_written = markup.definition_for(phrase.of(final_words), ends_sentence)
 
@@ -87,11 +113,15 @@ fn definitions(phrase: Span, final_words: [Word], known: Set<Text>) -> List<Text
   may_be_lower = is_capitalized(first) and known.has(words.lower(first.text))
   if not may_be_lower or keeps_capitals(final_words[phrase.start..]) { return [as_written] }
 
-  [words.with_first_letter(as_written, c => unicode.lower_char(c)), as_written]
+  small = Word { ..first, text: words.with_first_letter(first.text, c => unicode.lower_char(c)) }
+  prove is_small_form(small.text, first.text)
+  [markup.definition_for([small] + phrase.of(final_words)[1..], ends_sentence), as_written]
 }
 
 // Returns each entry once. Those that are made from fewer rows come first.
 pub fn propose(found: Analysis) -> List<NewEntry> {
+  claim every entry in result { spells_final_words(entry, found.session.final_words) }
+
   index = Index(found)
   var known = found.dictionary.vocabulary()
   for word in found.session.final_words { known.add(word.text) }
@@ -101,9 +131,14 @@ pub fn propose(found: Analysis) -> List<NewEntry> {
     for at in speaker.rows.start..speaker.rows.end { speaker_at[at] = speaker.entry }
   }
 
+  prove every _, entry in speaker_at { spells_final_words(entry, found.session.final_words) }
   var entries = Set<NewEntry>()
-  for size in 1..=max_rows {
-    for end in size..=index.rows.size {
+  for size in 1..max_rows + 1 {
+    invariant every entry in entries { spells_final_words(entry, found.session.final_words) }
+
+    for end in size..index.rows.size + 1 {
+      invariant every entry in entries { spells_final_words(entry, found.session.final_words) }
+
       rows = index.rows[end - size..end]
       if not has_correction(rows) { continue }
 
@@ -120,6 +155,8 @@ pub fn propose(found: Analysis) -> List<NewEntry> {
       if not index.is_repeated(outline, phrase.of(found.session.lower_words)) { continue }
 
       for definition in definitions(phrase, found.session.final_words, known) {
+        invariant every entry in entries { spells_final_words(entry, found.session.final_words) }
+
         entries.add(NewEntry { outline: copy outline, definition })
       }
     }

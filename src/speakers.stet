@@ -18,7 +18,22 @@ pub fn is_speaker_entry(entry: NewEntry) -> Bool { entry.definition.ends_with(ca
 
 fn is_lettered(label: [Word]) -> Bool { words.join(label) is "Q." | "A." }
 
+// Whether the definition spells some of the final words, with or without a capital for the next.
+pub spec fn spells_label(definition: [u8], final_words: [Word]) -> Bool {
+  any label: Span {
+    label.end <= final_words.size and spells(definition, final_words[label.start..label.end])
+  }
+}
+
+spec fn spells(definition: [u8], label: [Word]) -> Bool {
+  markup.spells(definition, label)
+    or (definition.ends_with(capitalize_next)
+      and markup.spells(definition[..definition.size - capitalize_next.size], label))
+}
+
 fn definition_for(label: [Word]) -> Text {
+  claim spells(result, label)
+
   text = markup.definition_for(label, ends_sentence: is_lettered(label))
   if text.ends_with(":") { "{text}{capitalize_next}" } else { text }
 }
@@ -162,6 +177,8 @@ fn Search.lacks_first_capital(self, row: Row) -> Bool {
 
 // Returns the entry for the longest ending of this label that enough of the labels share.
 fn Search.speaker(self, whole: Span, labels: [Span], min_places: Size) -> Speaker? {
+  claim if result is some(speaker) { spells_label(speaker.entry.definition, @final_words) }
+
   for start in whole.start..whole.end {
     if not is_in_capitals(@final_words[start]) { continue }
     label = Span(start, whole.end)
@@ -205,6 +222,10 @@ fn Search.lettered_label(self, stop: Size) -> Span? {
 
 // Returns each place where a speaker is named who comes up in at least `min_places`.
 pub fn find(found: Analysis, rows: [Row], min_places: Size) -> List<Speaker> {
+  claim every speaker in result {
+    spells_label(speaker.entry.definition, found.session.final_words)
+  }
+
   search = Search { found, rows, final_words: found.session.final_words }
   var labels = List<Span>()
   for at, word in found.session.final_words {

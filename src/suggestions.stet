@@ -107,6 +107,10 @@ fn is_outdone(tried: Trial, trials: [Trial]) -> Bool {
 // Returns the proposals that are worthwhile on their own, best first.
 fn worthwhile_trials(found: Analysis) -> List<Trial> {
   claim every tried in result {
+    proposals.spells_final_words(tried.entry, found.session.final_words)
+  }
+
+  claim every tried in result {
     if with_entry(found, tried.entry) returns after {
       after.errors == tried.errors
         and after.errors < found.compared.errors
@@ -184,6 +188,11 @@ pub fn advise(found: Analysis) -> Advice {
       trial.lists_damage(suggestion.trial.damaged, found.session, found.compared, after)
         and trial.are_fixed(suggestion.trial.fixed, found.compared, after)
     }
+  }
+
+  // Each entry spells its words as the final text does.
+  claim every suggestion in result.suggestions {
+    proposals.spells_final_words(suggestion.trial.entry, found.session.final_words)
   }
 
   // No entry is replaced without the passages where it was right.

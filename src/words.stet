@@ -55,12 +55,17 @@ pub spec fn are_attached(words: [Word]) -> Bool {
 // The words' text, without the spaces between them.
 pub spec fn spelling(words: [Word]) -> [u8] { words.flat_map(word => word.text.bytes) }
 
+// The text without its spaces, and without the braces and backslashes that markup adds.
+pub spec fn bare(text: [u8]) -> [u8] { text.filter(byte => byte is not ' ' | '{' | '}' | '\\') }
+
 // Returns the words as they were written, on one line.
 pub fn join(words: [Word]) -> Text {
+  claim bare(result) == bare(spelling(words))
   claim if are_attached(words) { result.bytes == spelling(words) }
 
   var text = ""
   for at, word in words {
+    invariant bare(text) == bare(spelling(words[..at]))
     invariant if are_attached(words) { text.bytes == spelling(words[..at]) }
 
     if at > 0 and not word.is_attached { text.add(" ") }
