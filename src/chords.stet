@@ -1,4 +1,5 @@
 // Chords on the English steno keyboard, and the files that list them.
+import ./words
 
 const key_letters = "#STKPWHRAO*EUFRPBLGTSDZ"  // In steno order.
 const key_digits = " 12 3 4 50   6 7 8 9   "   // What each key writes with the number bar.
@@ -71,8 +72,12 @@ pub fn parse(text: Str) -> Chord? {
 
 // Returns the chord's usual spelling, which `parse` reads back.
 pub fn Chord.text(self) -> Text {
+  claim words.is_unbroken(result)
+
   var text = "", has_middle = false, has_digit = false
   for key in 1..key_count {
+    invariant words.is_unbroken(text) and (has_middle or text.count_of('-') == 0)
+
     if not @has_key(key) { continue }
     if key >= first_right_key and not has_middle { text.add("-") }
     if key >= first_vowel { has_middle = true }

@@ -1,6 +1,7 @@
 // Translates a session with a dictionary, and counts the errors against its final text.
 part proofs/comparison
 
+import ./chords { Chord }
 import ./dictionary { Dictionary }
 import ./distance
 import ./draft { Draft, Unit }
@@ -230,4 +231,35 @@ pub fn compare(session: Session, dictionary: Dictionary) -> Comparison {
 // Whether an edit falls in these units of the draft, or just before them.
 pub fn Comparison.has_error(self, units: Span) -> Bool {
   @checkpoints[units.end].errors > @checkpoints[units.start].errors
+}
+
+// Whichever keys are in a chord, its raw steno is never cut where errors are counted: a run that
+// starts with its first word goes on at least to its last. `more` is a translation's own raw steno.
+pub proof fn raw_steno_is_one_item(
+  session: Session,
+  chord: Chord,
+  more: Set<Text>,
+  some_words: [Word],
+  start: Int,
+  end: Int,
+) {
+  require session.written.has(chord), 0 <= start < end <= some_words.size
+
+  spec keys = words.split(chord.text())
+
+  require keys.size == end - start,
+    some_words[start].text == keys[0].text,
+    some_words[start + 1..end] == keys[1..]
+
+  claim every run in raw_steno.group(some_words, session.steno.union(more)) {
+    run.start != start or run.end >= end
+  }
+
+  if keys.size > 1 {
+    prove some_words[start..end] == [some_words[start]] + keys[1..]
+      and keys == [keys[0]] + keys[1..]
+    prove words.spelling(some_words[start..end]) == chord.text().bytes
+    prove session.steno.union(more).has(chord.text())
+    prove raw_steno.spell_one(some_words, start, end, session.steno.union(more))
+  }
 }

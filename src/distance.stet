@@ -24,6 +24,14 @@ pub proof fn table_step<T: Exact>(source: [T], target: [T], i: Int, j: Int) {
 
 pub proof fn none_if_equal<T: Exact>(items: [T]) { claim between(items, items) == 0 }
 
+proof fn equal_if_none<T: Exact>(source: [T], target: [T]) {
+  claim between(source, target) > 0 or source == target
+
+  if source.size > 0 and target.size > 0 {
+    equal_if_none(source[..source.size - 1], target[..target.size - 1])
+  }
+}
+
 pub proof fn from_one_item<T: Exact>(item: T, target: [T]) {
   require target.size > 0
   claim between([item], target) == target.size - if target.has(item) { 1 } else { 0 }
@@ -138,4 +146,17 @@ pub proof fn same_if_numbered<T: Exact, N: Exact>(
     same_if_numbered(source[..i], target, source_numbers[..i], target_numbers)
     same_if_numbered(source, target[..j], source_numbers, target_numbers[..j])
   }
+}
+
+// If two lists differ in just one item, that's one edit.
+pub proof fn one_item_differs<T: Exact>(before: [T], item: T, other: T, after: [T]) {
+  require item != other
+  claim between(before + [item] + after, before + [other] + after) == 1
+
+  none_if_equal(before)
+  none_if_equal(after)
+  joined(before, before, [item], [other])
+  joined(before + [item], before + [other], after, after)
+  prove (before + [item] + after)[before.size] != (before + [other] + after)[before.size]
+  equal_if_none(before + [item] + after, before + [other] + after)
 }

@@ -22,6 +22,11 @@ pub type Session {
   claim every j in 0..@standing.size {
     every i in 0..j { @standing[i] < @standing[j] }
   }
+  claim every chord in @written {
+    if chord.text() returns text {
+      if words.split(text) returns parts { parts.size <= 1 or @steno.has(text) }
+    }
+  }
   claim every word in @final_words { @word_numbers.has(word.text) }
   claim every text, number in @word_numbers {
     1 <= number <= @final_words.size and @final_words[number - 1].text == text

@@ -5,9 +5,16 @@ import unicode
 // A word, or one punctuation mark. It's attached if no space comes before it.
 pub data Word { text: Text, is_attached: Bool }
 
+// Whether the text has only visible ASCII, and too few hyphens for a dash.
+pub spec fn is_unbroken(text: [u8]) -> Bool {
+  (every byte in text { '!' <= byte <= '~' }) and text.count_of('-') <= 1
+}
+
 // Removes the differences that a word processor adds: curly quotes, and how accents are encoded.
 // A dash, which transcripts type as two hyphens, gets spaces so that it's a word of its own.
 pub fn normalize(text: Str) -> Text {
+  claim if is_unbroken(text) { result == text }
+
   spaced = text.replace("--", " -- ")
   if spaced.is_ascii() { return spaced }
   composed = unicode.nfc(spaced)
@@ -25,9 +32,19 @@ fn is_separator(c: Char) -> Bool { c.is_space() or c.is_unsafe_to_print() or c =
 // Appends the words of `text`. `is_attached` says whether it continues the text before it.
 pub fn add_words(edit words: List<Word>, text: Str, is_attached: Bool) {
   claim words.size >= (old words).size and (not text.is_empty() or words.size == (old words).size)
+  claim if is_unbroken(text) and (old words).is_empty() {
+    are_attached(words) and spelling(words) == text.bytes
+  }
 
   var follows_text = is_attached, is_in_word = false
   for c in text.chars {
+    invariant if is_unbroken(text) and (old words).is_empty() {
+      are_attached(words)
+        and spelling(words) + _rest.bytes == text.bytes
+        and (words.is_empty() or follows_text)
+        and (not is_in_word or not words.is_empty())
+    }
+
     if not is_separator(c) {
       if not (is_in_word and is_word_char(c)) {
         words.push(Word { text: "", is_attached: follows_text })
@@ -42,6 +59,8 @@ pub fn add_words(edit words: List<Word>, text: Str, is_attached: Bool) {
 }
 
 pub fn split(text: Str) -> List<Word> {
+  claim if is_unbroken(text) { are_attached(result) and spelling(result) == text.bytes }
+
   var words = List<Word>()
   add_words(edit words, normalize(text), false)
   words
