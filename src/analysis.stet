@@ -4,6 +4,7 @@ import ./chords { Chord, Outline }
 import ./comparison { Comparison }
 import ./dictionary { Dictionary }
 import ./session { Session }
+import ./words
 
 pub type Analysis {
   pub readonly session: Session,
@@ -19,6 +20,8 @@ pub type Analysis {
   )
 
 pub fn Analysis.new(take pressed: List<Chord>, take personal: Dictionary, text: Str) -> Analysis {
+  claim result.session.pressed == old pressed and result.session.final_words == words.split(text)
+
   practice = Session(pressed, personal, text)
   compared = comparison.compare(practice, personal)
   rows = alignment.align(practice, personal, compared)

@@ -10,6 +10,9 @@ type Layer {
   entries: Map<Outline, Entry> = Map(),
   depths: Map<Chord, Size> = Map(),  // The latest position, from 1, of each chord in any outline.
 }
+  claim every outline, _ in @entries {
+    every at, chord in outline { (@depths.get(chord) else 0) > at }
+  }
 
 fn Layer.put(edit self, outline: [Chord], definition: Str) {
   for at, chord in outline {
@@ -51,6 +54,11 @@ pub fn Dictionary.has(self, outline: [Chord]) -> Bool { @get(outline) is not non
 
 // Returns a dictionary with this entry added, or in place of the one for the same outline.
 pub fn Dictionary.with_entry(self, outline: [Chord], definition: Str) -> Dictionary {
+  claim result.get(outline) is some(entry)
+    and entry.definition == definition
+    and entry.actions == markup.parse(definition)
+  claim every other: Outline { other == outline or result.get(other) == @get(other) }
+
   var changed = copy self
   changed.added.put(outline, definition)
   changed
@@ -58,11 +66,21 @@ pub fn Dictionary.with_entry(self, outline: [Chord], definition: Str) -> Diction
 
 // No outline that ends with this chord is longer than the result. It's 0 if no outline has it.
 pub fn Dictionary.depth(self, chord: Chord) -> Size {
+  claim every outline: Outline {
+    not (@has(outline) and outline.last() == chord) or outline.size <= result
+  }
+
   max(@added.depths.get(chord) else 0, @original.depths.get(chord) else 0)
 }
 
-// The asterisk erases unless the dictionary gives it another meaning.
+// The asterisk erases unless the dictionary gives it another meaning, and so does any "=undo".
+pub spec fn Dictionary.erases(self, chord: Chord) -> Bool {
+  if @has([chord]) { @get([chord])?.definition == "=undo" } else { chord == chords.asterisk }
+}
+
 pub fn Dictionary.is_eraser(self, chord: Chord) -> Bool {
+  claim result == @erases(chord)
+
   entry = @get([chord]) else return chord == chords.asterisk
   entry.definition == markup.undo
 }

@@ -1,7 +1,7 @@
 // The chord that erases a mistake.
 
 // The rule: an eraser takes back the latest chord that still stands, if there is one.
-spec fn standing_after(is_eraser: [Bool]) -> [Int] {
+pub spec fn standing_after(is_eraser: [Bool]) -> [Int] {
   last = is_eraser.last() else return []
   before = standing_after(is_eraser[..is_eraser.size - 1])
   if not last { return before + [is_eraser.size - 1] }

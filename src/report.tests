@@ -115,6 +115,10 @@ test "so it does for every kind of cell beside every other" {
   expect_table_holds("{each(ChordRun.all).text} SAT", "{each(WordRun.all).text} sat")
 }
 
+test "so it does for any text" (text: Text) {
+  expect_table_holds("KAT SAT", words.join(words.split(text)))
+}
+
 test "damage after the last chord is reported at that chord" {
   // Once no chord writes KA*Rs, it's no longer raw steno in the final text, and is three words.
   found = samples.analyze(

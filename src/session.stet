@@ -43,6 +43,12 @@ fn setup_for(text: Str, lower_words: [Text]) -> Setup {
 }
 
 pub fn Session.new(take pressed: List<Chord>, dictionary: Dictionary, final_text: Str) -> Session {
+  claim result.pressed == old pressed and result.final_words == words.split(final_text)
+
+  // Only the chords that still stand are translated.
+  claim result.standing
+    == erasing.standing_after((old pressed).map(chord => dictionary.erases(chord)))
+
   standing = erasing.standing(pressed.map(chord => dictionary.is_eraser(chord)))
   written = standing.map(at => pressed[at])
   final_words = words.split(final_text)
