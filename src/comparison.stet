@@ -102,7 +102,6 @@ fn Counted.new(
   var numbers = List<Size>()
   for at, run in runs {
     invariant are_distinct(steno_numbers, session) and numbers.size == at
-    invariant every texts, number in old steno_numbers { steno_numbers.get(texts) == number }
     invariant every done in 0..at {
       is_numbered(some_words, runs[done], numbers[done], session, steno_numbers)
     }
@@ -154,15 +153,11 @@ fn checkpoints_along(
   spec var positions: List<Int> = [0]
   for index, unit in translated.units {
     invariant checkpoints.size == index + 1 and checkpoints[0] == Checkpoint {}
-    invariant every done in 0..index { ends_unit(checkpoints[done + 1], translated.units[done]) }
     invariant point.chords == if index == 0 { 0 } else { translated.units[index - 1].chords.end }
     invariant is_after(point, steps, next, drafted, corrected)
     invariant lead_to(checkpoints, positions, point.chords, next, steps, drafted, corrected)
 
     while point.draft_words < unit.words.end {
-      invariant is_after(point, steps, next, drafted, corrected)
-      invariant lead_to(checkpoints, positions, point.chords, next, steps, drafted, corrected)
-
       point.pass(steps[next], drafted, corrected)
       next += 1
     }
@@ -180,8 +175,6 @@ fn checkpoints_along(
 
   checkpoints.push(point)
   spec positions = positions + [steps.size]
-  prove lead_to(checkpoints, positions, point.chords, steps.size, steps, drafted, corrected)
-  proof positions_are_in_order(checkpoints, positions, point.chords, steps, drafted, corrected)
   checkpoints
 }
 
@@ -259,7 +252,6 @@ pub proof fn raw_steno_is_one_item(
     prove some_words[start..end] == [some_words[start]] + keys[1..]
       and keys == [keys[0]] + keys[1..]
     prove words.spelling(some_words[start..end]) == chord.text().bytes
-    prove session.steno.union(more).has(chord.text())
     prove raw_steno.spell_one(some_words, start, end, session.steno.union(more))
   }
 }

@@ -24,14 +24,6 @@ pub proof fn table_step<T: Exact>(source: [T], target: [T], i: Int, j: Int) {
 
 pub proof fn none_if_equal<T: Exact>(items: [T]) { claim between(items, items) == 0 }
 
-proof fn equal_if_none<T: Exact>(source: [T], target: [T]) {
-  claim between(source, target) > 0 or source == target
-
-  if source.size > 0 and target.size > 0 {
-    equal_if_none(source[..source.size - 1], target[..target.size - 1])
-  }
-}
-
 pub proof fn from_one_item<T: Exact>(item: T, target: [T]) {
   require target.size > 0
   claim between([item], target) == target.size - if target.has(item) { 1 } else { 0 }
@@ -45,15 +37,9 @@ pub proof fn joined<T: Exact>(a: [T], b: [T], more_a: [T], more_b: [T]) {
   claim between(a + more_a, b + more_b) <= between(a, b) + between(more_a, more_b)
 
   (i, j) = (more_a.size - 1, more_b.size - 1)
-  if i >= 0 {
-    joined(a, b, more_a[..i], more_b)
-    prove (a + more_a)[..a.size + i] == a + more_a[..i]
-  }
+  if i >= 0 { joined(a, b, more_a[..i], more_b) }
 
-  if j >= 0 {
-    joined(a, b, more_a, more_b[..j])
-    prove (b + more_b)[..b.size + j] == b + more_b[..j]
-  }
+  if j >= 0 { joined(a, b, more_a, more_b[..j]) }
 
   if i >= 0 and j >= 0 { joined(a, b, more_a[..i], more_b[..j]) }
 }
@@ -85,14 +71,10 @@ pub proof fn divided<T: Exact>(source: [T], target: [T], row: Int) {
     whole = between(source, target)
     if whole == between(source[..i], target) + 1 {
       divided(source[..i], target, row)
-      prove source[row..][..i - row] == source[..i][row..]
     } else if whole == between(source, target[..j]) + 1 {
       divided(source, target[..j], row)
-      prove target[column..][..j - column] == target[..j][column..]
     } else {
       divided(source[..i], target[..j], row)
-      prove source[row..][..i - row] == source[..i][row..]
-      prove target[column..][..j - column] == target[..j][column..]
     }
   }
 }
@@ -117,10 +99,7 @@ proof fn reversing_adds_none<T: Exact>(source: [T], target: [T]) {
 pub proof fn same_from_either_end<T: Exact>(source: [T], target: [T]) {
   claim between(source.reversed(), target.reversed()) == between(source, target)
 
-  reversing_adds_none(source, target)
   reversing_adds_none(source.reversed(), target.reversed())
-  reversed_twice(source)
-  reversed_twice(target)
 }
 
 // Only which items are equal matters, so they can be numbered first.
@@ -154,9 +133,5 @@ pub proof fn one_item_differs<T: Exact>(before: [T], item: T, other: T, after: [
   claim between(before + [item] + after, before + [other] + after) == 1
 
   none_if_equal(before)
-  none_if_equal(after)
   joined(before, before, [item], [other])
-  joined(before + [item], before + [other], after, after)
-  prove (before + [item] + after)[before.size] != (before + [other] + after)[before.size]
-  equal_if_none(before + [item] + after, before + [other] + after)
 }

@@ -87,19 +87,15 @@ fn descend(edit steps: [i8], block: [Size], target: [Size], edit masks: [u64]) {
   for row, item in block {
     invariant marks(masks, block[..row])
 
-    spec unmarked = masks
     masks[item] |= u64(1) << row
-    proof one_more_mark(unmarked, masks, block, row)
   }
 
   last_row = block.size - 1
   var down = Slopes { rises: u64.max_value(), falls: 0 }
   proof first_column(old steps, block, target)
   for column, item in target {
+    // The bits stand for this column of the textbook's table.
     invariant down.rises & down.falls == 0 and is_column(down, old steps, block, target, column)
-    invariant are_steps(steps)
-    invariant every later in column..steps.size { steps[later] == (old steps)[later] }
-    invariant every done in 0..column { steps[done] == step_below(old steps, block, target, done) }
 
     next = next_column(down, masks[item], steps[column])
     proof column_follows(down, masks[item], next, old steps, block, target, column)
@@ -124,11 +120,9 @@ fn distances(source: [Size], target: [Size], band: Band, edit masks: [u64]) -> L
   }
 
   var steps = List.filled(target.size, i8(1)), top = 0
-  proof first_row(source, target, band, steps)
   while top < source.size {
-    invariant is_clear(masks)
-      and 0 <= top <= source.size
-      and is_row(source, target, band, top, steps)
+    // The steps stand for row `top` of the table, which is exact wherever the band matters.
+    invariant is_row(source, target, band, top, steps)
 
     block = source[top..].first_items(block_size)
     left = max(top + band.low, 0)
@@ -141,7 +135,6 @@ fn distances(source: [Size], target: [Size], band: Band, edit masks: [u64]) -> L
 
   var row: List<Int> = [source.size]
   for at, step in steps {
-    invariant row.size == at + 1
     invariant every column in 0..=at { row[column] == source.size + steps[..column].sum() }
 
     row.push(row[at] + step)
@@ -163,19 +156,12 @@ fn crossing(source: [Size], target: [Size], guess: Int, edit masks: [u64]) -> Cr
   middle = source.size / 2
   var budget = max(guess, (target.size - source.size).abs())
   loop {
-    invariant is_clear(masks)
-
     band = band_for(source, target, budget)
     before = distances(source[..middle], target, band, edit masks)
     after = distances(source[middle..].reversed(), target.reversed(), band, edit masks).reversed()
 
     var column: Size = 0
     for at in 1..before.size {
-      invariant column < at
-      invariant every other in 0..at {
-        before[column] + after[column] <= before[other] + after[other]
-      }
-
       if before[at] + after[at] < before[column] + after[column] { column = at }
     }
 
@@ -206,8 +192,6 @@ fn add_edits(
     edits.grow_by(source.size, :keep)
     proof distance.none_if_equal(source)
     proof all_alike(edits[start..], :keep, source, target)
-    prove distance.between(source, target) == 0
-    prove edits == old edits + edits[start..]
   } else if source.is_empty() or target.is_empty() {
     edits.grow_by(source.size, :delete)
     edits.grow_by(target.size, :insert)

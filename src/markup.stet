@@ -149,10 +149,6 @@ pub fn definition_for(phrase: [Word], ends_sentence: Bool = false) -> Text {
   after = "{if has_stop and text.ends_with(`\`) { " " } else { "" }}{as_commands(phrase[end..])}"
 
   definition = "{before}{text}{after}"
-  prove phrase == phrase[..start] + phrase[start..end] + phrase[end..]
-  prove spells(before, phrase[..start])
-  prove spells(after, phrase[end..])
   proof spelled_in_parts(before, text, after, phrase[..start], phrase[start..end], phrase[end..])
-  prove spells(definition, phrase)
   if definition.starts_with("=") { "\{}{definition}" } else { definition }
 }

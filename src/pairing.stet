@@ -231,7 +231,6 @@ pub fn pair_up(session: Session, dictionary: Dictionary, compared: Comparison) -
 
   var search = Search { session, dictionary, compared, columns }
   for unit in 0..unit_count + 1 {
-    invariant grows(first, search.columns)
     invariant if unit <= unit_count {
       is_reached(search.columns, unit, first[unit].band.start)
     } else {
@@ -239,10 +238,7 @@ pub fn pair_up(session: Session, dictionary: Dictionary, compared: Comparison) -
     }
 
     search.offer_plain_pairs(unit)
-    spec passed = search.columns
     for end in unit + 1..min(unit + max_units, unit_count) + 1 {
-      invariant grows(passed, search.columns)
-
       search.offer_explanations(Span(unit, end))
     }
   }

@@ -114,7 +114,6 @@ fn definitions(phrase: Span, final_words: [Word], known: Set<Text>) -> List<Text
   if not may_be_lower or keeps_capitals(final_words[phrase.start..]) { return [as_written] }
 
   small = Word { ..first, text: words.with_first_letter(first.text, c => unicode.lower_char(c)) }
-  prove is_small_form(small.text, first.text)
   [markup.definition_for([small] + phrase.of(final_words)[1..], ends_sentence), as_written]
 }
 

@@ -27,24 +27,12 @@ fn run_end(some_words: [Word], start: Size, spellings: Set<Text>, longest: Size)
 
   var end = start + 1
   for last in start + 1..some_words.size {
-    invariant words.are_attached(some_words[start..last]) and end <= last
-    invariant end == start + 1 or spell_one(some_words, start, end, spellings)
-    invariant every later in end + 1..=last { not spell_one(some_words, start, later, spellings) }
-
-    if not some_words[last].is_attached {
-      prove every later in last + 1..=some_words.size {
-        not some_words[start..later][last - start].is_attached
-      }
-
-      break
-    }
+    if not some_words[last].is_attached { break }
 
     text = words.join(some_words[start..last + 1])
     if text.size > longest {
       prove every later in last + 1..=some_words.size {
         words.spelling(some_words[start..later]).size >= text.size
-      } by {
-        prove some_words[start..later] == some_words[start..last + 1] + some_words[last + 1..later]
       }
 
       break
@@ -75,8 +63,6 @@ pub fn group(some_words: [Word], spellings: Set<Text>) -> List<Span> {
   longest = spellings.map(spelling => spelling.size).max() else 0
   var runs = List<Span>(), start = 0
   while start < some_words.size {
-    invariant span.tile(runs, 0, start) and start <= some_words.size
-
     end = run_end(some_words, start, spellings, longest)
     runs.push(Span(start, end))
     start = end

@@ -123,6 +123,15 @@ fn worthwhile_trials(found: Analysis) -> List<Trial> {
     trial.run(entry, found.session, found.dictionary, found.compared)
   })
 
+  // What follows only chooses among these, so each keeps what its trial found.
+  prove every tried in trials {
+    if with_entry(found, tried.entry) returns after {
+      after.errors == tried.errors
+        and trial.lists_damage(tried.damaged, found.session, found.compared, after)
+        and trial.are_fixed(tried.fixed, found.compared, after)
+    }
+  }
+
   worthwhile = trials.filter(tried => is_worthwhile(tried, found.compared.errors))
   worthwhile
     .filter(tried => not is_outdone(tried, worthwhile))

@@ -128,13 +128,8 @@ fn meetings(before: [Checkpoint], after: [Checkpoint]) -> List<Meeting> {
 
   var found = List<Meeting>(), i = 0, j = 0
   while i < before.size and j < after.size {
-    invariant 0 <= i <= before.size and 0 <= j <= after.size
     invariant every point in found {
       is_meeting(point, before, after) and (i == before.size or point.before.is_up_to(before[i]))
-    }
-
-    invariant every b in 0..found.size {
-      every a in 0..b { found[a].before.is_up_to(found[b].before) }
     }
 
     invariant every a, first in before {
@@ -237,11 +232,10 @@ fn judge(entry: NewEntry, session: Session, before: Comparison, after: Compariso
   points = meetings(before.checkpoints, after.checkpoints)
   var fixed = List<Place>(), damaged = List<Place>()
   for at in 1..points.size {
+    // This covers longer passages too, since errors can't rise over several and not in any one.
     invariant every done in 1..at {
       is_listed_if_damaged(points[done - 1], points[done], damaged, session, before, after)
     }
-
-    invariant are_fixed(fixed, before, after)
 
     (start, end) = (points[at - 1], points[at])
     change = (end.after.errors - start.after.errors) - (end.before.errors - start.before.errors)

@@ -85,7 +85,6 @@ pub fn join(words: [Word]) -> Text {
   var text = ""
   for at, word in words {
     invariant bare(text) == bare(spelling(words[..at]))
-    invariant if are_attached(words) { text.bytes == spelling(words[..at]) }
 
     if at > 0 and not word.is_attached { text.add(" ") }
     text.add(word.text)

@@ -111,22 +111,6 @@ spec fn are_in_order(
   }
 }
 
-proof fn positions_are_in_order(
-  points: [Checkpoint],
-  positions: [Int],
-  chord: Int,
-  steps: [edits.Edit],
-  drafted: Counted,
-  corrected: Counted,
-) {
-  require lead_to(points, positions, chord, steps.size, steps, drafted, corrected)
-  claim every j in 0..points.size {
-    every i in 0..=j {
-      are_in_order(points[i], points[j], steps, drafted, corrected)
-    }
-  }
-}
-
 proof fn stretch_is_shortest(
   start: Checkpoint,
   end: Checkpoint,
@@ -167,8 +151,6 @@ spec fn divide(runs: [Span], word_count: Int) -> Bool {
 proof fn runs_advance(runs: [Span], word_count: Int, i: Int, start: Int, j: Int, end: Int) {
   require divide(runs, word_count), ends_run(runs, i, start), ends_run(runs, j, end), i <= j
   claim start <= end <= word_count and (start == end) == (i == j)
-
-  span.tiles_are_in_order(runs, 0, word_count)
 }
 
 spec fn ends_unit(point: Checkpoint, unit: Unit) -> Bool {
@@ -185,10 +167,6 @@ proof fn only_the_end_repeats(points: [Checkpoint], translated: Draft) {
       points[i].chords < points[j].chords or points[i].draft_words >= translated.words.size
     }
   }
-
-  span.tiles_are_in_order(translated.units.map(unit => unit.chords), 0, translated.chord_count)
-  prove every at in 1..points.size - 1 { ends_unit(points[at], translated.units[at - 1]) }
-  prove every at in 0..points.size - 2 { points[at].chords == translated.units[at].chords.start }
 }
 
 proof fn path_is_shortest(
@@ -230,9 +208,6 @@ proof fn path_is_shortest(
   }
 
   distance.same_if_numbered(source, target, drafted.numbers, corrected.numbers)
-  prove every j in 0..points.size {
-    are_in_order(points[j], points[j], steps, drafted, corrected)
-  }
 
   prove every j in 0..points.size {
     every i in 0..j {

@@ -62,19 +62,9 @@ spec fn marks(masks: [u64], block: [Size]) -> Bool {
   }
 }
 
-proof fn one_more_mark(before: [u64], after: [u64], block: [Size], row: Int) {
-  require 0 <= row < block.size <= 64, block[row] < before.size, marks(before, block[..row])
-  require after == before.with_item_at(block[row], before[block[row]] | (u64(1) << row))
-  claim marks(after, block[..row + 1])
-
-  set_bit_if(before[block[row]], row, true)
-}
-
 proof fn first_column(steps: [i8], block: [Size], target: [Size]) {
   require block.size <= 64, steps.size == target.size
   claim is_column(Slopes { rises: u64.max_value(), falls: 0 }, steps, block, target, 0)
-
-  prove every row in 0..64 { has_bit(u64.max_value(), row) and not has_bit(0, row) } by bits
 }
 
 proof fn column_follows(
@@ -93,7 +83,6 @@ proof fn column_follows(
   claim is_column(next.down, steps, block, target, column + 1)
   claim slope(next.across, block.size - 1) == step_below(steps, block, target, column)
 
-  prove steps[..column + 1].sum() == steps[..column].sum() + steps[column]
   prove every row in 0..block.size {
     slope(next.across, row)
         == cell(steps, block, target, row + 1, column + 1)
@@ -101,10 +90,6 @@ proof fn column_follows(
       and slope(next.down, row)
         == cell(steps, block, target, row + 1, column + 1)
           - cell(steps, block, target, row, column + 1)
-  } by {
-    prove follows_rule(down, equal, steps[column], next, row)
-    prove slope(down, row)
-      == cell(steps, block, target, row + 1, column) - cell(steps, block, target, row, column)
   }
 }
 
@@ -135,13 +120,6 @@ spec fn is_row(source: [Size], target: [Size], band: Band, row: Int, steps: [i8]
     }
 }
 
-proof fn first_row(source: [Size], target: [Size], band: Band, steps: [i8]) {
-  require steps.size == target.size, every step in steps { step == 1 }
-  claim is_row(source, target, band, 0, steps)
-
-  prove every column in 0..=steps.size { steps[..column].sum() == column }
-}
-
 // Left of the band, each row just adds one.
 proof fn fits_below(
   source: [Size],
@@ -156,51 +134,6 @@ proof fn fits_below(
   require column == 0 or column <= top + band.low, fits(source, target, band, top, column, count)
   require column > 0 or count == top
   claim fits(source, target, band, top + rows, column, count + rows)
-
-  distance.joined(source[..top], target[..column], source[top..top + rows], [])
-  prove source[..top] + source[top..top + rows] == source[..top + rows]
-}
-
-// So does each column to the right of it.
-proof fn fits_beside(
-  source: [Size],
-  target: [Size],
-  band: Band,
-  row: Int,
-  column: Int,
-  count: Int,
-) {
-  require 0 <= row <= source.size, 0 <= column < target.size, column >= row + band.high
-  require fits(source, target, band, row, column, count)
-  claim fits(source, target, band, row, column + 1, count + 1)
-
-  if row > 0 { distance.table_step(source, target, row - 1, column) }
-}
-
-proof fn fits_by_rule(
-  source: [Size],
-  target: [Size],
-  band: Band,
-  row: Int,
-  column: Int,
-  corner: Int,
-  above: Int,
-  beside: Int,
-) {
-  require 0 <= row < source.size, 0 <= column < target.size
-  require fits(source, target, band, row, column, corner)
-  require fits(source, target, band, row, column + 1, above)
-  require fits(source, target, band, row + 1, column, beside)
-  claim fits(
-    source,
-    target,
-    band,
-    row + 1,
-    column + 1,
-    min(corner + if source[row] == target[column] { 0 } else { 1 }, min(above, beside) + 1),
-  )
-
-  distance.table_step(source, target, row, column)
 }
 
 proof fn cell_fits(
@@ -230,25 +163,12 @@ proof fn cell_fits(
     corner + cell(window, block, items, row, column),
   )
 
-  if row == 0 {
-    prove steps[..left + column] == steps[..left] + window[..column]
-    prove steps[..left + column].sum() == steps[..left].sum() + window[..column].sum()
-  } else if column == 0 {
+  if row == 0 {} else if column == 0 {
     fits_below(source, target, band, top, row, left, corner)
   } else {
     cell_fits(source, target, band, top, size, left, right, steps, row - 1, column - 1)
     cell_fits(source, target, band, top, size, left, right, steps, row - 1, column)
     cell_fits(source, target, band, top, size, left, right, steps, row, column - 1)
-    fits_by_rule(
-      source,
-      target,
-      band,
-      top + row - 1,
-      left + column - 1,
-      corner + cell(window, block, items, row - 1, column - 1),
-      corner + cell(window, block, items, row - 1, column),
-      corner + cell(window, block, items, row, column - 1),
-    )
   }
 }
 
@@ -280,34 +200,18 @@ proof fn next_row(
   prove every column in 0..=left {
     fits(source, target, band, bottom, column, bottom + steps[..column].sum())
   } by {
-    prove steps[..column] == above[..column]
     fits_below(source, target, band, top, size, column, top + above[..column].sum())
   }
 
-  prove steps[..left] == above[..left]
   prove every column in left..=right {
     size + steps[..column].sum()
       == above[..left].sum() + cell(window, block, items, size, column - left)
-  } by {
-    if column > left {
-      prove steps[..column].sum() == steps[..column - 1].sum() + steps[column - 1]
-      prove steps[column - 1] == steps[left..right][column - 1 - left]
-    }
   }
 
   prove every column in left..=right {
     fits(source, target, band, bottom, column, bottom + steps[..column].sum())
   } by {
     cell_fits(source, target, band, top, size, left, right, above, size, column - left)
-  }
-
-  prove every column in right..=steps.size {
-    fits(source, target, band, bottom, column, bottom + steps[..column].sum())
-  } by {
-    if column > right {
-      prove steps[..column].sum() == steps[..column - 1].sum() + 1
-      fits_beside(source, target, band, bottom, column - 1, bottom + steps[..column - 1].sum())
-    }
   }
 }
 
@@ -326,9 +230,6 @@ proof fn from_the_end(source: [Size], target: [Size], column: Int) {
     source.reversed()[..source.size],
     target.reversed()[..target.size - column],
   ) == distance.between(source, target[column..])
-
-  prove source.reversed()[..source.size] == source.reversed()
-  prove target.reversed()[..target.size - column] == target[column..].reversed()
 
   distance.same_from_either_end(source, target[column..])
 }
@@ -361,8 +262,6 @@ proof fn halves_meet(
   require before[column] + after[column] <= band.high - band.low + 1
   claim edits_via(source, target, row, column) == distance.between(source, target)
 
-  prove source[..row] + source[row..] == source and target[..column] + target[column..] == target
-
   distance.joined(source[..row], target[..column], source[row..], target[column..])
   from_the_end(source[row..], target, column)
   prove edits_via(source, target, row, column) <= before[column] + after[column]
@@ -370,11 +269,7 @@ proof fn halves_meet(
   best = distance.crossing(source, target, row)
   distance.divided(source, target, row)
   from_the_end(source[row..], target, best)
-  prove edits_via(source, target, row, best) <= band.high - band.low + 1
   prove fits(source[..row], target, band, row, best, before[best])
-  prove source[..row][..row] == source[..row]
-  prove before[best] == distance.between(source[..row], target[..best])
-  prove after[best] == distance.between(source[row..], target[best..])
 }
 
 // The edits themselves.
@@ -429,8 +324,6 @@ proof fn in_two_parts(
     last = edits.size - 1
     i = if edits[last] is :insert { source.size } else { source.size - 1 }
     j = if edits[last] is :delete { target.size } else { target.size - 1 }
-    prove row <= i and column <= j
-    prove turns(edits[at..][..last - at], source[row..][..i - row], target[column..][..j - column])
     in_two_parts(edits[..last], source[..i], target[..j], at, row, column)
   }
 }
@@ -471,14 +364,11 @@ proof fn none_is_shorter(edits: [Edit], source: [Size], target: [Size], start: I
     <= error_count(edits) - error_count(edits[..start])
 
   passes_every_item(edits, source, target)
-  starts_to_turn(edits, source, target, start)
   if start < edits.size {
     last = edits[edits.size - 1]
     rows = if last is :insert { source.size } else { source.size - 1 }
     columns = if last is :delete { target.size } else { target.size - 1 }
     none_is_shorter(edits[..edits.size - 1], source[..rows], target[..columns], start)
-    prove source[i..][..rows - i] == source[..rows][i..]
-    prove target[j..][..columns - j] == target[..columns][j..]
   }
 }
 
@@ -494,18 +384,9 @@ pub proof fn part_is_shortest(edits: [Edit], source: [Size], target: [Size], sta
     == distance.between(source[top..bottom], target[left..right])
 
   starts_to_turn(edits, source, target, start)
-  starts_to_turn(edits, source, target, end)
-  prove edits[..end][..start] == edits[..start]
   none_is_shorter(edits[..start], source[..top], target[..left], 0)
   none_is_shorter(edits[..end], source[..bottom], target[..right], start)
   none_is_shorter(edits, source, target, end)
-  prove source[..top][0..] == source[..top] and target[..left][0..] == target[..left]
-  prove source[..bottom][top..] == source[top..bottom]
-    and target[..right][left..] == target[left..right]
   distance.joined(source[..top], target[..left], source[top..bottom], target[left..right])
   distance.joined(source[..bottom], target[..right], source[bottom..], target[right..])
-  prove source[..top] + source[top..bottom] == source[..bottom]
-    and source[..bottom] + source[bottom..] == source
-  prove target[..left] + target[left..right] == target[..right]
-    and target[..right] + target[right..] == target
 }

@@ -8,14 +8,10 @@ proof fn replacing_keeps_letters(text: [u8], part: [u8], by: [u8]) {
 
   if part.size > 0 and text.find_bytes(part) is some(at) {
     replacing_keeps_letters(text[at + part.size..], part, by)
-    prove text == text[..at] + part + text[at + part.size..]
   }
 }
 
 proof fn spelled_in_parts(a: [u8], b: [u8], c: [u8], first: [Word], second: [Word], third: [Word]) {
   require spells(a, first), spells(b, second), spells(c, third)
   claim spells(a + b + c, first + second + third)
-
-  prove words.spelling(first + second + third)
-    == words.spelling(first) + words.spelling(second) + words.spelling(third)
 }
