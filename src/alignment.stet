@@ -52,6 +52,7 @@ fn repeats<T: Equal>(items: [T], times: Size) -> Bool {
 
 // Divides an unexplained run evenly if it's a drill of one phrase, or has a word for each unit.
 fn divide_evenly(pair: Pair, session: Session, compared: Comparison) -> List<Pair> {
+  proved require is_within(pair, session, compared)
   claim pairing.cover(result, pair.units, pair.words)
 
   (unit_count, word_count) = (pair.units.size(), pair.words.size())
@@ -74,6 +75,7 @@ fn divide_evenly(pair: Pair, session: Session, compared: Comparison) -> List<Pai
 // Divides an unexplained run into separate corrections. Punctuation that the proofreader added at
 // either end is one of its own, so that it isn't taken for part of a word.
 fn divide(pair: Pair, session: Session, compared: Comparison) -> List<Pair> {
+  proved require is_within(pair, session, compared)
   claim pairing.cover(result, pair.units, pair.words)
 
   corrected = pair.words.of(session.final_words)
@@ -138,7 +140,7 @@ fn add_pair(
   compared: Comparison,
   vocabulary: Set<Text>,
 ) {
-  proved require compared.is_of(session)
+  proved require is_within(pair, session, compared)
     and reach(rows, pair.units.start, pair.words.start, session, compared.draft)
   claim reach(rows, pair.units.end, pair.words.end, session, compared.draft)
 
@@ -184,6 +186,7 @@ pub fn align(session: Session, dictionary: Dictionary, compared: Comparison) -> 
   vocabulary = dictionary.vocabulary()
   var rows = List<Row>()
   pairs = pairing.pair_up(session, dictionary, compared)
+  proof are_within(pairs, Span(0, compared.draft.units.size), Span(0, session.final_words.size))
   for at, pair in pairs {
     invariant reach_pair(rows, pairs, at, 0, 0, session, compared.draft)
 
@@ -193,6 +196,7 @@ pub fn align(session: Session, dictionary: Dictionary, compared: Comparison) -> 
       [pair]
     }
 
+    proof are_within(parts, pair.units, pair.words)
     for index, part in parts {
       invariant reach_pair(
         rows, parts, index, pair.units.start, pair.words.start, session, compared.draft,

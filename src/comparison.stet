@@ -223,6 +223,8 @@ pub fn compare(session: Session, dictionary: Dictionary) -> Comparison {
 
 // Whether an edit falls in these units of the draft, or just before them.
 pub fn Comparison.has_error(self, units: Span) -> Bool {
+  require units.end < @checkpoints.size
+
   @checkpoints[units.end].errors > @checkpoints[units.start].errors
 }
 

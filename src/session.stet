@@ -65,7 +65,7 @@ pub fn Session.number(self, word: Word) -> Size { @word_numbers.get(word.text) e
 
 // Returns where these written chords were pressed, from the first of them to the last.
 pub fn Session.pressed_span(self, written: Span) -> Span {
-  require not written.is_empty()
+  require written.start < written.end <= @standing.size
 
   Span(@standing[written.start], @standing[written.end - 1] + 1)
 }

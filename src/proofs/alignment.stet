@@ -1,6 +1,22 @@
 // Why no chord or word is lost or repeated. None of this is compiled.
 part of alignment
 
+spec fn is_within(pair: Pair, session: Session, compared: Comparison) -> Bool {
+  compared.is_of(session)
+    and pair.units.end <= compared.draft.units.size
+    and pair.words.end <= session.final_words.size
+}
+
+proof fn are_within(pairs: [Pair], units: Span, final_words: Span) {
+  require pairing.cover(pairs, units, final_words)
+  claim every pair in pairs {
+    pair.units.end <= units.end and pair.words.end <= final_words.end
+  }
+
+  span.tiles_are_in_order(pairs.map(pair => pair.units), units.start, units.end)
+  span.tiles_are_in_order(pairs.map(pair => pair.words), final_words.start, final_words.end)
+}
+
 // Whether the rows have just the first `unit` units and `word` final words.
 spec fn reach(rows: [Row], unit: Int, word: Int, session: Session, translated: Draft) -> Bool {
   if not (0 <= unit <= translated.units.size) { return false }
