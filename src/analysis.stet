@@ -12,7 +12,7 @@ pub type Analysis {
   pub readonly compared: Comparison,
   pub readonly rows: List<Row>,
 }
-  claim @compared.errors == comparison.compare(@session, @dictionary).errors
+  claim identical(@compared, comparison.compare(@session, @dictionary))
   claim @compared.is_of(@session)
   claim alignment.cover(
     @rows, @session.pressed.size, @session.written.size, @compared.draft.words.size,
