@@ -133,5 +133,4 @@ pub proof fn one_item_differs<T: Exact>(before: [T], item: T, other: T, after: [
   claim between(before + [item] + after, before + [other] + after) == 1
 
   none_if_equal(before)
-  joined(before, before, [item], [other])
 }

@@ -195,6 +195,8 @@ fn Search.pairs(self) -> List<Pair> {
   var pairs = List<Pair>(), unit = @columns.size - 1, word = @session.final_words.size
   while unit > 0 or word > 0 {
     decreases unit + word
+
+    // Each pair starts at a cell that has a path, so the panic below can't be reached.
     invariant is_reached(@columns, unit, word)
       and unit + word + pairs.size <= @columns.size - 1 + @session.final_words.size
     invariant lead_back(pairs, @columns.size - 1, @session.final_words.size, unit, word)

@@ -12,9 +12,6 @@ proof fn are_within(pairs: [Pair], units: Span, final_words: Span) {
   claim every pair in pairs {
     pair.units.end <= units.end and pair.words.end <= final_words.end
   }
-
-  span.tiles_are_in_order(pairs.map(pair => pair.units), units.start, units.end)
-  span.tiles_are_in_order(pairs.map(pair => pair.words), final_words.start, final_words.end)
 }
 
 // Whether the rows have just the first `unit` units and `word` final words.

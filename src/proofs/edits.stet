@@ -263,6 +263,8 @@ proof fn halves_meet(
   claim edits_via(source, target, row, column) == distance.between(source, target)
 
   distance.joined(source[..row], target[..column], source[row..], target[column..])
+
+  // The second half was counted backward.
   from_the_end(source[row..], target, column)
   prove edits_via(source, target, row, column) <= before[column] + after[column]
 
