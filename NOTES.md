@@ -4,6 +4,7 @@
 - SPEC.md names no file formats or steno theory. The program follows Plover's: English steno order, one JSON dictionary, and `*` to erase. A dictionary in RTF/CRE has to be converted first.
 - SPEC.md doesn't say what an error is. Here it's a word or punctuation mark that has to be added, removed or replaced to turn the translation into the final text, by the shortest way. Capitals count.
 - SPEC.md doesn't say how often a problem has to repeat. Here a suggestion has to fix two places.
+- SPEC.md doesn't say what a place is. A passage that holds both fixes and damage is quoted whole, and counts as one damaged place however many of its tries are damaged. Should it be split?
 - A speaker's name is only words in capitals, so "JUROR 3:" and "MR. McDONALD:" don't get their colon. Should they?
 
 ## Rules that must always hold
