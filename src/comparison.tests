@@ -110,3 +110,19 @@ test "an asterisk or a number sign that isn't raw steno is a word of its own" {
     personal.with_entry(chords.parse_file("S"), `{~|#^}`).with_entry(chords.parse_file("T"), `{^*}`)
   expect compare(practice, marked).errors == 1
 }
+
+// Counts the errors of a session that has one chord for each of these definitions.
+fn errors_of_entries(definitions: [Text], text: Str) -> Int {
+  pressed = chords.parse_file("S T K P W H R A")[..definitions.size]
+  var personal = dictionary.parse(`{}`)
+  for at, chord in pressed { personal = personal.with_entry([chord], definitions[at]) }
+  compare(Session(pressed, personal, text), personal).errors
+}
+
+test "a line break, a dash or an accent between joins is no error" {
+  expect errors_of_entries(["cat", "\{^}\n\{^}", "sat"], "cat\nsat") == 0
+  expect errors_of_entries(["cat", "\{^}\nQ."], "cat\nQ.") == 0
+  expect errors_of_entries(["cat", `{^}--{^}`, "sat"], "cat--sat") == 0
+  expect errors_of_entries(["cat", `{^-^}`, `{^-^}`, "sat"], "cat--sat") == 0
+  expect errors_of_entries(["cafe", "\{^\u{301}}"], "café") == 0
+}
