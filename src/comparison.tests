@@ -126,3 +126,34 @@ test "a line break, a dash or an accent between joins is no error" {
   expect errors_of_entries(["cat", `{^-^}`, `{^-^}`, "sat"], "cat--sat") == 0
   expect errors_of_entries(["cafe", "\{^\u{301}}"], "café") == 0
 }
+
+table Scrap | text: Str {
+  word      | "ox"
+  vowel     | "e"
+  digit     | "1"
+  hyphen    | "-"
+  dash      | "--"
+  stop      | "."
+  new_line  | "\n"
+  tab       | "\t"
+  no_break  | "\u{a0}"
+  accent    | "\u{301}"
+  curly     | "’"
+}
+
+// An entry writes one or two scraps, and has its joins inside the same braces or beside them.
+data Joined { first: Scrap, second: Scrap?, is_in_braces: Bool }
+type JoinedEntries = List<Joined> where it.size <= 8
+
+test "the text that entries write has no errors, however it's shared out among them" (
+  entries: JoinedEntries,
+) {
+  var definitions = List<Text>(), text = ""
+  for entry in entries {
+    scraps = "{entry.first.text}{entry.second?.text else ""}"
+    definitions.push(if entry.is_in_braces { "\{^{scraps}^}" } else { "\{^}{scraps}\{^}" })
+    text.add(scraps)
+  }
+
+  expect errors_of_entries(definitions, text) == 0
+}
