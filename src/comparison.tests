@@ -157,3 +157,8 @@ test "the text that entries write has no errors, however it's shared out among t
 
   expect errors_of_entries(definitions, text) == 0
 }
+
+test "the hyphen of raw steno makes no dash with one before it" {
+  (practice, personal) = samples.load("KOE S -PBLG", "co-op")
+  expect compare(practice, personal.with_entry(chords.parse_file("S"), `{^-^}`)).errors == 1
+}

@@ -79,7 +79,8 @@ type Writer {
   pending_suffixes: List<Text> = [],  // Still to be added to its last word.
   pending_is_attached: Bool = false,
   pending_has_steno: Bool = false,
-  pending_end: Size = 0,  // Where that unit's chords end.
+  pending_has_false_dash: Bool = false,  // A hyphen comes straight before raw steno such as -T.
+  pending_end: Size = 0,                 // Where that unit's chords end.
   joins_next: Bool = false,
   follows_glue: Bool = false,
   follows_steno: Bool = false,
@@ -113,19 +114,25 @@ fn Writer.flush(edit self) {
 
   @add_suffixes()
   count = @words.size
-  words.add_words(edit @words, @pending, @pending_is_attached)
+
+  // A dash or an accented letter may have come from several entries.
+  text = if @pending_has_false_dash { @pending } else { words.normalize(@pending) }
+  words.add_words(edit @words, text, @pending_is_attached)
   if @pending_has_steno {
     for spelling in raw_steno.spellings_in(@pending) { @steno.add(spelling) }
   }
 
   @pending.clear()
   @pending_has_steno = false
+  @pending_has_false_dash = false
   if @words.size > count { end_unit(edit @units, @pending_end, @words.size) }
 }
 
-// Returns the text before the last word, and that word.
+// Returns the text before the last word, and that word. It's empty after a space, a mark or a dash.
 fn split_last_word(text: Str) -> (Str, Str) {
-  unicode.split_suffix_where(text, c => words.is_word_char(c))
+  var last = unicode.split_suffix_where(text, c => words.is_word_char(c)).1
+  while last.cut_text("--").1 is some(after_dash) { last = after_dash }
+  (text[..text.size - last.size], last)
 }
 
 fn with_case(text: Str, case: Case) -> Text {
@@ -157,8 +164,9 @@ fn Writer.add_suffixes(edit self) {
 
 fn Writer.continues_word(self, piece: Piece) -> Bool {
   (first, _) = piece.text.bytes.decode_char(0) else return false
-  (piece.is_steno or words.is_word_char(first))
-    and (@follows_steno or not split_last_word(@pending).1.is_empty())
+  last = split_last_word(@pending).1
+  if piece.text.starts_with("--") { return last.ends_with("-") }
+  (piece.is_steno or words.is_word_char(first)) and (@follows_steno or not last.is_empty())
 }
 
 fn Writer.write(edit self, piece: Piece, chords: Span) {
@@ -187,7 +195,11 @@ fn Writer.write(edit self, piece: Piece, chords: Span) {
 
   @pending_end = chords.end
   if not is_suffix { @follows_steno = piece.is_steno }
-  if piece.is_steno { @pending_has_steno = true }
+  if piece.is_steno {
+    @pending_has_steno = true
+    if text.starts_with("-") and @pending.ends_with("-") { @pending_has_false_dash = true }
+  }
+
   if is_suffix { @pending_suffixes.push(text) } else { @pending.add(text) }
 }
 

@@ -81,17 +81,17 @@ fn find_brace(text: Str, brace: u8) -> Size? {
 
 fn unescape(text: Str) -> Text { text.replace(`\{`, `{`).replace(`\}`, `}`) }
 
+// Only spaces are trimmed. A line break or a tab is written, so it divides words even after a join.
 fn add_plain(edit actions: List<Action>, text: Str) {
-  // An invisible joiner is blank, but it's a word of a final text, so it has to be one here too.
-  if text.is_blank() and words.split(text).is_empty() { return }
-  actions.push(plain(unescape(text.trim())))
+  trimmed = text.trim_chars(" ")
+  if not trimmed.is_empty() { actions.push(plain(unescape(trimmed))) }
 }
 
 pub fn parse(definition: Str) -> List<Action> {
   if definition.starts_with("=") and definition.size > 1 { return [:unsupported] }
 
-  normalized = words.normalize(definition)
-  var actions = List<Action>(), rest = normalized[..]
+  unified = words.unify(definition)
+  var actions = List<Action>(), rest = unified[..]
   while find_brace(rest, '{') is some(open) and find_brace(rest[open..], '}') is some(length) {
     add_plain(edit actions, rest[..open])
     actions.append(parse_command(unescape(rest[open + 1..open + length])))

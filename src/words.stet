@@ -11,14 +11,19 @@ pub spec fn is_unbroken(text: [u8]) -> Bool {
 }
 
 // Removes the differences that a word processor adds: curly quotes, and how accents are encoded.
-// A dash, which transcripts type as two hyphens, gets spaces so that it's a word of its own.
+pub fn unify(text: Str) -> Text {
+  claim if is_unbroken(text) { result == text }
+
+  if text.is_ascii() { return text }
+  composed = unicode.nfc(text)
+  composed.replace("‘", "'").replace("’", "'").replace("“", "\"").replace("”", "\"")
+}
+
+// A dash, which transcripts type as two hyphens, also gets spaces so that it's a word of its own.
 pub fn normalize(text: Str) -> Text {
   claim if is_unbroken(text) { result == text }
 
-  spaced = text.replace("--", " -- ")
-  if spaced.is_ascii() { return spaced }
-  composed = unicode.nfc(spaced)
-  composed.replace("‘", "'").replace("’", "'").replace("“", "\"").replace("”", "\"")
+  unify(text).replace("--", " -- ")
 }
 
 pub fn is_word_char(c: Char) -> Bool {
