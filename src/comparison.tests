@@ -162,3 +162,7 @@ test "the hyphen of raw steno makes no dash with one before it" {
   (practice, personal) = samples.load("KOE S -PBLG", "co-op")
   expect compare(practice, personal.with_entry(chords.parse_file("S"), `{^-^}`)).errors == 1
 }
+
+test "a suffix is spelled by the rules when its entry has a word after it" {
+  expect errors_of_entries(["stop", `{^ing the}`, "car"], "stopping the car") == 0
+}
