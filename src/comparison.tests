@@ -1,4 +1,5 @@
 import ./chords
+import ./orthography
 import ./samples
 import ./translation
 import ./words
@@ -165,4 +166,13 @@ test "the hyphen of raw steno makes no dash with one before it" {
 
 test "a suffix is spelled by the rules when its entry has a word after it" {
   expect errors_of_entries(["stop", `{^ing the}`, "car"], "stopping the car") == 0
+}
+
+test "any suffix writes the same word whether or not more follows it in its entry" {
+  word = each("stop", "try", "state", "box", "lie", "basic", "walk")
+  suffix = each("s", "ed", "ing", "ly", "'s")
+  (more, written) = each((" the", " the car"), (" to a", " to a car"), (" re^", " recar"))
+  spelled = orthography.add_suffixes(word, [suffix], Set())
+  expect errors_of_entries([word, "\{^{suffix}}"], spelled) == 0
+  expect errors_of_entries([word, "\{^{suffix}{more}}", "car"], "{spelled}{written}") == 0
 }
