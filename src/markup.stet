@@ -46,6 +46,14 @@ fn parse_affix(command: Str) -> Piece {
   }
 }
 
+// A suffix with more after it, as in "^ing the", is a piece of its own so that it's spelled as one.
+fn affix_pieces(command: Str) -> List<Piece> {
+  (first, some(rest)) = command.cut(' ') else return [parse_affix(command)]
+  suffix = parse_affix(first)
+  if not suffix.is_suffix or suffix.passes_case { return [parse_affix(command)] }
+  [suffix, parse_affix("^ {rest}")]
+}
+
 fn is_software_command(command: Str) -> Bool {
   ["#", "*", ":", "=", "plover:", "mode:"].any(start => command.lower_ascii().starts_with(start))
 }
@@ -66,7 +74,7 @@ fn parse_command(command: Str) -> List<Action> {
     _ if command.lower_ascii() is "#return" | "#tab" => [:write(parse_affix("^~|\n^"))]
     _ if is_software_command(command) => [:unsupported]
     _ if command.starts_with("&") => [:write(Piece { text: command[1..], is_glue: true })]
-    else => [:write(parse_affix(command))]
+    else => affix_pieces(command).map(piece => Action.write(piece))
   }
 }
 
