@@ -3,8 +3,13 @@ import ./chords
 import ./words
 
 // Shows each row as its chords, its final words and its verdict.
-fn aligned(pressed: Str, text: Str) -> List<Text> {
-  (practice, personal) = samples.load(pressed, text)
+fn aligned(pressed: Str, text: Str, more_entries: [(Str, Str)] = []) -> List<Text> {
+  (practice, sample) = samples.load(pressed, text)
+  var personal = copy sample
+  for (outline, definition) in more_entries {
+    personal = personal.with_entry(chords.parse_file(outline), definition)
+  }
+
   align(practice, personal, comparison.compare(practice, personal)).map(row => {
     verdict = match row.verdict {
       :right => "right"
@@ -80,4 +85,16 @@ test "another word of the final text doesn't change a spelling that was right" {
   rows = aligned("-S -S -S -S R-R -S -S KPA -S", "sseses ssS")
     + aligned("-S -S -S KA*PD -S R-R -S -S KPA -S", "Sseses ssS")
   expect rows.all(row => row.ends_with("|right"))
+}
+
+test "a slip that loses the last word of a phrase isn't a dropped word" {
+  expect aligned("SAT OF KAT", "sat of the cat", [("OF", "of")])
+    == ["SAT|sat|right", "OF|of the|slip", "KAT|cat|right"]
+}
+
+test "each try of a drill is beside its own words" {
+  wrong: Text = "TPH/TO|into|division"
+  expect aligned("TPH TO ".repeat(10), "into ".repeat(10)) == List.filled(10, wrong)
+  expect aligned("TPH TO ".repeat(3), "in to into into")
+    == ["TPH|in|right", "TO|to|right", wrong, wrong]
 }
