@@ -98,3 +98,47 @@ test "each try of a drill is beside its own words" {
   expect aligned("TPH TO ".repeat(3), "in to into into")
     == ["TPH|in|right", "TO|to|right", wrong, wrong]
 }
+
+test "a slip is found whichever words it adds, loses or changes, and wherever it stands" {
+  phrases = ["of", "the", "of the", "of all the", "all of the", "of the same", "Mr."]
+  (written, meant) = (each(phrases), each(phrases))
+  if written == meant { return }
+
+  for (before, after) in [(0, 0), (0, 1), (1, 0), (2, 2)] {
+    pressed = "{"SAT ".repeat(before)}TKPWHR{" SAT".repeat(after)}"
+    text = "{"sat ".repeat(before)}{meant}{" sat".repeat(after)}"
+    rows = aligned(pressed, text, [("TKPWHR", "\{}{written}"), ("TKPWHRA", meant)])
+    expect rows.filter(row => row != "SAT|sat|right") == ["TKPWHR|{meant}|slip"]
+  }
+}
+
+// A drill's chords, the words that a wrong try was meant for, and what a right one has.
+table Drilled | pressed: Str | meant: Str | cause: Str | right: Str {
+  joined      | "TPH/TO"     | "into"     | "division" | "in to"
+  divided     | "KAT/HROG"   | "cat log"  | "division" | "catalog"
+  three_parts | "KAT/A/HROG" | "catalog"  | "division" | "cat a log"
+  slipped     | "KAT"        | "sat"      | "slip"     | "cat"
+  came_apart  | "THA/EUR"    | "their"    | "slip"     | "THA EUR"
+}
+
+data Tries { is_right: Bool, count: TryCount }
+type TryCount = Int where 1 <= it <= 15
+type Drill = List<Tries> where it.size <= 4
+
+test "a drill has one correction for each wrong try, at that try's chords, and no others" (
+  drilled: Drilled,
+  drill: Drill,
+) {
+  tries = drill.flat_map(run => List.filled(run.count, run.is_right))
+  pressed = "{drilled.pressed}/".repeat(tries.size)
+  text = tries.map(is_right => if is_right { drilled.right } else { drilled.meant }).join(" ")
+
+  // This shows each chord of a row that's right as a dot.
+  shown = aligned("SEUR {pressed}", "sir {text}").map(row => {
+    if row.ends_with("|right") { ".".repeat(row.count("/") + 1) } else { "({row})" }
+  })
+
+  right = ".".repeat(drilled.pressed.count("/") + 1)
+  wrong = "({drilled.pressed}|{drilled.meant}|{drilled.cause})"
+  expect shown.join("") == ".{tries.map(is_right => if is_right { right } else { wrong }).join("")}"
+}
