@@ -22,6 +22,9 @@ pub data Checkpoint {
   errors: Size = 0,
 }
 
+// How many more words of the final text than of the draft come before it.
+pub fn Checkpoint.lead(self) -> Int { @final_items - @draft_items }
+
 // Whether this is the same checkpoint as `later`, or comes before it in the chords or the text.
 pub spec fn Checkpoint.is_up_to(self, later: Checkpoint) -> Bool {
   (self == later or @chords < later.chords or @final_words < later.final_words)

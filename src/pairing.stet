@@ -7,7 +7,7 @@ must only panic explicitly
 part proofs/pairing
 
 import ./causes { Finding, Reading }
-import ./comparison { Comparison }
+import ./comparison { Checkpoint, Comparison }
 import ./dictionary { Dictionary }
 import ./session { Session }
 import ./span { Span }
@@ -15,6 +15,7 @@ import ./translation
 import ./words
 
 const search_radius = 6  // How many units the pairing may stray from the shortest list of edits.
+const max_drill = 200    // How many units away an equally short list may have put an edit.
 const max_units = 5      // The most units that one slip or division is taken to have broken into.
 
 // A right pair costs nothing, and an explained one costs less than leaving its parts unexplained.
@@ -42,23 +43,72 @@ type Search {
   session: read Session,
   dictionary: read Dictionary,
   compared: read Comparison,
+  is_suspect: List<Bool>,  // For each unit.
   columns: List<Column>,
 }
+  claim @is_suspect.size == @compared.draft.units.size
   claim @columns.size == @compared.draft.units.size + 1 and are_linked(@columns)
   claim @compared.is_of(@session)
     and every column in @columns { column.band.end <= @session.final_words.size + 1 }
 
-// Neighboring bands overlap, so there's always a path from the start to the end.
-fn column_at(unit: Size, checkpoints: [comparison.Checkpoint]) -> Column {
-  proved require unit < checkpoints.size
-  proved require every j, point in checkpoints {
-    point.final_words < 1 << 56 and every i in 0..j { checkpoints[i].is_up_to(point) }
+// Says which units may have gone wrong. The list of edits may have charged a unit's error to the
+// next one, if it's a word that's missing at its end, or in a drill to any with the same chords.
+fn suspects(session: Session, compared: Comparison) -> List<Bool> {
+  proved require compared.is_of(session)
+  claim result.size == compared.draft.units.size
+
+  (units, points) = (compared.draft.units[..], compared.checkpoints[..])
+  proof span.tiles_are_in_order(units.map(unit => unit.chords), 0, session.written.size)
+  var is_suspect = List.filled(units.size, false)
+  for at, unit in units {
+    if not compared.has_error(Span(at, at + 1)) and points[at + 2].lead() <= points[at + 1].lead() {
+      continue
+    }
+
+    outline = unit.chords.of(session.written)
+    for other in max(at - max_drill, 0)..min(at + max_drill + 1, units.size) {
+      if units[other].chords.of(session.written) == outline { is_suspect[other] = true }
+    }
   }
 
-  first = checkpoints[max(unit - search_radius, 0)]
-  last = checkpoints[min(unit + 1 + search_radius, checkpoints.size - 1)]
-  band = Span(first.final_words, last.final_words + 1)
-  Column { band, paths: List.filled(band.size(), none) }
+  is_suspect
+}
+
+// How far the final text gains on the draft, or falls behind it, around this unit. Another list of
+// edits that's as short may make up the difference anywhere along the way.
+fn drift_near(unit: Size, checkpoints: [Checkpoint]) -> Size {
+  proved require unit < checkpoints.size
+
+  var least = checkpoints[unit].lead(), most = least
+  for at in max(unit - max_drill, 0)..min(unit + max_drill + 1, checkpoints.size) {
+    least = min(least, checkpoints[at].lead())
+    most = max(most, checkpoints[at].lead())
+  }
+
+  min(most - least, max_drill)
+}
+
+// Returns the numbers of words that may go with each number of units. Neighboring bands overlap, so
+// there's always a path from the start to the end.
+fn bands(session: Session, compared: Comparison) -> List<Span> {
+  proved require compared.is_of(session)
+  claim result.size == compared.draft.units.size + 1
+  claim result[0].start == 0 and result[result.size - 1].has(session.final_words.size)
+  claim every band in result { band.start < band.end <= session.final_words.size + 1 }
+  claim every unit in 1..result.size { result[unit - 1].has(result[unit].start) }
+
+  points = compared.checkpoints[..]
+  var found = List.filled(compared.draft.units.size + 1, Span(0, 0))
+  var start = session.final_words.size
+  for unit in reverse 0..found.size {
+    drift = drift_near(unit, points)
+    first = points[max(unit - search_radius, 0)]
+    last = points[min(unit + 1 + search_radius, points.size - 1)]
+    start = min(start, max(first.final_words - drift, 0))
+    found[unit] = Span(start, min(last.final_words + drift, session.final_words.size) + 1)
+  }
+
+  found
 }
 
 fn Search.path(self, unit: Size, word: Size) -> read Path? {
@@ -170,16 +220,16 @@ fn Search.offer_explanations(edit self, units: Span) {
   proved require units.start < units.end < @columns.size
   claim grows(old @columns, @columns)
 
-  if not @compared.has_error(units) { return }
+  if not units.of(@is_suspect).has(true) { return }
   @offer_same_letters(units)
 
   chords = @compared.draft.joined(units).chords
   written = chords.of(@session.written)
   @offer_readings(units, causes.divisions(written, @session, @dictionary))
   for unit in units.start..units.end {
-    if not @compared.has_error(Span(unit, unit + 1)) { continue }
-    suspects = @compared.draft.units[unit].chords
-    for at in suspects.start..suspects.end {
+    if not @is_suspect[unit] { continue }
+    suspected = @compared.draft.units[unit].chords
+    for at in suspected.start..suspected.end {
       @offer_readings(units, causes.slips(written, at - chords.start, @session, @dictionary))
     }
   }
@@ -220,7 +270,8 @@ pub fn pair_up(session: Session, dictionary: Dictionary, compared: Comparison) -
   claim cover(result, Span(0, compared.draft.units.size), Span(0, session.final_words.size))
 
   unit_count = compared.draft.units.size
-  var columns = List.filled_by(unit_count + 1, unit => column_at(unit, compared.checkpoints))
+  var columns =
+    bands(session, compared).map(band => Column { band, paths: List.filled(band.size(), none) })
   start = Pair { units: Span(0, 0), words: Span(0, 0), fit: :right }
   columns[0].paths[0] = Path { cost: 0, last: start }
   spec first = columns
@@ -231,7 +282,14 @@ pub fn pair_up(session: Session, dictionary: Dictionary, compared: Comparison) -
 
   prove has_cell(first, unit_count, session.final_words.size)
 
-  var search = Search { session, dictionary, compared, columns }
+  var search = Search {
+    session,
+    dictionary,
+    compared,
+    is_suspect: suspects(session, compared),
+    columns,
+  }
+
   for unit in 0..unit_count + 1 {
     invariant if unit <= unit_count {
       is_reached(search.columns, unit, first[unit].band.start)
