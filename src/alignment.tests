@@ -142,3 +142,9 @@ test "a drill has one correction for each wrong try, at that try's chords, and n
   wrong = "({drilled.pressed}|{drilled.meant}|{drilled.cause})"
   expect shown.join("") == ".{tries.map(is_right => if is_right { right } else { wrong }).join("")}"
 }
+
+test "a mark that a chord wrote isn't dropped because the word beside it is wrong" {
+  expect aligned("STKPWHR KWRE", "A. Yes") == ["STKPWHR|A.|wrong_word", "KWRE|Yes|right"]
+  expect aligned("SAT TP-PL TKPWHR", "sat, glad")
+    == ["SAT|sat|right", "TP-PL|,|wrong_word", "TKPWHR|glad|missing_entry"]
+}
