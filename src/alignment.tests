@@ -148,3 +148,23 @@ test "a mark that a chord wrote isn't dropped because the word beside it is wron
   expect aligned("SAT TP-PL TKPWHR", "sat, glad")
     == ["SAT|sat|right", "TP-PL|,|wrong_word", "TKPWHR|glad|missing_entry"]
 }
+
+// Where the mark on one side of a wrong word came from.
+type Mark = no_mark | added | in_entry | changed
+
+test "a mark beside a wrong word is dropped only if no chord wrote one there" {
+  (left, right) = (each(Mark.all), each(Mark.all))
+  name = each("Lee", "Jan de Vries")
+  var definition = "ox", phrase = copy name, before = List<Text>(), after = List<Text>()
+  if left is :in_entry { (definition, phrase) = ("({definition}", "({phrase}") }
+  if right is :in_entry { (definition, phrase) = ("{definition})", "{phrase})") }
+  if left is :added { before.push("|(|dropped") }
+  if right is :added { after.push("|)|dropped") }
+  if left is :changed { before.push("KW-BG|(|missing_entry") }
+  if right is :changed { after.push("KW-BG|)|missing_entry") }
+
+  expected = ["SAT|sat|right"] + before + ["TKPWHR|{phrase}|missing_entry"] + after
+  pressed = expected.map(row => row.cut('|').0).join(" ")
+  text = expected.map(row => row.split('|').list()[1]).join(" ")
+  expect aligned(pressed, text, [("TKPWHR", definition)]) == expected
+}
