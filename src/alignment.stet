@@ -10,6 +10,7 @@ import ./draft { Draft }
 import ./pairing { Pair }
 import ./session { Session }
 import ./span { Span }
+import ./words { Word }
 
 pub type Verdict = right | erased | corrected(Finding)
 
@@ -72,8 +73,47 @@ fn divide_evenly(pair: Pair, session: Session, compared: Comparison) -> List<Pai
   [pair]
 }
 
-// Divides an unexplained run into separate corrections. Punctuation that the proofreader added at
-// either end is one of its own, so that it isn't taken for part of a word.
+fn are_marks(some_words: [Word]) -> Bool {
+  not some_words.is_empty() and some_words.all(word => word.is_punctuation())
+}
+
+// Returns the run without the marks that the proofreader added or changed at its ends, and without
+// the chords for those that were changed. A mark that a word's own entry wrote stays with it.
+fn without_outer_marks(pair: Pair, session: Session, compared: Comparison) -> Pair {
+  proved require is_within(pair, session, compared)
+  claim pair.units.start <= result.units.start and result.units.end <= pair.units.end
+  claim pair.words.start <= result.words.start and result.words.end <= pair.words.end
+
+  corrected = pair.words.of(session.final_words)
+  first = corrected.find_where(word => not word.is_punctuation()) else return pair
+  last = corrected.find_last_where(word => not word.is_punctuation()) else first
+  (marks_before, marks_after) = (corrected[..first], corrected[last + 1..])
+
+  proof span.tiles_are_in_order(
+    compared.draft.units.map(unit => unit.words),
+    0,
+    compared.draft.words.size,
+  )
+  drafted =
+    pair.units.of(compared.draft.units).map(unit => copy unit.words.of(compared.draft.words))
+  var start = 0, end = drafted.size
+  while start < min(marks_before.size, end) and are_marks(drafted[start]) { start += 1 }
+  while end > max(drafted.size - marks_after.size, start) and are_marks(drafted[end - 1]) {
+    end -= 1
+  }
+
+  (opening, closing) = (drafted[start..end].first()?.first(), drafted[start..end].last()?.last())
+  first_kept = marks_before.find_last_where(mark => opening?.text == mark.text) else first
+  kept_after = marks_after.find_where(mark => closing?.text == mark.text).map(at => at + 1) else 0
+  Pair {
+    ..pair,
+    units: Span(pair.units.start + start, pair.units.start + end),
+    words: Span(pair.words.start + first_kept, pair.words.start + last + 1 + kept_after),
+  }
+}
+
+// Divides an unexplained run into separate corrections. Punctuation that the proofreader added or
+// changed at either end is one of its own, so that it isn't taken for part of a word.
 fn divide(pair: Pair, session: Session, compared: Comparison) -> List<Pair> {
   proved require is_within(pair, session, compared)
   claim pairing.cover(result, pair.units, pair.words)
@@ -87,19 +127,22 @@ fn divide(pair: Pair, session: Session, compared: Comparison) -> List<Pair> {
     return divide_evenly(pair, session, compared)
   }
 
-  first = corrected.find_where(word => not word.is_punctuation()) else return [pair]
-  last = corrected.find_last_where(word => not word.is_punctuation()) else first
-  inner = Span(pair.words.start + first, pair.words.start + last + 1)
+  inner = without_outer_marks(pair, session, compared)
   before = Pair {
     ..pair,
-    units: span.at(pair.units.start),
-    words: Span(pair.words.start, inner.start),
+    units: Span(pair.units.start, inner.units.start),
+    words: Span(pair.words.start, inner.words.start),
   }
 
-  after = Pair { ..pair, units: span.at(pair.units.end), words: Span(inner.end, pair.words.end) }
-  var divided = divide_evenly(Pair { ..pair, words: inner }, session, compared)
-  if not before.words.is_empty() { divided.insert(0, before) }
-  if not after.words.is_empty() { divided.push(after) }
+  after = Pair {
+    ..pair,
+    units: Span(inner.units.end, pair.units.end),
+    words: Span(inner.words.end, pair.words.end),
+  }
+
+  var divided = divide_evenly(inner, session, compared)
+  if not (before.units.is_empty() and before.words.is_empty()) { divided.insert(0, before) }
+  if not (after.units.is_empty() and after.words.is_empty()) { divided.push(after) }
   divided
 }
 
