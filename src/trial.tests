@@ -226,3 +226,15 @@ test "the places agree with a plain count of each passage's errors" (drawn: Pass
   practice = Session(chords.parse_file(pressed), personal, text)
   for entry in entries { expect_places_fit(entry, practice, personal, passages) }
 }
+
+test "each try of a drill that's fixed or damaged is a place" {
+  text = "cat log cat log catalog cat log catalog cat log cat log"
+  (_, trial) = tried("KAT/HROG", "cat log", "KAT HROG ".repeat(7), text)
+  expect (count(trial.fixed), count(trial.damaged)) == (5, 2)
+}
+
+test "a try that was right is damaged even if other tries now write its words" {
+  (_, trial) =
+    tried("TPH/TO/TPH/TO", "in to into", "TPH TO ".repeat(6), "in to in to into into into into")
+  expect trial.damaged.map(place => place.written) == [Span(0, 4)]
+}
