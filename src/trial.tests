@@ -117,9 +117,7 @@ fn quotes(places: [Place], final_words: Span) -> Bool {
 test "in a drill, each try that was right is listed as damaged, and no other drill has damage" {
   change = each(Change.all)
   for number in 2..128 {
-    drill =
-      number.to_radix(2, 1).bytes[1..].map(bit => if bit == '1' { Try.was_right } else { :wanted })
-    (trial, right_tries) = drilled(change, drill)
+    (trial, right_tries) = drilled(change, tries_of(number))
     expect trial.damaged.is_empty() == right_tries.is_empty()
 
     // A drill's chords are all alike, so a lost word is found by the final words that are quoted.
@@ -237,4 +235,44 @@ test "a try that was right is damaged even if other tries now write its words" {
   (_, trial) =
     tried("TPH/TO/TPH/TO", "in to into", "TPH TO ".repeat(6), "in to in to into into into into")
   expect trial.damaged.map(place => place.written) == [Span(0, 4)]
+}
+
+fn tries_of(number: Int) -> List<Try> {
+  number.to_radix(2, 1).bytes[1..].map(bit => if bit == '1' { Try.was_right } else { :wanted })
+}
+
+test "in any drill, an entry fixes as many places as want it, and damages as many as were right" {
+  change = each(Change.all)
+  for number in 2..128 {
+    drill = tries_of(number)
+    (trial, right_tries) = drilled(change, drill)
+    expect count(trial.fixed) == drill.size - right_tries.size
+    expect trial.damaged.map(place => place.written) == right_tries.map(right => right.written)
+    expect count(trial.damaged) == right_tries.size
+  }
+}
+
+fn text_of(change: Change, drill: [Try]) -> Text {
+  drill.map(one => if one is :was_right { change.before } else { change.after }).join(" ")
+}
+
+test "an entry for two tries at once is judged on each pair of tries by itself" {
+  change = each(Change.all.filter(one => not one.keeps_words))
+  entry = text_of(change, tries_of(each(4..7)))
+  outline = "{change.pressed} {change.pressed}"
+  size = outline.words().count()
+  for number in 64..128 {
+    drill = tries_of(number)
+    (_, trial) = tried(outline, entry, "{outline} ".repeat(3), text_of(change, drill))
+    for at in 0..3 {
+      wanted = texts_of(words.split(text_of(change, drill[2 * at..2 * at + 2])))
+      before =
+        samples.plain_distance(texts_of(words.split("{change.before} {change.before}")), wanted)
+      after = samples.plain_distance(texts_of(words.split(entry)), wanted)
+      written = Span(at * size, (at + 1) * size)
+      if after > before { expect touches(trial.damaged, written) }
+      if after == 0 { expect not touches(trial.damaged, written) }
+      if before == 0 { expect not touches(trial.fixed, written) }
+    }
+  }
 }
