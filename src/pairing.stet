@@ -39,6 +39,12 @@ data Path { cost: Int, last: Pair }
 // The paths that have used a given number of units, for each number of words in `band`.
 data Column { band: Span, paths: List<Path?> } where paths.size > 0
 
+fn Column.new(band: Span) -> Column {
+  proved require band.start < band.end
+
+  Column { band, paths: List.filled(band.size(), none) }
+}
+
 type Search {
   session: read Session,
   dictionary: read Dictionary,
@@ -270,8 +276,7 @@ pub fn pair_up(session: Session, dictionary: Dictionary, compared: Comparison) -
   claim cover(result, Span(0, compared.draft.units.size), Span(0, session.final_words.size))
 
   unit_count = compared.draft.units.size
-  var columns =
-    bands(session, compared).map(band => Column { band, paths: List.filled(band.size(), none) })
+  var columns = bands(session, compared).map(band => Column(band))
   start = Pair { units: Span(0, 0), words: Span(0, 0), fit: :right }
   columns[0].paths[0] = Path { cost: 0, last: start }
   spec first = columns
