@@ -1,9 +1,10 @@
 // All that the program finds out about a session.
 import ./alignment { Row }
 import ./chords { Chord, Outline }
-import ./comparison { Comparison }
+import ./comparison { Checkpoint, Comparison }
 import ./dictionary { Dictionary }
 import ./session { Session }
+import ./span
 import ./words
 
 pub type Analysis {
@@ -11,6 +12,7 @@ pub type Analysis {
   pub readonly dictionary: Dictionary,
   pub readonly compared: Comparison,
   pub readonly rows: List<Row>,
+  pub readonly cuts: List<Checkpoint>,  // The comparison's checkpoints that agree with the rows.
 }
   claim identical(@compared, comparison.compare(@session, @dictionary))
   claim @compared.is_of(@session)
@@ -18,6 +20,40 @@ pub type Analysis {
     @rows, @session.pressed.size, @session.written.size, @compared.draft.words.size,
     @session.final_words.size,
   )
+  claim every point: Checkpoint {
+    @cuts.has(point) == (@compared.checkpoints.has(point) and any row in @rows { fits(point, row) })
+  }
+  claim comparison.is_in_order(@cuts)
+
+// Whether the point is where this row starts or ends, or is inside it. In a drill, the shortest
+// list of edits may set one try's chords beside another's words, and its points then fit no row.
+fn fits(point: Checkpoint, row: Row) -> Bool {
+  has_words = row.final_words.start <= point.final_words <= row.final_words.end
+  if row.written.is_empty() { return point.chords == row.written.start and has_words }
+  if point.chords == row.written.start { return point.final_words == row.final_words.start }
+  if point.chords == row.written.end { return point.final_words == row.final_words.end }
+  row.written.start < point.chords < row.written.end and has_words
+}
+
+spec fn are_in_order(rows: [Row]) -> Bool {
+  every j, later in rows {
+    every i in 0..j {
+      rows[i].written.end <= later.written.start
+        and rows[i].final_words.end <= later.final_words.start
+    }
+  }
+}
+
+fn fits_any(point: Checkpoint, rows: [Row]) -> Bool {
+  proved require are_in_order(rows)
+  claim result == any row in rows { fits(point, row) }
+
+  at = rows.partition_point(row => {
+    row.written.end < point.chords or row.final_words.end < point.final_words
+  })
+
+  rows.get(at) is some(row) and fits(point, row)
+}
 
 pub fn Analysis.new(take pressed: List<Chord>, take personal: Dictionary, text: Str) -> Analysis {
   claim result.session.pressed == old pressed and result.session.final_words == words.split(text)
@@ -25,7 +61,10 @@ pub fn Analysis.new(take pressed: List<Chord>, take personal: Dictionary, text: 
   practice = Session(pressed, personal, text)
   compared = comparison.compare(practice, personal)
   rows = alignment.align(practice, personal, compared)
-  Analysis { session: practice, dictionary: personal, compared, rows }
+  proof span.tiles_are_in_order(rows.map(row => row.written), 0, practice.written.size)
+  proof span.tiles_are_in_order(rows.map(row => row.final_words), 0, practice.final_words.size)
+  cuts = compared.checkpoints.filter(point => fits_any(point, rows))
+  Analysis { session: practice, dictionary: personal, compared, rows, cuts }
 }
 
 // Returns the entries that the session uses whose commands the translation had to leave out.

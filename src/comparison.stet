@@ -33,6 +33,12 @@ pub spec fn Checkpoint.is_up_to(self, later: Checkpoint) -> Bool {
     and @final_words <= later.final_words
 }
 
+pub spec fn is_in_order(points: [Checkpoint]) -> Bool {
+  every j in 0..points.size {
+    every i in 0..j { points[i].is_up_to(points[j]) }
+  }
+}
+
 pub type Comparison {
   pub readonly draft: Draft,
   pub readonly errors: Size,
@@ -40,9 +46,7 @@ pub type Comparison {
   pub readonly checkpoints: List<Checkpoint>,
 }
   claim @checkpoints.size == @draft.units.size + 2 and @checkpoints[0] == Checkpoint {}
-  claim every j in 0..@checkpoints.size {
-    every i in 0..j { @checkpoints[i].is_up_to(@checkpoints[j]) }
-  }
+  claim is_in_order(@checkpoints)
   claim @checkpoints.last() is some(end)
     and end.errors == @errors
     and end.chords == @draft.chord_count
@@ -216,12 +220,34 @@ pub fn compare(session: Session, dictionary: Dictionary) -> Comparison {
   checkpoints = checkpoints_along(steps, translated, drafted, corrected)
 
   proof edits.passes_every_item(steps, drafted.numbers, corrected.numbers)
-  proof numbers_stand_for_items(translated.words, drafted, corrected, session, steno_numbers)
+  proof numbers_stand_for_items(
+    translated.words, session.final_words, drafted, corrected, session, steno_numbers,
+  )
   proof only_the_end_repeats(checkpoints, translated)
   proof path_is_shortest(
     checkpoints, steps, drafted, corrected, translated.words, session.final_words,
   )
   Comparison { draft: translated, errors: checkpoints[checkpoints.size - 1].errors, checkpoints }
+}
+
+// Counts the errors against just some of the final words. Each text in `steno` counts as one word.
+pub fn errors_in(drafted: [Word], final_words: Span, steno: Set<Text>, session: Session) -> Size {
+  require final_words.end <= session.final_words.size
+
+  spec wanted = final_words.of(session.final_words)
+  spec source_items = items(drafted, raw_steno.group(drafted, steno))
+  spec target_items = items(wanted, raw_steno.group(wanted, steno))
+  claim result == distance.between(source_items, target_items)
+
+  corrected = final_words.of(session.final_words)
+  var steno_numbers = Map<List<Text>, Size>()
+  source = Counted(drafted, steno, session, edit steno_numbers)
+  target = Counted(corrected, steno, session, edit steno_numbers)
+  steps = edits.shortest(source.numbers, target.numbers)
+
+  proof numbers_stand_for_items(drafted, corrected, source, target, session, steno_numbers)
+  proof distance.same_if_numbered(source_items, target_items, source.numbers, target.numbers)
+  steps.count(step => step is not :keep)
 }
 
 // Whether an edit falls in these units of the draft, or just before them.

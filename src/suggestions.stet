@@ -114,21 +114,19 @@ fn worthwhile_trials(found: Analysis) -> List<Trial> {
     if with_entry(found, tried.entry) returns after {
       after.errors == tried.errors
         and after.errors < found.compared.errors
-        and trial.lists_damage(tried.damaged, found.session, found.compared, after)
-        and trial.are_fixed(tried.fixed, found.compared, after)
+        and trial.lists_damage(tried.damaged, found, after)
+        and trial.are_fixed(tried.fixed, found, after)
     }
   }
 
-  trials = cores.map(proposals.propose(found), entry => {
-    trial.run(entry, found.session, found.dictionary, found.compared)
-  })
+  trials = cores.map(proposals.propose(found), entry => trial.run(entry, found))
 
   // What follows only chooses among these, so each keeps what its trial found.
   prove every tried in trials {
     if with_entry(found, tried.entry) returns after {
       after.errors == tried.errors
-        and trial.lists_damage(tried.damaged, found.session, found.compared, after)
-        and trial.are_fixed(tried.fixed, found.compared, after)
+        and trial.lists_damage(tried.damaged, found, after)
+        and trial.are_fixed(tried.fixed, found, after)
     }
   }
 
@@ -194,8 +192,8 @@ pub fn advise(found: Analysis) -> Advice {
   // No damage goes unlisted, and each place that's called fixed has fewer errors.
   claim every suggestion in result.suggestions {
     if with_entry(found, suggestion.trial.entry) returns after {
-      trial.lists_damage(suggestion.trial.damaged, found.session, found.compared, after)
-        and trial.are_fixed(suggestion.trial.fixed, found.compared, after)
+      trial.lists_damage(suggestion.trial.damaged, found, after)
+        and trial.are_fixed(suggestion.trial.fixed, found, after)
     }
   }
 

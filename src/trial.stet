@@ -1,11 +1,11 @@
 // Translates the whole session again with one more entry, to see what it fixes and damages.
 part proofs/trial
 
+import ./analysis { Analysis }
 import ./chords { Outline }
-import ./comparison { Checkpoint, Comparison }
-import ./dictionary { Dictionary }
+import ./comparison { Checkpoint, Comparison, is_in_order }
+import ./passages { Passage }
 import ./raw_steno
-import ./session { Session }
 import ./span { Span }
 import ./words { Word }
 
@@ -27,7 +27,7 @@ pub fn count(places: [Place]) -> Int { places.sum(place => place.times) }
 // The same point of the session, in the comparisons without and with the entry.
 data Meeting { before: Checkpoint, after: Checkpoint }
 
-// The terms of the claims. A passage lies between two points that are on both paths of edits.
+// The terms of the claims. Passages end at points that fit the rows and are on both paths of edits.
 
 spec fn is_meeting(point: Meeting, before: [Checkpoint], after: [Checkpoint]) -> Bool {
   before.has(point.before)
@@ -44,79 +44,101 @@ spec fn added_errors(start: Meeting, end: Meeting) -> Int {
   (end.after.errors - start.after.errors) - (end.before.errors - start.before.errors)
 }
 
-spec fn times_in(some_words: [Word], start: Int, end: Int, text: Text) -> Int {
-  if 0 <= start <= end <= some_words.size {
-    some_words[start..end].count(word => word.text == text)
-  } else {
-    0
-  }
+spec fn times_in(some_words: [Word], part: Span, text: Text) -> Int {
+  if part.end > some_words.size { return 0 }
+  some_words[part.start..part.end].count(word => word.text == text)
 }
 
 // Whether the final text wants a word here that the old translation had, and the new one lacks.
-spec fn loses_word(
-  start: Meeting,
-  end: Meeting,
-  session: Session,
-  before: Comparison,
-  after: Comparison,
-) -> Bool {
+spec fn loses_word(passage: Passage, found: Analysis, after: Comparison) -> Bool {
   any text: Text {
-    times_in(after.draft.words, start.after.draft_words, end.after.draft_words, text) < min(
-      times_in(before.draft.words, start.before.draft_words, end.before.draft_words, text),
-      times_in(session.final_words, start.before.final_words, end.before.final_words, text),
+    times_in(after.draft.words, passage.new_words, text) < min(
+      times_in(found.compared.draft.words, passage.old_words, text),
+      times_in(found.session.final_words, passage.final_words, text),
     )
   }
 }
 
-spec fn is_at(place: Place, start: Meeting, end: Meeting) -> Bool {
-  place.written.start == start.before.chords
-    and place.written.end == end.before.chords
-    and place.final_words.start == start.before.final_words
+spec fn lies_between(passage: Passage, start: Meeting, end: Meeting) -> Bool {
+  passage.written.start == start.before.chords
+    and passage.written.end == end.before.chords
+    and passage.final_words.start == start.before.final_words
+    and passage.final_words.end == end.before.final_words
+    and passage.old_words.start == start.before.draft_words
+    and passage.old_words.end == end.before.draft_words
+    and passage.new_words.start == start.after.draft_words
+    and passage.new_words.end == end.after.draft_words
+}
+
+spec fn is_at(place: Place, passage: Passage) -> Bool {
+  place.written == passage.written
+    and place.final_words.start == passage.final_words.start
+    and place.final_words.end <= passage.final_words.end
     and place.times >= 1
 }
 
-// Whether every passage with more errors has a damaged place in it, and every smallest passage that
-// loses a word is one.
-pub spec fn lists_damage(
-  damaged: [Place],
-  session: Session,
-  before: Comparison,
+spec fn has_place_in(places: [Place], start: Int, end: Int) -> Bool {
+  any place in places {
+    start <= place.written.start and place.written.end <= end and place.times >= 1
+  }
+}
+
+spec fn loses_word_between(
+  start: Meeting,
+  end: Meeting,
+  found: Analysis,
   after: Comparison,
 ) -> Bool {
+  any passage: Passage {
+    lies_between(passage, start, end) and loses_word(passage, found, after)
+  }
+}
+
+spec fn is_smallest(start: Meeting, end: Meeting, found: Analysis, after: Comparison) -> Bool {
+  every point: Meeting {
+    not (is_meeting(point, found.cuts, after.checkpoints)
+      and precedes(start, point)
+      and precedes(point, end))
+  }
+}
+
+// Whether this is a passage with more errors, or a smallest one that loses a word.
+spec fn is_harmed(start: Meeting, end: Meeting, found: Analysis, after: Comparison) -> Bool {
+  is_meeting(start, found.cuts, after.checkpoints)
+    and is_meeting(end, found.cuts, after.checkpoints)
+    and precedes(start, end)
+    and (added_errors(start, end) > 0
+      or (is_smallest(start, end, found, after) and loses_word_between(start, end, found, after)))
+}
+
+pub spec fn lists_damage(damaged: [Place], found: Analysis, after: Comparison) -> Bool {
   every start: Meeting {
     every end: Meeting {
-      if is_meeting(start, before.checkpoints, after.checkpoints)
-          and is_meeting(end, before.checkpoints, after.checkpoints)
-          and precedes(start, end) {
-        is_smallest = every point: Meeting {
-          not (is_meeting(point, before.checkpoints, after.checkpoints)
-            and precedes(start, point)
-            and precedes(point, end))
-        }
-
-        (added_errors(start, end) <= 0 or any place in damaged {
-          start.before.chords <= place.written.start
-            and place.written.end <= end.before.chords
-            and place.times >= 1
-        })
-          and (not (is_smallest and loses_word(start, end, session, before, after))
-            or any place in damaged { is_at(place, start, end) })
+      if is_harmed(start, end, found, after) {
+        has_place_in(damaged, start.before.chords, end.before.chords)
       }
     }
   }
 }
 
-// Whether each of these places is a passage with fewer errors.
-pub spec fn are_fixed(fixed: [Place], before: Comparison, after: Comparison) -> Bool {
-  every place in fixed {
-    any start: Meeting {
-      any end: Meeting {
-        is_meeting(start, before.checkpoints, after.checkpoints)
-          and is_meeting(end, before.checkpoints, after.checkpoints)
-          and is_at(place, start, end)
-          and added_errors(start, end) < 0
-      }
+// Whether this has fewer errors with the entry, along the two paths or when it's counted by itself.
+spec fn is_mended(passage: Passage, found: Analysis, after: Comparison) -> Bool {
+  (any start: Meeting {
+    any end: Meeting {
+      is_meeting(start, found.cuts, after.checkpoints)
+        and is_meeting(end, found.cuts, after.checkpoints)
+        and lies_between(passage, start, end)
+        and added_errors(start, end) < 0
     }
+  })
+    or (passage.is_whole(found, after)
+      and passage.added_errors(found, after) returns _
+      and passage.added_errors(found, after) < 0)
+}
+
+pub spec fn are_fixed(fixed: [Place], found: Analysis, after: Comparison) -> Bool {
+  every place in fixed {
+    any passage: Passage { is_at(place, passage) and is_mended(passage, found, after) }
   }
 }
 
@@ -151,10 +173,6 @@ fn meetings(before: [Checkpoint], after: [Checkpoint]) -> List<Meeting> {
   found
 }
 
-fn drafted(compared: Comparison, start: Checkpoint, end: Checkpoint) -> [Word] {
-  compared.draft.words[start.draft_words..end.draft_words]
-}
-
 // Counts the words at the end that are right in both translations. The paths may meet a little
 // after a change, and those words are no part of it. The last keys of raw steno aren't such a word.
 fn unchanged_ending(before: [Word], after: [Word], corrected: [Word], steno: Set<Text>) -> Size {
@@ -183,91 +201,133 @@ fn tally(some_words: [Word]) -> Map<Text, Int> {
   counts
 }
 
-// A passage may hold a fix and damage together, as when the paths don't meet within a drill. Its
-// errors then needn't rise, but it loses a word that it had right, or gets its first wrong one.
-fn hides_damage(before: [Word], after: [Word], corrected: [Word], uses: Size) -> Bool {
-  claim result or every text: Text {
-    after.count(word => word.text == text)
-      >= min(before.count(word => word.text == text), corrected.count(word => word.text == text))
-  }
+// A passage may hold a fix and damage together. Its errors then needn't rise, but it may lose a
+// word that it had right.
+fn is_word_lost(passage: Passage, found: Analysis, after: Comparison) -> Bool {
+  claim result or not loses_word(passage, found, after)
 
-  (had, has, wanted) = (tally(before), tally(after), tally(corrected))
-  is_word_lost =
-    had.any((text, times) => (has.get(text) else 0) < min(times, wanted.get(text) else 0))
-  had_wrong_word = had.any((text, times) => times > (wanted.get(text) else 0))
-  has_wrong_word = has.any((text, times) => times > (wanted.get(text) else 0))
-  is_word_lost or (uses > 1 and has_wrong_word and not had_wrong_word)
+  had = tally(passage.old_words.of(found.compared.draft.words))
+  has = tally(passage.new_words.of(after.draft.words))
+  wanted = tally(passage.final_words.of(found.session.final_words))
+  had.any((text, times) => (has.get(text) else 0) < min(times, wanted.get(text) else 0))
 }
 
-fn place_between(
-  start: Meeting,
-  end: Meeting,
-  uses: Size,
-  session: Session,
-  before: Comparison,
-  after: Comparison,
-) -> Place {
-  claim is_at(result, start, end)
+fn place_at(passage: Passage, times: Size, found: Analysis, after: Comparison) -> Place {
+  claim times == 0 or is_at(result, passage)
 
-  old_words = drafted(before, start.before, end.before)
-  new_words = drafted(after, start.after, end.after)
-  corrected = Span(start.before.final_words, end.before.final_words)
-  unchanged =
-    unchanged_ending(old_words, new_words, corrected.of(session.final_words), before.draft.steno)
+  old_words = passage.old_words.of(found.compared.draft.words)
+  new_words = passage.new_words.of(after.draft.words)
+  corrected = passage.final_words.of(found.session.final_words)
+  unchanged = unchanged_ending(old_words, new_words, corrected, found.compared.draft.steno)
   Place {
-    written: Span(start.before.chords, end.before.chords),
-    final_words: Span(corrected.start, corrected.end - unchanged),
+    written: passage.written,
+    final_words: Span(passage.final_words.start, passage.final_words.end - unchanged),
     before: words.join(old_words[..old_words.size - unchanged]),
     after: words.join(new_words[..new_words.size - unchanged]),
-    times: max(uses, 1),
+    times,
+  }
+}
+
+// Whether this is the earlier trial with more places: damaged ones within the passage, and fixed
+// ones.
+spec fn Trial.follows(
+  self,
+  earlier: Trial,
+  passage: Passage,
+  found: Analysis,
+  after: Comparison,
+) -> Bool {
+  @entry == earlier.entry
+    and @errors == earlier.errors
+    and earlier.damaged.is_prefix_of(@damaged)
+    and (@damaged.size == earlier.damaged.size
+      or has_place_in(@damaged, passage.written.start, passage.written.end))
+    and (are_fixed(@fixed, found, after) or not are_fixed(earlier.fixed, found, after))
+}
+
+// Lists a passage whose errors the entry changes by `change`. It counts once for each use of the
+// entry, but not more often than its errors change.
+fn Trial.add(edit self, passage: Passage, change: Int, found: Analysis, after: Comparison) {
+  proved require change >= 0 or is_mended(passage, found, after)
+  claim @follows(old self, passage, found, after)
+  claim (change <= 0 and not loses_word(passage, found, after))
+    or @damaged.size > (old @damaged).size
+
+  uses = after.draft.count_uses(@entry.outline, passage.written, found.session.written)
+  place = place_at(passage, max(min(uses, change.abs()), 1), found, after)
+
+  // A side effect, such as the next word's capital, counts as a place only if it does harm.
+  if change < 0 and uses > 0 { @fixed.push(place) }
+  if change > 0 {
+    @damaged.push(place)
+  } else if is_word_lost(passage, found, after) {
+    @damaged.push(Place { ..place, times: 1 })
+  }
+}
+
+// The paths needn't meet within a drill, so each of its tries is judged by itself.
+fn Trial.add_tries(edit self, drill: Passage, change: Int, found: Analysis, after: Comparison) {
+  proved require drill.is_whole(found, after)
+  claim @follows(old self, drill, found, after)
+  claim (change <= 0 and not loses_word(drill, found, after)) or @damaged.size > (old @damaged).size
+
+  listed = @damaged.size
+  for one in drill.tries(found, after) {
+    invariant @follows(old self, drill, found, after)
+
+    @add(one, one.added_errors(found, after), found, after)
+  }
+
+  if @damaged.size == listed and (change > 0 or is_word_lost(drill, found, after)) {
+    @damaged.push(place_at(drill, 1, found, after))
   }
 }
 
 // Compares the session's translations without and with the entry.
-fn judge(entry: NewEntry, session: Session, before: Comparison, after: Comparison) -> Trial {
+fn judge(entry: NewEntry, found: Analysis, after: Comparison) -> Trial {
   claim result.entry == entry and result.errors == after.errors
-  claim lists_damage(result.damaged, session, before, after)
-  claim are_fixed(result.fixed, before, after)
+  claim lists_damage(result.damaged, found, after) and are_fixed(result.fixed, found, after)
 
-  points = meetings(before.checkpoints, after.checkpoints)
-  var fixed = List<Place>(), damaged = List<Place>()
+  points = meetings(found.cuts, after.checkpoints)
+  var tried = Trial { entry, errors: after.errors, fixed: [], damaged: [] }
   for at in 1..points.size {
+    invariant tried.entry == entry and tried.errors == after.errors
+    invariant are_fixed(tried.fixed, found, after)
+
     // This covers longer passages too, since errors can't rise over several and not in any one.
     invariant every done in 1..at {
-      is_listed_if_damaged(points[done - 1], points[done], damaged, session, before, after)
+      is_listed_if_damaged(points[done - 1], points[done], tried.damaged, found, after)
     }
 
     (start, end) = (points[at - 1], points[at])
     change = (end.after.errors - start.after.errors) - (end.before.errors - start.before.errors)
-    old_words = drafted(before, start.before, end.before)
-    new_words = drafted(after, start.after, end.after)
-    if change == 0 and old_words == new_words { continue }
+    passage = Passage {
+      written: Span(start.before.chords, end.before.chords),
+      final_words: Span(start.before.final_words, end.before.final_words),
+      old_words: Span(start.before.draft_words, end.before.draft_words),
+      new_words: Span(start.after.draft_words, end.after.draft_words),
+    }
 
-    written = Span(start.before.chords, end.before.chords)
-    uses = after.draft.count_uses(entry.outline, written, session.written)
-    place = place_between(start, end, uses, session, before, after)
-    corrected = session.final_words[start.before.final_words..end.before.final_words]
+    old_words = passage.old_words.of(found.compared.draft.words)
+    if change == 0 and old_words == passage.new_words.of(after.draft.words) { continue }
 
-    // A side effect, such as the next word's capital, counts as a place only if it does harm.
-    if change < 0 and uses > 0 { fixed.push(place) }
-    if change > 0 {
-      damaged.push(place)
-    } else if hides_damage(old_words, new_words, corrected, uses) {
-      damaged.push(Place { ..place, times: 1 })
+    if after.draft.count_uses(entry.outline, passage.written, found.session.written) > 1 {
+      tried.add_tries(passage, change, found, after)
+    } else {
+      tried.add(passage, change, found, after)
     }
   }
 
-  proof neighbors_suffice(points, damaged, session, before, after)
-  Trial { entry, errors: after.errors, fixed, damaged }
+  proof neighbors_suffice(points, tried.damaged, found, after)
+  tried
 }
 
-// `before` is the session's comparison with `dictionary`.
-pub fn run(entry: NewEntry, session: Session, dictionary: Dictionary, before: Comparison) -> Trial {
-  spec after = comparison.compare(session, dictionary.with_entry(entry.outline, entry.definition))
+pub fn run(entry: NewEntry, found: Analysis) -> Trial {
+  spec after =
+    comparison.compare(found.session, found.dictionary.with_entry(entry.outline, entry.definition))
   claim result.entry == entry and result.errors == after.errors
-  claim lists_damage(result.damaged, session, before, after)
-  claim are_fixed(result.fixed, before, after)
+  claim lists_damage(result.damaged, found, after) and are_fixed(result.fixed, found, after)
 
-  changed = dictionary.with_entry(entry.outline, entry.definition)
-  judge(entry, session, before, comparison.compare(session, changed))
+  changed = found.dictionary.with_entry(entry.outline, entry.definition)
+  judge(entry, found, comparison.compare(found.session, changed))
 }

@@ -1,12 +1,12 @@
+import ./dictionary
 import ./draft { Draft }
 import ./samples
 
 // Returns the errors before and after, and the trial.
 fn tried(outline: Str, definition: Str, pressed: Str, text: Str) -> (Size, Trial) {
-  (practice, personal) = samples.load(pressed, text)
-  before = comparison.compare(practice, personal)
+  found = samples.analyze(pressed, text)
   entry = NewEntry { outline: chords.parse_file(outline), definition }
-  (before.errors, run(entry, practice, personal, before))
+  (found.compared.errors, run(entry, found))
 }
 
 fn changes(places: [Place]) -> List<Text> { places.map(place => "{place.before}>{place.after}") }
@@ -147,7 +147,7 @@ test "a fix doesn't hide the damage beside it" {
   (errors, drill) =
     tried("TPH/TO", "into", "TPH TO TPH TO TPH TO TPH TO TPH TO", "into into in to into")
   expect (errors, drill.errors) == (8, 2)
-  expect changes(drill.damaged) == ["in to in to in to in to>into into into into"]
+  expect changes(drill.damaged) == ["in to>into"] and drill.damaged[0].written == Span(4, 6)
   expect count(drill.damaged) == 1
 
   (_, speaker) = tried("TKPWHR", `THE COURT:{-|}`, "TKPWHR SAT", "THE COURT sat")
@@ -160,23 +160,19 @@ type Strokes = List<samples.Stroke> where it.size <= 3
 type FinalWords = List<samples.FinalWord> where it.size <= 3
 type Passages = List<(Strokes, FinalWords)> where it.size <= 4
 
-data Passage { written: Span, wanted: List<Text> }
+data Fenced { written: Span, wanted: List<Text> }
 
-fn expect_places_fit(
-  entry: NewEntry,
-  practice: Session,
-  personal: Dictionary,
-  passages: [Passage],
-) {
+fn expect_places_fit(entry: NewEntry, found: Analysis, fenced: [Fenced]) {
+  (practice, personal) = (found.session, found.dictionary)
   changed = personal.with_entry(entry.outline, entry.definition)
-  trial = run(entry, practice, personal, comparison.compare(practice, personal))
+  trial = run(entry, found)
 
   // A change of markup may help only by a side effect, which isn't a fixed place.
   changes_word = chords.outline_text(entry.outline) is "-T" | "KAT" | "HROG" | "KAPT" | "TKPWHR"
     and not entry.definition.is_empty()
 
   var total = 0
-  for Passage { written, wanted } in passages {
+  for Fenced { written, wanted } in fenced {
     old_words = texts_of(Draft(written.of(practice.written), personal, practice.setup).words)
     new_words = texts_of(Draft(written.of(practice.written), changed, practice.setup).words)
     before = samples.plain_distance(old_words, wanted)
@@ -196,7 +192,7 @@ fn expect_places_fit(
 // shortest path leaves those, so a passage's errors can be counted by themselves.
 test "the places agree with a plain count of each passage's errors" (drawn: Passages) {
   var personal = dictionary.parse(samples.entries), pressed = "", text = ""
-  var passages = List<Passage>(), entries = Set<NewEntry>()
+  var fenced = List<Fenced>(), entries = Set<NewEntry>()
   for at, (strokes, final_words) in drawn {
     fences = ["STKPW-F", "STKPW-L"].map(chord => "{chord}{["T", "S", "D", "Z"][at]}")
     runs = fences.map(chord => List.filled_by(8, n => "{chord.lower_ascii()}{n}").join(" "))
@@ -209,7 +205,7 @@ test "the places agree with a plain count of each passage's errors" (drawn: Pass
     pressed.add("{fences[0]} {samples.chord_text(said)} {fences[1]} ")
     wanted = "{runs[0]} {samples.final_text(final_words)} {runs[1]} "
     text.add(wanted)
-    passages.push(Passage {
+    fenced.push(Fenced {
       written: Span(start, pressed.words().count()),
       wanted: texts_of(words.split(wanted)),
     })
@@ -221,8 +217,8 @@ test "the places agree with a plain count of each passage's errors" (drawn: Pass
     }
   }
 
-  practice = Session(chords.parse_file(pressed), personal, text)
-  for entry in entries { expect_places_fit(entry, practice, personal, passages) }
+  found = Analysis(chords.parse_file(pressed), personal, text)
+  for entry in entries { expect_places_fit(entry, found, fenced) }
 }
 
 test "each try of a drill that's fixed or damaged is a place" {

@@ -39,24 +39,26 @@ spec fn numbers_match(
 
 proof fn numbers_stand_for_items(
   draft_words: [Word],
+  final_words: [Word],
   drafted: Counted,
   corrected: Counted,
   session: Session,
   steno_numbers: Map<List<Text>, Size>,
 ) {
   require are_distinct(steno_numbers, session)
+  require every word in final_words { session.final_words.has(word) }
   require drafted.numbers.size == drafted.runs.size, corrected.numbers.size == corrected.runs.size
   require every at, run in drafted.runs {
     is_numbered(draft_words, run, drafted.numbers[at], session, steno_numbers)
   }
 
   require every at, run in corrected.runs {
-    is_numbered(session.final_words, run, corrected.numbers[at], session, steno_numbers)
+    is_numbered(final_words, run, corrected.numbers[at], session, steno_numbers)
   }
 
   claim numbers_match(
     items(draft_words, drafted.runs),
-    items(session.final_words, corrected.runs),
+    items(final_words, corrected.runs),
     drafted,
     corrected,
   )

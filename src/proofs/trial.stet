@@ -1,12 +1,6 @@
 // Why looking between neighboring meetings misses no damage. None of this is compiled.
 part of trial
 
-spec fn is_in_order(points: [Checkpoint]) -> Bool {
-  every j in 0..points.size {
-    every i in 0..j { points[i].is_up_to(points[j]) }
-  }
-}
-
 spec fn are_all_meetings(points: [Meeting], before: [Checkpoint], after: [Checkpoint]) -> Bool {
   is_in_order(before)
     and is_in_order(after)
@@ -20,12 +14,22 @@ spec fn is_listed_if_damaged(
   start: Meeting,
   end: Meeting,
   damaged: [Place],
-  session: Session,
-  before: Comparison,
+  found: Analysis,
   after: Comparison,
 ) -> Bool {
-  (added_errors(start, end) <= 0 and not loses_word(start, end, session, before, after))
-    or any place in damaged { is_at(place, start, end) }
+  (added_errors(start, end) <= 0 and not loses_word_between(start, end, found, after))
+    or has_place_in(damaged, start.before.chords, end.before.chords)
+}
+
+spec fn are_listed(
+  points: [Meeting],
+  damaged: [Place],
+  found: Analysis,
+  after: Comparison,
+) -> Bool {
+  every at in 1..points.size {
+    is_listed_if_damaged(points[at - 1], points[at], damaged, found, after)
+  }
 }
 
 // A point of one path meets the other path at most once.
@@ -34,43 +38,65 @@ proof fn same_meeting(first: Meeting, second: Meeting, before: [Checkpoint], aft
   claim first.before != second.before or first == second
 }
 
+// Errors can't rise over several passages and not in any one of them.
+proof fn rise_is_listed(
+  points: [Meeting],
+  i: Int,
+  j: Int,
+  damaged: [Place],
+  found: Analysis,
+  after: Comparison,
+) {
+  require are_all_meetings(points, found.cuts, after.checkpoints), 0 <= i <= j < points.size
+  require are_listed(points, damaged, found, after)
+  decreases j
+  claim added_errors(points[i], points[j]) <= 0
+    or has_place_in(damaged, points[i].before.chords, points[j].before.chords)
+
+  if i < j { rise_is_listed(points, i, j - 1, damaged, found, after) }
+}
+
+proof fn harm_is_listed(
+  points: [Meeting],
+  i: Int,
+  j: Int,
+  damaged: [Place],
+  found: Analysis,
+  after: Comparison,
+) {
+  require are_all_meetings(points, found.cuts, after.checkpoints)
+  require 0 <= i < points.size, 0 <= j < points.size
+  require are_listed(points, damaged, found, after)
+  claim if is_harmed(points[i], points[j], found, after) {
+    has_place_in(damaged, points[i].before.chords, points[j].before.chords)
+  }
+
+  if is_harmed(points[i], points[j], found, after) {
+    same_meeting(points[i], points[j], found.cuts, after.checkpoints)
+    prove i < j
+    rise_is_listed(points, i, j, damaged, found, after)
+    prove added_errors(points[i], points[j]) > 0
+      or every k in i..j { points[k] == points[i] or points[k] == points[j] }
+  }
+}
+
 proof fn neighbors_suffice(
   points: [Meeting],
   damaged: [Place],
-  session: Session,
-  before: Comparison,
+  found: Analysis,
   after: Comparison,
 ) {
-  require are_all_meetings(points, before.checkpoints, after.checkpoints)
-  require every at in 1..points.size {
-    is_listed_if_damaged(points[at - 1], points[at], damaged, session, before, after)
-  }
-
-  claim lists_damage(damaged, session, before, after)
+  require are_all_meetings(points, found.cuts, after.checkpoints)
+  require are_listed(points, damaged, found, after)
+  claim lists_damage(damaged, found, after)
 
   prove every j, end in points {
     every i, start in points {
-      if precedes(start, end) {
-        i < j
-          and (added_errors(start, end) <= 0 or any place in damaged {
-            start.before.chords <= place.written.start
-              and place.written.end <= end.before.chords
-              and place.times >= 1
-          })
+      if is_harmed(start, end, found, after) {
+        has_place_in(damaged, start.before.chords, end.before.chords)
       }
     }
   } by {
-    same_meeting(start, end, before.checkpoints, after.checkpoints)
-  }
-
-  prove every j, end in points {
-    every i, start in points {
-      if precedes(start, end)
-          and every point in points { not (precedes(start, point) and precedes(point, end)) } {
-        is_listed_if_damaged(start, end, damaged, session, before, after)
-      }
-    }
-  } by {
-    prove i < j
+    harm_is_listed(points, i, j, damaged, found, after)
   }
 }
