@@ -248,3 +248,15 @@ test "an entry that starts with a full stop gives no capital to a word that has 
   expect suggested("SAT TP-PL KAT STOP TP-PL KAT", "sat. cat's paw stop. cat's paw")
     == [`TP-PL/KAT={.}{}cat's paw +2 -0`]
 }
+
+// Choosing among n entries does this n times, so it mustn't copy them all for each one that it
+// adds.
+test "many entries are tried together in little time" {
+  set_time_limit(20s)
+  trials = List.filled_by(60_000, at => {
+    outline = chords.parse_file("{at}".bytes.map(digit => "{Char(digit)}").join("/"))
+    Trial { entry: trial.NewEntry { outline, definition: "ox" }, errors: 0, fixed: [], damaged: [] }
+  })
+
+  expect errors_with(samples.analyze("5 9 9 9 9", "ox"), trials) == 0
+}
