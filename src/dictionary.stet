@@ -53,15 +53,16 @@ pub fn Dictionary.get(self, outline: [Chord]) -> read Entry? {
 pub fn Dictionary.has(self, outline: [Chord]) -> Bool { @get(outline) is not none }
 
 // Returns a dictionary with this entry added, or in place of the one for the same outline.
-pub fn Dictionary.with_entry(self, outline: [Chord], definition: Str) -> Dictionary {
+pub fn Dictionary.with_entry(take self, outline: [Chord], definition: Str) -> Dictionary {
   claim result.get(outline) is some(entry)
     and entry.definition == definition
     and entry.actions == markup.parse(definition)
-  claim every other: Outline { other == outline or result.get(other) == @get(other) }
+  claim every other: Outline {
+    other == outline or result.get(other) == (old self).get(other)
+  }
 
-  var changed = copy self
-  changed.added.put(outline, definition)
-  changed
+  @added.put(outline, definition)
+  self
 }
 
 // No outline that ends with this chord is longer than the result. It's 0 if no outline has it.
