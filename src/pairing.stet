@@ -58,22 +58,27 @@ type Search {
     and every column in @columns { column.band.end <= @session.final_words.size + 1 }
 
 // Says which units may have gone wrong. The list of edits may have charged a unit's error to the
-// next one, if it's a word that's missing at its end, or in a drill to any with the same chords.
+// next one, if it's a word that's missing at its end, or in a drill to any other try of it.
 fn suspects(session: Session, compared: Comparison) -> List<Bool> {
   proved require compared.is_of(session)
   claim result.size == compared.draft.units.size
 
   (units, points) = (compared.draft.units[..], compared.checkpoints[..])
   proof span.tiles_are_in_order(units.map(unit => unit.chords), 0, session.written.size)
-  var is_suspect = List.filled(units.size, false)
-  for at, unit in units {
-    if not compared.has_error(Span(at, at + 1)) and points[at + 2].lead() <= points[at + 1].lead() {
-      continue
-    }
+  outlines = units.map(unit => copy unit.chords.of(session.written))
+  var is_suspect = List.filled_by(units.size, at => {
+    compared.has_error(Span(at, at + 1)) or points[at + 2].lead() > points[at + 1].lead()
+  })
 
-    outline = unit.chords.of(session.written)
-    for other in max(at - max_drill, 0)..min(at + max_drill + 1, units.size) {
-      if units[other].chords.of(session.written) == outline { is_suspect[other] = true }
+  for at in 0..units.size {
+    for earlier in max(at - search_radius, 0)..at {
+      if is_suspect[earlier] and outlines[earlier] == outlines[at] { is_suspect[at] = true }
+    }
+  }
+
+  for at in reverse 0..units.size {
+    for earlier in max(at - search_radius, 0)..at {
+      if is_suspect[at] and outlines[earlier] == outlines[at] { is_suspect[earlier] = true }
     }
   }
 
