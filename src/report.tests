@@ -1,5 +1,6 @@
 // These tests read the printed report back, as a person would, and compare it with the inputs.
 import unicode
+import ./dictionary
 import ./draft { Draft }
 import ./samples
 import ./suggestions
@@ -185,4 +186,22 @@ test "a printed replacement quotes each use of the old entry, and each damaged p
   expect right.size == right_count
   expect passages_under("Damages:", printed) == right
   expect printed.contains("and damages {right_count}.")
+}
+
+// The report of a session in which the entry for KAT is wrong three times, and then used once more.
+fn report_after_kits(pressed: Str, text: Str, definition: Str = "cat") -> Text {
+  personal = dictionary.parse(samples.entries).with_entry(chords.parse_file("KAT"), definition)
+  found = Analysis(
+    chords.parse_file("KAT SAT KAT STOP KAT SEUR {pressed}"),
+    personal,
+    "kit sat kit stop kit sir{text}",
+  )
+
+  report = whole(found, suggestions.advise(found))
+  expect report.contains(`Replace "KAT": "kit"`)
+  report
+}
+
+test "an entry that only lacked a sentence's capital isn't said to be never right" {
+  expect not report_after_kits("KAT", ". Cat").contains("never right")
 }
