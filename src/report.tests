@@ -205,3 +205,23 @@ fn report_after_kits(pressed: Str, text: Str, definition: Str = "cat") -> Text {
 test "an entry that only lacked a sentence's capital isn't said to be never right" {
   expect not report_after_kits("KAT", ". Cat").contains("never right")
 }
+
+test "an old entry is said to be never right only if no final word came from it" {
+  (pressed, text) = each(
+    ("KAT", " kit"),
+    ("KAT", ""),
+    ("KAT", " cat"),
+    ("KAT", ". Cat"),
+    ("KAT", " CAT"),
+    ("KPA KAT", " cat"),
+    ("KAT -S", " cat"),
+    ("KAT -G", " cats"),
+    ("KAT -PBLG", " cats"),
+    ("KATS", " cat"),
+    ("RE KAT", " cat"),
+    ("KAT WAUL", " catwall"),
+    ("KAT TK-LS WAUL", " cat wall"),
+  )
+  expect report_after_kits(pressed, text).contains("never right")
+    == not text.lower_ascii().contains("cat")
+}
