@@ -127,16 +127,25 @@ fn fixed_lines(places: [Place], session: Session) -> List<Text> {
   lines
 }
 
+// Whether a corrected row has just one entry, whose letters the proofreader didn't keep.
+fn blames_one_entry(row: Row, found: Analysis) -> Bool {
+  drafted = words.letters(row.draft_words.of(found.compared.draft.words))
+  if words.letters(row.final_words.of(found.session.final_words)).contains(drafted) { return false }
+  found.compared.draft.translations_in(row.written) is [only] and only.source is :entry
+}
+
 fn replaced_text(replaced: Replaced, found: Analysis) -> Text {
   claim quotes_rows(result, replaced, found)
 
   subject = "The old entry, {json.quote(replaced.definition)},"
   right = replaced.right_rows.map(at => row_line(found.rows[at], found))
   corrected = replaced.corrected_rows.map(at => row_line(found.rows[at], found))
-  right_text = if right.is_empty() {
+  right_text = if not right.is_empty() {
+    section("{subject} was right in {counted(right.size, "passage")}", right)
+  } else if replaced.corrected_rows.all(at => blames_one_entry(found.rows[at], found)) {
     "   {subject} was never right in this session.\n"
   } else {
-    section("{subject} was right in {counted(right.size, "passage")}", right)
+    "   {subject} may have been right within a correction.\n"
   }
 
   right_text + section("It was part of {counted(corrected.size, "correction")}", corrected)
