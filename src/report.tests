@@ -225,3 +225,8 @@ test "an old entry is said to be never right only if no final word came from it"
   expect report_after_kits(pressed, text).contains("never right")
     == not text.lower_ascii().contains("cat")
 }
+
+test "an old entry is quoted with nothing in it that a terminal would act on" {
+  report = report_after_kits("", "", "cat{each("\u{1b}", "\u{7f}", "\u{9b}", "\u{202e}")}")
+  expect report.char_list().all(c => c == '\n' or not c.is_unsafe_to_print())
+}
