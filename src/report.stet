@@ -1,5 +1,6 @@
 // The text that the program prints.
 import json
+import printf
 import ./alignment { Row }
 import ./analysis { Analysis }
 import ./causes { Cause }
@@ -137,7 +138,7 @@ fn blames_one_entry(row: Row, found: Analysis) -> Bool {
 fn replaced_text(replaced: Replaced, found: Analysis) -> Text {
   claim quotes_rows(result, replaced, found)
 
-  subject = "The old entry, {json.quote(replaced.definition)},"
+  subject = "The old entry, {printf.replace_control_chars(json.quote(replaced.definition))},"
   right = replaced.right_rows.map(at => row_line(found.rows[at], found))
   corrected = replaced.corrected_rows.map(at => row_line(found.rows[at], found))
   right_text = if not right.is_empty() {
