@@ -230,3 +230,9 @@ test "an old entry is quoted with nothing in it that a terminal would act on" {
   report = report_after_kits("", "", "cat{each("\u{1b}", "\u{7f}", "\u{9b}", "\u{202e}")}")
   expect report.char_list().all(c => c == '\n' or not c.is_unsafe_to_print())
 }
+
+test "raw steno that was left in the text is one final word in the summary" {
+  steno = each("KA*R", "#KRUB", "#KR*E", "*E", "TKPWHR")
+  expect summary(samples.analyze("{steno} SAT", "{steno} sat")).contains(", 2 final words\n")
+  expect summary(samples.analyze(steno, "{steno} * #")).contains(", 3 final words\n")
+}
