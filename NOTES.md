@@ -23,7 +23,7 @@
 - If two entries have the same keys, the last wins. One whose outline isn't steno is skipped, with a warning.
 - `{#Return}` and `{#Tab}` separate words. Other commands, such as `{MODE:CAPS}` and `{*?}`, write nothing, and get a warning if the session uses them.
 - Each punctuation mark counts as a word, and so does `--`. Hyphens and apostrophes belong to their word. Line breaks, spaces around punctuation, curly quotes and the encoding of accents make no difference.
-- When errors are counted, raw steno is one word, together with any affix. So is any text that spells one of the session's chords, even a chord that has an entry. The summary's number of final words still counts each `*` and `#` as a mark.
+- When words and errors are counted, raw steno is one word, together with any affix. So is any text that spells one of the session's chords, even a chord that has an entry.
 - The translation starts with a capital if the final text does. Where a suffix could be spelled two ways, as in "admitted" and "visited", a spelling that's in the final text wins.
 - A slip or a division is looked for across at most five translated words or phrases. A division spans at most 8 chords, and a slip 24. If both would explain a correction, it's a division.
 - A cell of the table wraps at 26 columns. A longer word is never cut, and the cells after it start on the next line, under their own headings.

@@ -57,10 +57,11 @@ fn alignment_table(found: Analysis) -> Text {
 fn counted(count: Int, noun: Str) -> Text { "{count} {noun}{if count == 1 { "" } else { "s" }}" }
 
 fn summary(found: Analysis) -> Text {
-  Session { pressed, written, final_words, .. } = found.session
+  Session { pressed, written, .. } = found.session
+  end = found.compared.checkpoints[found.compared.checkpoints.size - 1]
   corrections = found.rows.count(row => row.verdict is :corrected(_))
   var text = "{counted(pressed.size, "chord")} ({pressed.size - written.size} erased or erasing), "
-  text.add("{counted(final_words.size, "final word")}\n")
+  text.add("{counted(end.final_items, "final word")}\n")
   text.add("{counted(found.compared.errors, "error")} in {counted(corrections, "correction")}\n")
   for cause in Cause.all {
     count = found.rows.count(row => row.verdict is :corrected(finding) and finding.cause == cause)
