@@ -4,7 +4,10 @@
 - SPEC.md names no file formats or steno theory. The program follows Plover's: English steno order, one JSON dictionary, and `*` to erase. A dictionary in RTF/CRE has to be converted first.
 - SPEC.md doesn't say what an error is. Here it's a word or punctuation mark that has to be added, removed or replaced to turn the translation into the final text, by the shortest way. Capitals count.
 - SPEC.md doesn't say how often a problem has to repeat. Here a suggestion has to fix two places.
-- SPEC.md doesn't say what a place is. A passage that holds both fixes and damage is quoted whole, and counts as one damaged place however many of its tries are damaged. Should it be split?
+- Spaces around punctuation aren't errors. So the point of "1.5" may be suggested as `{.}`, and a percent sign as `%`, which steno software would write as "1. 5" and "1 %". Should spacing count, so that entries get their joins?
+- A word processor's "—" isn't the same as `--`, and is an error. Should it be the same, as curly quotes are?
+- `{<}` puts only the next entry's first word in capitals, so a suffix after it gives "CATs". Plover may carry the capitals on to the suffix. Should this?
+- Damage is listed for each suggestion by itself. Several together may do other damage, and only their total of errors is shown. Should it be listed too?
 - A speaker's name is only words in capitals, so "JUROR 3:" and "MR. McDONALD:" don't get their colon. Should they?
 
 ## Rules that must always hold
@@ -21,14 +24,17 @@
 - An entry of `=undo` makes its chord an eraser, and any other entry for `*` stops it from being one. An eraser with nothing left to erase does nothing.
 - The longest entry wins, but never takes part of an earlier one. A chord with no entry may have -Z, -D, -S or -G folded in as a suffix. Otherwise it writes its digits or its raw steno.
 - If two entries have the same keys, the last wins. One whose outline isn't steno is skipped, with a warning.
-- `{#Return}` and `{#Tab}` separate words. Other commands, such as `{MODE:CAPS}` and `{*?}`, write nothing, and get a warning if the session uses them.
-- Each punctuation mark counts as a word, and so does `--`. Hyphens and apostrophes belong to their word. Line breaks, spaces around punctuation, curly quotes and the encoding of accents make no difference.
+- `{#Return}`, `{#Tab}` and a line break or tab in an entry separate words, even between joins. Other commands, such as `{MODE:CAPS}` and `{*?}`, write nothing, and get a warning if the session uses them.
+- Each punctuation mark counts as a word, and so does `--`. Hyphens and apostrophes belong to their word. The hyphen of raw steno such as `-T` makes no dash with one before it. Line breaks, spaces around punctuation, curly quotes and the encoding of accents make no difference.
 - When words and errors are counted, raw steno is one word, together with any affix. So is any text that spells one of the session's chords, even a chord that has an entry.
 - The translation starts with a capital if the final text does. Where a suffix could be spelled two ways, as in "admitted" and "visited", a spelling that's in the final text wins.
 - A slip or a division is looked for across at most five translated words or phrases. A division spans at most 8 chords, and a slip 24. If both would explain a correction, it's a division.
+- A drill's tries are each set beside their own words, up to about 200 translated words in a row. If some tries are right and the others are a missing entry with fewer or more words, the wrong ones may be shared out unevenly between the right ones.
+- A mark beside a wrong word is a correction of its own, unless that word's entry wrote it.
 - A cell of the table wraps at 26 columns. A longer word is never cut, and the cells after it start on the next line, under their own headings.
 - A place is fixed if it has fewer errors with the entry, and damaged if it has more. Only the first three fixed places are quoted.
-- A fix and damage that are side by side, as in a drill, may come out as one passage. So a passage also counts as one damaged place if it loses a word that it had right, or if the entry is used there more than once and gives it its first wrong word. It can then be in both lists.
+- A place is also damaged if it loses a word that it had right, so it can be in both lists. Where an entry is used several times in a row, each use is judged against the final words that the table has beside it.
+- An old entry is called "never right" only if each of its rows has no other entry, and the final words there don't keep its letters.
 - An entry whose stop comes before a word in small letters cancels the capital, as in `{.}{}com`.
 - A suggestion may take in a neighboring word, as "their own" does. Suggestions are ordered by places fixed less twice the places damaged, and one that adds nothing to the others is left out.
 - A speaker's name doesn't reach back past a full stop or a "Q." that has its own chord, nor into capitals that were translated rightly in the middle of a sentence, as in "the U.S. THE COURT:". A chord before it that writes only punctuation or a new line stays out of its entry.
