@@ -29,7 +29,7 @@
 - When words and errors are counted, raw steno is one word, together with any affix. So is any text that spells one of the session's chords, even a chord that has an entry.
 - The translation starts with a capital if the final text does. Where a suffix could be spelled two ways, as in "admitted" and "visited", a spelling that's in the final text wins.
 - A slip or a division is looked for across at most five translated words or phrases. A division spans at most 8 chords, and a slip 24. If both would explain a correction, it's a division.
-- A drill's tries are each set beside their own words, up to about 200 translated words in a row. If some tries are right and the others are a missing entry with fewer or more words, the wrong ones may be shared out unevenly between the right ones.
+- A drill's tries are each set beside their own words, up to about 200 tries in a row. If some tries are right and the others are a missing entry with fewer or more words, the wrong ones may be shared out unevenly between the right ones.
 - A mark beside a wrong word is a correction of its own, unless that word's entry wrote it.
 - A cell of the table wraps at 26 columns. A longer word is never cut, and the cells after it start on the next line, under their own headings.
 - A place is fixed if it has fewer errors with the entry, and damaged if it has more. Only the first three fixed places are quoted.

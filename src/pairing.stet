@@ -14,7 +14,7 @@ import ./span { Span }
 import ./translation
 import ./words
 
-const search_radius = 6  // How many units the pairing may stray from the shortest list of edits.
+const search_radius = 6  // How many units the pairing may always stray from the list of edits.
 const max_drill = 200    // How many units away an equally short list may have put an edit.
 const max_units = 5      // The most units that one slip or division is taken to have broken into.
 

@@ -228,8 +228,7 @@ fn place_at(passage: Passage, times: Size, found: Analysis, after: Comparison) -
   }
 }
 
-// Whether this is the earlier trial with more places: damaged ones within the passage, and fixed
-// ones.
+// Whether this only adds to the earlier trial: damage in the passage, and places that are fixed.
 spec fn Trial.follows(
   self,
   earlier: Trial,
