@@ -89,11 +89,6 @@ fn without_outer_marks(pair: Pair, session: Session, compared: Comparison) -> Pa
   last = corrected.find_last_where(word => not word.is_punctuation()) else first
   (marks_before, marks_after) = (corrected[..first], corrected[last + 1..])
 
-  proof span.tiles_are_in_order(
-    compared.draft.units.map(unit => unit.words),
-    0,
-    compared.draft.words.size,
-  )
   drafted =
     pair.units.of(compared.draft.units).map(unit => copy unit.words.of(compared.draft.words))
   var start = 0, end = drafted.size

@@ -62,7 +62,6 @@ pub fn Draft.joined(self, units: Span) -> Unit {
   require units.start < units.end <= @units.size
   claim result.chords.start < result.chords.end <= @chord_count and result.words.end <= @words.size
 
-  proof span.tiles_are_in_order(@units.map(unit => unit.words), 0, @words.size)
   (first, last) = (@units[units.start], @units[units.end - 1])
   Unit {
     chords: Span(first.chords.start, last.chords.end),

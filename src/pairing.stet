@@ -64,7 +64,6 @@ fn suspects(session: Session, compared: Comparison) -> List<Bool> {
   claim result.size == compared.draft.units.size
 
   (units, points) = (compared.draft.units[..], compared.checkpoints[..])
-  proof span.tiles_are_in_order(units.map(unit => unit.chords), 0, session.written.size)
   outlines = units.map(unit => copy unit.chords.of(session.written))
   var is_suspect = List.filled_by(units.size, at => {
     compared.has_error(Span(at, at + 1)) or points[at + 2].lead() > points[at + 1].lead()

@@ -271,11 +271,7 @@ fn Trial.add_tries(edit self, drill: Passage, change: Int, found: Analysis, afte
   claim (change <= 0 and not loses_word(drill, found, after)) or @damaged.size > (old @damaged).size
 
   listed = @damaged.size
-  for one in drill.tries(found, after) {
-    invariant @follows(old self, drill, found, after)
-
-    @add(one, one.added_errors(found, after), found, after)
-  }
+  for one in drill.tries(found, after) { @add(one, one.added_errors(found, after), found, after) }
 
   if @damaged.size == listed and (change > 0 or is_word_lost(drill, found, after)) {
     @damaged.push(place_at(drill, 1, found, after))
@@ -290,9 +286,6 @@ fn judge(entry: NewEntry, found: Analysis, after: Comparison) -> Trial {
   points = meetings(found.cuts, after.checkpoints)
   var tried = Trial { entry, errors: after.errors, fixed: [], damaged: [] }
   for at in 1..points.size {
-    invariant tried.entry == entry and tried.errors == after.errors
-    invariant are_fixed(tried.fixed, found, after)
-
     // This covers longer passages too, since errors can't rise over several and not in any one.
     invariant every done in 1..at {
       is_listed_if_damaged(points[done - 1], points[done], tried.damaged, found, after)

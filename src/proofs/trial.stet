@@ -73,8 +73,9 @@ proof fn harm_is_listed(
 
   if is_harmed(points[i], points[j], found, after) {
     same_meeting(points[i], points[j], found.cuts, after.checkpoints)
-    prove i < j
     rise_is_listed(points, i, j, damaged, found, after)
+
+    // A smallest passage lies between neighbors.
     prove added_errors(points[i], points[j]) > 0
       or every k in i..j { points[k] == points[i] or points[k] == points[j] }
   }
