@@ -1,14 +1,7 @@
 # Notes
 
 ## Open questions
-- SPEC.md names no file formats or steno theory. The program follows Plover's: English steno order, one JSON dictionary, and `*` to erase. A dictionary in RTF/CRE has to be converted first.
-- SPEC.md doesn't say what an error is. Here it's a word or punctuation mark that has to be added, removed or replaced to turn the translation into the final text, by the shortest way. Capitals count.
-- SPEC.md doesn't say how often a problem has to repeat. Here a suggestion has to fix two places.
-- Spaces around punctuation aren't errors. So the point of "1.5" may be suggested as `{.}`, and a percent sign as `%`, which steno software would write as "1. 5" and "1 %". Should spacing count, so that entries get their joins?
-- A word processor's "—" isn't the same as `--`, and is an error. Should it be the same, as curly quotes are?
-- `{<}` puts only the next entry's first word in capitals, so a suffix after it gives "CATs". Plover may carry the capitals on to the suffix. Should this?
-- Damage is listed for each suggestion by itself. Several together may do other damage, and only their total of errors is shown. Should it be listed too?
-- A speaker's name is only words in capitals, so "JUROR 3:" and "MR. McDONALD:" don't get their colon. Should they?
+None.
 
 ## Rules that must always hold
 1. Every chord that I wrote, erased or not, and every word of my final text appears once in the alignment, in order.
@@ -19,13 +12,19 @@
 6. My files are never changed.
 7. An untranslated chord that stands for one word is one error, whichever keys are in it.
 8. A suggested entry spells each word as my final text does. The only difference allowed is a small first letter, on a word that has no other capital.
+9. How my word processor spells a dash never changes the report.
 
 ## Other rules
+- The files and the steno theory are Plover's. A dictionary in RTF/CRE has to be converted first.
+- Errors are counted by the shortest way to turn the translation into the final text. Capitals count.
+- A suggestion has to fix two places.
 - An entry of `=undo` makes its chord an eraser, and any other entry for `*` stops it from being one. An eraser with nothing left to erase does nothing.
 - The longest entry wins, but never takes part of an earlier one. A chord with no entry may have -Z, -D, -S or -G folded in as a suffix. Otherwise it writes its digits or its raw steno.
 - If two entries have the same keys, the last wins. One whose outline isn't steno is skipped, with a warning.
 - `{#Return}`, `{#Tab}` and a line break or tab in an entry separate words, even between joins. Other commands, such as `{MODE:CAPS}` and `{*?}`, write nothing, and get a warning if the session uses them.
 - Each punctuation mark counts as a word, and so does `--`. Hyphens and apostrophes belong to their word. The hyphen of raw steno such as `-T` makes no dash with one before it. Line breaks, spaces around punctuation, curly quotes and the encoding of accents make no difference.
+- "—" and "–" are the same word as `--`, in the final text and in entries. The report shows them as `--`, even where it quotes an old entry.
+- `{<}` puts the whole next word in capitals, with its prefixes and suffixes, folded or not, and whatever else is joined into it. Suffixes are spelled by the usual rules. A space or a dash ends the word, and so does a mark that's joined on after it.
 - When words and errors are counted, raw steno is one word, together with any affix. So is any text that spells one of the session's chords, even a chord that has an entry.
 - The translation starts with a capital if the final text does. Where a suffix could be spelled two ways, as in "admitted" and "visited", a spelling that's in the final text wins.
 - A slip or a division is looked for across at most five translated words or phrases. A division spans at most 8 chords, and a slip 24. If both would explain a correction, it's a division.
