@@ -380,6 +380,30 @@ test "a comma that was added after a name stays out of its entry" with scenarios
     """)
 }
 
+test "a word processor's dashes are the same as two hyphens" with scenarios {
+  pressed = "HE SAT TKARB HE SAU TKARB SHE WAS TKARB"
+  entries = `{"HE": "he", "SHE": "she", "SAT": "sat", "SAU": "saw", "WAS": "was", "TKARB": "--"}`
+  text = "He sat—he saw – she was --\n"
+  expect_report(pressed, entries, text, """
+    No.  Chords  Translation  Final text  Correction
+    1    HE      He           He
+    2    SAT     sat          sat
+    3    TKARB   --           --
+    4    HE      he           he
+    5    SAU     saw          saw
+    6    TKARB   --           --
+    7    SHE     she          she
+    8    WAS     was          was
+    9    TKARB   --           --
+
+    9 chords (0 erased or erasing), 9 final words
+    0 errors in 0 corrections
+
+    No entries to suggest.
+
+    """)
+}
+
 // Runs the tool with these entries pasted at the end of the dictionary, and reads its error count.
 fn errors_with(entries: [Text]) -> Int {
   original = samples.entries.utf8_lossy()

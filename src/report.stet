@@ -139,7 +139,8 @@ fn blames_one_entry(row: Row, found: Analysis) -> Bool {
 fn replaced_text(replaced: Replaced, found: Analysis) -> Text {
   claim quotes_rows(result, replaced, found)
 
-  subject = "The old entry, {printf.replace_control_chars(json.quote(replaced.definition))},"
+  quoted = json.quote(words.with_typed_dashes(replaced.definition))
+  subject = "The old entry, {printf.replace_control_chars(quoted)},"
   right = replaced.right_rows.map(at => row_line(found.rows[at], found))
   corrected = replaced.corrected_rows.map(at => row_line(found.rows[at], found))
   right_text = if not right.is_empty() {

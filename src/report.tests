@@ -236,3 +236,41 @@ test "raw steno that was left in the text is one final word in the summary" {
   expect summary(samples.analyze("{steno} SAT", "{steno} sat")).contains(", 2 final words\n")
   expect summary(samples.analyze(steno, "{steno} * #")).contains(", 3 final words\n")
 }
+
+// Bits of an entry or a final text. "_" stands for a dash.
+table Scrap | text: Str {
+  dash      | "_"
+  word      | "kit"
+  space     | " "
+  hyphen    | "-"
+  quote     | `"`
+  accent    | "\u{301}"
+  steno     | "KA*R"
+  joined    | `{^_^}`
+}
+
+type Scraps = List<Scrap> where it.size <= 4
+
+fn report_with_dash(dash: Str, entry: [Scrap], said: [Scrap], strokes: [samples.Stroke]) -> Text {
+  [definition, phrase] = [entry, said].map(scraps => {
+    scraps.map(scrap => scrap.text).join("").replace("_", dash)
+  }) else panic("there are two texts")
+
+  personal = dictionary.parse(samples.entries).with_entry(chords.parse_file("KAT"), definition)
+  pressed = "SAT KAT STOP KA*R {samples.chord_text(strokes.first_items(3))} SEUR ".repeat(2)
+  found = Analysis(chords.parse_file(pressed), personal, "sat {phrase} stop{dash}sir ".repeat(2))
+  whole(found, suggestions.advise(found))
+}
+
+test "how a dash is spelled never changes the report" (
+  entry: Scraps,
+  said: Scraps,
+  strokes: List<samples.Stroke>,
+) {
+  typed = report_with_dash("--", entry, said, strokes)
+  for dash in ["—", "–"] { expect report_with_dash(dash, entry, said, strokes) == typed }
+}
+
+test "an old entry's dash is quoted as two hyphens" {
+  expect report_after_kits("", "", "cat{each("—", "–")}").contains(`The old entry, "cat--",`)
+}

@@ -10,12 +10,15 @@ pub spec fn is_unbroken(text: [u8]) -> Bool {
   (every byte in text { '!' <= byte <= '~' }) and text.count_of('-') <= 1
 }
 
-// Removes the differences that a word processor adds: curly quotes, and how accents are encoded.
+pub fn with_typed_dashes(text: Str) -> Text { text.replace("—", "--").replace("–", "--") }
+
+// Removes the differences that a word processor adds: curly quotes, long dashes, and how accents
+// are encoded.
 pub fn unify(text: Str) -> Text {
   claim if is_unbroken(text) { result == text }
 
   if text.is_ascii() { return text }
-  composed = unicode.nfc(text)
+  composed = with_typed_dashes(unicode.nfc(text))
   composed.replace("‘", "'").replace("’", "'").replace("“", "\"").replace("”", "\"")
 }
 

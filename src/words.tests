@@ -3,7 +3,7 @@ fn texts(text: Str) -> List<Text> { split(text).map(word => word.text) }
 test "each punctuation mark is a word, but hyphens and apostrophes stay in theirs" {
   expect texts("Q. Isn't it well-known?!") == ["Q", ".", "Isn't", "it", "well-known", "?", "!"]
   expect texts("I--well -- no") == ["I", "--", "well", "--", "no"]
-  expect texts("naïve—café") == ["naïve", "—", "café"]
+  expect texts("naïve—café") == ["naïve", "--", "café"]
 }
 
 test "curly quotes and combining accents don't make a word different" {
