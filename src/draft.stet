@@ -83,6 +83,7 @@ type Writer {
   joins_next: Bool = false,
   follows_glue: Bool = false,
   follows_steno: Bool = false,
+  is_in_capitals: Bool = false,  // The word that's being written is all in capitals, to its end.
   next_case: Case? = none,
 }
   claim cover(@units, last_of(@units).chords.end, @words.size)
@@ -134,13 +135,18 @@ fn split_last_word(text: Str) -> (Str, Str) {
   (text[..text.size - last.size], last)
 }
 
+// Returns the text as far as a space or a dash.
+fn first_word(text: Str) -> Str {
+  unicode.split_prefix_where(text, c => not c.is_space()).0.cut_text("--").0
+}
+
 fn with_case(text: Str, case: Case) -> Text {
   match case {
     :capitalized => words.with_first_letter(text, c => unicode.title_char(c))
     :lower => words.with_first_letter(text, c => unicode.lower_char(c))
     :upper => {
-      (first, rest) = unicode.split_prefix_where(text, c => not c.is_space())
-      "{unicode.upper(first)}{rest}"
+      first = first_word(text)
+      "{unicode.upper(first)}{text[first.size..]}"
     }
   }
 }
@@ -156,7 +162,15 @@ fn Writer.change_last_word(edit self, change: fn(Str) -> Text) {
 
 fn Writer.add_suffixes(edit self) {
   if @pending_suffixes.is_empty() { return }
-  spelled = orthography.add_suffixes(split_last_word(@pending).1, @pending_suffixes, @known)
+  stem = split_last_word(@pending).1
+  var spelled = orthography.add_suffixes(stem, @pending_suffixes, @known)
+
+  // The rules are written for small letters, so an ending gets its capitals afterward.
+  if @is_in_capitals {
+    kept = spelled.bytes.common_prefix(stem).size
+    spelled = "{spelled[..kept]}{spelled[kept..].upper_ascii()}"
+  }
+
   @change_last_word(_ => spelled)
   @pending_suffixes.clear()
 }
@@ -177,12 +191,20 @@ fn Writer.write(edit self, piece: Piece, chords: Span) {
   @follows_glue = piece.is_glue
   if piece.text.is_empty() { return }
 
-  case = if piece.passes_case { none } else { @next_case.take() }
-  text = if case is some(due) { with_case(piece.text, due) } else { piece.text }
-
   continues_word = joins and @continues_word(piece)
   is_suffix = continues_word and piece.is_suffix
-  if not is_suffix { @add_suffixes() }
+
+  var case = if piece.passes_case { none } else { @next_case.take() }
+  if @is_in_capitals and (continues_word or piece.is_suffix) { case = :upper }
+  is_upper = case is some(:upper)
+  text = if case is some(due) and not (is_upper and is_suffix) {
+    with_case(piece.text, due)
+  } else {
+    piece.text
+  }
+
+  if not is_suffix or is_upper != @is_in_capitals { @add_suffixes() }
+  @is_in_capitals = is_upper and first_word(text) == text
 
   if @pending_end <= chords.start and not continues_word {
     is_attached = joins and @pending.trim_end().size == @pending.size

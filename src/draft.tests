@@ -26,6 +26,48 @@ test "chords are written as Plover writes them" {
   expect words.join(draft_of(written).words) == expected
 }
 
+test "a word in capitals ends at a space, a dash or a mark, and starts no earlier than its chord" {
+  (definitions, expected) = each(
+    (`{<}well{^-^}known cat`, "WELL-KNOWN cat"),
+    (`{<}{&a}{&b}cat`, "AB cat"),
+    (`{<}{Mc^}{-|}donald cat`, "MCDONALD cat"),
+    (`{<}{~|"^}cat{^s}`, `"CATS`),
+    (`{<}U.S.{^'s}`, "U.S.'S"),
+    (`{<}stop{^ing the}cat`, "STOPPING the cat"),
+    (`{<}of the cat{^s}`, "OF the cats"),
+    (`{<}cat{^s}{#Return}sat`, "CATS sat"),
+    (`{<}cat{^s}{^/^}log{^s}`, "CATS/logs"),
+    (`{<}cat{^--^}log`, "CAT -- log"),
+    (`{<}cat{^-^}{^-^}log`, "CAT -- log"),
+    (`{<}cat--log{^s}`, "CAT -- logs"),
+    (`{re^}{<}stop{^s}`, "reSTOPS"),
+    (`stop{^ing}{<}{^s}`, "stoppingS"),
+  )
+  written = chords.parse_file("S")
+  personal = dictionary.parse(`{}`).with_entry(written, definitions)
+  expect words.join(Draft(written, personal, Setup {}).words) == expected
+}
+
+test "a word in capitals is spelled as it is in small letters, and the next word is unchanged" {
+  stem = each("stop", "party", "state", "box", "lie", "basic", "admit", "visit", "café", "McCoy")
+  personal = dictionary.parse(samples.entries)
+    .with_entry(chords.parse_file("KAT"), stem)
+    .with_entry(chords.parse_file("-D"), `{^ed}`)
+    .with_entry(chords.parse_file("HREU"), `{^ly}`)
+    .with_entry(chords.parse_file("AES"), `{^'s}`)
+  setup = Setup { known: Set.of(["admitted", "readmittedly"]) }
+  for prefixes in ["", "RE", "RE RE", "SAT TK-LS"] {
+    for word in ["KAT", "KATS", "KATD", "KA*R"] {
+      for suffixes in ["", "-S", "-G", "-D", "HREU", "AES", "-G -S", "-D HREU"] {
+        pressed = "{prefixes} {word} {suffixes}"
+        small = words.join(Draft(chords.parse_file(pressed), personal, setup).words)
+        capitals = Draft(chords.parse_file("KPA*L {pressed} RE STOP -S"), personal, setup)
+        expect words.join(capitals.words) == "{unicode.upper(small)} restops"
+      }
+    }
+  }
+}
+
 test "a unit is the fewest chords that write whole words" {
   expect units_of("RE STOP -G OFT TP-PL") == "3:restopping|1:of the|1:."
   expect units_of("KPA KAT HROG R-R SEUR KA*PD KPA") == "3:Catalog|3:Sir|1:"

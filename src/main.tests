@@ -404,6 +404,34 @@ test "a word processor's dashes are the same as two hyphens" with scenarios {
     """)
 }
 
+test "a word in capitals takes in its prefix and its suffix" with scenarios {
+  pressed = "KPA*L KAR -S SAT TP-PL HE WAS KPA*L STOP -G THR TP-PL KPA*L RE WRAOEUT T TP-PL"
+  entries = `{"KPA*L": "{<}", "KAR": "car", "-S": "{^s}", "SAT": "sat", "HE": "he", `
+    + `"WAS": "was", "STOP": "stop", "-G": "{^ing}", "THR": "there", "RE": "{re^}", `
+    + `"WRAOEUT": "write", "T": "it", "TP-PL": "{.}"}`
+  text = "CARS sat. He was STOPPING there. REWRITE it.\n"
+  expect_report(pressed, entries, text, """
+    No.  Chords            Translation  Final text  Correction
+    1    KPA*L KAR -S      CARS         CARS
+    4    SAT               sat          sat
+    5    TP-PL             .            .
+    6    HE                He           He
+    7    WAS               was          was
+    8    KPA*L STOP -G     STOPPING     STOPPING
+    11   THR               there        there
+    12   TP-PL             .            .
+    13   KPA*L RE WRAOEUT  REWRITE      REWRITE
+    16   T                 it           it
+    17   TP-PL             .            .
+
+    17 chords (0 erased or erasing), 11 final words
+    0 errors in 0 corrections
+
+    No entries to suggest.
+
+    """)
+}
+
 // Runs the tool with these entries pasted at the end of the dictionary, and reads its error count.
 fn errors_with(entries: [Text]) -> Int {
   original = samples.entries.utf8_lossy()
