@@ -432,6 +432,46 @@ test "a word in capitals takes in its prefix and its suffix" with scenarios {
     """)
 }
 
+test "an answer's chord gets its full stop, though an answer's first word was missed"
+    with scenarios {
+  pressed = "-FRPBLGT KWRE TP-PL -FRPBLGT SAT TP-PL -FRPBLGT PH*BG TKOPBL SAT TP-PL"
+  entries = `{"KWRE": "yes", "HE": "he", "SAT": "sat", "TP-PL": "{.}"}`
+  text = "A. Yes.\nA. He sat.\nA. McDonald sat.\n"
+  expect_report(pressed, entries, text, """
+    No.  Chords    Translation  Final text  Correction
+    1    -FRPBLGT  -FRPBLGT     A           missing entry
+                                .           dropped
+    2    KWRE      yes          Yes         capitals
+    3    TP-PL     .            .
+    4    -FRPBLGT  -FRPBLGT     A. He       missing entry
+    5    SAT       sat          sat
+    6    TP-PL     .            .
+    7    -FRPBLGT  -FRPBLGT     A           missing entry
+    8    PH*BG     PH*BG        .           missing entry
+    9    TKOPBL    TKOPBL       McDonald    missing entry
+    10   SAT       sat          sat
+    11   TP-PL     .            .
+
+    11 chords (0 erased or erasing), 14 final words
+    9 errors in 7 corrections
+      missing entry: 5
+      capitals: 1
+      dropped: 1
+
+    Suggested entries
+
+    1. Add "-FRPBLGT": "A\{.}"
+       Fixes 3 places and damages 1. Errors go from 9 to 4.
+       Fixes:
+         chord 1: [A. Yes]. A. He  ("-FRPBLGT yes" becomes "A. Yes")
+         chord 4: A. Yes. [A. He sat]. A. McDonald  ("-FRPBLGT sat" becomes "A. Sat")
+         chord 7: . He sat. [A.] McDonald sat.  ("-FRPBLGT PH*BG" becomes "A. PH*BG")
+       Damages:
+         chord 4: A. Yes. [A. He sat]. A. McDonald  ("-FRPBLGT sat" becomes "A. Sat")
+
+    """)
+}
+
 // Runs the tool with these entries pasted at the end of the dictionary, and reads its error count.
 fn errors_with(entries: [Text]) -> Int {
   original = samples.entries.utf8_lossy()
