@@ -239,6 +239,53 @@ test "a name that's also used in a sentence still gets its colon, if that leaves
   ) == [`TKPWHR=THE COURT:{-|} +3 -1`]  // The first "sat" gets a capital.
 }
 
+// What starts a speech: its chords, its text, and the entry that the first chord should have.
+table Label | pressed: Str        | text: Str    | definition: Str {
+  question  | "STPHAOFRPB"        | "Q."         | `Q{.}`
+  answer    | "STPHAOFRPB"        | "A."         | `A{.}`
+  court     | "STPHAOFRPB"        | "THE COURT:" | `THE COURT:{-|}`
+  titled    | "STPHAOFRPB"        | "MR. JONES:" | `MR. JONES:{-|}`
+  own_colon | "STPHAOFRPB KHR-PB" | "THE COURT:" | "THE COURT"
+}
+
+// How a speech goes on after its label.
+table Speech     | pressed: Str   | text: Str {
+  right          | "KWRE SEUR"    | "Yes sir"
+  number         | "12"           | "12"
+  missed_first   | "SAT"          | "He sat"
+  missed_second  | "THR"          | "There it"
+  slipped        | "KAPT SAT"     | "Cat sat"
+  extra_first    | "TO STOP"      | "Stop"
+  undefined      | "TKPWHR SAT"   | "Lee sat"
+  undefined_long | "PH*BG TKOPBL" | "McDonald"
+  undefined_wide | "SKWR*PB STOP" | "Jan de Vries stop"
+}
+
+fn expect_fewest_errors(label: Label, others: [Speech]) {
+  speeches = [Speech.right] + others + [Speech.number]
+  found = Analysis(
+    chords.parse_file(speeches.map(one => "{label.pressed} {one.pressed} TP-PL").join(" ")),
+    dictionary.parse(samples.entries).with_entry(chords.parse_file("KHR-PB"), `{:}{-|}`),
+    speeches.map(one => "{label.text} {one.text}.").join("\n"),
+  )
+
+  outline = chords.parse_file("STPHAOFRPB")
+  offered = advise(found).suggestions.first_where(one => one.trial.entry.outline == outline)?.trial
+    else panic("the speaker gets an entry")
+  parts = words.split(label.text).map(word => word.text)
+  for definition in parts + [label.definition] {
+    expect offered.errors <= trial.run(trial.NewEntry { outline, definition }, found).errors
+  }
+}
+
+test "whatever goes wrong in two speeches, no entry for a speaker's chord leaves fewer errors" {
+  expect_fewest_errors(each(Label.all), [each(Speech.all), each(Speech.all)])
+}
+
+test "nor does one whatever goes wrong in a longer deposition" (label: Label, drawn: List<Speech>) {
+  expect_fewest_errors(label, drawn.first_items(20))
+}
+
 test "words that aren't all in capitals don't get their colon" {
   expect suggested("TKPWHR KWRE TP-PL TKPWHR SAT", "Mr. Jones: yes. Mr. Jones: sat")
     == ["TKPWHR=Mr. Jones +2 -0"]
