@@ -2,7 +2,7 @@
 import unicode
 import ./alignment { Row }
 import ./analysis { Analysis }
-import ./chords { Chord }
+import ./chords { Chord, Outline }
 import ./markup
 import ./span { Span }
 import ./speakers
@@ -14,6 +14,9 @@ pub const min_places = 2
 
 // Enough for a correction and a neighbor on each side, as "their own" or "Yes, sir" need.
 const max_rows = 3
+
+// `speakers` has the outlines that were taken for a speaker's in any place.
+pub data Proposed { entries: List<NewEntry>, speakers: Set<Outline> }
 
 type Index {
   found: read Analysis,
@@ -118,8 +121,8 @@ fn definitions(phrase: Span, final_words: [Word], known: Set<Text>) -> List<Text
 }
 
 // Returns each entry once. Those that are made from fewer rows come first.
-pub fn propose(found: Analysis) -> List<NewEntry> {
-  claim every entry in result { spells_final_words(entry, found.session.final_words) }
+pub fn propose(found: Analysis) -> Proposed {
+  claim every entry in result.entries { spells_final_words(entry, found.session.final_words) }
 
   index = Index(found)
   var known = found.dictionary.vocabulary()
@@ -161,5 +164,8 @@ pub fn propose(found: Analysis) -> List<NewEntry> {
     }
   }
 
-  entries.keys()
+  Proposed {
+    entries: entries.keys(),
+    speakers: Set.of(speaker_at.map((_, entry) => entry.outline)),
+  }
 }

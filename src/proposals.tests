@@ -1,7 +1,7 @@
 import ./samples
 
 fn proposed(pressed: Str, text: Str) -> List<Text> {
-  propose(samples.analyze(pressed, text))
+  propose(samples.analyze(pressed, text)).entries
     .map(entry => "{chords.outline_text(entry.outline)}={entry.definition}")
 }
 

@@ -14,8 +14,6 @@ const capitalize_next = `{-|}`
 // A speaker's entry, and the rows of one place that it stands for.
 pub data Speaker { entry: NewEntry, rows: Span }
 
-pub fn is_speaker_entry(entry: NewEntry) -> Bool { entry.definition.ends_with(capitalize_next) }
-
 fn is_lettered(label: [Word]) -> Bool { words.join(label) is "Q." | "A." }
 
 // Whether the definition spells some of the final words, with or without a capital for the next.

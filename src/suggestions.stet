@@ -7,7 +7,6 @@ import ./comparison { Comparison }
 import ./dictionary { Dictionary }
 import ./proposals
 import ./span
-import ./speakers
 import ./trial { Trial }
 
 // An entry that a suggestion would replace, with the positions of all the rows that use it.
@@ -98,10 +97,11 @@ fn rank(tried: Trial, personal: Dictionary) -> (Int, Bool, Int) {
 }
 
 // Half of a speaker's entry fixes as many places as the whole, so there the errors have to decide.
-fn is_outdone(tried: Trial, trials: [Trial]) -> Bool {
-  rivals = trials.filter(other => other.entry.outline == tried.entry.outline)
-  rivals.any(other => speakers.is_speaker_entry(other.entry))
-    and rivals.any(other => other.errors < tried.errors)
+fn is_outdone(tried: Trial, trials: [Trial], speakers: Set<Outline>) -> Bool {
+  speakers.has(tried.entry.outline)
+    and trials.any(
+      other => other.entry.outline == tried.entry.outline and other.errors < tried.errors
+    )
 }
 
 // Returns the proposals that are worthwhile on their own, best first.
@@ -119,7 +119,8 @@ fn worthwhile_trials(found: Analysis) -> List<Trial> {
     }
   }
 
-  trials = cores.map(proposals.propose(found), entry => trial.run(entry, found))
+  proposed = proposals.propose(found)
+  trials = cores.map(proposed.entries, entry => trial.run(entry, found))
 
   // What follows only chooses among these, so each keeps what its trial found.
   prove every tried in trials {
@@ -132,7 +133,7 @@ fn worthwhile_trials(found: Analysis) -> List<Trial> {
 
   worthwhile = trials.filter(tried => is_worthwhile(tried, found.compared.errors))
   worthwhile
-    .filter(tried => not is_outdone(tried, worthwhile))
+    .filter(tried => not is_outdone(tried, worthwhile, proposed.speakers))
     .sorted_by(tried => rank(tried, found.dictionary))
 }
 
