@@ -261,29 +261,43 @@ table Speech     | pressed: Str   | text: Str {
   undefined_wide | "SKWR*PB STOP" | "Jan de Vries stop"
 }
 
-fn expect_fewest_errors(label: Label, others: [Speech]) {
+// With `is_first` unset, every one of the speaker's chords comes after a full stop.
+fn expect_fewest_errors(label: Label, others: [Speech], is_first: Bool) {
   speeches = [Speech.right] + others + [Speech.number]
+  pressed = speeches.map(one => "{label.pressed} {one.pressed} TP-PL").join(" ")
+  text = speeches.map(one => "{label.text} {one.text}.").join("\n")
   found = Analysis(
-    chords.parse_file(speeches.map(one => "{label.pressed} {one.pressed} TP-PL").join(" ")),
+    chords.parse_file(if is_first { pressed } else { "OEPB TP-PL {pressed}" }),
     dictionary.parse(samples.entries).with_entry(chords.parse_file("KHR-PB"), `{:}{-|}`),
-    speeches.map(one => "{label.text} {one.text}.").join("\n"),
+    if is_first { text } else { "Own.\n{text}" },
   )
 
   outline = chords.parse_file("STPHAOFRPB")
-  offered = advise(found).suggestions.first_where(one => one.trial.entry.outline == outline)?.trial
+  advice = advise(found)
+  offered = advice.suggestions.first_where(one => one.trial.entry.outline == outline)?.trial
     else panic("the speaker gets an entry")
   parts = words.split(label.text).map(word => word.text)
   for definition in parts + [label.definition] {
-    expect offered.errors <= trial.run(trial.NewEntry { outline, definition }, found).errors
+    errors = trial.run(trial.NewEntry { outline, definition }, found).errors
+    expect offered.errors <= errors and advice.errors_with_all <= errors
   }
 }
 
 test "whatever goes wrong in two speeches, no entry for a speaker's chord leaves fewer errors" {
-  expect_fewest_errors(each(Label.all), [each(Speech.all), each(Speech.all)])
+  expect_fewest_errors(each(Label.all), [each(Speech.all), each(Speech.all)], each(true, false))
 }
 
-test "nor does one whatever goes wrong in a longer deposition" (label: Label, drawn: List<Speech>) {
-  expect_fewest_errors(label, drawn.first_items(20))
+test "nor does one whatever goes wrong in a longer deposition" (
+  label: Label,
+  drawn: List<Speech>,
+  is_first: Bool,
+) {
+  expect_fewest_errors(label, drawn.first_items(20), is_first)
+}
+
+test "an answer's entry isn't crowded out by a phrase that has the letter without its stop" {
+  pressed = "OEPB TP-PL TKPWHR KWRE TP-PL TKPWHR SAT TP-PL TKPWHR PH*BG TKOPBL SAT"
+  expect suggested(pressed, "Own. A. Yes. A. He sat. A. McDonald sat") == [`TKPWHR=A{.} +3 -1`]
 }
 
 test "words that aren't all in capitals don't get their colon" {
