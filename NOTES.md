@@ -37,4 +37,4 @@ None.
 - An entry whose stop comes before a word in small letters cancels the capital, as in `{.}{}com`.
 - A suggestion may take in a neighboring word, as "their own" does. Suggestions are ordered by places fixed less twice the places damaged, and one that adds nothing to the others is left out.
 - A speaker's name doesn't reach back past a full stop or a "Q." that has its own chord, nor into capitals that were translated rightly in the middle of a sentence, as in "the U.S. THE COURT:". A chord before it that writes only punctuation or a new line stays out of its entry.
-- A speaker's chords aren't always told apart from a wrong word right beside them. That place then offers no speaker's entry, though it counts as a repeat. If a speaker's chords could have several entries, the one that leaves the fewest errors is suggested.
+- A speaker's chords aren't always told apart from a wrong word right beside them. That place then offers no speaker's entry, though it counts as a repeat. If a speaker's chords could have several entries, the one that leaves the fewest errors is suggested, and any other entry has to help on top of it. That goes for "Q." and "A." too.

@@ -5,7 +5,7 @@ import ./analysis { Analysis }
 import ./chords { Outline }
 import ./comparison { Comparison }
 import ./dictionary { Dictionary }
-import ./proposals
+import ./proposals { Proposed }
 import ./span
 import ./trial { Trial }
 
@@ -105,7 +105,11 @@ fn is_outdone(tried: Trial, trials: [Trial], speakers: Set<Outline>) -> Bool {
 }
 
 // Returns the proposals that are worthwhile on their own, best first.
-fn worthwhile_trials(found: Analysis) -> List<Trial> {
+fn worthwhile_trials(found: Analysis, proposed: Proposed) -> List<Trial> {
+  proved require every entry in proposed.entries {
+    proposals.spells_final_words(entry, found.session.final_words)
+  }
+
   claim every tried in result {
     proposals.spells_final_words(tried.entry, found.session.final_words)
   }
@@ -119,7 +123,6 @@ fn worthwhile_trials(found: Analysis) -> List<Trial> {
     }
   }
 
-  proposed = proposals.propose(found)
   trials = cores.map(proposed.entries, entry => trial.run(entry, found))
 
   // What follows only chooses among these, so each keeps what its trial found.
@@ -147,19 +150,20 @@ fn errors_with(found: Analysis, trials: [Trial]) -> Size {
 }
 
 // Several proposals often mend the same places. This keeps each one that still helps on top of the
-// better ones.
-fn choose_helpful(found: Analysis, ranked: [Trial]) -> List<Trial> {
+// better ones. Speakers are tried first, or a phrase with half of one's entry could take its
+// chords.
+fn choose_helpful(found: Analysis, ranked: [Trial], speakers: Set<Outline>) -> List<Trial> {
   claim every tried in result { ranked.has(tried) }
 
   var chosen = List<Trial>(), errors = found.compared.errors
-  for tried in ranked {
+  for tried in ranked.sorted_by(one => not speakers.has(one.entry.outline)) {
     if chosen.any(other => other.entry.outline == tried.entry.outline) { continue }
     chosen.push(tried)
     errors_now = errors_with(found, chosen)
     if errors_now < errors { errors = errors_now } else { _ = chosen.pop() }
   }
 
-  chosen
+  ranked.filter(tried => chosen.has(tried))
 }
 
 fn shares_a_chord(first: Trial, second: Trial) -> Bool {
@@ -208,7 +212,9 @@ pub fn advise(found: Analysis) -> Advice {
     discloses(found, suggestion.trial.entry.outline, suggestion.replaced)
   }
 
-  chosen = drop_needless(found, choose_helpful(found, worthwhile_trials(found)))
+  proposed = proposals.propose(found)
+  ranked = worthwhile_trials(found, proposed)
+  chosen = drop_needless(found, choose_helpful(found, ranked, proposed.speakers))
   Advice {
     suggestions: chosen.map(tried => {
       Suggestion { trial: tried, replaced: replaced_entry(found, tried.entry.outline) }
