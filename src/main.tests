@@ -472,6 +472,51 @@ test "an answer's chord gets its full stop, though an answer's first word was mi
     """)
 }
 
+test "raw steno with a suffix is one error once its chord has an entry" with scenarios {
+  pressed = "KA*R SAT TP-PL HE WAS KA*R TP-PL TKEUD KA*R H-F WAS KA*R THR H-F HE SAU KA*R -S TP-PL"
+  entries = `{"SAT": "sat", "HE": "he", "WAS": "was", "TKEUD": "did", "THR": "there", `
+    + `"SAU": "saw", "-S": "{^s}", "H-F": "{?}", "TP-PL": "{.}"}`
+  text = "Carr sat. He was Carr. Did Carr? Was Carr there? He saw KA*Rs.\n"
+  expect_report(pressed, entries, text, """
+    No.  Chords   Translation  Final text  Correction
+    1    KA*R     KA*R         Carr        missing entry
+    2    SAT      sat          sat
+    3    TP-PL    .            .
+    4    HE       He           He
+    5    WAS      was          was
+    6    KA*R     KA*R         Carr        missing entry
+    7    TP-PL    .            .
+    8    TKEUD    Did          Did
+    9    KA*R     KA*R         Carr        missing entry
+    10   H-F      ?            ?
+    11   WAS      Was          Was
+    12   KA*R     KA*R         Carr        missing entry
+    13   THR      there        there
+    14   H-F      ?            ?
+    15   HE       He           He
+    16   SAU      saw          saw
+    17   KA*R -S  KA*Rs        KA*Rs
+    19   TP-PL    .            .
+
+    19 chords (0 erased or erasing), 18 final words
+    4 errors in 4 corrections
+      missing entry: 4
+
+    Suggested entries
+
+    1. Add "KA*R": "Carr"
+       Fixes 4 places and damages 1. Errors go from 4 to 1.
+       Fixes:
+         chord 1: [Carr] sat. He was  ("KA*R" becomes "Carr")
+         chord 6: sat. He was [Carr]. Did Carr?  ("KA*R" becomes "Carr")
+         chord 9: was Carr. Did [Carr]? Was Carr there  ("KA*R" becomes "Carr")
+         and 1 more
+       Damages:
+         chord 17: there? He saw [KA*Rs].  ("KA*Rs" becomes "Carrs")
+
+    """)
+}
+
 // Runs the tool with these entries pasted at the end of the dictionary, and reads its error count.
 fn errors_with(entries: [Text]) -> Int {
   original = samples.entries.utf8_lossy()
