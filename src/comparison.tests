@@ -102,9 +102,42 @@ test "raw steno that was left in the text is still one word once its chord has a
   expect compare(practice, personal.with_entry(outline, steno)).errors == 0
 }
 
+// Leaves what these chords write in the final text, and then gives each of `steno` an entry.
+fn expect_one_word(pressed: Str, steno: [Text]) {
+  (blank, personal) = samples.load("A {pressed} SAT", "")
+  left_in = words.join(compare(blank, personal).draft.words)
+  (practice, _) = samples.load("A {pressed} SAT", left_in)
+
+  var changed = copy personal
+  for chord in steno {
+    changed = changed.with_entry(chords.parse_file(chord), "ox")
+    compared = compare(practice, changed)
+    expect compared.errors == 1 and compared.checkpoints.last()?.final_items == 3
+  }
+}
+
+// What may be joined to a chord's raw steno, for which "_" stands.
+const affixed = ["_ -S", "_ -G", "_ -G -S", "RE _", "RE _ -S", "_ TK-LS SAT", "KPA*L RE _ -G"]
+
+test "raw steno with any affix is one word, with an entry for its chord or without" (
+  bits: u32,
+  has_asterisk: Bool,
+  has_number_bar: Bool,
+) {
+  steno = undefined_chord(bits, has_asterisk, has_number_bar) else return
+  for pressed in affixed { expect_one_word(pressed.replace("_", steno), [steno]) }
+}
+
+test "so it is if the suffix changes its spelling, or other raw steno is joined to it" {
+  steno = each("KA*R", "#KRE", "#KWRAOE", "#KWRUE", "SKWRA*E", "SKWR*EUP", "#-Z", "#KR*E")
+  expect_one_word(each(affixed).replace("_", steno), [steno])
+  expect_one_word("{steno} TK-LS PH*BG", [steno, "PH*BG"])
+}
+
 test "an asterisk or a number sign that isn't raw steno is a word of its own" {
   expect errors("A", "a #12") == 2 and errors("A", "a 5*6") == 3
   expect errors("A PW*", "a b*") == 1
+  expect errors("KA*R -S", "#KA*Rs*") == 2 and errors("KA*R -S", "KA*Rs Carr*s") == 3
 
   (practice, personal) = samples.load("A S KA*R T", "a #Carr*")
   marked =
