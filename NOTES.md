@@ -25,7 +25,7 @@ None.
 - Each punctuation mark counts as a word, and so does `--`. Hyphens and apostrophes belong to their word. The hyphen of raw steno such as `-T` makes no dash with one before it. Line breaks, spaces around punctuation, curly quotes and the encoding of accents make no difference.
 - "—" and "–" are the same word as `--`, in the final text and in entries. The report shows them as `--`, even where it quotes an old entry.
 - `{<}` puts the whole next word in capitals, with its prefixes and suffixes, folded or not, and whatever else is joined into it. Suffixes are spelled by the usual rules. A space or a dash ends the word, and so does a mark that's joined on after it.
-- When words and errors are counted, raw steno is one word, together with any affix. So is any text that spells one of the session's chords, even a chord that has an entry.
+- When words and errors are counted, raw steno is one word, together with any affix. So is any word of the final text that has one of the session's chords in it, as "KA*Rs" has, even a chord that has an entry.
 - The translation starts with a capital if the final text does. Where a suffix could be spelled two ways, as in "admitted" and "visited", a spelling that's in the final text wins.
 - A slip or a division is looked for across at most five translated words or phrases. A division spans at most 8 chords, and a slip 24. If both would explain a correction, it's a division.
 - A drill's tries are each set beside their own words, up to about 200 tries in a row. If some tries are right and the others are a missing entry with fewer or more words, the wrong ones may be shared out unevenly between the right ones.

@@ -129,14 +129,14 @@ test "raw steno with any affix is one word, with an entry for its chord or witho
 }
 
 test "so it is if the suffix changes its spelling, or other raw steno is joined to it" {
-  steno = each("KA*R", "#KRE", "#KWRAOE", "#KWRUE", "SKWRA*E", "SKWR*EUP", "#-Z", "#KR*E")
+  steno = each("KA*R", "#KRE", "#KWRAOE", "#WE", "SKWRA*E", "SKWR*EUP", "#-Z", "#KR*E")
   expect_one_word(each(affixed).replace("_", steno), [steno])
   expect_one_word("{steno} TK-LS PH*BG", [steno, "PH*BG"])
 }
 
 test "an asterisk or a number sign that isn't raw steno is a word of its own" {
   expect errors("A", "a #12") == 2 and errors("A", "a 5*6") == 3
-  expect errors("A PW*", "a b*") == 1
+  expect errors("A PW*", "a b*") == 1 and errors("# 3", "#3") == 0
   expect errors("KA*R -S", "#KA*Rs*") == 2 and errors("KA*R -S", "KA*Rs Carr*s") == 3
 
   (practice, personal) = samples.load("A S KA*R T", "a #Carr*")

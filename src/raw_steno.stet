@@ -9,6 +9,40 @@ pub fn spellings_in(text: Str) -> List<Str> {
   unicode.split_where(text, c => not words.is_word_char(c) and c is not '*' | '#')
 }
 
+// What no suffix changes of a chord's raw steno. #KRE loses its E in "#KRing".
+fn stem(steno: Str) -> Str {
+  if steno.strip_suffix("E") is some(rest) and rest.bytes.last()?.is_letter() == true {
+    rest
+  } else {
+    steno
+  }
+}
+
+// Whether the asterisk or number sign at this position is part of that raw steno. A chord of just
+// that key doesn't make raw steno of "#3".
+fn is_key_of(stem: Str, text: [u8], at: Size) -> Bool {
+  if stem.size == 1 and [at - 1, at + 1].any(side => text.get(side)?.is_digit() == true) {
+    return false
+  }
+
+  stem.bytes.find(text[at]) is some(offset)
+    and offset <= at
+    and text[at - offset..].starts_with(stem)
+}
+
+// Returns the raw steno of these chords that's left in a text, with whatever is joined to it. It
+// asks no dictionary, so it finds the same once a chord has an entry.
+pub fn left_in(text: Str, chords: Set<Text>) -> List<Text> {
+  stems = chords.map(steno => copy stem(steno))
+  var without_marks = ""
+  for (at, c) in unicode.char_indices(text) {
+    is_mark = c is '*' | '#' and not stems.any(one => is_key_of(one, text, at))
+    without_marks.push_char(if is_mark { ' ' } else { c })
+  }
+
+  spellings_in(without_marks).filter(word => word.has('*') or word.has('#')).map(word => copy word)
+}
+
 // Whether the words from `start` to `end` are one of these spellings, with no space in it.
 pub spec fn spell_one(some_words: [Word], start: Int, end: Int, spellings: Set<Text>) -> Bool {
   0 <= start < end <= some_words.size

@@ -121,13 +121,18 @@ test "so it does for any text" (text: Text) {
 }
 
 test "damage after the last chord is reported at that chord" {
-  // Once no chord writes KA*Rs, it's no longer raw steno in the final text, and is three words.
+  place = Place { written: Span(2, 2), final_words: Span(2, 3), before: "", after: "", times: 1 }
+  expect place_line(place, samples.load("KAT SAT", "cat sat own").0)
+    == `chord 2: cat sat [own]  ("" becomes "")`
+}
+
+test "raw steno that no chord wrote isn't damaged by an entry for its chord" {
   found = samples.analyze(
     "KA*R -S SAT KA*R STOP KA*R KAT KA*R TO KA*R OEPB",
     "Carrs sat Carr stop Carr cat Carr to Carr own KA*Rs",
   )
   expect whole(found, suggestions.advise(found))
-    .ends_with("Damages:\n     chord 11: Carr to Carr own [KA*Rs]  (\"\" becomes \"\")\n")
+    .contains("Fixes 5 places and damages 0. Errors go from 6 to 1.")
 }
 
 // The chord and the bracketed words of each passage under a heading of one printed suggestion.

@@ -4,6 +4,7 @@ import ./chords { Chord }
 import ./dictionary { Dictionary }
 import ./draft { Setup }
 import ./erasing
+import ./raw_steno
 import ./span { Span }
 import ./words { Word }
 
@@ -14,7 +15,8 @@ pub type Session {
   pub readonly final_words: List<Word>,
   pub readonly lower_words: List<Text>,
   pub readonly setup: Setup,
-  pub readonly steno: Set<Text>,  // The raw steno of each written chord that isn't one word.
+  // The raw steno of each written chord that isn't one word, and any that's in the final text.
+  pub readonly steno: Set<Text>,
   word_numbers: Map<Text, Size>,
 }
   claim @standing.size == @written.size and @lower_words.size == @final_words.size
@@ -54,7 +56,9 @@ pub fn Session.new(take pressed: List<Chord>, dictionary: Dictionary, final_text
   final_words = words.split(final_text)
   lower_words = final_words.map(word => words.lower(word.text))
   setup = setup_for(final_text, lower_words)
-  steno = Set.of(written.map(chord => chord.text()).filter(text => words.split(text).size > 1))
+  spelled = written.map(chord => chord.text())
+  steno = Set.of(spelled.filter(text => words.split(text).size > 1))
+    .union(Set.of(raw_steno.left_in(words.join(final_words), Set.of(spelled))))
   word_numbers =
     Map.of_pairs(List.filled_by(final_words.size, at => (final_words[at].text, Size(at + 1))))
   Session { pressed, standing, written, final_words, lower_words, setup, steno, word_numbers }
