@@ -11,8 +11,9 @@ None.
 5. I see every place that a suggested entry would damage.
 6. My files are never changed.
 7. An untranslated chord that stands for one word is one error, whichever keys are in it.
-8. A suggested entry spells each word as my final text does. The only difference allowed is a small first letter, on a word that has no other capital.
+8. A suggested entry spells each word as my final text does. The only difference allowed is a small first letter, on a word that has no other capital. Joins are markup, and no part of the spelling.
 9. How my word processor spells a dash never changes the report.
+10. If the mark that my chords stand for always touches the word before it, or always the word after it, it still does with the entry suggested for that mark alone. Dashes are excepted.
 
 ## Other rules
 - The files and the steno theory are Plover's. A dictionary in RTF/CRE has to be converted first.
@@ -35,6 +36,8 @@ None.
 - A place is also damaged if it loses a word that it had right, so it can be in both lists. Where an entry is used several times in a row, each use is judged against the final words that the table has beside it.
 - An old entry is called "never right" only if each of its rows has no other entry, and the final words there don't keep its letters.
 - An entry whose stop comes before a word in small letters cancels the capital, as in `{.}{}com`.
+- Among corrections that touch, chords stand for a mark if writing it there removes an error. If another such mark there would do as well, the place has no say in the joins, unless the table has the chords beside one of them and no place is surer.
+- For a mark's joins, the spaces beside a dash are those of the final text, so the quote in `was--"` touches. A lone apostrophe is a quote, a lone hyphen is a dash, and `<` and `>` aren't brackets.
 - A suggestion may take in a neighboring word, as "their own" does. Suggestions are ordered by places fixed less twice the places damaged, and one that adds nothing to the others is left out.
 - A speaker's name doesn't reach back past a full stop or a "Q." that has its own chord, nor into capitals that were translated rightly in the middle of a sentence, as in "the U.S. THE COURT:". A chord before it that writes only punctuation or a new line stays out of its entry.
 - A speaker's chords aren't always told apart from a wrong word right beside them. That place then offers no speaker's entry, though it counts as a repeat. If a speaker's chords could have several entries, the one that leaves the fewest errors is suggested, and any other entry has to help on top of it. That goes for "Q." and "A." too.

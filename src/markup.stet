@@ -131,6 +131,15 @@ fn escape(text: Str) -> Text {
   text.replace(`{`, `\{`).replace(`}`, `\}`)
 }
 
+// Steno software takes a definition that starts with "=" for a command.
+fn as_text(definition: Str) -> Text {
+  claim words.bare(result) == words.bare(definition) and not result.starts_with("=")
+
+  if definition.starts_with("=") { "\{}{definition}" } else { definition }
+}
+
+fn has_own_command(mark: Word) -> Bool { mark.text is "," | ":" | ";" | "." | "?" | "!" }
+
 // Whether the definition has just the letters and marks of these words, with the same capitals.
 pub spec fn spells(definition: [u8], phrase: [Word]) -> Bool {
   words.bare(definition) == words.bare(words.spelling(phrase))
@@ -142,7 +151,7 @@ pub fn definition_for(phrase: [Word], ends_sentence: Bool = false) -> Text {
   claim spells(result, phrase)
   claim not result.starts_with("=")
 
-  is_mark = phrase.map(word => word.text is "," | ":" | ";" | "." | "?" | "!")
+  is_mark = phrase.map(word => has_own_command(word))
   start = is_mark.find(false) else phrase.size
   has_stop =
     ends_sentence and start < phrase.size and phrase[phrase.size - 1].text is "." | "?" | "!"
@@ -158,5 +167,39 @@ pub fn definition_for(phrase: [Word], ends_sentence: Bool = false) -> Text {
 
   definition = "{before}{text}{after}"
   proof spelled_in_parts(before, text, after, phrase[..start], phrase[start..end], phrase[end..])
-  if definition.starts_with("=") { "\{}{definition}" } else { definition }
+  as_text(definition)
+}
+
+// The neighbors that a mark is written against, with no space.
+pub data Joins { before: Bool, after: Bool }
+
+// Whether the definition has just this mark, and markup that joins it or passes a capital on.
+pub spec fn spells_with_joins(definition: [u8], mark: Word) -> Bool {
+  any opening in ["", "^", "~|", "^~|"] {
+    any closing in ["", "^"] {
+      words.bare(definition) == opening.bytes + words.bare(mark.text) + closing.bytes
+    }
+  }
+}
+
+fn is_quote_or_bracket(c: Char) -> Bool {
+  c is '"' | '\''
+    or unicode.category(c) is :open_punctuation | :close_punctuation | :initial_punctuation
+      | :final_punctuation
+}
+
+// Returns none if the mark's usual definition will do.
+pub fn definition_with_joins(mark: Word, joins: Joins) -> Text? {
+  claim if result is some(definition) { spells_with_joins(definition, mark) }
+
+  if not joins.after and (not joins.before or has_own_command(mark)) { return none }
+
+  (before, after) = (if joins.before { "^" } else { "" }, if joins.after { "^" } else { "" })
+  passes_case = if mark.text.char_list().all(c => is_quote_or_bracket(c)) { "~|" } else { "" }
+  text = escape(mark.text)
+  in_braces = "\{{before}{passes_case}{text}{after}}"
+  if parse(in_braces) is [:write(piece)] and piece.text == mark.text { return in_braces }
+
+  // The braces have made a command of it, as they do of {#^}.
+  as_text("{if joins.before { `{^}` } else { "" }}{text}{if joins.after { `{^}` } else { "" }}")
 }

@@ -69,3 +69,42 @@ test "so does one for any text" (text: Text, ends_sentence: Bool) {
 }
 
 expect written_by(definition_for(words.split("\u{200d}"))) == ["\u{200d}"]
+
+fn with_joins(mark: Str, before: Bool, after: Bool) -> Text {
+  phrase = words.split(mark)
+  definition_with_joins(phrase[0], Joins { before, after }) else definition_for(phrase)
+}
+
+test "a mark's joins go inside its braces, unless that would make a command" {
+  (mark, expected) = each(
+    ("%", `% {^%} {%^} {^%^}`),
+    (".", `{.} {.} {.^} {^.^}`),
+    (":", `{:} {:} :{^} {^:^}`),
+    (")", `) {^~|)} {~|)^} {^~|)^}`),
+    ("«", `« {^~|«} {~|«^} {^~|«^}`),
+    (`{`, `\{ {^~|\{} {~|\{^} {^~|\{^}`),
+    ("#", `# {^#} #{^} {^#^}`),
+    ("*", `* {^*} *{^} {^*^}`),
+    ("&", `& {^&} &{^} {^&^}`),
+    ("=", `{}= {^=} {}={^} {^=^}`),
+    ("^", `^ {^}^ ^{^} {^^^}`),
+    (`\`, `\ {^}\ {\^} {^\^}`),
+  )
+  choices = [(false, false), (true, false), (false, true), (true, true)]
+  expect choices.map(((before, after)) => with_joins(mark, before, after)).join(" ") == expected
+}
+
+test "every mark that there is keeps its spelling and gets its joins" {
+  (before, after) = each((true, false), (false, true), (true, true))
+  written = chords.parse_file("S T S")
+  blank = dictionary.parse(`{"S": "Ox"}`)
+  for code in 0..0x20000 {
+    c = Char.of(u32(code)) else continue
+    [mark] = words.split("{c}") else continue
+    if not mark.is_punctuation() or words.is_dash(mark.text) { continue }
+
+    personal = blank.with_entry(written[1..2], with_joins(mark.text, before, after))
+    expect words.join(Draft(written, personal, Setup {}).words)
+      == "Ox{if before { "" } else { " " }}{mark.text}{if after { "" } else { " " }}Ox"
+  }
+}

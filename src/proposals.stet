@@ -4,6 +4,7 @@ import ./alignment { Row }
 import ./analysis { Analysis }
 import ./chords { Chord, Outline }
 import ./markup
+import ./spacing
 import ./span { Span }
 import ./speakers
 import ./trial { NewEntry }
@@ -65,6 +66,16 @@ fn Index.is_repeated(self, outline: [Chord], phrase: [Text]) -> Bool {
   false
 }
 
+// Returns the definition with its joins, if these chords are for one mark that needs any.
+fn Index.joined_mark(self, outline: [Chord], mark: Word) -> Text? {
+  claim if result is some(definition) { markup.spells_with_joins(definition, mark) }
+
+  uses = @positions[outline[0]]
+    .filter(start => @found.session.written[start..].first_items(outline.size) == outline)
+    .map(start => Span(start, start + outline.size))
+  markup.definition_with_joins(mark, spacing.joins(mark.text, uses, @rows, @found))
+}
+
 fn is_capitalized(word: Word) -> Bool {
   word.text.bytes.decode_char(0) is some((first, _)) and unicode.is_upper(first)
 }
@@ -78,6 +89,7 @@ spec fn is_small_form(small: Text, word: Text) -> Bool {
 
 spec fn spells(definition: [u8], phrase: [Word]) -> Bool {
   markup.spells(definition, phrase)
+    or (phrase.size == 1 and markup.spells_with_joins(definition, phrase[0]))
     or (phrase.size > 0 and any small: Word {
       is_small_form(small.text, phrase[0].text) and markup.spells(definition, [small] + phrase[1..])
     })
@@ -134,7 +146,7 @@ pub fn propose(found: Analysis) -> Proposed {
   }
 
   prove every _, entry in speaker_at { spells_final_words(entry, found.session.final_words) }
-  var entries = Set<NewEntry>()
+  var entries = Set<NewEntry>(), marks_done = Set<(Outline, Text)>()
   for size in 1..max_rows + 1 {
     invariant every entry in entries { spells_final_words(entry, found.session.final_words) }
 
@@ -155,6 +167,17 @@ pub fn propose(found: Analysis) -> Proposed {
       phrase = final_words_of(rows)
       if outline.is_empty() or phrase.is_empty() { continue }
       if not index.is_repeated(outline, phrase.of(found.session.lower_words)) { continue }
+
+      if phrase.of(found.session.final_words) is [mark]
+          and mark.is_mark()
+          and not words.is_dash(mark.text) {
+        // A mark's joins come from all of its places, so they're only worked out at the first.
+        if not marks_done.add((copy outline, mark.text)) { continue }
+        if index.joined_mark(outline, mark) is some(definition) {
+          entries.add(NewEntry { outline: copy outline, definition })
+          continue
+        }
+      }
 
       for definition in definitions(phrase, found.session.final_words, known) {
         invariant every entry in entries { spells_final_words(entry, found.session.final_words) }

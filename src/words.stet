@@ -74,6 +74,20 @@ pub fn split(text: Str) -> List<Word> {
   words
 }
 
+// Says of each word whether the text has no space before it. Unlike `is_attached`, this leaves out
+// the spaces that a dash is given.
+pub fn touches_previous(text: Str) -> List<Bool> {
+  unified = unify(text)
+  var touches = List<Bool>(), rest = unified[..]
+  for at, word in split(text) {
+    (space, after_space) = unicode.split_prefix_where(rest, c => is_separator(c))
+    touches.push(at > 0 and space.is_empty())
+    rest = after_space[word.text.size..]
+  }
+
+  touches
+}
+
 // Whether no space divides these words.
 pub spec fn are_attached(words: [Word]) -> Bool {
   every at in 1..words.size { words[at].is_attached }
@@ -117,11 +131,14 @@ pub fn lower(text: Str) -> Text {
 // Returns a key that two runs of words share if they differ only in capitals.
 pub fn caseless(words: [Word]) -> Text { words.map(word => lower(word.text)).join(" ") }
 
-fn is_dash(text: Str) -> Bool { text.bytes.all(byte => byte == '-') }
+pub fn is_dash(text: Str) -> Bool { text.bytes.all(byte => byte == '-') }
 
 pub fn Word.is_punctuation(self) -> Bool {
   is_dash(@text) or not @text.char_list().any(c => is_word_char(c))
 }
+
+// An apostrophe that's in no word is a single quote.
+pub fn Word.is_mark(self) -> Bool { @is_punctuation() or @text == "'" }
 
 // A hyphen only divides letters, but a dash is kept.
 pub fn without_hyphens(text: Str) -> Text {

@@ -26,3 +26,11 @@ test "no visible character is lost" (text: Text) {
 expect caseless(split("Yes, ÉMILE")) == "yes , émile"
 expect letters(split("Well known")) == letters(split("well-known"))
 expect with_first_letter("émile", c => unicode.upper_char(c)) == "Émile"
+
+test "a word touches the one before it only if the text has no space there, even beside a dash" {
+  expect touches_previous("\"I—\" -- a\n(b") == [false, true, true, true, false, false, false, true]
+}
+
+test "any text says of each word whether it touches" (text: Text) {
+  expect touches_previous(text).size == split(text).size
+}

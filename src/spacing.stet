@@ -1,0 +1,70 @@
+// Finds the places where some chords stand for a mark, and which neighbors it touches there.
+import ./alignment { Row }
+import ./analysis { Analysis }
+import ./markup { Joins }
+import ./span { Span }
+
+// Where a mark is in the final text. It isn't sure if the chords could as well be for another.
+data Place { at: Size, is_sure: Bool }
+
+fn is_unexplained(row: Row) -> Bool {
+  row.verdict is :corrected(finding)
+    and finding.cause is :missing_entry | :wrong_word | :dropped | :extra
+}
+
+// Within a run of unexplained rows, the table only guesses which chords go with which words. This
+// returns each such mark in the run that these chords could write, with no more words added or
+// removed.
+fn marks_in_run(mark: Str, chords: Span, run: [Row], found: Analysis) -> List<Size> {
+  (first, last) = (run[0], run[run.size - 1])
+  units = found.compared.draft.units_in(Span(first.written.start, last.written.end))
+  units_before = units.count(unit => unit.chords.end <= chords.start)
+  units_after = units.count(unit => unit.chords.start >= chords.end)
+
+  var fitting = List<Size>()
+  for at in first.final_words.start..last.final_words.end {
+    gain_before = at - first.final_words.start - units_before
+    gain_after = last.final_words.end - (at + 1) - units_after
+    if gain_before.sign() * gain_after.sign() >= 0 and found.session.final_words[at].text == mark {
+      fitting.push(at)
+    }
+  }
+
+  fitting
+}
+
+// Returns none unless these chords stand for the mark.
+fn place_for(mark: Str, chords: Span, rows: [Row], found: Analysis) -> Place? {
+  parts = found.compared.draft.translations_in(chords)
+  is_whole = parts.first()?.chords.start == chords.start and parts.last()?.chords.end == chords.end
+  if not is_whole { return none }
+
+  var start = rows.partition_point(row => row.written.end <= chords.start)
+  var end = rows.partition_point(row => row.written.start < chords.end)
+  beside = Span(rows[start].final_words.start, rows[end - 1].final_words.end)
+  is_beside = beside.of(found.session.final_words) is [only] and only.text == mark
+
+  var fitting = List<Size>()
+  if rows[start..end].any(row => is_unexplained(row)) {
+    while start > 0 and is_unexplained(rows[start - 1]) { start -= 1 }
+    while end < rows.size and is_unexplained(rows[end]) { end += 1 }
+    fitting = marks_in_run(mark, chords, rows[start..end], found)
+  }
+
+  if fitting is [at] { return Place { at, is_sure: true } }
+  if is_beside { Place { at: beside.start, is_sure: fitting.is_empty() } } else { none }
+}
+
+// `uses` has each place where the chords were written, and `rows` has those that weren't erased.
+pub fn joins(mark: Str, uses: [Span], rows: [Row], found: Analysis) -> Joins {
+  (final_words, touches) = (found.session.final_words[..], found.session.touches_previous[..])
+  var possible = uses.filter_map(chords => place_for(mark, chords, rows, found))
+  if possible.any(place => place.is_sure) { possible.retain(place => place.is_sure) }
+
+  places = possible.map(place => place.at)
+  before_words = places.filter(at => final_words.get(at + 1) is some(next) and not next.is_mark())
+  Joins {
+    before: not places.is_empty() and places.all(at => touches[at]),
+    after: not before_words.is_empty() and before_words.all(at => touches[at + 1]),
+  }
+}
