@@ -36,7 +36,7 @@ None.
 - A place is also damaged if it loses a word that it had right, so it can be in both lists. Where an entry is used several times in a row, each use is judged against the final words that the table has beside it.
 - An old entry is called "never right" only if each of its rows has no other entry, and the final words there don't keep its letters.
 - An entry whose stop comes before a word in small letters cancels the capital, as in `{.}{}com`.
-- Among corrections that touch, chords stand for a mark if writing it there removes an error. If another such mark there would do as well, the place has no say in the joins, unless the table has the chords beside one of them and no place is surer.
+- Among corrections that touch, chords stand for a mark if writing it there removes an error, or else if the table has them beside it. Where they could as well be for another such mark, as between two quotes with words missing, the place has a say in the joins only if no place is surer.
 - For a mark's joins, the spaces beside a dash are those of the final text, so the quote in `was--"` touches. A lone apostrophe is a quote, a lone hyphen is a dash, and `<` and `>` aren't brackets.
 - A suggestion may take in a neighboring word, as "their own" does. Suggestions are ordered by places fixed less twice the places damaged, and one that adds nothing to the others is left out.
 - A speaker's name doesn't reach back past a full stop or a "Q." that has its own chord, nor into capitals that were translated rightly in the middle of a sentence, as in "the U.S. THE COURT:". A chord before it that writes only punctuation or a new line stays out of its entry.

@@ -13,24 +13,28 @@ fn is_unexplained(row: Row) -> Bool {
 }
 
 // Within a run of unexplained rows, the table only guesses which chords go with which words. This
-// returns each such mark in the run that these chords could write, with no more words added or
-// removed.
-fn marks_in_run(mark: Str, chords: Span, run: [Row], found: Analysis) -> List<Size> {
+// looks for the one mark that the chords could write with no more words added or removed, and
+// otherwise takes the table's guess.
+fn place_in_run(mark: Str, chords: Span, run: [Row], guess: Size?, found: Analysis) -> Place? {
   (first, last) = (run[0], run[run.size - 1])
+  (start, end) = (first.final_words.start, last.final_words.end)
   units = found.compared.draft.units_in(Span(first.written.start, last.written.end))
   units_before = units.count(unit => unit.chords.end <= chords.start)
   units_after = units.count(unit => unit.chords.start >= chords.end)
 
-  var fitting = List<Size>()
-  for at in first.final_words.start..last.final_words.end {
-    gain_before = at - first.final_words.start - units_before
-    gain_after = last.final_words.end - (at + 1) - units_after
-    if gain_before.sign() * gain_after.sign() >= 0 and found.session.final_words[at].text == mark {
-      fitting.push(at)
-    }
-  }
+  marks = List
+    .filled_by(end - start, offset => Size(start + offset))
+    .filter(at => found.session.final_words[at].text == mark)
+  fitting = marks.filter(at => {
+    (at - start - units_before).sign() * (end - at - 1 - units_after).sign() >= 0
+  })
 
-  fitting
+  at = if fitting is [only] { only } else { try guess }
+  is_at_edge = (units_before == 0 and at == start) or (units_after == 0 and at == end - 1)
+  Place {
+    at,
+    is_sure: marks.size == 1 or units.size == end - start or (is_at_edge and fitting.size == 1),
+  }
 }
 
 // Returns none unless these chords stand for the mark.
@@ -43,16 +47,14 @@ fn place_for(mark: Str, chords: Span, rows: [Row], found: Analysis) -> Place? {
   var end = rows.partition_point(row => row.written.start < chords.end)
   beside = Span(rows[start].final_words.start, rows[end - 1].final_words.end)
   is_beside = beside.of(found.session.final_words) is [only] and only.text == mark
-
-  var fitting = List<Size>()
-  if rows[start..end].any(row => is_unexplained(row)) {
-    while start > 0 and is_unexplained(rows[start - 1]) { start -= 1 }
-    while end < rows.size and is_unexplained(rows[end]) { end += 1 }
-    fitting = marks_in_run(mark, chords, rows[start..end], found)
+  in_table: Size? = if is_beside { beside.start } else { none }
+  if not rows[start..end].any(row => is_unexplained(row)) {
+    return Place { at: try in_table, is_sure: true }
   }
 
-  if fitting is [at] { return Place { at, is_sure: true } }
-  if is_beside { Place { at: beside.start, is_sure: fitting.is_empty() } } else { none }
+  while start > 0 and is_unexplained(rows[start - 1]) { start -= 1 }
+  while end < rows.size and is_unexplained(rows[end]) { end += 1 }
+  place_in_run(mark, chords, rows[start..end], in_table, found)
 }
 
 // `uses` has each place where the chords were written, and `rows` has those that weren't erased.

@@ -49,6 +49,17 @@ test "a quote that the table has only dealt to the chord counts if no other plac
   expect proposed(twice, `ox, "Lee" #sat `.repeat(2)).has(`{~|"^}`)
 }
 
+test "mistakes on both sides of a quotation don't give one quote the other's joins" {
+  // The opening chord is as far into these mistakes as the closing quote is.
+  pressed = "TKPWHR KAT PHAERBG TO PH*BG TKOPBL SKWRAOLGTS TKPWHR PHAERBG SAT"
+  expect proposed("TKPWHR STOP PHAERBG {pressed}", `"stop" "cat" to Lee "ox" sat`) == [`{~|"^}`]
+}
+
+test "one chord for both quotes gets no join, though a closing one is only beside a name" {
+  pressed = "TKPWHR KAT SAT TKPWHR STOP TO TKPWHR PH*BG TKOPBL TKPWHR SAT"
+  expect proposed(pressed, `"cat sat "stop to "Lee" sat`) == [`"`]
+}
+
 test "a single quote is a mark, and not a word" {
   expect proposed("KAT TP-PL TKPWHR SAT KW-BG TKPWHR", "cat.' Sat,'") == [`{^~|'}`]
   expect proposed("KAT TKPWHR PHAERBG SAT TKPWHR PHAERBGS", "cat.' sat.'") == [`{.}`]
