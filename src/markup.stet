@@ -175,11 +175,15 @@ pub data Joins { before: Bool, after: Bool }
 
 // Whether the definition has just this mark, and markup that joins it or passes a capital on.
 pub spec fn spells_with_joins(definition: [u8], mark: Word) -> Bool {
-  any opening in ["", "^", "~|", "^~|"] {
-    any closing in ["", "^"] {
-      words.bare(definition) == opening.bytes + words.bare(mark.text) + closing.bytes
-    }
-  }
+  spelling = words.bare(mark.text)
+  is_joined(words.bare(definition), spelling) or is_joined(words.bare(definition), spelling + ['^'])
+}
+
+spec fn is_joined(letters: [u8], rest: [u8]) -> Bool {
+  letters == rest
+    or letters == ['^'] + rest
+    or letters == ['~', '|'] + rest
+    or letters == ['^', '~', '|'] + rest
 }
 
 fn is_quote_or_bracket(c: Char) -> Bool {
@@ -198,8 +202,12 @@ pub fn definition_with_joins(mark: Word, joins: Joins) -> Text? {
   passes_case = if mark.text.char_list().all(c => is_quote_or_bracket(c)) { "~|" } else { "" }
   text = escape(mark.text)
   in_braces = "\{{before}{passes_case}{text}{after}}"
+  proof joins_are_markup(mark, before, passes_case, text, after)
   if parse(in_braces) is [:write(piece)] and piece.text == mark.text { return in_braces }
 
   // The braces have made a command of it, as they do of {#^}.
-  as_text("{if joins.before { `{^}` } else { "" }}{text}{if joins.after { `{^}` } else { "" }}")
+  (left, right) = (if joins.before { `{^}` } else { "" }, if joins.after { `{^}` } else { "" })
+  prove words.bare(left) == before.bytes and words.bare(right) == after.bytes
+  prove words.bare("{left}{text}{right}") == before.bytes + words.bare(mark.text) + after.bytes
+  as_text("{left}{text}{right}")
 }

@@ -89,7 +89,9 @@ spec fn is_small_form(small: Text, word: Text) -> Bool {
 
 spec fn spells(definition: [u8], phrase: [Word]) -> Bool {
   markup.spells(definition, phrase)
-    or (phrase.size == 1 and markup.spells_with_joins(definition, phrase[0]))
+    or (phrase.size == 1
+      and phrase[0].is_mark()
+      and markup.spells_with_joins(definition, phrase[0]))
     or (phrase.size > 0 and any small: Word {
       is_small_form(small.text, phrase[0].text) and markup.spells(definition, [small] + phrase[1..])
     })

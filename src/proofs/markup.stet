@@ -15,3 +15,14 @@ proof fn spelled_in_parts(a: [u8], b: [u8], c: [u8], first: [Word], second: [Wor
   require spells(a, first), spells(b, second), spells(c, third)
   claim spells(a + b + c, first + second + third)
 }
+
+proof fn joins_are_markup(mark: Word, before: [u8], passes_case: [u8], text: [u8], after: [u8]) {
+  require before == [] or before == ['^'], after == [] or after == ['^']
+  require passes_case == [] or passes_case == ['~', '|'], words.bare(text) == words.bare(mark.text)
+  claim spells_with_joins(['{'] + before + passes_case + text + after + ['}'], mark)
+
+  prove words.bare(before) == before and words.bare(after) == after
+  prove words.bare(passes_case) == passes_case
+  prove words.bare(['{'] + before + passes_case + text + after + ['}'])
+    == before + passes_case + words.bare(text) + after
+}
