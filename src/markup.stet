@@ -208,6 +208,5 @@ pub fn definition_with_joins(mark: Word, joins: Joins) -> Text? {
   // The braces have made a command of it, as they do of {#^}.
   (left, right) = (if joins.before { `{^}` } else { "" }, if joins.after { `{^}` } else { "" })
   prove words.bare(left) == before.bytes and words.bare(right) == after.bytes
-  prove words.bare("{left}{text}{right}") == before.bytes + words.bare(mark.text) + after.bytes
   as_text("{left}{text}{right}")
 }

@@ -21,7 +21,6 @@ proof fn joins_are_markup(mark: Word, before: [u8], passes_case: [u8], text: [u8
   require passes_case == [] or passes_case == ['~', '|'], words.bare(text) == words.bare(mark.text)
   claim spells_with_joins(['{'] + before + passes_case + text + after + ['}'], mark)
 
-  prove words.bare(before) == before and words.bare(after) == after
   prove words.bare(passes_case) == passes_case
   prove words.bare(['{'] + before + passes_case + text + after + ['}'])
     == before + passes_case + words.bare(text) + after
