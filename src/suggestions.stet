@@ -150,20 +150,30 @@ fn errors_with(found: Analysis, trials: [Trial]) -> Size {
 }
 
 // Several proposals often mend the same places. This keeps each one that still helps on top of the
-// better ones. Speakers are tried first, or a phrase with half of one's entry could take its
-// chords.
+// better ones.
 fn choose_helpful(found: Analysis, ranked: [Trial], speakers: Set<Outline>) -> List<Trial> {
   claim every tried in result { ranked.has(tried) }
 
   var chosen = List<Trial>(), errors = found.compared.errors
-  for tried in ranked.sorted_by(one => not speakers.has(one.entry.outline)) {
+  for tried in ranked {
     if chosen.any(other => other.entry.outline == tried.entry.outline) { continue }
     chosen.push(tried)
     errors_now = errors_with(found, chosen)
-    if errors_now < errors { errors = errors_now } else { _ = chosen.pop() }
+    if errors_now < errors {
+      errors = errors_now
+      continue
+    }
+
+    _ = chosen.pop()
+
+    // A phrase with half of a speaker's entry may have taken the chords, and then has to give way.
+    if not speakers.has(tried.entry.outline) { continue }
+    instead = chosen.filter(other => not shares_a_chord(other, tried)) + [tried]
+    errors_instead = errors_with(found, instead)
+    if errors_instead < errors { (chosen, errors) = (instead, errors_instead) }
   }
 
-  ranked.filter(tried => chosen.has(tried))
+  chosen
 }
 
 fn shares_a_chord(first: Trial, second: Trial) -> Bool {
