@@ -168,7 +168,10 @@ fn choose_helpful(found: Analysis, ranked: [Trial], speakers: Set<Outline>) -> L
 
     // A phrase with half of a speaker's entry may have taken the chords, and then has to give way.
     if not speakers.has(tried.entry.outline) { continue }
-    instead = chosen.filter(other => not shares_a_chord(other, tried)) + [tried]
+    instead = chosen.filter(other => {
+      speakers.has(other.entry.outline) or not shares_a_chord(other, tried)
+    }) + [tried]
+
     errors_instead = errors_with(found, instead)
     if errors_instead < errors { (chosen, errors) = (instead, errors_instead) }
   }

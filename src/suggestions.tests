@@ -296,6 +296,15 @@ test "nor does one whatever goes wrong in a longer deposition" (
   expect_fewest_errors(label, drawn.first_items(20), is_first)
 }
 
+test "a speaker's entry doesn't give way to one that has an extra chord too" {
+  extra = List.filled(2, Speech.extra_first)
+  expect_fewest_errors(
+    :answer,
+    extra + [Speech.undefined_long] + extra + [Speech.missed_first],
+    true,
+  )
+}
+
 test "an answer's entry isn't crowded out by a phrase that has the letter without its stop" {
   pressed = "OEPB TP-PL TKPWHR KWRE TP-PL TKPWHR SAT TP-PL TKPWHR PH*BG TKOPBL SAT"
   expect suggested(pressed, "Own. A. Yes. A. He sat. A. McDonald sat") == [`TKPWHR=A{.} +3 -1`]
