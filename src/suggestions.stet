@@ -159,19 +159,16 @@ fn choose_helpful(found: Analysis, ranked: [Trial], speakers: Set<Outline>) -> L
     if chosen.any(other => other.entry.outline == tried.entry.outline) { continue }
     chosen.push(tried)
     errors_now = errors_with(found, chosen)
-    if errors_now < errors {
-      errors = errors_now
-      continue
-    }
-
-    _ = chosen.pop()
+    if errors_now < errors { errors = errors_now } else { _ = chosen.pop() }
 
     // A phrase with half of a speaker's entry may have taken the chords, and then has to give way.
     if not speakers.has(tried.entry.outline) { continue }
-    instead = chosen.filter(other => {
+    var instead = chosen.filter(other => {
       speakers.has(other.entry.outline) or not shares_a_chord(other, tried)
-    }) + [tried]
+    })
 
+    if instead.size == chosen.size { continue }
+    instead.push_unique(tried)
     errors_instead = errors_with(found, instead)
     if errors_instead < errors { (chosen, errors) = (instead, errors_instead) }
   }

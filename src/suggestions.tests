@@ -305,6 +305,14 @@ test "a speaker's entry doesn't give way to one that has an extra chord too" {
   )
 }
 
+test "a phrase gives way to a speaker's entry even if that helps a little beside it" {
+  expect_fewest_errors(
+    :answer,
+    [:right, :missed_first, :right, :missed_first, :undefined_long, :right, :right],
+    true,
+  )
+}
+
 test "an answer's entry isn't crowded out by a phrase that has the letter without its stop" {
   pressed = "OEPB TP-PL TKPWHR KWRE TP-PL TKPWHR SAT TP-PL TKPWHR PH*BG TKOPBL SAT"
   expect suggested(pressed, "Own. A. Yes. A. He sat. A. McDonald sat") == [`TKPWHR=A{.} +3 -1`]
