@@ -149,31 +149,37 @@ fn errors_with(found: Analysis, trials: [Trial]) -> Size {
   comparison.compare(found.session, changed).errors
 }
 
+// A phrase with half of a speaker's entry may outrank the whole, and would leave it no chords to
+// translate. This moves such phrases to the end.
+fn in_order_of_choice(
+  ranked: [Trial],
+  speakers: Set<Outline>,
+  personal: Dictionary,
+) -> List<Trial> {
+  claim every tried in result { ranked.has(tried) }
+
+  for_speakers = ranked.filter(tried => speakers.has(tried.entry.outline))
+  ranked.sorted_by(tried => {
+    not speakers.has(tried.entry.outline) and for_speakers.any(speaker => {
+      shares_a_chord(tried, speaker) and rank(tried, personal) <= rank(speaker, personal)
+    })
+  })
+}
+
 // Several proposals often mend the same places. This keeps each one that still helps on top of the
 // better ones.
 fn choose_helpful(found: Analysis, ranked: [Trial], speakers: Set<Outline>) -> List<Trial> {
   claim every tried in result { ranked.has(tried) }
 
   var chosen = List<Trial>(), errors = found.compared.errors
-  for tried in ranked {
+  for tried in in_order_of_choice(ranked, speakers, found.dictionary) {
     if chosen.any(other => other.entry.outline == tried.entry.outline) { continue }
     chosen.push(tried)
     errors_now = errors_with(found, chosen)
     if errors_now < errors { errors = errors_now } else { _ = chosen.pop() }
-
-    // A phrase with half of a speaker's entry may have taken the chords, and then has to give way.
-    if not speakers.has(tried.entry.outline) { continue }
-    var instead = chosen.filter(other => {
-      speakers.has(other.entry.outline) or not shares_a_chord(other, tried)
-    })
-
-    if instead.size == chosen.size { continue }
-    instead.push_unique(tried)
-    errors_instead = errors_with(found, instead)
-    if errors_instead < errors { (chosen, errors) = (instead, errors_instead) }
   }
 
-  chosen
+  ranked.filter(tried => chosen.has(tried))
 }
 
 fn shares_a_chord(first: Trial, second: Trial) -> Bool {

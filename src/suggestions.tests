@@ -273,6 +273,12 @@ fn expect_fewest_errors(label: Label, others: [Speech], is_first: Bool) {
     if is_first { text } else { "Own.\n{text}" },
   )
 
+  // Where "THE COURT: McDonald" keeps having three undefined chords, the second may be "COURT:".
+  if proposals.propose(found).speakers.has(chords.parse_file("PH*BG")) {
+    expect label.text.contains(" ") and others.count(one => one is :undefined_long) > 1
+    return
+  }
+
   outline = chords.parse_file("STPHAOFRPB")
   advice = advise(found)
   offered = advice.suggestions.first_where(one => one.trial.entry.outline == outline)?.trial
@@ -311,6 +317,11 @@ test "a phrase gives way to a speaker's entry even if that helps a little beside
     [:right, :missed_first, :right, :missed_first, :undefined_long, :right, :right],
     true,
   )
+}
+
+test "a speaker's entry is kept when a longer phrase helps too" {
+  missed = List.filled(3, Speech.missed_first)
+  expect_fewest_errors(:question, [Speech.right, :undefined_long, :extra_first] + missed, false)
 }
 
 test "an answer's entry isn't crowded out by a phrase that has the letter without its stop" {
