@@ -40,4 +40,4 @@ None.
 - For a mark's joins, the spaces beside a dash are those of the final text, so the quote in `was--"` touches. A lone apostrophe is a quote, a lone hyphen is a dash, and `<` and `>` aren't brackets.
 - A suggestion may take in a neighboring word, as "their own" does. Suggestions are ordered by places fixed less twice the places damaged, and one that adds nothing to the others is left out.
 - A speaker's name doesn't reach back past a full stop or a "Q." that has its own chord, nor into capitals that were translated rightly in the middle of a sentence, as in "the U.S. THE COURT:". A chord before it that writes only punctuation or a new line stays out of its entry.
-- A speaker's chords aren't always told apart from a wrong word right beside them. That place then offers no speaker's entry, though it counts as a repeat. But if the same undefined chords keep following them, one of those may be taken for the end of the name. If a speaker's chords could have several entries, the one that leaves the fewest errors is suggested. A phrase that has one of those chords is only suggested if it helps on top of that entry. That goes for "Q." and "A." too.
+- A speaker's chords aren't always told apart from a wrong word right beside them. That place then offers no speaker's entry, though it counts as a repeat. But if the same undefined chords keep following them, one of those may be taken for the end of the name. If a speaker's chords could have several entries, the one that leaves the fewest errors is suggested. A phrase that has one of those chords, and leaves more errors, is only suggested if it helps on top of that entry. That goes for "Q." and "A." too.

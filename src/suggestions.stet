@@ -149,30 +149,27 @@ fn errors_with(found: Analysis, trials: [Trial]) -> Size {
   comparison.compare(found.session, changed).errors
 }
 
-// A phrase with half of a speaker's entry may outrank the whole, and would leave it no chords to
-// translate. This moves such phrases to the end.
-fn in_order_of_choice(
-  ranked: [Trial],
-  speakers: Set<Outline>,
-  personal: Dictionary,
-) -> List<Trial> {
-  claim every tried in result { ranked.has(tried) }
-
-  for_speakers = ranked.filter(tried => speakers.has(tried.entry.outline))
-  ranked.sorted_by(tried => {
-    not speakers.has(tried.entry.outline) and for_speakers.any(speaker => {
-      shares_a_chord(tried, speaker) and rank(tried, personal) <= rank(speaker, personal)
-    })
-  })
+// A phrase with half of a speaker's entry may outrank the whole, and would then take its chords.
+fn may_crowd_out(phrase: Trial, speaker: Trial, personal: Dictionary) -> Bool {
+  shares_a_chord(phrase, speaker)
+    and not phrase.entry.outline.all(chord => speaker.entry.outline.has(chord))
+    and speaker.errors < phrase.errors
+    and rank(phrase, personal) <= rank(speaker, personal)
 }
 
 // Several proposals often mend the same places. This keeps each one that still helps on top of the
-// better ones.
+// better ones. Those that could crowd out a speaker's entry come last.
 fn choose_helpful(found: Analysis, ranked: [Trial], speakers: Set<Outline>) -> List<Trial> {
   claim every tried in result { ranked.has(tried) }
 
+  for_speakers = ranked.filter(tried => speakers.has(tried.entry.outline))
+  in_turn = ranked.sorted_by(tried => {
+    not speakers.has(tried.entry.outline)
+      and for_speakers.any(speaker => may_crowd_out(tried, speaker, found.dictionary))
+  })
+
   var chosen = List<Trial>(), errors = found.compared.errors
-  for tried in in_order_of_choice(ranked, speakers, found.dictionary) {
+  for tried in in_turn {
     if chosen.any(other => other.entry.outline == tried.entry.outline) { continue }
     chosen.push(tried)
     errors_now = errors_with(found, chosen)

@@ -324,6 +324,12 @@ test "a speaker's entry is kept when a longer phrase helps too" {
   expect_fewest_errors(:question, [Speech.right, :undefined_long, :extra_first] + missed, false)
 }
 
+test "a mark that often follows a speaker's chord keeps its own entry" {
+  pressed = "-FRPBLGT P-RPB STOP P-RPBT OEPB TP-PL -FRPBLGT P-RPB KAT P-RPBT SEUR TP-PL"
+    + " SAT P-RPB KAT P-RPBT TO"
+  expect suggested(pressed, "A. (Stop) own. A. (Cat) sir. Sat (cat) to").has(`P-RPB={~|(^} +3 -0`)
+}
+
 test "an answer's entry isn't crowded out by a phrase that has the letter without its stop" {
   pressed = "OEPB TP-PL TKPWHR KWRE TP-PL TKPWHR SAT TP-PL TKPWHR PH*BG TKOPBL SAT"
   expect suggested(pressed, "Own. A. Yes. A. He sat. A. McDonald sat") == [`TKPWHR=A{.} +3 -1`]
