@@ -6,7 +6,7 @@ None.
 ## Rules that must always hold
 1. Every chord that I wrote, erased or not, and every word of my final text appears once in the alignment, in order.
 2. A chord that I erased never reaches the translation, and erasing takes back nothing else.
-3. If I paste a suggested entry into my dictionary, I get just the number of errors that the report promised, and that's fewer than before.
+3. If I paste a suggested entry into my first dictionary, in either format, I get just the number of errors that the report promised, and that's fewer than before.
 4. I'm never told to replace an entry without seeing every passage where it was right.
 5. I see every place that a suggested entry would damage.
 6. My files are never changed.
@@ -14,14 +14,21 @@ None.
 8. A suggested entry spells each word as my final text does. The only difference allowed is a small first letter, on a word that has no other capital. Joins are markup, and no part of the spelling.
 9. How my word processor spells a dash never changes the report.
 10. If the mark that my chords stand for always touches the word before it, or always the word after it, it still does with the entry suggested for that mark alone. Dashes are excepted.
+11. My stack translates exactly as one dictionary would that had each outline's entry from the earliest file that has it.
+12. The same entries give the same alignment and errors in JSON and in RTF/CRE.
 
 ## Other rules
-- The files and the steno theory are Plover's. A dictionary in RTF/CRE has to be converted first.
+- The steno theory is Plover's, and an entry in RTF/CRE does what it would in Plover's markup.
 - Errors are counted by the shortest way to turn the translation into the final text. Capitals count.
 - A suggestion has to fix two places.
 - An entry of `=undo` makes its chord an eraser, and any other entry for `*` stops it from being one. An eraser with nothing left to erase does nothing.
 - The longest entry wins, but never takes part of an earlier one. A chord with no entry may have -Z, -D, -S or -G folded in as a suffix. Otherwise it writes its digits or its raw steno.
-- If two entries have the same keys, the last wins. One whose outline isn't steno is skipped, with a warning.
+- If two entries in one file have the same keys, the last wins, and the other isn't a hidden entry. One whose outline isn't steno is skipped, with a warning for each file that has any.
+- A hidden entry explains a correction only if, were it in force, it would write just those final words at that place, capitals included, with nothing joined into them. So a hidden eraser, or any entry that writes no word or mark, explains nothing. The chords of a correction that it explains get a row of their own.
+- In RTF/CRE, a `\cxds` between two texts makes the second a suffix. A space that's written beside a join is kept. Text that looks like Plover's markup, such as `=undo`, is only text.
+- In RTF/CRE, `\par`, `\line`, `\tab` and `\~` separate words even between joins, and a capital that's due goes to the word after them.
+- `\cxdstroke` erases only if it's all that its entry has. `\cxp`, `\cxfing` and `\cxconf` count only at the start of a group. Anywhere else, these get the warning for a command.
+- A malformed escape is refused even in the header or in a group that means nothing. So is a brace after the one that closes the file, as when an entry is pasted after it.
 - `{#Return}`, `{#Tab}` and a line break or tab in an entry separate words, even between joins. Other commands, such as `{MODE:CAPS}` and `{*?}`, write nothing, and get a warning if the session uses them.
 - Each punctuation mark counts as a word, and so does `--`. Hyphens and apostrophes belong to their word. The hyphen of raw steno such as `-T` makes no dash with one before it. Line breaks, spaces around punctuation, curly quotes and the encoding of accents make no difference.
 - "—" and "–" are the same word as `--`, in the final text and in entries. The report shows them as `--`, even where it quotes an old entry.
@@ -35,7 +42,7 @@ None.
 - A place is fixed if it has fewer errors with the entry, and damaged if it has more. Only the first three fixed places are quoted.
 - A place is also damaged if it loses a word that it had right, so it can be in both lists. Where an entry is used several times in a row, each use is judged against the final words that the table has beside it.
 - An old entry is called "never right" only if each of its rows has no other entry, and the final words there don't keep its letters.
-- An entry whose stop comes before a word in small letters cancels the capital, as in `{.}{}com`.
+- An entry whose stop comes before a word in small letters cancels the capital, as in `{.}{}com`, or `{\cxp. }\cxfl com` in RTF/CRE.
 - Among corrections that touch, chords stand for a mark if writing it there removes an error, or else if the table has them beside it. Where they could as well be for another such mark, as between two quotes with words missing, the place has a say in the joins only if no place is surer.
 - For a mark's joins, the spaces beside a dash are those of the final text, so the quote in `was--"` touches. A lone apostrophe is a quote, a lone hyphen is a dash, and `<` and `>` aren't brackets.
 - A suggestion may take in a neighboring word, as "their own" does. Suggestions are ordered by places fixed less twice the places damaged, and one that adds nothing to the others is left out.
