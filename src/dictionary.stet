@@ -1,10 +1,12 @@
-// A personal dictionary, in Plover's JSON format.
+// A personal dictionary, which is a stack of files in Plover's JSON format.
 import json
 import ./chords { Chord, Outline }
 import ./markup
 import ./words
 
 pub data Entry { definition: Text, actions: List<markup.Action> }
+
+fn Entry.new(definition: Str) -> Entry { Entry { definition, actions: markup.parse(definition) } }
 
 type Layer {
   entries: Map<Outline, Entry> = Map(),
@@ -14,43 +16,76 @@ type Layer {
     every at, chord in outline { (@depths.get(chord) else 0) > at }
   }
 
-fn Layer.put(edit self, outline: [Chord], definition: Str) {
+fn Layer.put(edit self, outline: [Chord], take entry: Entry) {
   for at, chord in outline {
     edit depth = @depths.get_or_insert(chord, 0)
     depth = max(depth, at + 1)
   }
 
-  @entries[outline] = Entry { definition, actions: markup.parse(definition) }
+  @entries[outline] = entry
 }
 
-// The user's entries are shared, so that trying one more entry doesn't copy them all.
-pub type Dictionary {
-  original: Frozen<Layer>,
-  added: Layer = Layer {},
-  pub readonly invalid_outlines: Frozen<List<Text>>,
+// One dictionary of the stack. Its name is as the command line spells it.
+pub type File {
+  pub readonly name: Text,
+  pub readonly invalid_outlines: List<Text>,
+  layer: Frozen<Layer>,
 }
 
 // As in Plover, the last entry for an outline wins. An entry whose outline isn't steno can never
 // match, so it's only noted.
-pub fn parse(source: [u8]) -> Dictionary {
+pub fn File.new(name: Str, source: [u8]) -> File {
   document = json.parse_with(source, json.Options { allow_duplicates: true })
   var layer = Layer {}, invalid_outlines = List<Text>()
   for member in document.root().entries() {
     definition = member.value.text()
     match chords.parse_outline(member.name) {
-      some(outline) => layer.put(outline, definition)
+      some(outline) => layer.put(outline, Entry(definition))
       none => invalid_outlines.push(member.name)
     }
   }
 
-  Dictionary { original: Frozen.of(layer), invalid_outlines: Frozen.of(invalid_outlines) }
+  File { name, invalid_outlines, layer: Frozen.of(layer) }
 }
+
+pub fn File.get(self, outline: [Chord]) -> read Entry? { @layer.entries.get(outline) }
+
+pub type Files = List<File> where it.size > 0
+
+// The user's entries are shared, so that trying one more entry doesn't copy them all.
+pub type Dictionary {
+  pub readonly files: Frozen<Files>,
+  original: Frozen<Layer>,  // The entries in force, so that one lookup serves for all of the files.
+  added: Layer = Layer {},
+}
+
+// An entry hides those for the same outline in later files.
+pub fn Dictionary.new(take files: Files) -> Dictionary {
+  var original = files[files.size - 1].layer
+  for file in reverse files[..files.size - 1] {
+    original.edit_value(layer => {
+      for outline, entry in file.layer.entries { layer.put(outline, entry) }
+    })
+  }
+
+  Dictionary { files: Frozen.of(files), original }
+}
+
+// Reads a stack of just one file, whose name is never shown.
+pub fn parse(source: [u8]) -> Dictionary { Dictionary([File("", source)]) }
 
 pub fn Dictionary.get(self, outline: [Chord]) -> read Entry? {
   @added.entries.get(outline) else @original.entries.get(outline)
 }
 
 pub fn Dictionary.has(self, outline: [Chord]) -> Bool { @get(outline) is not none }
+
+// Returns the name of the file whose entry for this outline is in force, if there are several
+// files.
+pub fn Dictionary.file_name(self, outline: [Chord]) -> Text? {
+  if @files.value.size == 1 { return none }
+  @files.value.first_where(file => file.get(outline) is not none)?.name
+}
 
 // Returns a dictionary with this entry added, or in place of the one for the same outline.
 pub fn Dictionary.with_entry(take self, outline: [Chord], definition: Str) -> Dictionary {
@@ -61,7 +96,7 @@ pub fn Dictionary.with_entry(take self, outline: [Chord], definition: Str) -> Di
     other == outline or result.get(other) == (old self).get(other)
   }
 
-  @added.put(outline, definition)
+  @added.put(outline, Entry(definition))
   self
 }
 
@@ -86,7 +121,7 @@ pub fn Dictionary.is_eraser(self, chord: Chord) -> Bool {
   entry.definition == markup.undo
 }
 
-// Returns each word that one of the user's entries writes.
+// Returns each word that one of the user's entries writes, leaving out those that are hidden.
 pub fn Dictionary.vocabulary(self) -> Set<Text> {
   var vocabulary = Set<Text>()
   for _, entry in @original.entries {

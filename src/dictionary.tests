@@ -1,3 +1,7 @@
+import ./draft { Draft, Setup }
+import ./samples
+import ./session { Session }
+
 fn Dictionary.definition(self, outline: Str) -> Text? {
   @get(chords.parse_file(outline)).map(entry => entry.definition)
 }
@@ -10,7 +14,7 @@ test "an outline is found however it's spelled, and its last entry wins" {
 }
 
 test "an outline that isn't steno is noted" {
-  expect parse(`{"cat": "cat", "": "", "KAT": "cat"}`).invalid_outlines.value == ["cat", ""]
+  expect File("main", `{"cat": "cat", "": "", "KAT": "cat"}`).invalid_outlines == ["cat", ""]
 }
 
 test "what isn't an object of texts is refused" {
@@ -32,3 +36,39 @@ test "the dictionary can choose which chords erase" {
 }
 
 expect parse(`{"A": "A cat{.}", "-G": "{^ing}"}`).vocabulary() == Set.of(["A", "cat", ".", "ing"])
+
+fn stack_of(sources: [Str]) -> Dictionary {
+  Dictionary(List.filled_by(sources.size, at => File("file {at + 1}", sources[at])))
+}
+
+test "an entry hides those with the same keys in later files, however they're spelled" {
+  stack = stack_of([`{"#S": "first", "1": "job"}`, `{"S#": "main", "T": "it"}`, `{"T": "tea"}`])
+  expect stack.definition("1") == "job" and stack.file_name(chords.parse_file("1")) == "file 1"
+  expect stack.definition("T") == "it" and stack.file_name(chords.parse_file("T")) == "file 2"
+  expect stack.vocabulary() == Set.of(["job", "it"])
+}
+
+test "an eraser hides and is hidden like any other entry" {
+  (erases, writes) = (`{"*": "=undo", "*E": "=undo"}`, `{"*": "star", "*E": "he"}`)
+  chord = each(chords.parse_file("* *E"))
+  expect stack_of([erases, writes]).is_eraser(chord)
+  expect not stack_of([writes, erases]).is_eraser(chord)
+}
+
+fn translated(pressed: [Chord], personal: Dictionary) -> (List<Int>, Draft) {
+  practice = Session(pressed, personal, "")
+  (practice.standing, Draft(practice.written, personal, Setup {}))
+}
+
+test "a stack translates as one file would that had each outline's earliest entry" (
+  stack: samples.Stack,
+  outlines: samples.Outlines,
+) {
+  earliest = samples.StackOutline.all.filter_map(outline => {
+    stack.filter_map(file => file.last_where(entry => entry.0 == outline)).first()
+  })
+
+  pressed = samples.outline_chords(outlines) + chords.parse_file("S T-S")
+  expect translated(pressed, samples.stacked(stack))
+    == translated(pressed, parse(samples.json_file(earliest)))
+}

@@ -1,12 +1,12 @@
-// stenodiff CHORDS DICTIONARY TEXT
+// stenodiff CHORDS DICTIONARY... TEXT
 //
-// Reads a session's three files, and prints the report. It writes no file.
+// Reads a session's files, and prints the report. It writes no file.
 import cli
 import io
 import json
 import ./analysis { Analysis }
 import ./chords
-import ./dictionary
+import ./dictionary { Dictionary }
 import ./report
 import ./suggestions
 
@@ -15,15 +15,17 @@ claim never uses files except [files.read]
 claim never uses programs
 
 // Aligns a practice session's CHORDS with its final TEXT, classifies each correction, and suggests
-// entries for the DICTIONARY.
+// entries for the first DICTIONARY.
 data Options {
-  chords: cli.File,      // the raw chords, or Plover's stroke log
-  dictionary: cli.File,  // the dictionary, in Plover's JSON format
-  text: cli.File,        // the text after proofreading
+  chords: cli.File,     // the raw chords, or Plover's stroke log
+  dictionaries: Stack,  // in Plover's JSON format; an entry hides those in later ones
+  text: cli.File,       // the text after proofreading
 }
 
+type Stack = List<cli.File> where it.size > 0
+
 Options is cli.Cli {
-  chords as "CHORDS", dictionary as "DICTIONARY", text as "TEXT"
+  chords as "CHORDS", dictionaries as "DICTIONARY", text as "TEXT"
 }
 
 type Failure = bad_input(LogLine) | read_failed(LogLine) | write_failed(LogLine)
@@ -47,29 +49,41 @@ fn json_problem(e: json.Error, source: [u8]) -> LogLine {
   "line {source[..offset].count(byte => byte == '\n') + 1}: {e.reason}"
 }
 
+fn read_dictionary(file: cli.File) -> dictionary.File {
+  source = read_text(file)
+  dictionary.File(file.text(), source) catch json.Error(e) {
+    fail Failure.bad_input("{file}: isn't a Plover JSON dictionary: {json_problem(e, source)}")
+  }
+}
+
 fn analyze(options: Options) -> Analysis {
   pressed = chords.parse_file(read_text(options.chords)) catch chords.InvalidChord(e) {
     fail Failure.bad_input("{options.chords}: line {e.line_number}: {e.text} isn't a steno chord")
   }
 
-  source = read_text(options.dictionary)
-  personal = dictionary.parse(source) catch json.Error(e) {
-    problem = json_problem(e, source)
-    fail Failure.bad_input("{options.dictionary}: isn't a Plover JSON dictionary: {problem}")
-  }
-
+  personal = Dictionary(options.dictionaries.map(file => read_dictionary(file)))
   Analysis(pressed, personal, read_text(options.text))
 }
 
+fn log_warning(warning: LogLine, file_name: Text?) {
+  place: LogLine = if file_name is some(name) { " in {name}" } else { "" }
+  Log.line("stenodiff: warning: {warning}{place}")
+}
+
 fn warn(found: Analysis) {
-  if found.dictionary.invalid_outlines.value is [first, ..] {
-    count = found.dictionary.invalid_outlines.value.size
-    Log.line("stenodiff: warning: skipped entries that aren't steno: {count}, such as {first}")
+  files = found.dictionary.files.value[..]
+  for file in files {
+    first = file.invalid_outlines.first() else continue
+    log_warning(
+      "skipped entries that aren't steno: {file.invalid_outlines.size}, such as {first}",
+      if files.size > 1 { file.name } else { none },
+    )
   }
 
   for outline in found.unsupported_outlines() {
-    Log.line(
-      "stenodiff: warning: ignored a command in the entry for {chords.outline_text(outline)}"
+    log_warning(
+      "ignored a command in the entry for {chords.outline_text(outline)}",
+      found.dictionary.file_name(outline),
     )
   }
 }

@@ -847,3 +847,79 @@ test "odd entries and texts get a report, with nothing in it that a terminal wou
     Analysis(chords.parse_file(pressed), personal, "{joined(text.first_items(20))} SAT ".repeat(2))
   expect not report.whole(found, suggestions.advise(found)).contains("\u{1b}")
 }
+
+// Runs the tool on a stack of dictionaries, each of which is a name and its contents.
+fn run_stack(pressed: Str, stack: [(Str, [u8])], text: Str) -> CommandResult {
+  var result = CommandResult {}
+  with_session(pressed, text, () => {
+    for (name, contents) in stack { write_file(name, contents) }
+    result = run_command("chords {stack.map(file => file.0).join(" ")} text")
+  })
+
+  result
+}
+
+fn expect_stack_report(pressed: Str, stack: [(Str, [u8])], text: Str, expected: Str) {
+  expect run_stack(pressed, stack, text) == CommandResult { stdout: expected }
+}
+
+test "a job's entries hide the main ones, but the longest outline still wins" with scenarios {
+  pressed = `KAR SAU -T KAR PET APBD -T PW-FP TP-PL HE SAU -T KOFRT TP-PL`
+  job = `{"KAR": "Carr", "PW-FP": "boss", "KORT": "Cort"}`
+  usual = `{"HE": "he", "SAU": "saw", "KAR": "car", "KAR/PET": "carpet", "-T": "the", "PW-FP": `
+    + `"=undo", "KORT": "court", "TP-PL": "{.}", "APBD": "and"}`
+  text = `Carr saw the carpet and the boss. He saw the court.`
+  expect_stack_report(pressed, [("job.json", job), ("main.json", usual)], text, """
+    No.  Chords   Translation  Final text  Correction
+    1    KAR      Carr         Carr
+    2    SAU      saw          saw
+    3    -T       the          the
+    4    KAR PET  carpet       carpet
+    6    APBD     and          and
+    7    -T       the          the
+    8    PW-FP    boss         boss
+    9    TP-PL    .            .
+    10   HE       He           He
+    11   SAU      saw          saw
+    12   -T       the          the
+    13   KOFRT    KOFRT        court       missing entry
+    14   TP-PL    .            .
+
+    14 chords (0 erased or erasing), 13 final words
+    1 error in 1 correction
+      missing entry: 1
+
+    No entries to suggest.
+
+    """)
+}
+
+test "with several dictionaries, an old entry's file is named" with scenarios {
+  (job, name) = each((`{}`, "main"), (`{"THR": "there"}`, "job"))
+  output = run_stack("THR THR", [("job", job), ("main", `{"THR": "there"}`)], "their their").stdout
+  expect output.contains(`1. Replace "THR": "their"`)
+  expect output.contains("The old entry, \"there\" in {name}, was never right in this session.")
+}
+
+test "with several dictionaries, warnings name the file, and hidden entries get none"
+    with scenarios {
+  job = `{"KAT": "cat", "dog": "dog", "S": "{MODE:CAPS}"}`
+  usual = `{"KAT": "cat{*?}", "ox": "ox", "elk": "elk", "S": "is", "T": "{*?}"}`
+  expect run_stack("KAT S T", [("job", job), ("main", usual)], "cat").stderr == """
+    stenodiff: warning: skipped entries that aren't steno: 1, such as dog in job
+    stenodiff: warning: skipped entries that aren't steno: 2, such as ox in main
+    stenodiff: warning: ignored a command in the entry for S in job
+    stenodiff: warning: ignored a command in the entry for T in main
+
+    """
+}
+
+test "a stack needs a dictionary, and each of them has to be sound" with scenarios {
+  with_session("KAT", "cat", () => {
+    write_file("bad", `{"KAT": 1}`)
+    expect run_command("chords text").exit_code == 2
+    expect run_command("chords dictionary none text") == refusal(2, "none: no such file or folder")
+    expect run_command("chords dictionary bad text")
+      == refusal(1, "bad: isn't a Plover JSON dictionary: \"KAT\" must be a string")
+  })
+}

@@ -4,7 +4,7 @@ import printf
 import ./alignment { Row }
 import ./analysis { Analysis }
 import ./causes { Cause }
-import ./chords
+import ./chords { Outline }
 import ./columns
 import ./session { Session }
 import ./span { Span }
@@ -136,11 +136,12 @@ fn blames_one_entry(row: Row, found: Analysis) -> Bool {
   found.compared.draft.translations_in(row.written) is [only] and only.source is :entry
 }
 
-fn replaced_text(replaced: Replaced, found: Analysis) -> Text {
+fn replaced_text(replaced: Replaced, outline: Outline, found: Analysis) -> Text {
   claim quotes_rows(result, replaced, found)
 
   quoted = json.quote(words.with_typed_dashes(replaced.definition))
-  subject = "The old entry, {printf.replace_control_chars(quoted)},"
+  place = if found.dictionary.file_name(outline) is some(name) { " in {name}" } else { "" }
+  subject = printf.replace_control_chars("The old entry, {quoted}{place},")
   right = replaced.right_rows.map(at => row_line(found.rows[at], found))
   corrected = replaced.corrected_rows.map(at => row_line(found.rows[at], found))
   right_text = if not right.is_empty() {
@@ -164,7 +165,10 @@ fn suggestion_text(suggestion: Suggestion, found: Analysis) -> Text {
   text.add(" Errors go from {found.compared.errors} to {errors}.\n")
   text.add(section("Fixes", fixed_lines(fixed, found.session)))
   text.add(section("Damages", damaged.map(place => place_line(place, found.session))))
-  if suggestion.replaced is some(replaced) { text.add(replaced_text(replaced, found)) }
+  if suggestion.replaced is some(replaced) {
+    text.add(replaced_text(replaced, entry.outline, found))
+  }
+
   text
 }
 

@@ -63,3 +63,45 @@ pub fn plain_distance<T: Equal>(source: [T], target: [T]) -> Int {
 
   row[target.size]
 }
+
+// A few outlines and definitions, so that the files of a generated stack often share an outline.
+pub table StackOutline | text: Str {
+  s                    | "S"
+  t                    | "T"
+  k                    | "K"
+  phrase               | "S/T"
+  long                 | "K/S/T"
+  suffix               | "-S"
+  asterisk             | "*"
+}
+
+pub table Definition | markup: Str {
+  cat                | "cat"
+  name               | "Cat"
+  log                | "log"
+  phrase             | "of the"
+  suffix             | `{^s}`
+  prefix             | `{cat^}`
+  stop               | `{.}`
+  sentence           | `log{.}`
+  capital            | `{-|}`
+  letter             | `{&a}`
+  eraser             | "=undo"
+}
+
+pub type Entries = List<(StackOutline, Definition)> where it.size <= 8
+pub type Stack = List<Entries> where 1 <= it.size <= 3
+pub type Outlines = List<StackOutline> where it.size <= 10
+
+pub fn json_file(some_entries: [(StackOutline, Definition)]) -> Text {
+  "\{{some_entries.map(entry => "\"{entry.0.text}\": \"{entry.1.markup}\"").join(", ")}}"
+}
+
+pub fn outline_chords(outlines: [StackOutline]) -> List<chords.Chord> {
+  chords.parse_file(outlines.map(outline => outline.text).join(" "))
+}
+
+// The files are named "0", "1" and "2".
+pub fn stacked(stack: [Entries]) -> Dictionary {
+  Dictionary(List.filled_by(stack.size, at => dictionary.File("{at}", json_file(stack[at]))))
+}
