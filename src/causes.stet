@@ -12,6 +12,7 @@ const max_divided_chords = 8
 const max_slipped_chords = 24
 
 pub table Cause | label: Str {
+  hidden_entry  | "hidden entry"
   slip          | "finger slip"
   missing_entry | "missing entry"
   division      | "wrong division"
@@ -22,7 +23,8 @@ pub table Cause | label: Str {
 }
 
 // `intended` lists the entries that would have written the final words, if they're known.
-pub data Finding { cause: Cause, intended: List<Outline> = [] }
+// `file_name` is that of the dictionary with the hidden entry.
+pub data Finding { cause: Cause, intended: List<Outline> = [], file_name: Text? = none }
 
 // What some chords write if they're taken another way.
 pub data Reading { finding: Finding, lower_words: List<Text> }

@@ -87,6 +87,16 @@ pub fn Dictionary.file_name(self, outline: [Chord]) -> Text? {
   @files.value.first_where(file => file.get(outline) is not none)?.name
 }
 
+pub data HiddenEntry { file_name: Text, definition: Text }
+
+// Returns the entries for this outline that an earlier file hides, in the order of their files.
+pub fn Dictionary.hidden_entries(self, outline: [Chord]) -> List<HiddenEntry> {
+  in_force = @files.value.find_where(file => file.get(outline) is not none) else return []
+  @files.value[in_force + 1..].filter_map(file => {
+    HiddenEntry { file_name: file.name, definition: (try file.get(outline)).definition }
+  })
+}
+
 // Returns a dictionary with this entry added, or in place of the one for the same outline.
 pub fn Dictionary.with_entry(take self, outline: [Chord], definition: Str) -> Dictionary {
   claim result.get(outline) is some(entry)

@@ -923,3 +923,48 @@ test "a stack needs a dictionary, and each of them has to be sound" with scenari
       == refusal(1, "bad: isn't a Plover JSON dictionary: \"KAT\" must be a string")
   })
 }
+
+test "a correction names the earliest file whose hidden entry would have been right"
+    with scenarios {
+  pressed = `HE SAU -T PWEUL TP-PL THR HE SAT TP-PL U SAU PWEUL TP-PL`
+  job = `{"PWEUL": "Bill", "THR": "Thayer"}`
+  firm = `{"THR": "their"}`
+  usual = `{"HE": "he", "SAU": "saw", "PWEUL": "bill", "-T": "the", "TP-PL": "{.}", "THR": "there",`
+    + ` "WAS": "was", "SAT": "sat", "U": "you"}`
+  text = `He saw the bill. There he sat. You saw Bill.`
+  expect_stack_report(
+    pressed,
+    [("job.json", job), ("firm.json", firm), ("main.json", usual)],
+    text,
+    """
+      No.  Chords  Translation  Final text  Correction
+      1    HE      He           He
+      2    SAU     saw          saw
+      3    -T      the          the
+      4    PWEUL   Bill         bill        hidden entry: main.json
+      5    TP-PL   .            .
+      6    THR     Thayer       There       hidden entry: main.json
+      7    HE      he           he
+      8    SAT     sat          sat
+      9    TP-PL   .            .
+      10   U       You          You
+      11   SAU     saw          saw
+      12   PWEUL   Bill         Bill
+      13   TP-PL   .            .
+
+      13 chords (0 erased or erasing), 13 final words
+      2 errors in 2 corrections
+        hidden entry: 2
+
+      No entries to suggest.
+
+      """,
+  )
+}
+
+test "hidden entries come first in the summary" with scenarios {
+  stack: [(Str, [u8])] = [("job", `{"SAT": "Sath"}`), ("./main", samples.entries)]
+  output = run_stack("KAPT SAT", stack, "cat sat").stdout
+  expect output.contains("  hidden entry: ./main\n")
+  expect output.contains("2 errors in 2 corrections\n  hidden entry: 1\n  finger slip: 1\n")
+}

@@ -9,6 +9,7 @@ part proofs/pairing
 import ./causes { Finding, Reading }
 import ./comparison { Checkpoint, Comparison }
 import ./dictionary { Dictionary }
+import ./hidden
 import ./session { Session }
 import ./span { Span }
 import ./translation
@@ -190,6 +191,23 @@ fn Search.offer_plain_pairs(edit self, unit: Size) {
   }
 }
 
+// Offers to pair a unit with the words that a hidden entry would have written in its place.
+fn Search.offer_hidden_entries(edit self, unit: Size) {
+  proved require unit + 1 < @columns.size
+  claim grows(old @columns, @columns)
+
+  band = @columns[unit].band
+  for other in hidden.alternatives(unit, @compared.draft, @session, @dictionary) {
+    finding = Finding { cause: :hidden_entry, file_name: other.file_name }
+    for word in band.start..band.end {
+      if words.starts_with(@session.final_words[word..], other.words) {
+        corrected = Span(word, word + other.words.size)
+        @offer(Pair { units: Span(unit, unit + 1), words: corrected, fit: :explained(finding) })
+      }
+    }
+  }
+}
+
 // Offers to pair these units with final words that differ only in capitals, spaces and hyphens.
 fn Search.offer_same_letters(edit self, units: Span) {
   proved require units.start < units.end < @columns.size
@@ -230,6 +248,7 @@ fn Search.offer_explanations(edit self, units: Span) {
   proved require units.start < units.end < @columns.size
   claim grows(old @columns, @columns)
 
+  if units.size() == 1 { @offer_hidden_entries(units.start) }
   if not units.of(@is_suspect).has(true) { return }
   @offer_same_letters(units)
 

@@ -31,6 +31,9 @@ fn verdict_text(row: Row) -> Text {
   match row.verdict {
     :right => ""
     :erased => "erased"
+    :corrected(finding) if finding.file_name is some(name) => {
+      "{finding.cause.label}: {printf.replace_control_chars(name)}"
+    }
     :corrected(finding) if finding.intended.is_empty() => finding.cause.label
     :corrected(finding) => {
       intended = finding.intended.map(outline => chords.outline_text(outline))
