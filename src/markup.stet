@@ -132,13 +132,13 @@ fn escape(text: Str) -> Text {
 }
 
 // Steno software takes a definition that starts with "=" for a command.
-fn as_text(definition: Str) -> Text {
+pub fn as_text(definition: Str) -> Text {
   claim words.bare(result) == words.bare(definition) and not result.starts_with("=")
 
   if definition.starts_with("=") { "\{}{definition}" } else { definition }
 }
 
-fn has_own_command(mark: Word) -> Bool { mark.text is "," | ":" | ";" | "." | "?" | "!" }
+pub fn has_own_command(mark: Str) -> Bool { mark is "," | ":" | ";" | "." | "?" | "!" }
 
 // Whether the definition has just the letters and marks of these words, with the same capitals.
 pub spec fn spells(definition: [u8], phrase: [Word]) -> Bool {
@@ -151,7 +151,7 @@ pub fn definition_for(phrase: [Word], ends_sentence: Bool = false) -> Text {
   claim spells(result, phrase)
   claim not result.starts_with("=")
 
-  is_mark = phrase.map(word => has_own_command(word))
+  is_mark = phrase.map(word => has_own_command(word.text))
   start = is_mark.find(false) else phrase.size
   has_stop =
     ends_sentence and start < phrase.size and phrase[phrase.size - 1].text is "." | "?" | "!"
@@ -196,7 +196,7 @@ fn is_quote_or_bracket(c: Char) -> Bool {
 pub fn definition_with_joins(mark: Word, joins: Joins) -> Text? {
   claim if result is some(definition) { spells_with_joins(definition, mark) }
 
-  if not joins.after and (not joins.before or has_own_command(mark)) { return none }
+  if not joins.after and (not joins.before or has_own_command(mark.text)) { return none }
 
   (before, after) = (if joins.before { "^" } else { "" }, if joins.after { "^" } else { "" })
   passes_case = if mark.text.char_list().all(c => is_quote_or_bracket(c)) { "~|" } else { "" }
@@ -209,4 +209,34 @@ pub fn definition_with_joins(mark: Word, joins: Joins) -> Text? {
   (left, right) = (if joins.before { `{^}` } else { "" }, if joins.after { `{^}` } else { "" })
   prove words.bare(left) == before.bytes and words.bare(right) == after.bytes
   as_text("{left}{text}{right}")
+}
+
+// Adds to a definition, where a backslash at its end mustn't escape a brace.
+pub fn append(edit definition: Text, more: Str) {
+  if definition.ends_with(`\`) and more.starts_with(`{`) { definition.add(" ") }
+  definition.add(more)
+}
+
+// Returns markup for any text with these joins. A space is kept only on a side that has a join.
+pub fn joined(text: Str, joins: Joins) -> Text {
+  var kept = text
+  while not joins.before and kept.starts_with(" ") { kept = kept[1..] }
+  while not joins.after and kept.ends_with(" ") { kept = kept[..kept.size - 1] }
+  if not joins.before and not joins.after { return escape(kept) }
+
+  in_braces =
+    "\{{if joins.before { "^" } else { "" }}{escape(kept)}{if joins.after { "^" } else { "" }}}"
+  written =
+    parse(in_braces).filter_map(action => if action is :write(piece) { piece.text } else { none })
+  if written.join("") == words.unify(kept) { return in_braces }
+
+  // The braces have made a command of it, or taken some of it for markup.
+  var apart = "{if joins.before { `{^}` } else { "" }}{escape(kept)}"
+  if joins.after { append(edit apart, `{^}`) }
+  apart
+}
+
+// Returns markup for a fingerspelled letter.
+pub fn glued(letter: Str) -> Text {
+  "\{&{escape(letter)}{if letter.ends_with(`\`) { " " } else { "" }}}"
 }

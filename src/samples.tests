@@ -105,3 +105,10 @@ pub fn outline_chords(outlines: [StackOutline]) -> List<chords.Chord> {
 pub fn stacked(stack: [Entries]) -> Dictionary {
   Dictionary(List.filled_by(stack.size, at => dictionary.File("{at}", json_file(stack[at]))))
 }
+
+// An RTF/CRE file with a header of the usual kind, and these lines after it.
+pub fn rtf_file(lines: [Str]) -> Text {
+  header = `{\rtf1\ansi{\*\cxrev100}\cxdict{\*\cxsystem Eclipse}`
+    + `{\stylesheet{\s0 Normal;}{\s1 Question;}}`
+  "{header}\r\n{lines.join("\r\n")}\r\n}\r\n"
+}
