@@ -1,7 +1,8 @@
-// A personal dictionary, which is a stack of files in Plover's JSON format.
+// A personal dictionary, which is a stack of files in Plover's JSON format or in RTF/CRE.
 import json
 import ./chords { Chord, Outline }
 import ./markup
+import ./rtf
 import ./words
 
 pub data Entry { definition: Text, actions: List<markup.Action> }
@@ -32,18 +33,28 @@ pub type File {
   layer: Frozen<Layer>,
 }
 
+// Gives each outline, as the file spells it, and its entry.
+fn each_entry(source: [u8], add: fn(Str, take Entry)) {
+  if rtf.is_rtf(source) {
+    for found in rtf.entries(source) {
+      var entry = Entry(found.definition)
+      if found.has_unknown_command { entry.actions.push(:unsupported) }
+      add(found.outline, entry)
+    }
+  } else {
+    document = json.parse_with(source, json.Options { allow_duplicates: true })
+    for member in document.root().entries() { add(member.name, Entry(member.value.text())) }
+  }
+}
+
 // As in Plover, the last entry for an outline wins. An entry whose outline isn't steno can never
 // match, so it's only noted.
 pub fn File.new(name: Str, source: [u8]) -> File {
-  document = json.parse_with(source, json.Options { allow_duplicates: true })
   var layer = Layer {}, invalid_outlines = List<Text>()
-  for member in document.root().entries() {
-    definition = member.value.text()
-    match chords.parse_outline(member.name) {
-      some(outline) => layer.put(outline, Entry(definition))
-      none => invalid_outlines.push(member.name)
-    }
-  }
+  each_entry(source, (keys, entry) => match chords.parse_outline(keys) {
+    some(outline) => layer.put(outline, entry)
+    none => invalid_outlines.push(keys)
+  })
 
   File { name, invalid_outlines, layer: Frozen.of(layer) }
 }

@@ -1,3 +1,4 @@
+import ./analysis { Analysis }
 import ./draft { Draft, Setup }
 import ./samples
 import ./session { Session }
@@ -71,4 +72,21 @@ test "a stack translates as one file would that had each outline's earliest entr
   pressed = samples.outline_chords(outlines) + chords.parse_file("S T-S")
   expect translated(pressed, samples.stacked(stack))
     == translated(pressed, parse(samples.json_file(earliest)))
+}
+
+test "the same entries give the same alignment and errors in either format" (
+  stack: samples.Stack,
+  outlines: samples.Outlines,
+  final_words: List<samples.FinalWord>,
+  is_rtf: [Bool; 3],
+) {
+  mixed = Dictionary(List.filled_by(stack.size, at => {
+    File("{at}", if is_rtf[at] { samples.as_rtf(stack[at]) } else { samples.json_file(stack[at]) })
+  }))
+
+  (pressed, text) =
+    (samples.outline_chords(outlines), samples.final_text(final_words.first_items(8)))
+  (found, in_json) =
+    (Analysis(pressed, mixed, text), Analysis(pressed, samples.stacked(stack), text))
+  expect found.rows == in_json.rows and found.compared == in_json.compared
 }

@@ -8,6 +8,8 @@ import ./analysis { Analysis }
 import ./chords
 import ./dictionary { Dictionary }
 import ./report
+import ./rtf
+import ./rtf_tokens
 import ./suggestions
 
 // No file is ever changed, even if package.stet's limits are widened.
@@ -18,7 +20,7 @@ claim never uses programs
 // entries for the first DICTIONARY.
 data Options {
   chords: cli.File,     // the raw chords, or Plover's stroke log
-  dictionaries: Stack,  // in Plover's JSON format; an entry hides those in later ones
+  dictionaries: Stack,  // in Plover's JSON or RTF/CRE; an entry hides those in later ones
   text: cli.File,       // the text after proofreading
 }
 
@@ -36,11 +38,16 @@ table exit_code(failure: Failure) -> u8 {
   :write_failed(_) => 3
 }
 
-fn read_text(file: cli.File) -> Text {
+fn read_bytes(file: cli.File) -> List<u8> {
   contents = io.read(file.path()) catch e { fail Failure.read_failed("{file}: {e.reason}") }
-  text = contents.into_text() else fail Failure.bad_input("{file}: isn't UTF-8 text")
-  text.trim_prefix("\u{feff}")
+  if contents.strip_prefix("\u{feff}") is some(rest) { copy rest } else { contents }
 }
+
+fn as_text(contents: [u8], file: cli.File) -> Str {
+  contents.utf8() else fail Failure.bad_input("{file}: isn't UTF-8 text")
+}
+
+fn read_text(file: cli.File) -> Text { as_text(read_bytes(file), file) }
 
 // The error's own text hides the outline behind a "*", which would be taken for a chord.
 fn json_problem(e: json.Error, source: [u8]) -> LogLine {
@@ -50,9 +57,15 @@ fn json_problem(e: json.Error, source: [u8]) -> LogLine {
 }
 
 fn read_dictionary(file: cli.File) -> dictionary.File {
-  source = read_text(file)
-  dictionary.File(file.text(), source) catch json.Error(e) {
-    fail Failure.bad_input("{file}: isn't a Plover JSON dictionary: {json_problem(e, source)}")
+  source = read_bytes(file)
+  if not rtf.is_rtf(source) { _ = as_text(source, file) }
+  dictionary.File(file.text(), source) catch e {
+    problem: LogLine = match e {
+      json.Error(error) => "isn't a Plover JSON dictionary: {json_problem(error, source)}"
+      rtf_tokens.Invalid(invalid) => "line {invalid.line_number}: {invalid.problem.message}"
+    }
+
+    fail Failure.bad_input("{file}: {problem}")
   }
 }
 

@@ -968,3 +968,169 @@ test "hidden entries come first in the summary" with scenarios {
   expect output.contains("  hidden entry: ./main\n")
   expect output.contains("2 errors in 2 corrections\n  hidden entry: 1\n  finger slip: 1\n")
 }
+
+test "a suggestion is in the first dictionary's format, and names the old entry's file"
+    with scenarios {
+  pressed = `KA*R SAU THR KAR TP-PL HE HREFT THR HOEPL TP-PL U TPAOPBD THR HRAUR TP-PL HE SAT THR `
+    + `TP-PL`
+  job = `{"KA*R": "Carr"}`
+  usual = samples.rtf_file([
+    `{\*\cxs HE}he`,
+    `{\*\cxs SAU}saw`,
+    `{\*\cxs THR}there`,
+    `{\*\cxs THAEUR}their`,
+    `{\*\cxs KAR}car`,
+    `{\*\cxs HOEPL}home`,
+    `{\*\cxs HRAUR}lawyer`,
+    `{\*\cxs SAT}sat`,
+    `{\*\cxs U}you`,
+    `{\*\cxs TPAOPBD}found`,
+    `{\*\cxs HREFT}left`,
+    `{\*\cxs TP-PL}{\cxp. }`,
+  ])
+  text = `Carr saw their car. He left their home. You found their lawyer. He sat there.`
+  expect_stack_report(pressed, [("job.json", job), ("main.rtf", usual)], text, """
+    No.  Chords   Translation  Final text  Correction
+    1    KA*R     Carr         Carr
+    2    SAU      saw          saw
+    3    THR      there        their       wrong word
+    4    KAR      car          car
+    5    TP-PL    .            .
+    6    HE       He           He
+    7    HREFT    left         left
+    8    THR      there        their       wrong word
+    9    HOEPL    home         home
+    10   TP-PL    .            .
+    11   U        You          You
+    12   TPAOPBD  found        found
+    13   THR      there        their       wrong word
+    14   HRAUR    lawyer       lawyer
+    15   TP-PL    .            .
+    16   HE       He           He
+    17   SAT      sat          sat
+    18   THR      there        there
+    19   TP-PL    .            .
+
+    19 chords (0 erased or erasing), 19 final words
+    3 errors in 3 corrections
+      wrong word: 3
+
+    Suggested entries
+
+    1. Replace "THR": "their"
+       Fixes 3 places and damages 1. Errors go from 3 to 1.
+       Fixes:
+         chord 3: Carr saw [their] car. He left  ("there" becomes "their")
+         chord 8: car. He left [their] home. You found  ("there" becomes "their")
+         chord 13: home. You found [their] lawyer. He sat  ("there" becomes "their")
+       Damages:
+         chord 18: lawyer. He sat [there].  ("there" becomes "their")
+       The old entry, "there" in main.rtf, was right in 1 passage:
+         chord 18: lawyer. He sat [there].
+       It was part of 3 corrections:
+         chord 3: Carr saw [their] car. He left  (was "there")
+         chord 8: car. He left [their] home. You found  (was "there")
+         chord 13: home. You found [their] lawyer. He sat  (was "there")
+
+    """)
+}
+
+test "a dictionary in RTF/CRE is read, whatever its name" with scenarios {
+  pressed =
+    `STKPWHR HE STOPD THR KW-BG SOE KWRAOE KW-BG APBD STOP PW-FP RE PAEUPBT -D KPA KA TPAEU `
+      + `A* PW* KW-BG PHR HRAOE H-F`
+  usual = samples.rtf_file([
+    `{\*\cxs STKPWHR}\par\s1 Q{\cxp. }`,
+    `{\*\cxs HE}she`,
+    `{\*\cxs HE}he{\*\cxsvatdictentrydate\yr2026\mo3\dy9}`,
+    `{\*\cxs STOP}stop`,
+    `{\*\cxs -D}\cxds ed`,
+    `{\*\cxs RE}re\cxds`,
+    `{\*\cxs PAEUPBT}pa`,
+    `int`,
+    `{\*\cxs KA/TPAEU}caf\'e9`,
+    `{\*\cxs SOE/KWRAOE}Zo\u235?`,
+    `{\*\cxs KPA}\cxfc`,
+    `{\*\cxs A*}{\cxfing a}`,
+    `{\*\cxs PW*}{\cxfing b}`,
+    `{\*\cxs KW-BG},`,
+    `{\*\cxs H-F}{\cxp? }`,
+    `{\*\cxs PW-FP}\cxdstroke`,
+    `{\*\cxs THR}{\cxconf [{\cxc there}|{\cxc their}]}`,
+    `{\*\cxs PHR/HRAOE}Mr.\~Lee`,
+    `{\*\cxs APBD}and`,
+  ])
+  text = `Q. He stopped there, Zoë, and repainted Café ab, Mr. Lee?`
+  expect_stack_report(pressed, [("main.dic", usual)], text, """
+    No.  Chords          Translation  Final text  Correction
+    1    STKPWHR         Q.           Q.
+    2    HE              He           He
+    3    STOPD           stopped      stopped
+    4    THR             there        there
+    5    KW-BG           ,            ,
+    6    SOE KWRAOE      Zoë          Zoë
+    8    KW-BG           ,            ,
+    9    APBD            and          and
+    10   [STOP] [PW-FP]                           erased
+    12   RE PAEUPBT -D   repainted    repainted
+    15   KPA KA TPAEU    Café         Café
+    18   A* PW*          ab           ab
+    20   KW-BG           ,            ,
+    21   PHR HRAOE       Mr. Lee      Mr. Lee
+    23   H-F             ?            ?
+
+    23 chords (2 erased or erasing), 17 final words
+    0 errors in 0 corrections
+
+    No entries to suggest.
+
+    """)
+}
+
+test "in RTF/CRE, only an unknown \\cx word that's used and a bad outline get warnings"
+    with scenarios {
+  usual = samples.rtf_file([
+    `{\*\cxs HE}{\b he}`,
+    `{\*\cxs SAT}sat\cxnosuch`,
+    `{\*\cxs TP-PL}{\cxp. }`,
+    `{\*\cxs KAT}cat\cxnosuch`,
+    `{\*\cxs dog}dog`,
+  ])
+  stdout = """
+    No.  Chords  Translation  Final text  Correction
+    1    HE      He           He
+    2    SAT     sat          sat
+    3    TP-PL   .            .
+
+    3 chords (0 erased or erasing), 3 final words
+    0 errors in 0 corrections
+
+    No entries to suggest.
+
+    """
+  stderr = """
+    stenodiff: warning: skipped entries that aren't steno: 1, such as dog
+    stenodiff: warning: ignored a command in the entry for SAT
+
+    """
+  expect run_stack("HE SAT TP-PL", [("main.rtf", usual)], "He sat.")
+    == CommandResult { stdout, stderr }
+}
+
+test "RTF/CRE needn't be UTF-8, though JSON must be" with scenarios {
+  accented = concat([each("", "\u{feff}"), `{\rtf1{\*\cxs KAF}caf`, [u8(0xe9)], `}`])
+  expect run_stack("KAF", [("main", accented)], "café").stdout.contains("\n0 errors")
+  expect run_stack("KAF", [("main", concat([`{"KAF": "caf`, [u8(0xe9)], `"}`]))], "café")
+    == refusal(1, "main: isn't UTF-8 text")
+}
+
+test "damaged RTF/CRE is refused, with its file and line" with scenarios {
+  (sat, problem) = each(
+    ("sat\r\n", "line 3: unbalanced braces: a \{ is never closed"),
+    ("sat\r\n}\r\n}", "line 5: unbalanced braces: there's one } too many"),
+    ("s\\'at\r\n}", "line 3: malformed escape"),
+  )
+  usual = samples.rtf_file([`{\*\cxs HE}he`, `{\*\cxs SAT}`]).trim_suffix("\r\n}\r\n") + sat
+  expect run_stack("HE SAT", [("job.json", `{"HE": "he"}`), ("main.rtf", usual)], "He sat")
+    == refusal(1, "main.rtf: {problem}")
+}

@@ -75,18 +75,26 @@ pub table StackOutline | text: Str {
   asterisk             | "*"
 }
 
-pub table Definition | markup: Str {
-  cat                | "cat"
-  name               | "Cat"
-  log                | "log"
-  phrase             | "of the"
-  suffix             | `{^s}`
-  prefix             | `{cat^}`
-  stop               | `{.}`
-  sentence           | `log{.}`
-  capital            | `{-|}`
-  letter             | `{&a}`
-  eraser             | "=undo"
+pub table Definition | markup: Str | rtf: Str {
+  cat                | "cat"       | "cat"
+  name               | "Cat"       | `\'43at`
+  log                | "log"       | `{\cxconf [{\cxc log}|{\cxc cat}]}`
+  phrase             | "of the"    | `of\~the`
+  suffix             | `{^s}`      | `\cxds s`
+  prefix             | `{cat^}`    | `cat\cxds`
+  stop               | `{.}`       | "."
+  sentence           | `log{.}`    | `log{\cxp. }`
+  capital            | `{-|}`      | `\cxfc`
+  letter             | `{&a}`      | `{\cxfing a}`
+  eraser             | "=undo"     | `\cxdstroke`
+  small              | `{>}`       | `\cxfl`
+  join               | `{^}`       | `\cxds`
+  hyphen             | `{^-^}`     | `{\cxp-}`
+  percent            | `{^%}`      | `{\cxp%}`
+  dash               | "—"         | `\emdash`
+  digit              | "1"         | "1"
+  accent             | "é"         | `\u233?`
+  new_line           | `{#Return}` | `\par`
 }
 
 pub type Entries = List<(StackOutline, Definition)> where it.size <= 8
@@ -111,4 +119,8 @@ pub fn rtf_file(lines: [Str]) -> Text {
   header = `{\rtf1\ansi{\*\cxrev100}\cxdict{\*\cxsystem Eclipse}`
     + `{\stylesheet{\s0 Normal;}{\s1 Question;}}`
   "{header}\r\n{lines.join("\r\n")}\r\n}\r\n"
+}
+
+pub fn as_rtf(some_entries: [(StackOutline, Definition)]) -> Text {
+  rtf_file([some_entries.map(entry => "\{\\*\\cxs {entry.0.text}}{entry.1.rtf}").join("\r\n")])
 }
