@@ -3,6 +3,7 @@ import json
 import ./chords { Chord, Outline }
 import ./markup
 import ./rtf
+import ./rtf_writing
 import ./words
 
 pub data Entry { definition: Text, actions: List<markup.Action> }
@@ -30,6 +31,7 @@ fn Layer.put(edit self, outline: [Chord], take entry: Entry) {
 pub type File {
   pub readonly name: Text,
   pub readonly invalid_outlines: List<Text>,
+  is_rtf: Bool,
   layer: Frozen<Layer>,
 }
 
@@ -56,7 +58,7 @@ pub fn File.new(name: Str, source: [u8]) -> File {
     none => invalid_outlines.push(keys)
   })
 
-  File { name, invalid_outlines, layer: Frozen.of(layer) }
+  File { name, invalid_outlines, is_rtf: rtf.is_rtf(source), layer: Frozen.of(layer) }
 }
 
 pub fn File.get(self, outline: [Chord]) -> read Entry? { @layer.entries.get(outline) }
@@ -119,6 +121,19 @@ pub fn Dictionary.with_entry(take self, outline: [Chord], definition: Str) -> Di
 
   @added.put(outline, Entry(definition))
   self
+}
+
+// Returns a suggested entry in the first file's format.
+pub fn Dictionary.entry_text(self, outline: [Chord], definition: Str) -> Text {
+  if @files.value[0].is_rtf { return rtf_writing.entry_text(outline, definition) }
+  "\"{chords.outline_text(outline)}\": {json.quote(definition)}"
+}
+
+// Returns the dictionary once that text is pasted into the first file. RTF/CRE can't say all that
+// Plover's markup can, so there the entry is the one that's read back.
+pub fn Dictionary.with_pasted(take self, outline: [Chord], definition: Str) -> Dictionary {
+  if not @files.value[0].is_rtf { return @with_entry(outline, definition) }
+  @with_entry(outline, rtf_writing.as_pasted(outline, definition))
 }
 
 // No outline that ends with this chord is longer than the result. It's 0 if no outline has it.

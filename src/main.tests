@@ -704,30 +704,40 @@ test "one chord for both quotes gets no join" with scenarios {
     """)
 }
 
-// Runs the tool with these entries pasted at the end of the dictionary, and reads its error count.
-fn errors_with(entries: [Text]) -> Int {
-  original = samples.entries.utf8_lossy()
-  pasted = entries.map(entry => ",{entry}").join("")
-  write_file("changed", "{original.trim().trim_suffix("}")}{pasted}}")
-  summary = run_command("chords changed text").stdout.cut_text("\n\n").1 else panic("no summary")
+// Where suggestions are pasted: into the sample dictionary, or into a file on top of it.
+table FirstFile | contents: [u8]                                    | separator: Str | others: Str {
+  only          | samples.entries                                   | ","            | ""
+  json_job      | `{"SAT": "Sath", "KAPT": "capped"}`               | ","            | "dictionary"
+  rtf_job       | `{\rtf1{\*\cxs SAT}Sath{\*\cxs KAPT}capped\cxfc}` | ""             | "dictionary"
+}
+
+// Runs the tool with these entries pasted before the first dictionary's last brace.
+fn report_with(entries: [Text], first: FirstFile) -> Text {
+  pasted = entries.map(entry => "{first.separator}{entry}").join("")
+  write_file("changed", "{first.contents.utf8_lossy().trim().trim_suffix("}")}{pasted}}")
+  run_command("chords changed {first.others} text").stdout
+}
+
+fn errors_with(entries: [Text], first: FirstFile) -> Int {
+  summary = report_with(entries, first).cut_text("\n\n").1 else panic("no summary")
   summary.lines()[1].cut(' ').0.to_int() else panic("no error count")
 }
 
-fn expect_promises_kept(pressed: Str, text: Str) {
+fn expect_promises_kept(pressed: Str, text: Str, first: FirstFile = :only) {
   with_session(pressed, text, () => {
-    output = run_command(arguments).stdout
-    before = errors_with([])
+    output = report_with([], first)
+    before = errors_with([], first)
     var entries = List<Text>()
     lines = output.lines()
     for at, line in lines {
       entry = line.cut_text(". Add ").1 else line.cut_text(". Replace ").1 else continue
-      after = errors_with([entry])
+      after = errors_with([entry], first)
       expect after < before and lines[at + 1].ends_with("Errors go from {before} to {after}.")
       entries.push(entry)
     }
 
     if entries.size > 1 {
-      after = errors_with(entries)
+      after = errors_with(entries, first)
       expect after < before and output.ends_with("errors go from {before} to {after}.\n")
     }
   })
@@ -767,6 +777,43 @@ test "the promised errors hold for speakers and raw steno too" (phrases: List<Co
     said.map(phrase => phrase.pressed).join(" "),
     said.map(phrase => phrase.text).join(" "),
   )
+}
+
+table MarkedPhrase | pressed: Str | text: Str {
+  speaker          | "STPHAO"     | " THE COURT: "
+  answer           | "-FRPBLGT"   | " A. "
+  opening          | "OEP KAT"    | ` "Cat`
+  closing          | "KHROEZ"     | `" `
+  apostrophe       | "KAT AOE"    | " cat ' "
+  domain           | "KOPL"       | ".com "
+  accented         | "SOE"        | " Zoë "
+  backslash        | "PWHRARB"    | `\`
+  hidden           | "SAT"        | " sat "
+  slip             | "KAPT"       | " cat "
+  word             | "HROG"       | " Log "
+  stop             | "TP-PL"      | ". "
+}
+
+test "the promised errors hold on top of a stack, in either format" (
+  phrases: List<MarkedPhrase>,
+  is_rtf: Bool,
+) with scenarios {
+  said = phrases.first_items(6) + phrases.first_items(5)
+  expect_promises_kept(
+    said.map(phrase => phrase.pressed).join(" "),
+    said.map(phrase => phrase.text).join(""),
+    if is_rtf { :rtf_job } else { :json_job },
+  )
+}
+
+test "in RTF/CRE, a quote isn't promised the capital that it can't pass on" with scenarios {
+  pressed = "KAT TP-PL OEP HROG THR TP-PL OEP STOP"
+  text = `cat. "Log there. "Stop`
+  expect_promises_kept(pressed, text, :rtf_job)
+  with_session(pressed, text, () => {
+    expect report_with([], :json_job).contains("damages 0. Errors go from 4 to 0.")
+    expect report_with([], :rtf_job).contains("damages 0. Errors go from 4 to 2.")
+  })
 }
 
 fn refusal(exit_code: Int, message: Str) -> CommandResult {
@@ -1133,4 +1180,150 @@ test "damaged RTF/CRE is refused, with its file and line" with scenarios {
   usual = samples.rtf_file([`{\*\cxs HE}he`, `{\*\cxs SAT}`]).trim_suffix("\r\n}\r\n") + sat
   expect run_stack("HE SAT", [("job.json", `{"HE": "he"}`), ("main.rtf", usual)], "He sat")
     == refusal(1, "main.rtf: {problem}")
+}
+
+test "speakers and accents are suggested in RTF/CRE" with scenarios {
+  pressed =
+    `STPHAO HE SAT THR TP-PL U SAU RE TPHAEU THR TP-PL -FRPBLGT U SAT THR TP-PL STPHAO U SAT `
+      + `THR TP-PL HE SAU RE TPHAEU THR TP-PL -FRPBLGT HE WAS TP-PL`
+  job = samples.rtf_file([`{\*\cxs TP-PL}{\cxp. }`])
+  usual = `{"HE": "he", "U": "you", "SAT": "sat", "SAU": "saw", "WAS": "was", "THR": "there"}`
+  text = """
+    THE COURT: He sat there. You saw René there.
+    A. You sat there.
+    THE COURT: You sat there. He saw René there.
+    A. He was.
+    """
+  expect_stack_report(pressed, [("job.rtf", job), ("main.json", usual)], text, """
+    No.  Chords     Translation  Final text  Correction
+    1    STPHAO     STPHAO       THE COURT   missing entry
+                                 :           dropped
+    2    HE         he           He          capitals
+    3    SAT        sat          sat
+    4    THR        there        there
+    5    TP-PL      .            .
+    6    U          You          You
+    7    SAU        saw          saw
+    8    RE TPHAEU  RE TPHAEU    René        missing entry
+    10   THR        there        there
+    11   TP-PL      .            .
+    12   -FRPBLGT   -FRPBLGT     A           missing entry
+                                 .           dropped
+    13   U          you          You         capitals
+    14   SAT        sat          sat
+    15   THR        there        there
+    16   TP-PL      .            .
+    17   STPHAO     STPHAO       THE COURT   missing entry
+                                 :           dropped
+    18   U          you          You         capitals
+    19   SAT        sat          sat
+    20   THR        there        there
+    21   TP-PL      .            .
+    22   HE         He           He
+    23   SAU        saw          saw
+    24   RE TPHAEU  RE TPHAEU    René        missing entry
+    26   THR        there        there
+    27   TP-PL      .            .
+    28   -FRPBLGT   -FRPBLGT     A           missing entry
+                                 .           dropped
+    29   HE         he           He          capitals
+    30   WAS        was          was
+    31   TP-PL      .            .
+
+    31 chords (0 erased or erasing), 35 final words
+    18 errors in 14 corrections
+      missing entry: 6
+      capitals: 4
+      dropped: 4
+
+    Suggested entries
+
+    1. Add \{\\*\\cxs STPHAO}THE COURT:\\cxfc
+       Fixes 2 places and damages 0. Errors go from 18 to 10.
+       Fixes:
+         chord 1: [THE COURT: He] sat there. You  ("STPHAO he" becomes "THE COURT: He")
+         chord 17: You sat there. [THE COURT: You] sat there. He  ("STPHAO you" becomes "THE COURT: You")
+
+    2. Add \{\\*\\cxs -FRPBLGT}A\{\\cxp. }
+       Fixes 2 places and damages 0. Errors go from 18 to 12.
+       Fixes:
+         chord 12: saw René there. [A. You] sat there. THE  ("-FRPBLGT you" becomes "A. You")
+         chord 28: saw René there. [A. He] was.  ("-FRPBLGT he" becomes "A. He")
+
+    3. Add \{\\*\\cxs RE/TPHAEU}Ren\\u233?
+       Fixes 2 places and damages 0. Errors go from 18 to 14.
+       Fixes:
+         chord 8: there. You saw [René] there. A.  ("RE TPHAEU" becomes "René")
+         chord 24: there. He saw [René] there. A.  ("RE TPHAEU" becomes "René")
+
+    With all of them, errors go from 18 to 0.
+
+    """)
+}
+
+test "in RTF/CRE, a suggested mark has only its joins" with scenarios {
+  pressed = `HE PAEUD 5 PERS APBD U PAEUD 3 PERS THEPB TP-PL HE SED KW-GS TPHO KHROEZ APBD U SED `
+    + `KW-GS KWRE KHROEZ THEPB TP-PL`
+  usual = samples.rtf_file([
+    `{\*\cxs HE}he`,
+    `{\*\cxs U}you`,
+    `{\*\cxs PAEUD}paid`,
+    `{\*\cxs OR}or`,
+    `{\*\cxs SED}said`,
+    `{\*\cxs TPHO}no`,
+    `{\*\cxs KWRE}yes`,
+    `{\*\cxs APBD}and`,
+    `{\*\cxs THEPB}then`,
+    `{\*\cxs TP-PL}{\cxp. }`,
+    `{\*\cxs KHROEZ}\cxds "`,
+  ])
+  text = `He paid 5% and you paid 3% then. He said "no" and you said "yes" then.`
+  expect_stack_report(pressed, [("main.rtf", usual)], text, """
+    No.  Chords  Translation  Final text  Correction
+    1    HE      He           He
+    2    PAEUD   paid         paid
+    3    5       5            5
+    4    PERS    PERS         %           missing entry
+    5    APBD    and          and
+    6    U       you          you
+    7    PAEUD   paid         paid
+    8    3       3            3
+    9    PERS    PERS         %           missing entry
+    10   THEPB   then         then
+    11   TP-PL   .            .
+    12   HE      He           He
+    13   SED     said         said
+    14   KW-GS   KW-GS        "           missing entry
+    15   TPHO    no           no
+    16   KHROEZ  "            "
+    17   APBD    and          and
+    18   U       you          you
+    19   SED     said         said
+    20   KW-GS   KW-GS        "           missing entry
+    21   KWRE    yes          yes
+    22   KHROEZ  "            "
+    23   THEPB   then         then
+    24   TP-PL   .            .
+
+    24 chords (0 erased or erasing), 24 final words
+    4 errors in 4 corrections
+      missing entry: 4
+
+    Suggested entries
+
+    1. Add \{\\*\\cxs PERS}\\cxds %
+       Fixes 2 places and damages 0. Errors go from 4 to 2.
+       Fixes:
+         chord 4: He paid 5 [%] and you paid 3  ("PERS" becomes "%")
+         chord 9: and you paid 3 [%] then. He said  ("PERS" becomes "%")
+
+    2. Add \{\\*\\cxs KW-GS}"\\cxds
+       Fixes 2 places and damages 0. Errors go from 4 to 2.
+       Fixes:
+         chord 14: then. He said ["]no" and you  ("KW-GS" becomes "\\"")
+         chord 20: " and you said ["]yes" then.  ("KW-GS" becomes "\\"")
+
+    With all of them, errors go from 4 to 0.
+
+    """)
 }

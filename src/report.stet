@@ -163,7 +163,7 @@ fn suggestion_text(suggestion: Suggestion, found: Analysis) -> Text {
 
   Trial { entry, errors, fixed, damaged } = suggestion.trial
   verb = if suggestion.replaced is none { "Add" } else { "Replace" }
-  var text = "{verb} \"{chords.outline_text(entry.outline)}\": {json.quote(entry.definition)}\n"
+  var text = "{verb} {found.dictionary.entry_text(entry.outline, entry.definition)}\n"
   text.add("   Fixes {counted(trial.count(fixed), "place")} and damages {trial.count(damaged)}.")
   text.add(" Errors go from {found.compared.errors} to {errors}.\n")
   text.add(section("Fixes", fixed_lines(fixed, found.session)))

@@ -82,7 +82,7 @@ fn replaced_entry(found: Analysis, outline: Outline) -> Replaced? {
 
 // For the claims: translates the session again with this entry, and compares it with the text.
 fn with_entry(found: Analysis, entry: trial.NewEntry) -> Comparison {
-  comparison.compare(found.session, found.dictionary.with_entry(entry.outline, entry.definition))
+  comparison.compare(found.session, found.dictionary.with_pasted(entry.outline, entry.definition))
 }
 
 fn is_worthwhile(tried: Trial, errors_before: Size) -> Bool {
@@ -143,7 +143,7 @@ fn worthwhile_trials(found: Analysis, proposed: Proposed) -> List<Trial> {
 fn errors_with(found: Analysis, trials: [Trial]) -> Size {
   var changed = copy found.dictionary
   for tried in trials {
-    changed = changed.with_entry(tried.entry.outline, tried.entry.definition)
+    changed = changed.with_pasted(tried.entry.outline, tried.entry.definition)
   }
 
   comparison.compare(found.session, changed).errors

@@ -316,10 +316,10 @@ fn judge(entry: NewEntry, found: Analysis, after: Comparison) -> Trial {
 
 pub fn run(entry: NewEntry, found: Analysis) -> Trial {
   spec after =
-    comparison.compare(found.session, found.dictionary.with_entry(entry.outline, entry.definition))
+    comparison.compare(found.session, found.dictionary.with_pasted(entry.outline, entry.definition))
   claim result.entry == entry and result.errors == after.errors
   claim lists_damage(result.damaged, found, after) and are_fixed(result.fixed, found, after)
 
-  changed = found.dictionary.with_entry(entry.outline, entry.definition)
+  changed = found.dictionary.with_pasted(entry.outline, entry.definition)
   judge(entry, found, comparison.compare(found.session, changed))
 }
