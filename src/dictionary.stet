@@ -72,13 +72,30 @@ pub type Dictionary {
   added: Layer = Layer {},
 }
 
+fn Layer.put_all(edit self, other: Layer) {
+  claim every outline: Outline {
+    @entries.get(outline) == (other.entries.get(outline) else (old @entries).get(outline))
+  }
+
+  for outline, entry in other.entries { @put(outline, entry) }
+}
+
+spec fn earliest_entry(files: [File], outline: Outline) -> Entry? {
+  first = files.first() else return none
+  first.layer.entries.get(outline) else earliest_entry(files[1..], outline)
+}
+
 // An entry hides those for the same outline in later files.
 pub fn Dictionary.new(take files: Files) -> Dictionary {
+  claim every outline: Outline { result.get(outline) == earliest_entry(old files, outline) }
+
   var original = files[files.size - 1].layer
-  for file in reverse files[..files.size - 1] {
-    original.edit_value(layer => {
-      for outline, entry in file.layer.entries { layer.put(outline, entry) }
-    })
+  for at in reverse 0..files.size - 1 {
+    invariant every outline: Outline {
+      original.entries.get(outline) == earliest_entry(files[at..], outline)
+    }
+
+    original.edit_value(layer => layer.put_all(files[at].layer))
   }
 
   Dictionary { files: Frozen.of(files), original }
