@@ -81,8 +81,20 @@ def dictate(entries):
 def run(dictionary):
     with open("dictionary.json", "w") as file:
         json.dump(dictionary, file)
-    command = [os.environ["PROGRAM"], "chords.txt", "dictionary.json", "text.txt"]
+    return run_stack("dictionary.json")
+
+
+def run_stack(*names):
+    command = [os.environ["PROGRAM"], "chords.txt", *names, "text.txt"]
     return subprocess.run(command, check=True, capture_output=True, text=True).stdout
+
+
+def write_rtf(name, dictionary, pasted=""):
+    with open(name, "w") as file:
+        file.write("{\\rtf1\\ansi{\\*\\cxrev100}\\cxdict\r\n")
+        for outline, word in dictionary.items():
+            file.write(f"{{\\*\\cxs {outline}}}{word}\r\n")
+        file.write(pasted + "}\r\n")
 
 
 def table_rows(output):
@@ -129,3 +141,20 @@ assert error_count(run(dictionary | json.loads("{" + last_entry + "}"))) == int(
 everything = json.loads("{" + ",".join(entry for entry, _ in suggested) + "}")
 promised = re.search(r"With all of them, errors go from \d+ to (\d+)", output)[1]
 assert error_count(run(dictionary | everything)) == int(promised) < error_count(output)
+
+# The same entries in RTF/CRE give the same table and summary.
+write_rtf("main.rtf", dictionary)
+assert run_stack("main.rtf").split("\n\n")[:2] == output.split("\n\n")[:2]
+
+# Leftover job entries spoil some ordinary words, and the suggestions mend them.
+job = {outline: new_word().title() for outline in list(dictionary)[100:130]}
+write_rtf("job.rtf", job)
+output = run_stack("job.rtf", "main.rtf")
+spoiled = [row for row in table_rows(output) if row[1] in job and row[3] == dictionary[row[1]]]
+named = sum(row[4] == "hidden entry: main.rtf" for row in spoiled)
+print(f"hidden entry: {named} of {len(spoiled)}")
+assert named == len(spoiled) > 100
+
+write_rtf("job.rtf", job, "".join(re.findall(r"^\d+\. (?:Add|Replace) (.*)$", output, re.M)))
+promised = re.search(r"With all of them, errors go from \d+ to (\d+)", output)[1]
+assert error_count(run_stack("job.rtf", "main.rtf")) == int(promised) < error_count(output)
