@@ -158,22 +158,24 @@ fn Reader.add_word(edit self, name: Str) {
   }
 }
 
+fn Reader.add_tokens(edit self, tokens: [Token]) {
+  for at, token in tokens {
+    match token {
+      :open => @open(tokens[at + 1..])
+      :close => _ = @groups.pop()
+      :word(name) => @add_word(name)
+      :text(text) => @add_text(text)
+      :char(c) => @add_text("{c}")
+    }
+  }
+}
+
 // Returns the entries in the file's order.
 pub fn entries(source: [u8]) -> List<Entry> {
   require is_rtf(source)
 
-  tokens = rtf_tokens.split(source)
   var reader = Reader {}
-  for at, token in tokens {
-    match token {
-      :open => reader.open(tokens[at + 1..])
-      :close => _ = reader.groups.pop()
-      :word(name) => reader.add_word(name)
-      :text(text) => reader.add_text(text)
-      :char(c) => reader.add_text("{c}")
-    }
-  }
-
+  rtf_tokens.each_run(source, tokens => reader.add_tokens(tokens))
   reader.end_entry()
   take reader.entries
 }

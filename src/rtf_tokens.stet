@@ -138,8 +138,9 @@ fn check_rest(source: [u8], end: Size) {
   fail invalid(source, if rest[spaces] == '}' { end + 1 + spaces } else { end }, :extra_brace)
 }
 
-// Returns the tokens from the first brace, which starts the source, to the one that closes it.
-pub fn split(source: [u8]) -> List<Token> {
+// Passes on the tokens from the first brace, which starts the source, to the one that closes it.
+// They come in runs that each end with a closing brace, so that they aren't all kept at once.
+pub fn each_run(source: [u8], handle: fn([Token])) {
   require source.starts_with(`{`)
 
   var lexer = Lexer { source }, tokens = List<Token>()
@@ -149,10 +150,9 @@ pub fn split(source: [u8]) -> List<Token> {
     if token is :open { open_at.push(lexer.at - 1) }
     if token is :close {
       last_closed = open_at.pop() else panic("the file's own group is open")
-      if open_at.is_empty() {
-        check_rest(source, lexer.at - 1)
-        return tokens
-      }
+      handle(tokens)
+      tokens.clear()
+      if open_at.is_empty() { return check_rest(source, lexer.at - 1) }
     }
   }
 

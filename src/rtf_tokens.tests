@@ -1,16 +1,21 @@
-// Shows the tokens between the file's own braces, with each control word in angle brackets.
+// Shows braces as parentheses, and each control word in angle brackets.
+fn split(source: [u8]) -> List<Text> {
+  var texts = List<Text>()
+  each_run(source, tokens => texts.append(tokens.map(token => match token {
+    :open => "("
+    :close => ")"
+    :word(name) => "<{name}>"
+    :text(text) => "{text}"
+    :char(c) => "{c}"
+  })))
+
+  texts
+}
+
+// Shows the tokens between the file's own braces.
 fn shown(body: [u8]) -> Text {
-  source = concat([`{`, body, `}`])
-  tokens = split(source)
-  tokens[1..tokens.size - 1]
-    .map(token => match token {
-      :open => "("
-      :close => ")"
-      :word(name) => "<{name}>"
-      :text(text) => "{text}"
-      :char(c) => "{c}"
-    })
-    .join("")
+  texts = split(concat([`{`, body, `}`]))
+  texts[1..texts.size - 1].join("")
 }
 
 test "a control word takes its number, and one space" {
@@ -74,10 +79,16 @@ test "unbalanced braces are refused, with the likeliest line" {
   expect refusal(lines.replace("|", "\r\n")) == Invalid { line_number, problem }
 }
 
-expect split("\{}\r\n\u{0}") == [:open, :close]
+expect split("\{}\r\n\u{0}") == ["(", ")"]
 
 test "any bytes are either refused, or have balanced braces" (body: List<u8>) {
   source = concat([`{`, body, `}`])
-  tokens = split(source) catch _ { return }
-  expect tokens.count(token => token is :open) == tokens.count(token => token is :close)
+  var depth = 0
+  each_run(source, tokens => {
+    depth += tokens.count(token => token is :open) - tokens.count(token => token is :close)
+  }) catch _ {
+    return
+  }
+
+  expect depth == 0
 }
