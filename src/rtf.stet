@@ -17,19 +17,22 @@ type Part =
   | undo
 
 // Spaces only matter beside a text, or between two joins.
-fn without_blanks(take parts: List<Part>) -> List<Part> {
-  for at in reverse 0..parts.size {
-    is_joined = at > 0 and parts[at - 1..] is [:join, _, :join, ..]
-    is_blank = match parts[at] {
-      :text(text) => text.trim_chars(" ").is_empty() and not is_joined
-      :mark(text) | :letter(text) => text.trim_chars(" ").is_empty()
-      else => false
-    }
+fn is_blank(parts: [Part], at: Size) -> Bool {
+  is_joined = at > 0 and parts[at - 1..] is [:join, _, :join, ..]
+  match parts[at] {
+    :text(text) => text.trim_chars(" ").is_empty() and not is_joined
+    :mark(text) | :letter(text) => text.trim_chars(" ").is_empty()
+    else => false
+  }
+}
 
-    if is_blank { _ = parts.remove(at) }
+fn without_blanks(parts: [Part]) -> List<Part> {
+  var kept = List<Part>()
+  for at, part in parts {
+    if not is_blank(parts, at) { kept.push(part) }
   }
 
-  parts
+  kept
 }
 
 fn mark_markup(mark: Str) -> Text {
@@ -79,7 +82,8 @@ type Reader {
 fn Reader.group(self) -> Group { @groups[@groups.size - 1] }
 
 fn Reader.end_entry(edit self) {
-  parts = without_blanks(replace(edit @parts, []))
+  parts = without_blanks(@parts)
+  @parts.clear()
   has_unknown_command =
     replace(edit @has_unknown_command, false) or (parts.size > 1 and parts.has(:undo))
   outline = @outline.take() else return
