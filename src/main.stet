@@ -4,6 +4,7 @@
 import cli
 import io
 import json
+import system
 import ./analysis { Analysis }
 import ./chords
 import ./dictionary { Dictionary }
@@ -79,7 +80,7 @@ fn analyze(options: Options) -> Analysis {
 }
 
 fn log_warning(warning: LogLine, file_name: Text?) {
-  place: LogLine = if file_name is some(name) { " in {name}" } else { "" }
+  place: LogLine = if file_name is some(name) { " in {system.unquoted_line(name)}" } else { "" }
   Log.line("stenodiff: warning: {warning}{place}")
 }
 

@@ -952,10 +952,10 @@ test "with several dictionaries, warnings name the file, and hidden entries get 
     with scenarios {
   job = `{"KAT": "cat", "dog": "dog", "S": "{MODE:CAPS}"}`
   usual = `{"KAT": "cat{*?}", "ox": "ox", "elk": "elk", "S": "is", "T": "{*?}"}`
-  expect run_stack("KAT S T", [("job", job), ("main", usual)], "cat").stderr == """
-    stenodiff: warning: skipped entries that aren't steno: 1, such as dog in job
+  expect run_stack("KAT S T", [("jöb", job), ("main", usual)], "cat").stderr == """
+    stenodiff: warning: skipped entries that aren't steno: 1, such as dog in jöb
     stenodiff: warning: skipped entries that aren't steno: 2, such as ox in main
-    stenodiff: warning: ignored a command in the entry for S in job
+    stenodiff: warning: ignored a command in the entry for S in jöb
     stenodiff: warning: ignored a command in the entry for T in main
 
     """
