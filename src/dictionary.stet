@@ -146,8 +146,20 @@ pub fn Dictionary.entry_text(self, outline: [Chord], definition: Str) -> Text {
   "\"{chords.outline_text(outline)}\": {json.quote(definition)}"
 }
 
-// Returns the dictionary once that text is pasted into the first file. RTF/CRE can't say all that
-// Plover's markup can, so there the entry is the one that's read back.
+// Returns a whole file in the first file's format, with a line for each of these entry texts.
+pub fn Dictionary.file_text(self, entries: [Text]) -> Text {
+  (first_line, separator) = if @files.value[0].is_rtf {
+    (rtf_writing.header, "\n")
+  } else {
+    (`{`, ",\n")
+  }
+
+  if entries.is_empty() { return "{first_line}\n}\n" }
+  "{first_line}\n{entries.join(separator)}\n}\n"
+}
+
+// Returns the dictionary once an entry's text is pasted into the first file. RTF/CRE can't say all
+// that Plover's markup can, so there the entry is the one that's read back.
 pub fn Dictionary.with_pasted(take self, outline: [Chord], definition: Str) -> Dictionary {
   if not @files.value[0].is_rtf { return @with_entry(outline, definition) }
   @with_entry(outline, rtf_writing.as_pasted(outline, definition))

@@ -1,5 +1,6 @@
 import ./analysis { Analysis }
 import ./draft { Draft, Setup }
+import ./markup { Joins }
 import ./samples
 import ./session { Session }
 
@@ -89,4 +90,58 @@ test "the same entries give the same alignment and errors in either format" (
   (found, in_json) =
     (Analysis(pressed, mixed, text), Analysis(pressed, samples.stacked(stack), text))
   expect found.rows == in_json.rows and found.compared == in_json.compared
+}
+
+test "a file of entries has one to a line, in the first file's format" {
+  json_first = stack_of([`{}`, `{\rtf1}`])
+  expect json_first.file_text([]) == "\{\n}\n"
+  expect json_first.file_text(["a"]) == "\{\na\n}\n"
+  expect json_first.file_text(["a", "b", "c"]) == "\{\na,\nb,\nc\n}\n"
+
+  rtf_first = stack_of([`{\rtf1}`, `{}`])
+  header = `{\rtf1\ansi{\*\cxrev100}\cxdict{\*\cxsystem stenodiff}`
+  expect rtf_first.file_text([]) == "{header}\n}\n"
+  expect rtf_first.file_text(["a", "b", "c"]) == "{header}\na\nb\nc\n}\n"
+}
+
+// The definition is both the first entry and the last, since different text follows those.
+fn expect_loads_as_tried(personal: Dictionary, definition: Str) {
+  outlines = [chords.parse_file("KA* -T"), chords.parse_file("#S")]
+  text = personal.file_text(outlines.map(outline => personal.entry_text(outline, definition)))
+  saved = File("saved", text)
+  expect saved.invalid_outlines.is_empty() and saved.layer.entries.size == outlines.size
+  for outline in outlines {
+    entry = saved.get(outline) else panic("the file has each outline")
+    expect (copy personal).with_pasted(outline, definition).get(outline) == entry
+    expect not entry.actions.has(:unsupported)
+  }
+}
+
+test "a file of suggestions loads with just the entries that were tried, and none to warn of" {
+  personal = parse(each(`{}`, `{\rtf1}`))
+  pieces = ["", "ox", " ", ".", ":", "\"", "-", "=", "#", "*", "1", `\`, `{`, `}`, "é", "😀", "cxs"]
+  (first, ends_sentence) = (each(pieces), each(false, true))
+  for second in pieces {
+    for third in pieces {
+      phrase = words.split("{first}{second}{third}")
+      expect_loads_as_tried(personal, markup.definition_for(phrase, ends_sentence))
+    }
+  }
+}
+
+test "so it does for any words" (text: Text, ends_sentence: Bool, is_rtf: Bool) {
+  personal = parse(if is_rtf { `{\rtf1}` } else { `{}` })
+  expect_loads_as_tried(personal, markup.definition_for(words.split(text), ends_sentence))
+}
+
+test "so it does for every mark that there is, with its joins" {
+  personal = parse(each(`{}`, `{\rtf1}`))
+  (before, after) = each((true, false), (false, true), (true, true))
+  for code in 0..0x20000 {
+    c = Char.of(u32(code)) else continue
+    [mark] = words.split("{c}") else continue
+    if not mark.is_mark() or words.is_dash(mark.text) { continue }
+    definition = markup.definition_with_joins(mark, Joins { before, after }) else continue
+    expect_loads_as_tried(personal, definition)
+  }
 }

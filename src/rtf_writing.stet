@@ -3,6 +3,9 @@ import ./chords { Chord }
 import ./markup { Action }
 import ./rtf
 
+// The first line of a file of suggestions.
+pub const header = `{\rtf1\ansi{\*\cxrev100}\cxdict{\*\cxsystem stenodiff}`
+
 // RTF's numbers are signed and have 16 bits, so a character beyond that takes two escapes.
 fn unicode_escape(code: Int) -> Text {
   if code < 0x10000 {
