@@ -201,3 +201,19 @@ pub fn whole(found: Analysis, advice: Advice) -> Text {
 
   "{alignment_table(found)}\n{summary(found)}\n{advice_text(advice, found)}"
 }
+
+// Returns the report's own text for each suggestion that replaces an entry or damages a place, to
+// be shown where the report isn't. It's empty if there are none.
+pub fn cautions(found: Analysis, advice: Advice) -> Text {
+  claim every suggestion in advice.suggestions { warns_of(result, suggestion, found) }
+
+  var text = ""
+  for at, suggestion in advice.suggestions {
+    invariant every done in advice.suggestions[..at] { warns_of(text, done, found) }
+
+    if suggestion.replaced is none and suggestion.trial.damaged.is_empty() { continue }
+    text.add("\n{at + 1}. {suggestion_text(suggestion, found)}")
+  }
+
+  text
+}

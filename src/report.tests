@@ -193,6 +193,31 @@ test "a printed replacement quotes each use of the old entry, and each damaged p
   expect printed.contains("and damages {right_count}.")
 }
 
+test "the cautions are just the report's suggestions that replace an entry or damage a place" (
+  drawn: Uses,
+  is_name_damaged: Bool,
+) {
+  // KAT may be replaced, TKPWHR's entry may do damage, and TPH TO's does neither.
+  uses = drawn + [Use.wrong, Use.wrong]
+  pressed = List.filled_by(uses.size, at => "{uses[at].pressed} {"1 ".repeat(at + 1)}").join("")
+  text = List.filled_by(uses.size, at => "{uses[at].text} {"1".repeat(at + 1)} ").join("")
+  last_name = if is_name_damaged { "TKPWHR" } else { "Lee" }
+  found = samples.analyze(
+    "{pressed} TPH TO SAT TPH TO STOP TKPWHR OEPB TKPWHR SEUR TKPWHR KWRE TKPWHR",
+    "{text} into sat into stop Lee own Lee sir Lee yes {last_name}",
+  )
+
+  advice = suggestions.advise(found)
+  risky = whole(found, advice).split_text("\n\n").filter(block => {
+    block.contains(". Replace ") or block.contains("\n   Damages:\n")
+  })
+
+  printed = cautions(found, advice)
+  expect printed == risky.map(block => "\n{block}\n").join("")
+  expect printed.contains(`Add "TKPWHR": "Lee"`) == is_name_damaged
+  expect not printed.contains(`Add "TPH/TO"`)
+}
+
 // The report of a session in which the entry for KAT is wrong three times, and then used once more.
 fn report_after_kits(pressed: Str, text: Str, definition: Str = "cat") -> Text {
   personal = dictionary.parse(samples.entries).with_entry(chords.parse_file("KAT"), definition)
