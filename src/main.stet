@@ -1,6 +1,7 @@
-// stenodiff CHORDS DICTIONARY... TEXT
+// stenodiff [--entries] CHORDS DICTIONARY... TEXT
 //
-// Reads a session's files, and prints the report. It writes no file.
+// Reads a session's files, and prints the report, or its entries as a dictionary. It writes no
+// file.
 import cli
 import io
 import json
@@ -11,7 +12,7 @@ import ./dictionary { Dictionary }
 import ./report
 import ./rtf
 import ./rtf_tokens
-import ./suggestions
+import ./suggestions { Advice }
 
 // No file is ever changed, even if package.stet's limits are widened.
 claim never uses files except [files.read]
@@ -23,6 +24,7 @@ data Options {
   chords: cli.File,     // the raw chords, or Plover's stroke log
   dictionaries: Stack,  // in Plover's JSON or RTF/CRE; an entry hides those in later ones
   text: cli.File,       // the text after proofreading
+  entries: Bool,        // print just the suggested entries, as a dictionary to put first
 }
 
 type Stack = List<cli.File> where it.size > 0
@@ -102,10 +104,22 @@ fn warn(found: Analysis) {
   }
 }
 
+// A dictionary can't show what its entries replace or damage, so that goes to standard error.
+fn show_cautions(found: Analysis, advice: Advice) {
+  cautions = report.cautions(found, advice)
+  if cautions.is_empty() { return }
+  text = "stenodiff: before you load these entries, see what they replace or damage:\n{cautions}"
+  if Stderr.write(text) is :failed(_) {
+    fail Failure.write_failed("couldn't show what the entries replace or damage")
+  }
+}
+
 fn run(options: Options) {
   found = analyze(options)
   warn(found)
-  text = report.whole(found, suggestions.advise(found))
+  advice = suggestions.advise(found)
+  if options.entries { show_cautions(found, advice) }
+  text = if options.entries { report.entries(found, advice) } else { report.whole(found, advice) }
   io.with_stdout(add => add(text)) catch e {
     fail Failure.write_failed("the output is incomplete: {e}")
   }

@@ -718,9 +718,25 @@ fn report_with(entries: [Text], first: FirstFile) -> Text {
   run_command("chords changed {first.others} text").stdout
 }
 
-fn errors_with(entries: [Text], first: FirstFile) -> Int {
-  summary = report_with(entries, first).cut_text("\n\n").1 else panic("no summary")
+fn errors_in(output: Str) -> Int {
+  summary = output.cut_text("\n\n").1 else panic("no summary")
   summary.lines()[1].cut(' ').0.to_int() else panic("no error count")
+}
+
+fn errors_with(entries: [Text], first: FirstFile) -> Int { errors_in(report_with(entries, first)) }
+
+// Saves what --entries prints, which has to be these entries, and puts it first in the stack.
+fn errors_with_saved(entries: [Text], first: FirstFile) -> Int {
+  write_file("first", first.contents)
+  printed = run_command("--entries chords first {first.others} text")
+  lines = printed.stdout.lines()
+  expect printed.exit_code == 0
+  expect lines[1..lines.size - 1].join("\n") == entries.join("{first.separator}\n")
+
+  write_file("saved", printed.stdout)
+  loaded = run_command("chords saved first {first.others} text")
+  expect loaded.exit_code == 0 and loaded.stderr == ""
+  errors_in(loaded.stdout)
 }
 
 fn expect_promises_kept(pressed: Str, text: Str, first: FirstFile = :only) {
@@ -740,6 +756,8 @@ fn expect_promises_kept(pressed: Str, text: Str, first: FirstFile = :only) {
       after = errors_with(entries, first)
       expect after < before and output.ends_with("errors go from {before} to {after}.\n")
     }
+
+    expect errors_with_saved(entries, first) == errors_with(entries, first)
   })
 }
 
@@ -896,11 +914,11 @@ test "odd entries and texts get a report, with nothing in it that a terminal wou
 }
 
 // Runs the tool on a stack of dictionaries, each of which is a name and its contents.
-fn run_stack(pressed: Str, stack: [(Str, [u8])], text: Str) -> CommandResult {
+fn run_stack(pressed: Str, stack: [(Str, [u8])], text: Str, option: Str = "") -> CommandResult {
   var result = CommandResult {}
   with_session(pressed, text, () => {
     for (name, contents) in stack { write_file(name, contents) }
-    result = run_command("chords {stack.map(file => file.0).join(" ")} text")
+    result = run_command("{option} chords {stack.map(file => file.0).join(" ")} text")
   })
 
   result
@@ -1326,4 +1344,108 @@ test "in RTF/CRE, a suggested mark has only its joins" with scenarios {
     With all of them, errors go from 4 to 0.
 
     """)
+}
+
+const rtf_header = `{\rtf1\ansi{\*\cxrev100}\cxdict{\*\cxsystem stenodiff}`
+const court_entries = `{"HE": "he", "SAU": "saw", "-T": "the", "KORT": "court", "TP-PL": "{.}"}`
+
+fn as_lines(lines: [Str]) -> Text { "{lines.join("\n")}\n" }
+
+test "--entries prints just the suggestions, as a dictionary in JSON" with scenarios {
+  pressed = "HE SAU PHR KOE WAUL SKEU TPH -T KOFRT TP-PL HE SAT TPH -T KOFRT APBD PHR KOE WAUL "
+    + "SKEU SAU -T KOFRT TP-PL"
+  usual = `{"HE": "he", "SAU": "saw", "PHR": "Mr.{-|}", "KOE": "co", "WAUL": "wall", `
+    + `"SKEU": "ski", "TPH": "in", "-T": "the", "KORT": "court", "TP-PL": "{.}", "SAT": "sat", `
+    + `"APBD": "and"}`
+  text = "He saw Mr. Kowalski in the court. He sat in the court and Mr. Kowalski saw the court."
+  stdout = as_lines([`{`, `"KOFRT": "court",`, `"KOE/WAUL/SKEU": "Kowalski"`, `}`])
+  expect run_stack(pressed, [("main.json", usual)], text, "--entries") == CommandResult { stdout }
+}
+
+test "--entries prints RTF/CRE if the first dictionary is in that" with scenarios {
+  pressed = "STPHAO HE SAU -T KAF TP-PL STPHAO KWRE TP-PL STPHAO HE SAT TPH -T KAF TP-PL"
+  usual = samples.rtf_file([
+    `{\*\cxs HE}he`,
+    `{\*\cxs SAU}saw`,
+    `{\*\cxs -T}the`,
+    `{\*\cxs TP-PL}{\cxp. }`,
+    `{\*\cxs KWRE}yes`,
+    `{\*\cxs SAT}sat`,
+    `{\*\cxs TPH}in`,
+  ])
+  text = "THE COURT: He saw the café.\nTHE COURT: Yes.\nTHE COURT: He sat in the café.\n"
+  stdout = as_lines([rtf_header, `{\*\cxs STPHAO}THE COURT:\cxfc`, `{\*\cxs KAF}caf\u233?`, `}`])
+  expect run_stack(pressed, [("main.rtf", usual)], text, "--entries") == CommandResult { stdout }
+}
+
+test "with nothing to suggest, --entries prints an empty dictionary, wherever it stands"
+    with scenarios {
+  with_session("HE SAU -T KOFRT TP-PL", "He saw the court.", () => {
+    write_file("dictionary", court_entries)
+    expect run_command("--entries {arguments}") == CommandResult { stdout: as_lines([`{`, `}`]) }
+
+    write_file("chords", "HE SAU -T KORT TP-PL")
+    write_file("job.rtf", as_lines([`{\rtf1\ansi`, `}`]))
+    expect run_command("chords job.rtf dictionary text --entries")
+      == CommandResult { stdout: as_lines([rtf_header, `}`]) }
+  })
+}
+
+test "--entries keeps the warnings" with scenarios {
+  usual = samples.rtf_file([
+    `{\*\cxs HE}he`,
+    `{\*\cxs SAU}saw`,
+    `{\*\cxs APBD}and`,
+    `{\*\cxs TP-PL}{\cxp. }`,
+  ])
+  stack: [(Str, [u8])] = [("job.json", `{"XYZ": "none"}`), ("main.rtf", usual)]
+  expect run_stack("HE SAU 5 PERS APBD 7 PERS TP-PL", stack, "He saw 5% and 7%.", "--entries")
+    == CommandResult {
+      stdout: as_lines([`{`, `"PERS": "{^%}"`, `}`]),
+      stderr: "stenodiff: warning: skipped entries that aren't steno: 1, such as XYZ in job.json\n",
+    }
+}
+
+test "--entries prints nothing if a file is wrong or can't be read" with scenarios {
+  with_session("HE SAU -T KOFRT TP-PL", "He saw the court.", () => {
+    write_file("main.rtf", as_lines([`{\rtf1\ansi`, `{\*\cxs HE}he`, `{\*\cxs SAU saw`, `}`]))
+    expect run_command("--entries chords main.rtf text")
+      == refusal(1, "main.rtf: line 3: unbalanced braces: a \{ is never closed")
+    expect run_command("--entries chords dictionary none")
+      == refusal(2, "none: no such file or folder")
+  })
+}
+
+test "--entries shows on standard error where a replaced entry was right, and the damage"
+    with scenarios {
+  pressed = "KAPT SAT KAPT STOP KAPT THR OEPB THR SEUR THR KWRE THR"
+  text = "cat sat cat stop cat their own their sir their yes there"
+  stderr = """
+    stenodiff: before you load these entries, see what they replace or damage:
+
+    2. Replace "THR": "their"
+       Fixes 3 places and damages 1. Errors go from 6 to 4.
+       Fixes:
+         chord 6: sat cat stop cat [their] own their sir their  ("there" becomes "their")
+         chord 8: stop cat their own [their] sir their yes there  ("there" becomes "their")
+         chord 10: their own their sir [their] yes there  ("there" becomes "their")
+       Damages:
+         chord 12: their sir their yes [there]  ("there" becomes "their")
+       The old entry, "there", was right in 1 passage:
+         chord 12: their sir their yes [there]
+       It was part of 3 corrections:
+         chord 6: sat cat stop cat [their] own their sir their  (was "there")
+         chord 8: stop cat their own [their] sir their yes there  (was "there")
+         chord 10: their own their sir [their] yes there  (was "there")
+
+    """
+  stdout = as_lines([`{`, `"KAPT": "cat",`, `"THR": "their"`, `}`])
+  with_session(pressed, text, () => {
+    expect run_command("--entries {arguments}") == CommandResult { stdout, stderr }
+    expect run_command(arguments).stderr == ""
+  })
+}
+
+test "the help tells of --entries" with scenarios {
+  with_session("KAT", "cat", () => { expect run_command("--help").stdout.contains("--entries") })
 }

@@ -217,3 +217,10 @@ pub fn cautions(found: Analysis, advice: Advice) -> Text {
 
   text
 }
+
+// Returns the suggested entries as a dictionary that's ready to load.
+pub fn entries(found: Analysis, advice: Advice) -> Text {
+  found.dictionary.file_text(advice.suggestions.map(suggestion => {
+    found.dictionary.entry_text(suggestion.trial.entry.outline, suggestion.trial.entry.definition)
+  }))
+}
