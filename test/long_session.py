@@ -89,6 +89,15 @@ def run_stack(*names):
     return subprocess.run(command, check=True, capture_output=True, text=True).stdout
 
 
+def save_entries(name, report, *names):
+    """Saves what --entries prints. Standard error has to show all that it replaces or damages."""
+    command = [os.environ["PROGRAM"], "--entries", "chords.txt", *names, "text.txt"]
+    with open(name, "w") as file:
+        shown = subprocess.run(command, check=True, stdout=file, stderr=subprocess.PIPE, text=True)
+    risky = [part for part in report.split("\n\n") if ". Replace " in part or "Damages:" in part]
+    assert shown.stderr.rstrip("\n").split("\n\n")[1:] == risky
+
+
 def write_rtf(name, dictionary, pasted=""):
     with open(name, "w") as file:
         file.write("{\\rtf1\\ansi{\\*\\cxrev100}\\cxdict\r\n")
@@ -135,6 +144,10 @@ print(f"{len(suggested)} suggestions")
 assert len(suggested) >= 40
 assert all(int(promised) < error_count(output) for _, promised in suggested)
 
+save_entries("new.json", output, "dictionary.json")
+with open("new.json") as file:
+    assert file.read() == "{\n" + ",\n".join(entry for entry, _ in suggested) + "\n}\n"
+
 last_entry, promised = suggested[-1]
 assert error_count(run(dictionary | json.loads("{" + last_entry + "}"))) == int(promised)
 
@@ -155,6 +168,10 @@ named = sum(row[4] == "hidden entry: main.rtf" for row in spoiled)
 print(f"hidden entry: {named} of {len(spoiled)}")
 assert named == len(spoiled) > 100
 
+save_entries("new.rtf", output, "job.rtf", "main.rtf")
+with_saved = run_stack("new.rtf", "job.rtf", "main.rtf")
+
 write_rtf("job.rtf", job, "".join(re.findall(r"^\d+\. (?:Add|Replace) (.*)$", output, re.M)))
 promised = re.search(r"With all of them, errors go from \d+ to (\d+)", output)[1]
 assert error_count(run_stack("job.rtf", "main.rtf")) == int(promised) < error_count(output)
+assert error_count(with_saved) == int(promised)

@@ -46,3 +46,20 @@ cp "$example"/* session
 (cd session && "$PROGRAM" chords.txt dictionary.json text.txt) > out
 expect_text out 'Suggested entries'
 diff -r "$example" session
+
+# README.md's example of --entries.
+expect_exit 0 "$PROGRAM" --entries session/chords.txt session/dictionary.json session/text.txt
+mv out new.json
+expect_exit 0 "$PROGRAM" session/chords.txt new.json session/dictionary.json session/text.txt
+expect_text out '3 errors in'
+
+# No entry is replaced if its passages can't be shown.
+echo 'SAT TO SAT KAT SAT' > chords
+echo 'sit to sit cat sit' > text
+expect_exit 0 "$PROGRAM" --entries chords dictionary text
+expect_text out '"SAT": "sit"'
+expect_text err 'Replace "SAT": "sit"'
+if [ -w /dev/full ]; then
+  expect_exit 3 sh -c '"$0" --entries chords dictionary text 2> /dev/full' "$PROGRAM"
+  [ ! -s out ] || { echo "expected no dictionary, but got: $(cat out)"; exit 1; }
+fi
