@@ -106,6 +106,12 @@ fn warn(found: Analysis) {
 
 // A dictionary can't show what its entries replace or damage, so that goes to standard error.
 fn show_cautions(found: Analysis, advice: Advice) {
+  claim if succeeds {
+    if report.cautions(found, advice) returns cautions {
+      cautions.is_empty() or any Stderr.write(text) returned :done { text.ends_with(cautions) }
+    }
+  }
+
   cautions = report.cautions(found, advice)
   if cautions.is_empty() { return }
   text = "stenodiff: before you load these entries, see what they replace or damage:\n{cautions}"
@@ -115,6 +121,9 @@ fn show_cautions(found: Analysis, advice: Advice) {
 }
 
 fn run(options: Options) {
+  // No dictionary is printed until what it replaces or damages has been shown.
+  claim before report.entries(found, advice) { show_cautions(found, advice) returned _ }
+
   found = analyze(options)
   warn(found)
   advice = suggestions.advise(found)
