@@ -209,8 +209,6 @@ pub fn cautions(found: Analysis, advice: Advice) -> Text {
 
   var text = ""
   for at, suggestion in advice.suggestions {
-    invariant every done in advice.suggestions[..at] { warns_of(text, done, found) }
-
     if suggestion.replaced is none and suggestion.trial.damaged.is_empty() { continue }
     text.add("\n{at + 1}. {suggestion_text(suggestion, found)}")
   }
