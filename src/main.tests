@@ -1449,3 +1449,13 @@ test "--entries shows on standard error where a replaced entry was right, and th
 test "the help tells of --entries" with scenarios {
   with_session("KAT", "cat", () => { expect run_command("--help").stdout.contains("--entries") })
 }
+
+test "a stroke log that has earlier sessions is refused" with scenarios {
+  pressed = "{"HE SAT TP-PL ".repeat(667)}SHE HREFT THR TP-PL\n"
+  usual =
+    `{"HE": "he", "SHE": "she", "SAT": "sat", "HREFT": "left", "TP-PL": "{.}", "THR": "there"}`
+  message = "the word count is 2005 for the translation of chords, but 4 for text: "
+    + "check that they're the same session"
+  expect run_stack(pressed, [("main.json", usual)], "She left there.\n", each("", "--entries"))
+    == refusal(1, message)
+}
