@@ -24,6 +24,12 @@ pub type Analysis {
     @cuts.has(point) == (@compared.checkpoints.has(point) and any row in @rows { fits(point, row) })
   }
   claim comparison.is_in_order(@cuts)
+  claim @compared.checkpoints.last() is some(end)
+    and not (far_exceeds(end.draft_items, end.final_items)
+      or far_exceeds(end.final_items, end.draft_items))
+
+// Whether one count of words is too far above the other for both to be of the same session.
+spec fn far_exceeds(count: Int, other: Int) -> Bool { count > 2 * other and count - other > 2000 }
 
 // Whether the point is where this row starts or ends, or is inside it. In a drill, the shortest
 // list of edits may set one try's chords beside another's words, and its points then fit no row.

@@ -1459,3 +1459,33 @@ test "a stroke log that has earlier sessions is refused" with scenarios {
   expect run_stack(pressed, [("main.json", usual)], "She left there.\n", each("", "--entries"))
     == refusal(1, message)
 }
+
+// Ways to write one word, as errors are counted, with more or fewer chords and marks than that.
+table OneWord | pressed: Str | text: Str {
+  plain       | "KAT "       | "cat "
+  mark        | "KW-BG "     | ","
+  two_chords  | "KAT HROG "  | "catalog "
+  erased      | "TO * KAT "  | "cat "
+  raw_steno   | "KA*R "      | "KA*R "
+}
+
+test "a session is refused just when one side has over twice the words, and over 2,000 more"
+    with scenarios {
+  set_time_limit(120s)
+  word = each(OneWord.all)
+  (fewer, most) = each((0, 2000), (3, 2003), (2001, 4002))
+  (more, is_text_longer) = (each(most, most + 1), each(false, true))
+  (drafted, wanted) = if is_text_longer { (fewer, more) } else { (more, fewer) }
+
+  // A report on the largest sizes takes seconds, so one kind of word is enough there.
+  if fewer > 3 and more == most and word is not :plain { return }
+  with_session(word.pressed.repeat(drafted), word.text.repeat(wanted), () => {
+    result = run_command(arguments)
+    if more == most {
+      expect result.exit_code == 0
+    } else {
+      expect result.exit_code == 1 and result.stdout == ""
+      expect result.stderr.contains(" {drafted} for the translation of chords, but {wanted} for ")
+    }
+  })
+}
