@@ -1,11 +1,17 @@
 // All that the program finds out about a session.
 import ./alignment { Row }
 import ./chords { Chord, Outline }
-import ./comparison { Checkpoint, Comparison }
+import ./comparison { Checkpoint, Comparison, WordCounts }
 import ./dictionary { Dictionary }
 import ./session { Session }
 import ./span
 import ./words
+
+// One side may have twice the other's words, or else this many more.
+const max_extra_words = 2000
+
+// The chords and the final text can hardly be of the same session.
+pub data Mismatch { counts: WordCounts }
 
 pub type Analysis {
   pub readonly session: Session,
@@ -61,10 +67,23 @@ fn fits_any(point: Checkpoint, rows: [Row]) -> Bool {
   rows.get(at) is some(row) and fits(point, row)
 }
 
+fn check_sizes(counts: WordCounts) {
+  claim fails
+    == (far_exceeds(counts.translation, counts.final_text)
+      or far_exceeds(counts.final_text, counts.translation))
+
+  fewer = min(counts.translation, counts.final_text)
+  extra = max(counts.translation, counts.final_text) - fewer
+  if extra > max(fewer, max_extra_words) { fail Mismatch { counts } }
+}
+
 pub fn Analysis.new(take pressed: List<Chord>, take personal: Dictionary, text: Str) -> Analysis {
-  claim result.session.pressed == old pressed and result.session.final_words == words.split(text)
+  claim if succeeds {
+    result.session.pressed == old pressed and result.session.final_words == words.split(text)
+  }
 
   practice = Session(pressed, personal, text)
+  check_sizes(comparison.word_counts(practice, personal))
   compared = comparison.compare(practice, personal)
   rows = alignment.align(practice, personal, compared)
   proof span.tiles_are_in_order(rows.map(row => row.written), 0, practice.written.size)

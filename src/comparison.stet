@@ -185,9 +185,26 @@ fn checkpoints_along(
   checkpoints
 }
 
+// How many words the translation and the final text have, as errors are counted.
+pub data WordCounts { translation: Size, final_text: Size }
+
+// This takes little time, however far apart the two are.
+pub fn word_counts(session: Session, dictionary: Dictionary) -> WordCounts {
+  translated = Draft(session.written, dictionary, session.setup)
+  steno = session.steno.union(translated.steno)
+  WordCounts {
+    translation: raw_steno.group(translated.words, steno).size,
+    final_text: raw_steno.group(session.final_words, steno).size,
+  }
+}
+
 pub fn compare(session: Session, dictionary: Dictionary) -> Comparison {
   claim identical(result.draft, Draft(session.written, dictionary, session.setup))
   claim result.is_of(session)
+  claim result.checkpoints.last() is some(end)
+    and if word_counts(session, dictionary) returns counts {
+      end.draft_items == counts.translation and end.final_items == counts.final_text
+    }
 
   // The errors are the fewest edits that turn the translation into the final text.
   spec all_steno = session.steno.union(result.draft.steno)

@@ -78,7 +78,13 @@ fn analyze(options: Options) -> Analysis {
   }
 
   personal = Dictionary(options.dictionaries.map(file => read_dictionary(file)))
-  Analysis(pressed, personal, read_text(options.text))
+  Analysis(pressed, personal, read_text(options.text)) catch analysis.Mismatch(e) {
+    drafted: LogLine = "{e.counts.translation} for the translation of {options.chords}"
+    wanted: LogLine = "{e.counts.final_text} for {options.text}"
+    fail Failure.bad_input(
+      "the word count is {drafted}, but {wanted}: check that they're the same session"
+    )
+  }
 }
 
 fn log_warning(warning: LogLine, file_name: Text?) {

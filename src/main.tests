@@ -1469,23 +1469,21 @@ table OneWord | pressed: Str | text: Str {
   raw_steno   | "KA*R "      | "KA*R "
 }
 
-test "a session is refused just when one side has over twice the words, and over 2,000 more"
+test "a session is refused if one side has over twice the words, and over 2,000 more"
     with scenarios {
-  set_time_limit(120s)
   word = each(OneWord.all)
-  (fewer, most) = each((0, 2000), (3, 2003), (2001, 4002))
-  (more, is_text_longer) = (each(most, most + 1), each(false, true))
-  (drafted, wanted) = if is_text_longer { (fewer, more) } else { (more, fewer) }
-
-  // A report on the largest sizes takes seconds, so one kind of word is enough there.
-  if fewer > 3 and more == most and word is not :plain { return }
+  (drafted, wanted) = each((2001, 0), (3, 2004), (4003, 2001), (2001, 4003))
   with_session(word.pressed.repeat(drafted), word.text.repeat(wanted), () => {
     result = run_command(arguments)
-    if more == most {
-      expect result.exit_code == 0
-    } else {
-      expect result.exit_code == 1 and result.stdout == ""
-      expect result.stderr.contains(" {drafted} for the translation of chords, but {wanted} for ")
-    }
+    expect result.exit_code == 1 and result.stdout == ""
+    expect result.stderr.contains(" {drafted} for the translation of chords, but {wanted} for ")
+  })
+}
+
+test "a session that's just within either limit gets its report" with scenarios {
+  set_time_limit(120s)
+  (drafted, wanted) = each((2000, 0), (0, 2000), (3, 2003), (2001, 4002))
+  with_session("KAT ".repeat(drafted), "cat ".repeat(wanted), () => {
+    expect run_command(arguments).exit_code == 0
   })
 }

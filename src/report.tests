@@ -117,7 +117,9 @@ test "so it does for every kind of cell beside every other" {
 }
 
 test "so it does for any text" (text: Text) {
-  expect_table_holds("KAT SAT", words.join(words.split(text)))
+  // A text is refused if it has over 2,000 words more than its chords.
+  final_words = words.split(text)
+  expect_table_holds("KAT{" SAT".repeat(max(final_words.size - 2001, 1))}", words.join(final_words))
 }
 
 test "damage after the last chord is reported at that chord" {

@@ -155,6 +155,14 @@ everything = json.loads("{" + ",".join(entry for entry, _ in suggested) + "}")
 promised = re.search(r"With all of them, errors go from \d+ to (\d+)", output)[1]
 assert error_count(run(dictionary | everything)) == int(promised) < error_count(output)
 
+# The whole log against its last words is refused at once, and so is a dictionary taken for the text.
+with open("last.txt", "w") as file:
+    file.write(" ".join(words[-len(words) // 13:]))
+for name in ["last.txt", "dictionary.json"]:
+    command = [os.environ["PROGRAM"], "chords.txt", "dictionary.json", name]
+    refused = subprocess.run(command, capture_output=True, text=True, timeout=20)
+    assert (refused.returncode, refused.stdout) == (1, "") and "same session" in refused.stderr
+
 # The same entries in RTF/CRE give the same table and summary.
 write_rtf("main.rtf", dictionary)
 assert run_stack("main.rtf").split("\n\n")[:2] == output.split("\n\n")[:2]
