@@ -1487,3 +1487,26 @@ test "a session that's just within either limit gets its report" with scenarios 
     expect run_command(arguments).exit_code == 0
   })
 }
+
+const line_entries = `{"HE": "he", "SAT": "sat", "WAS": "was", "HREFT": "left", "WHO": "who", `
+  + `"THR": "there", "KAR": "car", "KORT": "court", "TP-PL": "{.}", "H-F": "{?}", `
+  + `"R-R": "{^~|\n^}", "STKPWHR": "{^\n^}Q{.}", "-FRPBLGTS": "{^\n^}A{.}"}`
+
+test "a chord that only starts a line stays out of the entry for the word after it" with scenarios {
+  pressed = "HE SAT TP-PL R-R SKEU HREFT TP-PL R-R SKEU SAT TP-PL"
+  text = "He sat.\nKowalski left.\nKowalski sat.\n"
+  expect run_stack(pressed, [("main.json", line_entries)], text, "--entries")
+    == CommandResult { stdout: as_lines([`{`, `"SKEU": "Kowalski"`, `}`]) }
+}
+
+test "an entry that takes in an answer's chord starts its line, in either format" with scenarios {
+  pressed = "STKPWHR WHO SAT H-F -FRPBLGTS THR KAR TP-PL "
+    + "STKPWHR WHO WAS THR H-F -FRPBLGTS THR KORT TP-PL"
+  text = "Q. Who sat?\nA. Their car.\nQ. Who was there?\nA. Their court.\n"
+  (job, first_line, entry) = each(
+    (`{}`, `{`, `"-FRPBLGTS/THR": "{^\n^}A. Their"`),
+    (`{\rtf1}`, rtf_header, `{\*\cxs -FRPBLGTS/THR}\par A. Their`),
+  )
+  expect run_stack(pressed, [("job", job), ("main.json", line_entries)], text, "--entries")
+    == CommandResult { stdout: as_lines([first_line, entry, `}`]) }
+}
