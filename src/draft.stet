@@ -26,6 +26,7 @@ pub type Draft {
   pub readonly units: List<Unit>,
   pub readonly words: List<Word>,
   pub readonly steno: Set<Text>,  // The raw steno that it has, with any affixes.
+  pub readonly line_breaks: List<Span>,  // For each, the chords of the translation that wrote it.
 }
   claim translation.cover(@translations, @chord_count)
   claim cover(@units, @chord_count, @words.size)
@@ -67,6 +68,17 @@ pub fn Draft.joined(self, units: Span) -> Unit {
     chords: Span(first.chords.start, last.chords.end),
     words: Span(first.words.start, last.words.end),
   }
+}
+
+// Whether each line break of `before` has one of its own in `after`, in order, that comes from some
+// of the same chords.
+pub spec fn are_kept(before: [Span], after: [Span]) -> Bool {
+  wanted = before.last() else return true
+  last = after.last() else return false
+  are_kept(before, after[..after.size - 1])
+    or (wanted.start < last.end
+      and last.start < wanted.end
+      and are_kept(before[..before.size - 1], after[..after.size - 1]))
 }
 
 type Writer {
@@ -262,6 +274,7 @@ pub fn from_translations(
     next_case: if setup.starts_capitalized { :capitalized } else { none },
   }
 
+  var line_breaks = List<Span>()
   for at, part in translations {
     spec done = if at == 0 { 0 } else { translations[at - 1].chords.end }
 
@@ -271,6 +284,9 @@ pub fn from_translations(
       invariant writer.is_at(part.chords)
 
       writer.perform(action, part.chords)
+      if action is :write(piece) {
+        line_breaks.grow_by(words.count_line_breaks(piece.text), part.chords)
+      }
     })
   }
 
@@ -286,6 +302,7 @@ pub fn from_translations(
     units,
     words: take writer.words,
     steno: take writer.steno,
+    line_breaks,
   }
 }
 

@@ -71,7 +71,8 @@ fn parse_command(command: Str) -> List<Action> {
     "*-|" => [:last_case(:capitalized)]
     "*>" => [:last_case(:lower)]
     "*<" => [:last_case(:upper)]
-    _ if command.lower_ascii() is "#return" | "#tab" => [:write(parse_affix("^~|\n^"))]
+    _ if command.lower_ascii() == "#return" => [:write(parse_affix("^~|\n^"))]
+    _ if command.lower_ascii() == "#tab" => [:write(parse_affix("^~|\t^"))]
     _ if is_software_command(command) => [:unsupported]
     _ if command.starts_with("&") => [:write(Piece { text: command[1..], is_glue: true })]
     else => affix_pieces(command).map(piece => Action.write(piece))

@@ -5,6 +5,7 @@ import ./analysis { Analysis }
 import ./chords { Outline }
 import ./comparison { Comparison }
 import ./dictionary { Dictionary }
+import ./draft
 import ./proposals { Proposed }
 import ./span
 import ./trial { Trial }
@@ -140,14 +141,17 @@ fn worthwhile_trials(found: Analysis, proposed: Proposed) -> List<Trial> {
     .sorted_by(tried => rank(tried, found.dictionary))
 }
 
-fn errors_with(found: Analysis, trials: [Trial]) -> Size {
+// Translates the session again with all of these entries, and compares it with the text.
+fn with_all(found: Analysis, trials: [Trial]) -> Comparison {
   var changed = copy found.dictionary
   for tried in trials {
     changed = changed.with_pasted(tried.entry.outline, tried.entry.definition)
   }
 
-  comparison.compare(found.session, changed).errors
+  comparison.compare(found.session, changed)
 }
+
+fn errors_with(found: Analysis, trials: [Trial]) -> Size { with_all(found, trials).errors }
 
 // A phrase with half of a speaker's entry may outrank the whole, and would then take its chords.
 fn may_crowd_out(phrase: Trial, speaker: Trial, personal: Dictionary) -> Bool {
@@ -214,6 +218,18 @@ pub fn advise(found: Analysis) -> Advice {
         and trial.are_fixed(suggestion.trial.fixed, found, after)
     }
   }
+
+  // No line break is taken away, by any one entry or by all of them together.
+  claim every suggestion in result.suggestions {
+    if with_entry(found, suggestion.trial.entry) returns after {
+      draft.are_kept(found.compared.draft.line_breaks, after.draft.line_breaks)
+    }
+  }
+
+  claim result.suggestions.is_empty()
+    or if with_all(found, result.suggestions.map(suggestion => suggestion.trial)) returns after {
+      draft.are_kept(found.compared.draft.line_breaks, after.draft.line_breaks)
+    }
 
   // Each entry spells its words as the final text does.
   claim every suggestion in result.suggestions {

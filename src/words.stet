@@ -37,6 +37,12 @@ pub fn is_word_char(c: Char) -> Bool {
 // Control characters count as spaces, so none of them reaches the terminal.
 fn is_separator(c: Char) -> Bool { c.is_space() or c.is_unsafe_to_print() or c == '\u{feff}' }
 
+// A carriage return and a line feed together are one line break.
+pub fn count_line_breaks(text: Str) -> Int {
+  ends = text.bytes.count(byte => byte is '\r' | '\n')
+  if ends < 2 { ends } else { ends - text.count("\r\n") }
+}
+
 // Appends the words of `text`. `is_attached` says whether it continues the text before it.
 pub fn add_words(edit words: List<Word>, text: Str, is_attached: Bool) {
   claim words.size >= (old words).size and (not text.is_empty() or words.size == (old words).size)
