@@ -81,6 +81,22 @@ pub spec fn are_kept(before: [Span], after: [Span]) -> Bool {
       and are_kept(before[..before.size - 1], after[..after.size - 1]))
 }
 
+// Whether this writes every line break that the other draft of the same chords does.
+pub fn Draft.keeps_line_breaks(self, other: Draft) -> Bool {
+  claim if result { are_kept(other.line_breaks, @line_breaks) }
+
+  var kept = 0
+  for at, chords in @line_breaks {
+    invariant kept <= other.line_breaks.size
+      and are_kept(other.line_breaks[..kept], @line_breaks[..at])
+
+    wanted = other.line_breaks.get(kept) else continue
+    if wanted.start < chords.end and chords.start < wanted.end { kept += 1 }
+  }
+
+  kept == other.line_breaks.size
+}
+
 type Writer {
   known: read Set<Text>,
   units: List<Unit> = [],

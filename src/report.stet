@@ -161,7 +161,7 @@ fn replaced_text(replaced: Replaced, outline: Outline, found: Analysis) -> Text 
 fn suggestion_text(suggestion: Suggestion, found: Analysis) -> Text {
   claim warns_of(result, suggestion, found)
 
-  Trial { entry, errors, fixed, damaged } = suggestion.trial
+  Trial { entry, errors, fixed, damaged, .. } = suggestion.trial
   verb = if suggestion.replaced is none { "Add" } else { "Replace" }
   var text = "{verb} {found.dictionary.entry_text(entry.outline, entry.definition)}\n"
   text.add("   Fixes {counted(trial.count(fixed), "place")} and damages {trial.count(damaged)}.")

@@ -87,7 +87,9 @@ fn with_entry(found: Analysis, entry: trial.NewEntry) -> Comparison {
 }
 
 fn is_worthwhile(tried: Trial, errors_before: Size) -> Bool {
-  tried.errors < errors_before and trial.count(tried.fixed) >= proposals.min_places
+  tried.errors < errors_before
+    and trial.count(tried.fixed) >= proposals.min_places
+    and tried.keeps_line_breaks
 }
 
 // Lower is better. Damage counts double, since it spoils what was right. Among equals, adding an
@@ -121,6 +123,7 @@ fn worthwhile_trials(found: Analysis, proposed: Proposed) -> List<Trial> {
         and after.errors < found.compared.errors
         and trial.lists_damage(tried.damaged, found, after)
         and trial.are_fixed(tried.fixed, found, after)
+        and draft.are_kept(found.compared.draft.line_breaks, after.draft.line_breaks)
     }
   }
 
@@ -132,6 +135,9 @@ fn worthwhile_trials(found: Analysis, proposed: Proposed) -> List<Trial> {
       after.errors == tried.errors
         and trial.lists_damage(tried.damaged, found, after)
         and trial.are_fixed(tried.fixed, found, after)
+        and if tried.keeps_line_breaks {
+          draft.are_kept(found.compared.draft.line_breaks, after.draft.line_breaks)
+        }
     }
   }
 
@@ -203,6 +209,29 @@ fn drop_needless(found: Analysis, helpful: [Trial]) -> List<Trial> {
   chosen
 }
 
+fn keep_line_breaks(found: Analysis, trials: [Trial]) -> Bool {
+  with_all(found, trials).draft.keeps_line_breaks(found.compared.draft)
+}
+
+// Entries that each keep every line break may still lose one together, by dividing the chords in
+// another way. The later one is then left out.
+fn drop_line_losers(found: Analysis, trials: [Trial]) -> List<Trial> {
+  claim every tried in result { trials.has(tried) }
+  claim result.is_empty()
+    or if with_all(found, result) returns after {
+      draft.are_kept(found.compared.draft.line_breaks, after.draft.line_breaks)
+    }
+
+  if keep_line_breaks(found, trials) { return copy trials }
+  var chosen = List<Trial>()
+  for tried in trials {
+    more = chosen + [tried]
+    if keep_line_breaks(found, more) { chosen = more }
+  }
+
+  chosen
+}
+
 pub fn advise(found: Analysis) -> Advice {
   // Each entry reduces the errors when the session is translated again.
   claim every suggestion in result.suggestions {
@@ -243,7 +272,8 @@ pub fn advise(found: Analysis) -> Advice {
 
   proposed = proposals.propose(found)
   ranked = worthwhile_trials(found, proposed)
-  chosen = drop_needless(found, choose_helpful(found, ranked, proposed.speakers))
+  helpful = choose_helpful(found, ranked, proposed.speakers)
+  chosen = drop_line_losers(found, drop_needless(found, helpful))
   Advice {
     suggestions: chosen.map(tried => {
       Suggestion { trial: tried, replaced: replaced_entry(found, tried.entry.outline) }

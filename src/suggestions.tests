@@ -534,3 +534,30 @@ test "whatever the mistakes, no entry takes a line break away, alone or with the
   for tried in trials { expect paragraphs_with([tried], found).count("¶") == lines }
   expect paragraphs_with(trials, found).count("¶") == lines
 }
+
+test "an entry isn't suggested if it takes a chord from another that starts a line" {
+  pressed = "TPH TO SAT TPH TO KWRE TPH TO STOP TPH TO OEPB"
+  text = "into sat into yes into stop into own"
+  usual = dictionary.parse(samples.entries)
+  expect entries_in(pressed, usual, text) == ["TPH/TO=into"]
+
+  personal = usual.with_entry(chords.parse_file("TO OEPB"), "to\{#Return}own")
+  expect entries_in(pressed, personal, text).is_empty()
+}
+
+test "nor is the second of two that only do so together" {
+  // TPH/TO would stop TO/WAUL from being used, but only once KOE/TPH no longer takes its TPH.
+  personal = dictionary.parse(samples.entries)
+    .with_entry(chords.parse_file("KOE TPH"), "coin")
+    .with_entry(chords.parse_file("TO WAUL"), "to\{#Return}wall")
+  pressed =
+    "TPH TO SAT TPH TO KWRE TPH TO STOP SKEU KOE 1 SKEU KOE 2 SKEU KOE 3 SKEU KOE TPH TO WAUL"
+  text = "into sat into yes into stop Lee 1 Lee 2 Lee 3 ski coin to wall"
+  found = Analysis(chords.parse_file(pressed), personal, text)
+  trials = [("TPH TO", "into"), ("SKEU KOE", "Lee")].map(((outline, definition)) => {
+    trial.run(trial.NewEntry { outline: chords.parse_file(outline), definition }, found)
+  })
+
+  expect trials.all(tried => tried.keeps_line_breaks)
+  expect drop_line_losers(found, trials) == trials[..1]
+}

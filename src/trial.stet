@@ -4,6 +4,7 @@ part proofs/trial
 import ./analysis { Analysis }
 import ./chords { Outline }
 import ./comparison { Checkpoint, Comparison, is_in_order }
+import ./draft
 import ./passages { Passage }
 import ./raw_steno
 import ./span { Span }
@@ -20,6 +21,7 @@ pub data Trial {
   errors: Size,  // In the whole session, with the entry.
   fixed: List<Place>,
   damaged: List<Place>,
+  keeps_line_breaks: Bool = true,
 }
 
 pub fn count(places: [Place]) -> Int { places.sum(place => place.times) }
@@ -319,7 +321,14 @@ pub fn run(entry: NewEntry, found: Analysis) -> Trial {
     comparison.compare(found.session, found.dictionary.with_pasted(entry.outline, entry.definition))
   claim result.entry == entry and result.errors == after.errors
   claim lists_damage(result.damaged, found, after) and are_fixed(result.fixed, found, after)
+  claim if result.keeps_line_breaks {
+    draft.are_kept(found.compared.draft.line_breaks, after.draft.line_breaks)
+  }
 
   changed = found.dictionary.with_pasted(entry.outline, entry.definition)
-  judge(entry, found, comparison.compare(found.session, changed))
+  compared = comparison.compare(found.session, changed)
+  Trial {
+    ..judge(entry, found, compared),
+    keeps_line_breaks: compared.draft.keeps_line_breaks(found.compared.draft),
+  }
 }
