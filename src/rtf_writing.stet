@@ -33,6 +33,23 @@ fn own_mark(action: Action) -> Text? {
   if is_own { piece.text } else { none }
 }
 
+// Returns the control words for a text's line breaks and tabs, and the texts between them.
+fn lines(text: Str) -> List<Text> {
+  var written = List<Text>()
+  for at, line in text.replace("\r\n", "\n").replace("\r", "\n").split_text("\n") {
+    if at > 0 { written.push(`\par`) }
+    for column, part in line.split_text("\t") {
+      if column > 0 { written.push(`\tab`) }
+      if not part.is_empty() { written.push(escape(part)) }
+    }
+  }
+
+  written
+}
+
+// Whether a space has to come between this form and a text after it.
+fn is_control_word(form: Str) -> Bool { form.starts_with(`\cx`) or form is `\par` | `\tab` }
+
 // Returns the control words and texts for an action, given the one before it.
 fn forms(action: Action, previous: Action?) -> List<Text> {
   if own_mark(action) is some(mark) { return ["\{\\cxp{mark} }"] }
@@ -40,7 +57,8 @@ fn forms(action: Action, previous: Action?) -> List<Text> {
     // No form passes a capital on, so a quote or a bracket has only its joins.
     :write(piece) => {
       if piece.text.is_empty() { return [`\cxds`] }
-      var written: List<Text> = [escape(piece.text)]
+      var written = lines(piece.text)
+      if piece.text.is_blank() { return written }  // \par and \tab have their joins already.
       if piece.joins_before { written.insert(0, `\cxds`) }
       if piece.joins_after { written.push(`\cxds`) }
       written
@@ -66,7 +84,7 @@ pub fn entry_text(outline: [Chord], definition: Str) -> Text {
   var text = "\{\\*\\cxs {chords.outline_text(outline)}}", follows_word = false
   for at, action in actions {
     for form in forms(action, actions.get(at - 1)) {
-      is_word = form.starts_with(`\cx`)
+      is_word = is_control_word(form)
       if follows_word and not is_word { text.add(" ") }
       text.add(form)
       follows_word = is_word

@@ -18,6 +18,9 @@ test "a suggestion is printed in the forms that are read" {
     (`#{^}`, `#\cxds`),
     (`{^}\`, `\cxds \\`),
     (`{}=undo`, "=undo"),
+    ("\{^\n^}A\{.}", `\par A{\cxp. }`),
+    (`{?}{#Return}{#Tab}{-|}`, `{\cxp? }\par\tab\cxfc`),
+    ("ox\r\n\r\t1 ox", `ox\par\par\tab 1 ox`),
     ("René ﬁ😀", `Ren\u233? \u-1279?\u-10179?\u-8704?`),
   )
   expect entry_text(chords.parse_file("KA* -T"), definition) == "\{\\*\\cxs KA*/-T}{expected}"
