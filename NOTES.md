@@ -17,6 +17,7 @@ None.
 11. My stack translates exactly as one dictionary would that had each outline's entry from the earliest file that has it.
 12. The same entries give the same alignment and errors in JSON and in RTF/CRE.
 13. If I save what `--entries` prints and put it first in my stack, it loads with no warning of its own, and I get just the errors that the report promised for all of its entries together.
+14. A suggested entry never takes away a line break that my chords wrote.
 
 ## Other rules
 - The steno theory is Plover's, and an entry in RTF/CRE does what it would in Plover's markup.
@@ -46,6 +47,9 @@ None.
 - An entry whose stop comes before a word in small letters cancels the capital, as in `{.}{}com`, or `{\cxp. }\cxfl com` in RTF/CRE.
 - Among corrections that touch, chords stand for a mark if writing it there removes an error, or else if the table has them beside it. Where they could as well be for another such mark, as between two quotes with words missing, the place has a say in the joins only if no place is surer.
 - For a mark's joins, the spaces beside a dash are those of the final text, so the quote in `was--"` touches. A lone apostrophe is a quote, a lone hyphen is a dash, and `<` and `>` aren't brackets.
+- A line break is `{#Return}`, `\par`, `\line`, or a line feed or carriage return in an entry. A suggestion keeps the tabs and joins beside it too, and a `{-|}` straight after it, unless the next word has no capital. In RTF/CRE, every break is printed as `\par`.
+- Where words were changed or dropped beside a line break, the final text's own lines say which side of it they're on. Failing that, the break stays beside the words that its row has, and doesn't part a mark from a word that it touches.
+- An entry that would take a chord from another that writes a line break, anywhere in the session, isn't suggested. If two only do that together, the later one is left out.
 - A suggestion may take in a neighboring word, as "their own" does. Suggestions are ordered by places fixed less twice the places damaged, and one that adds nothing to the others is left out.
 - A speaker's name doesn't reach back past a full stop or a "Q." that has its own chord, nor into capitals that were translated rightly in the middle of a sentence, as in "the U.S. THE COURT:". A chord before it that writes only punctuation or a new line stays out of its entry.
 - A speaker's chords aren't always told apart from a wrong word right beside them. That place then offers no speaker's entry, though it counts as a repeat. But if the same undefined chords keep following them, one of those may be taken for the end of the name. If a speaker's chords could have several entries, the one that leaves the fewest errors is suggested. A phrase that has one of those chords, and leaves more errors, is only suggested if it helps on top of that entry. That goes for "Q." and "A." too.

@@ -25,7 +25,7 @@ pub type Draft {
   pub readonly translations: List<Translation>,
   pub readonly units: List<Unit>,
   pub readonly words: List<Word>,
-  pub readonly steno: Set<Text>,  // The raw steno that it has, with any affixes.
+  pub readonly steno: Set<Text>,         // The raw steno that it has, with any affixes.
   pub readonly line_breaks: List<Span>,  // For each, the chords of the translation that wrote it.
 }
   claim translation.cover(@translations, @chord_count)

@@ -24,6 +24,7 @@ pub type Action =
   | unsupported  // A command for the steno software, which writes nothing here.
 
 pub const undo = "=undo"
+pub const capitalize_next = `{-|}`
 
 pub fn plain(text: Str) -> Action {
   :write(Piece { text, is_glue: text.bytes.all(byte => byte.is_digit()) })
@@ -111,6 +112,18 @@ pub fn parse(definition: Str) -> List<Action> {
   actions
 }
 
+// Divides a definition into its commands, each with its braces, and the texts between them.
+pub fn divide(definition: Str) -> List<Str> {
+  var parts = List<Str>(), rest = definition
+  while find_brace(rest, '{') is some(open) and find_brace(rest[open..], '}') is some(length) {
+    parts.extend([rest[..open], rest[open..open + length + 1]])
+    rest = rest[open + length + 1..]
+  }
+
+  parts.push(rest)
+  parts.filter(part => not part.is_empty())
+}
+
 fn as_commands(marks: [Word]) -> Text {
   claim words.bare(result) == words.bare(words.spelling(marks))
 
@@ -124,7 +137,7 @@ fn as_commands(marks: [Word]) -> Text {
   commands
 }
 
-fn escape(text: Str) -> Text {
+pub fn escape(text: Str) -> Text {
   claim words.bare(result) == words.bare(text)
 
   proof replacing_keeps_letters(text, `{`, `\{`)
@@ -214,6 +227,8 @@ pub fn definition_with_joins(mark: Word, joins: Joins) -> Text? {
 
 // Adds to a definition, where a backslash at its end mustn't escape a brace.
 pub fn append(edit definition: Text, more: Str) {
+  claim words.bare(definition) == words.bare(old definition) + words.bare(more)
+
   if definition.ends_with(`\`) and more.starts_with(`{`) { definition.add(" ") }
   definition.add(more)
 }

@@ -2,7 +2,9 @@
 import unicode
 import ./alignment { Row }
 import ./analysis { Analysis }
+import ./break_markup
 import ./chords { Chord, Outline }
+import ./line_breaks { LineBreaks, Match }
 import ./markup
 import ./spacing
 import ./span { Span }
@@ -24,6 +26,8 @@ type Index {
   rows: List<Row>,                    // Those that weren't erased.
   row_of: List<Size>,                 // For each written chord.
   positions: Map<Chord, List<Size>>,  // Where each chord was written.
+  line_breaks: LineBreaks,
+  known: Set<Text>,  // The words of the dictionary and of the final text.
 }
 
 fn Index.new(found: Analysis) -> Index {
@@ -31,7 +35,10 @@ fn Index.new(found: Analysis) -> Index {
   var row_of = List<Size>(), positions = Map<Chord, List<Size>>()
   for at, row in rows { row_of.grow_by(row.written.size(), at) }
   for at, chord in found.session.written { positions.get_or_insert(chord, []).push(at) }
-  Index { found, rows, row_of, positions }
+  var known = found.dictionary.vocabulary()
+  for word in found.session.final_words { known.add(word.text) }
+  line_breaks = LineBreaks(rows, found)
+  Index { found, rows, row_of, positions, line_breaks, known }
 }
 
 fn has_correction(rows: [Row]) -> Bool { rows.any(row => row.verdict is :corrected(_)) }
@@ -76,10 +83,6 @@ fn Index.joined_mark(self, outline: [Chord], mark: Word) -> Text? {
   markup.definition_with_joins(mark, spacing.joins(mark.text, uses, @rows, @found))
 }
 
-fn is_capitalized(word: Word) -> Bool {
-  word.text.bytes.decode_char(0) is some((first, _)) and unicode.is_upper(first)
-}
-
 // Whether `small` is this word with a small first letter, and the word has no other capital.
 spec fn is_small_form(small: Text, word: Text) -> Bool {
   word.bytes.decode_char(0) is some((first, size))
@@ -97,11 +100,17 @@ spec fn spells(definition: [u8], phrase: [Word]) -> Bool {
     })
 }
 
-// Whether the entry spells some words just as the final text does, but for a small first letter.
+spec fn spells_some(definition: [u8], final_words: [Word]) -> Bool {
+  speakers.spells_label(definition, final_words) or any phrase: Span {
+    phrase.end <= final_words.size and spells(definition, final_words[phrase.start..phrase.end])
+  }
+}
+
+// Whether the entry spells some words just as the final text does, but for a small first letter and
+// for its line breaks.
 pub spec fn spells_final_words(entry: NewEntry, final_words: [Word]) -> Bool {
-  speakers.spells_label(entry.definition, final_words) or any phrase: Span {
-    phrase.end <= final_words.size
-      and spells(entry.definition, final_words[phrase.start..phrase.end])
+  any plain: Text {
+    spells_some(plain, final_words) and break_markup.adds_breaks(entry.definition, plain)
   }
 }
 
@@ -117,21 +126,55 @@ fn keeps_capitals(final_words: [Word]) -> Bool {
 }
 
 // A capital may be there only because a sentence starts. So if the word is also known in lower
-// case, that spelling comes first.
-fn definitions(phrase: Span, final_words: [Word], known: Set<Text>) -> List<Text> {
+// case, that spelling comes first, unless the entry can't be given a capital from before.
+fn definitions(
+  phrase: Span,
+  final_words: [Word],
+  known: Set<Text>,
+  needs_capital: Bool,
+) -> List<Text> {
   proved require not phrase.is_empty()
   claim phrase.end <= final_words.size
   claim every definition in result { spells(definition, final_words[phrase.start..phrase.end]) }
 
-  ends_sentence = final_words.get(phrase.end) is some(next) and is_capitalized(next)
+  ends_sentence = final_words.get(phrase.end) is some(next) and next.is_capitalized()
   as_written = markup.definition_for(phrase.of(final_words), ends_sentence)
 
   first = final_words[phrase.start]
-  may_be_lower = is_capitalized(first) and known.has(words.lower(first.text))
+  may_be_lower = not needs_capital and first.is_capitalized() and known.has(words.lower(first.text))
   if not may_be_lower or keeps_capitals(final_words[phrase.start..]) { return [as_written] }
 
   small = Word { ..first, text: words.with_first_letter(first.text, c => unicode.lower_char(c)) }
   [markup.definition_for([small] + phrase.of(final_words)[1..], ends_sentence), as_written]
+}
+
+// Returns the entry for these chords, with the line breaks that they wrote.
+fn Index.entry(self, place: Match, definition: Text) -> NewEntry {
+  claim break_markup.adds_breaks(result.definition, definition)
+
+  phrase = place.words.of(@found.session.final_words)
+  NewEntry {
+    outline: copy place.chords.of(@found.session.written),
+    definition: break_markup.insert(definition, phrase, @line_breaks.within(place)),
+  }
+}
+
+// Returns the definitions to try for these chords, if their problem is a repeated one. A mark's
+// joins come from all of its places, so they're only worked out at the first.
+fn Index.definitions_for(self, place: Match, edit marks_done: Set<(Outline, Text)>) -> List<Text> {
+  proved require not place.words.is_empty()
+  claim every definition in result { spells_some(definition, @found.session.final_words) }
+
+  (outline, final_words) = (place.chords.of(@found.session.written), @found.session.final_words[..])
+  if not @is_repeated(outline, place.words.of(@found.session.lower_words)) { return [] }
+
+  if place.words.of(final_words) is [mark] and mark.is_mark() and not words.is_dash(mark.text) {
+    if not marks_done.add((copy outline, mark.text)) { return [] }
+    if @joined_mark(outline, mark) is some(definition) { return [definition] }
+  }
+
+  needs_capital = @line_breaks.within(place).any(one => one.at == 0 and one.takes_capital())
+  definitions(place.words, final_words, @known, needs_capital)
 }
 
 // Returns each entry once. Those that are made from fewer rows come first.
@@ -139,12 +182,12 @@ pub fn propose(found: Analysis) -> Proposed {
   claim every entry in result.entries { spells_final_words(entry, found.session.final_words) }
 
   index = Index(found)
-  var known = found.dictionary.vocabulary()
-  for word in found.session.final_words { known.add(word.text) }
-
   var speaker_at = Map<Int, NewEntry>()  // By row.
   for speaker in speakers.find(found, index.rows, min_places) {
-    for at in speaker.rows.start..speaker.rows.end { speaker_at[at] = speaker.entry }
+    parts = index.line_breaks.divide(speaker.place)
+    if not parts.any(part => part.chords == speaker.place.chords) { continue }
+    entry = index.entry(speaker.place, speaker.definition)
+    for at in speaker.rows.start..speaker.rows.end { speaker_at[at] = entry }
   }
 
   prove every _, entry in speaker_at { spells_final_words(entry, found.session.final_words) }
@@ -165,26 +208,17 @@ pub fn propose(found: Analysis) -> Proposed {
         continue
       }
 
-      outline = found.session.written[rows[0].written.start..rows[size - 1].written.end]
-      phrase = final_words_of(rows)
-      if outline.is_empty() or phrase.is_empty() { continue }
-      if not index.is_repeated(outline, phrase.of(found.session.lower_words)) { continue }
-
-      if phrase.of(found.session.final_words) is [mark]
-          and mark.is_mark()
-          and not words.is_dash(mark.text) {
-        // A mark's joins come from all of its places, so they're only worked out at the first.
-        if not marks_done.add((copy outline, mark.text)) { continue }
-        if index.joined_mark(outline, mark) is some(definition) {
-          entries.add(NewEntry { outline: copy outline, definition })
-          continue
-        }
-      }
-
-      for definition in definitions(phrase, found.session.final_words, known) {
+      written = Span(rows[0].written.start, rows[size - 1].written.end)
+      places = index.line_breaks.divide(Match { chords: written, words: final_words_of(rows) })
+      if size > 1 and places.size > 1 { continue }  // Fewer rows have given each part.
+      for place in places {
         invariant every entry in entries { spells_final_words(entry, found.session.final_words) }
 
-        entries.add(NewEntry { outline: copy outline, definition })
+        for definition in index.definitions_for(place, edit marks_done) {
+          invariant every entry in entries { spells_final_words(entry, found.session.final_words) }
+
+          entries.add(index.entry(place, definition))
+        }
       }
     }
   }

@@ -14,7 +14,7 @@ pub type Session {
   pub readonly written: List<Chord>,  // The chords at those positions, which get translated.
   pub readonly final_words: List<Word>,
   pub readonly lower_words: List<Text>,
-  pub readonly touches_previous: List<Bool>,  // For each final word.
+  pub readonly gaps: List<words.Gap>,  // Before each final word.
   pub readonly setup: Setup,
   // The raw steno of each written chord that isn't one word, and any that's in the final text.
   pub readonly steno: Set<Text>,
@@ -56,24 +56,14 @@ pub fn Session.new(take pressed: List<Chord>, dictionary: Dictionary, final_text
   written = standing.map(at => pressed[at])
   final_words = words.split(final_text)
   lower_words = final_words.map(word => words.lower(word.text))
-  touches_previous = words.touches_previous(final_text)
+  gaps = words.gaps(final_text)
   setup = setup_for(final_text, lower_words)
   spelled = written.map(chord => chord.text())
   steno = Set.of(spelled.filter(text => words.split(text).size > 1))
     .union(Set.of(raw_steno.left_in(words.join(final_words), Set.of(spelled))))
   word_numbers =
     Map.of_pairs(List.filled_by(final_words.size, at => (final_words[at].text, Size(at + 1))))
-  Session {
-    pressed,
-    standing,
-    written,
-    final_words,
-    lower_words,
-    touches_previous,
-    setup,
-    steno,
-    word_numbers,
-  }
+  Session { pressed, standing, written, final_words, lower_words, gaps, setup, steno, word_numbers }
 }
 
 // Numbers words so that they're quick to compare. Those that the final text lacks all get 0.

@@ -59,14 +59,14 @@ fn place_for(mark: Str, chords: Span, rows: [Row], found: Analysis) -> Place? {
 
 // `uses` has each place where the chords were written, and `rows` has those that weren't erased.
 pub fn joins(mark: Str, uses: [Span], rows: [Row], found: Analysis) -> Joins {
-  (final_words, touches) = (found.session.final_words[..], found.session.touches_previous[..])
+  (final_words, gaps) = (found.session.final_words[..], found.session.gaps[..])
   var possible = uses.filter_map(chords => place_for(mark, chords, rows, found))
   if possible.any(place => place.is_sure) { possible.retain(place => place.is_sure) }
 
   places = possible.map(place => place.at)
   before_words = places.filter(at => final_words.get(at + 1) is some(next) and not next.is_mark())
   Joins {
-    before: not places.is_empty() and places.all(at => touches[at]),
-    after: not before_words.is_empty() and before_words.all(at => touches[at + 1]),
+    before: not places.is_empty() and places.all(at => gaps[at] is :nothing),
+    after: not before_words.is_empty() and before_words.all(at => gaps[at + 1] is :nothing),
   }
 }

@@ -4,15 +4,13 @@ import unicode
 import ./alignment { Row }
 import ./analysis { Analysis }
 import ./causes
-import ./markup
+import ./line_breaks { Match }
+import ./markup { capitalize_next }
 import ./span { Span }
-import ./trial { NewEntry }
 import ./words { Word }
 
-const capitalize_next = `{-|}`
-
-// A speaker's entry, and the rows of one place that it stands for.
-pub data Speaker { entry: NewEntry, rows: Span }
+// A speaker's definition, and one place that it's for, with the rows that it stands for there.
+pub data Speaker { definition: Text, place: Match, rows: Span }
 
 fn is_lettered(label: [Word]) -> Bool { words.join(label) is "Q." | "A." }
 
@@ -175,7 +173,7 @@ fn Search.lacks_first_capital(self, row: Row) -> Bool {
 
 // Returns the entry for the longest ending of this label that enough of the labels share.
 fn Search.speaker(self, whole: Span, labels: [Span], min_places: Size) -> Speaker? {
-  claim if result is some(speaker) { spells_label(speaker.entry.definition, @final_words) }
+  claim if result is some(speaker) { spells_label(speaker.definition, @final_words) }
 
   for start in whole.start..whole.end {
     if not is_in_capitals(@final_words[start]) { continue }
@@ -192,8 +190,7 @@ fn Search.speaker(self, whole: Span, labels: [Span], min_places: Size) -> Speake
     var rows = @rows_of(label)
     if @rows.get(rows.end) is some(next) and @lacks_first_capital(next) { rows.end += 1 }
     definition = definition_for(label.of(@final_words))
-    entry = NewEntry { outline: copy chords.of(@found.session.written), definition }
-    return Speaker { entry, rows }
+    return Speaker { definition, place: Match { chords, words: label }, rows }
   }
 
   none
@@ -220,9 +217,7 @@ fn Search.lettered_label(self, stop: Size) -> Span? {
 
 // Returns each place where a speaker is named who comes up in at least `min_places`.
 pub fn find(found: Analysis, rows: [Row], min_places: Size) -> List<Speaker> {
-  claim every speaker in result {
-    spells_label(speaker.entry.definition, found.session.final_words)
-  }
+  claim every speaker in result { spells_label(speaker.definition, found.session.final_words) }
 
   search = Search { found, rows, final_words: found.session.final_words }
   var labels = List<Span>()

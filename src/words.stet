@@ -80,18 +80,22 @@ pub fn split(text: Str) -> List<Word> {
   words
 }
 
-// Says of each word whether the text has no space before it. Unlike `is_attached`, this leaves out
-// the spaces that a dash is given.
-pub fn touches_previous(text: Str) -> List<Bool> {
+// What divides a word from the one before it. The text's first word starts a line.
+pub type Gap = nothing | space | line_break
+
+// Returns the gap before each word. Unlike `is_attached`, this leaves out the spaces that a dash is
+// given.
+pub fn gaps(text: Str) -> List<Gap> {
   unified = unify(text)
-  var touches = List<Bool>(), rest = unified[..]
+  var found = List<Gap>(), rest = unified[..]
   for at, word in split(text) {
     (space, after_space) = unicode.split_prefix_where(rest, c => is_separator(c))
-    touches.push(at > 0 and space.is_empty())
+    starts_line = at == 0 or count_line_breaks(space) > 0
+    found.push(if starts_line { :line_break } else if space.is_empty() { :nothing } else { :space })
     rest = after_space[word.text.size..]
   }
 
-  touches
+  found
 }
 
 // Whether no space divides these words.
@@ -141,6 +145,10 @@ pub fn is_dash(text: Str) -> Bool { text.bytes.all(byte => byte == '-') }
 
 pub fn Word.is_punctuation(self) -> Bool {
   is_dash(@text) or not @text.char_list().any(c => is_word_char(c))
+}
+
+pub fn Word.is_capitalized(self) -> Bool {
+  @text.bytes.decode_char(0) is some((first, _)) and unicode.is_upper(first)
 }
 
 // An apostrophe that's in no word is a single quote.

@@ -28,9 +28,10 @@ expect letters(split("Well known")) == letters(split("well-known"))
 expect with_first_letter("émile", c => unicode.upper_char(c)) == "Émile"
 
 test "a word touches the one before it only if the text has no space there, even beside a dash" {
-  expect touches_previous("\"I—\" -- a\n(b") == [false, true, true, true, false, false, false, true]
+  expect gaps("\"I—\" -- a\n(b")
+    == [:line_break, :nothing, :nothing, :nothing, :space, :space, :line_break, :nothing]
 }
 
 test "any text says of each word whether it touches" (text: Text) {
-  expect touches_previous(text).size == split(text).size
+  expect gaps(text).size == split(text).size
 }

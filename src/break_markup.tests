@@ -1,0 +1,46 @@
+// Returns the new definition with the old one's breaks, each after this many of the phrase's words.
+fn moved(old_definition: Str, phrase: Str, positions: [Size]) -> Text {
+  final_words = words.split(phrase)
+  found = read(old_definition).line_breaks
+  expect found.size == positions.size
+  insertions = List.filled_by(found.size, index => {
+    at = positions[index]
+    Insertion { at, markup: found[index].before(final_words.get(at)) }
+  })
+
+  insert(markup.definition_for(final_words, ends_sentence: true), final_words, insertions)
+}
+
+test "a break keeps its markup, with the tabs and joins beside it" {
+  line = each("\{^\n^}", "\{^~|\n^}", `{#return}{#Tab}`, "\n\n\t", "\{^}\r\n\{^}", "\{^}\n")
+  expect moved("{line}Q\{.}", "A.", [0]) == "{line}A\{.}"
+  expect moved("\{.}{line}Q.", "? A.", [1]) == "\{?}{line}A\{.}"
+  expect moved("sat{line}own{line}", "sit, on.", [2, 4]) == "sit,{line}on\{.}{line}"
+}
+
+test "a tab alone is no break, and one in a command's text gets braces of its own" {
+  expect moved("\{#Tab}Q.\t", "A.", []) == `A{.}`
+  expect moved("\{^\n\tQ.\t^}", "A.", [0]) == "\{^\n\t^}A\{.}"
+}
+
+test "a break keeps its capital, unless the word after it has none" {
+  expect moved(`{.}{#Return}{-|}`, "?", [1]) == `{?}{#Return}{-|}`
+  expect moved(`{#Return}{-|}there`, "Their", [0]) == `{#Return}{-|}Their`
+  expect moved(`{#Return}{-|}there`, "their", [0]) == `{#Return}their`
+}
+
+test "a break goes between just the right words, whatever marks are in them" {
+  pieces = ["ox", " ox", ".", "?", "=", "-", "|", "^", `\`, `{`, `}`, "é"]
+  for first in pieces {
+    for second in pieces {
+      for third in pieces {
+        phrase = "{first}{second}{third}"
+        wanted = words.split(phrase).map(word => word.text)
+        for at in 0..=wanted.size {
+          contents = read(moved(`{#Return}`, phrase, [at]))
+          expect contents.lower_words == wanted and contents.line_breaks.map(one => one.at) == [at]
+        }
+      }
+    }
+  }
+}
