@@ -1510,3 +1510,22 @@ test "an entry that takes in an answer's chord starts its line, in either format
   expect run_stack(pressed, [("job", job), ("main.json", line_entries)], text, "--entries")
     == CommandResult { stdout: as_lines([first_line, entry, `}`]) }
 }
+
+const speech_entries = `{"HE": "he", "SHE": "she", "SAT": "sat", "HREFT": "left", "EU": "I", `
+  + `"SPH": "Smith", "TP-PL": "{.}"}`
+
+test "a speaker that's left from the last job is replaced, with the old entry's line break"
+    with scenarios {
+  line = each("", `{^\n^}`)
+  (first, second, text) = each(
+    ("HE", "SHE", "MR. JONES: He sat.\nMR. JONES: She left.\n"),
+    ("EU", "SPH", "MR. JONES: I sat.\nMR. JONES: Smith left.\n"),
+  )
+  pressed = "STPHAO {first} SAT TP-PL STPHAO {second} HREFT TP-PL"
+  job = `{"STPHAO": "_MR. SMITH:{-|}"}`.replace("_", line)
+  entry = `"STPHAO": "_MR. JONES:{-|}"`.replace("_", line)
+  result = run_stack(pressed, [("job", job), ("main", speech_entries)], text, "--entries")
+  expect result.exit_code == 0 and result.stdout == as_lines([`{`, entry, `}`])
+  expect result.stderr.contains("1. Replace {entry}") and result.stderr.contains("MR. SMITH")
+  expect result.stderr.contains("It was part of 2 corrections:")
+}
