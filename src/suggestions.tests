@@ -561,3 +561,52 @@ test "nor is the second of two that only do so together" {
   expect trials.all(tried => tried.keeps_line_breaks)
   expect drop_line_losers(found, trials) == trials[..1]
 }
+
+// What a speaker's chord wrote in the last job.
+table OldSpeaker | markup: Str {
+  titled         | `MR. SMITH:{-|}`
+  no_capital     | "MS. DE LA CRUZ:"
+  one_word       | `JUROR{:}{-|}`
+  small          | `Mr. Smith:{-|}`
+  question       | `Q{.}`
+  answer         | `A.{-|}`
+}
+
+// Returns the entries that have the speaker's chord, which starts each of these speeches.
+fn entries_with_speaker(label: Label, speeches: [Speech], old_entry: Text?) -> List<Text> {
+  var personal = dictionary.parse(samples.entries)
+  if old_entry is some(definition) {
+    personal = personal.with_entry(chords.parse_file("STPHAOFRPB"), definition)
+  }
+
+  pressed = speeches.map(one => "{label.pressed} {one.pressed} TP-PL").join(" ")
+  text = speeches.map(one => "{label.text} {one.text}.").join("\n")
+  entries_in(pressed, personal, text).filter(entry => entry.contains("STPHAOFRPB"))
+}
+
+fn expect_speaker_mended(label: Label, old_speaker: OldSpeaker, speeches: [Speech], line: Str) {
+  is_right = label.text.size == 2 and old_speaker.markup[0] == label.text[0]
+  if is_right or label is :own_colon { return }
+
+  wanted = "STPHAOFRPB={label.definition}"
+  entries = entries_with_speaker(label, speeches, "{line}{old_speaker.markup}")
+  expect entries.all(entry => entry == wanted.replace("=", "={line}"))
+  if speeches.count(one => one is :right | :number | :slipped) >= 2
+      and speeches.count(one => one is :missed_first) == 0 {
+    expect entries.size == 1 and entries_with_speaker(label, speeches, none).has(wanted)
+  }
+}
+
+test "a wrong speaker gets the entry that it would if undefined, and none with a first word" {
+  speech = each(Speech.all)
+  speeches = [speech, speech] + List.filled(each(0, 2), Speech.right)
+  expect_speaker_mended(each(Label.all), each(OldSpeaker.all), speeches, each("", "\{^\n^}"))
+}
+
+test "so it does in a longer deposition" (
+  label: Label,
+  old_speaker: OldSpeaker,
+  drawn: List<Speech>,
+) {
+  expect_speaker_mended(label, old_speaker, drawn.first_items(12), `{#Return}`)
+}
