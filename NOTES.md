@@ -53,4 +53,5 @@ None.
 - A suggestion may take in a neighboring word, as "their own" does. Suggestions are ordered by places fixed less twice the places damaged, and one that adds nothing to the others is left out.
 - A speaker's name doesn't reach back past a full stop or a "Q." that has its own chord, nor into capitals that were translated rightly in the middle of a sentence, as in "the U.S. THE COURT:". A chord before it that writes only punctuation or a new line stays out of its entry.
 - A speaker's chords aren't always told apart from a wrong word right beside them. That place then offers no speaker's entry, though it counts as a repeat. But if the same undefined chords keep following them, one of those may be taken for the end of the name. If a speaker's chords could have several entries, the one that leaves the fewest errors is suggested. A phrase that has one of those chords, and leaves more errors, is only suggested if it helps on top of that entry. That goes for "Q." and "A." too.
+- A chord writes the wrong speaker if it writes just "Q.", "A." or words that end with a colon, and the final text has another speaker there. If its entry has more, such as the mark that ends the speech before, the replacement keeps that too. It keeps the old entry's capital even for a name such as "MR. McDONALD:".
 - `--entries` keeps every suggestion, whatever it replaces or damages. One that says `Replace` is shown on standard error even if the old entry was never right, and it keeps its number from the report. If that can't be written, no dictionary is printed, and the exit code is 3.

@@ -173,6 +173,7 @@ fn Index.definitions_for(self, place: Match, edit marks_done: Set<(Outline, Text
     if @joined_mark(outline, mark) is some(definition) { return [definition] }
   }
 
+  if speakers.keeping_capital(place, @found) is some(definition) { return [definition] }
   needs_capital = @line_breaks.within(place).any(one => one.at == 0 and one.takes_capital())
   definitions(place.words, final_words, @known, needs_capital)
 }
@@ -214,6 +215,8 @@ pub fn propose(found: Analysis) -> Proposed {
       for place in places {
         invariant every entry in entries { spells_final_words(entry, found.session.final_words) }
 
+        phrase = place.words.of(found.session.final_words)
+        if speakers.takes_in_speech(rows, phrase, found) { continue }
         for definition in index.definitions_for(place, edit marks_done) {
           invariant every entry in entries { spells_final_words(entry, found.session.final_words) }
 

@@ -7,12 +7,35 @@ import ./causes
 import ./line_breaks { Match }
 import ./markup { capitalize_next }
 import ./span { Span }
+import ./translation
 import ./words { Word }
 
 // A speaker's definition, and one place that it's for, with the rows that it stands for there.
 pub data Speaker { definition: Text, place: Match, rows: Span }
 
 fn is_lettered(label: [Word]) -> Bool { words.join(label) is "Q." | "A." }
+
+// Whether these words end as a label does.
+fn ends_label(some_words: [Word]) -> Bool {
+  match some_words {
+    [.., _, last] if last.text == ":" => true
+    [.., before, _, _] if not before.is_punctuation() => false
+    else => is_lettered(some_words.last_items(2))
+  }
+}
+
+// Whether a label ends within these words, and more comes after it.
+fn has_speech(some_words: [Word]) -> Bool {
+  for at, word in some_words {
+    if not word.is_attached and ends_label(some_words[..at]) { return true }
+  }
+
+  false
+}
+
+fn is_label(some_words: [Word]) -> Bool {
+  ends_label(some_words) and not some_words[0].is_punctuation() and not has_speech(some_words)
+}
 
 // Whether the definition spells some of the final words, with or without a capital for the next.
 pub spec fn spells_label(definition: [u8], final_words: [Word]) -> Bool {
@@ -41,6 +64,39 @@ fn is_in_capitals(word: Word) -> Bool {
 
 fn has_cause(row: Row, cause: causes.Cause) -> Bool {
   row.verdict is :corrected(finding) and finding.cause == cause
+}
+
+// Whether an entry for these rows would have a wrong speaker's chord and the start of the speech.
+pub fn takes_in_speech(rows: [Row], phrase: [Word], found: Analysis) -> Bool {
+  if ends_label(phrase) or not has_speech(phrase) { return false }
+
+  draft = found.compared.draft
+  rows.filter(row => row.verdict is :corrected(_)).any(row => {
+    draft.units_in(row.written).any(unit => {
+      drafted = unit.words.of(draft.words)
+      is_name = drafted.all(word => is_in_capitals(word) or word.text == ".")
+        and not translation.has_undefined(draft.translations_in(unit.chords))
+      is_name or ends_label(drafted)
+    })
+  })
+}
+
+// Returns a speaker's kind of definition, if these chords wrote one and the final words still end
+// with its colon. That keeps its capital even where the new words aren't taken for a speaker.
+pub fn keeping_capital(place: Match, found: Analysis) -> Text? {
+  claim if result is some(definition) { spells_label(definition, found.session.final_words) }
+
+  (draft, phrase) = (found.compared.draft, place.words.of(found.session.final_words))
+  unit = try draft.units_in(Span(0, place.chords.end)).last()
+  if phrase.last()?.text != ":" or not ends_label(unit.words.of(draft.words)) { return none }
+
+  var gives_capital = false
+  part = try draft.translations_in(place.chords).last()
+  part.each_action(found.session.written, found.dictionary, action => {
+    gives_capital = action is :next_case(:capitalized)
+  })
+
+  if gives_capital { definition_for(phrase) } else { none }
 }
 
 type Search {
@@ -80,13 +136,30 @@ fn Search.chords_of(self, label: Span) -> Span {
   Span(@rows[rows.start].written.start, @rows[rows.end - 1].written.end)
 }
 
-// Whether a chord wrote the punctuation mark after this name, or was meant for it alone.
+// Returns the chords in these rows that wrote another label than the final text has.
+fn Search.wrong_speaker(self, label: Span) -> Span? {
+  draft = @found.compared.draft
+  rows = @rows_of(label).of(@rows)
+  has_dropped_word = rows[0].written.is_empty()
+  rows
+    .filter(row => has_dropped_word or row.verdict is :corrected(_))
+    .flat_map(row => copy draft.units_in(row.written))
+    .last_where(unit => is_label(unit.words.of(draft.words)))?.chords
+}
+
+// Whether a chord wrote the punctuation mark after this name, or was meant for it alone. A wrong
+// speaker's chord doesn't count.
 fn Search.has_written_mark(self, name: Span) -> Bool {
   mark = name.end
   at = @row_of(mark)
   row = @rows[at]
   drafted = row.draft_words.of(@found.compared.draft.words)
-  if drafted.any(word => word.text == @final_words[mark].text) { return true }
+  is_written = drafted.any(word => word.text == @final_words[mark].text)
+  if @wrong_speaker(Span(name.start, mark + 1)) is some(chords) {
+    return is_written and chords.end <= row.written.start and row.verdict is :right
+  }
+
+  if is_written { return true }
 
   has_own_row = row.final_words.start == mark and not row.written.is_empty()
   has_own_row and not @continues_run(at) and @own_chords(name) is not none
@@ -127,7 +200,7 @@ fn Search.name_before(self, colon: Size) -> Span? {
 }
 
 // Returns the chords that were meant for just these words. If their rows have other words too,
-// that's only known when there's a unit for each of those, and one left over.
+// that's only known when there's a unit for each of those and one left over, or a wrong speaker.
 fn Search.own_chords(self, label: Span) -> Span? {
   draft = @found.compared.draft
   rows = @rows_of(label).of(@rows)
@@ -138,7 +211,9 @@ fn Search.own_chords(self, label: Span) -> Span? {
   after = @final_words[label.end..end].count(word => not word.is_punctuation())
 
   var chords = @chords_of(label)
-  if before + after > 0 {
+  if @wrong_speaker(label) is some(wrong) {
+    chords = if before > 0 { wrong } else { Span(chords.start, wrong.end) }
+  } else if before + after > 0 {
     units = draft.units_in(chords)
     if units.size != before + 1 + after { return none }
     chords = units[before].chords

@@ -610,3 +610,16 @@ test "so it does in a longer deposition" (
 ) {
   expect_speaker_mended(label, old_speaker, drawn.first_items(12), `{#Return}`)
 }
+
+test "a wrong speaker keeps the rest of the entry, and its capital if the name is an odd one" {
+  (old_entry, label, wanted) = each(
+    ("\{.}\{^\n^}MR. SMITH:\{-|}", ".\nMR. JONES:", "\{.}\{^\n^}MR. JONES:\{-|}"),
+    ("BY MR. SMITH:\{^\n^}Q\{.}", " BY MR. JONES:\nQ.", "BY MR. JONES:\{^\n^}Q\{.}"),
+    ("MR. SMITH:\{^\n^}\{-|}", " THE COURT:\n", "THE COURT:\{^\n^}\{-|}"),
+    (`MR. SMITH:{-|}`, " MR. McDONALD:", `MR. McDONALD:{-|}`),
+    (`SMITH:{-|}`, " MR. SMITH:", `MR. SMITH:{-|}`),
+  )
+  personal = dictionary.parse(samples.entries).with_entry(chords.parse_file("STPHAO"), old_entry)
+  expect entries_in("SAT STPHAO KWRE OEPB STPHAO KWRE", personal, "sat{label} Yes own{label} Yes")
+    == ["STPHAO={wanted}"]
+}
