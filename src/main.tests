@@ -1529,3 +1529,52 @@ test "a speaker that's left from the last job is replaced, with the old entry's 
   expect result.stderr.contains("1. Replace {entry}") and result.stderr.contains("MR. SMITH")
   expect result.stderr.contains("It was part of 2 corrections:")
 }
+
+const brief_entries = `{"HE": "he", "SHE": "she", "SAU": "saw", "SAT": "sat", "WAS": "was", `
+  + `"HREFT": "left", "TP-PL": "{.}", "KAR": "car", "KORT": "court", "TPH": "in", "-T": "the", `
+  + `"THR": "there", "KWRE": "yes", "SED": "said", "KW-BG": "{,}"}`
+
+test "a brief that's a key from its first word stands for the whole phrase" with scenarios {
+  pressed = "HE SAT TPH-T KAR TP-PL SHE WAS TPH-T KORT TP-PL"
+  expect_report(
+    pressed,
+    brief_entries,
+    "He sat in the car. She was in the court.\n",
+    """
+      No.  Chords  Translation  Final text  Correction
+      1    HE      He           He
+      2    SAT     sat          sat
+      3    TPH-T   TPH-T        in the      missing entry
+      4    KAR     car          car
+      5    TP-PL   .            .
+      6    SHE     She          She
+      7    WAS     was          was
+      8    TPH-T   TPH-T        in the      missing entry
+      9    KORT    court        court
+      10   TP-PL   .            .
+
+      10 chords (0 erased or erasing), 12 final words
+      4 errors in 2 corrections
+        missing entry: 2
+
+      Suggested entries
+
+      1. Add "TPH-T": "in the"
+         Fixes 2 places and damages 0. Errors go from 4 to 0.
+         Fixes:
+           chord 3: He sat [in the] car. She was  ("TPH-T" becomes "in the")
+           chord 8: car. She was [in the] court.  ("TPH-T" becomes "in the")
+
+      """,
+  )
+}
+
+test "a brief has the marks inside its phrase, but no word that just half of its uses have"
+    with scenarios {
+  pressed = "KWRER KW-BG HE SAU KOFRT TP-PL SHE HREFT KOFRT THR TP-PL KWRER TP-PL -T KOFRT SAT "
+    + "TP-PL HE WAS TPH KOFRT KW-BG SHE SED TP-PL"
+  text = "Yes, sir, he saw the court. She left the court there. Yes, sir. The court sat. "
+    + "He was in court, she said.\n"
+  expect run_stack(pressed, [("main.json", brief_entries)], text, "--entries")
+    == CommandResult { stdout: as_lines([`{`, `"KOFRT": "court",`, `"KWRER": "yes, sir"`, `}`]) }
+}
