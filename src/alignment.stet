@@ -3,6 +3,7 @@ must only panic explicitly
 
 part proofs/alignment
 
+import ./briefs
 import ./causes { Finding }
 import ./comparison { Comparison }
 import ./dictionary { Dictionary }
@@ -223,11 +224,12 @@ pub fn align(session: Session, dictionary: Dictionary, compared: Comparison) -> 
 
   vocabulary = dictionary.vocabulary()
   var rows = List<Row>()
-  pairs = pairing.pair_up(session, dictionary, compared)
+  pairs = briefs.widen(pairing.pair_up(session, dictionary, compared), session, compared.draft)
   proof are_within(pairs, Span(0, compared.draft.units.size), Span(0, session.final_words.size))
   for at, pair in pairs {
     invariant reach_pair(rows, pairs, at, 0, 0, session, compared.draft)
 
+    if pair.units.is_empty() and pair.words.is_empty() { continue }
     parts: List<Pair> = if pair.fit is :unexplained {
       divide(pair, session, compared)
     } else {

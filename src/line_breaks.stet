@@ -132,8 +132,6 @@ fn LineBreaks.trimmed(self, chords: Span, phrase: Span) -> Match? {
 // Returns the parts of a match that could each be an entry. A chord that only starts a line is in
 // none of them.
 pub fn LineBreaks.divide(self, whole: Match) -> List<Match> {
-  claim every part in result { not part.words.is_empty() }
-
   var runs = List<Span>(), start = whole.chords.start
   for one in @written_by(whole.chords).of(@placed) {
     if not one.is_alone or one.chords.start < start { continue }

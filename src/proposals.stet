@@ -6,9 +6,11 @@ import ./break_markup
 import ./chords { Chord, Outline }
 import ./line_breaks { LineBreaks, Match }
 import ./markup
+import ./meanings
 import ./spacing
 import ./span { Span }
 import ./speakers
+import ./translation
 import ./trial { NewEntry }
 import ./words { Word }
 
@@ -18,8 +20,11 @@ pub const min_places = 2
 // Enough for a correction and a neighbor on each side, as "their own" or "Yes, sir" need.
 const max_rows = 3
 
-// `speakers` has the outlines that were taken for a speaker's in any place.
-pub data Proposed { entries: List<NewEntry>, speakers: Set<Outline> }
+pub data Proposed {
+  entries: List<NewEntry>,
+  speakers: Set<Outline>,  // Those that were taken for a speaker's in any place.
+  whole: Set<Outline>,     // The undefined ones whose words were settled by all of their uses.
+}
 
 type Index {
   found: read Analysis,
@@ -73,14 +78,44 @@ fn Index.is_repeated(self, outline: [Chord], phrase: [Text]) -> Bool {
   false
 }
 
+// Returns each place where these chords were written.
+fn Index.uses(self, outline: [Chord]) -> List<Span> {
+  @positions[outline[0]]
+    .filter(start => @found.session.written[start..].first_items(outline.size) == outline)
+    .map(start => Span(start, start + outline.size))
+}
+
+// Returns the parts of these rows that could each be an entry.
+fn Index.places(self, rows: [Row]) -> List<Match> {
+  written = Span(rows[0].written.start, rows[rows.size - 1].written.end)
+  @line_breaks.divide(Match { chords: written, words: final_words_of(rows) })
+}
+
+fn Index.is_undefined(self, chords: Span) -> Bool {
+  translation.has_undefined(@found.compared.draft.translations_in(chords))
+}
+
+// Returns the undefined outlines whose words are settled by all of their uses, with their places.
+fn Index.whole_places(self, left_out: Set<Outline>) -> Map<Outline, List<Match>> {
+  alone = @rows
+    .flat_map(row => @places([row]))
+    .filter(place => @is_undefined(place.chords))
+    .group_by(place => copy place.chords.of(@found.session.written))
+  var whole = Map<Outline, List<Match>>()
+  for outline, places in alone {
+    if left_out.has(outline) { continue }
+    uses = @uses(outline).filter(chords => @is_undefined(chords))
+    whole[outline] = meanings.whole_places(places, uses, @rows, @found) else continue
+  }
+
+  whole
+}
+
 // Returns the definition with its joins, if these chords are for one mark that needs any.
 fn Index.joined_mark(self, outline: [Chord], mark: Word) -> Text? {
   claim if result is some(definition) { markup.spells_with_joins(definition, mark) }
 
-  uses = @positions[outline[0]]
-    .filter(start => @found.session.written[start..].first_items(outline.size) == outline)
-    .map(start => Span(start, start + outline.size))
-  markup.definition_with_joins(mark, spacing.joins(mark.text, uses, @rows, @found))
+  markup.definition_with_joins(mark, spacing.joins(mark.text, @uses(outline), @rows, @found))
 }
 
 // Whether `small` is this word with a small first letter, and the word has no other capital.
@@ -162,7 +197,7 @@ fn Index.entry(self, place: Match, definition: Text) -> NewEntry {
 // Returns the definitions to try for these chords, if their problem is a repeated one. A mark's
 // joins come from all of its places, so they're only worked out at the first.
 fn Index.definitions_for(self, place: Match, edit marks_done: Set<(Outline, Text)>) -> List<Text> {
-  proved require not place.words.is_empty()
+  require not place.words.is_empty()
   claim every definition in result { spells_some(definition, @found.session.final_words) }
 
   (outline, final_words) = (place.chords.of(@found.session.written), @found.session.final_words[..])
@@ -192,6 +227,8 @@ pub fn propose(found: Analysis) -> Proposed {
   }
 
   prove every _, entry in speaker_at { spells_final_words(entry, found.session.final_words) }
+  for_speakers = Set.of(speaker_at.map((_, entry) => entry.outline))
+  whole = index.whole_places(left_out: for_speakers)
   var entries = Set<NewEntry>(), marks_done = Set<(Outline, Text)>()
   for size in 1..max_rows + 1 {
     invariant every entry in entries { spells_final_words(entry, found.session.final_words) }
@@ -209,11 +246,16 @@ pub fn propose(found: Analysis) -> Proposed {
         continue
       }
 
-      written = Span(rows[0].written.start, rows[size - 1].written.end)
-      places = index.line_breaks.divide(Match { chords: written, words: final_words_of(rows) })
+      places = index.places(rows)
       if size > 1 and places.size > 1 { continue }  // Fewer rows have given each part.
-      for place in places {
+      for part in places {
         invariant every entry in entries { spells_final_words(entry, found.session.final_words) }
+
+        place = if whole.get(part.chords.of(found.session.written)) is some(settled) {
+          settled.first_where(one => one.chords == part.chords) else continue
+        } else {
+          part
+        }
 
         phrase = place.words.of(found.session.final_words)
         if speakers.takes_in_speech(rows, phrase, found) { continue }
@@ -226,8 +268,5 @@ pub fn propose(found: Analysis) -> Proposed {
     }
   }
 
-  Proposed {
-    entries: entries.keys(),
-    speakers: Set.of(speaker_at.map((_, entry) => entry.outline)),
-  }
+  Proposed { entries: entries.keys(), speakers: for_speakers, whole: Set.of(whole.keys()) }
 }

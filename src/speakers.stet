@@ -13,7 +13,7 @@ import ./words { Word }
 // A speaker's definition, and one place that it's for, with the rows that it stands for there.
 pub data Speaker { definition: Text, place: Match, rows: Span }
 
-fn is_lettered(label: [Word]) -> Bool { words.join(label) is "Q." | "A." }
+pub fn is_lettered(label: [Word]) -> Bool { words.join(label) is "Q." | "A." }
 
 // Whether these words end as a label does.
 fn ends_label(some_words: [Word]) -> Bool {

@@ -99,9 +99,10 @@ fn rank(tried: Trial, personal: Dictionary) -> (Int, Bool, Int) {
   (cost, personal.has(tried.entry.outline), tried.entry.outline.size)
 }
 
-// Half of a speaker's entry fixes as many places as the whole, so there the errors have to decide.
-fn is_outdone(tried: Trial, trials: [Trial], speakers: Set<Outline>) -> Bool {
-  speakers.has(tried.entry.outline)
+// Half of a speaker's entry fixes as many places as the whole, and so does a phrase with the wrong
+// capitals, so there the errors have to decide.
+fn is_outdone(tried: Trial, trials: [Trial], proposed: Proposed) -> Bool {
+  (proposed.speakers.has(tried.entry.outline) or proposed.whole.has(tried.entry.outline))
     and trials.any(
       other => other.entry.outline == tried.entry.outline and other.errors < tried.errors
     )
@@ -143,7 +144,7 @@ fn worthwhile_trials(found: Analysis, proposed: Proposed) -> List<Trial> {
 
   worthwhile = trials.filter(tried => is_worthwhile(tried, found.compared.errors))
   worthwhile
-    .filter(tried => not is_outdone(tried, worthwhile, proposed.speakers))
+    .filter(tried => not is_outdone(tried, worthwhile, proposed))
     .sorted_by(tried => rank(tried, found.dictionary))
 }
 
@@ -168,14 +169,16 @@ fn may_crowd_out(phrase: Trial, speaker: Trial, personal: Dictionary) -> Bool {
 }
 
 // Several proposals often mend the same places. This keeps each one that still helps on top of the
-// better ones. Those that could crowd out a speaker's entry come last.
-fn choose_helpful(found: Analysis, ranked: [Trial], speakers: Set<Outline>) -> List<Trial> {
+// better ones. An undefined chord's whole phrase comes first, so that no longer entries patch its
+// places one by one. Those that could crowd out a speaker's entry come last.
+fn choose_helpful(found: Analysis, ranked: [Trial], proposed: Proposed) -> List<Trial> {
   claim every tried in result { ranked.has(tried) }
 
-  for_speakers = ranked.filter(tried => speakers.has(tried.entry.outline))
+  for_speakers = ranked.filter(tried => proposed.speakers.has(tried.entry.outline))
   in_turn = ranked.sorted_by(tried => {
-    not speakers.has(tried.entry.outline)
+    is_last = not proposed.speakers.has(tried.entry.outline)
       and for_speakers.any(speaker => may_crowd_out(tried, speaker, found.dictionary))
+    (is_last, not proposed.whole.has(tried.entry.outline))
   })
 
   var chosen = List<Trial>(), errors = found.compared.errors
@@ -272,7 +275,7 @@ pub fn advise(found: Analysis) -> Advice {
 
   proposed = proposals.propose(found)
   ranked = worthwhile_trials(found, proposed)
-  helpful = choose_helpful(found, ranked, proposed.speakers)
+  helpful = choose_helpful(found, ranked, proposed)
   chosen = drop_line_losers(found, drop_needless(found, helpful))
   Advice {
     suggestions: chosen.map(tried => {
