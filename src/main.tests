@@ -1578,3 +1578,31 @@ test "a brief has the marks inside its phrase, but no word that just half of its
   expect run_stack(pressed, [("main.json", brief_entries)], text, "--entries")
     == CommandResult { stdout: as_lines([`{`, `"KOFRT": "court",`, `"KWRER": "yes, sir"`, `}`]) }
 }
+
+const title_entries = `{"HE": "he", "SHE": "she", "SAU": "saw", "SAT": "sat", "HREFT": "left", `
+  + `"SPH": "Smith", "SKWROEPBS": "Jones", "TP-PL": "{.}", "KAR": "car", "KORT": "court", `
+  + `"-T": "the", "THR": "there", "SED": "said", "-S": "{^s}"}`
+
+test "an abbreviation keeps its last full stop, and a note keeps its brackets" with scenarios {
+  (pressed, text, entries) = each(
+    (
+      "PHR SPH SAT TP-PL PHR SKWROEPBS HREFT TP-PL",
+      "Mr. Smith sat. Mr. Jones left.\n",
+      `"PHR": "Mr."`,
+    ),
+    (
+      "TKR SPH HREFT -T AOUS KORT TP-PL TKR SKWROEPBS SAU AOUS KAR -S TP-PL HE SAU TKR SPH THR "
+        + "TP-PL SHE SED TKR SKWROEPBS SAT TP-PL",
+      "Dr. Smith left the U.S. court. Dr. Jones saw U.S. cars. He saw Dr. Smith there. "
+        + "She said Dr. Jones sat.\n",
+      "\"TKR\": \"Dr.\",\n\"AOUS\": \"U.S.\"",
+    ),
+    (
+      "HE SAT TP-PL TKOFRD SPH SAT TP-PL TKOFRD",
+      "He sat.\n(Discussion off the record.)\nSmith sat.\n(Discussion off the record.)\n",
+      `"TKOFRD": "(Discussion off the record.)"`,
+    ),
+  )
+  expect run_stack(pressed, [("main.json", title_entries)], text, "--entries")
+    == CommandResult { stdout: as_lines([`{`, entries, `}`]) }
+}
