@@ -1,0 +1,90 @@
+import ./chords
+import ./dictionary
+import ./samples
+import ./suggestions
+
+// What an undefined chord is for, and its entry with no stop or brackets around it.
+table Meaning | chord: Str     | text: Str        | bare: Str {
+  title       | "PH*BG"        | "Mr."            | "Mr"
+  letters     | "PH*BG"        | "U.S."           | "U.S"
+  known_word  | "PH*BG"        | "Cat."           | "cat"
+  slip        | "KAPT"         | "cat."           | "cat"
+  two_chords  | "PH*BG/TKOPBL" | "Ph.D."          | "Ph.D"
+  note        | "PH*BG"        | "(Off the air.)" | "Off the air"
+  slip_note   | "KAPT"         | "(a cat left.)"  | "a cat left"
+  brackets    | "PH*BG"        | "[sic]"          | "sic"
+}
+
+// What comes before and after one use, for which "_" stands.
+table Beside     | pressed: Str | text: Str {
+  nothing        | "_"          | "_"
+  word           | "SAT _ STOP" | "sat _ stop"
+  written_stop   | "TP-PL 5 _"  | ". 5 _"
+  written_comma  | "_ KW-BG"    | "_,"
+  added_comma    | "_"          | "_,"
+  own_line       | "R-R _ R-R"  | "\n_\n"
+  undefined_name | "_ SKWR*PB"  | "_ Lee"
+  divided_name   | "_ KOE WAUL" | "_ Kowal"
+}
+
+// Each use is between numbers of its own. Returns the entries, but those for what's beside it.
+fn entries_with(meaning: Meaning, uses: [Beside], last: (Str, Str) = ("", "")) -> List<Text> {
+  var pressed = "", text = ""
+  for at, beside in uses {
+    number = ["1", "2", "3", "4", "12"][at]
+    pressed.add("{number} {beside.pressed.replace("_", meaning.chord)} {number} OEPB ")
+    text.add("{number} {beside.text.replace("_", meaning.text)} {number} own ")
+  }
+
+  suggested("{pressed} {last.0}", "{text} {last.1}")
+    .filter(entry => not entry.contains("Lee") and not entry.contains("Kowal"))
+}
+
+fn suggested(pressed: Str, text: Str) -> List<Text> {
+  found = Analysis(chords.parse_file(pressed), dictionary.parse(samples.entries), text)
+  suggestions.advise(found).suggestions.map(one => {
+    "{chords.outline_text(one.trial.entry.outline)}={one.trial.entry.definition}"
+  })
+}
+
+test "a stop or brackets that every use has go in the entry, whatever is beside them" {
+  meaning = each(Meaning.all)
+  expect entries_with(meaning, [:nothing, each(Beside.all)]) == ["{meaning.chord}={meaning.text}"]
+}
+
+test "so they do among any other uses" (meaning: Meaning, drawn: List<Beside>) {
+  entries = entries_with(meaning, [Beside.nothing, Beside.word] + drawn.first_items(3))
+  expect entries.has("{meaning.chord}={meaning.text}")
+}
+
+test "they stay out if one use lacks them, or another chord wrote one" {
+  meaning = each(Meaning.all)
+  has_own_stop = each(false, true) and meaning.text.contains(".")
+  last = if has_own_stop {
+    ("{meaning.chord} TP-PL", meaning.text)
+  } else {
+    (meaning.chord, meaning.bare)
+  }
+
+  entries = entries_with(meaning, [:nothing, :word], (last.0, last.1))
+  expect entries
+      .filter(entry => entry.starts_with("{meaning.chord}="))
+      .map(entry => entry.lower_ascii())
+    == ["{meaning.chord}={meaning.bare}".lower_ascii()]
+}
+
+test "a stop gives a capital only if that leaves fewer errors" {
+  expect suggested("PH*BG SAT PH*BG 1", "Inc. Sat Inc. 1") == [`PH*BG=Inc{.}`]
+  expect suggested("PH*BG SAT PH*BG STOP", "Inc. Sat Inc. stop") == ["PH*BG=Inc."]
+}
+
+test "a stop stays with an undefined chord of its own" {
+  expect suggested("PH*BG TKOPBL 1 PH*BG TKOPBL 2", "Lee. 1 Lee. 2") == ["PH*BG=Lee", `TKOPBL={.}`]
+}
+
+test "a word that follows several abbreviations doesn't get their stops" {
+  expect suggested(
+    "PH*BG SAT 1 PH*BG SAT 2 TKOPBL SAT 3 TKOPBL SAT",
+    "Mr. sat 1 Mr. sat 2 Dr. sat 3 Dr. sat",
+  ) == ["PH*BG=Mr.", "TKOPBL=Dr."]
+}
