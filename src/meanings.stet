@@ -1,11 +1,13 @@
-// Guesses which words an undefined chord stands for, from all of its uses. An entry for fewer of
-// them would fix as many places, so a trial can't tell.
+// Guesses which words and marks an undefined chord stands for, from all of its uses. An entry for
+// fewer of them would fix as many places, so a trial can't tell.
+import unicode
 import ./alignment { Row }
 import ./analysis { Analysis }
 import ./briefs
 import ./line_breaks { Match }
 import ./span { Span }
 import ./speakers
+import ./words { Word }
 
 // The final words of the rows that have any of these chords.
 fn words_beside(chords: Span, rows: [Row]) -> Span {
@@ -36,15 +38,74 @@ fn usual_places(alone: [Match], uses: [Span], rows: [Row], found: Analysis) -> L
   []
 }
 
+// Who wrote a mark that's beside a use.
+type Source = nobody | perhaps_nobody | another_chord
+
+fn source_of(mark: Size, place: Match, rows: [Row], found: Analysis) -> Source {
+  row = rows[rows.partition_point(row => row.final_words.end <= mark)]
+  text = found.session.final_words[mark].text
+  if row.draft_words.of(found.compared.draft.words).any(word => word.text == text) {
+    return :another_chord
+  }
+
+  is_own = row.written.start < place.chords.end and place.chords.start < row.written.end
+  if row.written.is_empty() or is_own { :nobody } else { :perhaps_nobody }
+}
+
+// Whether no chord wrote this mark in any place. If the table always sets another chord beside it,
+// it was meant for that one.
+fn is_unwritten(places: [Match], mark: fn(Span) -> Size, rows: [Row], found: Analysis) -> Bool {
+  sources = places.map(place => source_of(mark(place.words), place, rows, found))
+  sources.has(:nobody) and not sources.has(:another_chord)
+}
+
+// "Q." and "A." are left to the speakers.
+fn has_stop(phrase: Span, final_words: [Word]) -> Bool {
+  final_words.get(phrase.end) == Word { text: ".", is_attached: true }
+    and not speakers.is_lettered(final_words[phrase.start..phrase.end + 1])
+}
+
+fn has_brackets(phrase: Span, final_words: [Word]) -> Bool {
+  [before, after] = [phrase.start - 1, phrase.end].map(at => {
+    final_words.get(at)?.text.char_list().first().map(c => unicode.category(c))
+  }) else panic("a phrase has two sides")
+
+  before is some(:open_punctuation) and after is some(:close_punctuation)
+}
+
+// Takes in each full stop, and each pair of brackets, that all of the places have.
+fn with_marks(take places: List<Match>, rows: [Row], found: Analysis) -> List<Match> {
+  final_words = found.session.final_words[..]
+  loop {
+    is_stop = places.all(place => has_stop(place.words, final_words))
+    is_enclosed = places.all(place => has_brackets(place.words, final_words))
+      and is_unwritten(places, phrase => phrase.start - 1, rows, found)
+    if not (is_stop or is_enclosed) or not is_unwritten(places, phrase => phrase.end, rows, found) {
+      return places
+    }
+
+    for edit place in places {
+      place.words = Span(place.words.start - if is_enclosed { 1 } else { 0 }, place.words.end + 1)
+    }
+  }
+}
+
 // Returns the places that some chords' entry has to be made from, or none if any may be. `alone`
 // has the uses that are a row of their own, and `rows` has those that weren't erased.
 pub fn whole_places(alone: [Match], uses: [Span], rows: [Row], found: Analysis) -> List<Match>? {
-  places = usual_places(alone, uses, rows, found)
-  first = try places.first()
-  is_phrase = first.chords.size() == 1 and first.words.size() > 1
-  if is_phrase and not speakers.is_lettered(first.words.of(found.session.final_words)) {
-    places
-  } else {
-    none
+  usual = usual_places(alone, uses, rows, found)
+  is_brief = usual.first() is some(first)
+    and first.chords.size() == 1
+    and first.words.size() > 1
+    and not speakers.is_lettered(first.words.of(found.session.final_words))
+
+  by_chords = Map.of(alone + usual, place => (place.chords, place))
+  places = uses.filter_map(chords => copy try by_chords.get(chords))
+  marked = if places.size == uses.size { with_marks(places, rows, found) } else { places }
+  if not is_brief {
+    return if marked == places { none } else { marked }
   }
+
+  usual_chords = Set.of(usual.map(place => place.chords))
+  marked.filter(place => usual_chords.has(place.chords))
 }

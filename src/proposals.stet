@@ -32,7 +32,9 @@ type Index {
   row_of: List<Size>,                 // For each written chord.
   positions: Map<Chord, List<Size>>,  // Where each chord was written.
   line_breaks: LineBreaks,
-  known: Set<Text>,  // The words of the dictionary and of the final text.
+  known: Set<Text>,                          // The words of the dictionary and of the final text.
+  whole: Map<Outline, List<Match>> = Map(),  // See `settle`.
+  whole_at: Map<Int, Match> = Map(),         // Those places, by each of their final words.
 }
 
 fn Index.new(found: Analysis) -> Index {
@@ -95,20 +97,37 @@ fn Index.is_undefined(self, chords: Span) -> Bool {
   translation.has_undefined(@found.compared.draft.translations_in(chords))
 }
 
-// Returns the undefined outlines whose words are settled by all of their uses, with their places.
-fn Index.whole_places(self, left_out: Set<Outline>) -> Map<Outline, List<Match>> {
+// Finds the undefined outlines whose words are settled by all of their uses, and their places.
+fn Index.settle(edit self, left_out: Set<Outline>) {
   alone = @rows
     .flat_map(row => @places([row]))
     .filter(place => @is_undefined(place.chords))
     .group_by(place => copy place.chords.of(@found.session.written))
-  var whole = Map<Outline, List<Match>>()
-  for outline, places in alone {
+  for outline, own in alone {
     if left_out.has(outline) { continue }
     uses = @uses(outline).filter(chords => @is_undefined(chords))
-    whole[outline] = meanings.whole_places(places, uses, @rows, @found) else continue
+    places = meanings.whole_places(own, uses, @rows, @found) else continue
+    for place in places {
+      for at in place.words.start..place.words.end { @whole_at[at] = place }
+    }
+
+    @whole[outline] = places
+  }
+}
+
+// Returns the place to make an entry from. A settled outline's has all of its words, and any other
+// has all of such a place or none of it.
+fn Index.completed(self, part: Match) -> Match? {
+  if @whole.get(part.chords.of(@found.session.written)) is some(places) {
+    return copy try places.first_where(place => place.chords == part.chords)
   }
 
-  whole
+  for at in part.words.start..part.words.end {
+    other = @whole_at.get(at) else continue
+    if not (part.chords.holds(other.chords) and part.words.holds(other.words)) { return none }
+  }
+
+  part
 }
 
 // Returns the definition with its joins, if these chords are for one mark that needs any.
@@ -167,12 +186,12 @@ fn definitions(
   final_words: [Word],
   known: Set<Text>,
   needs_capital: Bool,
+  ends_sentence: Bool,
 ) -> List<Text> {
   proved require not phrase.is_empty()
   claim phrase.end <= final_words.size
   claim every definition in result { spells(definition, final_words[phrase.start..phrase.end]) }
 
-  ends_sentence = final_words.get(phrase.end) is some(next) and next.is_capitalized()
   as_written = markup.definition_for(phrase.of(final_words), ends_sentence)
 
   first = final_words[phrase.start]
@@ -210,14 +229,21 @@ fn Index.definitions_for(self, place: Match, edit marks_done: Set<(Outline, Text
 
   if speakers.keeping_capital(place, @found) is some(definition) { return [definition] }
   needs_capital = @line_breaks.within(place).any(one => one.at == 0 and one.takes_capital())
-  definitions(place.words, final_words, @known, needs_capital)
+  ends_sentence = final_words.get(place.words.end) is some(next) and next.is_capitalized()
+  if not (@whole.has(outline) and final_words[place.words.end - 1].text == ".") {
+    return definitions(place.words, final_words, @known, needs_capital, ends_sentence)
+  }
+
+  // It may be an abbreviation's stop, so plain text wins a tie.
+  definitions(place.words, final_words, @known, needs_capital, ends_sentence: false)
+    + definitions(place.words, final_words, @known, needs_capital, ends_sentence: true)
 }
 
 // Returns each entry once. Those that are made from fewer rows come first.
 pub fn propose(found: Analysis) -> Proposed {
   claim every entry in result.entries { spells_final_words(entry, found.session.final_words) }
 
-  index = Index(found)
+  var index = Index(found)
   var speaker_at = Map<Int, NewEntry>()  // By row.
   for speaker in speakers.find(found, index.rows, min_places) {
     parts = index.line_breaks.divide(speaker.place)
@@ -228,7 +254,7 @@ pub fn propose(found: Analysis) -> Proposed {
 
   prove every _, entry in speaker_at { spells_final_words(entry, found.session.final_words) }
   for_speakers = Set.of(speaker_at.map((_, entry) => entry.outline))
-  whole = index.whole_places(left_out: for_speakers)
+  index.settle(left_out: for_speakers)
   var entries = Set<NewEntry>(), marks_done = Set<(Outline, Text)>()
   for size in 1..max_rows + 1 {
     invariant every entry in entries { spells_final_words(entry, found.session.final_words) }
@@ -251,12 +277,7 @@ pub fn propose(found: Analysis) -> Proposed {
       for part in places {
         invariant every entry in entries { spells_final_words(entry, found.session.final_words) }
 
-        place = if whole.get(part.chords.of(found.session.written)) is some(settled) {
-          settled.first_where(one => one.chords == part.chords) else continue
-        } else {
-          part
-        }
-
+        place = index.completed(part) else continue
         phrase = place.words.of(found.session.final_words)
         if speakers.takes_in_speech(rows, phrase, found) { continue }
         for definition in index.definitions_for(place, edit marks_done) {
@@ -268,5 +289,5 @@ pub fn propose(found: Analysis) -> Proposed {
     }
   }
 
-  Proposed { entries: entries.keys(), speakers: for_speakers, whole: Set.of(whole.keys()) }
+  Proposed { entries: entries.keys(), speakers: for_speakers, whole: Set.of(index.whole.keys()) }
 }

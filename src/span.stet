@@ -10,6 +10,7 @@ pub fn Span.new(start: Size, end: Size) -> Span {
 pub fn Span.size(self) -> Size { @end - @start }
 pub fn Span.is_empty(self) -> Bool { @start == @end }
 pub spec fn Span.has(self, position: Int) -> Bool { @start <= position < @end }
+pub fn Span.holds(self, other: Span) -> Bool { @start <= other.start and other.end <= @end }
 
 pub fn Span.of<T>(self, items: [T]) -> [T] {
   require @end <= items.size

@@ -100,7 +100,7 @@ fn rank(tried: Trial, personal: Dictionary) -> (Int, Bool, Int) {
 }
 
 // Half of a speaker's entry fixes as many places as the whole, and so does a phrase with the wrong
-// capitals, so there the errors have to decide.
+// capitals or kind of stop, so there the errors have to decide.
 fn is_outdone(tried: Trial, trials: [Trial], proposed: Proposed) -> Bool {
   (proposed.speakers.has(tried.entry.outline) or proposed.whole.has(tried.entry.outline))
     and trials.any(
