@@ -2,7 +2,12 @@
 import ./markup { Action }
 import ./words { Word }
 
-fn is_blank(action: Action) -> Bool { action is :write(piece) and piece.text.is_blank() }
+// No other control character is carried into a suggestion, since that's printed.
+const blanks = ascii_set(" \t\r\n")
+
+fn is_blank(action: Action) -> Bool {
+  action is :write(piece) and piece.text.trim_chars(blanks).is_empty()
+}
 
 fn writes_no_word(text: Str) -> Bool {
   markup.parse(text).all(action => is_blank(action) or action is :next_case(:capitalized))
@@ -37,9 +42,9 @@ fn tokens_of(part: Str) -> List<Token> {
 
   // A break among words, as in "{^\nQ.}", gets markup of its own.
   is_command = part.starts_with(`{`)
-  written_by(part).bytes.chunks_by(byte => byte.is_space()).map(run => {
+  written_by(part).bytes.chunks_by(byte => blanks.has(byte)).map(run => {
     text = run.utf8() else panic("spaces are ASCII")
-    if not text.is_blank() {
+    if not blanks.has(run[0]) {
       Token.other(text)
     } else {
       Token.blank(if is_command { "\{^{text}^}" } else { text })
@@ -48,22 +53,23 @@ fn tokens_of(part: Str) -> List<Token> {
 }
 
 pub fn read(definition: Str) -> Contents {
-  var contents = Contents { lower_words: [], line_breaks: [] }, blanks = ""
+  var contents = Contents { lower_words: [], line_breaks: [] }, run = ""
   for token in markup.divide(definition).flat_map(part => tokens_of(part)) + [Token.other("")] {
     if token is :blank(text) {
-      blanks.add(text)
+      run.add(text)
       continue
     }
 
-    if words.count_line_breaks(written_by(blanks)) > 0 {
+    if words.count_line_breaks(written_by(run)) > 0 {
       contents.line_breaks.push(LineBreak {
         at: contents.lower_words.size,
-        markup: blanks.trim_chars(" "),
+        // allow(slow-guard): It's tested once for each break that the session has.
+        markup: run.trim_chars(" "),
         gives_capital: token is :capital,
       })
     }
 
-    blanks.clear()
+    run.clear()
     if token is :other(text) {
       contents.lower_words.append(words.split(text).map(word => words.lower(word.text)))
     }

@@ -44,3 +44,8 @@ test "a break goes between just the right words, whatever marks are in them" {
     }
   }
 }
+
+test "a break brings no other control character with it" {
+  control = each("\u{c}", "\u{b}", "\u{1b}", "\u{85}")
+  expect moved("{control}\n{control}Q.", "A.", [0]) == "\nA\{.}"
+}
