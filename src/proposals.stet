@@ -278,8 +278,7 @@ pub fn propose(found: Analysis) -> Proposed {
         invariant every entry in entries { spells_final_words(entry, found.session.final_words) }
 
         place = index.completed(part) else continue
-        phrase = place.words.of(found.session.final_words)
-        if speakers.takes_in_speech(rows, phrase, found) { continue }
+        if speakers.takes_in_speech(rows, place.words, found) { continue }
         for definition in index.definitions_for(place, edit marks_done) {
           invariant every entry in entries { spells_final_words(entry, found.session.final_words) }
 

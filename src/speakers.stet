@@ -24,17 +24,19 @@ fn ends_label(some_words: [Word]) -> Bool {
   }
 }
 
-// Whether a label ends within these words, and more comes after it.
-fn has_speech(some_words: [Word]) -> Bool {
-  for at, word in some_words {
-    if not word.is_attached and ends_label(some_words[..at]) { return true }
+// Returns the last word in this part that comes straight after a label.
+fn last_speech(part: Span, some_words: [Word]) -> Size? {
+  for at in reverse part.start..part.end {
+    if not some_words[at].is_attached and ends_label(some_words[..at]) { return at }
   }
 
-  false
+  none
 }
 
 fn is_label(some_words: [Word]) -> Bool {
-  ends_label(some_words) and not some_words[0].is_punctuation() and not has_speech(some_words)
+  ends_label(some_words)
+    and not some_words[0].is_punctuation()
+    and last_speech(Span(0, some_words.size), some_words) is none
 }
 
 // Whether the definition spells some of the final words, with or without a capital for the next.
@@ -67,16 +69,18 @@ fn has_cause(row: Row, cause: causes.Cause) -> Bool {
 }
 
 // Whether an entry for these rows would have a wrong speaker's chord and the start of the speech.
-pub fn takes_in_speech(rows: [Row], phrase: [Word], found: Analysis) -> Bool {
-  if ends_label(phrase) or not has_speech(phrase) { return false }
+pub fn takes_in_speech(rows: [Row], phrase: Span, found: Analysis) -> Bool {
+  (draft, final_words) = (found.compared.draft, found.session.final_words[..])
+  if ends_label(phrase.of(final_words)) { return false }
 
-  draft = found.compared.draft
+  // The table may have some of the label as dropped, and its chord beside the first word.
+  speech = last_speech(phrase, final_words) else return false
   rows.filter(row => row.verdict is :corrected(_)).any(row => {
     draft.units_in(row.written).any(unit => {
       drafted = unit.words.of(draft.words)
       is_name = drafted.all(word => is_in_capitals(word) or word.text == ".")
         and not translation.has_undefined(draft.translations_in(unit.chords))
-      is_name or ends_label(drafted)
+      ends_label(drafted) or (is_name and speech > phrase.start)
     })
   })
 }

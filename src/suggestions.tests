@@ -623,3 +623,11 @@ test "a wrong speaker keeps the rest of the entry, and its capital if the name i
   expect entries_in("SAT STPHAO KWRE OEPB STPHAO KWRE", personal, "sat{label} Yes own{label} Yes")
     == ["STPHAO={wanted}"]
 }
+
+test "a wrong speaker takes in no first word where the stop before is matched with the label's" {
+  pressed = "STPHAO KWRE TP-PL STPHAO 1 TP-PL STPHAO 2 STOP TP-PL STPHAO SAT TP-PL STPHAO SAT"
+  personal =
+    dictionary.parse(samples.entries).with_entry(chords.parse_file("STPHAO"), `MR. SMITH:{-|}`)
+  entries = entries_in(pressed, personal, "A. Yes.\nA. 1.\nA. 2 stop?\nA. He sat?\nA. He sat")
+  expect entries.filter(entry => entry.contains("STPHAO")) == [`STPHAO=A{.}`]
+}
