@@ -23,6 +23,11 @@ pub data Row {
   verdict: Verdict,
 }
 
+pub fn Row.is_unexplained(self) -> Bool {
+  @verdict is :corrected(finding)
+    and finding.cause is :missing_entry | :wrong_word | :dropped | :extra
+}
+
 // Whether each row starts where the one before it ends, in all four columns, up to these positions.
 pub spec fn cover(
   rows: [Row],

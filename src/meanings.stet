@@ -9,42 +9,65 @@ import ./span { Span }
 import ./speakers
 import ./words { Word }
 
-// The final words of the rows that have any of these chords.
-fn words_beside(chords: Span, rows: [Row]) -> Span {
-  first = rows.partition_point(row => row.written.end <= chords.start)
-  end = rows.partition_point(row => row.written.start < chords.end)
-  Span(rows[first].final_words.start, rows[end - 1].final_words.end)
-}
+// In a run of unexplained rows, a chord's words may have been dealt to its neighbors.
+const max_rows_off = 2
 
-fn find_phrase(phrase: [Text], near: Match, found: Analysis) -> Match? {
-  for start in near.words.start..near.words.end + 1 - phrase.size {
-    if found.session.lower_words[start..].starts_with(phrase) {
-      return Match { chords: near.chords, words: Span(start, start + phrase.size) }
-    }
+// Returns the use with this phrase for its words, if they're beside it or in the same run. Of
+// several, it takes the ones that are nearest to where the chords stand in their rows.
+fn find_phrase(phrase: [Text], chords: Span, rows: [Row], found: Analysis) -> Match? {
+  var first = rows.partition_point(row => row.written.end <= chords.start)
+  var last = rows.partition_point(row => row.written.start < chords.end) - 1
+  is_first = rows[first].written.start == chords.start
+  likeliest = if is_first {
+    rows[first].final_words.start
+  } else {
+    rows[last].final_words.end - phrase.size
   }
 
-  none
+  for _ in 0..max_rows_off {
+    if first > 0 and rows[first - 1..first + 1].all(row => row.is_unexplained()) { first -= 1 }
+    if rows.slice(last, last + 2)?.all(row => row.is_unexplained()) == true { last += 1 }
+  }
+
+  var starts = List<Size>()
+  for start in rows[first].final_words.start..rows[last].final_words.end + 1 - phrase.size {
+    if found.session.lower_words[start..].starts_with(phrase) { starts.push(start) }
+  }
+
+  start = try starts.min_by(at => (at - likeliest).abs())
+  Match { chords, words: Span(start, start + phrase.size) }
 }
 
 // Returns the uses that have the longest phrase that most of them do.
 fn usual_places(alone: [Match], uses: [Span], rows: [Row], found: Analysis) -> List<Match> {
-  nearby = uses.map(chords => Match { chords, words: words_beside(chords, rows) })
   phrases = Set.of(alone.map(place => copy place.words.of(found.session.lower_words))).keys()
   for phrase in phrases.sorted_by(phrase => -phrase.size) {
-    places = nearby.filter_map(near => find_phrase(phrase, near, found))
+    places = uses.filter_map(chords => find_phrase(phrase, chords, rows, found))
     if briefs.is_usual(places.size, uses.size) { return places }
   }
 
   []
 }
 
-// Who wrote a mark that's beside a use.
+type Side = before | after
+
+// Who wrote the mark that's on one side of a use.
 type Source = nobody | perhaps_nobody | another_chord
 
-fn source_of(mark: Size, place: Match, rows: [Row], found: Analysis) -> Source {
+fn source_of(side: Side, place: Match, rows: [Row], found: Analysis) -> Source {
+  draft = found.compared.draft
+  drafted = draft.units_in(
+    Span(0, if side is :before { place.chords.start } else { place.chords.end })
+  ).last()?.words.end else 0
+  (mark, written) = if side is :before {
+    (place.words.start - 1, drafted - 1)
+  } else {
+    (place.words.end, drafted)
+  }
+
   row = rows[rows.partition_point(row => row.final_words.end <= mark)]
-  text = found.session.final_words[mark].text
-  if row.draft_words.of(found.compared.draft.words).any(word => word.text == text) {
+  if row.verdict is :right
+      or draft.words.get(written)?.text == found.session.final_words[mark].text {
     return :another_chord
   }
 
@@ -54,8 +77,8 @@ fn source_of(mark: Size, place: Match, rows: [Row], found: Analysis) -> Source {
 
 // Whether no chord wrote this mark in any place. If the table always sets another chord beside it,
 // it was meant for that one.
-fn is_unwritten(places: [Match], mark: fn(Span) -> Size, rows: [Row], found: Analysis) -> Bool {
-  sources = places.map(place => source_of(mark(place.words), place, rows, found))
+fn is_unwritten(side: Side, places: [Match], rows: [Row], found: Analysis) -> Bool {
+  sources = places.map(place => source_of(side, place, rows, found))
   sources.has(:nobody) and not sources.has(:another_chord)
 }
 
@@ -79,8 +102,8 @@ fn with_marks(take places: List<Match>, rows: [Row], found: Analysis) -> List<Ma
   loop {
     is_stop = places.all(place => has_stop(place.words, final_words))
     is_enclosed = places.all(place => has_brackets(place.words, final_words))
-      and is_unwritten(places, phrase => phrase.start - 1, rows, found)
-    if not (is_stop or is_enclosed) or not is_unwritten(places, phrase => phrase.end, rows, found) {
+      and is_unwritten(:before, places, rows, found)
+    if not (is_stop or is_enclosed) or not is_unwritten(:after, places, rows, found) {
       return places
     }
 
@@ -91,7 +114,8 @@ fn with_marks(take places: List<Match>, rows: [Row], found: Analysis) -> List<Ma
 }
 
 // Returns the places that some chords' entry has to be made from, or none if any may be. `alone`
-// has the uses that are a row of their own, and `rows` has those that weren't erased.
+// has the uses that are a row of their own with a word in it, and `rows` has those that weren't
+// erased.
 pub fn whole_places(alone: [Match], uses: [Span], rows: [Row], found: Analysis) -> List<Match>? {
   usual = usual_places(alone, uses, rows, found)
   is_brief = usual.first() is some(first)

@@ -25,6 +25,8 @@ table Beside     | pressed: Str | text: Str {
   own_line       | "R-R _ R-R"  | "\n_\n"
   undefined_name | "_ SKWR*PB"  | "_ Lee"
   divided_name   | "_ KOE WAUL" | "_ Kowal"
+  after_name     | "KOE WAUL _" | "Kowal _"
+  wrong_speaker  | "_ STKPWHR"  | "_\nLee:"
 }
 
 // Each use is between numbers of its own. Returns the entries, but those for what's beside it.
@@ -87,4 +89,8 @@ test "a word that follows several abbreviations doesn't get their stops" {
     "PH*BG SAT 1 PH*BG SAT 2 TKOPBL SAT 3 TKOPBL SAT",
     "Mr. sat 1 Mr. sat 2 Dr. sat 3 Dr. sat",
   ) == ["PH*BG=Mr.", "TKOPBL=Dr."]
+}
+
+test "a chord for a mark keeps its joins, and doesn't take the stop after it" {
+  expect suggested("1 KR-GSZ 2 SAT 3 KR-GSZ 4", `1". 2 sat 3". 4`).has(`KR-GSZ={^~|"}`)
 }

@@ -102,6 +102,7 @@ fn Index.settle(edit self, left_out: Set<Outline>) {
   alone = @rows
     .flat_map(row => @places([row]))
     .filter(place => @is_undefined(place.chords))
+    .filter(place => not place.words.of(@found.session.final_words).all(word => word.is_mark()))
     .group_by(place => copy place.chords.of(@found.session.written))
   for outline, own in alone {
     if left_out.has(outline) { continue }

@@ -7,11 +7,6 @@ import ./span { Span }
 // Where a mark is in the final text. It isn't sure if the chords could as well be for another.
 data Place { at: Size, is_sure: Bool }
 
-fn is_unexplained(row: Row) -> Bool {
-  row.verdict is :corrected(finding)
-    and finding.cause is :missing_entry | :wrong_word | :dropped | :extra
-}
-
 // Within a run of unexplained rows, the table only guesses which chords go with which words. This
 // looks for the one mark that the chords could write with no more words added or removed, and
 // otherwise takes the table's guess.
@@ -48,12 +43,12 @@ fn place_for(mark: Str, chords: Span, rows: [Row], found: Analysis) -> Place? {
   beside = Span(rows[start].final_words.start, rows[end - 1].final_words.end)
   is_beside = beside.of(found.session.final_words) is [only] and only.text == mark
   in_table: Size? = if is_beside { beside.start } else { none }
-  if not rows[start..end].any(row => is_unexplained(row)) {
+  if not rows[start..end].any(row => row.is_unexplained()) {
     return Place { at: try in_table, is_sure: true }
   }
 
-  while start > 0 and is_unexplained(rows[start - 1]) { start -= 1 }
-  while end < rows.size and is_unexplained(rows[end]) { end += 1 }
+  while start > 0 and rows[start - 1].is_unexplained() { start -= 1 }
+  while end < rows.size and rows[end].is_unexplained() { end += 1 }
   place_in_run(mark, chords, rows[start..end], in_table, found)
 }
 
