@@ -9,10 +9,10 @@ import ./span { Span }
 import ./speakers
 import ./words { Word }
 
-// In a run of unexplained rows, a chord's words may have been dealt to its neighbors.
+// Where corrections touch, an unexplained chord's words may have been dealt to its neighbors.
 const max_rows_off = 2
 
-// Returns the use with this phrase for its words, if they're beside it or in the same run. Of
+// Returns the use with this phrase for its words, if they're in its rows or near them. Of
 // several, it takes the ones that are nearest to where the chords stand in their rows.
 fn find_phrase(phrase: [Text], chords: Span, rows: [Row], found: Analysis) -> Match? {
   var first = rows.partition_point(row => row.written.end <= chords.start)
@@ -24,9 +24,11 @@ fn find_phrase(phrase: [Text], chords: Span, rows: [Row], found: Analysis) -> Ma
     rows[last].final_words.end - phrase.size
   }
 
-  for _ in 0..max_rows_off {
-    if first > 0 and rows[first - 1..first + 1].all(row => row.is_unexplained()) { first -= 1 }
-    if rows.slice(last, last + 2)?.all(row => row.is_unexplained()) == true { last += 1 }
+  if rows[first].is_unexplained() {
+    for _ in 0..max_rows_off {
+      if rows.get(first - 1)?.verdict is some(:corrected(_)) { first -= 1 }
+      if rows.get(last + 1)?.verdict is some(:corrected(_)) { last += 1 }
+    }
   }
 
   var starts = List<Size>()
@@ -56,9 +58,8 @@ type Source = nobody | perhaps_nobody | another_chord
 
 fn source_of(side: Side, place: Match, rows: [Row], found: Analysis) -> Source {
   draft = found.compared.draft
-  drafted = draft.units_in(
-    Span(0, if side is :before { place.chords.start } else { place.chords.end })
-  ).last()?.words.end else 0
+  edge = if side is :before { place.chords.start } else { place.chords.end }
+  drafted = draft.units_in(Span(0, edge)).last()?.words.end else 0
   (mark, written) = if side is :before {
     (place.words.start - 1, drafted - 1)
   } else {
