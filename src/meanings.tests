@@ -16,17 +16,18 @@ table Meaning | chord: Str     | text: Str        | bare: Str {
 }
 
 // What comes before and after one use, for which "_" stands.
-table Beside     | pressed: Str | text: Str {
-  nothing        | "_"          | "_"
-  word           | "SAT _ STOP" | "sat _ stop"
-  written_stop   | "TP-PL 5 _"  | ". 5 _"
-  written_comma  | "_ KW-BG"    | "_,"
-  added_comma    | "_"          | "_,"
-  own_line       | "R-R _ R-R"  | "\n_\n"
-  undefined_name | "_ SKWR*PB"  | "_ Lee"
-  divided_name   | "_ KOE WAUL" | "_ Kowal"
-  after_name     | "KOE WAUL _" | "Kowal _"
-  wrong_speaker  | "_ STKPWHR"  | "_\nLee:"
+table Beside     | pressed: Str    | text: Str {
+  nothing        | "_"             | "_"
+  word           | "SAT _ STOP"    | "sat _ stop"
+  written_stop   | "TP-PL 5 _"     | ". 5 _"
+  written_comma  | "_ KW-BG"       | "_,"
+  added_comma    | "_"             | "_,"
+  own_line       | "R-R _ R-R"     | "\n_\n"
+  undefined_name | "_ SKWR*PB"     | "_ Lee"
+  divided_name   | "_ KOE WAUL"    | "_ Kowal"
+  after_name     | "KOE WAUL _"    | "Kowal _"
+  name_below     | "_ R-R SKWR*PB" | "_\nLee"
+  wrong_speaker  | "_ STKPWHR"     | "_\nLee:"
 }
 
 // Each use is between numbers of its own. Returns the entries, but those for what's beside it.

@@ -100,7 +100,7 @@ fn Index.is_undefined(self, chords: Span) -> Bool {
 // Finds the undefined outlines whose words are settled by all of their uses, and their places.
 fn Index.settle(edit self, left_out: Set<Outline>) {
   alone = @rows
-    .flat_map(row => @places([row]))
+    .filter_map(row => if @places([row]) is [only] { only } else { none })
     .filter(place => @is_undefined(place.chords))
     .filter(place => not place.words.of(@found.session.final_words).all(word => word.is_mark()))
     .group_by(place => copy place.chords.of(@found.session.written))
