@@ -47,7 +47,7 @@ None.
 - An entry whose stop comes before a word in small letters cancels the capital, as in `{.}{}com`, or `{\cxp. }\cxfl com` in RTF/CRE.
 - Among corrections that touch, chords stand for a mark if writing it there removes an error, or else if the table has them beside it. Where they could as well be for another such mark, as between two quotes with words missing, the place has a say in the joins only if no place is surer.
 - For a mark's joins, the spaces beside a dash are those of the final text, so the quote in `was--"` touches. A lone apostrophe is a quote, a lone hyphen is a dash, and `<` and `>` aren't brackets.
-- A brief's dropped words may be before it, after it or both, and their capitals don't matter. Once they're plainly dropped in one use, another use counts too if a wrong word beside it has those words to spare. A chord that's near none of the words gets the longest phrase that it has at least twice, and in more than half of its uses. Either way, a longer entry with that chord is only suggested if it helps on top of the brief's.
+- A brief's dropped words may be before it, after it or both, and their capitals don't matter. Once they're plainly dropped in one use, with no extra chord beside it, another use counts too if a wrong word beside it has those words to spare. A chord that's near none of the words gets the longest phrase that it has at least twice, and in more than half of its uses. Either way, a longer entry with that chord is only suggested if it helps on top of the brief's.
 - Stops and brackets go into the entry for several chords too, if one of them is undefined. Brackets need no stop inside them, and stay out if another chord wrote one. A stop inside brackets is always plain text. A stop or bracket that has an undefined or wrong chord beside it at every use is taken for that chord's.
 - A line break is `{#Return}`, `\par`, `\line`, or a line feed or carriage return in an entry. A suggestion keeps the tabs and joins beside it too, and a `{-|}` straight after it, unless the next word has no capital. After a break that passes no capital on, as `{^\n^}` doesn't, the first word keeps the final text's capital. In RTF/CRE, every break is printed as `\par`.
 - Where words were changed or dropped beside a line break, the final text's own lines say which side of it they're on. Failing that, the break stays beside the words that its row has, and doesn't part a mark from a word that it touches.

@@ -26,6 +26,10 @@ fn Table.words_of(self, at: Size) -> Span { Span(@starts[at], @starts[at + 1]) }
 
 fn Table.is_dropped(self, at: Int) -> Bool { @pairs.get(at)?.units.is_empty() == true }
 
+fn Table.is_extra(self, at: Int) -> Bool {
+  @pairs.get(at) is some(pair) and pair.fit is :unexplained and pair.words.is_empty()
+}
+
 // How many words this pair can give up. Its own chords, if it has any, are left one.
 fn Table.spare(self, at: Int) -> Int {
   pair = @pairs.get(at) else return 0
@@ -64,6 +68,12 @@ fn Table.use_at(self, at: Size, is_slip: Bool) -> Use {
   }
 
   reach = Span(own.start - @spare(at - 1), @later_ends(at).last() else own.end)
+
+  // The words may as well be for an extra chord that's beside it.
+  if @is_extra(at - 1) or @is_extra(at + 1) {
+    return Use { pair: at, is_slip, own, reach, dropped: span.at(own.start) }
+  }
+
   dropped = Span(
     if @is_dropped(at - 1) { reach.start } else { own.start },
     if @is_dropped(@next_correction(at)) { reach.end } else { own.end },

@@ -99,3 +99,8 @@ test "a chord that has an entry stays a slip" {
   found = samples.analyze("1 SAT 2 SAT 3", "1 one cat 2 one cat 3")
   expect rows_with("SAT", found) == List.filled(2, "cat|slip")
 }
+
+test "a slip takes no words that an extra chord beside it may be for" {
+  found = samples.analyze("SKWR*PB TKPWHR SAT TP-PL ".repeat(3), "Q. Lee sat. ".repeat(3))
+  expect rows_with("TKPWHR", found) == List.filled(3, "q.|slip")
+}

@@ -631,3 +631,9 @@ test "a wrong speaker takes in no first word where the stop before is matched wi
   entries = entries_in(pressed, personal, "A. Yes.\nA. 1.\nA. 2 stop?\nA. He sat?\nA. He sat")
   expect entries.filter(entry => entry.contains("STPHAO")) == [`STPHAO=A{.}`]
 }
+
+test "a speaker keeps their entry when the first word's chord is a key from another speaker's" {
+  expect_fewest_errors(:question, List.filled(5, Speech.undefined), false)
+  speeches = [Speech.missed_second, :undefined, :missed_second, :undefined]
+  expect_speaker_mended(:question, :small, speeches, `{#Return}`)
+}
