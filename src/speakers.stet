@@ -128,6 +128,11 @@ fn Search.rows_of(self, label: Span) -> Span {
     start -= 1
   }
 
+  // A wrong speaker is left over if the next chord was taken for a slip for this one.
+  if start > 0 and has_cause(@rows[start], :slip) and has_cause(@rows[start - 1], :extra) {
+    if is_label(@rows[start - 1].draft_words.of(@found.compared.draft.words)) { start -= 1 }
+  }
+
   // If the label's last full stop was matched by chance, its own chords are left over after that.
   last = @row_of(label.end - 1)
   has_leftover =

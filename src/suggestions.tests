@@ -636,4 +636,5 @@ test "a speaker keeps their entry when the first word's chord is a key from anot
   expect_fewest_errors(:question, List.filled(5, Speech.undefined), false)
   speeches = [Speech.missed_second, :undefined, :missed_second, :undefined]
   expect_speaker_mended(:question, :small, speeches, `{#Return}`)
+  expect_speaker_mended(:question, each(OldSpeaker.all), [each(Speech.all), Speech.undefined], "")
 }
