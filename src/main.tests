@@ -1,6 +1,8 @@
 // These tests run the real main on a simulated machine.
 import server/scenarios { CommandResult, run_command, start_command, write_file }
+import ./comparison
 import ./samples
+import ./session
 
 fn with_session(pressed: Str, text: Str, scene: fn()) {
   files: [(Str, [u8])] = [("chords", pressed), ("dictionary", samples.entries), ("text", text)]
@@ -908,8 +910,12 @@ test "odd entries and texts get a report, with nothing in it that a terminal wou
     .with_entry(chords.parse_file("KAT"), joined(cat))
     .with_entry(chords.parse_file("HROG"), joined(log))
   pressed = "KAT HROG {samples.chord_text(strokes.first_items(6))} SAT ".repeat(2)
-  found =
-    Analysis(chords.parse_file(pressed), personal, "{joined(text.first_items(20))} SAT ".repeat(2))
+  written = chords.parse_file(pressed)
+
+  // A translation is refused if it has over 2,000 words more than its text.
+  drafted = comparison.word_counts(session.Session(written, personal, ""), personal).translation
+  said = "{joined(text.first_items(20))} SAT ".repeat(2) + "SAT ".repeat(max(drafted - 2000, 0))
+  found = Analysis(written, personal, said)
   expect not report.whole(found, suggestions.advise(found)).contains("\u{1b}")
 }
 
