@@ -127,7 +127,9 @@ pub proof fn same_if_numbered<T: Exact, N: Exact>(
   }
 }
 
-// If two lists differ in just one item, that's one edit.
+// If two lists differ in just one item, that's one edit. No other proof calls this. Together with
+// `comparison.raw_steno_is_one_item`, it backs the rule that an untranslated chord that stands for
+// one word is one error.
 pub proof fn one_item_differs<T: Exact>(before: [T], item: T, other: T, after: [T]) {
   require item != other
   claim between(before + [item] + after, before + [other] + after) == 1
