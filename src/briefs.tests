@@ -1,6 +1,5 @@
 import ./analysis { Analysis }
 import ./chords
-import ./dictionary
 import ./samples
 import ./suggestions
 import ./words
@@ -38,7 +37,7 @@ fn session_with(brief: Brief, uses: [(Around, Bool)]) -> Analysis {
     text.add("{number} {around.text.replace("_", "{first}{said[1..]}")} ".replace(" .", "."))
   }
 
-  Analysis(chords.parse_file(pressed), dictionary.parse(samples.entries), text)
+  Analysis(chords.parse_file(pressed), samples.personal(), text)
 }
 
 // The final words and the cause of each row that has this chord.

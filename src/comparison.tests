@@ -53,7 +53,7 @@ fn undefined_chord(bits: u32, has_asterisk: Bool, has_number_bar: Bool) -> Text?
   }
 
   chord = try chords.parse(text)
-  personal = dictionary.parse(samples.entries)
+  personal = samples.personal()
   if personal.is_eraser(chord) or translation.may_translate(chord, personal) { return none }
   chord.text()
 }
@@ -148,7 +148,7 @@ test "an asterisk or a number sign that isn't raw steno is a word of its own" {
 // Counts the errors of a session that has one chord for each of these definitions.
 fn errors_of_entries(definitions: [Text], text: Str) -> Int {
   pressed = chords.parse_file("S T K P W H R A")[..definitions.size]
-  var personal = dictionary.parse(`{}`)
+  var personal = samples.one_file(`{}`)
   for at, chord in pressed { personal = personal.with_entry([chord], definitions[at]) }
   compare(Session(pressed, personal, text), personal).errors
 }

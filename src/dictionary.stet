@@ -101,9 +101,6 @@ pub fn Dictionary.new(take files: Files) -> Dictionary {
   Dictionary { files: Frozen.of(files), original }
 }
 
-// Reads a stack of just one file, whose name is never shown.
-pub fn parse(source: [u8]) -> Dictionary { Dictionary([File("", source)]) }
-
 pub fn Dictionary.get(self, outline: [Chord]) -> read Entry? {
   @added.entries.get(outline) else @original.entries.get(outline)
 }

@@ -9,7 +9,7 @@ fn Dictionary.definition(self, outline: Str) -> Text? {
 }
 
 test "an outline is found however it's spelled, and its last entry wins" {
-  dictionary = parse(`{"KA-T/HROG": "catalog", "#S": "first", "1": "one", "1": "last"}`)
+  dictionary = samples.one_file(`{"KA-T/HROG": "catalog", "#S": "first", "1": "one", "1": "last"}`)
   expect dictionary.definition("KAT/HROG") == "catalog"
   expect dictionary.definition("S#") == "last"
   expect dictionary.definition("KAT") is none
@@ -20,24 +20,26 @@ test "an outline that isn't steno is noted" {
 }
 
 test "what isn't an object of texts is refused" {
-  expect parse(each("", "[]", `{"KAT": 1}`, `{"KAT": "cat"`)) fails json.Error { .. }
+  expect samples.one_file(each("", "[]", `{"KAT": 1}`, `{"KAT": "cat"`)) fails json.Error { .. }
 }
 
 test "an added entry wins, and leaves the first dictionary as it was" {
-  dictionary = parse(`{"KAT": "cat"}`)
+  dictionary = samples.one_file(`{"KAT": "cat"}`)
   changed = dictionary.with_entry(chords.parse_file("KAT"), "Kat")
   expect changed.definition("KAT") == "Kat" and dictionary.definition("KAT") == "cat"
 }
 
 test "the dictionary can choose which chords erase" {
   other = chords.parse_file("*E")[0]
-  expect parse(`{}`).is_eraser(chords.asterisk) and not parse(`{}`).is_eraser(other)
+  expect samples.one_file(`{}`).is_eraser(chords.asterisk)
+    and not samples.one_file(`{}`).is_eraser(other)
 
-  dictionary = parse(`{"*": "star", "*E": "=undo"}`)
+  dictionary = samples.one_file(`{"*": "star", "*E": "=undo"}`)
   expect dictionary.is_eraser(other) and not dictionary.is_eraser(chords.asterisk)
 }
 
-expect parse(`{"A": "A cat{.}", "-G": "{^ing}"}`).vocabulary() == Set.of(["A", "cat", ".", "ing"])
+expect samples.one_file(`{"A": "A cat{.}", "-G": "{^ing}"}`).vocabulary()
+  == Set.of(["A", "cat", ".", "ing"])
 
 fn stack_of(sources: [Str]) -> Dictionary {
   Dictionary(List.filled_by(sources.size, at => File("file {at + 1}", sources[at])))
@@ -72,7 +74,7 @@ test "a stack translates as one file would that had each outline's earliest entr
 
   pressed = samples.outline_chords(outlines) + chords.parse_file("S T-S")
   expect translated(pressed, samples.stacked(stack))
-    == translated(pressed, parse(samples.json_file(earliest)))
+    == translated(pressed, samples.one_file(samples.json_file(earliest)))
 }
 
 test "the same entries give the same alignment and errors in either format" (
@@ -118,7 +120,7 @@ fn expect_loads_as_tried(personal: Dictionary, definition: Str) {
 }
 
 test "a file of suggestions loads with just the entries that were tried, and none to warn of" {
-  personal = parse(each(`{}`, `{\rtf1}`))
+  personal = samples.one_file(each(`{}`, `{\rtf1}`))
   pieces = ["", "ox", " ", ".", ":", "\"", "-", "=", "#", "*", "1", `\`, `{`, `}`, "é", "😀", "cxs"]
   (first, ends_sentence) = (each(pieces), each(false, true))
   for second in pieces {
@@ -130,12 +132,12 @@ test "a file of suggestions loads with just the entries that were tried, and non
 }
 
 test "so it does for any words" (text: Text, ends_sentence: Bool, is_rtf: Bool) {
-  personal = parse(if is_rtf { `{\rtf1}` } else { `{}` })
+  personal = samples.one_file(if is_rtf { `{\rtf1}` } else { `{}` })
   expect_loads_as_tried(personal, markup.definition_for(words.split(text), ends_sentence))
 }
 
 test "so it does for every mark that there is, with its joins" {
-  personal = parse(each(`{}`, `{\rtf1}`))
+  personal = samples.one_file(each(`{}`, `{\rtf1}`))
   (before, after) = each((true, false), (false, true), (true, true))
   for code in 0..0x20000 {
     c = Char.of(u32(code)) else continue

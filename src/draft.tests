@@ -2,7 +2,7 @@ import ./samples
 
 fn draft_of(written: Str) -> Draft {
   setup = Setup { known: Set.of(["restopping"]) }  // A long word doubles only if it's listed.
-  Draft(chords.parse_file(written), dictionary.parse(samples.entries), setup)
+  Draft(chords.parse_file(written), samples.personal(), setup)
 }
 
 // Shows each unit as its number of chords and its words.
@@ -44,13 +44,13 @@ test "a word in capitals ends at a space, a dash or a mark, and starts no earlie
     (`stop{^ing}{<}{^s}`, "stoppingS"),
   )
   written = chords.parse_file("S")
-  personal = dictionary.parse(`{}`).with_entry(written, definitions)
+  personal = samples.one_file(`{}`).with_entry(written, definitions)
   expect words.join(Draft(written, personal, Setup {}).words) == expected
 }
 
 test "a word in capitals is spelled as it is in small letters, and the next word is unchanged" {
   stem = each("stop", "party", "state", "box", "lie", "basic", "admit", "visit", "café", "McCoy")
-  personal = dictionary.parse(samples.entries)
+  personal = samples.personal()
     .with_entry(chords.parse_file("KAT"), stem)
     .with_entry(chords.parse_file("-D"), `{^ed}`)
     .with_entry(chords.parse_file("HREU"), `{^ly}`)
@@ -77,7 +77,7 @@ test "a unit is the fewest chords that write whole words" {
 
 test "a session can start with a capital" {
   written = chords.parse_file("KAT SAT")
-  draft = Draft(written, dictionary.parse(samples.entries), Setup { starts_capitalized: true })
+  draft = Draft(written, samples.personal(), Setup { starts_capitalized: true })
   expect words.join(draft.words) == "Cat sat"
 }
 

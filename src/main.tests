@@ -906,7 +906,7 @@ test "odd entries and texts get a report, with nothing in it that a terminal wou
   text: List<Fragment>,
   strokes: List<samples.Stroke>,
 ) {
-  personal = dictionary.parse(`{}`)
+  personal = samples.one_file(`{}`)
     .with_entry(chords.parse_file("KAT"), joined(cat))
     .with_entry(chords.parse_file("HROG"), joined(log))
   pressed = "KAT HROG {samples.chord_text(strokes.first_items(6))} SAT ".repeat(2)

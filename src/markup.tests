@@ -1,6 +1,6 @@
 import ./chords
-import ./dictionary
 import ./draft { Draft, Setup }
+import ./samples
 
 fn writes(text: Str) -> Action { :write(Piece { text }) }
 
@@ -46,7 +46,7 @@ test "any definition can be read" (definition: Text) {
 // Translates one chord that has this definition.
 fn written_by(definition: Str) -> List<Text> {
   outline = chords.parse_file("S")
-  personal = dictionary.parse(`{}`).with_entry(outline, definition)
+  personal = samples.one_file(`{}`).with_entry(outline, definition)
   Draft(outline, personal, Setup {}).words.map(word => word.text)
 }
 
@@ -97,7 +97,7 @@ test "a mark's joins go inside its braces, unless that would make a command" {
 test "every mark that there is keeps its spelling and gets its joins" {
   (before, after) = each((true, false), (false, true), (true, true))
   written = chords.parse_file("S T S")
-  blank = dictionary.parse(`{"S": "Ox"}`)
+  blank = samples.one_file(`{"S": "Ox"}`)
   for code in 0..0x20000 {
     c = Char.of(u32(code)) else continue
     [mark] = words.split("{c}") else continue

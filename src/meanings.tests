@@ -1,5 +1,4 @@
 import ./chords
-import ./dictionary
 import ./samples
 import ./suggestions
 
@@ -44,7 +43,7 @@ fn entries_with(meaning: Meaning, uses: [Beside], last: (Str, Str) = ("", "")) -
 }
 
 fn suggested(pressed: Str, text: Str) -> List<Text> {
-  found = Analysis(chords.parse_file(pressed), dictionary.parse(samples.entries), text)
+  found = Analysis(chords.parse_file(pressed), samples.personal(), text)
   suggestions.advise(found).suggestions.map(one => {
     "{chords.outline_text(one.trial.entry.outline)}={one.trial.entry.definition}"
   })

@@ -1,6 +1,5 @@
 // These tests read the printed report back, as a person would, and compare it with the inputs.
 import unicode
-import ./dictionary
 import ./draft { Draft }
 import ./samples
 import ./suggestions
@@ -222,7 +221,7 @@ test "the cautions are just the report's suggestions that replace an entry or da
 
 // The report of a session in which the entry for KAT is wrong three times, and then used once more.
 fn report_after_kits(pressed: Str, text: Str, definition: Str = "cat") -> Text {
-  personal = dictionary.parse(samples.entries).with_entry(chords.parse_file("KAT"), definition)
+  personal = samples.personal().with_entry(chords.parse_file("KAT"), definition)
   found = Analysis(
     chords.parse_file("KAT SAT KAT STOP KAT SEUR {pressed}"),
     personal,
@@ -288,7 +287,7 @@ fn report_with_dash(dash: Str, entry: [Scrap], said: [Scrap], strokes: [samples.
     scraps.map(scrap => scrap.text).join("").replace("_", dash)
   }) else panic("there are two texts")
 
-  personal = dictionary.parse(samples.entries).with_entry(chords.parse_file("KAT"), definition)
+  personal = samples.personal().with_entry(chords.parse_file("KAT"), definition)
   pressed = "SAT KAT STOP KA*R {samples.chord_text(strokes.first_items(3))} SEUR ".repeat(2)
   found = Analysis(chords.parse_file(pressed), personal, "sat {phrase} stop{dash}sir ".repeat(2))
   whole(found, suggestions.advise(found))

@@ -1,5 +1,4 @@
 import ./chords
-import ./dictionary
 import ./draft { Draft, Setup }
 import ./samples
 import ./words
@@ -65,7 +64,7 @@ test "an entry runs to the next, or to the last brace, whatever the lines and gr
 // Translates the entry after one definition, and before another.
 fn written_between(before: Str, body: Str, after: Str) -> Text {
   written = chords.parse_file("S T K")
-  personal = dictionary.parse(`{}`)
+  personal = samples.one_file(`{}`)
     .with_entry(written[..1], before)
     .with_entry(written[1..2], entry_with(body).definition)
     .with_entry(written[2..], after)

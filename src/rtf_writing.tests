@@ -1,6 +1,6 @@
-import ./dictionary
 import ./draft { Draft, Setup }
 import ./markup { Joins }
+import ./samples
 import ./words
 
 test "a suggestion is printed in the forms that are read" {
@@ -29,7 +29,7 @@ test "a suggestion is printed in the forms that are read" {
 // Translates the entry between two words.
 fn written_by(definition: Str) -> Text {
   written = chords.parse_file("S T S")
-  personal = dictionary.parse(`{"S": "ox"}`).with_entry(written[1..2], definition)
+  personal = samples.one_file(`{"S": "ox"}`).with_entry(written[1..2], definition)
   words.join(Draft(written, personal, Setup {}).words)
 }
 

@@ -40,13 +40,18 @@ pub table FinalWord | text: Str {
 
 pub fn final_text(words: [FinalWord]) -> Text { words.map(word => word.text).join(" ") }
 
+// Reads a stack of just one file, whose name is never shown.
+pub fn one_file(source: [u8]) -> Dictionary { Dictionary([dictionary.File("", source)]) }
+
+pub fn personal() -> Dictionary { one_file(entries) }
+
 pub fn load(pressed: Str, text: Str) -> (Session, Dictionary) {
-  personal = dictionary.parse(entries)
-  (Session(chords.parse_file(pressed), personal, text), personal)
+  sample = personal()
+  (Session(chords.parse_file(pressed), sample, text), sample)
 }
 
 pub fn analyze(pressed: Str, text: Str) -> Analysis {
-  Analysis(chords.parse_file(pressed), dictionary.parse(entries), text)
+  Analysis(chords.parse_file(pressed), personal(), text)
 }
 
 // Counts the fewest edits by the textbook's table.

@@ -150,7 +150,7 @@ fn entries_in(pressed: Str, personal: Dictionary, text: Str) -> List<Text> {
 
 // Returns the entries that are suggested when these chords start each speech.
 fn entries_for(speaker: Str, name: Str, speeches: [(LeadIn, Opening)]) -> List<Text> {
-  var personal = dictionary.parse(samples.entries)
+  var personal = samples.personal()
   more = [("H-F", `{?}`), ("KHR-PB", `{:}{-|}`), ("TP-B", "FBI"), ("*US", "U.S."), ("EU", "I")]
   for (outline, definition) in more {
     personal = personal.with_entry(chords.parse_file(outline), definition)
@@ -226,7 +226,7 @@ test "a speaker's chord is told apart from an untranslated word beside it" {
 
 test "a speaker's entry replaces a half-written one, and takes in a title that has a chord" {
   pressed = "PHR SKWROEPBS KWRE TP-PL PHR SKWROEPBS SAT"
-  personal = dictionary.parse(`{"PHR": "MR.", "KWRE": "yes", "SAT": "sat", "TP-PL": "{.}"}`)
+  personal = samples.one_file(`{"PHR": "MR.", "KWRE": "yes", "SAT": "sat", "TP-PL": "{.}"}`)
   text = "MR. JONES: Yes. MR. JONES: Sat"
   expect entries_in(pressed, personal, text) == [`PHR/SKWROEPBS=MR. JONES:{-|}`]
   halved = personal.with_entry(chords.parse_file("PHR SKWROEPBS"), "MR. JONES")
@@ -269,7 +269,7 @@ fn expect_fewest_errors(label: Label, others: [Speech], is_first: Bool) {
   text = speeches.map(one => "{label.text} {one.text}.").join("\n")
   found = Analysis(
     chords.parse_file(if is_first { pressed } else { "OEPB TP-PL {pressed}" }),
-    dictionary.parse(samples.entries).with_entry(chords.parse_file("KHR-PB"), `{:}{-|}`),
+    samples.personal().with_entry(chords.parse_file("KHR-PB"), `{:}{-|}`),
     if is_first { text } else { "Own.\n{text}" },
   )
 
@@ -387,7 +387,7 @@ table After     | pressed: Str | text: Str | touches: Bool? | is_mistake: Bool {
 
 // Each place has words and undefined chords of its own, so that only the mark's problem repeats.
 fn marked_session(mark: Str, places: [(Before, After)]) -> Analysis {
-  var personal = dictionary.parse(`{"R-R": "{#Return}", "TKARB": "--", "TKEG": "°"}`)
+  var personal = samples.one_file(`{"R-R": "{#Return}", "TKARB": "--", "TKEG": "°"}`)
   var pressed = "", text = ""
   for at, (before, after) in places {
     ending = ["-F", "-RB", "-PLT", "-GSDZ", "-FRPBLG"][at]
@@ -538,7 +538,7 @@ test "whatever the mistakes, no entry takes a line break away, alone or with the
 test "an entry isn't suggested if it takes a chord from another that starts a line" {
   pressed = "TPH TO SAT TPH TO KWRE TPH TO STOP TPH TO OEPB"
   text = "into sat into yes into stop into own"
-  usual = dictionary.parse(samples.entries)
+  usual = samples.personal()
   expect entries_in(pressed, usual, text) == ["TPH/TO=into"]
 
   personal = usual.with_entry(chords.parse_file("TO OEPB"), "to\{#Return}own")
@@ -547,7 +547,7 @@ test "an entry isn't suggested if it takes a chord from another that starts a li
 
 test "nor is the second of two that only do so together" {
   // TPH/TO would stop TO/WAUL from being used, but only once KOE/TPH no longer takes its TPH.
-  personal = dictionary.parse(samples.entries)
+  personal = samples.personal()
     .with_entry(chords.parse_file("KOE TPH"), "coin")
     .with_entry(chords.parse_file("TO WAUL"), "to\{#Return}wall")
   pressed =
@@ -574,7 +574,7 @@ table OldSpeaker | markup: Str {
 
 // Returns the entries that have the speaker's chord, which starts each of these speeches.
 fn entries_with_speaker(label: Label, speeches: [Speech], old_entry: Text?) -> List<Text> {
-  var personal = dictionary.parse(samples.entries)
+  var personal = samples.personal()
   if old_entry is some(definition) {
     personal = personal.with_entry(chords.parse_file("STPHAOFRPB"), definition)
   }
@@ -619,15 +619,14 @@ test "a wrong speaker keeps the rest of the entry, and its capital if the name i
     (`MR. SMITH:{-|}`, " MR. McDONALD:", `MR. McDONALD:{-|}`),
     (`SMITH:{-|}`, " MR. SMITH:", `MR. SMITH:{-|}`),
   )
-  personal = dictionary.parse(samples.entries).with_entry(chords.parse_file("STPHAO"), old_entry)
+  personal = samples.personal().with_entry(chords.parse_file("STPHAO"), old_entry)
   expect entries_in("SAT STPHAO KWRE OEPB STPHAO KWRE", personal, "sat{label} Yes own{label} Yes")
     == ["STPHAO={wanted}"]
 }
 
 test "a wrong speaker takes in no first word where the stop before is matched with the label's" {
   pressed = "STPHAO KWRE TP-PL STPHAO 1 TP-PL STPHAO 2 STOP TP-PL STPHAO SAT TP-PL STPHAO SAT"
-  personal =
-    dictionary.parse(samples.entries).with_entry(chords.parse_file("STPHAO"), `MR. SMITH:{-|}`)
+  personal = samples.personal().with_entry(chords.parse_file("STPHAO"), `MR. SMITH:{-|}`)
   entries = entries_in(pressed, personal, "A. Yes.\nA. 1.\nA. 2 stop?\nA. He sat?\nA. He sat")
   expect entries.filter(entry => entry.contains("STPHAO")) == [`STPHAO=A{.}`]
 }

@@ -1,6 +1,8 @@
+import ./samples
+
 fn divided(written: Str, entries: Str) -> Text {
   outline = chords.parse_file(written)
-  translations = translate(outline, dictionary.parse(entries))
+  translations = translate(outline, samples.one_file(entries))
   translations
     .map(each_one => {
       used = each_one.outlines(outline).map(part => chords.outline_text(part))

@@ -1,4 +1,3 @@
-import ./dictionary
 import ./draft { Draft }
 import ./samples
 
@@ -191,7 +190,7 @@ fn expect_places_fit(entry: NewEntry, found: Analysis, fenced: [Fenced]) {
 // Each passage stands between two long runs of words that are right and that nothing else has. No
 // shortest path leaves those, so a passage's errors can be counted by themselves.
 test "the places agree with a plain count of each passage's errors" (drawn: Passages) {
-  var personal = dictionary.parse(samples.entries), pressed = "", text = ""
+  var personal = samples.personal(), pressed = "", text = ""
   var fenced = List<Fenced>(), entries = Set<NewEntry>()
   for at, (strokes, final_words) in drawn {
     fences = ["STKPW-F", "STKPW-L"].map(chord => "{chord}{["T", "S", "D", "Z"][at]}")
