@@ -4,12 +4,7 @@ import ./words
 
 // Shows each row as its chords, its final words and its verdict.
 fn aligned(pressed: Str, text: Str, more_entries: [(Str, Str)] = []) -> List<Text> {
-  (practice, sample) = samples.load(pressed, text)
-  var personal = copy sample
-  for (outline, definition) in more_entries {
-    personal = personal.with_entry(chords.parse_file(outline), definition)
-  }
-
+  (practice, personal) = samples.load(pressed, text, more_entries)
   align(practice, personal, comparison.compare(practice, personal)).map(row => {
     verdict = match row.verdict {
       :right => "right"

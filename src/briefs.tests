@@ -1,7 +1,6 @@
 import ./analysis { Analysis }
 import ./chords
 import ./samples
-import ./suggestions
 import ./words
 
 // An undefined chord, the phrase that it's for, and the part of that which it's a slip for, if any.
@@ -37,7 +36,7 @@ fn session_with(brief: Brief, uses: [(Around, Bool)]) -> Analysis {
     text.add("{number} {around.text.replace("_", "{first}{said[1..]}")} ".replace(" .", "."))
   }
 
-  Analysis(chords.parse_file(pressed), samples.personal(), text)
+  samples.analyze(pressed, text)
 }
 
 // The final words and the cause of each row that has this chord.
@@ -50,10 +49,7 @@ fn rows_with(chord: Str, found: Analysis) -> List<Text> {
 }
 
 fn entries_for(chord: Str, found: Analysis) -> List<Text> {
-  suggestions.advise(found).suggestions
-    .map(one => one.trial.entry)
-    .filter(entry => entry.outline.has(chords.parse_file(chord)[0]))
-    .map(entry => "{chords.outline_text(entry.outline)}={entry.definition}")
+  samples.suggested_for(found).filter(entry => entry.cut('=').0.split('/').has(chord))
 }
 
 fn expect_brief_found(brief: Brief, uses: [(Around, Bool)]) {

@@ -4,8 +4,8 @@ import ./samples
 import ./translation
 import ./words
 
-fn errors(pressed: Str, text: Str) -> Int {
-  (practice, personal) = samples.load(pressed, text)
+fn errors(pressed: Str, text: Str, more_entries: [(Str, Str)] = []) -> Int {
+  (practice, personal) = samples.load(pressed, text, more_entries)
   compare(practice, personal).errors
 }
 
@@ -138,11 +138,7 @@ test "an asterisk or a number sign that isn't raw steno is a word of its own" {
   expect errors("A", "a #12") == 2 and errors("A", "a 5*6") == 3
   expect errors("A PW*", "a b*") == 1 and errors("# 3", "#3") == 0
   expect errors("KA*R -S", "#KA*Rs*") == 2 and errors("KA*R -S", "KA*Rs Carr*s") == 3
-
-  (practice, personal) = samples.load("A S KA*R T", "a #Carr*")
-  marked =
-    personal.with_entry(chords.parse_file("S"), `{~|#^}`).with_entry(chords.parse_file("T"), `{^*}`)
-  expect compare(practice, marked).errors == 1
+  expect errors("A S KA*R T", "a #Carr*", [("S", `{~|#^}`), ("T", `{^*}`)]) == 1
 }
 
 // Counts the errors of a session that has one chord for each of these definitions.
@@ -193,8 +189,7 @@ test "the text that entries write has no errors, however it's shared out among t
 }
 
 test "the hyphen of raw steno makes no dash with one before it" {
-  (practice, personal) = samples.load("KOE S -PBLG", "co-op")
-  expect compare(practice, personal.with_entry(chords.parse_file("S"), `{^-^}`)).errors == 1
+  expect errors("KOE S -PBLG", "co-op", [("S", `{^-^}`)]) == 1
 }
 
 test "a suffix is spelled by the rules when its entry has a word after it" {

@@ -50,11 +50,7 @@ test "a word in capitals ends at a space, a dash or a mark, and starts no earlie
 
 test "a word in capitals is spelled as it is in small letters, and the next word is unchanged" {
   stem = each("stop", "party", "state", "box", "lie", "basic", "admit", "visit", "café", "McCoy")
-  personal = samples.personal()
-    .with_entry(chords.parse_file("KAT"), stem)
-    .with_entry(chords.parse_file("-D"), `{^ed}`)
-    .with_entry(chords.parse_file("HREU"), `{^ly}`)
-    .with_entry(chords.parse_file("AES"), `{^'s}`)
+  personal = samples.personal([("KAT", stem), ("-D", `{^ed}`), ("HREU", `{^ly}`), ("AES", `{^'s}`)])
   setup = Setup { known: Set.of(["admitted", "readmittedly"]) }
   for prefixes in ["", "RE", "RE RE", "SAT TK-LS"] {
     for word in ["KAT", "KATS", "KATD", "KA*R"] {

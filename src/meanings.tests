@@ -1,6 +1,4 @@
-import ./chords
-import ./samples
-import ./suggestions
+import ./samples { suggested }
 
 // What an undefined chord is for, and its entry with no stop or brackets around it.
 table Meaning | chord: Str     | text: Str        | bare: Str {
@@ -40,13 +38,6 @@ fn entries_with(meaning: Meaning, uses: [Beside], last: (Str, Str) = ("", "")) -
 
   suggested("{pressed} {last.0}", "{text} {last.1}")
     .filter(entry => not entry.contains("Lee") and not entry.contains("Kowal"))
-}
-
-fn suggested(pressed: Str, text: Str) -> List<Text> {
-  found = Analysis(chords.parse_file(pressed), samples.personal(), text)
-  suggestions.advise(found).suggestions.map(one => {
-    "{chords.outline_text(one.trial.entry.outline)}={one.trial.entry.definition}"
-  })
 }
 
 test "a stop or brackets that every use has go in the entry, whatever is beside them" {

@@ -1,9 +1,4 @@
-import ./samples
-
-fn proposed(pressed: Str, text: Str) -> List<Text> {
-  propose(samples.analyze(pressed, text)).entries
-    .map(entry => "{chords.outline_text(entry.outline)}={entry.definition}")
-}
+import ./samples { proposed }
 
 test "a problem has to repeat" {
   expect proposed("-T KAPT SAT", "the cat sat").is_empty()

@@ -221,12 +221,9 @@ test "the cautions are just the report's suggestions that replace an entry or da
 
 // The report of a session in which the entry for KAT is wrong three times, and then used once more.
 fn report_after_kits(pressed: Str, text: Str, definition: Str = "cat") -> Text {
-  personal = samples.personal().with_entry(chords.parse_file("KAT"), definition)
-  found = Analysis(
-    chords.parse_file("KAT SAT KAT STOP KAT SEUR {pressed}"),
-    personal,
-    "kit sat kit stop kit sir{text}",
-  )
+  found = samples.analyze("KAT SAT KAT STOP KAT SEUR {pressed}", "kit sat kit stop kit sir{text}", [
+    ("KAT", definition),
+  ])
 
   report = whole(found, suggestions.advise(found))
   expect report.contains(`Replace "KAT": "kit"`)
@@ -287,9 +284,8 @@ fn report_with_dash(dash: Str, entry: [Scrap], said: [Scrap], strokes: [samples.
     scraps.map(scrap => scrap.text).join("").replace("_", dash)
   }) else panic("there are two texts")
 
-  personal = samples.personal().with_entry(chords.parse_file("KAT"), definition)
   pressed = "SAT KAT STOP KA*R {samples.chord_text(strokes.first_items(3))} SEUR ".repeat(2)
-  found = Analysis(chords.parse_file(pressed), personal, "sat {phrase} stop{dash}sir ".repeat(2))
+  found = samples.analyze(pressed, "sat {phrase} stop{dash}sir ".repeat(2), [("KAT", definition)])
   whole(found, suggestions.advise(found))
 }
 

@@ -2,7 +2,10 @@
 import ./analysis { Analysis }
 import ./chords
 import ./dictionary { Dictionary }
+import ./proposals
 import ./session { Session }
+import ./suggestions
+import ./trial { NewEntry, Trial }
 
 pub const entries: [u8] = embed "../test/dictionary.json"
 
@@ -43,15 +46,47 @@ pub fn final_text(words: [FinalWord]) -> Text { words.map(word => word.text).joi
 // Reads a stack of just one file, whose name is never shown.
 pub fn one_file(source: [u8]) -> Dictionary { Dictionary([dictionary.File("", source)]) }
 
-pub fn personal() -> Dictionary { one_file(entries) }
+// Returns the sample dictionary, with these entries added or in place of its own.
+pub fn personal(more: [(Str, Str)] = []) -> Dictionary {
+  var sample = one_file(entries)
+  for (outline, definition) in more {
+    sample = sample.with_entry(chords.parse_file(outline), definition)
+  }
 
-pub fn load(pressed: Str, text: Str) -> (Session, Dictionary) {
-  sample = personal()
+  sample
+}
+
+pub fn load(pressed: Str, text: Str, more: [(Str, Str)] = []) -> (Session, Dictionary) {
+  sample = personal(more)
   (Session(chords.parse_file(pressed), sample, text), sample)
 }
 
-pub fn analyze(pressed: Str, text: Str) -> Analysis {
-  Analysis(chords.parse_file(pressed), personal(), text)
+pub fn analyze(pressed: Str, text: Str, more: [(Str, Str)] = []) -> Analysis {
+  Analysis(chords.parse_file(pressed), personal(more), text)
+}
+
+// Shows an entry as "outline=definition".
+pub fn show(entry: NewEntry) -> Text { "{chords.outline_text(entry.outline)}={entry.definition}" }
+
+// Shows each entry that's proposed, before any is tried.
+pub fn proposed(pressed: Str, text: Str, more: [(Str, Str)] = []) -> List<Text> {
+  proposals.propose(analyze(pressed, text, more)).entries.map(entry => show(entry))
+}
+
+pub fn suggested_for(found: Analysis) -> List<Text> {
+  suggestions.advise(found).suggestions.map(suggestion => show(suggestion.trial.entry))
+}
+
+pub fn suggested(pressed: Str, text: Str, more: [(Str, Str)] = []) -> List<Text> {
+  suggested_for(analyze(pressed, text, more))
+}
+
+// Shows each suggestion with the places that it fixes and damages, as in "KAPT=cat +2 -0".
+pub fn scored(pressed: Str, text: Str) -> List<Text> {
+  suggestions.advise(analyze(pressed, text)).suggestions.map(suggestion => {
+    Trial { entry, fixed, damaged, .. } = suggestion.trial
+    "{show(entry)} +{trial.count(fixed)} -{trial.count(damaged)}"
+  })
 }
 
 // Counts the fewest edits by the textbook's table.

@@ -1,12 +1,8 @@
-import ./chords
-import ./proposals
 import ./samples
 
 // Returns the definitions that are proposed for TKPWHR alone.
 fn proposed(pressed: Str, text: Str) -> List<Text> {
-  proposals.propose(samples.analyze(pressed, text)).entries
-    .filter(entry => entry.outline == chords.parse_file("TKPWHR"))
-    .map(entry => entry.definition)
+  samples.proposed(pressed, text).filter_map(entry => copy try entry.strip_prefix("TKPWHR="))
 }
 
 test "the start of the text counts as a space, and its end has no say" {

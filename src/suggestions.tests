@@ -2,40 +2,29 @@ import unicode
 import ./chords
 import ./draft { Draft, Setup }
 import ./markup
-import ./samples
+import ./samples { scored, suggested }
 import ./words
 
-// Shows each suggestion as its entry, and the places that it fixes and damages.
-fn suggested(pressed: Str, text: Str) -> List<Text> {
-  advise(samples.analyze(pressed, text)).suggestions.map(suggestion => {
-    Trial { entry, fixed, damaged, .. } = suggestion.trial
-    outline = chords.outline_text(entry.outline)
-    "{outline}={entry.definition} +{trial.count(fixed)} -{trial.count(damaged)}"
-  })
-}
-
 test "a repeated slip, missing word or division gets an entry" {
-  expect suggested("-T KAPT SAT -T KAPT SAT", "the cat sat the cat sat") == ["KAPT=cat +2 -0"]
-  expect suggested("KOE WAUL SKEU SAT TP-PL KOE WAUL SKEU", "Kowalski sat. Kowalski")
+  expect scored("-T KAPT SAT -T KAPT SAT", "the cat sat the cat sat") == ["KAPT=cat +2 -0"]
+  expect scored("KOE WAUL SKEU SAT TP-PL KOE WAUL SKEU", "Kowalski sat. Kowalski")
     == ["KOE/WAUL/SKEU=Kowalski +2 -0"]
-  expect suggested("TPH TO A KAT SAT TPH TO -T", "into a cat sat into the") == ["TPH/TO=into +2 -0"]
+  expect scored("TPH TO A KAT SAT TPH TO -T", "into a cat sat into the") == ["TPH/TO=into +2 -0"]
 }
 
 test "an entry that damages as much as it fixes isn't suggested" {
   pressed = "THR KAT SAT THR HROG SEUR THR A STOP THR"
-  expect suggested(pressed, "their cat sat their log sir there a stop there").is_empty()
-  expect suggested(pressed, "their cat sat their log sir their a stop there") == ["THR=their +3 -1"]
+  expect scored(pressed, "their cat sat their log sir there a stop there").is_empty()
+  expect scored(pressed, "their cat sat their log sir their a stop there") == ["THR=their +3 -1"]
 }
 
 test "a phrase that does no damage is better than a replacement that does" {
-  expect suggested(
-    "THR OEPB KAT SAT THR A SEUR THR OEPB",
-    "their own cat sat there a sir their own",
-  ) == ["THR/OEPB=their own +2 -0"]
+  expect scored("THR OEPB KAT SAT THR A SEUR THR OEPB", "their own cat sat there a sir their own")
+    == ["THR/OEPB=their own +2 -0"]
 }
 
 test "part of a name isn't suggested beside the whole" {
-  expect suggested("KOE WAUL SKEU SAT A KOE WAUL SKEU", "Jan de Vries sat a Jan de Vries")
+  expect scored("KOE WAUL SKEU SAT A KOE WAUL SKEU", "Jan de Vries sat a Jan de Vries")
     == ["KOE/WAUL/SKEU=Jan de Vries +2 -0"]
 }
 
@@ -142,20 +131,8 @@ type Name = List<NameWord> where 1 <= it.size <= 3
 type ChordCount = Int where 1 <= it <= 4
 type Speeches = List<(LeadIn, Opening)> where 2 <= it.size <= 4
 
-fn entries_in(pressed: Str, personal: Dictionary, text: Str) -> List<Text> {
-  advise(Analysis(chords.parse_file(pressed), personal, text)).suggestions.map(suggestion => {
-    "{chords.outline_text(suggestion.trial.entry.outline)}={suggestion.trial.entry.definition}"
-  })
-}
-
 // Returns the entries that are suggested when these chords start each speech.
 fn entries_for(speaker: Str, name: Str, speeches: [(LeadIn, Opening)]) -> List<Text> {
-  var personal = samples.personal()
-  more = [("H-F", `{?}`), ("KHR-PB", `{:}{-|}`), ("TP-B", "FBI"), ("*US", "U.S."), ("EU", "I")]
-  for (outline, definition) in more {
-    personal = personal.with_entry(chords.parse_file(outline), definition)
-  }
-
   // These differ, so that punctuation that's added after them isn't a repeated problem too.
   last_words = [("SAT", "sat"), ("STOP", "stop"), ("WAUL", "wall"), ("OEPB", "own")]
   var pressed = "", text = ""
@@ -165,7 +142,8 @@ fn entries_for(speaker: Str, name: Str, speeches: [(LeadIn, Opening)]) -> List<T
     text.add("{lead_in.text.replace("_", word)} {name}: {opening.text} ")
   }
 
-  entries_in(pressed, personal, text)
+  more = [("H-F", `{?}`), ("KHR-PB", `{:}{-|}`), ("TP-B", "FBI"), ("*US", "U.S."), ("EU", "I")]
+  suggested(pressed, text, more)
 }
 
 test "a speaker gets one entry, for just their chords, whatever is said around them" (
@@ -193,15 +171,13 @@ test "the Q. or A. that starts a speech gets its full stop, and nothing around i
   opening = each(Opening.all)
   pressed = "SAT {chords_before} TKPWHR {opening.pressed} STOP {chords_before} TKPWHR KWRE"
   text = "sat{before} {letter}. {opening.text} stop{before} {letter}. Yes"
-  expect suggested(pressed, text) == ["TKPWHR={letter}\{.} +2 -0"]
+  expect scored(pressed, text) == ["TKPWHR={letter}\{.} +2 -0"]
 }
 
 test "a letter's full stop stays out if it has a chord, or ends a sentence" {
-  expect suggested("TKPWHR TP-PL KWRE TP-PL TKPWHR TP-PL SAT", "A. Yes. A. Sat")
-    == ["TKPWHR=A +2 -0"]
-  expect suggested("SAT TKPWHR 12 STOP TKPWHR 34", "sat A. 12 stop A. 34") == ["TKPWHR=A +2 -0"]
-  expect suggested("SAT TKPWHR KWRE STOP TKPWHR THR", "sat A. Yes stop A. There")
-    == ["TKPWHR=A +2 -0"]
+  expect scored("TKPWHR TP-PL KWRE TP-PL TKPWHR TP-PL SAT", "A. Yes. A. Sat") == ["TKPWHR=A +2 -0"]
+  expect scored("SAT TKPWHR 12 STOP TKPWHR 34", "sat A. 12 stop A. 34") == ["TKPWHR=A +2 -0"]
+  expect scored("SAT TKPWHR KWRE STOP TKPWHR THR", "sat A. Yes stop A. There") == ["TKPWHR=A +2 -0"]
 }
 
 test "no chord of a speaker's is left out for the punctuation that was added before the name" {
@@ -218,7 +194,7 @@ test "a full stop that was changed isn't taken for the one in a speaker's name" 
 }
 
 test "a speaker's chord is told apart from an untranslated word beside it" {
-  expect suggested(
+  expect scored(
     "TKPWHR HRAOE SAT TP-PL HRAOE TKPWHR KWRE",
     "THE COURT: Lee sat. Lee THE COURT: Yes",
   ) == [`TKPWHR=THE COURT:{-|} +2 -0`]
@@ -228,13 +204,13 @@ test "a speaker's entry replaces a half-written one, and takes in a title that h
   pressed = "PHR SKWROEPBS KWRE TP-PL PHR SKWROEPBS SAT"
   personal = samples.one_file(`{"PHR": "MR.", "KWRE": "yes", "SAT": "sat", "TP-PL": "{.}"}`)
   text = "MR. JONES: Yes. MR. JONES: Sat"
-  expect entries_in(pressed, personal, text) == [`PHR/SKWROEPBS=MR. JONES:{-|}`]
   halved = personal.with_entry(chords.parse_file("PHR SKWROEPBS"), "MR. JONES")
-  expect entries_in(pressed, halved, text) == [`PHR/SKWROEPBS=MR. JONES:{-|}`]
+  found = Analysis(chords.parse_file(pressed), each(personal, halved), text)
+  expect samples.suggested_for(found) == [`PHR/SKWROEPBS=MR. JONES:{-|}`]
 }
 
 test "a name that's also used in a sentence still gets its colon, if that leaves fewer errors" {
-  expect suggested(
+  expect scored(
     "TKPWHR SAT TP-PL TKPWHR KWRE TP-PL TKPWHR STOP TP-PL TKPWHR THR",
     "THE COURT sat. THE COURT: Yes. THE COURT: Stop. THE COURT: There",
   ) == [`TKPWHR=THE COURT:{-|} +3 -1`]  // The first "sat" gets a capital.
@@ -267,10 +243,10 @@ fn expect_fewest_errors(label: Label, others: [Speech], is_first: Bool) {
   speeches = [Speech.right] + others + [Speech.number]
   pressed = speeches.map(one => "{label.pressed} {one.pressed} TP-PL").join(" ")
   text = speeches.map(one => "{label.text} {one.text}.").join("\n")
-  found = Analysis(
-    chords.parse_file(if is_first { pressed } else { "OEPB TP-PL {pressed}" }),
-    samples.personal().with_entry(chords.parse_file("KHR-PB"), `{:}{-|}`),
+  found = samples.analyze(
+    if is_first { pressed } else { "OEPB TP-PL {pressed}" },
     if is_first { text } else { "Own.\n{text}" },
+    [("KHR-PB", `{:}{-|}`)],
   )
 
   // Where "THE COURT: McDonald" keeps having three undefined chords, the second may be "COURT:".
@@ -327,21 +303,21 @@ test "a speaker's entry is kept when a longer phrase helps too" {
 test "a mark that often follows a speaker's chord keeps its own entry" {
   pressed = "-FRPBLGT P-RPB STOP P-RPBT OEPB TP-PL -FRPBLGT P-RPB KAT P-RPBT SEUR TP-PL"
     + " SAT P-RPB KAT P-RPBT TO"
-  expect suggested(pressed, "A. (Stop) own. A. (Cat) sir. Sat (cat) to").has(`P-RPB={~|(^} +3 -0`)
+  expect scored(pressed, "A. (Stop) own. A. (Cat) sir. Sat (cat) to").has(`P-RPB={~|(^} +3 -0`)
 }
 
 test "an answer's entry isn't crowded out by a phrase that has the letter without its stop" {
   pressed = "OEPB TP-PL TKPWHR KWRE TP-PL TKPWHR SAT TP-PL TKPWHR PH*BG TKOPBL SAT"
-  expect suggested(pressed, "Own. A. Yes. A. He sat. A. McDonald sat") == [`TKPWHR=A{.} +3 -1`]
+  expect scored(pressed, "Own. A. Yes. A. He sat. A. McDonald sat") == [`TKPWHR=A{.} +3 -1`]
 }
 
 test "words that aren't all in capitals don't get their colon" {
-  expect suggested("TKPWHR KWRE TP-PL TKPWHR SAT", "Mr. Jones: yes. Mr. Jones: sat")
+  expect scored("TKPWHR KWRE TP-PL TKPWHR SAT", "Mr. Jones: yes. Mr. Jones: sat")
     == ["TKPWHR=Mr. Jones +2 -0"]
 }
 
 test "an entry that starts with a full stop gives no capital to a word that has none" {
-  expect suggested("SAT TP-PL KAT STOP TP-PL KAT", "sat. cat's paw stop. cat's paw")
+  expect scored("SAT TP-PL KAT STOP TP-PL KAT", "sat. cat's paw stop. cat's paw")
     == [`TP-PL/KAT={.}{}cat's paw +2 -0`]
 }
 
@@ -538,22 +514,16 @@ test "whatever the mistakes, no entry takes a line break away, alone or with the
 test "an entry isn't suggested if it takes a chord from another that starts a line" {
   pressed = "TPH TO SAT TPH TO KWRE TPH TO STOP TPH TO OEPB"
   text = "into sat into yes into stop into own"
-  usual = samples.personal()
-  expect entries_in(pressed, usual, text) == ["TPH/TO=into"]
-
-  personal = usual.with_entry(chords.parse_file("TO OEPB"), "to\{#Return}own")
-  expect entries_in(pressed, personal, text).is_empty()
+  expect suggested(pressed, text) == ["TPH/TO=into"]
+  expect suggested(pressed, text, [("TO/OEPB", `to{#Return}own`)]).is_empty()
 }
 
 test "nor is the second of two that only do so together" {
   // TPH/TO would stop TO/WAUL from being used, but only once KOE/TPH no longer takes its TPH.
-  personal = samples.personal()
-    .with_entry(chords.parse_file("KOE TPH"), "coin")
-    .with_entry(chords.parse_file("TO WAUL"), "to\{#Return}wall")
   pressed =
     "TPH TO SAT TPH TO KWRE TPH TO STOP SKEU KOE 1 SKEU KOE 2 SKEU KOE 3 SKEU KOE TPH TO WAUL"
   text = "into sat into yes into stop Lee 1 Lee 2 Lee 3 ski coin to wall"
-  found = Analysis(chords.parse_file(pressed), personal, text)
+  found = samples.analyze(pressed, text, [("KOE/TPH", "coin"), ("TO/WAUL", `to{#Return}wall`)])
   trials = [("TPH TO", "into"), ("SKEU KOE", "Lee")].map(((outline, definition)) => {
     trial.run(trial.NewEntry { outline: chords.parse_file(outline), definition }, found)
   })
@@ -573,15 +543,10 @@ table OldSpeaker | markup: Str {
 }
 
 // Returns the entries that have the speaker's chord, which starts each of these speeches.
-fn entries_with_speaker(label: Label, speeches: [Speech], old_entry: Text?) -> List<Text> {
-  var personal = samples.personal()
-  if old_entry is some(definition) {
-    personal = personal.with_entry(chords.parse_file("STPHAOFRPB"), definition)
-  }
-
+fn entries_with_speaker(label: Label, speeches: [Speech], more: [(Str, Str)] = []) -> List<Text> {
   pressed = speeches.map(one => "{label.pressed} {one.pressed} TP-PL").join(" ")
   text = speeches.map(one => "{label.text} {one.text}.").join("\n")
-  entries_in(pressed, personal, text).filter(entry => entry.contains("STPHAOFRPB"))
+  suggested(pressed, text, more).filter(entry => entry.contains("STPHAOFRPB"))
 }
 
 fn expect_speaker_mended(label: Label, old_speaker: OldSpeaker, speeches: [Speech], line: Str) {
@@ -589,11 +554,11 @@ fn expect_speaker_mended(label: Label, old_speaker: OldSpeaker, speeches: [Speec
   if is_right or label is :own_colon { return }
 
   wanted = "STPHAOFRPB={label.definition}"
-  entries = entries_with_speaker(label, speeches, "{line}{old_speaker.markup}")
+  entries = entries_with_speaker(label, speeches, [("STPHAOFRPB", "{line}{old_speaker.markup}")])
   expect entries.all(entry => entry == wanted.replace("=", "={line}"))
   if speeches.count(one => one is :right | :number | :slipped) >= 2
       and speeches.count(one => one is :missed_first) == 0 {
-    expect entries.size == 1 and entries_with_speaker(label, speeches, none).has(wanted)
+    expect entries.size == 1 and entries_with_speaker(label, speeches).has(wanted)
   }
 }
 
@@ -619,15 +584,15 @@ test "a wrong speaker keeps the rest of the entry, and its capital if the name i
     (`MR. SMITH:{-|}`, " MR. McDONALD:", `MR. McDONALD:{-|}`),
     (`SMITH:{-|}`, " MR. SMITH:", `MR. SMITH:{-|}`),
   )
-  personal = samples.personal().with_entry(chords.parse_file("STPHAO"), old_entry)
-  expect entries_in("SAT STPHAO KWRE OEPB STPHAO KWRE", personal, "sat{label} Yes own{label} Yes")
+  text = "sat{label} Yes own{label} Yes"
+  expect suggested("SAT STPHAO KWRE OEPB STPHAO KWRE", text, [("STPHAO", old_entry)])
     == ["STPHAO={wanted}"]
 }
 
 test "a wrong speaker takes in no first word where the stop before is matched with the label's" {
   pressed = "STPHAO KWRE TP-PL STPHAO 1 TP-PL STPHAO 2 STOP TP-PL STPHAO SAT TP-PL STPHAO SAT"
-  personal = samples.personal().with_entry(chords.parse_file("STPHAO"), `MR. SMITH:{-|}`)
-  entries = entries_in(pressed, personal, "A. Yes.\nA. 1.\nA. 2 stop?\nA. He sat?\nA. He sat")
+  text = "A. Yes.\nA. 1.\nA. 2 stop?\nA. He sat?\nA. He sat"
+  entries = suggested(pressed, text, [("STPHAO", `MR. SMITH:{-|}`)])
   expect entries.filter(entry => entry.contains("STPHAO")) == [`STPHAO=A{.}`]
 }
 
