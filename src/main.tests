@@ -4,12 +4,30 @@ import ./comparison
 import ./samples
 import ./session
 
-fn with_session(pressed: Str, text: Str, scene: fn()) {
+// For a test that changes the files, or runs several commands. They're named as in `arguments`, and
+// the dictionary is the sample one.
+pub fn with_files(pressed: Str, text: Str, scene: fn()) {
   files: [(Str, [u8])] = [("chords", pressed), ("dictionary", samples.entries), ("text", text)]
   scenarios.run(main, autostart: false, files: files, scene)
 }
 
-const arguments = "chords dictionary text"
+pub const arguments = "chords dictionary text"
+
+// Runs the tool once on a stack of dictionaries, each of which is a name and its contents.
+pub fn run_session(
+  pressed: Str,
+  stack: [(Str, [u8])],
+  text: Str,
+  option: Str = "",
+) -> CommandResult {
+  var result = CommandResult {}
+  with_files(pressed, text, () => {
+    for (name, contents) in stack { write_file(name, contents) }
+    result = run_command("{option} chords {stack.map(file => file.0).join(" ")} text")
+  })
+
+  result
+}
 
 test "each kind of correction is shown" with scenarios {
   pressed = "-T KAPT SAT TO * TPH TO THR KAT SAT * HROG TP-PL KOE WAUL SKEU SAT TO KWRE SEUR"
@@ -43,9 +61,9 @@ test "each kind of correction is shown" with scenarios {
     No entries to suggest.
 
     """
-  with_session(pressed, "The cat sat into their cat log. Kowalski sat yes, Sir", () => {
-    expect run_command(arguments) == CommandResult { stdout: expected }
-  })
+  text = "The cat sat into their cat log. Kowalski sat yes, Sir"
+  expect run_session(pressed, [("main", samples.entries)], text)
+    == CommandResult { stdout: expected }
 }
 
 test "a suggestion shows what it fixes and damages, and where the old entry was right"
@@ -82,9 +100,8 @@ test "a suggestion shows what it fixes and damages, and where the old entry was 
     With all of them, errors go from 6 to 1.
 
     """
-  with_session(pressed, text, () => {
-    expect run_command(arguments).stdout.cut_text("Suggested entries\n\n").1 == expected
-  })
+  output = run_session(pressed, [("main", samples.entries)], text).stdout
+  expect output.cut_text("Suggested entries\n\n").1 == expected
 }
 
 test "however many passages an old entry had right, all are shown" with scenarios {
@@ -94,7 +111,7 @@ test "however many passages an old entry had right, all are shown" with scenario
   )
   pressed = neighbors.map(number => "THR {number}").join(" ")
   text = List.filled_by(42, at => "{if at < 20 { "there" } else { "their" }} {neighbors[at]}")
-  with_session(pressed, text.join(" "), () => {
+  with_files(pressed, text.join(" "), () => {
     output = run_command(arguments).stdout
     right = output.cut_text("was right in 20 passages:\n").1 else panic("no replacement")
     for at, line in right.lines()[..20] { expect line.starts_with("     chord {2 * at + 1}: ") }
@@ -102,18 +119,11 @@ test "however many passages an old entry had right, all are shown" with scenario
   })
 }
 
-fn expect_report(pressed: Str, entries: Str, text: Str, expected: Str) {
-  with_session(pressed, text, () => {
-    write_file("dictionary", entries)
-    expect run_command(arguments) == CommandResult { stdout: expected }
-  })
-}
-
 test "an untranslated chord with an asterisk or the number bar is one error" with scenarios {
   pressed = "KA*R SAT TP-PL HE WAS #KRUB TP-PL"
   entries = `{"HE": "he", "SAT": "sat", "WAS": "was", "TP-PL": "{.}"}`
   text = "Carr sat. He was tired.\n"
-  expect_report(pressed, entries, text, """
+  stdout = """
     No.  Chords  Translation  Final text  Correction
     1    KA*R    KA*R         Carr        missing entry
     2    SAT     sat          sat
@@ -129,7 +139,8 @@ test "an untranslated chord with an asterisk or the number bar is one error" wit
 
     No entries to suggest.
 
-    """)
+    """
+  expect run_session(pressed, [("main.json", entries)], text) == CommandResult { stdout }
 }
 
 test "an entry keeps the capitals of an abbreviation" with scenarios {
@@ -137,7 +148,7 @@ test "an entry keeps the capitals of an abbreviation" with scenarios {
   entries =
     `{"WAS": "was", "THR": "there", "TP-PL": "{.}", "HE": "he", "SAT": "sat", ` + `"AEUDZ": "aids"}`
   text = "AIDS was there. He sat. AIDS was.\n"
-  expect_report(pressed, entries, text, """
+  stdout = """
     No.  Chords  Translation  Final text  Correction
     1    A*EUDZ  A*EUDZ       AIDS        finger slip: meant AEUDZ
     2    WAS     was          was
@@ -162,7 +173,8 @@ test "an entry keeps the capitals of an abbreviation" with scenarios {
          chord 1: [AIDS] was there. He  ("A*EUDZ" becomes "AIDS")
          chord 8: . He sat. [AIDS] was.  ("A*EUDZ" becomes "AIDS")
 
-    """)
+    """
+  expect run_session(pressed, [("main.json", entries)], text) == CommandResult { stdout }
 }
 
 test "an entry keeps the capital of the A. that starts an answer" with scenarios {
@@ -171,7 +183,7 @@ test "an entry keeps the capital of the A. that starts an answer" with scenarios
     + `"SAOE": "see", "H-F": "{?}", "KWRE": "yes", "TP-PL": "{.}", "WAS": "was", `
     + `"HE": "he", "AEU": "a"}`
   text = "Q. Did you see?\nA. Yes.\nQ. Was he?\nA. He was.\n"
-  expect_report(pressed, entries, text, """
+  stdout = """
     No.  Chords    Translation  Final text  Correction
     1    STKPWHR   Q.           Q.
     2    TKEUD     Did          Did
@@ -203,7 +215,8 @@ test "an entry keeps the capital of the A. that starts an answer" with scenarios
          chord 6: Did you see? [A. Yes]. Q. Was  ("-FRPBLGT yes" becomes "A. Yes")
          chord 13: . Was he? [A. He] was.  ("-FRPBLGT he" becomes "A. He")
 
-    """)
+    """
+  expect run_session(pressed, [("main.json", entries)], text) == CommandResult { stdout }
 }
 
 test "an entry drops the capital of an A that starts a sentence" with scenarios {
@@ -211,7 +224,7 @@ test "an entry drops the capital of an A that starts a sentence" with scenarios 
   entries = `{"AEU": "a", "KAR": "car", "SAT": "sat", "TP-PL": "{.}", "HRAUR": "lawyer", `
     + `"WAS": "was", "THR": "there"}`
   text = "A car sat. A lawyer was there.\n"
-  expect_report(pressed, entries, text, """
+  stdout = """
     No.  Chords  Translation  Final text  Correction
     1    AEUF    AEUF         A           finger slip: meant AEU
     2    KAR     car          car
@@ -235,14 +248,15 @@ test "an entry drops the capital of an A that starts a sentence" with scenarios 
          chord 1: [A] car sat. A  ("AEUF" becomes "A")
          chord 5: A car sat. [A] lawyer was there.  ("AEUF" becomes "A")
 
-    """)
+    """
+  expect run_session(pressed, [("main.json", entries)], text) == CommandResult { stdout }
 }
 
 test "a speaker's entry has the colon, and the capital after it" with scenarios {
   pressed = "STPHAO HE SAT TP-PL STPHAO U SAT TP-PL"
   entries = `{"HE": "he", "SAT": "sat", "U": "you", "TP-PL": "{.}", "-T": "the"}`
   text = "THE COURT: He sat.\nTHE COURT: You sat.\n"
-  expect_report(pressed, entries, text, """
+  stdout = """
     No.  Chords  Translation  Final text  Correction
     1    STPHAO  STPHAO       THE COURT   missing entry
                               :           dropped
@@ -269,7 +283,8 @@ test "a speaker's entry has the colon, and the capital after it" with scenarios 
          chord 1: [THE COURT: He] sat. THE COURT  ("STPHAO he" becomes "THE COURT: He")
          chord 5: : He sat. [THE COURT: You] sat.  ("STPHAO you" becomes "THE COURT: You")
 
-    """)
+    """
+  expect run_session(pressed, [("main.json", entries)], text) == CommandResult { stdout }
 }
 
 test "a speaker's entry leaves out the question mark before it" with scenarios {
@@ -277,7 +292,7 @@ test "a speaker's entry leaves out the question mark before it" with scenarios {
   entries = `{"STKPWHR": "{^\n^}Q{.}", "TKEUD": "did", "U": "you", "SAOE": "see", "H-F": "{?}", `
     + `"KWRE": "yes", "TP-PL": "{.}", "WAS": "was", "HE": "he", "-T": "the"}`
   text = "Q. Did you see?\nTHE WITNESS: Yes.\nQ. Was he?\nTHE WITNESS: He was.\n"
-  expect_report(pressed, entries, text, """
+  stdout = """
     No.  Chords   Translation  Final text   Correction
     1    STKPWHR  Q.           Q.
     2    TKEUD    Did          Did
@@ -312,14 +327,15 @@ test "a speaker's entry leaves out the question mark before it" with scenarios {
          chord 6: Did you see? [THE WITNESS: Yes]. Q. Was  ("SKWRAO yes" becomes "THE WITNESS: Yes")
          chord 13: . Was he? [THE WITNESS: He] was.  ("SKWRAO he" becomes "THE WITNESS: He")
 
-    """)
+    """
+  expect run_session(pressed, [("main.json", entries)], text) == CommandResult { stdout }
 }
 
 test "a speaker's name may have a full stop" with scenarios {
   pressed = "SKWROEPBS HE SAT TP-PL SKWROEPBS U SAT TP-PL"
   entries = `{"HE": "he", "SAT": "sat", "U": "you", "TP-PL": "{.}"}`
   text = "MR. JONES: He sat.\nMR. JONES: You sat.\n"
-  expect_report(pressed, entries, text, """
+  stdout = """
     No.  Chords     Translation  Final text  Correction
     1    SKWROEPBS  SKWROEPBS    MR. JONES   missing entry
                                  :           dropped
@@ -346,14 +362,15 @@ test "a speaker's name may have a full stop" with scenarios {
          chord 1: [MR. JONES: He] sat. MR.  ("SKWROEPBS he" becomes "MR. JONES: He")
          chord 5: : He sat. [MR. JONES: You] sat.  ("SKWROEPBS you" becomes "MR. JONES: You")
 
-    """)
+    """
+  expect run_session(pressed, [("main.json", entries)], text) == CommandResult { stdout }
 }
 
 test "a comma that was added after a name stays out of its entry" with scenarios {
   pressed = "SKWROEPBS HE SAT TP-PL SKWROEPBS U SAT TP-PL"
   entries = `{"HE": "he", "SAT": "sat", "U": "you", "TP-PL": "{.}"}`
   text = "Jones, he sat. Jones, you sat.\n"
-  expect_report(pressed, entries, text, """
+  stdout = """
     No.  Chords     Translation  Final text  Correction
     1    SKWROEPBS  SKWROEPBS    Jones       missing entry
                                  ,           dropped
@@ -379,14 +396,15 @@ test "a comma that was added after a name stays out of its entry" with scenarios
          chord 1: [Jones], he sat.  ("SKWROEPBS" becomes "Jones")
          chord 5: , he sat. [Jones], you sat.  ("SKWROEPBS" becomes "Jones")
 
-    """)
+    """
+  expect run_session(pressed, [("main.json", entries)], text) == CommandResult { stdout }
 }
 
 test "a word processor's dashes are the same as two hyphens" with scenarios {
   pressed = "HE SAT TKARB HE SAU TKARB SHE WAS TKARB"
   entries = `{"HE": "he", "SHE": "she", "SAT": "sat", "SAU": "saw", "WAS": "was", "TKARB": "--"}`
   text = "He sat—he saw – she was --\n"
-  expect_report(pressed, entries, text, """
+  stdout = """
     No.  Chords  Translation  Final text  Correction
     1    HE      He           He
     2    SAT     sat          sat
@@ -403,7 +421,8 @@ test "a word processor's dashes are the same as two hyphens" with scenarios {
 
     No entries to suggest.
 
-    """)
+    """
+  expect run_session(pressed, [("main.json", entries)], text) == CommandResult { stdout }
 }
 
 test "a word in capitals takes in its prefix and its suffix" with scenarios {
@@ -412,7 +431,7 @@ test "a word in capitals takes in its prefix and its suffix" with scenarios {
     + `"WAS": "was", "STOP": "stop", "-G": "{^ing}", "THR": "there", "RE": "{re^}", `
     + `"WRAOEUT": "write", "T": "it", "TP-PL": "{.}"}`
   text = "CARS sat. He was STOPPING there. REWRITE it.\n"
-  expect_report(pressed, entries, text, """
+  stdout = """
     No.  Chords            Translation  Final text  Correction
     1    KPA*L KAR -S      CARS         CARS
     4    SAT               sat          sat
@@ -431,7 +450,8 @@ test "a word in capitals takes in its prefix and its suffix" with scenarios {
 
     No entries to suggest.
 
-    """)
+    """
+  expect run_session(pressed, [("main.json", entries)], text) == CommandResult { stdout }
 }
 
 test "an answer's chord gets its full stop, though an answer's first word was missed"
@@ -439,7 +459,7 @@ test "an answer's chord gets its full stop, though an answer's first word was mi
   pressed = "-FRPBLGT KWRE TP-PL -FRPBLGT SAT TP-PL -FRPBLGT PH*BG TKOPBL SAT TP-PL"
   entries = `{"KWRE": "yes", "HE": "he", "SAT": "sat", "TP-PL": "{.}"}`
   text = "A. Yes.\nA. He sat.\nA. McDonald sat.\n"
-  expect_report(pressed, entries, text, """
+  stdout = """
     No.  Chords    Translation  Final text  Correction
     1    -FRPBLGT  -FRPBLGT     A           missing entry
                                 .           dropped
@@ -471,7 +491,8 @@ test "an answer's chord gets its full stop, though an answer's first word was mi
        Damages:
          chord 4: A. Yes. [A. He sat]. A. McDonald  ("-FRPBLGT sat" becomes "A. Sat")
 
-    """)
+    """
+  expect run_session(pressed, [("main.json", entries)], text) == CommandResult { stdout }
 }
 
 test "raw steno with a suffix is one error once its chord has an entry" with scenarios {
@@ -479,7 +500,7 @@ test "raw steno with a suffix is one error once its chord has an entry" with sce
   entries = `{"SAT": "sat", "HE": "he", "WAS": "was", "TKEUD": "did", "THR": "there", `
     + `"SAU": "saw", "-S": "{^s}", "H-F": "{?}", "TP-PL": "{.}"}`
   text = "Carr sat. He was Carr. Did Carr? Was Carr there? He saw KA*Rs.\n"
-  expect_report(pressed, entries, text, """
+  stdout = """
     No.  Chords   Translation  Final text  Correction
     1    KA*R     KA*R         Carr        missing entry
     2    SAT      sat          sat
@@ -516,7 +537,8 @@ test "raw steno with a suffix is one error once its chord has an entry" with sce
        Damages:
          chord 17: there? He saw [KA*Rs].  ("KA*Rs" becomes "Carrs")
 
-    """)
+    """
+  expect run_session(pressed, [("main.json", entries)], text) == CommandResult { stdout }
 }
 
 test "a decimal point and a dollar sign get their joins" with scenarios {
@@ -525,7 +547,7 @@ test "a decimal point and a dollar sign get their joins" with scenarios {
   entries = `{"HE": "he", "SHE": "she", "TKROEF": "drove", "PHAOEULS": "miles", "PAEUD": "paid", `
     + `"TPHOT": "not", "KW-BG": "{,}", "TP-PL": "{.}"}`
   text = "He drove 1.5 miles. She paid $2.25, not $3.\n"
-  expect_report(pressed, entries, text, """
+  stdout = """
     No.  Chords    Translation  Final text  Correction
     1    HE        He           He
     2    TKROEF    drove        drove
@@ -566,7 +588,8 @@ test "a decimal point and a dollar sign get their joins" with scenarios {
 
     With all of them, errors go from 4 to 0.
 
-    """)
+    """
+  expect run_session(pressed, [("main.json", entries)], text) == CommandResult { stdout }
 }
 
 test "a percent sign joins what's before it, and a number sign's join stands by itself"
@@ -575,7 +598,7 @@ test "a percent sign joins what's before it, and a number sign's join stands by 
   entries = `{"HE": "he", "SHE": "she", "PAEUD": "paid", "SAU": "saw", "TPHOT": "not", `
     + `"OR": "or", "KW-BG": "{,}", "TP-PL": "{.}"}`
   text = "He paid 5%. She saw 2%, not #3 or #4.\n"
-  expect_report(pressed, entries, text, """
+  stdout = """
     No.  Chords  Translation  Final text  Correction
     1    HE      He           He
     2    PAEUD   paid         paid
@@ -615,7 +638,8 @@ test "a percent sign joins what's before it, and a number sign's join stands by 
 
     With all of them, errors go from 4 to 0.
 
-    """)
+    """
+  expect run_session(pressed, [("main.json", entries)], text) == CommandResult { stdout }
 }
 
 test "quotes that have a join pass a capital on" with scenarios {
@@ -623,7 +647,7 @@ test "quotes that have a join pass a capital on" with scenarios {
   entries = `{"HE": "he", "SHE": "she", "SED": "said", "STOP": "stop", "SAT": "sat", `
     + `"TPHO": "no", "KW-BG": "{,}", "TP-PL": "{.}"}`
   text = "He said \"stop.\" She sat. \"No,\" he said.\n"
-  expect_report(pressed, entries, text, """
+  stdout = """
     No.  Chords  Translation  Final text  Correction
     1    HE      He           He
     2    SED     said         said
@@ -663,7 +687,8 @@ test "quotes that have a join pass a capital on" with scenarios {
 
     With all of them, errors go from 6 to 0.
 
-    """)
+    """
+  expect run_session(pressed, [("main.json", entries)], text) == CommandResult { stdout }
 }
 
 test "one chord for both quotes gets no join" with scenarios {
@@ -671,7 +696,7 @@ test "one chord for both quotes gets no join" with scenarios {
   entries = `{"HE": "he", "SHE": "she", "SED": "said", "SAU": "saw", "TPHO": "no", `
     + `"STOP": "stop", "THR": "there", "APBD": "and", "SAT": "sat", "TP-PL": "{.}"}`
   text = "He said \"no\" there. She saw \"stop\" and sat.\n"
-  expect_report(pressed, entries, text, """
+  stdout = """
     No.  Chords  Translation  Final text  Correction
     1    HE      He           He
     2    SED     said         said
@@ -703,7 +728,8 @@ test "one chord for both quotes gets no join" with scenarios {
          chord 10: there. She saw ["]stop" and sat  ("KW-GS" becomes "\\"")
          and 1 more
 
-    """)
+    """
+  expect run_session(pressed, [("main.json", entries)], text) == CommandResult { stdout }
 }
 
 // Where suggestions are pasted: into the sample dictionary, or into a file on top of it.
@@ -742,7 +768,7 @@ fn errors_with_saved(entries: [Text], first: FirstFile) -> Int {
 }
 
 fn expect_promises_kept(pressed: Str, text: Str, first: FirstFile = :only) {
-  with_session(pressed, text, () => {
+  with_files(pressed, text, () => {
     output = report_with([], first)
     before = errors_with([], first)
     var entries = List<Text>()
@@ -830,7 +856,7 @@ test "in RTF/CRE, a quote isn't promised the capital that it can't pass on" with
   pressed = "KAT TP-PL OEP HROG THR TP-PL OEP STOP"
   text = `cat. "Log there. "Stop`
   expect_promises_kept(pressed, text, :rtf_job)
-  with_session(pressed, text, () => {
+  with_files(pressed, text, () => {
     expect report_with([], :json_job).contains("damages 0. Errors go from 4 to 0.")
     expect report_with([], :rtf_job).contains("damages 0. Errors go from 4 to 2.")
   })
@@ -841,7 +867,7 @@ fn refusal(exit_code: Int, message: Str) -> CommandResult {
 }
 
 test "bad input is refused, with its file's name" with scenarios {
-  with_session("KAT\nKAT cat", "cat", () => {
+  with_files("KAT\nKAT cat", "cat", () => {
     expect run_command(arguments) == refusal(1, "chords: line 2: cat isn't a steno chord")
     write_file("chords", "\u{feff}KAT")
     expect run_command("chords dictionary none") == refusal(2, "none: no such file or folder")
@@ -858,7 +884,7 @@ test "bad input is refused, with its file's name" with scenarios {
 }
 
 test "entries that can't be followed get a warning" with scenarios {
-  with_session("KAT S S", "cat", () => {
+  with_files("KAT S S", "cat", () => {
     write_file("dictionary", `{"KAT": "cat", "dog": "dog", "S": "{MODE:CAPS}", "T": "{*?}"}`)
     result = run_command(arguments)
     expect result.exit_code == 0
@@ -871,7 +897,7 @@ test "entries that can't be followed get a warning" with scenarios {
 }
 
 test "a reader that goes away ends the tool with 141" with scenarios {
-  with_session("KAT", "cat", () => {
+  with_files("KAT", "cat", () => {
     process = start_command(arguments)
     process.close_output()
     expect process.wait_for_exit(1m) == 141
@@ -919,28 +945,13 @@ test "odd entries and texts get a report, with nothing in it that a terminal wou
   expect not report.whole(found, suggestions.advise(found)).contains("\u{1b}")
 }
 
-// Runs the tool on a stack of dictionaries, each of which is a name and its contents.
-fn run_stack(pressed: Str, stack: [(Str, [u8])], text: Str, option: Str = "") -> CommandResult {
-  var result = CommandResult {}
-  with_session(pressed, text, () => {
-    for (name, contents) in stack { write_file(name, contents) }
-    result = run_command("{option} chords {stack.map(file => file.0).join(" ")} text")
-  })
-
-  result
-}
-
-fn expect_stack_report(pressed: Str, stack: [(Str, [u8])], text: Str, expected: Str) {
-  expect run_stack(pressed, stack, text) == CommandResult { stdout: expected }
-}
-
 test "a job's entries hide the main ones, but the longest outline still wins" with scenarios {
   pressed = `KAR SAU -T KAR PET APBD -T PW-FP TP-PL HE SAU -T KOFRT TP-PL`
   job = `{"KAR": "Carr", "PW-FP": "boss", "KORT": "Cort"}`
   usual = `{"HE": "he", "SAU": "saw", "KAR": "car", "KAR/PET": "carpet", "-T": "the", "PW-FP": `
     + `"=undo", "KORT": "court", "TP-PL": "{.}", "APBD": "and"}`
   text = `Carr saw the carpet and the boss. He saw the court.`
-  expect_stack_report(pressed, [("job.json", job), ("main.json", usual)], text, """
+  stdout = """
     No.  Chords   Translation  Final text  Correction
     1    KAR      Carr         Carr
     2    SAU      saw          saw
@@ -962,12 +973,15 @@ test "a job's entries hide the main ones, but the longest outline still wins" wi
 
     No entries to suggest.
 
-    """)
+    """
+  expect run_session(pressed, [("job.json", job), ("main.json", usual)], text)
+    == CommandResult { stdout }
 }
 
 test "with several dictionaries, an old entry's file is named" with scenarios {
   (job, name) = each((`{}`, "main"), (`{"THR": "there"}`, "job"))
-  output = run_stack("THR THR", [("job", job), ("main", `{"THR": "there"}`)], "their their").stdout
+  output =
+    run_session("THR THR", [("job", job), ("main", `{"THR": "there"}`)], "their their").stdout
   expect output.contains(`1. Replace "THR": "their"`)
   expect output.contains("The old entry, \"there\" in {name}, was never right in this session.")
 }
@@ -976,7 +990,7 @@ test "with several dictionaries, warnings name the file, and hidden entries get 
     with scenarios {
   job = `{"KAT": "cat", "dog": "dog", "S": "{MODE:CAPS}"}`
   usual = `{"KAT": "cat{*?}", "ox": "ox", "elk": "elk", "S": "is", "T": "{*?}"}`
-  expect run_stack("KAT S T", [("jöb", job), ("main", usual)], "cat").stderr == """
+  expect run_session("KAT S T", [("jöb", job), ("main", usual)], "cat").stderr == """
     stenodiff: warning: skipped entries that aren't steno: 1, such as dog in jöb
     stenodiff: warning: skipped entries that aren't steno: 2, such as ox in main
     stenodiff: warning: ignored a command in the entry for S in jöb
@@ -986,7 +1000,7 @@ test "with several dictionaries, warnings name the file, and hidden entries get 
 }
 
 test "a stack needs a dictionary, and each of them has to be sound" with scenarios {
-  with_session("KAT", "cat", () => {
+  with_files("KAT", "cat", () => {
     write_file("bad", `{"KAT": 1}`)
     expect run_command("chords text").exit_code == 2
     expect run_command("chords dictionary none text") == refusal(2, "none: no such file or folder")
@@ -1003,39 +1017,36 @@ test "a correction names the earliest file whose hidden entry would have been ri
   usual = `{"HE": "he", "SAU": "saw", "PWEUL": "bill", "-T": "the", "TP-PL": "{.}", "THR": "there",`
     + ` "WAS": "was", "SAT": "sat", "U": "you"}`
   text = `He saw the bill. There he sat. You saw Bill.`
-  expect_stack_report(
-    pressed,
-    [("job.json", job), ("firm.json", firm), ("main.json", usual)],
-    text,
+  stdout = """
+    No.  Chords  Translation  Final text  Correction
+    1    HE      He           He
+    2    SAU     saw          saw
+    3    -T      the          the
+    4    PWEUL   Bill         bill        hidden entry: main.json
+    5    TP-PL   .            .
+    6    THR     Thayer       There       hidden entry: main.json
+    7    HE      he           he
+    8    SAT     sat          sat
+    9    TP-PL   .            .
+    10   U       You          You
+    11   SAU     saw          saw
+    12   PWEUL   Bill         Bill
+    13   TP-PL   .            .
+
+    13 chords (0 erased or erasing), 13 final words
+    2 errors in 2 corrections
+      hidden entry: 2
+
+    No entries to suggest.
+
     """
-      No.  Chords  Translation  Final text  Correction
-      1    HE      He           He
-      2    SAU     saw          saw
-      3    -T      the          the
-      4    PWEUL   Bill         bill        hidden entry: main.json
-      5    TP-PL   .            .
-      6    THR     Thayer       There       hidden entry: main.json
-      7    HE      he           he
-      8    SAT     sat          sat
-      9    TP-PL   .            .
-      10   U       You          You
-      11   SAU     saw          saw
-      12   PWEUL   Bill         Bill
-      13   TP-PL   .            .
-
-      13 chords (0 erased or erasing), 13 final words
-      2 errors in 2 corrections
-        hidden entry: 2
-
-      No entries to suggest.
-
-      """,
-  )
+  expect run_session(pressed, [("job.json", job), ("firm.json", firm), ("main.json", usual)], text)
+    == CommandResult { stdout }
 }
 
 test "hidden entries come first in the summary" with scenarios {
   stack: [(Str, [u8])] = [("job", `{"SAT": "Sath"}`), ("./main", samples.entries)]
-  output = run_stack("KAPT SAT", stack, "cat sat").stdout
+  output = run_session("KAPT SAT", stack, "cat sat").stdout
   expect output.contains("  hidden entry: ./main\n")
   expect output.contains("2 errors in 2 corrections\n  hidden entry: 1\n  finger slip: 1\n")
 }
@@ -1060,7 +1071,7 @@ test "a suggestion is in the first dictionary's format, and names the old entry'
     `{\*\cxs TP-PL}{\cxp. }`,
   ])
   text = `Carr saw their car. He left their home. You found their lawyer. He sat there.`
-  expect_stack_report(pressed, [("job.json", job), ("main.rtf", usual)], text, """
+  stdout = """
     No.  Chords   Translation  Final text  Correction
     1    KA*R     Carr         Carr
     2    SAU      saw          saw
@@ -1103,7 +1114,9 @@ test "a suggestion is in the first dictionary's format, and names the old entry'
          chord 8: car. He left [their] home. You found  (was "there")
          chord 13: home. You found [their] lawyer. He sat  (was "there")
 
-    """)
+    """
+  expect run_session(pressed, [("job.json", job), ("main.rtf", usual)], text)
+    == CommandResult { stdout }
 }
 
 test "a dictionary in RTF/CRE is read, whatever its name" with scenarios {
@@ -1132,7 +1145,7 @@ test "a dictionary in RTF/CRE is read, whatever its name" with scenarios {
     `{\*\cxs APBD}and`,
   ])
   text = `Q. He stopped there, Zoë, and repainted Café ab, Mr. Lee?`
-  expect_stack_report(pressed, [("main.dic", usual)], text, """
+  stdout = """
     No.  Chords          Translation  Final text  Correction
     1    STKPWHR         Q.           Q.
     2    HE              He           He
@@ -1155,7 +1168,8 @@ test "a dictionary in RTF/CRE is read, whatever its name" with scenarios {
 
     No entries to suggest.
 
-    """)
+    """
+  expect run_session(pressed, [("main.dic", usual)], text) == CommandResult { stdout }
 }
 
 test "in RTF/CRE, only an unknown \\cx word that's used and a bad outline get warnings"
@@ -1184,14 +1198,14 @@ test "in RTF/CRE, only an unknown \\cx word that's used and a bad outline get wa
     stenodiff: warning: ignored a command in the entry for SAT
 
     """
-  expect run_stack("HE SAT TP-PL", [("main.rtf", usual)], "He sat.")
+  expect run_session("HE SAT TP-PL", [("main.rtf", usual)], "He sat.")
     == CommandResult { stdout, stderr }
 }
 
 test "RTF/CRE needn't be UTF-8, though JSON must be" with scenarios {
   accented = concat([each("", "\u{feff}"), `{\rtf1{\*\cxs KAF}caf`, [u8(0xe9)], `}`])
-  expect run_stack("KAF", [("main", accented)], "café").stdout.contains("\n0 errors")
-  expect run_stack("KAF", [("main", concat([`{"KAF": "caf`, [u8(0xe9)], `"}`]))], "café")
+  expect run_session("KAF", [("main", accented)], "café").stdout.contains("\n0 errors")
+  expect run_session("KAF", [("main", concat([`{"KAF": "caf`, [u8(0xe9)], `"}`]))], "café")
     == refusal(1, "main: isn't UTF-8 text")
 }
 
@@ -1202,7 +1216,7 @@ test "damaged RTF/CRE is refused, with its file and line" with scenarios {
     ("s\\'at\r\n}", "line 3: malformed escape"),
   )
   usual = samples.rtf_file([`{\*\cxs HE}he`, `{\*\cxs SAT}`]).trim_suffix("\r\n}\r\n") + sat
-  expect run_stack("HE SAT", [("job.json", `{"HE": "he"}`), ("main.rtf", usual)], "He sat")
+  expect run_session("HE SAT", [("job.json", `{"HE": "he"}`), ("main.rtf", usual)], "He sat")
     == refusal(1, "main.rtf: {problem}")
 }
 
@@ -1218,7 +1232,7 @@ test "speakers and accents are suggested in RTF/CRE" with scenarios {
     THE COURT: You sat there. He saw René there.
     A. He was.
     """
-  expect_stack_report(pressed, [("job.rtf", job), ("main.json", usual)], text, """
+  stdout = """
     No.  Chords     Translation  Final text  Correction
     1    STPHAO     STPHAO       THE COURT   missing entry
                                  :           dropped
@@ -1282,7 +1296,9 @@ test "speakers and accents are suggested in RTF/CRE" with scenarios {
 
     With all of them, errors go from 18 to 0.
 
-    """)
+    """
+  expect run_session(pressed, [("job.rtf", job), ("main.json", usual)], text)
+    == CommandResult { stdout }
 }
 
 test "in RTF/CRE, a suggested mark has only its joins" with scenarios {
@@ -1302,7 +1318,7 @@ test "in RTF/CRE, a suggested mark has only its joins" with scenarios {
     `{\*\cxs KHROEZ}\cxds "`,
   ])
   text = `He paid 5% and you paid 3% then. He said "no" and you said "yes" then.`
-  expect_stack_report(pressed, [("main.rtf", usual)], text, """
+  stdout = """
     No.  Chords  Translation  Final text  Correction
     1    HE      He           He
     2    PAEUD   paid         paid
@@ -1349,11 +1365,11 @@ test "in RTF/CRE, a suggested mark has only its joins" with scenarios {
 
     With all of them, errors go from 4 to 0.
 
-    """)
+    """
+  expect run_session(pressed, [("main.rtf", usual)], text) == CommandResult { stdout }
 }
 
 const rtf_header = `{\rtf1\ansi{\*\cxrev100}\cxdict{\*\cxsystem stenodiff}`
-const court_entries = `{"HE": "he", "SAU": "saw", "-T": "the", "KORT": "court", "TP-PL": "{.}"}`
 
 fn as_lines(lines: [Str]) -> Text { "{lines.join("\n")}\n" }
 
@@ -1365,7 +1381,7 @@ test "--entries prints just the suggestions, as a dictionary in JSON" with scena
     + `"APBD": "and"}`
   text = "He saw Mr. Kowalski in the court. He sat in the court and Mr. Kowalski saw the court."
   stdout = as_lines([`{`, `"KOFRT": "court",`, `"KOE/WAUL/SKEU": "Kowalski"`, `}`])
-  expect run_stack(pressed, [("main.json", usual)], text, "--entries") == CommandResult { stdout }
+  expect run_session(pressed, [("main.json", usual)], text, "--entries") == CommandResult { stdout }
 }
 
 test "--entries prints RTF/CRE if the first dictionary is in that" with scenarios {
@@ -1381,13 +1397,13 @@ test "--entries prints RTF/CRE if the first dictionary is in that" with scenario
   ])
   text = "THE COURT: He saw the café.\nTHE COURT: Yes.\nTHE COURT: He sat in the café.\n"
   stdout = as_lines([rtf_header, `{\*\cxs STPHAO}THE COURT:\cxfc`, `{\*\cxs KAF}caf\u233?`, `}`])
-  expect run_stack(pressed, [("main.rtf", usual)], text, "--entries") == CommandResult { stdout }
+  expect run_session(pressed, [("main.rtf", usual)], text, "--entries") == CommandResult { stdout }
 }
 
 test "with nothing to suggest, --entries prints an empty dictionary, wherever it stands"
     with scenarios {
-  with_session("HE SAU -T KOFRT TP-PL", "He saw the court.", () => {
-    write_file("dictionary", court_entries)
+  with_files("HE SAU -T KOFRT TP-PL", "He saw the court.", () => {
+    write_file("dictionary", samples.court_entries)
     expect run_command("--entries {arguments}") == CommandResult { stdout: as_lines([`{`, `}`]) }
 
     write_file("chords", "HE SAU -T KORT TP-PL")
@@ -1405,7 +1421,7 @@ test "--entries keeps the warnings" with scenarios {
     `{\*\cxs TP-PL}{\cxp. }`,
   ])
   stack: [(Str, [u8])] = [("job.json", `{"XYZ": "none"}`), ("main.rtf", usual)]
-  expect run_stack("HE SAU 5 PERS APBD 7 PERS TP-PL", stack, "He saw 5% and 7%.", "--entries")
+  expect run_session("HE SAU 5 PERS APBD 7 PERS TP-PL", stack, "He saw 5% and 7%.", "--entries")
     == CommandResult {
       stdout: as_lines([`{`, `"PERS": "{^%}"`, `}`]),
       stderr: "stenodiff: warning: skipped entries that aren't steno: 1, such as XYZ in job.json\n",
@@ -1413,7 +1429,7 @@ test "--entries keeps the warnings" with scenarios {
 }
 
 test "--entries prints nothing if a file is wrong or can't be read" with scenarios {
-  with_session("HE SAU -T KOFRT TP-PL", "He saw the court.", () => {
+  with_files("HE SAU -T KOFRT TP-PL", "He saw the court.", () => {
     write_file("main.rtf", as_lines([`{\rtf1\ansi`, `{\*\cxs HE}he`, `{\*\cxs SAU saw`, `}`]))
     expect run_command("--entries chords main.rtf text")
       == refusal(1, "main.rtf: line 3: unbalanced braces: a \{ is never closed")
@@ -1446,14 +1462,14 @@ test "--entries shows on standard error where a replaced entry was right, and th
 
     """
   stdout = as_lines([`{`, `"KAPT": "cat",`, `"THR": "their"`, `}`])
-  with_session(pressed, text, () => {
+  with_files(pressed, text, () => {
     expect run_command("--entries {arguments}") == CommandResult { stdout, stderr }
     expect run_command(arguments).stderr == ""
   })
 }
 
 test "the help tells of --entries" with scenarios {
-  with_session("KAT", "cat", () => { expect run_command("--help").stdout.contains("--entries") })
+  with_files("KAT", "cat", () => { expect run_command("--help").stdout.contains("--entries") })
 }
 
 test "a stroke log that has earlier sessions is refused" with scenarios {
@@ -1462,7 +1478,7 @@ test "a stroke log that has earlier sessions is refused" with scenarios {
     `{"HE": "he", "SHE": "she", "SAT": "sat", "HREFT": "left", "TP-PL": "{.}", "THR": "there"}`
   message = "the word count is 2005 for the translation of chords, but 4 for text: "
     + "check that they're the same session"
-  expect run_stack(pressed, [("main.json", usual)], "She left there.\n", each("", "--entries"))
+  expect run_session(pressed, [("main.json", usual)], "She left there.\n", each("", "--entries"))
     == refusal(1, message)
 }
 
@@ -1479,7 +1495,7 @@ test "a session is refused if one side has over twice the words, and over 2,000 
     with scenarios {
   word = each(OneWord.all)
   (drafted, wanted) = each((2001, 0), (3, 2004), (4003, 2001), (2001, 4003))
-  with_session(word.pressed.repeat(drafted), word.text.repeat(wanted), () => {
+  with_files(word.pressed.repeat(drafted), word.text.repeat(wanted), () => {
     result = run_command(arguments)
     expect result.exit_code == 1 and result.stdout == ""
     expect result.stderr.contains(" {drafted} for the translation of chords, but {wanted} for ")
@@ -1489,19 +1505,15 @@ test "a session is refused if one side has over twice the words, and over 2,000 
 test "a session that's just within either limit gets its report" with scenarios {
   set_time_limit(120s)
   (drafted, wanted) = each((2000, 0), (0, 2000), (3, 2003), (2001, 4002))
-  with_session("KAT ".repeat(drafted), "cat ".repeat(wanted), () => {
+  with_files("KAT ".repeat(drafted), "cat ".repeat(wanted), () => {
     expect run_command(arguments).exit_code == 0
   })
 }
 
-const line_entries = `{"HE": "he", "SAT": "sat", "WAS": "was", "HREFT": "left", "WHO": "who", `
-  + `"THR": "there", "KAR": "car", "KORT": "court", "TP-PL": "{.}", "H-F": "{?}", `
-  + `"R-R": "{^~|\n^}", "STKPWHR": "{^\n^}Q{.}", "-FRPBLGTS": "{^\n^}A{.}"}`
-
 test "a chord that only starts a line stays out of the entry for the word after it" with scenarios {
   pressed = "HE SAT TP-PL R-R SKEU HREFT TP-PL R-R SKEU SAT TP-PL"
   text = "He sat.\nKowalski left.\nKowalski sat.\n"
-  expect run_stack(pressed, [("main.json", line_entries)], text, "--entries")
+  expect run_session(pressed, [("main.json", samples.court_entries)], text, "--entries")
     == CommandResult { stdout: as_lines([`{`, `"SKEU": "Kowalski"`, `}`]) }
 }
 
@@ -1513,12 +1525,10 @@ test "an entry that takes in an answer's chord starts its line, in either format
     (`{}`, `{`, `"-FRPBLGTS/THR": "{^\n^}A. Their"`),
     (`{\rtf1}`, rtf_header, `{\*\cxs -FRPBLGTS/THR}\par A. Their`),
   )
-  expect run_stack(pressed, [("job", job), ("main.json", line_entries)], text, "--entries")
+  stack: [(Str, [u8])] = [("job", job), ("main.json", samples.court_entries)]
+  expect run_session(pressed, stack, text, "--entries")
     == CommandResult { stdout: as_lines([first_line, entry, `}`]) }
 }
-
-const speech_entries = `{"HE": "he", "SHE": "she", "SAT": "sat", "HREFT": "left", "EU": "I", `
-  + `"SPH": "Smith", "TP-PL": "{.}"}`
 
 test "a speaker that's left from the last job is replaced, with the old entry's line break"
     with scenarios {
@@ -1530,49 +1540,43 @@ test "a speaker that's left from the last job is replaced, with the old entry's 
   pressed = "STPHAO {first} SAT TP-PL STPHAO {second} HREFT TP-PL"
   job = `{"STPHAO": "_MR. SMITH:{-|}"}`.replace("_", line)
   entry = `"STPHAO": "_MR. JONES:{-|}"`.replace("_", line)
-  result = run_stack(pressed, [("job", job), ("main", speech_entries)], text, "--entries")
+  result = run_session(pressed, [("job", job), ("main", samples.court_entries)], text, "--entries")
   expect result.exit_code == 0 and result.stdout == as_lines([`{`, entry, `}`])
   expect result.stderr.contains("1. Replace {entry}") and result.stderr.contains("MR. SMITH")
   expect result.stderr.contains("It was part of 2 corrections:")
 }
 
-const brief_entries = `{"HE": "he", "SHE": "she", "SAU": "saw", "SAT": "sat", "WAS": "was", `
-  + `"HREFT": "left", "TP-PL": "{.}", "KAR": "car", "KORT": "court", "TPH": "in", "-T": "the", `
-  + `"THR": "there", "KWRE": "yes", "SED": "said", "KW-BG": "{,}"}`
-
 test "a brief that's a key from its first word stands for the whole phrase" with scenarios {
   pressed = "HE SAT TPH-T KAR TP-PL SHE WAS TPH-T KORT TP-PL"
-  expect_report(
-    pressed,
-    brief_entries,
-    "He sat in the car. She was in the court.\n",
+  text = "He sat in the car. She was in the court.\n"
+  stdout = """
+    No.  Chords  Translation  Final text  Correction
+    1    HE      He           He
+    2    SAT     sat          sat
+    3    TPH-T   TPH-T        in the      missing entry
+    4    KAR     car          car
+    5    TP-PL   .            .
+    6    SHE     She          She
+    7    WAS     was          was
+    8    TPH-T   TPH-T        in the      missing entry
+    9    KORT    court        court
+    10   TP-PL   .            .
+
+    10 chords (0 erased or erasing), 12 final words
+    4 errors in 2 corrections
+      missing entry: 2
+
+    Suggested entries
+
+    1. Add "TPH-T": "in the"
+       Fixes 2 places and damages 0. Errors go from 4 to 0.
+       Fixes:
+         chord 3: He sat [in the] car. She was  ("TPH-T" becomes "in the")
+         chord 8: car. She was [in the] court.  ("TPH-T" becomes "in the")
+
     """
-      No.  Chords  Translation  Final text  Correction
-      1    HE      He           He
-      2    SAT     sat          sat
-      3    TPH-T   TPH-T        in the      missing entry
-      4    KAR     car          car
-      5    TP-PL   .            .
-      6    SHE     She          She
-      7    WAS     was          was
-      8    TPH-T   TPH-T        in the      missing entry
-      9    KORT    court        court
-      10   TP-PL   .            .
-
-      10 chords (0 erased or erasing), 12 final words
-      4 errors in 2 corrections
-        missing entry: 2
-
-      Suggested entries
-
-      1. Add "TPH-T": "in the"
-         Fixes 2 places and damages 0. Errors go from 4 to 0.
-         Fixes:
-           chord 3: He sat [in the] car. She was  ("TPH-T" becomes "in the")
-           chord 8: car. She was [in the] court.  ("TPH-T" becomes "in the")
-
-      """,
-  )
+  expect run_session(pressed, [("main.json", samples.court_entries)], text)
+    == CommandResult { stdout }
 }
 
 test "a brief has the marks inside its phrase, but no word that just half of its uses have"
@@ -1581,13 +1585,9 @@ test "a brief has the marks inside its phrase, but no word that just half of its
     + "TP-PL HE WAS TPH KOFRT KW-BG SHE SED TP-PL"
   text = "Yes, sir, he saw the court. She left the court there. Yes, sir. The court sat. "
     + "He was in court, she said.\n"
-  expect run_stack(pressed, [("main.json", brief_entries)], text, "--entries")
+  expect run_session(pressed, [("main.json", samples.court_entries)], text, "--entries")
     == CommandResult { stdout: as_lines([`{`, `"KOFRT": "court",`, `"KWRER": "yes, sir"`, `}`]) }
 }
-
-const title_entries = `{"HE": "he", "SHE": "she", "SAU": "saw", "SAT": "sat", "HREFT": "left", `
-  + `"SPH": "Smith", "SKWROEPBS": "Jones", "TP-PL": "{.}", "KAR": "car", "KORT": "court", `
-  + `"-T": "the", "THR": "there", "SED": "said", "-S": "{^s}"}`
 
 test "an abbreviation keeps its last full stop, and a note keeps its brackets" with scenarios {
   (pressed, text, entries) = each(
@@ -1609,6 +1609,6 @@ test "an abbreviation keeps its last full stop, and a note keeps its brackets" w
       `"TKOFRD": "(Discussion off the record.)"`,
     ),
   )
-  expect run_stack(pressed, [("main.json", title_entries)], text, "--entries")
+  expect run_session(pressed, [("main.json", samples.court_entries)], text, "--entries")
     == CommandResult { stdout: as_lines([`{`, entries, `}`]) }
 }

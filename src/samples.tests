@@ -9,6 +9,9 @@ import ./trial { NewEntry, Trial }
 
 pub const entries: [u8] = embed "../test/dictionary.json"
 
+// The words and line breaks of a deposition, for tests of a whole run.
+pub const court_entries: [u8] = embed "../test/court.json"
+
 // A few chords of each kind, so that generated sessions often repeat themselves.
 pub table Stroke | text: Str {
   the            | "-T"
