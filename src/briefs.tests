@@ -1,6 +1,8 @@
+import server/scenarios { CommandResult }
 import ./analysis { Analysis }
 import ./chords
-import ./samples
+import ./main { run_session }
+import ./samples { as_lines }
 import ./words
 
 // An undefined chord, the phrase that it's for, and the part of that which it's a slip for, if any.
@@ -98,4 +100,47 @@ test "a chord that has an entry stays a slip" {
 test "a slip takes no words that an extra chord beside it may be for" {
   found = samples.analyze("SKWR*PB TKPWHR SAT TP-PL ".repeat(3), "Q. Lee sat. ".repeat(3))
   expect rows_with("TKPWHR", found) == List.filled(3, "q.|slip")
+}
+
+test "a brief that's a key from its first word stands for the whole phrase" with scenarios {
+  pressed = "HE SAT TPH-T KAR TP-PL SHE WAS TPH-T KORT TP-PL"
+  text = "He sat in the car. She was in the court.\n"
+  stdout = """
+    No.  Chords  Translation  Final text  Correction
+    1    HE      He           He
+    2    SAT     sat          sat
+    3    TPH-T   TPH-T        in the      missing entry
+    4    KAR     car          car
+    5    TP-PL   .            .
+    6    SHE     She          She
+    7    WAS     was          was
+    8    TPH-T   TPH-T        in the      missing entry
+    9    KORT    court        court
+    10   TP-PL   .            .
+
+    10 chords (0 erased or erasing), 12 final words
+    4 errors in 2 corrections
+      missing entry: 2
+
+    Suggested entries
+
+    1. Add "TPH-T": "in the"
+       Fixes 2 places and damages 0. Errors go from 4 to 0.
+       Fixes:
+         chord 3: He sat [in the] car. She was  ("TPH-T" becomes "in the")
+         chord 8: car. She was [in the] court.  ("TPH-T" becomes "in the")
+
+    """
+  expect run_session(pressed, [("main.json", samples.court_entries)], text)
+    == CommandResult { stdout }
+}
+
+test "a brief has the marks inside its phrase, but no word that just half of its uses have"
+    with scenarios {
+  pressed = "KWRER KW-BG HE SAU KOFRT TP-PL SHE HREFT KOFRT THR TP-PL KWRER TP-PL -T KOFRT SAT "
+    + "TP-PL HE WAS TPH KOFRT KW-BG SHE SED TP-PL"
+  text = "Yes, sir, he saw the court. She left the court there. Yes, sir. The court sat. "
+    + "He was in court, she said.\n"
+  expect run_session(pressed, [("main.json", samples.court_entries)], text, "--entries")
+    == CommandResult { stdout: as_lines([`{`, `"KOFRT": "court",`, `"KWRER": "yes, sir"`, `}`]) }
 }

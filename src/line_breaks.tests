@@ -1,7 +1,9 @@
+import server/scenarios { CommandResult }
 import ./chords
 import ./dictionary { Dictionary }
 import ./draft { Draft, Setup }
-import ./samples { suggested }
+import ./main { run_session }
+import ./samples { as_lines, rtf_header, suggested }
 import ./suggestions
 import ./trial { Trial }
 import ./words
@@ -95,4 +97,24 @@ test "an entry isn't suggested if it takes a chord from another that starts a li
   text = "into sat into yes into stop into own"
   expect suggested(pressed, text) == ["TPH/TO=into"]
   expect suggested(pressed, text, [("TO/OEPB", `to{#Return}own`)]).is_empty()
+}
+
+test "a chord that only starts a line stays out of the entry for the word after it" with scenarios {
+  pressed = "HE SAT TP-PL R-R SKEU HREFT TP-PL R-R SKEU SAT TP-PL"
+  text = "He sat.\nKowalski left.\nKowalski sat.\n"
+  expect run_session(pressed, [("main.json", samples.court_entries)], text, "--entries")
+    == CommandResult { stdout: as_lines([`{`, `"SKEU": "Kowalski"`, `}`]) }
+}
+
+test "an entry that takes in an answer's chord starts its line, in either format" with scenarios {
+  pressed = "STKPWHR WHO SAT H-F -FRPBLGTS THR KAR TP-PL "
+    + "STKPWHR WHO WAS THR H-F -FRPBLGTS THR KORT TP-PL"
+  text = "Q. Who sat?\nA. Their car.\nQ. Who was there?\nA. Their court.\n"
+  (job, first_line, entry) = each(
+    (`{}`, `{`, `"-FRPBLGTS/THR": "{^\n^}A. Their"`),
+    (`{\rtf1}`, rtf_header, `{\*\cxs -FRPBLGTS/THR}\par A. Their`),
+  )
+  stack: [(Str, [u8])] = [("job", job), ("main.json", samples.court_entries)]
+  expect run_session(pressed, stack, text, "--entries")
+    == CommandResult { stdout: as_lines([first_line, entry, `}`]) }
 }

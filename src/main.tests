@@ -1,7 +1,7 @@
 // These tests run the real main on a simulated machine.
 import server/scenarios { CommandResult, run_command, start_command, write_file }
 import ./comparison
-import ./samples
+import ./samples { as_lines, rtf_header }
 import ./session
 
 // For a test that changes the files, or runs several commands. They're named as in `arguments`, and
@@ -143,263 +143,6 @@ test "an untranslated chord with an asterisk or the number bar is one error" wit
   expect run_session(pressed, [("main.json", entries)], text) == CommandResult { stdout }
 }
 
-test "an entry keeps the capitals of an abbreviation" with scenarios {
-  pressed = "A*EUDZ WAS THR TP-PL HE SAT TP-PL A*EUDZ WAS TP-PL"
-  entries =
-    `{"WAS": "was", "THR": "there", "TP-PL": "{.}", "HE": "he", "SAT": "sat", ` + `"AEUDZ": "aids"}`
-  text = "AIDS was there. He sat. AIDS was.\n"
-  stdout = """
-    No.  Chords  Translation  Final text  Correction
-    1    A*EUDZ  A*EUDZ       AIDS        finger slip: meant AEUDZ
-    2    WAS     was          was
-    3    THR     there        there
-    4    TP-PL   .            .
-    5    HE      He           He
-    6    SAT     sat          sat
-    7    TP-PL   .            .
-    8    A*EUDZ  A*EUDZ       AIDS        finger slip: meant AEUDZ
-    9    WAS     was          was
-    10   TP-PL   .            .
-
-    10 chords (0 erased or erasing), 10 final words
-    2 errors in 2 corrections
-      finger slip: 2
-
-    Suggested entries
-
-    1. Add "A*EUDZ": "AIDS"
-       Fixes 2 places and damages 0. Errors go from 2 to 0.
-       Fixes:
-         chord 1: [AIDS] was there. He  ("A*EUDZ" becomes "AIDS")
-         chord 8: . He sat. [AIDS] was.  ("A*EUDZ" becomes "AIDS")
-
-    """
-  expect run_session(pressed, [("main.json", entries)], text) == CommandResult { stdout }
-}
-
-test "an entry keeps the capital of the A. that starts an answer" with scenarios {
-  pressed = "STKPWHR TKEUD U SAOE H-F -FRPBLGT KWRE TP-PL STKPWHR WAS HE H-F -FRPBLGT HE WAS TP-PL"
-  entries = `{"STKPWHR": "{^\n^}Q{.}", "-FRPBLGTS": "{^\n^}A{.}", "TKEUD": "did", "U": "you", `
-    + `"SAOE": "see", "H-F": "{?}", "KWRE": "yes", "TP-PL": "{.}", "WAS": "was", `
-    + `"HE": "he", "AEU": "a"}`
-  text = "Q. Did you see?\nA. Yes.\nQ. Was he?\nA. He was.\n"
-  stdout = """
-    No.  Chords    Translation  Final text  Correction
-    1    STKPWHR   Q.           Q.
-    2    TKEUD     Did          Did
-    3    U         you          you
-    4    SAOE      see          see
-    5    H-F       ?            ?
-    6    -FRPBLGT  -FRPBLGT     A.          finger slip: meant -FRPBLGTS
-    7    KWRE      yes          Yes         capitals
-    8    TP-PL     .            .
-    9    STKPWHR   Q.           Q.
-    10   WAS       Was          Was
-    11   HE        he           he
-    12   H-F       ?            ?
-    13   -FRPBLGT  -FRPBLGT     A.          finger slip: meant -FRPBLGTS
-    14   HE        he           He          capitals
-    15   WAS       was          was
-    16   TP-PL     .            .
-
-    16 chords (0 erased or erasing), 20 final words
-    6 errors in 4 corrections
-      finger slip: 2
-      capitals: 2
-
-    Suggested entries
-
-    1. Add "-FRPBLGT": "A\{.}"
-       Fixes 2 places and damages 0. Errors go from 6 to 0.
-       Fixes:
-         chord 6: Did you see? [A. Yes]. Q. Was  ("-FRPBLGT yes" becomes "A. Yes")
-         chord 13: . Was he? [A. He] was.  ("-FRPBLGT he" becomes "A. He")
-
-    """
-  expect run_session(pressed, [("main.json", entries)], text) == CommandResult { stdout }
-}
-
-test "an entry drops the capital of an A that starts a sentence" with scenarios {
-  pressed = "AEUF KAR SAT TP-PL AEUF HRAUR WAS THR TP-PL"
-  entries = `{"AEU": "a", "KAR": "car", "SAT": "sat", "TP-PL": "{.}", "HRAUR": "lawyer", `
-    + `"WAS": "was", "THR": "there"}`
-  text = "A car sat. A lawyer was there.\n"
-  stdout = """
-    No.  Chords  Translation  Final text  Correction
-    1    AEUF    AEUF         A           finger slip: meant AEU
-    2    KAR     car          car
-    3    SAT     sat          sat
-    4    TP-PL   .            .
-    5    AEUF    AEUF         A           finger slip: meant AEU
-    6    HRAUR   lawyer       lawyer
-    7    WAS     was          was
-    8    THR     there        there
-    9    TP-PL   .            .
-
-    9 chords (0 erased or erasing), 9 final words
-    2 errors in 2 corrections
-      finger slip: 2
-
-    Suggested entries
-
-    1. Add "AEUF": "a"
-       Fixes 2 places and damages 0. Errors go from 2 to 0.
-       Fixes:
-         chord 1: [A] car sat. A  ("AEUF" becomes "A")
-         chord 5: A car sat. [A] lawyer was there.  ("AEUF" becomes "A")
-
-    """
-  expect run_session(pressed, [("main.json", entries)], text) == CommandResult { stdout }
-}
-
-test "a speaker's entry has the colon, and the capital after it" with scenarios {
-  pressed = "STPHAO HE SAT TP-PL STPHAO U SAT TP-PL"
-  entries = `{"HE": "he", "SAT": "sat", "U": "you", "TP-PL": "{.}", "-T": "the"}`
-  text = "THE COURT: He sat.\nTHE COURT: You sat.\n"
-  stdout = """
-    No.  Chords  Translation  Final text  Correction
-    1    STPHAO  STPHAO       THE COURT   missing entry
-                              :           dropped
-    2    HE      he           He          capitals
-    3    SAT     sat          sat
-    4    TP-PL   .            .
-    5    STPHAO  STPHAO       THE COURT   missing entry
-                              :           dropped
-    6    U       you          You         capitals
-    7    SAT     sat          sat
-    8    TP-PL   .            .
-
-    8 chords (0 erased or erasing), 12 final words
-    8 errors in 6 corrections
-      missing entry: 2
-      capitals: 2
-      dropped: 2
-
-    Suggested entries
-
-    1. Add "STPHAO": "THE COURT:\{-|}"
-       Fixes 2 places and damages 0. Errors go from 8 to 0.
-       Fixes:
-         chord 1: [THE COURT: He] sat. THE COURT  ("STPHAO he" becomes "THE COURT: He")
-         chord 5: : He sat. [THE COURT: You] sat.  ("STPHAO you" becomes "THE COURT: You")
-
-    """
-  expect run_session(pressed, [("main.json", entries)], text) == CommandResult { stdout }
-}
-
-test "a speaker's entry leaves out the question mark before it" with scenarios {
-  pressed = "STKPWHR TKEUD U SAOE H-F SKWRAO KWRE TP-PL STKPWHR WAS HE H-F SKWRAO HE WAS TP-PL"
-  entries = `{"STKPWHR": "{^\n^}Q{.}", "TKEUD": "did", "U": "you", "SAOE": "see", "H-F": "{?}", `
-    + `"KWRE": "yes", "TP-PL": "{.}", "WAS": "was", "HE": "he", "-T": "the"}`
-  text = "Q. Did you see?\nTHE WITNESS: Yes.\nQ. Was he?\nTHE WITNESS: He was.\n"
-  stdout = """
-    No.  Chords   Translation  Final text   Correction
-    1    STKPWHR  Q.           Q.
-    2    TKEUD    Did          Did
-    3    U        you          you
-    4    SAOE     see          see
-    5    H-F      ?            ?
-    6    SKWRAO   SKWRAO       THE WITNESS  missing entry
-                               :            dropped
-    7    KWRE     yes          Yes          capitals
-    8    TP-PL    .            .
-    9    STKPWHR  Q.           Q.
-    10   WAS      Was          Was
-    11   HE       he           he
-    12   H-F      ?            ?
-    13   SKWRAO   SKWRAO       THE WITNESS  missing entry
-                               :            dropped
-    14   HE       he           He           capitals
-    15   WAS      was          was
-    16   TP-PL    .            .
-
-    16 chords (0 erased or erasing), 22 final words
-    8 errors in 6 corrections
-      missing entry: 2
-      capitals: 2
-      dropped: 2
-
-    Suggested entries
-
-    1. Add "SKWRAO": "THE WITNESS:\{-|}"
-       Fixes 2 places and damages 0. Errors go from 8 to 0.
-       Fixes:
-         chord 6: Did you see? [THE WITNESS: Yes]. Q. Was  ("SKWRAO yes" becomes "THE WITNESS: Yes")
-         chord 13: . Was he? [THE WITNESS: He] was.  ("SKWRAO he" becomes "THE WITNESS: He")
-
-    """
-  expect run_session(pressed, [("main.json", entries)], text) == CommandResult { stdout }
-}
-
-test "a speaker's name may have a full stop" with scenarios {
-  pressed = "SKWROEPBS HE SAT TP-PL SKWROEPBS U SAT TP-PL"
-  entries = `{"HE": "he", "SAT": "sat", "U": "you", "TP-PL": "{.}"}`
-  text = "MR. JONES: He sat.\nMR. JONES: You sat.\n"
-  stdout = """
-    No.  Chords     Translation  Final text  Correction
-    1    SKWROEPBS  SKWROEPBS    MR. JONES   missing entry
-                                 :           dropped
-    2    HE         he           He          capitals
-    3    SAT        sat          sat
-    4    TP-PL      .            .
-    5    SKWROEPBS  SKWROEPBS    MR. JONES   missing entry
-                                 :           dropped
-    6    U          you          You         capitals
-    7    SAT        sat          sat
-    8    TP-PL      .            .
-
-    8 chords (0 erased or erasing), 14 final words
-    10 errors in 6 corrections
-      missing entry: 2
-      capitals: 2
-      dropped: 2
-
-    Suggested entries
-
-    1. Add "SKWROEPBS": "MR. JONES:\{-|}"
-       Fixes 2 places and damages 0. Errors go from 10 to 0.
-       Fixes:
-         chord 1: [MR. JONES: He] sat. MR.  ("SKWROEPBS he" becomes "MR. JONES: He")
-         chord 5: : He sat. [MR. JONES: You] sat.  ("SKWROEPBS you" becomes "MR. JONES: You")
-
-    """
-  expect run_session(pressed, [("main.json", entries)], text) == CommandResult { stdout }
-}
-
-test "a comma that was added after a name stays out of its entry" with scenarios {
-  pressed = "SKWROEPBS HE SAT TP-PL SKWROEPBS U SAT TP-PL"
-  entries = `{"HE": "he", "SAT": "sat", "U": "you", "TP-PL": "{.}"}`
-  text = "Jones, he sat. Jones, you sat.\n"
-  stdout = """
-    No.  Chords     Translation  Final text  Correction
-    1    SKWROEPBS  SKWROEPBS    Jones       missing entry
-                                 ,           dropped
-    2    HE         he           he
-    3    SAT        sat          sat
-    4    TP-PL      .            .
-    5    SKWROEPBS  SKWROEPBS    Jones       missing entry
-                                 ,           dropped
-    6    U          you          you
-    7    SAT        sat          sat
-    8    TP-PL      .            .
-
-    8 chords (0 erased or erasing), 10 final words
-    4 errors in 4 corrections
-      missing entry: 2
-      dropped: 2
-
-    Suggested entries
-
-    1. Add "SKWROEPBS": "Jones"
-       Fixes 2 places and damages 0. Errors go from 4 to 2.
-       Fixes:
-         chord 1: [Jones], he sat.  ("SKWROEPBS" becomes "Jones")
-         chord 5: , he sat. [Jones], you sat.  ("SKWROEPBS" becomes "Jones")
-
-    """
-  expect run_session(pressed, [("main.json", entries)], text) == CommandResult { stdout }
-}
-
 test "a word processor's dashes are the same as two hyphens" with scenarios {
   pressed = "HE SAT TKARB HE SAU TKARB SHE WAS TKARB"
   entries = `{"HE": "he", "SHE": "she", "SAT": "sat", "SAU": "saw", "WAS": "was", "TKARB": "--"}`
@@ -454,47 +197,6 @@ test "a word in capitals takes in its prefix and its suffix" with scenarios {
   expect run_session(pressed, [("main.json", entries)], text) == CommandResult { stdout }
 }
 
-test "an answer's chord gets its full stop, though an answer's first word was missed"
-    with scenarios {
-  pressed = "-FRPBLGT KWRE TP-PL -FRPBLGT SAT TP-PL -FRPBLGT PH*BG TKOPBL SAT TP-PL"
-  entries = `{"KWRE": "yes", "HE": "he", "SAT": "sat", "TP-PL": "{.}"}`
-  text = "A. Yes.\nA. He sat.\nA. McDonald sat.\n"
-  stdout = """
-    No.  Chords    Translation  Final text  Correction
-    1    -FRPBLGT  -FRPBLGT     A           missing entry
-                                .           dropped
-    2    KWRE      yes          Yes         capitals
-    3    TP-PL     .            .
-    4    -FRPBLGT  -FRPBLGT     A. He       missing entry
-    5    SAT       sat          sat
-    6    TP-PL     .            .
-    7    -FRPBLGT  -FRPBLGT     A           missing entry
-    8    PH*BG     PH*BG        .           missing entry
-    9    TKOPBL    TKOPBL       McDonald    missing entry
-    10   SAT       sat          sat
-    11   TP-PL     .            .
-
-    11 chords (0 erased or erasing), 14 final words
-    9 errors in 7 corrections
-      missing entry: 5
-      capitals: 1
-      dropped: 1
-
-    Suggested entries
-
-    1. Add "-FRPBLGT": "A\{.}"
-       Fixes 3 places and damages 1. Errors go from 9 to 4.
-       Fixes:
-         chord 1: [A. Yes]. A. He  ("-FRPBLGT yes" becomes "A. Yes")
-         chord 4: A. Yes. [A. He sat]. A. McDonald  ("-FRPBLGT sat" becomes "A. Sat")
-         chord 7: . He sat. [A.] McDonald sat.  ("-FRPBLGT PH*BG" becomes "A. PH*BG")
-       Damages:
-         chord 4: A. Yes. [A. He sat]. A. McDonald  ("-FRPBLGT sat" becomes "A. Sat")
-
-    """
-  expect run_session(pressed, [("main.json", entries)], text) == CommandResult { stdout }
-}
-
 test "raw steno with a suffix is one error once its chord has an entry" with scenarios {
   pressed = "KA*R SAT TP-PL HE WAS KA*R TP-PL TKEUD KA*R H-F WAS KA*R THR H-F HE SAU KA*R -S TP-PL"
   entries = `{"SAT": "sat", "HE": "he", "WAS": "was", "TKEUD": "did", "THR": "there", `
@@ -536,197 +238,6 @@ test "raw steno with a suffix is one error once its chord has an entry" with sce
          and 1 more
        Damages:
          chord 17: there? He saw [KA*Rs].  ("KA*Rs" becomes "Carrs")
-
-    """
-  expect run_session(pressed, [("main.json", entries)], text) == CommandResult { stdout }
-}
-
-test "a decimal point and a dollar sign get their joins" with scenarios {
-  pressed =
-    "HE TKROEF 1 POEUPBT 5 PHAOEULS TP-PL SHE PAEUD TKHRAR 2 POEUPBT 25 KW-BG TPHOT TKHRAR 3 TP-PL"
-  entries = `{"HE": "he", "SHE": "she", "TKROEF": "drove", "PHAOEULS": "miles", "PAEUD": "paid", `
-    + `"TPHOT": "not", "KW-BG": "{,}", "TP-PL": "{.}"}`
-  text = "He drove 1.5 miles. She paid $2.25, not $3.\n"
-  stdout = """
-    No.  Chords    Translation  Final text  Correction
-    1    HE        He           He
-    2    TKROEF    drove        drove
-    3    1         1            1
-    4    POEUPBT   POEUPBT      .           missing entry
-    5    5         5            5
-    6    PHAOEULS  miles        miles
-    7    TP-PL     .            .
-    8    SHE       She          She
-    9    PAEUD     paid         paid
-    10   TKHRAR    TKHRAR       $           missing entry
-    11   2         2            2
-    12   POEUPBT   POEUPBT      .           missing entry
-    13   25        25           25
-    14   KW-BG     ,            ,
-    15   TPHOT     not          not
-    16   TKHRAR    TKHRAR       $           missing entry
-    17   3         3            3
-    18   TP-PL     .            .
-
-    18 chords (0 erased or erasing), 18 final words
-    4 errors in 4 corrections
-      missing entry: 4
-
-    Suggested entries
-
-    1. Add "POEUPBT": "\{^.^}"
-       Fixes 2 places and damages 0. Errors go from 4 to 2.
-       Fixes:
-         chord 4: He drove 1 [.]5 miles. She  ("POEUPBT" becomes ".")
-         chord 12: She paid $2 [.]25, not $  ("POEUPBT" becomes ".")
-
-    2. Add "TKHRAR": "\{$^}"
-       Fixes 2 places and damages 0. Errors go from 4 to 2.
-       Fixes:
-         chord 10: miles. She paid [$]2.25,  ("TKHRAR" becomes "$")
-         chord 16: .25, not [$]3.  ("TKHRAR" becomes "$")
-
-    With all of them, errors go from 4 to 0.
-
-    """
-  expect run_session(pressed, [("main.json", entries)], text) == CommandResult { stdout }
-}
-
-test "a percent sign joins what's before it, and a number sign's join stands by itself"
-    with scenarios {
-  pressed = "HE PAEUD 5 PERS TP-PL SHE SAU 2 PERS KW-BG TPHOT HARB 3 OR HARB 4 TP-PL"
-  entries = `{"HE": "he", "SHE": "she", "PAEUD": "paid", "SAU": "saw", "TPHOT": "not", `
-    + `"OR": "or", "KW-BG": "{,}", "TP-PL": "{.}"}`
-  text = "He paid 5%. She saw 2%, not #3 or #4.\n"
-  stdout = """
-    No.  Chords  Translation  Final text  Correction
-    1    HE      He           He
-    2    PAEUD   paid         paid
-    3    5       5            5
-    4    PERS    PERS         %           missing entry
-    5    TP-PL   .            .
-    6    SHE     She          She
-    7    SAU     saw          saw
-    8    2       2            2
-    9    PERS    PERS         %           missing entry
-    10   KW-BG   ,            ,
-    11   TPHOT   not          not
-    12   HARB    HARB         #           missing entry
-    13   3       3            3
-    14   OR      or           or
-    15   HARB    HARB         #           missing entry
-    16   4       4            4
-    17   TP-PL   .            .
-
-    17 chords (0 erased or erasing), 17 final words
-    4 errors in 4 corrections
-      missing entry: 4
-
-    Suggested entries
-
-    1. Add "PERS": "\{^%}"
-       Fixes 2 places and damages 0. Errors go from 4 to 2.
-       Fixes:
-         chord 4: He paid 5 [%]. She saw 2  ("PERS" becomes "%")
-         chord 9: . She saw 2 [%], not #3  ("PERS" becomes "%")
-
-    2. Add "HARB": "#\{^}"
-       Fixes 2 places and damages 0. Errors go from 4 to 2.
-       Fixes:
-         chord 12: 2%, not [#]3 or #4  ("HARB" becomes "#")
-         chord 15: not #3 or [#]4.  ("HARB" becomes "#")
-
-    With all of them, errors go from 4 to 0.
-
-    """
-  expect run_session(pressed, [("main.json", entries)], text) == CommandResult { stdout }
-}
-
-test "quotes that have a join pass a capital on" with scenarios {
-  pressed = "HE SED KW-GS STOP TP-PL KR-GS SHE SAT TP-PL KW-GS TPHO KW-BG KR-GS HE SED TP-PL"
-  entries = `{"HE": "he", "SHE": "she", "SED": "said", "STOP": "stop", "SAT": "sat", `
-    + `"TPHO": "no", "KW-BG": "{,}", "TP-PL": "{.}"}`
-  text = "He said \"stop.\" She sat. \"No,\" he said.\n"
-  stdout = """
-    No.  Chords  Translation  Final text  Correction
-    1    HE      He           He
-    2    SED     said         said
-    3    KW-GS   KW-GS        "           missing entry
-    4    STOP    stop         stop
-    5    TP-PL   .            .
-    6    KR-GS   KR-GS        "           missing entry
-    7    SHE     she          She         capitals
-    8    SAT     sat          sat
-    9    TP-PL   .            .
-    10   KW-GS   KW-GS        "           missing entry
-    11   TPHO    no           No          capitals
-    12   KW-BG   ,            ,
-    13   KR-GS   KR-GS        "           missing entry
-    14   HE      he           he
-    15   SED     said         said
-    16   TP-PL   .            .
-
-    16 chords (0 erased or erasing), 16 final words
-    6 errors in 6 corrections
-      missing entry: 4
-      capitals: 2
-
-    Suggested entries
-
-    1. Add "KW-GS": "\{~|\\"^}"
-       Fixes 2 places and damages 0. Errors go from 6 to 3.
-       Fixes:
-         chord 3: He said ["]stop." She  ("KW-GS" becomes "\\"")
-         chord 10: " She sat. ["]No," he  ("KW-GS" becomes "\\"")
-
-    2. Add "KR-GS": "\{^~|\\"}"
-       Fixes 2 places and damages 0. Errors go from 6 to 3.
-       Fixes:
-         chord 6: said "stop. ["] She sat. "  ("KR-GS" becomes "\\"")
-         chord 13: . "No, ["] he said.  ("KR-GS" becomes "\\"")
-
-    With all of them, errors go from 6 to 0.
-
-    """
-  expect run_session(pressed, [("main.json", entries)], text) == CommandResult { stdout }
-}
-
-test "one chord for both quotes gets no join" with scenarios {
-  pressed = "HE SED KW-GS TPHO KW-GS THR TP-PL SHE SAU KW-GS STOP KW-GS APBD SAT TP-PL"
-  entries = `{"HE": "he", "SHE": "she", "SED": "said", "SAU": "saw", "TPHO": "no", `
-    + `"STOP": "stop", "THR": "there", "APBD": "and", "SAT": "sat", "TP-PL": "{.}"}`
-  text = "He said \"no\" there. She saw \"stop\" and sat.\n"
-  stdout = """
-    No.  Chords  Translation  Final text  Correction
-    1    HE      He           He
-    2    SED     said         said
-    3    KW-GS   KW-GS        "           missing entry
-    4    TPHO    no           no
-    5    KW-GS   KW-GS        "           missing entry
-    6    THR     there        there
-    7    TP-PL   .            .
-    8    SHE     She          She
-    9    SAU     saw          saw
-    10   KW-GS   KW-GS        "           missing entry
-    11   STOP    stop         stop
-    12   KW-GS   KW-GS        "           missing entry
-    13   APBD    and          and
-    14   SAT     sat          sat
-    15   TP-PL   .            .
-
-    15 chords (0 erased or erasing), 15 final words
-    4 errors in 4 corrections
-      missing entry: 4
-
-    Suggested entries
-
-    1. Add "KW-GS": "\\""
-       Fixes 4 places and damages 0. Errors go from 4 to 0.
-       Fixes:
-         chord 3: He said ["]no" there.  ("KW-GS" becomes "\\"")
-         chord 5: He said "no ["] there. She saw  ("KW-GS" becomes "\\"")
-         chord 10: there. She saw ["]stop" and sat  ("KW-GS" becomes "\\"")
-         and 1 more
 
     """
   expect run_session(pressed, [("main.json", entries)], text) == CommandResult { stdout }
@@ -862,7 +373,7 @@ test "in RTF/CRE, a quote isn't promised the capital that it can't pass on" with
   })
 }
 
-fn refusal(exit_code: Int, message: Str) -> CommandResult {
+pub fn refusal(exit_code: Int, message: Str) -> CommandResult {
   CommandResult { exit_code, stderr: "stenodiff: {message}\n" }
 }
 
@@ -1369,10 +880,6 @@ test "in RTF/CRE, a suggested mark has only its joins" with scenarios {
   expect run_session(pressed, [("main.rtf", usual)], text) == CommandResult { stdout }
 }
 
-const rtf_header = `{\rtf1\ansi{\*\cxrev100}\cxdict{\*\cxsystem stenodiff}`
-
-fn as_lines(lines: [Str]) -> Text { "{lines.join("\n")}\n" }
-
 test "--entries prints just the suggestions, as a dictionary in JSON" with scenarios {
   pressed = "HE SAU PHR KOE WAUL SKEU TPH -T KOFRT TP-PL HE SAT TPH -T KOFRT APBD PHR KOE WAUL "
     + "SKEU SAU -T KOFRT TP-PL"
@@ -1508,107 +1015,4 @@ test "a session that's just within either limit gets its report" with scenarios 
   with_files("KAT ".repeat(drafted), "cat ".repeat(wanted), () => {
     expect run_command(arguments).exit_code == 0
   })
-}
-
-test "a chord that only starts a line stays out of the entry for the word after it" with scenarios {
-  pressed = "HE SAT TP-PL R-R SKEU HREFT TP-PL R-R SKEU SAT TP-PL"
-  text = "He sat.\nKowalski left.\nKowalski sat.\n"
-  expect run_session(pressed, [("main.json", samples.court_entries)], text, "--entries")
-    == CommandResult { stdout: as_lines([`{`, `"SKEU": "Kowalski"`, `}`]) }
-}
-
-test "an entry that takes in an answer's chord starts its line, in either format" with scenarios {
-  pressed = "STKPWHR WHO SAT H-F -FRPBLGTS THR KAR TP-PL "
-    + "STKPWHR WHO WAS THR H-F -FRPBLGTS THR KORT TP-PL"
-  text = "Q. Who sat?\nA. Their car.\nQ. Who was there?\nA. Their court.\n"
-  (job, first_line, entry) = each(
-    (`{}`, `{`, `"-FRPBLGTS/THR": "{^\n^}A. Their"`),
-    (`{\rtf1}`, rtf_header, `{\*\cxs -FRPBLGTS/THR}\par A. Their`),
-  )
-  stack: [(Str, [u8])] = [("job", job), ("main.json", samples.court_entries)]
-  expect run_session(pressed, stack, text, "--entries")
-    == CommandResult { stdout: as_lines([first_line, entry, `}`]) }
-}
-
-test "a speaker that's left from the last job is replaced, with the old entry's line break"
-    with scenarios {
-  line = each("", `{^\n^}`)
-  (first, second, text) = each(
-    ("HE", "SHE", "MR. JONES: He sat.\nMR. JONES: She left.\n"),
-    ("EU", "SPH", "MR. JONES: I sat.\nMR. JONES: Smith left.\n"),
-  )
-  pressed = "STPHAO {first} SAT TP-PL STPHAO {second} HREFT TP-PL"
-  job = `{"STPHAO": "_MR. SMITH:{-|}"}`.replace("_", line)
-  entry = `"STPHAO": "_MR. JONES:{-|}"`.replace("_", line)
-  result = run_session(pressed, [("job", job), ("main", samples.court_entries)], text, "--entries")
-  expect result.exit_code == 0 and result.stdout == as_lines([`{`, entry, `}`])
-  expect result.stderr.contains("1. Replace {entry}") and result.stderr.contains("MR. SMITH")
-  expect result.stderr.contains("It was part of 2 corrections:")
-}
-
-test "a brief that's a key from its first word stands for the whole phrase" with scenarios {
-  pressed = "HE SAT TPH-T KAR TP-PL SHE WAS TPH-T KORT TP-PL"
-  text = "He sat in the car. She was in the court.\n"
-  stdout = """
-    No.  Chords  Translation  Final text  Correction
-    1    HE      He           He
-    2    SAT     sat          sat
-    3    TPH-T   TPH-T        in the      missing entry
-    4    KAR     car          car
-    5    TP-PL   .            .
-    6    SHE     She          She
-    7    WAS     was          was
-    8    TPH-T   TPH-T        in the      missing entry
-    9    KORT    court        court
-    10   TP-PL   .            .
-
-    10 chords (0 erased or erasing), 12 final words
-    4 errors in 2 corrections
-      missing entry: 2
-
-    Suggested entries
-
-    1. Add "TPH-T": "in the"
-       Fixes 2 places and damages 0. Errors go from 4 to 0.
-       Fixes:
-         chord 3: He sat [in the] car. She was  ("TPH-T" becomes "in the")
-         chord 8: car. She was [in the] court.  ("TPH-T" becomes "in the")
-
-    """
-  expect run_session(pressed, [("main.json", samples.court_entries)], text)
-    == CommandResult { stdout }
-}
-
-test "a brief has the marks inside its phrase, but no word that just half of its uses have"
-    with scenarios {
-  pressed = "KWRER KW-BG HE SAU KOFRT TP-PL SHE HREFT KOFRT THR TP-PL KWRER TP-PL -T KOFRT SAT "
-    + "TP-PL HE WAS TPH KOFRT KW-BG SHE SED TP-PL"
-  text = "Yes, sir, he saw the court. She left the court there. Yes, sir. The court sat. "
-    + "He was in court, she said.\n"
-  expect run_session(pressed, [("main.json", samples.court_entries)], text, "--entries")
-    == CommandResult { stdout: as_lines([`{`, `"KOFRT": "court",`, `"KWRER": "yes, sir"`, `}`]) }
-}
-
-test "an abbreviation keeps its last full stop, and a note keeps its brackets" with scenarios {
-  (pressed, text, entries) = each(
-    (
-      "PHR SPH SAT TP-PL PHR SKWROEPBS HREFT TP-PL",
-      "Mr. Smith sat. Mr. Jones left.\n",
-      `"PHR": "Mr."`,
-    ),
-    (
-      "TKR SPH HREFT -T AOUS KORT TP-PL TKR SKWROEPBS SAU AOUS KAR -S TP-PL HE SAU TKR SPH THR "
-        + "TP-PL SHE SED TKR SKWROEPBS SAT TP-PL",
-      "Dr. Smith left the U.S. court. Dr. Jones saw U.S. cars. He saw Dr. Smith there. "
-        + "She said Dr. Jones sat.\n",
-      "\"TKR\": \"Dr.\",\n\"AOUS\": \"U.S.\"",
-    ),
-    (
-      "HE SAT TP-PL TKOFRD SPH SAT TP-PL TKOFRD",
-      "He sat.\n(Discussion off the record.)\nSmith sat.\n(Discussion off the record.)\n",
-      `"TKOFRD": "(Discussion off the record.)"`,
-    ),
-  )
-  expect run_session(pressed, [("main.json", samples.court_entries)], text, "--entries")
-    == CommandResult { stdout: as_lines([`{`, entries, `}`]) }
 }

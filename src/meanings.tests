@@ -1,4 +1,6 @@
-import ./samples { suggested }
+import server/scenarios { CommandResult }
+import ./main { run_session }
+import ./samples { as_lines, suggested }
 
 // What an undefined chord is for, and its entry with no stop or brackets around it.
 table Meaning | chord: Str     | text: Str        | bare: Str {
@@ -84,4 +86,28 @@ test "a word that follows several abbreviations doesn't get their stops" {
 
 test "a chord for a mark keeps its joins, and doesn't take the stop after it" {
   expect suggested("1 KR-GSZ 2 SAT 3 KR-GSZ 4", `1". 2 sat 3". 4`).has(`KR-GSZ={^~|"}`)
+}
+
+test "an abbreviation keeps its last full stop, and a note keeps its brackets" with scenarios {
+  (pressed, text, entries) = each(
+    (
+      "PHR SPH SAT TP-PL PHR SKWROEPBS HREFT TP-PL",
+      "Mr. Smith sat. Mr. Jones left.\n",
+      `"PHR": "Mr."`,
+    ),
+    (
+      "TKR SPH HREFT -T AOUS KORT TP-PL TKR SKWROEPBS SAU AOUS KAR -S TP-PL HE SAU TKR SPH THR "
+        + "TP-PL SHE SED TKR SKWROEPBS SAT TP-PL",
+      "Dr. Smith left the U.S. court. Dr. Jones saw U.S. cars. He saw Dr. Smith there. "
+        + "She said Dr. Jones sat.\n",
+      "\"TKR\": \"Dr.\",\n\"AOUS\": \"U.S.\"",
+    ),
+    (
+      "HE SAT TP-PL TKOFRD SPH SAT TP-PL TKOFRD",
+      "He sat.\n(Discussion off the record.)\nSmith sat.\n(Discussion off the record.)\n",
+      `"TKOFRD": "(Discussion off the record.)"`,
+    ),
+  )
+  expect run_session(pressed, [("main.json", samples.court_entries)], text, "--entries")
+    == CommandResult { stdout: as_lines([`{`, entries, `}`]) }
 }

@@ -167,3 +167,7 @@ pub fn rtf_file(lines: [Str]) -> Text {
 pub fn as_rtf(some_entries: [(StackOutline, Definition)]) -> Text {
   rtf_file([some_entries.map(entry => "\{\\*\\cxs {entry.0.text}}{entry.1.rtf}").join("\r\n")])
 }
+
+pub const rtf_header = `{\rtf1\ansi{\*\cxrev100}\cxdict{\*\cxsystem stenodiff}`
+
+pub fn as_lines(lines: [Str]) -> Text { "{lines.join("\n")}\n" }

@@ -1,5 +1,7 @@
+import server/scenarios { CommandResult }
 import ./chords
 import ./draft { Draft, Setup }
+import ./main { run_session }
 import ./samples
 import ./suggestions
 import ./words
@@ -164,4 +166,195 @@ test "so it has among any other places" (drawn: Places, is_after_space: Bool, ch
     "{marks.char_list()[choice % marks.char_count()]}",
     [usual] + others + [usual],
   )
+}
+
+test "a decimal point and a dollar sign get their joins" with scenarios {
+  pressed =
+    "HE TKROEF 1 POEUPBT 5 PHAOEULS TP-PL SHE PAEUD TKHRAR 2 POEUPBT 25 KW-BG TPHOT TKHRAR 3 TP-PL"
+  entries = `{"HE": "he", "SHE": "she", "TKROEF": "drove", "PHAOEULS": "miles", "PAEUD": "paid", `
+    + `"TPHOT": "not", "KW-BG": "{,}", "TP-PL": "{.}"}`
+  text = "He drove 1.5 miles. She paid $2.25, not $3.\n"
+  stdout = """
+    No.  Chords    Translation  Final text  Correction
+    1    HE        He           He
+    2    TKROEF    drove        drove
+    3    1         1            1
+    4    POEUPBT   POEUPBT      .           missing entry
+    5    5         5            5
+    6    PHAOEULS  miles        miles
+    7    TP-PL     .            .
+    8    SHE       She          She
+    9    PAEUD     paid         paid
+    10   TKHRAR    TKHRAR       $           missing entry
+    11   2         2            2
+    12   POEUPBT   POEUPBT      .           missing entry
+    13   25        25           25
+    14   KW-BG     ,            ,
+    15   TPHOT     not          not
+    16   TKHRAR    TKHRAR       $           missing entry
+    17   3         3            3
+    18   TP-PL     .            .
+
+    18 chords (0 erased or erasing), 18 final words
+    4 errors in 4 corrections
+      missing entry: 4
+
+    Suggested entries
+
+    1. Add "POEUPBT": "\{^.^}"
+       Fixes 2 places and damages 0. Errors go from 4 to 2.
+       Fixes:
+         chord 4: He drove 1 [.]5 miles. She  ("POEUPBT" becomes ".")
+         chord 12: She paid $2 [.]25, not $  ("POEUPBT" becomes ".")
+
+    2. Add "TKHRAR": "\{$^}"
+       Fixes 2 places and damages 0. Errors go from 4 to 2.
+       Fixes:
+         chord 10: miles. She paid [$]2.25,  ("TKHRAR" becomes "$")
+         chord 16: .25, not [$]3.  ("TKHRAR" becomes "$")
+
+    With all of them, errors go from 4 to 0.
+
+    """
+  expect run_session(pressed, [("main.json", entries)], text) == CommandResult { stdout }
+}
+
+test "a percent sign joins what's before it, and a number sign's join stands by itself"
+    with scenarios {
+  pressed = "HE PAEUD 5 PERS TP-PL SHE SAU 2 PERS KW-BG TPHOT HARB 3 OR HARB 4 TP-PL"
+  entries = `{"HE": "he", "SHE": "she", "PAEUD": "paid", "SAU": "saw", "TPHOT": "not", `
+    + `"OR": "or", "KW-BG": "{,}", "TP-PL": "{.}"}`
+  text = "He paid 5%. She saw 2%, not #3 or #4.\n"
+  stdout = """
+    No.  Chords  Translation  Final text  Correction
+    1    HE      He           He
+    2    PAEUD   paid         paid
+    3    5       5            5
+    4    PERS    PERS         %           missing entry
+    5    TP-PL   .            .
+    6    SHE     She          She
+    7    SAU     saw          saw
+    8    2       2            2
+    9    PERS    PERS         %           missing entry
+    10   KW-BG   ,            ,
+    11   TPHOT   not          not
+    12   HARB    HARB         #           missing entry
+    13   3       3            3
+    14   OR      or           or
+    15   HARB    HARB         #           missing entry
+    16   4       4            4
+    17   TP-PL   .            .
+
+    17 chords (0 erased or erasing), 17 final words
+    4 errors in 4 corrections
+      missing entry: 4
+
+    Suggested entries
+
+    1. Add "PERS": "\{^%}"
+       Fixes 2 places and damages 0. Errors go from 4 to 2.
+       Fixes:
+         chord 4: He paid 5 [%]. She saw 2  ("PERS" becomes "%")
+         chord 9: . She saw 2 [%], not #3  ("PERS" becomes "%")
+
+    2. Add "HARB": "#\{^}"
+       Fixes 2 places and damages 0. Errors go from 4 to 2.
+       Fixes:
+         chord 12: 2%, not [#]3 or #4  ("HARB" becomes "#")
+         chord 15: not #3 or [#]4.  ("HARB" becomes "#")
+
+    With all of them, errors go from 4 to 0.
+
+    """
+  expect run_session(pressed, [("main.json", entries)], text) == CommandResult { stdout }
+}
+
+test "quotes that have a join pass a capital on" with scenarios {
+  pressed = "HE SED KW-GS STOP TP-PL KR-GS SHE SAT TP-PL KW-GS TPHO KW-BG KR-GS HE SED TP-PL"
+  entries = `{"HE": "he", "SHE": "she", "SED": "said", "STOP": "stop", "SAT": "sat", `
+    + `"TPHO": "no", "KW-BG": "{,}", "TP-PL": "{.}"}`
+  text = "He said \"stop.\" She sat. \"No,\" he said.\n"
+  stdout = """
+    No.  Chords  Translation  Final text  Correction
+    1    HE      He           He
+    2    SED     said         said
+    3    KW-GS   KW-GS        "           missing entry
+    4    STOP    stop         stop
+    5    TP-PL   .            .
+    6    KR-GS   KR-GS        "           missing entry
+    7    SHE     she          She         capitals
+    8    SAT     sat          sat
+    9    TP-PL   .            .
+    10   KW-GS   KW-GS        "           missing entry
+    11   TPHO    no           No          capitals
+    12   KW-BG   ,            ,
+    13   KR-GS   KR-GS        "           missing entry
+    14   HE      he           he
+    15   SED     said         said
+    16   TP-PL   .            .
+
+    16 chords (0 erased or erasing), 16 final words
+    6 errors in 6 corrections
+      missing entry: 4
+      capitals: 2
+
+    Suggested entries
+
+    1. Add "KW-GS": "\{~|\\"^}"
+       Fixes 2 places and damages 0. Errors go from 6 to 3.
+       Fixes:
+         chord 3: He said ["]stop." She  ("KW-GS" becomes "\\"")
+         chord 10: " She sat. ["]No," he  ("KW-GS" becomes "\\"")
+
+    2. Add "KR-GS": "\{^~|\\"}"
+       Fixes 2 places and damages 0. Errors go from 6 to 3.
+       Fixes:
+         chord 6: said "stop. ["] She sat. "  ("KR-GS" becomes "\\"")
+         chord 13: . "No, ["] he said.  ("KR-GS" becomes "\\"")
+
+    With all of them, errors go from 6 to 0.
+
+    """
+  expect run_session(pressed, [("main.json", entries)], text) == CommandResult { stdout }
+}
+
+test "one chord for both quotes gets no join" with scenarios {
+  pressed = "HE SED KW-GS TPHO KW-GS THR TP-PL SHE SAU KW-GS STOP KW-GS APBD SAT TP-PL"
+  entries = `{"HE": "he", "SHE": "she", "SED": "said", "SAU": "saw", "TPHO": "no", `
+    + `"STOP": "stop", "THR": "there", "APBD": "and", "SAT": "sat", "TP-PL": "{.}"}`
+  text = "He said \"no\" there. She saw \"stop\" and sat.\n"
+  stdout = """
+    No.  Chords  Translation  Final text  Correction
+    1    HE      He           He
+    2    SED     said         said
+    3    KW-GS   KW-GS        "           missing entry
+    4    TPHO    no           no
+    5    KW-GS   KW-GS        "           missing entry
+    6    THR     there        there
+    7    TP-PL   .            .
+    8    SHE     She          She
+    9    SAU     saw          saw
+    10   KW-GS   KW-GS        "           missing entry
+    11   STOP    stop         stop
+    12   KW-GS   KW-GS        "           missing entry
+    13   APBD    and          and
+    14   SAT     sat          sat
+    15   TP-PL   .            .
+
+    15 chords (0 erased or erasing), 15 final words
+    4 errors in 4 corrections
+      missing entry: 4
+
+    Suggested entries
+
+    1. Add "KW-GS": "\\""
+       Fixes 4 places and damages 0. Errors go from 4 to 0.
+       Fixes:
+         chord 3: He said ["]no" there.  ("KW-GS" becomes "\\"")
+         chord 5: He said "no ["] there. She saw  ("KW-GS" becomes "\\"")
+         chord 10: there. She saw ["]stop" and sat  ("KW-GS" becomes "\\"")
+         and 1 more
+
+    """
+  expect run_session(pressed, [("main.json", entries)], text) == CommandResult { stdout }
 }

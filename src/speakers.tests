@@ -1,6 +1,8 @@
+import server/scenarios { CommandResult }
 import ./chords
+import ./main { run_session }
 import ./proposals
-import ./samples { scored, suggested }
+import ./samples { as_lines, scored, suggested }
 import ./suggestions
 import ./trial
 
@@ -291,4 +293,251 @@ test "a speaker keeps their entry when the first word's chord is a key from anot
   speeches = [Speech.missed_second, :undefined, :missed_second, :undefined]
   expect_speaker_mended(:question, :small, speeches, `{#Return}`)
   expect_speaker_mended(:question, each(OldSpeaker.all), [each(Speech.all), Speech.undefined], "")
+}
+
+test "an entry keeps the capital of the A. that starts an answer" with scenarios {
+  pressed = "STKPWHR TKEUD U SAOE H-F -FRPBLGT KWRE TP-PL STKPWHR WAS HE H-F -FRPBLGT HE WAS TP-PL"
+  entries = `{"STKPWHR": "{^\n^}Q{.}", "-FRPBLGTS": "{^\n^}A{.}", "TKEUD": "did", "U": "you", `
+    + `"SAOE": "see", "H-F": "{?}", "KWRE": "yes", "TP-PL": "{.}", "WAS": "was", `
+    + `"HE": "he", "AEU": "a"}`
+  text = "Q. Did you see?\nA. Yes.\nQ. Was he?\nA. He was.\n"
+  stdout = """
+    No.  Chords    Translation  Final text  Correction
+    1    STKPWHR   Q.           Q.
+    2    TKEUD     Did          Did
+    3    U         you          you
+    4    SAOE      see          see
+    5    H-F       ?            ?
+    6    -FRPBLGT  -FRPBLGT     A.          finger slip: meant -FRPBLGTS
+    7    KWRE      yes          Yes         capitals
+    8    TP-PL     .            .
+    9    STKPWHR   Q.           Q.
+    10   WAS       Was          Was
+    11   HE        he           he
+    12   H-F       ?            ?
+    13   -FRPBLGT  -FRPBLGT     A.          finger slip: meant -FRPBLGTS
+    14   HE        he           He          capitals
+    15   WAS       was          was
+    16   TP-PL     .            .
+
+    16 chords (0 erased or erasing), 20 final words
+    6 errors in 4 corrections
+      finger slip: 2
+      capitals: 2
+
+    Suggested entries
+
+    1. Add "-FRPBLGT": "A\{.}"
+       Fixes 2 places and damages 0. Errors go from 6 to 0.
+       Fixes:
+         chord 6: Did you see? [A. Yes]. Q. Was  ("-FRPBLGT yes" becomes "A. Yes")
+         chord 13: . Was he? [A. He] was.  ("-FRPBLGT he" becomes "A. He")
+
+    """
+  expect run_session(pressed, [("main.json", entries)], text) == CommandResult { stdout }
+}
+
+test "a speaker's entry has the colon, and the capital after it" with scenarios {
+  pressed = "STPHAO HE SAT TP-PL STPHAO U SAT TP-PL"
+  entries = `{"HE": "he", "SAT": "sat", "U": "you", "TP-PL": "{.}", "-T": "the"}`
+  text = "THE COURT: He sat.\nTHE COURT: You sat.\n"
+  stdout = """
+    No.  Chords  Translation  Final text  Correction
+    1    STPHAO  STPHAO       THE COURT   missing entry
+                              :           dropped
+    2    HE      he           He          capitals
+    3    SAT     sat          sat
+    4    TP-PL   .            .
+    5    STPHAO  STPHAO       THE COURT   missing entry
+                              :           dropped
+    6    U       you          You         capitals
+    7    SAT     sat          sat
+    8    TP-PL   .            .
+
+    8 chords (0 erased or erasing), 12 final words
+    8 errors in 6 corrections
+      missing entry: 2
+      capitals: 2
+      dropped: 2
+
+    Suggested entries
+
+    1. Add "STPHAO": "THE COURT:\{-|}"
+       Fixes 2 places and damages 0. Errors go from 8 to 0.
+       Fixes:
+         chord 1: [THE COURT: He] sat. THE COURT  ("STPHAO he" becomes "THE COURT: He")
+         chord 5: : He sat. [THE COURT: You] sat.  ("STPHAO you" becomes "THE COURT: You")
+
+    """
+  expect run_session(pressed, [("main.json", entries)], text) == CommandResult { stdout }
+}
+
+test "a speaker's entry leaves out the question mark before it" with scenarios {
+  pressed = "STKPWHR TKEUD U SAOE H-F SKWRAO KWRE TP-PL STKPWHR WAS HE H-F SKWRAO HE WAS TP-PL"
+  entries = `{"STKPWHR": "{^\n^}Q{.}", "TKEUD": "did", "U": "you", "SAOE": "see", "H-F": "{?}", `
+    + `"KWRE": "yes", "TP-PL": "{.}", "WAS": "was", "HE": "he", "-T": "the"}`
+  text = "Q. Did you see?\nTHE WITNESS: Yes.\nQ. Was he?\nTHE WITNESS: He was.\n"
+  stdout = """
+    No.  Chords   Translation  Final text   Correction
+    1    STKPWHR  Q.           Q.
+    2    TKEUD    Did          Did
+    3    U        you          you
+    4    SAOE     see          see
+    5    H-F      ?            ?
+    6    SKWRAO   SKWRAO       THE WITNESS  missing entry
+                               :            dropped
+    7    KWRE     yes          Yes          capitals
+    8    TP-PL    .            .
+    9    STKPWHR  Q.           Q.
+    10   WAS      Was          Was
+    11   HE       he           he
+    12   H-F      ?            ?
+    13   SKWRAO   SKWRAO       THE WITNESS  missing entry
+                               :            dropped
+    14   HE       he           He           capitals
+    15   WAS      was          was
+    16   TP-PL    .            .
+
+    16 chords (0 erased or erasing), 22 final words
+    8 errors in 6 corrections
+      missing entry: 2
+      capitals: 2
+      dropped: 2
+
+    Suggested entries
+
+    1. Add "SKWRAO": "THE WITNESS:\{-|}"
+       Fixes 2 places and damages 0. Errors go from 8 to 0.
+       Fixes:
+         chord 6: Did you see? [THE WITNESS: Yes]. Q. Was  ("SKWRAO yes" becomes "THE WITNESS: Yes")
+         chord 13: . Was he? [THE WITNESS: He] was.  ("SKWRAO he" becomes "THE WITNESS: He")
+
+    """
+  expect run_session(pressed, [("main.json", entries)], text) == CommandResult { stdout }
+}
+
+test "a speaker's name may have a full stop" with scenarios {
+  pressed = "SKWROEPBS HE SAT TP-PL SKWROEPBS U SAT TP-PL"
+  entries = `{"HE": "he", "SAT": "sat", "U": "you", "TP-PL": "{.}"}`
+  text = "MR. JONES: He sat.\nMR. JONES: You sat.\n"
+  stdout = """
+    No.  Chords     Translation  Final text  Correction
+    1    SKWROEPBS  SKWROEPBS    MR. JONES   missing entry
+                                 :           dropped
+    2    HE         he           He          capitals
+    3    SAT        sat          sat
+    4    TP-PL      .            .
+    5    SKWROEPBS  SKWROEPBS    MR. JONES   missing entry
+                                 :           dropped
+    6    U          you          You         capitals
+    7    SAT        sat          sat
+    8    TP-PL      .            .
+
+    8 chords (0 erased or erasing), 14 final words
+    10 errors in 6 corrections
+      missing entry: 2
+      capitals: 2
+      dropped: 2
+
+    Suggested entries
+
+    1. Add "SKWROEPBS": "MR. JONES:\{-|}"
+       Fixes 2 places and damages 0. Errors go from 10 to 0.
+       Fixes:
+         chord 1: [MR. JONES: He] sat. MR.  ("SKWROEPBS he" becomes "MR. JONES: He")
+         chord 5: : He sat. [MR. JONES: You] sat.  ("SKWROEPBS you" becomes "MR. JONES: You")
+
+    """
+  expect run_session(pressed, [("main.json", entries)], text) == CommandResult { stdout }
+}
+
+test "a comma that was added after a name stays out of its entry" with scenarios {
+  pressed = "SKWROEPBS HE SAT TP-PL SKWROEPBS U SAT TP-PL"
+  entries = `{"HE": "he", "SAT": "sat", "U": "you", "TP-PL": "{.}"}`
+  text = "Jones, he sat. Jones, you sat.\n"
+  stdout = """
+    No.  Chords     Translation  Final text  Correction
+    1    SKWROEPBS  SKWROEPBS    Jones       missing entry
+                                 ,           dropped
+    2    HE         he           he
+    3    SAT        sat          sat
+    4    TP-PL      .            .
+    5    SKWROEPBS  SKWROEPBS    Jones       missing entry
+                                 ,           dropped
+    6    U          you          you
+    7    SAT        sat          sat
+    8    TP-PL      .            .
+
+    8 chords (0 erased or erasing), 10 final words
+    4 errors in 4 corrections
+      missing entry: 2
+      dropped: 2
+
+    Suggested entries
+
+    1. Add "SKWROEPBS": "Jones"
+       Fixes 2 places and damages 0. Errors go from 4 to 2.
+       Fixes:
+         chord 1: [Jones], he sat.  ("SKWROEPBS" becomes "Jones")
+         chord 5: , he sat. [Jones], you sat.  ("SKWROEPBS" becomes "Jones")
+
+    """
+  expect run_session(pressed, [("main.json", entries)], text) == CommandResult { stdout }
+}
+
+test "an answer's chord gets its full stop, though an answer's first word was missed"
+    with scenarios {
+  pressed = "-FRPBLGT KWRE TP-PL -FRPBLGT SAT TP-PL -FRPBLGT PH*BG TKOPBL SAT TP-PL"
+  entries = `{"KWRE": "yes", "HE": "he", "SAT": "sat", "TP-PL": "{.}"}`
+  text = "A. Yes.\nA. He sat.\nA. McDonald sat.\n"
+  stdout = """
+    No.  Chords    Translation  Final text  Correction
+    1    -FRPBLGT  -FRPBLGT     A           missing entry
+                                .           dropped
+    2    KWRE      yes          Yes         capitals
+    3    TP-PL     .            .
+    4    -FRPBLGT  -FRPBLGT     A. He       missing entry
+    5    SAT       sat          sat
+    6    TP-PL     .            .
+    7    -FRPBLGT  -FRPBLGT     A           missing entry
+    8    PH*BG     PH*BG        .           missing entry
+    9    TKOPBL    TKOPBL       McDonald    missing entry
+    10   SAT       sat          sat
+    11   TP-PL     .            .
+
+    11 chords (0 erased or erasing), 14 final words
+    9 errors in 7 corrections
+      missing entry: 5
+      capitals: 1
+      dropped: 1
+
+    Suggested entries
+
+    1. Add "-FRPBLGT": "A\{.}"
+       Fixes 3 places and damages 1. Errors go from 9 to 4.
+       Fixes:
+         chord 1: [A. Yes]. A. He  ("-FRPBLGT yes" becomes "A. Yes")
+         chord 4: A. Yes. [A. He sat]. A. McDonald  ("-FRPBLGT sat" becomes "A. Sat")
+         chord 7: . He sat. [A.] McDonald sat.  ("-FRPBLGT PH*BG" becomes "A. PH*BG")
+       Damages:
+         chord 4: A. Yes. [A. He sat]. A. McDonald  ("-FRPBLGT sat" becomes "A. Sat")
+
+    """
+  expect run_session(pressed, [("main.json", entries)], text) == CommandResult { stdout }
+}
+
+test "a speaker that's left from the last job is replaced, with the old entry's line break"
+    with scenarios {
+  line = each("", `{^\n^}`)
+  (first, second, text) = each(
+    ("HE", "SHE", "MR. JONES: He sat.\nMR. JONES: She left.\n"),
+    ("EU", "SPH", "MR. JONES: I sat.\nMR. JONES: Smith left.\n"),
+  )
+  pressed = "STPHAO {first} SAT TP-PL STPHAO {second} HREFT TP-PL"
+  job = `{"STPHAO": "_MR. SMITH:{-|}"}`.replace("_", line)
+  entry = `"STPHAO": "_MR. JONES:{-|}"`.replace("_", line)
+  result = run_session(pressed, [("job", job), ("main", samples.court_entries)], text, "--entries")
+  expect result.exit_code == 0 and result.stdout == as_lines([`{`, entry, `}`])
+  expect result.stderr.contains("1. Replace {entry}") and result.stderr.contains("MR. SMITH")
+  expect result.stderr.contains("It was part of 2 corrections:")
 }
