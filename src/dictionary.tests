@@ -1,5 +1,7 @@
+import server/scenarios { CommandResult }
 import ./analysis { Analysis }
 import ./draft { Draft, Setup }
+import ./main { run_session }
 import ./markup { Joins }
 import ./samples
 import ./session { Session }
@@ -146,4 +148,113 @@ test "so it does for every mark that there is, with its joins" {
     definition = markup.definition_with_joins(mark, Joins { before, after }) else continue
     expect_loads_as_tried(personal, definition)
   }
+}
+
+test "a job's entries hide the main ones, but the longest outline still wins" with scenarios {
+  pressed = `KAR SAU -T KAR PET APBD -T PW-FP TP-PL HE SAU -T KOFRT TP-PL`
+  job = `{"KAR": "Carr", "PW-FP": "boss", "KORT": "Cort"}`
+  usual = `{"HE": "he", "SAU": "saw", "KAR": "car", "KAR/PET": "carpet", "-T": "the", "PW-FP": `
+    + `"=undo", "KORT": "court", "TP-PL": "{.}", "APBD": "and"}`
+  text = `Carr saw the carpet and the boss. He saw the court.`
+  stdout = """
+    No.  Chords   Translation  Final text  Correction
+    1    KAR      Carr         Carr
+    2    SAU      saw          saw
+    3    -T       the          the
+    4    KAR PET  carpet       carpet
+    6    APBD     and          and
+    7    -T       the          the
+    8    PW-FP    boss         boss
+    9    TP-PL    .            .
+    10   HE       He           He
+    11   SAU      saw          saw
+    12   -T       the          the
+    13   KOFRT    KOFRT        court       missing entry
+    14   TP-PL    .            .
+
+    14 chords (0 erased or erasing), 13 final words
+    1 error in 1 correction
+      missing entry: 1
+
+    No entries to suggest.
+
+    """
+  expect run_session(pressed, [("job.json", job), ("main.json", usual)], text)
+    == CommandResult { stdout }
+}
+
+test "with several dictionaries, an old entry's file is named" with scenarios {
+  (job, name) = each((`{}`, "main"), (`{"THR": "there"}`, "job"))
+  output =
+    run_session("THR THR", [("job", job), ("main", `{"THR": "there"}`)], "their their").stdout
+  expect output.contains(`1. Replace "THR": "their"`)
+  expect output.contains("The old entry, \"there\" in {name}, was never right in this session.")
+}
+
+test "a suggestion is in the first dictionary's format, and names the old entry's file"
+    with scenarios {
+  pressed = `KA*R SAU THR KAR TP-PL HE HREFT THR HOEPL TP-PL U TPAOPBD THR HRAUR TP-PL HE SAT THR `
+    + `TP-PL`
+  job = `{"KA*R": "Carr"}`
+  usual = samples.rtf_file([
+    `{\*\cxs HE}he`,
+    `{\*\cxs SAU}saw`,
+    `{\*\cxs THR}there`,
+    `{\*\cxs THAEUR}their`,
+    `{\*\cxs KAR}car`,
+    `{\*\cxs HOEPL}home`,
+    `{\*\cxs HRAUR}lawyer`,
+    `{\*\cxs SAT}sat`,
+    `{\*\cxs U}you`,
+    `{\*\cxs TPAOPBD}found`,
+    `{\*\cxs HREFT}left`,
+    `{\*\cxs TP-PL}{\cxp. }`,
+  ])
+  text = `Carr saw their car. He left their home. You found their lawyer. He sat there.`
+  stdout = """
+    No.  Chords   Translation  Final text  Correction
+    1    KA*R     Carr         Carr
+    2    SAU      saw          saw
+    3    THR      there        their       wrong word
+    4    KAR      car          car
+    5    TP-PL    .            .
+    6    HE       He           He
+    7    HREFT    left         left
+    8    THR      there        their       wrong word
+    9    HOEPL    home         home
+    10   TP-PL    .            .
+    11   U        You          You
+    12   TPAOPBD  found        found
+    13   THR      there        their       wrong word
+    14   HRAUR    lawyer       lawyer
+    15   TP-PL    .            .
+    16   HE       He           He
+    17   SAT      sat          sat
+    18   THR      there        there
+    19   TP-PL    .            .
+
+    19 chords (0 erased or erasing), 19 final words
+    3 errors in 3 corrections
+      wrong word: 3
+
+    Suggested entries
+
+    1. Replace "THR": "their"
+       Fixes 3 places and damages 1. Errors go from 3 to 1.
+       Fixes:
+         chord 3: Carr saw [their] car. He left  ("there" becomes "their")
+         chord 8: car. He left [their] home. You found  ("there" becomes "their")
+         chord 13: home. You found [their] lawyer. He sat  ("there" becomes "their")
+       Damages:
+         chord 18: lawyer. He sat [there].  ("there" becomes "their")
+       The old entry, "there" in main.rtf, was right in 1 passage:
+         chord 18: lawyer. He sat [there].
+       It was part of 3 corrections:
+         chord 3: Carr saw [their] car. He left  (was "there")
+         chord 8: car. He left [their] home. You found  (was "there")
+         chord 13: home. You found [their] lawyer. He sat  (was "there")
+
+    """
+  expect run_session(pressed, [("job.json", job), ("main.rtf", usual)], text)
+    == CommandResult { stdout }
 }

@@ -1,6 +1,8 @@
+import server/scenarios { CommandResult }
 import ./alignment { Row }
 import ./analysis { Analysis }
 import ./chords
+import ./main { run_session }
 import ./samples
 
 // Shows the corrections with these entries in a file on top of the sample dictionary.
@@ -93,4 +95,46 @@ test "just the corrections that a hidden entry would have had right name its fil
     expect finding.file_name == file_by_model(row, stack, found)
     expect (finding.cause is :hidden_entry) == (finding.file_name is not none)
   }
+}
+
+test "a correction names the earliest file whose hidden entry would have been right"
+    with scenarios {
+  pressed = `HE SAU -T PWEUL TP-PL THR HE SAT TP-PL U SAU PWEUL TP-PL`
+  job = `{"PWEUL": "Bill", "THR": "Thayer"}`
+  firm = `{"THR": "their"}`
+  usual = `{"HE": "he", "SAU": "saw", "PWEUL": "bill", "-T": "the", "TP-PL": "{.}", "THR": "there",`
+    + ` "WAS": "was", "SAT": "sat", "U": "you"}`
+  text = `He saw the bill. There he sat. You saw Bill.`
+  stdout = """
+    No.  Chords  Translation  Final text  Correction
+    1    HE      He           He
+    2    SAU     saw          saw
+    3    -T      the          the
+    4    PWEUL   Bill         bill        hidden entry: main.json
+    5    TP-PL   .            .
+    6    THR     Thayer       There       hidden entry: main.json
+    7    HE      he           he
+    8    SAT     sat          sat
+    9    TP-PL   .            .
+    10   U       You          You
+    11   SAU     saw          saw
+    12   PWEUL   Bill         Bill
+    13   TP-PL   .            .
+
+    13 chords (0 erased or erasing), 13 final words
+    2 errors in 2 corrections
+      hidden entry: 2
+
+    No entries to suggest.
+
+    """
+  expect run_session(pressed, [("job.json", job), ("firm.json", firm), ("main.json", usual)], text)
+    == CommandResult { stdout }
+}
+
+test "hidden entries come first in the summary" with scenarios {
+  stack: [(Str, [u8])] = [("job", `{"SAT": "Sath"}`), ("./main", samples.entries)]
+  output = run_session("KAPT SAT", stack, "cat sat").stdout
+  expect output.contains("  hidden entry: ./main\n")
+  expect output.contains("2 errors in 2 corrections\n  hidden entry: 1\n  finger slip: 1\n")
 }

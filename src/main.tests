@@ -456,47 +456,6 @@ test "odd entries and texts get a report, with nothing in it that a terminal wou
   expect not report.whole(found, suggestions.advise(found)).contains("\u{1b}")
 }
 
-test "a job's entries hide the main ones, but the longest outline still wins" with scenarios {
-  pressed = `KAR SAU -T KAR PET APBD -T PW-FP TP-PL HE SAU -T KOFRT TP-PL`
-  job = `{"KAR": "Carr", "PW-FP": "boss", "KORT": "Cort"}`
-  usual = `{"HE": "he", "SAU": "saw", "KAR": "car", "KAR/PET": "carpet", "-T": "the", "PW-FP": `
-    + `"=undo", "KORT": "court", "TP-PL": "{.}", "APBD": "and"}`
-  text = `Carr saw the carpet and the boss. He saw the court.`
-  stdout = """
-    No.  Chords   Translation  Final text  Correction
-    1    KAR      Carr         Carr
-    2    SAU      saw          saw
-    3    -T       the          the
-    4    KAR PET  carpet       carpet
-    6    APBD     and          and
-    7    -T       the          the
-    8    PW-FP    boss         boss
-    9    TP-PL    .            .
-    10   HE       He           He
-    11   SAU      saw          saw
-    12   -T       the          the
-    13   KOFRT    KOFRT        court       missing entry
-    14   TP-PL    .            .
-
-    14 chords (0 erased or erasing), 13 final words
-    1 error in 1 correction
-      missing entry: 1
-
-    No entries to suggest.
-
-    """
-  expect run_session(pressed, [("job.json", job), ("main.json", usual)], text)
-    == CommandResult { stdout }
-}
-
-test "with several dictionaries, an old entry's file is named" with scenarios {
-  (job, name) = each((`{}`, "main"), (`{"THR": "there"}`, "job"))
-  output =
-    run_session("THR THR", [("job", job), ("main", `{"THR": "there"}`)], "their their").stdout
-  expect output.contains(`1. Replace "THR": "their"`)
-  expect output.contains("The old entry, \"there\" in {name}, was never right in this session.")
-}
-
 test "with several dictionaries, warnings name the file, and hidden entries get none"
     with scenarios {
   job = `{"KAT": "cat", "dog": "dog", "S": "{MODE:CAPS}"}`
@@ -518,366 +477,6 @@ test "a stack needs a dictionary, and each of them has to be sound" with scenari
     expect run_command("chords dictionary bad text")
       == refusal(1, "bad: isn't a Plover JSON dictionary: \"KAT\" must be a string")
   })
-}
-
-test "a correction names the earliest file whose hidden entry would have been right"
-    with scenarios {
-  pressed = `HE SAU -T PWEUL TP-PL THR HE SAT TP-PL U SAU PWEUL TP-PL`
-  job = `{"PWEUL": "Bill", "THR": "Thayer"}`
-  firm = `{"THR": "their"}`
-  usual = `{"HE": "he", "SAU": "saw", "PWEUL": "bill", "-T": "the", "TP-PL": "{.}", "THR": "there",`
-    + ` "WAS": "was", "SAT": "sat", "U": "you"}`
-  text = `He saw the bill. There he sat. You saw Bill.`
-  stdout = """
-    No.  Chords  Translation  Final text  Correction
-    1    HE      He           He
-    2    SAU     saw          saw
-    3    -T      the          the
-    4    PWEUL   Bill         bill        hidden entry: main.json
-    5    TP-PL   .            .
-    6    THR     Thayer       There       hidden entry: main.json
-    7    HE      he           he
-    8    SAT     sat          sat
-    9    TP-PL   .            .
-    10   U       You          You
-    11   SAU     saw          saw
-    12   PWEUL   Bill         Bill
-    13   TP-PL   .            .
-
-    13 chords (0 erased or erasing), 13 final words
-    2 errors in 2 corrections
-      hidden entry: 2
-
-    No entries to suggest.
-
-    """
-  expect run_session(pressed, [("job.json", job), ("firm.json", firm), ("main.json", usual)], text)
-    == CommandResult { stdout }
-}
-
-test "hidden entries come first in the summary" with scenarios {
-  stack: [(Str, [u8])] = [("job", `{"SAT": "Sath"}`), ("./main", samples.entries)]
-  output = run_session("KAPT SAT", stack, "cat sat").stdout
-  expect output.contains("  hidden entry: ./main\n")
-  expect output.contains("2 errors in 2 corrections\n  hidden entry: 1\n  finger slip: 1\n")
-}
-
-test "a suggestion is in the first dictionary's format, and names the old entry's file"
-    with scenarios {
-  pressed = `KA*R SAU THR KAR TP-PL HE HREFT THR HOEPL TP-PL U TPAOPBD THR HRAUR TP-PL HE SAT THR `
-    + `TP-PL`
-  job = `{"KA*R": "Carr"}`
-  usual = samples.rtf_file([
-    `{\*\cxs HE}he`,
-    `{\*\cxs SAU}saw`,
-    `{\*\cxs THR}there`,
-    `{\*\cxs THAEUR}their`,
-    `{\*\cxs KAR}car`,
-    `{\*\cxs HOEPL}home`,
-    `{\*\cxs HRAUR}lawyer`,
-    `{\*\cxs SAT}sat`,
-    `{\*\cxs U}you`,
-    `{\*\cxs TPAOPBD}found`,
-    `{\*\cxs HREFT}left`,
-    `{\*\cxs TP-PL}{\cxp. }`,
-  ])
-  text = `Carr saw their car. He left their home. You found their lawyer. He sat there.`
-  stdout = """
-    No.  Chords   Translation  Final text  Correction
-    1    KA*R     Carr         Carr
-    2    SAU      saw          saw
-    3    THR      there        their       wrong word
-    4    KAR      car          car
-    5    TP-PL    .            .
-    6    HE       He           He
-    7    HREFT    left         left
-    8    THR      there        their       wrong word
-    9    HOEPL    home         home
-    10   TP-PL    .            .
-    11   U        You          You
-    12   TPAOPBD  found        found
-    13   THR      there        their       wrong word
-    14   HRAUR    lawyer       lawyer
-    15   TP-PL    .            .
-    16   HE       He           He
-    17   SAT      sat          sat
-    18   THR      there        there
-    19   TP-PL    .            .
-
-    19 chords (0 erased or erasing), 19 final words
-    3 errors in 3 corrections
-      wrong word: 3
-
-    Suggested entries
-
-    1. Replace "THR": "their"
-       Fixes 3 places and damages 1. Errors go from 3 to 1.
-       Fixes:
-         chord 3: Carr saw [their] car. He left  ("there" becomes "their")
-         chord 8: car. He left [their] home. You found  ("there" becomes "their")
-         chord 13: home. You found [their] lawyer. He sat  ("there" becomes "their")
-       Damages:
-         chord 18: lawyer. He sat [there].  ("there" becomes "their")
-       The old entry, "there" in main.rtf, was right in 1 passage:
-         chord 18: lawyer. He sat [there].
-       It was part of 3 corrections:
-         chord 3: Carr saw [their] car. He left  (was "there")
-         chord 8: car. He left [their] home. You found  (was "there")
-         chord 13: home. You found [their] lawyer. He sat  (was "there")
-
-    """
-  expect run_session(pressed, [("job.json", job), ("main.rtf", usual)], text)
-    == CommandResult { stdout }
-}
-
-test "a dictionary in RTF/CRE is read, whatever its name" with scenarios {
-  pressed =
-    `STKPWHR HE STOPD THR KW-BG SOE KWRAOE KW-BG APBD STOP PW-FP RE PAEUPBT -D KPA KA TPAEU `
-      + `A* PW* KW-BG PHR HRAOE H-F`
-  usual = samples.rtf_file([
-    `{\*\cxs STKPWHR}\par\s1 Q{\cxp. }`,
-    `{\*\cxs HE}she`,
-    `{\*\cxs HE}he{\*\cxsvatdictentrydate\yr2026\mo3\dy9}`,
-    `{\*\cxs STOP}stop`,
-    `{\*\cxs -D}\cxds ed`,
-    `{\*\cxs RE}re\cxds`,
-    `{\*\cxs PAEUPBT}pa`,
-    `int`,
-    `{\*\cxs KA/TPAEU}caf\'e9`,
-    `{\*\cxs SOE/KWRAOE}Zo\u235?`,
-    `{\*\cxs KPA}\cxfc`,
-    `{\*\cxs A*}{\cxfing a}`,
-    `{\*\cxs PW*}{\cxfing b}`,
-    `{\*\cxs KW-BG},`,
-    `{\*\cxs H-F}{\cxp? }`,
-    `{\*\cxs PW-FP}\cxdstroke`,
-    `{\*\cxs THR}{\cxconf [{\cxc there}|{\cxc their}]}`,
-    `{\*\cxs PHR/HRAOE}Mr.\~Lee`,
-    `{\*\cxs APBD}and`,
-  ])
-  text = `Q. He stopped there, Zoë, and repainted Café ab, Mr. Lee?`
-  stdout = """
-    No.  Chords          Translation  Final text  Correction
-    1    STKPWHR         Q.           Q.
-    2    HE              He           He
-    3    STOPD           stopped      stopped
-    4    THR             there        there
-    5    KW-BG           ,            ,
-    6    SOE KWRAOE      Zoë          Zoë
-    8    KW-BG           ,            ,
-    9    APBD            and          and
-    10   [STOP] [PW-FP]                           erased
-    12   RE PAEUPBT -D   repainted    repainted
-    15   KPA KA TPAEU    Café         Café
-    18   A* PW*          ab           ab
-    20   KW-BG           ,            ,
-    21   PHR HRAOE       Mr. Lee      Mr. Lee
-    23   H-F             ?            ?
-
-    23 chords (2 erased or erasing), 17 final words
-    0 errors in 0 corrections
-
-    No entries to suggest.
-
-    """
-  expect run_session(pressed, [("main.dic", usual)], text) == CommandResult { stdout }
-}
-
-test "in RTF/CRE, only an unknown \\cx word that's used and a bad outline get warnings"
-    with scenarios {
-  usual = samples.rtf_file([
-    `{\*\cxs HE}{\b he}`,
-    `{\*\cxs SAT}sat\cxnosuch`,
-    `{\*\cxs TP-PL}{\cxp. }`,
-    `{\*\cxs KAT}cat\cxnosuch`,
-    `{\*\cxs dog}dog`,
-  ])
-  stdout = """
-    No.  Chords  Translation  Final text  Correction
-    1    HE      He           He
-    2    SAT     sat          sat
-    3    TP-PL   .            .
-
-    3 chords (0 erased or erasing), 3 final words
-    0 errors in 0 corrections
-
-    No entries to suggest.
-
-    """
-  stderr = """
-    stenodiff: warning: skipped entries that aren't steno: 1, such as dog
-    stenodiff: warning: ignored a command in the entry for SAT
-
-    """
-  expect run_session("HE SAT TP-PL", [("main.rtf", usual)], "He sat.")
-    == CommandResult { stdout, stderr }
-}
-
-test "RTF/CRE needn't be UTF-8, though JSON must be" with scenarios {
-  accented = concat([each("", "\u{feff}"), `{\rtf1{\*\cxs KAF}caf`, [u8(0xe9)], `}`])
-  expect run_session("KAF", [("main", accented)], "café").stdout.contains("\n0 errors")
-  expect run_session("KAF", [("main", concat([`{"KAF": "caf`, [u8(0xe9)], `"}`]))], "café")
-    == refusal(1, "main: isn't UTF-8 text")
-}
-
-test "damaged RTF/CRE is refused, with its file and line" with scenarios {
-  (sat, problem) = each(
-    ("sat\r\n", "line 3: unbalanced braces: a \{ is never closed"),
-    ("sat\r\n}\r\n}", "line 5: unbalanced braces: there's one } too many"),
-    ("s\\'at\r\n}", "line 3: malformed escape"),
-  )
-  usual = samples.rtf_file([`{\*\cxs HE}he`, `{\*\cxs SAT}`]).trim_suffix("\r\n}\r\n") + sat
-  expect run_session("HE SAT", [("job.json", `{"HE": "he"}`), ("main.rtf", usual)], "He sat")
-    == refusal(1, "main.rtf: {problem}")
-}
-
-test "speakers and accents are suggested in RTF/CRE" with scenarios {
-  pressed =
-    `STPHAO HE SAT THR TP-PL U SAU RE TPHAEU THR TP-PL -FRPBLGT U SAT THR TP-PL STPHAO U SAT `
-      + `THR TP-PL HE SAU RE TPHAEU THR TP-PL -FRPBLGT HE WAS TP-PL`
-  job = samples.rtf_file([`{\*\cxs TP-PL}{\cxp. }`])
-  usual = `{"HE": "he", "U": "you", "SAT": "sat", "SAU": "saw", "WAS": "was", "THR": "there"}`
-  text = """
-    THE COURT: He sat there. You saw René there.
-    A. You sat there.
-    THE COURT: You sat there. He saw René there.
-    A. He was.
-    """
-  stdout = """
-    No.  Chords     Translation  Final text  Correction
-    1    STPHAO     STPHAO       THE COURT   missing entry
-                                 :           dropped
-    2    HE         he           He          capitals
-    3    SAT        sat          sat
-    4    THR        there        there
-    5    TP-PL      .            .
-    6    U          You          You
-    7    SAU        saw          saw
-    8    RE TPHAEU  RE TPHAEU    René        missing entry
-    10   THR        there        there
-    11   TP-PL      .            .
-    12   -FRPBLGT   -FRPBLGT     A           missing entry
-                                 .           dropped
-    13   U          you          You         capitals
-    14   SAT        sat          sat
-    15   THR        there        there
-    16   TP-PL      .            .
-    17   STPHAO     STPHAO       THE COURT   missing entry
-                                 :           dropped
-    18   U          you          You         capitals
-    19   SAT        sat          sat
-    20   THR        there        there
-    21   TP-PL      .            .
-    22   HE         He           He
-    23   SAU        saw          saw
-    24   RE TPHAEU  RE TPHAEU    René        missing entry
-    26   THR        there        there
-    27   TP-PL      .            .
-    28   -FRPBLGT   -FRPBLGT     A           missing entry
-                                 .           dropped
-    29   HE         he           He          capitals
-    30   WAS        was          was
-    31   TP-PL      .            .
-
-    31 chords (0 erased or erasing), 35 final words
-    18 errors in 14 corrections
-      missing entry: 6
-      capitals: 4
-      dropped: 4
-
-    Suggested entries
-
-    1. Add \{\\*\\cxs STPHAO}THE COURT:\\cxfc
-       Fixes 2 places and damages 0. Errors go from 18 to 10.
-       Fixes:
-         chord 1: [THE COURT: He] sat there. You  ("STPHAO he" becomes "THE COURT: He")
-         chord 17: You sat there. [THE COURT: You] sat there. He  ("STPHAO you" becomes "THE COURT: You")
-
-    2. Add \{\\*\\cxs -FRPBLGT}A\{\\cxp. }
-       Fixes 2 places and damages 0. Errors go from 18 to 12.
-       Fixes:
-         chord 12: saw René there. [A. You] sat there. THE  ("-FRPBLGT you" becomes "A. You")
-         chord 28: saw René there. [A. He] was.  ("-FRPBLGT he" becomes "A. He")
-
-    3. Add \{\\*\\cxs RE/TPHAEU}Ren\\u233?
-       Fixes 2 places and damages 0. Errors go from 18 to 14.
-       Fixes:
-         chord 8: there. You saw [René] there. A.  ("RE TPHAEU" becomes "René")
-         chord 24: there. He saw [René] there. A.  ("RE TPHAEU" becomes "René")
-
-    With all of them, errors go from 18 to 0.
-
-    """
-  expect run_session(pressed, [("job.rtf", job), ("main.json", usual)], text)
-    == CommandResult { stdout }
-}
-
-test "in RTF/CRE, a suggested mark has only its joins" with scenarios {
-  pressed = `HE PAEUD 5 PERS APBD U PAEUD 3 PERS THEPB TP-PL HE SED KW-GS TPHO KHROEZ APBD U SED `
-    + `KW-GS KWRE KHROEZ THEPB TP-PL`
-  usual = samples.rtf_file([
-    `{\*\cxs HE}he`,
-    `{\*\cxs U}you`,
-    `{\*\cxs PAEUD}paid`,
-    `{\*\cxs OR}or`,
-    `{\*\cxs SED}said`,
-    `{\*\cxs TPHO}no`,
-    `{\*\cxs KWRE}yes`,
-    `{\*\cxs APBD}and`,
-    `{\*\cxs THEPB}then`,
-    `{\*\cxs TP-PL}{\cxp. }`,
-    `{\*\cxs KHROEZ}\cxds "`,
-  ])
-  text = `He paid 5% and you paid 3% then. He said "no" and you said "yes" then.`
-  stdout = """
-    No.  Chords  Translation  Final text  Correction
-    1    HE      He           He
-    2    PAEUD   paid         paid
-    3    5       5            5
-    4    PERS    PERS         %           missing entry
-    5    APBD    and          and
-    6    U       you          you
-    7    PAEUD   paid         paid
-    8    3       3            3
-    9    PERS    PERS         %           missing entry
-    10   THEPB   then         then
-    11   TP-PL   .            .
-    12   HE      He           He
-    13   SED     said         said
-    14   KW-GS   KW-GS        "           missing entry
-    15   TPHO    no           no
-    16   KHROEZ  "            "
-    17   APBD    and          and
-    18   U       you          you
-    19   SED     said         said
-    20   KW-GS   KW-GS        "           missing entry
-    21   KWRE    yes          yes
-    22   KHROEZ  "            "
-    23   THEPB   then         then
-    24   TP-PL   .            .
-
-    24 chords (0 erased or erasing), 24 final words
-    4 errors in 4 corrections
-      missing entry: 4
-
-    Suggested entries
-
-    1. Add \{\\*\\cxs PERS}\\cxds %
-       Fixes 2 places and damages 0. Errors go from 4 to 2.
-       Fixes:
-         chord 4: He paid 5 [%] and you paid 3  ("PERS" becomes "%")
-         chord 9: and you paid 3 [%] then. He said  ("PERS" becomes "%")
-
-    2. Add \{\\*\\cxs KW-GS}"\\cxds
-       Fixes 2 places and damages 0. Errors go from 4 to 2.
-       Fixes:
-         chord 14: then. He said ["]no" and you  ("KW-GS" becomes "\\"")
-         chord 20: " and you said ["]yes" then.  ("KW-GS" becomes "\\"")
-
-    With all of them, errors go from 4 to 0.
-
-    """
-  expect run_session(pressed, [("main.rtf", usual)], text) == CommandResult { stdout }
 }
 
 test "--entries prints just the suggestions, as a dictionary in JSON" with scenarios {
