@@ -1,4 +1,6 @@
+import server/scenarios { CommandResult }
 import ./chords
+import ./main { run_session }
 import ./orthography
 import ./samples
 import ./translation
@@ -203,4 +205,99 @@ test "any suffix writes the same word whether or not more follows it in its entr
   spelled = orthography.add_suffixes(word, [suffix], Set())
   expect errors_of_entries([word, "\{^{suffix}}"], spelled) == 0
   expect errors_of_entries([word, "\{^{suffix}{more}}", "car"], "{spelled}{written}") == 0
+}
+
+test "an untranslated chord with an asterisk or the number bar is one error" with scenarios {
+  pressed = "KA*R SAT TP-PL HE WAS #KRUB TP-PL"
+  entries = `{"HE": "he", "SAT": "sat", "WAS": "was", "TP-PL": "{.}"}`
+  text = "Carr sat. He was tired.\n"
+  stdout = """
+    No.  Chords  Translation  Final text  Correction
+    1    KA*R    KA*R         Carr        missing entry
+    2    SAT     sat          sat
+    3    TP-PL   .            .
+    4    HE      He           He
+    5    WAS     was          was
+    6    #KRUB   #KRUB        tired       missing entry
+    7    TP-PL   .            .
+
+    7 chords (0 erased or erasing), 7 final words
+    2 errors in 2 corrections
+      missing entry: 2
+
+    No entries to suggest.
+
+    """
+  expect run_session(pressed, [("main.json", entries)], text) == CommandResult { stdout }
+}
+
+test "raw steno with a suffix is one error once its chord has an entry" with scenarios {
+  pressed = "KA*R SAT TP-PL HE WAS KA*R TP-PL TKEUD KA*R H-F WAS KA*R THR H-F HE SAU KA*R -S TP-PL"
+  entries = `{"SAT": "sat", "HE": "he", "WAS": "was", "TKEUD": "did", "THR": "there", `
+    + `"SAU": "saw", "-S": "{^s}", "H-F": "{?}", "TP-PL": "{.}"}`
+  text = "Carr sat. He was Carr. Did Carr? Was Carr there? He saw KA*Rs.\n"
+  stdout = """
+    No.  Chords   Translation  Final text  Correction
+    1    KA*R     KA*R         Carr        missing entry
+    2    SAT      sat          sat
+    3    TP-PL    .            .
+    4    HE       He           He
+    5    WAS      was          was
+    6    KA*R     KA*R         Carr        missing entry
+    7    TP-PL    .            .
+    8    TKEUD    Did          Did
+    9    KA*R     KA*R         Carr        missing entry
+    10   H-F      ?            ?
+    11   WAS      Was          Was
+    12   KA*R     KA*R         Carr        missing entry
+    13   THR      there        there
+    14   H-F      ?            ?
+    15   HE       He           He
+    16   SAU      saw          saw
+    17   KA*R -S  KA*Rs        KA*Rs
+    19   TP-PL    .            .
+
+    19 chords (0 erased or erasing), 18 final words
+    4 errors in 4 corrections
+      missing entry: 4
+
+    Suggested entries
+
+    1. Add "KA*R": "Carr"
+       Fixes 4 places and damages 1. Errors go from 4 to 1.
+       Fixes:
+         chord 1: [Carr] sat. He was  ("KA*R" becomes "Carr")
+         chord 6: sat. He was [Carr]. Did Carr?  ("KA*R" becomes "Carr")
+         chord 9: was Carr. Did [Carr]? Was Carr there  ("KA*R" becomes "Carr")
+         and 1 more
+       Damages:
+         chord 17: there? He saw [KA*Rs].  ("KA*Rs" becomes "Carrs")
+
+    """
+  expect run_session(pressed, [("main.json", entries)], text) == CommandResult { stdout }
+}
+
+test "a word processor's dashes are the same as two hyphens" with scenarios {
+  pressed = "HE SAT TKARB HE SAU TKARB SHE WAS TKARB"
+  entries = `{"HE": "he", "SHE": "she", "SAT": "sat", "SAU": "saw", "WAS": "was", "TKARB": "--"}`
+  text = "He sat—he saw – she was --\n"
+  stdout = """
+    No.  Chords  Translation  Final text  Correction
+    1    HE      He           He
+    2    SAT     sat          sat
+    3    TKARB   --           --
+    4    HE      he           he
+    5    SAU     saw          saw
+    6    TKARB   --           --
+    7    SHE     she          she
+    8    WAS     was          was
+    9    TKARB   --           --
+
+    9 chords (0 erased or erasing), 9 final words
+    0 errors in 0 corrections
+
+    No entries to suggest.
+
+    """
+  expect run_session(pressed, [("main.json", entries)], text) == CommandResult { stdout }
 }

@@ -1,3 +1,5 @@
+import server/scenarios { CommandResult }
+import ./main { run_session }
 import ./samples
 
 fn draft_of(written: Str) -> Draft {
@@ -89,4 +91,33 @@ test "the units hold each chord and word once, and no word is cut" (strokes: Lis
 
   expect chord_end == strokes.size and word_end == draft.words.size
   expect words.caseless(words.split(words.join(draft.words))) == words.caseless(draft.words)
+}
+
+test "a word in capitals takes in its prefix and its suffix" with scenarios {
+  pressed = "KPA*L KAR -S SAT TP-PL HE WAS KPA*L STOP -G THR TP-PL KPA*L RE WRAOEUT T TP-PL"
+  entries = `{"KPA*L": "{<}", "KAR": "car", "-S": "{^s}", "SAT": "sat", "HE": "he", `
+    + `"WAS": "was", "STOP": "stop", "-G": "{^ing}", "THR": "there", "RE": "{re^}", `
+    + `"WRAOEUT": "write", "T": "it", "TP-PL": "{.}"}`
+  text = "CARS sat. He was STOPPING there. REWRITE it.\n"
+  stdout = """
+    No.  Chords            Translation  Final text  Correction
+    1    KPA*L KAR -S      CARS         CARS
+    4    SAT               sat          sat
+    5    TP-PL             .            .
+    6    HE                He           He
+    7    WAS               was          was
+    8    KPA*L STOP -G     STOPPING     STOPPING
+    11   THR               there        there
+    12   TP-PL             .            .
+    13   KPA*L RE WRAOEUT  REWRITE      REWRITE
+    16   T                 it           it
+    17   TP-PL             .            .
+
+    17 chords (0 erased or erasing), 11 final words
+    0 errors in 0 corrections
+
+    No entries to suggest.
+
+    """
+  expect run_session(pressed, [("main.json", entries)], text) == CommandResult { stdout }
 }

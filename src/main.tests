@@ -1,8 +1,6 @@
 // These tests run the real main on a simulated machine.
 import server/scenarios { CommandResult, run_command, start_command, write_file }
-import ./comparison
 import ./samples { as_lines, rtf_header }
-import ./session
 
 // For a test that changes the files, or runs several commands. They're named as in `arguments`, and
 // the dictionary is the sample one.
@@ -27,220 +25,6 @@ pub fn run_session(
   })
 
   result
-}
-
-test "each kind of correction is shown" with scenarios {
-  pressed = "-T KAPT SAT TO * TPH TO THR KAT SAT * HROG TP-PL KOE WAUL SKEU SAT TO KWRE SEUR"
-  expected = """
-    No.  Chords              Translation  Final text  Correction
-    1    -T                  The          The
-    2    KAPT                KAPT         cat         finger slip: meant KAT
-    3    SAT                 sat          sat
-    4    [TO] [*]                                     erased
-    6    TPH TO              in to        into        wrong division
-    8    THR                 there        their       wrong word
-    9    KAT [SAT] [*] HROG  catalog      cat log     wrong division: meant KAT + HROG
-    13   TP-PL               .            .
-    14   KOE WAUL SKEU       Co wall ski  Kowalski    missing entry
-    17   SAT                 sat          sat
-    18   TO                  to                       extra
-    19   KWRE                yes          yes
-                                          ,           dropped
-    20   SEUR                sir          Sir         capitals
-
-    20 chords (4 erased or erasing), 13 final words
-    11 errors in 8 corrections
-      finger slip: 1
-      missing entry: 1
-      wrong division: 2
-      wrong word: 1
-      capitals: 1
-      dropped: 1
-      extra: 1
-
-    No entries to suggest.
-
-    """
-  text = "The cat sat into their cat log. Kowalski sat yes, Sir"
-  expect run_session(pressed, [("main", samples.entries)], text)
-    == CommandResult { stdout: expected }
-}
-
-test "a suggestion shows what it fixes and damages, and where the old entry was right"
-    with scenarios {
-  pressed = """
-    THR KAPT SAT TP-PL A KAPT SAT THR TP-PL THR HROG TP-PL
-    SEUR KW-BG THR STOP TP-PL KWRE TO * THR KATS TP-PL
-    """
-  text = "Their cat sat. A cat sat there. Their log. Sir, their stop. Yes their cats."
-  expected = """
-    1. Add "KAPT": "cat"
-       Fixes 2 places and damages 0. Errors go from 6 to 4.
-       Fixes:
-         chord 2: Their [cat] sat. A cat  ("KAPT" becomes "cat")
-         chord 6: cat sat. A [cat] sat there. Their  ("KAPT" becomes "cat")
-
-    2. Replace "THR": "their"
-       Fixes 4 places and damages 1. Errors go from 6 to 3.
-       Fixes:
-         chord 1: [Their] cat sat. A  ("There" becomes "Their")
-         chord 10: cat sat there. [Their] log. Sir,  ("There" becomes "Their")
-         chord 15: log. Sir, [their] stop. Yes their  ("there" becomes "their")
-         and 1 more
-       Damages:
-         chord 8: . A cat sat [there]. Their log.  ("there" becomes "their")
-       The old entry, "there", was right in 1 passage:
-         chord 8: . A cat sat [there]. Their log.
-       It was part of 4 corrections:
-         chord 1: [Their] cat sat. A  (was "There")
-         chord 10: cat sat there. [Their] log. Sir,  (was "There")
-         chord 15: log. Sir, [their] stop. Yes their  (was "there")
-         chord 21: their stop. Yes [their] cats.  (was "there")
-
-    With all of them, errors go from 6 to 1.
-
-    """
-  output = run_session(pressed, [("main", samples.entries)], text).stdout
-  expect output.cut_text("Suggested entries\n\n").1 == expected
-}
-
-test "however many passages an old entry had right, all are shown" with scenarios {
-  // Each use has a neighbor of its own, so that no phrase can stand in for the replacement.
-  neighbors: List<Text> = ["1", "2", "3", "4", "5", "0"].flat_map(
-    left => ["6", "7", "8", "9", "67", "78", "89"].map(right => "{left}{right}")
-  )
-  pressed = neighbors.map(number => "THR {number}").join(" ")
-  text = List.filled_by(42, at => "{if at < 20 { "there" } else { "their" }} {neighbors[at]}")
-  with_files(pressed, text.join(" "), () => {
-    output = run_command(arguments).stdout
-    right = output.cut_text("was right in 20 passages:\n").1 else panic("no replacement")
-    for at, line in right.lines()[..20] { expect line.starts_with("     chord {2 * at + 1}: ") }
-    expect output.count(`("there" becomes "their")`) == 3 + 20  // The first fixes, and all damage.
-  })
-}
-
-test "an untranslated chord with an asterisk or the number bar is one error" with scenarios {
-  pressed = "KA*R SAT TP-PL HE WAS #KRUB TP-PL"
-  entries = `{"HE": "he", "SAT": "sat", "WAS": "was", "TP-PL": "{.}"}`
-  text = "Carr sat. He was tired.\n"
-  stdout = """
-    No.  Chords  Translation  Final text  Correction
-    1    KA*R    KA*R         Carr        missing entry
-    2    SAT     sat          sat
-    3    TP-PL   .            .
-    4    HE      He           He
-    5    WAS     was          was
-    6    #KRUB   #KRUB        tired       missing entry
-    7    TP-PL   .            .
-
-    7 chords (0 erased or erasing), 7 final words
-    2 errors in 2 corrections
-      missing entry: 2
-
-    No entries to suggest.
-
-    """
-  expect run_session(pressed, [("main.json", entries)], text) == CommandResult { stdout }
-}
-
-test "a word processor's dashes are the same as two hyphens" with scenarios {
-  pressed = "HE SAT TKARB HE SAU TKARB SHE WAS TKARB"
-  entries = `{"HE": "he", "SHE": "she", "SAT": "sat", "SAU": "saw", "WAS": "was", "TKARB": "--"}`
-  text = "He sat—he saw – she was --\n"
-  stdout = """
-    No.  Chords  Translation  Final text  Correction
-    1    HE      He           He
-    2    SAT     sat          sat
-    3    TKARB   --           --
-    4    HE      he           he
-    5    SAU     saw          saw
-    6    TKARB   --           --
-    7    SHE     she          she
-    8    WAS     was          was
-    9    TKARB   --           --
-
-    9 chords (0 erased or erasing), 9 final words
-    0 errors in 0 corrections
-
-    No entries to suggest.
-
-    """
-  expect run_session(pressed, [("main.json", entries)], text) == CommandResult { stdout }
-}
-
-test "a word in capitals takes in its prefix and its suffix" with scenarios {
-  pressed = "KPA*L KAR -S SAT TP-PL HE WAS KPA*L STOP -G THR TP-PL KPA*L RE WRAOEUT T TP-PL"
-  entries = `{"KPA*L": "{<}", "KAR": "car", "-S": "{^s}", "SAT": "sat", "HE": "he", `
-    + `"WAS": "was", "STOP": "stop", "-G": "{^ing}", "THR": "there", "RE": "{re^}", `
-    + `"WRAOEUT": "write", "T": "it", "TP-PL": "{.}"}`
-  text = "CARS sat. He was STOPPING there. REWRITE it.\n"
-  stdout = """
-    No.  Chords            Translation  Final text  Correction
-    1    KPA*L KAR -S      CARS         CARS
-    4    SAT               sat          sat
-    5    TP-PL             .            .
-    6    HE                He           He
-    7    WAS               was          was
-    8    KPA*L STOP -G     STOPPING     STOPPING
-    11   THR               there        there
-    12   TP-PL             .            .
-    13   KPA*L RE WRAOEUT  REWRITE      REWRITE
-    16   T                 it           it
-    17   TP-PL             .            .
-
-    17 chords (0 erased or erasing), 11 final words
-    0 errors in 0 corrections
-
-    No entries to suggest.
-
-    """
-  expect run_session(pressed, [("main.json", entries)], text) == CommandResult { stdout }
-}
-
-test "raw steno with a suffix is one error once its chord has an entry" with scenarios {
-  pressed = "KA*R SAT TP-PL HE WAS KA*R TP-PL TKEUD KA*R H-F WAS KA*R THR H-F HE SAU KA*R -S TP-PL"
-  entries = `{"SAT": "sat", "HE": "he", "WAS": "was", "TKEUD": "did", "THR": "there", `
-    + `"SAU": "saw", "-S": "{^s}", "H-F": "{?}", "TP-PL": "{.}"}`
-  text = "Carr sat. He was Carr. Did Carr? Was Carr there? He saw KA*Rs.\n"
-  stdout = """
-    No.  Chords   Translation  Final text  Correction
-    1    KA*R     KA*R         Carr        missing entry
-    2    SAT      sat          sat
-    3    TP-PL    .            .
-    4    HE       He           He
-    5    WAS      was          was
-    6    KA*R     KA*R         Carr        missing entry
-    7    TP-PL    .            .
-    8    TKEUD    Did          Did
-    9    KA*R     KA*R         Carr        missing entry
-    10   H-F      ?            ?
-    11   WAS      Was          Was
-    12   KA*R     KA*R         Carr        missing entry
-    13   THR      there        there
-    14   H-F      ?            ?
-    15   HE       He           He
-    16   SAU      saw          saw
-    17   KA*R -S  KA*Rs        KA*Rs
-    19   TP-PL    .            .
-
-    19 chords (0 erased or erasing), 18 final words
-    4 errors in 4 corrections
-      missing entry: 4
-
-    Suggested entries
-
-    1. Add "KA*R": "Carr"
-       Fixes 4 places and damages 1. Errors go from 4 to 1.
-       Fixes:
-         chord 1: [Carr] sat. He was  ("KA*R" becomes "Carr")
-         chord 6: sat. He was [Carr]. Did Carr?  ("KA*R" becomes "Carr")
-         chord 9: was Carr. Did [Carr]? Was Carr there  ("KA*R" becomes "Carr")
-         and 1 more
-       Damages:
-         chord 17: there? He saw [KA*Rs].  ("KA*Rs" becomes "Carrs")
-
-    """
-  expect run_session(pressed, [("main.json", entries)], text) == CommandResult { stdout }
 }
 
 // Where suggestions are pasted: into the sample dictionary, or into a file on top of it.
@@ -413,47 +197,6 @@ test "a reader that goes away ends the tool with 141" with scenarios {
     process.close_output()
     expect process.wait_for_exit(1m) == 141
   })
-}
-
-// Bits of markup and awkward text, to build definitions and final texts from.
-table Fragment | text: Str {
-  open         | `{`
-  close        | `}`
-  join         | "^"
-  glue         | "&"
-  backslash    | `\`
-  equals       | "="
-  space        | " "
-  hyphen       | "-"
-  stop         | "."
-  suffix       | `{^ing}`
-  upper        | `{*<}`
-  letter       | "a"
-  accent       | "\u{301}"
-  sharp_s      | "ß"
-  dotted_i     | "İ"
-  escape       | "\u{1b}"
-}
-
-fn joined(fragments: [Fragment]) -> Text { fragments.map(fragment => fragment.text).join("") }
-
-test "odd entries and texts get a report, with nothing in it that a terminal would act on" (
-  cat: List<Fragment>,
-  log: List<Fragment>,
-  text: List<Fragment>,
-  strokes: List<samples.Stroke>,
-) {
-  personal = samples.one_file(`{}`)
-    .with_entry(chords.parse_file("KAT"), joined(cat))
-    .with_entry(chords.parse_file("HROG"), joined(log))
-  pressed = "KAT HROG {samples.chord_text(strokes.first_items(6))} SAT ".repeat(2)
-  written = chords.parse_file(pressed)
-
-  // A translation is refused if it has over 2,000 words more than its text.
-  drafted = comparison.word_counts(session.Session(written, personal, ""), personal).translation
-  said = "{joined(text.first_items(20))} SAT ".repeat(2) + "SAT ".repeat(max(drafted - 2000, 0))
-  found = Analysis(written, personal, said)
-  expect not report.whole(found, suggestions.advise(found)).contains("\u{1b}")
 }
 
 test "with several dictionaries, warnings name the file, and hidden entries get none"

@@ -1,6 +1,9 @@
 // These tests read the printed report back, as a person would, and compare it with the inputs.
 import unicode
+import server/scenarios { CommandResult, run_command }
+import ./comparison
 import ./draft { Draft }
+import ./main { arguments, run_session, with_files }
 import ./samples
 import ./suggestions
 
@@ -300,4 +303,135 @@ test "how a dash is spelled never changes the report" (
 
 test "an old entry's dash is quoted as two hyphens" {
   expect report_after_kits("", "", "cat{each("—", "–")}").contains(`The old entry, "cat--",`)
+}
+
+test "each kind of correction is shown" with scenarios {
+  pressed = "-T KAPT SAT TO * TPH TO THR KAT SAT * HROG TP-PL KOE WAUL SKEU SAT TO KWRE SEUR"
+  expected = """
+    No.  Chords              Translation  Final text  Correction
+    1    -T                  The          The
+    2    KAPT                KAPT         cat         finger slip: meant KAT
+    3    SAT                 sat          sat
+    4    [TO] [*]                                     erased
+    6    TPH TO              in to        into        wrong division
+    8    THR                 there        their       wrong word
+    9    KAT [SAT] [*] HROG  catalog      cat log     wrong division: meant KAT + HROG
+    13   TP-PL               .            .
+    14   KOE WAUL SKEU       Co wall ski  Kowalski    missing entry
+    17   SAT                 sat          sat
+    18   TO                  to                       extra
+    19   KWRE                yes          yes
+                                          ,           dropped
+    20   SEUR                sir          Sir         capitals
+
+    20 chords (4 erased or erasing), 13 final words
+    11 errors in 8 corrections
+      finger slip: 1
+      missing entry: 1
+      wrong division: 2
+      wrong word: 1
+      capitals: 1
+      dropped: 1
+      extra: 1
+
+    No entries to suggest.
+
+    """
+  text = "The cat sat into their cat log. Kowalski sat yes, Sir"
+  expect run_session(pressed, [("main", samples.entries)], text)
+    == CommandResult { stdout: expected }
+}
+
+test "a suggestion shows what it fixes and damages, and where the old entry was right"
+    with scenarios {
+  pressed = """
+    THR KAPT SAT TP-PL A KAPT SAT THR TP-PL THR HROG TP-PL
+    SEUR KW-BG THR STOP TP-PL KWRE TO * THR KATS TP-PL
+    """
+  text = "Their cat sat. A cat sat there. Their log. Sir, their stop. Yes their cats."
+  expected = """
+    1. Add "KAPT": "cat"
+       Fixes 2 places and damages 0. Errors go from 6 to 4.
+       Fixes:
+         chord 2: Their [cat] sat. A cat  ("KAPT" becomes "cat")
+         chord 6: cat sat. A [cat] sat there. Their  ("KAPT" becomes "cat")
+
+    2. Replace "THR": "their"
+       Fixes 4 places and damages 1. Errors go from 6 to 3.
+       Fixes:
+         chord 1: [Their] cat sat. A  ("There" becomes "Their")
+         chord 10: cat sat there. [Their] log. Sir,  ("There" becomes "Their")
+         chord 15: log. Sir, [their] stop. Yes their  ("there" becomes "their")
+         and 1 more
+       Damages:
+         chord 8: . A cat sat [there]. Their log.  ("there" becomes "their")
+       The old entry, "there", was right in 1 passage:
+         chord 8: . A cat sat [there]. Their log.
+       It was part of 4 corrections:
+         chord 1: [Their] cat sat. A  (was "There")
+         chord 10: cat sat there. [Their] log. Sir,  (was "There")
+         chord 15: log. Sir, [their] stop. Yes their  (was "there")
+         chord 21: their stop. Yes [their] cats.  (was "there")
+
+    With all of them, errors go from 6 to 1.
+
+    """
+  output = run_session(pressed, [("main", samples.entries)], text).stdout
+  expect output.cut_text("Suggested entries\n\n").1 == expected
+}
+
+test "however many passages an old entry had right, all are shown" with scenarios {
+  // Each use has a neighbor of its own, so that no phrase can stand in for the replacement.
+  neighbors: List<Text> = ["1", "2", "3", "4", "5", "0"].flat_map(
+    left => ["6", "7", "8", "9", "67", "78", "89"].map(right => "{left}{right}")
+  )
+  pressed = neighbors.map(number => "THR {number}").join(" ")
+  text = List.filled_by(42, at => "{if at < 20 { "there" } else { "their" }} {neighbors[at]}")
+  with_files(pressed, text.join(" "), () => {
+    output = run_command(arguments).stdout
+    right = output.cut_text("was right in 20 passages:\n").1 else panic("no replacement")
+    for at, line in right.lines()[..20] { expect line.starts_with("     chord {2 * at + 1}: ") }
+    expect output.count(`("there" becomes "their")`) == 3 + 20  // The first fixes, and all damage.
+  })
+}
+
+// Bits of markup and awkward text, to build definitions and final texts from.
+table Fragment | text: Str {
+  open         | `{`
+  close        | `}`
+  join         | "^"
+  glue         | "&"
+  backslash    | `\`
+  equals       | "="
+  space        | " "
+  hyphen       | "-"
+  stop         | "."
+  suffix       | `{^ing}`
+  upper        | `{*<}`
+  letter       | "a"
+  accent       | "\u{301}"
+  sharp_s      | "ß"
+  dotted_i     | "İ"
+  escape       | "\u{1b}"
+}
+
+fn joined(fragments: [Fragment]) -> Text { fragments.map(fragment => fragment.text).join("") }
+
+test "odd entries and texts get a report, with nothing in it that a terminal would act on" (
+  cat: List<Fragment>,
+  log: List<Fragment>,
+  text: List<Fragment>,
+  strokes: List<samples.Stroke>,
+) {
+  personal = samples.one_file(`{}`)
+    .with_entry(chords.parse_file("KAT"), joined(cat))
+    .with_entry(chords.parse_file("HROG"), joined(log))
+  pressed = "KAT HROG {samples.chord_text(strokes.first_items(6))} SAT ".repeat(2)
+  written = chords.parse_file(pressed)
+
+  // A translation is refused if it has over 2,000 words more than its text.
+  drafted = comparison.word_counts(Session(written, personal, ""), personal).translation
+  said = "{joined(text.first_items(20))} SAT ".repeat(2) + "SAT ".repeat(max(drafted - 2000, 0))
+  found = Analysis(written, personal, said)
+  expect not whole(found, suggestions.advise(found)).contains("\u{1b}")
 }
