@@ -73,7 +73,7 @@ test "a chord stands for a phrase just if that's at least twice, and in most of 
   expect_brief_found(brief, drawn.first_items(7))
 }
 
-test "so it does with each kind of neighbor, and with a use that lacks the rest" {
+test "a brief is found beside each kind of neighbor, and with uses that lack the rest" {
   uses = [(each(Around.all), true), (each(Around.all), true)]
   expect_brief_found(each(Brief.all), uses + List.filled(each(0..3), (Around.nothing, false)))
 }

@@ -130,7 +130,7 @@ test "raw steno with any affix is one word, with an entry for its chord or witho
   for pressed in affixed { expect_one_word(pressed.replace("_", steno), [steno]) }
 }
 
-test "so it is if the suffix changes its spelling, or other raw steno is joined to it" {
+test "raw steno is one word if a suffix changes its spelling, or more is joined to it" {
   steno = each("KA*R", "#KRE", "#KWRAOE", "#WE", "SKWRA*E", "SKWR*EUP", "#-Z", "#KR*E")
   expect_one_word(each(affixed).replace("_", steno), [steno])
   expect_one_word("{steno} TK-LS PH*BG", [steno, "PH*BG"])

@@ -133,12 +133,16 @@ test "a file of suggestions loads with just the entries that were tried, and non
   }
 }
 
-test "so it does for any words" (text: Text, ends_sentence: Bool, is_rtf: Bool) {
+test "a file of suggestions for any words loads as it was tried" (
+  text: Text,
+  ends_sentence: Bool,
+  is_rtf: Bool,
+) {
   personal = samples.one_file(if is_rtf { `{\rtf1}` } else { `{}` })
   expect_loads_as_tried(personal, markup.definition_for(words.split(text), ends_sentence))
 }
 
-test "so it does for every mark that there is, with its joins" {
+test "a file of suggestions for any mark, with its joins, loads as it was tried" {
   personal = samples.one_file(each(`{}`, `{\rtf1}`))
   (before, after) = each((true, false), (false, true), (true, true))
   for code in 0..0x20000 {

@@ -23,7 +23,7 @@ test "every pair of short lists gets a shortest list of edits" {
   }
 }
 
-test "so do longer ones, of very different sizes too" (seed: u64) {
+test "long lists get a shortest list of edits, even if their sizes are far apart" (seed: u64) {
   var rng = random.new(seed)
   kinds = rng.below(8) + 2
   source = List.filled_by(rng.below(150), _ => Size(rng.below(kinds)))
@@ -31,7 +31,7 @@ test "so do longer ones, of very different sizes too" (seed: u64) {
   check(source, source.filter(_ => rng.below(10) > 0))
 }
 
-test "so do lists of many blocks, whose shortest path strays far from the diagonal" {
+test "lists of many blocks get a shortest list of edits, even far from the diagonal" {
   var rng = random.new(u64(each(0..40)))
   source = List.filled_by(700, _ => Size(rng.below(50)))
   var target = source.filter(_ => rng.below(20) > 0)

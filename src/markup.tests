@@ -63,7 +63,7 @@ test "a definition for some words writes just those words, whatever marks are in
   }
 }
 
-test "so does one for any text" (text: Text, ends_sentence: Bool) {
+test "a definition for any text writes just its words" (text: Text, ends_sentence: Bool) {
   phrase = words.split(text)
   expect written_by(definition_for(phrase, ends_sentence)) == phrase.map(word => word.text)
 }

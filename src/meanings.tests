@@ -47,12 +47,15 @@ test "a stop or brackets that every use has go in the entry, whatever is beside 
   expect entries_with(meaning, [:nothing, each(Beside.all)]) == ["{meaning.chord}={meaning.text}"]
 }
 
-test "so they do among any other uses" (meaning: Meaning, drawn: List<Beside>) {
+test "a stop or brackets go in the entry, however many uses have them" (
+  meaning: Meaning,
+  drawn: List<Beside>,
+) {
   entries = entries_with(meaning, [Beside.nothing, Beside.word] + drawn.first_items(3))
   expect entries.has("{meaning.chord}={meaning.text}")
 }
 
-test "they stay out if one use lacks them, or another chord wrote one" {
+test "a stop or brackets stay out if one use lacks them, or another chord wrote one" {
   meaning = each(Meaning.all)
   has_own_stop = each(false, true) and meaning.text.contains(".")
   last = if has_own_stop {

@@ -39,7 +39,7 @@ test "an undefined chord that spells its word isn't just a matter of capitals" {
   expect paired("WAS", "was") == "1:was (?)"
 }
 
-test "either side can be empty" {
+test "chords and words are paired even if there are none of either" {
   expect paired("", "") == "" and paired("KPA", "") == "1:"
   expect paired("", "a cat") == "0:a cat (?)" and paired("A KAT", "") == "2: (?)"
 }

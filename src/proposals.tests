@@ -2,7 +2,7 @@ import server/scenarios { CommandResult }
 import ./main { run_session }
 import ./samples { proposed }
 
-test "a problem has to repeat" {
+test "no entry is proposed unless its problem repeats" {
   expect proposed("-T KAPT SAT", "the cat sat").is_empty()
   expect proposed("-T KAPT SAT A KAPT", "the cat sat a log").is_empty()
   expect proposed("-T KAPT SAT A KAPT", "the cat sat a cat") == ["KAPT=cat"]

@@ -114,11 +114,11 @@ test "the printed table has each chord and final word once, in order, under its 
   )
 }
 
-test "so it does for every kind of cell beside every other" {
+test "the printed table reads back with every kind of cell beside every other" {
   expect_table_holds("{each(ChordRun.all).text} SAT", "{each(WordRun.all).text} sat")
 }
 
-test "so it does for any text" (text: Text) {
+test "the printed table reads back for any final text" (text: Text) {
   // A text is refused if it has over 2,000 words more than its chords.
   final_words = words.split(text)
   expect_table_holds("KAT{" SAT".repeat(max(final_words.size - 2001, 1))}", words.join(final_words))

@@ -10,7 +10,7 @@ fn entry_with(body: Str) -> Entry {
   entry
 }
 
-test "each form has its markup" {
+test "each form of RTF/CRE is read as Plover's markup" {
   (body, definition) = each(
     ("", ""),
     (" of the ", "of the"),

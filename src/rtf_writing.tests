@@ -52,7 +52,7 @@ test "an entry for some words writes the same once it's pasted, whatever marks a
   }
 }
 
-test "so does one for any text" (text: Text, ends_sentence: Bool) {
+test "an entry for any text writes the same once it's pasted" (text: Text, ends_sentence: Bool) {
   expect_same_once_pasted(markup.definition_for(words.split(text), ends_sentence))
 }
 

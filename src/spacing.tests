@@ -11,12 +11,12 @@ fn proposed(pressed: Str, text: Str) -> List<Text> {
   samples.proposed(pressed, text).filter_map(entry => copy try entry.strip_prefix("TKPWHR="))
 }
 
-test "the start of the text counts as a space, and its end has no say" {
+test "for a mark's joins, the start of the text is a space, and its end has no say" {
   expect proposed("TKPWHR 1 TKPWHR 2", "/1/2") == [`{/^}`]
   expect proposed("1 TKPWHR 2 TKPWHR", "1/2/") == [`{^/^}`]
 }
 
-test "a place where the chords stand for something else has no say" {
+test "a place where the chords stand for something else has no say in the joins" {
   (pressed, text) = each(
     ("TKPWHR STOP", "percent stop"),
     ("TKPWHR STOP", "stop"),
@@ -27,7 +27,7 @@ test "a place where the chords stand for something else has no say" {
   expect proposed("1 TKPWHR SAT 2 TKPWHR KAT {pressed}", "1% sat 2% cat {text}") == [`{^%}`]
 }
 
-test "nor has the same mark beside it, if that's another chord's or could be either's" {
+test "a mark that's another chord's, or could be either's, has no say in the joins" {
   opening = each("KW-GS", "KW-GSZ", "PHAERBG", "")
   expect proposed("KAT TKPWHR SAT STOP TKPWHR {opening} KWRE TKPWHR TO", `cat" sat stop" "yes" to`)
     == [`{^~|"}`]
@@ -159,7 +159,11 @@ test "each place has its say, whatever is beside the mark and even within a larg
 
 type Places = List<(Before, After)> where it.size <= 3
 
-test "so it has among any other places" (drawn: Places, is_after_space: Bool, choice: u8) {
+test "each place has its say in a mark's joins, among any other places" (
+  drawn: Places,
+  is_after_space: Bool,
+  choice: u8,
+) {
   usual = (if is_after_space { Before.space } else { Before.word }, After.dash)
   others = drawn.filter(place => not (place.0.is_mistake and place.1.is_mistake))
   expect_spacing_kept(

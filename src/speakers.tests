@@ -178,7 +178,7 @@ test "whatever goes wrong in two speeches, no entry for a speaker's chord leaves
   expect_fewest_errors(each(Label.all), [each(Speech.all), each(Speech.all)], each(true, false))
 }
 
-test "nor does one whatever goes wrong in a longer deposition" (
+test "in a longer deposition, no entry for a speaker's chord leaves fewer errors" (
   label: Label,
   drawn: List<Speech>,
   is_first: Bool,
@@ -260,7 +260,7 @@ test "a wrong speaker gets the entry that it would if undefined, and none with a
   expect_speaker_mended(each(Label.all), each(OldSpeaker.all), speeches, each("", "\{^\n^}"))
 }
 
-test "so it does in a longer deposition" (
+test "in a longer deposition, a wrong speaker gets the entry that it would if undefined" (
   label: Label,
   old_speaker: OldSpeaker,
   drawn: List<Speech>,

@@ -31,7 +31,10 @@ type ShortOutline = List<LeftKey> where 1 <= it.size <= 3
 
 fn spelled(keys: [LeftKey]) -> Text { keys.map(key => key.name.upper_ascii()).join("/") }
 
-test "matches a plain model" (written: List<LeftKey>, outlines: List<ShortOutline>) {
+test "chords are divided into entries as a plain model divides them" (
+  written: List<LeftKey>,
+  outlines: List<ShortOutline>,
+) {
   defined = Set.of(outlines.map(outline => spelled(outline)))
   var model = List<Text>()
   for key in written {
