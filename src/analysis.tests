@@ -1,5 +1,6 @@
 import server/scenarios { run_command }
 import ./main { arguments, refusal, run_session, with_files }
+import ./samples
 
 test "a stroke log that has earlier sessions is refused" with scenarios {
   pressed = "{"HE SAT TP-PL ".repeat(667)}SHE HREFT THR TP-PL\n"
@@ -9,6 +10,14 @@ test "a stroke log that has earlier sessions is refused" with scenarios {
     + "check that they're the same session"
   expect run_session(pressed, [("main.json", usual)], "She left there.\n", each("", "--entries"))
     == refusal(1, message)
+}
+
+test "a text that's far longer than its chords is refused" with scenarios {
+  stack: [(Str, [u8])] = [("main.json", samples.court_entries)]
+  text = "{"He sat. ".repeat(667)}She sat.\n"
+  message = "the word count is 3 for the translation of chords, but 2004 for text: "
+    + "check that they're the same session"
+  expect run_session("SHE SAT TP-PL", stack, text, each("", "--entries")) == refusal(1, message)
 }
 
 // Ways to write one word, as errors are counted, with more or fewer chords and marks than that.

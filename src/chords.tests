@@ -1,3 +1,7 @@
+import server/scenarios { CommandResult }
+import ./main { run_session }
+import ./samples
+
 fn respelled(text: Str) -> Text? { parse(text).map(chord => chord.text()) }
 
 test "a chord in its usual spelling reads back" {
@@ -41,3 +45,42 @@ test "Plover's log is read too" {
 expect parse_outline("KAT//HROG") is none
 expect outline_text(suffix_keys) == "-Z/-D/-S/-G"
 expect parse_file("1-9 1K #").map(chord => chord.digits() else "none") == ["19", "none", "none"]
+
+test "a session is read from Plover's log, with an erased chord and one that came apart"
+    with scenarios {
+  pressed = """
+    2027-01-09 10:00:00,120 Stroke(HE : ['H-', '-E'])
+    2027-01-09 10:00:00,121 Translation(('HE',) : "he")
+    2027-01-09 10:00:01,120 Stroke(SAU : ['S-', 'A-', '-U'])
+    2027-01-09 10:00:01,121 Translation(('SAU',) : "saw")
+    2027-01-09 10:00:02,120 Stroke(KAR : ['K-', 'A-', '-R'])
+    2027-01-09 10:00:02,121 Translation(('KAR',) : "car")
+    2027-01-09 10:00:03,120 Stroke(* : ['*'])
+    2027-01-09 10:00:04,120 Stroke(-T : ['-T'])
+    2027-01-09 10:00:04,121 Translation(('-T',) : "the")
+    2027-01-09 10:00:05,120 Stroke(KO : ['K-', 'O-'])
+    2027-01-09 10:00:06,120 Stroke(-RT : ['-R', '-T'])
+    2027-01-09 10:00:07,120 Stroke(TP-PL : ['T-', 'P-', '-P', '-L'])
+    2027-01-09 10:00:07,121 Translation(('TP-PL',) : "\{.}")
+
+    """
+  text = "He saw the court."
+  stdout = """
+    No.  Chords     Translation  Final text  Correction
+    1    HE         He           He
+    2    SAU        saw          saw
+    3    [KAR] [*]                           erased
+    5    -T         the          the
+    6    KO -RT     KO -RT       court       finger slip: meant KORT
+    8    TP-PL      .            .
+
+    8 chords (2 erased or erasing), 5 final words
+    2 errors in 1 correction
+      finger slip: 1
+
+    No entries to suggest.
+
+    """
+  expect run_session(pressed, [("main.json", samples.court_entries)], text)
+    == CommandResult { stdout }
+}

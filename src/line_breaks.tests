@@ -118,3 +118,12 @@ test "an entry that takes in an answer's chord starts its line, in either format
   expect run_session(pressed, stack, text, "--entries")
     == CommandResult { stdout: as_lines([first_line, entry, `}`]) }
 }
+
+test "a question's entry keeps its line break when its full stop becomes a colon" with scenarios {
+  pressed = "STKPWHR WHO SAT H-F STKPWHR WAS HE THR H-F"
+  text = "Q: Who sat?\nQ: Was he there?"
+  entry = `"STKPWHR": "{^\n^}Q:{-|}"`
+  result = run_session(pressed, [("main.json", samples.court_entries)], text, "--entries")
+  expect result.exit_code == 0 and result.stdout == as_lines([`{`, entry, `}`])
+  expect result.stderr.contains("1. Replace {entry}")
+}

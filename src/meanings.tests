@@ -114,3 +114,21 @@ test "an abbreviation keeps its last full stop, and a note keeps its brackets" w
   expect run_session(pressed, [("main.json", samples.court_entries)], text, "--entries")
     == CommandResult { stdout: as_lines([`{`, entries, `}`]) }
 }
+
+test "a note on a line of its own gets its brackets, and neither line break" with scenarios {
+  pressed =
+    "STKPWHR WHO SAT H-F R-R TKOFRD -FRPBLGTS HE SAT TP-PL R-R TKOFRD STKPWHR WAS SHE THR H-F"
+  text = "Q. Who sat?\n(Discussion off the record.)\nA. He sat.\n"
+    + "(Discussion off the record.)\nQ. Was she there?"
+  expect run_session(pressed, [("main.json", samples.court_entries)], text, "--entries")
+    == CommandResult { stdout: as_lines([`{`, `"TKOFRD": "(Discussion off the record.)"`, `}`]) }
+}
+
+test "an abbreviation that always ends a sentence gets the stop that gives a capital"
+    with scenarios {
+  pressed = "HE SAU KRO EUPBG SHE SAT TP-PL -T KORT SAU SPH EUPBG HE WAS THR TP-PL"
+  text = "He saw Crow Inc. She sat. The court saw Smith Inc. He was there."
+  stack: [(Str, [u8])] = [("job.json", `{"KRO": "Crow"}`), ("main.json", samples.court_entries)]
+  expect run_session(pressed, stack, text, "--entries")
+    == CommandResult { stdout: as_lines([`{`, `"EUPBG": "Inc{.}"`, `}`]) }
+}

@@ -342,6 +342,73 @@ test "each kind of correction is shown" with scenarios {
     == CommandResult { stdout: expected }
 }
 
+test "a long run of dropped words wraps in its own cell" with scenarios {
+  pressed = "HE SAU -T KAT HROG TP-PL SHE SHE SAT TP-PL"
+  entries = `{"HE": "he", "SHE": "she", "SAU": "saw", "SAT": "sat", "-T": "the", "TP-PL": "{.}", `
+    + `"KAT": "cat", "HROG": "log", "KAT/HROG": "catalog"}`
+  text = "He saw the cat log. She sat by an old mill on a hill all day long."
+  stdout = """
+    No.  Chords    Translation  Final text                  Correction
+    1    HE        He           He
+    2    SAU       saw          saw
+    3    -T        the          the
+    4    KAT HROG  catalog      cat log                     wrong division: meant KAT + HROG
+    6    TP-PL     .            .
+    7    SHE       She          She
+    8    SHE       she                                      extra
+    9    SAT       sat          sat
+                                by an old mill on a hill    dropped
+                                all day long
+    10   TP-PL     .            .
+
+    10 chords (0 erased or erasing), 19 final words
+    13 errors in 3 corrections
+      wrong division: 1
+      dropped: 1
+      extra: 1
+
+    No entries to suggest.
+
+    """
+  expect run_session(pressed, [("main.json", entries)], text) == CommandResult { stdout }
+}
+
+test "a drill's entry is shown with the place elsewhere that it damages" with scenarios {
+  pressed = "TPH TO TPH TO TPH TO TP-PL HE SAT TPH TO HREPB TP-PL"
+  entries = `{"HE": "he", "SAT": "sat", "TP-PL": "{.}", "TPH": "in", "TO": "to", "HREPB": "listen"}`
+  text = "Into into into. He sat in to listen."
+  stdout = """
+    No.  Chords  Translation  Final text  Correction
+    1    TPH TO  In to        Into        wrong division
+    3    TPH TO  in to        into        wrong division
+    5    TPH TO  in to        into        wrong division
+    7    TP-PL   .            .
+    8    HE      He           He
+    9    SAT     sat          sat
+    10   TPH     in           in
+    11   TO      to           to
+    12   HREPB   listen       listen
+    13   TP-PL   .            .
+
+    13 chords (0 erased or erasing), 10 final words
+    6 errors in 3 corrections
+      wrong division: 3
+
+    Suggested entries
+
+    1. Add "TPH/TO": "into"
+       Fixes 3 places and damages 1. Errors go from 6 to 2.
+       Fixes:
+         chord 1: [Into] into into. He  ("In to" becomes "Into")
+         chord 3: Into [into] into. He sat  ("in to" becomes "into")
+         chord 5: Into into [into]. He sat in  ("in to" becomes "into")
+       Damages:
+         chord 10: into. He sat [in to] listen.  ("in to" becomes "into")
+
+    """
+  expect run_session(pressed, [("main.json", entries)], text) == CommandResult { stdout }
+}
+
 test "a suggestion shows what it fixes and damages, and where the old entry was right"
     with scenarios {
   pressed = """
