@@ -3,13 +3,11 @@
 import ./alignment { Row }
 import ./analysis { Analysis }
 import ./break_markup { Contents, LineBreak }
+import ./excerpt { Excerpt }
 import ./markup
 import ./session { Session }
 import ./span { Span }
 import ./translation { Translation }
-
-// Some written chords, and the final words that they may stand for.
-pub data Match { chords: Span, words: Span }
 
 data Placed {
   chords: Span,
@@ -122,16 +120,16 @@ fn LineBreaks.written_by(self, chords: Span) -> Span {
 }
 
 // Leaves out the words that are beyond a break which other chords wrote.
-fn LineBreaks.trimmed(self, chords: Span, phrase: Span) -> Match? {
+fn LineBreaks.trimmed(self, chords: Span, phrase: Span) -> Excerpt? {
   own = @written_by(chords)
   start = max(phrase.start, @placed.get(own.start - 1)?.at else 0)
   end = min(phrase.end, @placed.get(own.end)?.at else phrase.end)
-  if chords.is_empty() or start >= end { none } else { Match { chords, words: Span(start, end) } }
+  if chords.is_empty() or start >= end { none } else { Excerpt { chords, words: Span(start, end) } }
 }
 
-// Returns the parts of a match that could each be an entry. A chord that only starts a line is in
-// none of them.
-pub fn LineBreaks.divide(self, whole: Match) -> List<Match> {
+// Returns the parts of an excerpt that could each be an entry. A chord that only starts a line is
+// in none of them.
+pub fn LineBreaks.divide(self, whole: Excerpt) -> List<Excerpt> {
   var runs = List<Span>(), start = whole.chords.start
   for one in @written_by(whole.chords).of(@placed) {
     if not one.is_alone or one.chords.start < start { continue }
@@ -143,8 +141,8 @@ pub fn LineBreaks.divide(self, whole: Match) -> List<Match> {
   runs.filter_map(chords => @trimmed(chords, whole.words))
 }
 
-// Returns the breaks that an entry for this match has to write, and where among its words.
-pub fn LineBreaks.within(self, part: Match) -> List<break_markup.Insertion> {
+// Returns the breaks that an entry for this excerpt has to write, and where among its words.
+pub fn LineBreaks.within(self, part: Excerpt) -> List<break_markup.Insertion> {
   @written_by(part.chords).of(@placed).map(one => {
     at = one.at.clamp(part.words.start, part.words.end) - part.words.start
     break_markup.Insertion { at, markup: one.markup }

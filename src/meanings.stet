@@ -4,7 +4,7 @@ import unicode
 import ./alignment { Row }
 import ./analysis { Analysis }
 import ./briefs
-import ./line_breaks { Match }
+import ./excerpt { Excerpt }
 import ./span { Span }
 import ./speakers
 import ./words { Word }
@@ -14,7 +14,7 @@ const max_rows_off = 2
 
 // Returns the use with this phrase for its words, if they're in its rows or near them. Of
 // several, it takes the ones that are nearest to where the chords stand in their rows.
-fn find_phrase(phrase: [Text], chords: Span, rows: [Row], found: Analysis) -> Match? {
+fn find_phrase(phrase: [Text], chords: Span, rows: [Row], found: Analysis) -> Excerpt? {
   var first = rows.partition_point(row => row.written.end <= chords.start)
   var last = rows.partition_point(row => row.written.start < chords.end) - 1
   is_first = rows[first].written.start == chords.start
@@ -37,15 +37,15 @@ fn find_phrase(phrase: [Text], chords: Span, rows: [Row], found: Analysis) -> Ma
   }
 
   start = try starts.min_by(at => (at - likeliest).abs())
-  Match { chords, words: Span(start, start + phrase.size) }
+  Excerpt { chords, words: Span(start, start + phrase.size) }
 }
 
 // Returns the uses that have the longest phrase that most of them do.
-fn usual_places(alone: [Match], uses: [Span], rows: [Row], found: Analysis) -> List<Match> {
-  phrases = Set.of(alone.map(place => copy place.words.of(found.session.lower_words))).keys()
+fn usual_places(alone: [Excerpt], uses: [Span], rows: [Row], found: Analysis) -> List<Excerpt> {
+  phrases = Set.of(alone.map(excerpt => copy excerpt.words.of(found.session.lower_words))).keys()
   for phrase in phrases.sorted_by(phrase => -phrase.size) {
-    places = uses.filter_map(chords => find_phrase(phrase, chords, rows, found))
-    if briefs.is_usual(places.size, uses.size) { return places }
+    excerpts = uses.filter_map(chords => find_phrase(phrase, chords, rows, found))
+    if briefs.is_usual(excerpts.size, uses.size) { return excerpts }
   }
 
   []
@@ -56,14 +56,14 @@ type Side = before | after
 // Who wrote the mark that's on one side of a use.
 type Source = nobody | perhaps_nobody | another_chord
 
-fn source_of(side: Side, place: Match, rows: [Row], found: Analysis) -> Source {
+fn source_of(side: Side, excerpt: Excerpt, rows: [Row], found: Analysis) -> Source {
   draft = found.compared.draft
-  edge = if side is :before { place.chords.start } else { place.chords.end }
+  edge = if side is :before { excerpt.chords.start } else { excerpt.chords.end }
   drafted = draft.units_in(Span(0, edge)).last()?.words.end else 0
   (mark, written) = if side is :before {
-    (place.words.start - 1, drafted - 1)
+    (excerpt.words.start - 1, drafted - 1)
   } else {
-    (place.words.end, drafted)
+    (excerpt.words.end, drafted)
   }
 
   row = rows[rows.partition_point(row => row.final_words.end <= mark)]
@@ -72,14 +72,14 @@ fn source_of(side: Side, place: Match, rows: [Row], found: Analysis) -> Source {
     return :another_chord
   }
 
-  is_own = row.written.start < place.chords.end and place.chords.start < row.written.end
+  is_own = row.written.start < excerpt.chords.end and excerpt.chords.start < row.written.end
   if row.written.is_empty() or is_own { :nobody } else { :perhaps_nobody }
 }
 
 // Whether no chord wrote this mark in any place. If the table always sets another chord beside it,
 // it was meant for that one.
-fn is_unwritten(side: Side, places: [Match], rows: [Row], found: Analysis) -> Bool {
-  sources = places.map(place => source_of(side, place, rows, found))
+fn is_unwritten(side: Side, excerpts: [Excerpt], rows: [Row], found: Analysis) -> Bool {
+  sources = excerpts.map(excerpt => source_of(side, excerpt, rows, found))
   sources.has(:nobody) and not sources.has(:another_chord)
 }
 
@@ -98,18 +98,19 @@ fn has_brackets(phrase: Span, final_words: [Word]) -> Bool {
 }
 
 // Takes in each full stop, and each pair of brackets, that all of the places have.
-fn with_marks(take places: List<Match>, rows: [Row], found: Analysis) -> List<Match> {
+fn with_marks(take excerpts: List<Excerpt>, rows: [Row], found: Analysis) -> List<Excerpt> {
   final_words = found.session.final_words[..]
   loop {
-    is_stop = places.all(place => has_stop(place.words, final_words))
-    is_enclosed = places.all(place => has_brackets(place.words, final_words))
-      and is_unwritten(:before, places, rows, found)
-    if not (is_stop or is_enclosed) or not is_unwritten(:after, places, rows, found) {
-      return places
+    is_stop = excerpts.all(excerpt => has_stop(excerpt.words, final_words))
+    is_enclosed = excerpts.all(excerpt => has_brackets(excerpt.words, final_words))
+      and is_unwritten(:before, excerpts, rows, found)
+    if not (is_stop or is_enclosed) or not is_unwritten(:after, excerpts, rows, found) {
+      return excerpts
     }
 
-    for edit place in places {
-      place.words = Span(place.words.start - if is_enclosed { 1 } else { 0 }, place.words.end + 1)
+    for edit excerpt in excerpts {
+      excerpt.words =
+        Span(excerpt.words.start - if is_enclosed { 1 } else { 0 }, excerpt.words.end + 1)
     }
   }
 }
@@ -117,20 +118,25 @@ fn with_marks(take places: List<Match>, rows: [Row], found: Analysis) -> List<Ma
 // Returns the places that some chords' entry has to be made from, or none if any may be. `alone`
 // has the uses that are a row of their own with a word in it, and `rows` has those that weren't
 // erased.
-pub fn whole_places(alone: [Match], uses: [Span], rows: [Row], found: Analysis) -> List<Match>? {
+pub fn whole_places(
+  alone: [Excerpt],
+  uses: [Span],
+  rows: [Row],
+  found: Analysis,
+) -> List<Excerpt>? {
   usual = usual_places(alone, uses, rows, found)
   is_brief = usual.first() is some(first)
     and first.chords.size() == 1
     and first.words.size() > 1
     and not speakers.is_lettered(first.words.of(found.session.final_words))
 
-  by_chords = Map.of(alone + usual, place => (place.chords, place))
-  places = uses.filter_map(chords => copy try by_chords.get(chords))
-  marked = if places.size == uses.size { with_marks(places, rows, found) } else { places }
+  by_chords = Map.of(alone + usual, excerpt => (excerpt.chords, excerpt))
+  excerpts = uses.filter_map(chords => copy try by_chords.get(chords))
+  marked = if excerpts.size == uses.size { with_marks(excerpts, rows, found) } else { excerpts }
   if not is_brief {
-    return if marked == places { none } else { marked }
+    return if marked == excerpts { none } else { marked }
   }
 
-  usual_chords = Set.of(usual.map(place => place.chords))
-  marked.filter(place => usual_chords.has(place.chords))
+  usual_chords = Set.of(usual.map(excerpt => excerpt.chords))
+  marked.filter(excerpt => usual_chords.has(excerpt.chords))
 }

@@ -4,7 +4,8 @@ import ./alignment { Row }
 import ./analysis { Analysis }
 import ./break_markup
 import ./chords { Chord, Outline }
-import ./line_breaks { LineBreaks, Match }
+import ./excerpt { Excerpt }
+import ./line_breaks { LineBreaks }
 import ./markup
 import ./meanings
 import ./spacing
@@ -32,9 +33,9 @@ type Index {
   row_of: List<Size>,                 // For each written chord.
   positions: Map<Chord, List<Size>>,  // Where each chord was written.
   line_breaks: LineBreaks,
-  known: Set<Text>,                          // The words of the dictionary and of the final text.
-  whole: Map<Outline, List<Match>> = Map(),  // See `settle`.
-  whole_at: Map<Int, Match> = Map(),         // Those places, by each of their final words.
+  known: Set<Text>,                            // The words of the dictionary and of the final text.
+  whole: Map<Outline, List<Excerpt>> = Map(),  // See `settle`.
+  whole_at: Map<Int, Excerpt> = Map(),         // Those places, by each of their final words.
 }
 
 fn Index.new(found: Analysis) -> Index {
@@ -88,9 +89,9 @@ fn Index.uses(self, outline: [Chord]) -> List<Span> {
 }
 
 // Returns the parts of these rows that could each be an entry.
-fn Index.places(self, rows: [Row]) -> List<Match> {
+fn Index.excerpts(self, rows: [Row]) -> List<Excerpt> {
   written = Span(rows[0].written.start, rows[rows.size - 1].written.end)
-  @line_breaks.divide(Match { chords: written, words: final_words_of(rows) })
+  @line_breaks.divide(Excerpt { chords: written, words: final_words_of(rows) })
 }
 
 fn Index.is_undefined(self, chords: Span) -> Bool {
@@ -100,32 +101,32 @@ fn Index.is_undefined(self, chords: Span) -> Bool {
 // Finds the undefined outlines whose words are settled by all of their uses, and their places.
 fn Index.settle(edit self, left_out: Set<Outline>) {
   alone = @rows
-    .filter_map(row => if @places([row]) is [only] { only } else { none })
-    .filter(place => @is_undefined(place.chords))
-    .filter(place => not place.words.of(@found.session.final_words).all(word => word.is_mark()))
-    .group_by(place => copy place.chords.of(@found.session.written))
+    .filter_map(row => if @excerpts([row]) is [only] { only } else { none })
+    .filter(excerpt => @is_undefined(excerpt.chords))
+    .filter(excerpt => not excerpt.words.of(@found.session.final_words).all(word => word.is_mark()))
+    .group_by(excerpt => copy excerpt.chords.of(@found.session.written))
   for outline, own in alone {
     if left_out.has(outline) { continue }
     uses = @uses(outline).filter(chords => @is_undefined(chords))
-    places = meanings.whole_places(own, uses, @rows, @found) else continue
-    for place in places {
-      for at in place.words.start..place.words.end { @whole_at[at] = place }
+    excerpts = meanings.whole_places(own, uses, @rows, @found) else continue
+    for excerpt in excerpts {
+      for at in excerpt.words.start..excerpt.words.end { @whole_at[at] = excerpt }
     }
 
-    @whole[outline] = places
+    @whole[outline] = excerpts
   }
 }
 
 // Returns the place to make an entry from. A settled outline's has all of its words, and any other
 // has all of such a place or none of it.
-fn Index.completed(self, part: Match) -> Match? {
-  if @whole.get(part.chords.of(@found.session.written)) is some(places) {
-    return copy try places.first_where(place => place.chords == part.chords)
+fn Index.completed(self, part: Excerpt) -> Excerpt? {
+  if @whole.get(part.chords.of(@found.session.written)) is some(excerpts) {
+    return copy try excerpts.first_where(excerpt => excerpt.chords == part.chords)
   }
 
   for at in part.words.start..part.words.end {
     other = @whole_at.get(at) else continue
-    if not (part.chords.holds(other.chords) and part.words.holds(other.words)) { return none }
+    if not part.holds(other) { return none }
   }
 
   part
@@ -204,40 +205,45 @@ fn definitions(
 }
 
 // Returns the entry for these chords, with the line breaks that they wrote.
-fn Index.entry(self, place: Match, definition: Text) -> NewEntry {
+fn Index.entry(self, excerpt: Excerpt, definition: Text) -> NewEntry {
   claim break_markup.adds_breaks(result.definition, definition)
 
-  phrase = place.words.of(@found.session.final_words)
+  phrase = excerpt.words.of(@found.session.final_words)
   NewEntry {
-    outline: copy place.chords.of(@found.session.written),
-    definition: break_markup.insert(definition, phrase, @line_breaks.within(place)),
+    outline: copy excerpt.chords.of(@found.session.written),
+    definition: break_markup.insert(definition, phrase, @line_breaks.within(excerpt)),
   }
 }
 
 // Returns the definitions to try for these chords, if their problem is a repeated one. A mark's
 // joins come from all of its places, so they're only worked out at the first.
-fn Index.definitions_for(self, place: Match, edit marks_done: Set<(Outline, Text)>) -> List<Text> {
-  require not place.words.is_empty()
+fn Index.definitions_for(
+  self,
+  excerpt: Excerpt,
+  edit marks_done: Set<(Outline, Text)>,
+) -> List<Text> {
+  require not excerpt.words.is_empty()
   claim every definition in result { spells_some(definition, @found.session.final_words) }
 
-  (outline, final_words) = (place.chords.of(@found.session.written), @found.session.final_words[..])
-  if not @is_repeated(outline, place.words.of(@found.session.lower_words)) { return [] }
+  (outline, final_words) =
+    (excerpt.chords.of(@found.session.written), @found.session.final_words[..])
+  if not @is_repeated(outline, excerpt.words.of(@found.session.lower_words)) { return [] }
 
-  if place.words.of(final_words) is [mark] and mark.is_mark() and not words.is_dash(mark.text) {
+  if excerpt.words.of(final_words) is [mark] and mark.is_mark() and not words.is_dash(mark.text) {
     if not marks_done.add((copy outline, mark.text)) { return [] }
     if @joined_mark(outline, mark) is some(definition) { return [definition] }
   }
 
-  if speakers.keeping_capital(place, @found) is some(definition) { return [definition] }
-  needs_capital = @line_breaks.within(place).any(one => one.at == 0 and one.takes_capital())
-  ends_sentence = final_words.get(place.words.end) is some(next) and next.is_capitalized()
-  if not (@whole.has(outline) and final_words[place.words.end - 1].text == ".") {
-    return definitions(place.words, final_words, @known, needs_capital, ends_sentence)
+  if speakers.keeping_capital(excerpt, @found) is some(definition) { return [definition] }
+  needs_capital = @line_breaks.within(excerpt).any(one => one.at == 0 and one.takes_capital())
+  ends_sentence = final_words.get(excerpt.words.end) is some(next) and next.is_capitalized()
+  if not (@whole.has(outline) and final_words[excerpt.words.end - 1].text == ".") {
+    return definitions(excerpt.words, final_words, @known, needs_capital, ends_sentence)
   }
 
   // It may be an abbreviation's stop, so plain text wins a tie.
-  definitions(place.words, final_words, @known, needs_capital, ends_sentence: false)
-    + definitions(place.words, final_words, @known, needs_capital, ends_sentence: true)
+  definitions(excerpt.words, final_words, @known, needs_capital, ends_sentence: false)
+    + definitions(excerpt.words, final_words, @known, needs_capital, ends_sentence: true)
 }
 
 // Returns each entry once. Those that are made from fewer rows come first.
@@ -247,9 +253,9 @@ pub fn propose(found: Analysis) -> Proposed {
   var index = Index(found)
   var speaker_at = Map<Int, NewEntry>()  // By row.
   for speaker in speakers.find(found, index.rows, min_places) {
-    parts = index.line_breaks.divide(speaker.place)
-    if not parts.any(part => part.chords == speaker.place.chords) { continue }
-    entry = index.entry(speaker.place, speaker.definition)
+    parts = index.line_breaks.divide(speaker.excerpt)
+    if not parts.any(part => part.chords == speaker.excerpt.chords) { continue }
+    entry = index.entry(speaker.excerpt, speaker.definition)
     for at in speaker.rows.start..speaker.rows.end { speaker_at[at] = entry }
   }
 
@@ -273,17 +279,17 @@ pub fn propose(found: Analysis) -> Proposed {
         continue
       }
 
-      places = index.places(rows)
-      if size > 1 and places.size > 1 { continue }  // Fewer rows have given each part.
-      for part in places {
+      excerpts = index.excerpts(rows)
+      if size > 1 and excerpts.size > 1 { continue }  // Fewer rows have given each part.
+      for part in excerpts {
         invariant every entry in entries { spells_final_words(entry, found.session.final_words) }
 
-        place = index.completed(part) else continue
-        if speakers.takes_in_speech(rows, place.words, found) { continue }
-        for definition in index.definitions_for(place, edit marks_done) {
+        excerpt = index.completed(part) else continue
+        if speakers.takes_in_speech(rows, excerpt.words, found) { continue }
+        for definition in index.definitions_for(excerpt, edit marks_done) {
           invariant every entry in entries { spells_final_words(entry, found.session.final_words) }
 
-          entries.add(index.entry(place, definition))
+          entries.add(index.entry(excerpt, definition))
         }
       }
     }

@@ -5,12 +5,12 @@ import ./markup { Joins }
 import ./span { Span }
 
 // Where a mark is in the final text. It isn't sure if the chords could as well be for another.
-data Place { at: Size, is_sure: Bool }
+data FoundMark { at: Size, is_sure: Bool }
 
 // Within a run of unexplained rows, the table only guesses which chords go with which words. This
 // looks for the one mark that the chords could write with no more words added or removed, and
 // otherwise takes the table's guess.
-fn place_in_run(mark: Str, chords: Span, run: [Row], guess: Size?, found: Analysis) -> Place? {
+fn find_in_run(mark: Str, chords: Span, run: [Row], guess: Size?, found: Analysis) -> FoundMark? {
   (first, last) = (run[0], run[run.size - 1])
   (start, end) = (first.final_words.start, last.final_words.end)
   units = found.compared.draft.units_in(Span(first.written.start, last.written.end))
@@ -26,14 +26,14 @@ fn place_in_run(mark: Str, chords: Span, run: [Row], guess: Size?, found: Analys
 
   at = if fitting is [only] { only } else { try guess }
   is_at_edge = (units_before == 0 and at == start) or (units_after == 0 and at == end - 1)
-  Place {
+  FoundMark {
     at,
     is_sure: marks.size == 1 or units.size == end - start or (is_at_edge and fitting.size == 1),
   }
 }
 
 // Returns none unless these chords stand for the mark.
-fn place_for(mark: Str, chords: Span, rows: [Row], found: Analysis) -> Place? {
+fn find_mark(mark: Str, chords: Span, rows: [Row], found: Analysis) -> FoundMark? {
   parts = found.compared.draft.translations_in(chords)
   is_whole = parts.first()?.chords.start == chords.start and parts.last()?.chords.end == chords.end
   if not is_whole { return none }
@@ -44,24 +44,25 @@ fn place_for(mark: Str, chords: Span, rows: [Row], found: Analysis) -> Place? {
   is_beside = beside.of(found.session.final_words) is [only] and only.text == mark
   in_table: Size? = if is_beside { beside.start } else { none }
   if not rows[start..end].any(row => row.is_unexplained()) {
-    return Place { at: try in_table, is_sure: true }
+    return FoundMark { at: try in_table, is_sure: true }
   }
 
   while start > 0 and rows[start - 1].is_unexplained() { start -= 1 }
   while end < rows.size and rows[end].is_unexplained() { end += 1 }
-  place_in_run(mark, chords, rows[start..end], in_table, found)
+  find_in_run(mark, chords, rows[start..end], in_table, found)
 }
 
 // `uses` has each place where the chords were written, and `rows` has those that weren't erased.
 pub fn joins(mark: Str, uses: [Span], rows: [Row], found: Analysis) -> Joins {
   (final_words, gaps) = (found.session.final_words[..], found.session.gaps[..])
-  var possible = uses.filter_map(chords => place_for(mark, chords, rows, found))
-  if possible.any(place => place.is_sure) { possible.retain(place => place.is_sure) }
+  var possible = uses.filter_map(chords => find_mark(mark, chords, rows, found))
+  if possible.any(one => one.is_sure) { possible.retain(one => one.is_sure) }
 
-  places = possible.map(place => place.at)
-  before_words = places.filter(at => final_words.get(at + 1) is some(next) and not next.is_mark())
+  positions = possible.map(one => one.at)
+  before_words =
+    positions.filter(at => final_words.get(at + 1) is some(next) and not next.is_mark())
   Joins {
-    before: not places.is_empty() and places.all(at => gaps[at] is :nothing),
+    before: not positions.is_empty() and positions.all(at => gaps[at] is :nothing),
     after: not before_words.is_empty() and before_words.all(at => gaps[at + 1] is :nothing),
   }
 }

@@ -4,14 +4,14 @@ import unicode
 import ./alignment { Row }
 import ./analysis { Analysis }
 import ./causes
-import ./line_breaks { Match }
+import ./excerpt { Excerpt }
 import ./markup { capitalize_next }
 import ./span { Span }
 import ./translation
 import ./words { Word }
 
 // A speaker's definition, and one place that it's for, with the rows that it stands for there.
-pub data Speaker { definition: Text, place: Match, rows: Span }
+pub data Speaker { definition: Text, excerpt: Excerpt, rows: Span }
 
 pub fn is_lettered(label: [Word]) -> Bool { words.join(label) is "Q." | "A." }
 
@@ -87,15 +87,15 @@ pub fn takes_in_speech(rows: [Row], phrase: Span, found: Analysis) -> Bool {
 
 // Returns a speaker's kind of definition, if these chords wrote one and the final words still end
 // with its colon. That keeps its capital even where the new words aren't taken for a speaker.
-pub fn keeping_capital(place: Match, found: Analysis) -> Text? {
+pub fn keeping_capital(excerpt: Excerpt, found: Analysis) -> Text? {
   claim if result is some(definition) { spells_label(definition, found.session.final_words) }
 
-  (draft, phrase) = (found.compared.draft, place.words.of(found.session.final_words))
-  unit = try draft.units_in(Span(0, place.chords.end)).last()
+  (draft, phrase) = (found.compared.draft, excerpt.words.of(found.session.final_words))
+  unit = try draft.units_in(Span(0, excerpt.chords.end)).last()
   if phrase.last()?.text != ":" or not ends_label(unit.words.of(draft.words)) { return none }
 
   var gives_capital = false
-  part = try draft.translations_in(place.chords).last()
+  part = try draft.translations_in(excerpt.chords).last()
   part.each_action(found.session.written, found.dictionary, action => {
     gives_capital = action is :next_case(:capitalized)
   })
@@ -274,7 +274,7 @@ fn Search.speaker(self, whole: Span, labels: [Span], min_places: Size) -> Speake
     var rows = @rows_of(label)
     if @rows.get(rows.end) is some(next) and @lacks_first_capital(next) { rows.end += 1 }
     definition = definition_for(label.of(@final_words))
-    return Speaker { definition, place: Match { chords, words: label }, rows }
+    return Speaker { definition, excerpt: Excerpt { chords, words: label }, rows }
   }
 
   none
