@@ -5,6 +5,7 @@ import ./comparison { Checkpoint, Comparison, WordCounts }
 import ./dictionary { Dictionary }
 import ./session { Session }
 import ./span
+import ./unerased { Unerased }
 import ./words
 
 // One side may have twice the other's words, or else this many more.
@@ -18,6 +19,7 @@ pub type Analysis {
   pub readonly dictionary: Dictionary,
   pub readonly compared: Comparison,
   pub readonly rows: List<Row>,
+  pub readonly unerased: Unerased,
   pub readonly cuts: List<Checkpoint>,  // The comparison's checkpoints that agree with the rows.
 }
   claim identical(@compared, comparison.compare(@session, @dictionary))
@@ -89,7 +91,14 @@ pub fn Analysis.new(take pressed: List<Chord>, take personal: Dictionary, text: 
   proof span.tiles_are_in_order(rows.map(row => row.written), 0, practice.written.size)
   proof span.tiles_are_in_order(rows.map(row => row.final_words), 0, practice.final_words.size)
   cuts = compared.checkpoints.filter(point => fits_any(point, rows))
-  Analysis { session: practice, dictionary: personal, compared, rows, cuts }
+  Analysis {
+    session: practice,
+    dictionary: personal,
+    compared,
+    rows,
+    unerased: Unerased(rows),
+    cuts,
+  }
 }
 
 // Returns the entries that the session uses whose commands the translation had to leave out.

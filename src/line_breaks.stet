@@ -66,8 +66,9 @@ fn position(before: [Text], after: [Text], row: Row, reach: Span, session: Sessi
   best else panic("there's at least one position")
 }
 
-fn placed_in(at: Size, rows: [Row], found: Analysis) -> List<Placed> {
-  (row, final_words) = (rows[at], found.session.final_words[..])
+fn placed_in(at: Size, found: Analysis) -> List<Placed> {
+  (rows, final_words) = (found.unerased.rows[..], found.session.final_words[..])
+  row = rows[at]
   reach = Span(
     rows[..at].last_where(other => not other.written.is_empty())?.final_words.end else 0,
     rows[at + 1..].first_where(other => not other.written.is_empty())?.final_words.start
@@ -96,14 +97,13 @@ fn placed_in(at: Size, rows: [Row], found: Analysis) -> List<Placed> {
   placed
 }
 
-// `rows` has those that weren't erased.
-pub fn LineBreaks.new(rows: [Row], found: Analysis) -> LineBreaks {
+pub fn LineBreaks.new(found: Analysis) -> LineBreaks {
   starts = Set.of(found.compared.draft.line_breaks.map(chords => chords.start))
   var placed = List<Placed>()
-  for at, row in rows {
+  for at, row in found.unerased.rows {
     parts = found.compared.draft.translations_in(row.written)
     if not parts.any(part => starts.has(part.chords.start)) { continue }
-    for one in placed_in(at, rows, found) {
+    for one in placed_in(at, found) {
       placed.push(Placed { ..one, at: max(one.at, placed.last()?.at else 0) })
     }
   }

@@ -1,7 +1,6 @@
 // Guesses which words and marks an undefined chord stands for, from all of its uses. An entry for
 // fewer of them would fix as many places, so a trial can't tell.
 import unicode
-import ./alignment { Row }
 import ./analysis { Analysis }
 import ./briefs
 import ./excerpt { Excerpt }
@@ -14,9 +13,9 @@ const max_rows_off = 2
 
 // Returns the use with this phrase for its words, if they're in its rows or near them. Of
 // several, it takes the ones that are nearest to where the chords stand in their rows.
-fn find_phrase(phrase: [Text], chords: Span, rows: [Row], found: Analysis) -> Excerpt? {
-  var first = rows.partition_point(row => row.written.end <= chords.start)
-  var last = rows.partition_point(row => row.written.start < chords.end) - 1
+fn find_phrase(phrase: [Text], chords: Span, found: Analysis) -> Excerpt? {
+  (rows, own_rows) = (found.unerased.rows[..], found.unerased.rows_of_chords(chords))
+  var first = own_rows.start, last = own_rows.end - 1
   is_first = rows[first].written.start == chords.start
   likeliest = if is_first {
     rows[first].final_words.start
@@ -41,10 +40,10 @@ fn find_phrase(phrase: [Text], chords: Span, rows: [Row], found: Analysis) -> Ex
 }
 
 // Returns the uses that have the longest phrase that most of them do.
-fn usual_places(alone: [Excerpt], uses: [Span], rows: [Row], found: Analysis) -> List<Excerpt> {
+fn usual_places(alone: [Excerpt], uses: [Span], found: Analysis) -> List<Excerpt> {
   phrases = Set.of(alone.map(excerpt => copy excerpt.words.of(found.session.lower_words))).keys()
   for phrase in phrases.sorted_by(phrase => -phrase.size) {
-    excerpts = uses.filter_map(chords => find_phrase(phrase, chords, rows, found))
+    excerpts = uses.filter_map(chords => find_phrase(phrase, chords, found))
     if briefs.is_usual(excerpts.size, uses.size) { return excerpts }
   }
 
@@ -56,7 +55,7 @@ type Side = before | after
 // Who wrote the mark that's on one side of a use.
 type Source = nobody | perhaps_nobody | another_chord
 
-fn source_of(side: Side, excerpt: Excerpt, rows: [Row], found: Analysis) -> Source {
+fn source_of(side: Side, excerpt: Excerpt, found: Analysis) -> Source {
   draft = found.compared.draft
   edge = if side is :before { excerpt.chords.start } else { excerpt.chords.end }
   drafted = draft.units_in(Span(0, edge)).last()?.words.end else 0
@@ -66,7 +65,7 @@ fn source_of(side: Side, excerpt: Excerpt, rows: [Row], found: Analysis) -> Sour
     (excerpt.words.end, drafted)
   }
 
-  row = rows[rows.partition_point(row => row.final_words.end <= mark)]
+  row = found.unerased.rows[found.unerased.row_of_word(mark)]
   if row.verdict is :right
       or draft.words.get(written)?.text == found.session.final_words[mark].text {
     return :another_chord
@@ -78,8 +77,8 @@ fn source_of(side: Side, excerpt: Excerpt, rows: [Row], found: Analysis) -> Sour
 
 // Whether no chord wrote this mark in any place. If the table always sets another chord beside it,
 // it was meant for that one.
-fn is_unwritten(side: Side, excerpts: [Excerpt], rows: [Row], found: Analysis) -> Bool {
-  sources = excerpts.map(excerpt => source_of(side, excerpt, rows, found))
+fn is_unwritten(side: Side, excerpts: [Excerpt], found: Analysis) -> Bool {
+  sources = excerpts.map(excerpt => source_of(side, excerpt, found))
   sources.has(:nobody) and not sources.has(:another_chord)
 }
 
@@ -98,15 +97,13 @@ fn has_brackets(phrase: Span, final_words: [Word]) -> Bool {
 }
 
 // Takes in each full stop, and each pair of brackets, that all of the places have.
-fn with_marks(take excerpts: List<Excerpt>, rows: [Row], found: Analysis) -> List<Excerpt> {
+fn with_marks(take excerpts: List<Excerpt>, found: Analysis) -> List<Excerpt> {
   final_words = found.session.final_words[..]
   loop {
     is_stop = excerpts.all(excerpt => has_stop(excerpt.words, final_words))
     is_enclosed = excerpts.all(excerpt => has_brackets(excerpt.words, final_words))
-      and is_unwritten(:before, excerpts, rows, found)
-    if not (is_stop or is_enclosed) or not is_unwritten(:after, excerpts, rows, found) {
-      return excerpts
-    }
+      and is_unwritten(:before, excerpts, found)
+    if not (is_stop or is_enclosed) or not is_unwritten(:after, excerpts, found) { return excerpts }
 
     for edit excerpt in excerpts {
       excerpt.words =
@@ -116,15 +113,9 @@ fn with_marks(take excerpts: List<Excerpt>, rows: [Row], found: Analysis) -> Lis
 }
 
 // Returns the places that some chords' entry has to be made from, or none if any may be. `alone`
-// has the uses that are a row of their own with a word in it, and `rows` has those that weren't
-// erased.
-pub fn whole_places(
-  alone: [Excerpt],
-  uses: [Span],
-  rows: [Row],
-  found: Analysis,
-) -> List<Excerpt>? {
-  usual = usual_places(alone, uses, rows, found)
+// has the uses that are a row of their own with a word in it.
+pub fn whole_places(alone: [Excerpt], uses: [Span], found: Analysis) -> List<Excerpt>? {
+  usual = usual_places(alone, uses, found)
   is_brief = usual.first() is some(first)
     and first.chords.size() == 1
     and first.words.size() > 1
@@ -132,7 +123,7 @@ pub fn whole_places(
 
   by_chords = Map.of(alone + usual, excerpt => (excerpt.chords, excerpt))
   excerpts = uses.filter_map(chords => copy try by_chords.get(chords))
-  marked = if excerpts.size == uses.size { with_marks(excerpts, rows, found) } else { excerpts }
+  marked = if excerpts.size == uses.size { with_marks(excerpts, found) } else { excerpts }
   if not is_brief {
     return if marked == excerpts { none } else { marked }
   }

@@ -1,6 +1,5 @@
 // Entries that might mend a repeated problem. These are only guesses, which a trial has to confirm.
 import unicode
-import ./alignment { Row }
 import ./analysis { Analysis }
 import ./break_markup
 import ./chords { Chord, Outline }
@@ -29,8 +28,6 @@ pub data Proposed {
 
 type Index {
   found: read Analysis,
-  rows: List<Row>,                    // Those that weren't erased.
-  row_of: List<Size>,                 // For each written chord.
   positions: Map<Chord, List<Size>>,  // Where each chord was written.
   line_breaks: LineBreaks,
   known: Set<Text>,                            // The words of the dictionary and of the final text.
@@ -39,30 +36,21 @@ type Index {
 }
 
 fn Index.new(found: Analysis) -> Index {
-  rows = found.rows.filter(row => row.verdict is not :erased)
-  var row_of = List<Size>(), positions = Map<Chord, List<Size>>()
-  for at, row in rows { row_of.grow_by(row.written.size(), at) }
+  var positions = Map<Chord, List<Size>>()
   for at, chord in found.session.written { positions.get_or_insert(chord, []).push(at) }
   var known = found.dictionary.vocabulary()
   for word in found.session.final_words { known.add(word.text) }
-  line_breaks = LineBreaks(rows, found)
-  Index { found, rows, row_of, positions, line_breaks, known }
-}
-
-fn has_correction(rows: [Row]) -> Bool { rows.any(row => row.verdict is :corrected(_)) }
-
-// `rows` isn't empty.
-fn final_words_of(rows: [Row]) -> Span {
-  Span(rows[0].final_words.start, rows[rows.size - 1].final_words.end)
+  line_breaks = LineBreaks(found)
+  Index { found, positions, line_breaks, known }
 }
 
 // Whether these chords touch a correction, and have the phrase among the final words near them.
 fn Index.is_corrected_to(self, written: Span, phrase: [Text]) -> Bool {
-  first = max(@row_of[written.start] - 1, 0)
-  nearby = @rows[first..min(@row_of[written.end - 1] + 2, @rows.size)]
-  if not has_correction(nearby) { return false }
+  rows = @found.unerased.rows_of_chords(written)
+  nearby = Span(max(rows.start - 1, 0), min(rows.end + 1, @found.unerased.rows.size))
+  if not @found.unerased.has_correction(nearby) { return false }
 
-  lower_words = final_words_of(nearby).of(@found.session.lower_words)
+  lower_words = @found.unerased.excerpt(nearby).words.of(@found.session.lower_words)
   for at in 0..lower_words.size {
     if lower_words[at..].first_items(phrase.size) == phrase { return true }
   }
@@ -89,9 +77,8 @@ fn Index.uses(self, outline: [Chord]) -> List<Span> {
 }
 
 // Returns the parts of these rows that could each be an entry.
-fn Index.excerpts(self, rows: [Row]) -> List<Excerpt> {
-  written = Span(rows[0].written.start, rows[rows.size - 1].written.end)
-  @line_breaks.divide(Excerpt { chords: written, words: final_words_of(rows) })
+fn Index.excerpts(self, rows: Span) -> List<Excerpt> {
+  @line_breaks.divide(@found.unerased.excerpt(rows))
 }
 
 fn Index.is_undefined(self, chords: Span) -> Bool {
@@ -100,15 +87,16 @@ fn Index.is_undefined(self, chords: Span) -> Bool {
 
 // Finds the undefined outlines whose words are settled by all of their uses, and their places.
 fn Index.settle(edit self, left_out: Set<Outline>) {
-  alone = @rows
-    .filter_map(row => if @excerpts([row]) is [only] { only } else { none })
+  alone = List
+    .filled_by(@found.unerased.rows.size, at => @excerpts(Span(at, at + 1)))
+    .filter_map(parts => if parts is [only] { only } else { none })
     .filter(excerpt => @is_undefined(excerpt.chords))
     .filter(excerpt => not excerpt.words.of(@found.session.final_words).all(word => word.is_mark()))
     .group_by(excerpt => copy excerpt.chords.of(@found.session.written))
   for outline, own in alone {
     if left_out.has(outline) { continue }
     uses = @uses(outline).filter(chords => @is_undefined(chords))
-    excerpts = meanings.whole_places(own, uses, @rows, @found) else continue
+    excerpts = meanings.whole_places(own, uses, @found) else continue
     for excerpt in excerpts {
       for at in excerpt.words.start..excerpt.words.end { @whole_at[at] = excerpt }
     }
@@ -136,7 +124,7 @@ fn Index.completed(self, part: Excerpt) -> Excerpt? {
 fn Index.joined_mark(self, outline: [Chord], mark: Word) -> Text? {
   claim if result is some(definition) { markup.spells_with_joins(definition, mark) }
 
-  markup.definition_with_joins(mark, spacing.joins(mark.text, @uses(outline), @rows, @found))
+  markup.definition_with_joins(mark, spacing.joins(mark.text, @uses(outline), @found))
 }
 
 // Whether `small` is this word with a small first letter, and the word has no other capital.
@@ -252,7 +240,7 @@ pub fn propose(found: Analysis) -> Proposed {
 
   var index = Index(found)
   var speaker_at = Map<Int, NewEntry>()  // By row.
-  for speaker in speakers.find(found, index.rows, min_places) {
+  for speaker in speakers.find(found, min_places) {
     parts = index.line_breaks.divide(speaker.excerpt)
     if not parts.any(part => part.chords == speaker.excerpt.chords) { continue }
     entry = index.entry(speaker.excerpt, speaker.definition)
@@ -266,11 +254,11 @@ pub fn propose(found: Analysis) -> Proposed {
   for size in 1..max_rows + 1 {
     invariant every entry in entries { spells_final_words(entry, found.session.final_words) }
 
-    for end in size..index.rows.size + 1 {
+    for end in size..found.unerased.rows.size + 1 {
       invariant every entry in entries { spells_final_words(entry, found.session.final_words) }
 
-      rows = index.rows[end - size..end]
-      if not has_correction(rows) { continue }
+      rows = Span(end - size, end)
+      if not found.unerased.has_correction(rows) { continue }
 
       // A speaker's entry takes the place of all others for the same rows.
       named = List.filled_by(size, at => end - size + at).first_where(at => speaker_at.has(at))

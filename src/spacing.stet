@@ -1,5 +1,4 @@
 // Finds the places where some chords stand for a mark, and which neighbors it touches there.
-import ./alignment { Row }
 import ./analysis { Analysis }
 import ./markup { Joins }
 import ./span { Span }
@@ -10,10 +9,10 @@ data FoundMark { at: Size, is_sure: Bool }
 // Within a run of unexplained rows, the table only guesses which chords go with which words. This
 // looks for the one mark that the chords could write with no more words added or removed, and
 // otherwise takes the table's guess.
-fn find_in_run(mark: Str, chords: Span, run: [Row], guess: Size?, found: Analysis) -> FoundMark? {
-  (first, last) = (run[0], run[run.size - 1])
-  (start, end) = (first.final_words.start, last.final_words.end)
-  units = found.compared.draft.units_in(Span(first.written.start, last.written.end))
+fn find_in_run(mark: Str, chords: Span, run: Span, guess: Size?, found: Analysis) -> FoundMark? {
+  excerpt = found.unerased.excerpt(run)
+  Span { start, end } = excerpt.words
+  units = found.compared.draft.units_in(excerpt.chords)
   units_before = units.count(unit => unit.chords.end <= chords.start)
   units_after = units.count(unit => unit.chords.start >= chords.end)
 
@@ -33,29 +32,29 @@ fn find_in_run(mark: Str, chords: Span, run: [Row], guess: Size?, found: Analysi
 }
 
 // Returns none unless these chords stand for the mark.
-fn find_mark(mark: Str, chords: Span, rows: [Row], found: Analysis) -> FoundMark? {
+fn find_mark(mark: Str, chords: Span, found: Analysis) -> FoundMark? {
   parts = found.compared.draft.translations_in(chords)
   is_whole = parts.first()?.chords.start == chords.start and parts.last()?.chords.end == chords.end
   if not is_whole { return none }
 
-  var start = rows.partition_point(row => row.written.end <= chords.start)
-  var end = rows.partition_point(row => row.written.start < chords.end)
-  beside = Span(rows[start].final_words.start, rows[end - 1].final_words.end)
+  (rows, own_rows) = (found.unerased.rows[..], found.unerased.rows_of_chords(chords))
+  beside = found.unerased.excerpt(own_rows).words
   is_beside = beside.of(found.session.final_words) is [only] and only.text == mark
   in_table: Size? = if is_beside { beside.start } else { none }
-  if not rows[start..end].any(row => row.is_unexplained()) {
+  if not own_rows.of(rows).any(row => row.is_unexplained()) {
     return FoundMark { at: try in_table, is_sure: true }
   }
 
+  var start = own_rows.start, end = own_rows.end
   while start > 0 and rows[start - 1].is_unexplained() { start -= 1 }
   while end < rows.size and rows[end].is_unexplained() { end += 1 }
-  find_in_run(mark, chords, rows[start..end], in_table, found)
+  find_in_run(mark, chords, Span(start, end), in_table, found)
 }
 
-// `uses` has each place where the chords were written, and `rows` has those that weren't erased.
-pub fn joins(mark: Str, uses: [Span], rows: [Row], found: Analysis) -> Joins {
+// `uses` has each place where the chords were written.
+pub fn joins(mark: Str, uses: [Span], found: Analysis) -> Joins {
   (final_words, gaps) = (found.session.final_words[..], found.session.gaps[..])
-  var possible = uses.filter_map(chords => find_mark(mark, chords, rows, found))
+  var possible = uses.filter_map(chords => find_mark(mark, chords, found))
   if possible.any(one => one.is_sure) { possible.retain(one => one.is_sure) }
 
   positions = possible.map(one => one.at)

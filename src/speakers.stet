@@ -8,6 +8,7 @@ import ./excerpt { Excerpt }
 import ./markup { capitalize_next }
 import ./span { Span }
 import ./translation
+import ./unerased { Unerased }
 import ./words { Word }
 
 // A speaker's definition, and one place that it's for, with the rows that it stands for there.
@@ -69,13 +70,13 @@ fn has_cause(row: Row, cause: causes.Cause) -> Bool {
 }
 
 // Whether an entry for these rows would have a wrong speaker's chord and the start of the speech.
-pub fn takes_in_speech(rows: [Row], phrase: Span, found: Analysis) -> Bool {
+pub fn takes_in_speech(rows: Span, phrase: Span, found: Analysis) -> Bool {
   (draft, final_words) = (found.compared.draft, found.session.final_words[..])
   if ends_label(phrase.of(final_words)) { return false }
 
   // The table may have some of the label as dropped, and its chord beside the first word.
   speech = last_speech(phrase, final_words) else return false
-  rows.filter(row => row.verdict is :corrected(_)).any(row => {
+  rows.of(found.unerased.rows).filter(row => row.verdict is :corrected(_)).any(row => {
     draft.units_in(row.written).any(unit => {
       drafted = unit.words.of(draft.words)
       is_name = drafted.all(word => is_in_capitals(word) or word.text == ".")
@@ -103,52 +104,47 @@ pub fn keeping_capital(excerpt: Excerpt, found: Analysis) -> Text? {
   if gives_capital { definition_for(phrase) } else { none }
 }
 
-type Search {
-  found: read Analysis,
-  rows: [Row],  // Those that weren't erased.
-  final_words: [Word],
-}
+type Search { found: read Analysis, unerased: read Unerased, final_words: [Word] }
 
 fn Search.words_of(self, row: Row) -> [Word] { row.final_words.of(@final_words) }
-
-fn Search.row_of(self, word: Size) -> Size {
-  @rows.partition_point(row => row.final_words.end <= word)
-}
 
 // A run of undefined chords may have been dealt out, one to each word and punctuation mark. This
 // says whether the rows on both sides of a boundary could come from one such run.
 fn Search.continues_run(self, row: Size) -> Bool {
-  row > 0 and @rows[row - 1..row + 1].all(side => has_cause(side, :missing_entry))
+  row > 0 and @unerased.rows[row - 1..row + 1].all(side => has_cause(side, :missing_entry))
 }
 
 // Returns the rows that have any of these words, or a chord of theirs that was dealt to a mark.
 fn Search.rows_of(self, label: Span) -> Span {
-  var start = @row_of(label.start)
-  while @continues_run(start) and @words_of(@rows[start - 1]).all(word => word.is_punctuation()) {
+  var start = @unerased.row_of_word(label.start)
+  while @continues_run(start)
+      and @words_of(@unerased.rows[start - 1]).all(word => word.is_punctuation()) {
     start -= 1
   }
 
   // A wrong speaker is left over if the next chord was taken for a slip for this one.
-  if start > 0 and has_cause(@rows[start], :slip) and has_cause(@rows[start - 1], :extra) {
-    if is_label(@rows[start - 1].draft_words.of(@found.compared.draft.words)) { start -= 1 }
+  if start > 0
+      and has_cause(@unerased.rows[start], :slip)
+      and has_cause(@unerased.rows[start - 1], :extra) {
+    if is_label(@unerased.rows[start - 1].draft_words.of(@found.compared.draft.words)) {
+      start -= 1
+    }
   }
 
   // If the label's last full stop was matched by chance, its own chords are left over after that.
-  last = @row_of(label.end - 1)
-  has_leftover =
-    @rows[last].verdict is :right and @rows.get(last + 1) is some(next) and has_cause(next, :extra)
+  last = @unerased.row_of_word(label.end - 1)
+  has_leftover = @unerased.rows[last].verdict is :right
+    and @unerased.rows.get(last + 1) is some(next)
+    and has_cause(next, :extra)
   Span(start, if has_leftover { last + 2 } else { last + 1 })
 }
 
-fn Search.chords_of(self, label: Span) -> Span {
-  rows = @rows_of(label)
-  Span(@rows[rows.start].written.start, @rows[rows.end - 1].written.end)
-}
+fn Search.chords_of(self, label: Span) -> Span { @unerased.excerpt(@rows_of(label)).chords }
 
 // Returns the chords in these rows that wrote another label than the final text has.
 fn Search.wrong_speaker(self, label: Span) -> Span? {
   draft = @found.compared.draft
-  rows = @rows_of(label).of(@rows)
+  rows = @rows_of(label).of(@unerased.rows)
   has_dropped_word = rows[0].written.is_empty()
   rows
     .filter(row => has_dropped_word or row.verdict is :corrected(_))
@@ -160,8 +156,8 @@ fn Search.wrong_speaker(self, label: Span) -> Span? {
 // speaker's chord doesn't count.
 fn Search.has_written_mark(self, name: Span) -> Bool {
   mark = name.end
-  at = @row_of(mark)
-  row = @rows[at]
+  at = @unerased.row_of_word(mark)
+  row = @unerased.rows[at]
   drafted = row.draft_words.of(@found.compared.draft.words)
   is_written = drafted.any(word => word.text == @final_words[mark].text)
   if @wrong_speaker(Span(name.start, mark + 1)) is some(chords) {
@@ -176,13 +172,13 @@ fn Search.has_written_mark(self, name: Span) -> Bool {
 
 // Whether this row belongs to what's said before a name that would otherwise begin at `start`.
 fn Search.is_before_name(self, at: Size, start: Size) -> Bool {
-  row = @rows[at]
+  row = @unerased.rows[at]
   if row.written.is_empty() or has_cause(row, :missing_entry) { return false }
 
   match words.join(@words_of(row))[..] {
     "Q." | "A." => true
     // After words with no chords, it may only have matched the stop of "MR." by chance.
-    "." => not @rows[at - 1].written.is_empty()
+    "." => not @unerased.rows[at - 1].written.is_empty()
     else => {
       is_in_sentence = start > 0 and not @final_words[start - 1].is_punctuation()
       row.verdict is :right and row.final_words.start <= start and is_in_sentence
@@ -201,8 +197,8 @@ fn Search.name_before(self, colon: Size) -> Span? {
   var start = if other is some(at) { at + 1 } else { 0 }
   while @final_words[start].text == "." { start += 1 }
 
-  for at in @row_of(start)..@row_of(last) {
-    if @is_before_name(at, start) { start = @rows[at].final_words.end }
+  for at in @unerased.row_of_word(start)..@unerased.row_of_word(last) {
+    if @is_before_name(at, start) { start = @unerased.rows[at].final_words.end }
   }
 
   Span(start, colon)
@@ -212,7 +208,7 @@ fn Search.name_before(self, colon: Size) -> Span? {
 // that's only known when there's a unit for each of those and one left over, or a wrong speaker.
 fn Search.own_chords(self, label: Span) -> Span? {
   draft = @found.compared.draft
-  rows = @rows_of(label).of(@rows)
+  rows = @rows_of(label).of(@unerased.rows)
   with_chords = rows.filter(row => not row.written.is_empty())
   start = min((try with_chords.first()).final_words.start, label.start)
   end = max((try with_chords.last()).final_words.end, label.end)
@@ -272,7 +268,7 @@ fn Search.speaker(self, whole: Span, labels: [Span], min_places: Size) -> Speake
 
     if places < min_places { continue }
     var rows = @rows_of(label)
-    if @rows.get(rows.end) is some(next) and @lacks_first_capital(next) { rows.end += 1 }
+    if @unerased.rows.get(rows.end) is some(next) and @lacks_first_capital(next) { rows.end += 1 }
     definition = definition_for(label.of(@final_words))
     return Speaker { definition, excerpt: Excerpt { chords, words: label }, rows }
   }
@@ -284,7 +280,7 @@ fn Search.speaker(self, whole: Span, labels: [Span], min_places: Size) -> Speake
 fn Search.named_label(self, colon: Size) -> Span? {
   name = try @name_before(colon)
   if not @has_written_mark(name) { return Span(name.start, colon + 1) }
-  if @row_of(colon - 1) < @row_of(colon) { name } else { none }
+  if @unerased.row_of_word(colon - 1) < @unerased.row_of_word(colon) { name } else { none }
 }
 
 // Returns the "Q." or "A." that ends with this full stop, if it starts a speech and no chord wrote
@@ -300,10 +296,10 @@ fn Search.lettered_label(self, stop: Size) -> Span? {
 }
 
 // Returns each place where a speaker is named who comes up in at least `min_places`.
-pub fn find(found: Analysis, rows: [Row], min_places: Size) -> List<Speaker> {
+pub fn find(found: Analysis, min_places: Size) -> List<Speaker> {
   claim every speaker in result { spells_label(speaker.definition, found.session.final_words) }
 
-  search = Search { found, rows, final_words: found.session.final_words }
+  search = Search { found, unerased: found.unerased, final_words: found.session.final_words }
   var labels = List<Span>()
   for at, word in found.session.final_words {
     if word.text == ":" and search.named_label(at) is some(label) { labels.push(label) }
