@@ -2,6 +2,7 @@
 import ./alignment { Row }
 import ./chords { Chord, Outline }
 import ./comparison { Checkpoint, Comparison, WordCounts }
+import ./concordance { Concordance }
 import ./dictionary { Dictionary }
 import ./session { Session }
 import ./span
@@ -20,6 +21,7 @@ pub type Analysis {
   pub readonly compared: Comparison,
   pub readonly rows: List<Row>,
   pub readonly unerased: Unerased,
+  pub readonly concordance: Concordance,
   pub readonly cuts: List<Checkpoint>,  // The comparison's checkpoints that agree with the rows.
 }
   claim identical(@compared, comparison.compare(@session, @dictionary))
@@ -91,14 +93,8 @@ pub fn Analysis.new(take pressed: List<Chord>, take personal: Dictionary, text: 
   proof span.tiles_are_in_order(rows.map(row => row.written), 0, practice.written.size)
   proof span.tiles_are_in_order(rows.map(row => row.final_words), 0, practice.final_words.size)
   cuts = compared.checkpoints.filter(point => fits_any(point, rows))
-  Analysis {
-    session: practice,
-    dictionary: personal,
-    compared,
-    rows,
-    unerased: Unerased(rows),
-    cuts,
-  }
+  (unerased, concordance) = (Unerased(rows), Concordance(practice.written))
+  Analysis { session: practice, dictionary: personal, compared, rows, unerased, concordance, cuts }
 }
 
 // Returns the entries that the session uses whose commands the translation had to leave out.

@@ -7,15 +7,13 @@ import ./excerpt { Excerpt }
 import ./line_breaks { LineBreaks }
 import ./markup
 import ./meanings
+import ./repeats
 import ./spacing
 import ./span { Span }
 import ./speakers
 import ./translation
 import ./trial { NewEntry }
 import ./words { Word }
-
-// A problem is repeated if it comes up in this many places.
-pub const min_places = 2
 
 // Enough for a correction and a neighbor on each side, as "their own" or "Yes, sir" need.
 const max_rows = 3
@@ -28,7 +26,6 @@ pub data Proposed {
 
 type Index {
   found: read Analysis,
-  positions: Map<Chord, List<Size>>,  // Where each chord was written.
   line_breaks: LineBreaks,
   known: Set<Text>,                            // The words of the dictionary and of the final text.
   whole: Map<Outline, List<Excerpt>> = Map(),  // See `settle`.
@@ -36,44 +33,10 @@ type Index {
 }
 
 fn Index.new(found: Analysis) -> Index {
-  var positions = Map<Chord, List<Size>>()
-  for at, chord in found.session.written { positions.get_or_insert(chord, []).push(at) }
   var known = found.dictionary.vocabulary()
   for word in found.session.final_words { known.add(word.text) }
   line_breaks = LineBreaks(found)
-  Index { found, positions, line_breaks, known }
-}
-
-// Whether these chords touch a correction, and have the phrase among the final words near them.
-fn Index.is_corrected_to(self, written: Span, phrase: [Text]) -> Bool {
-  rows = @found.unerased.rows_of_chords(written)
-  nearby = Span(max(rows.start - 1, 0), min(rows.end + 1, @found.unerased.rows.size))
-  if not @found.unerased.has_correction(nearby) { return false }
-
-  lower_words = @found.unerased.excerpt(nearby).words.of(@found.session.lower_words)
-  for at in 0..lower_words.size {
-    if lower_words[at..].first_items(phrase.size) == phrase { return true }
-  }
-
-  false
-}
-
-fn Index.is_repeated(self, outline: [Chord], phrase: [Text]) -> Bool {
-  var places = 0
-  for start in @positions.get(outline[0]) else panic("the outline is from this session") {
-    if @found.session.written[start..].first_items(outline.size) != outline { continue }
-    if @is_corrected_to(Span(start, start + outline.size), phrase) { places += 1 }
-    if places == min_places { return true }
-  }
-
-  false
-}
-
-// Returns each place where these chords were written.
-fn Index.uses(self, outline: [Chord]) -> List<Span> {
-  @positions[outline[0]]
-    .filter(start => @found.session.written[start..].first_items(outline.size) == outline)
-    .map(start => Span(start, start + outline.size))
+  Index { found, line_breaks, known }
 }
 
 // Returns the parts of these rows that could each be an entry.
@@ -95,7 +58,7 @@ fn Index.settle(edit self, left_out: Set<Outline>) {
     .group_by(excerpt => copy excerpt.chords.of(@found.session.written))
   for outline, own in alone {
     if left_out.has(outline) { continue }
-    uses = @uses(outline).filter(chords => @is_undefined(chords))
+    uses = @found.concordance.uses(outline).filter(chords => @is_undefined(chords))
     excerpts = meanings.whole_places(own, uses, @found) else continue
     for excerpt in excerpts {
       for at in excerpt.words.start..excerpt.words.end { @whole_at[at] = excerpt }
@@ -124,7 +87,7 @@ fn Index.completed(self, part: Excerpt) -> Excerpt? {
 fn Index.joined_mark(self, outline: [Chord], mark: Word) -> Text? {
   claim if result is some(definition) { markup.spells_with_joins(definition, mark) }
 
-  markup.definition_with_joins(mark, spacing.joins(mark.text, @uses(outline), @found))
+  markup.definition_with_joins(mark, spacing.joins(mark.text, outline, @found))
 }
 
 // Whether `small` is this word with a small first letter, and the word has no other capital.
@@ -215,7 +178,7 @@ fn Index.definitions_for(
 
   (outline, final_words) =
     (excerpt.chords.of(@found.session.written), @found.session.final_words[..])
-  if not @is_repeated(outline, excerpt.words.of(@found.session.lower_words)) { return [] }
+  if not repeats.is_repeated(excerpt, @found) { return [] }
 
   if excerpt.words.of(final_words) is [mark] and mark.is_mark() and not words.is_dash(mark.text) {
     if not marks_done.add((copy outline, mark.text)) { return [] }
@@ -240,7 +203,7 @@ pub fn propose(found: Analysis) -> Proposed {
 
   var index = Index(found)
   var speaker_at = Map<Int, NewEntry>()  // By row.
-  for speaker in speakers.find(found, min_places) {
+  for speaker in speakers.find(found) {
     parts = index.line_breaks.divide(speaker.excerpt)
     if not parts.any(part => part.chords == speaker.excerpt.chords) { continue }
     entry = index.entry(speaker.excerpt, speaker.definition)

@@ -1,5 +1,6 @@
 // Finds the places where some chords stand for a mark, and which neighbors it touches there.
 import ./analysis { Analysis }
+import ./chords { Chord }
 import ./markup { Joins }
 import ./span { Span }
 
@@ -51,10 +52,11 @@ fn find_mark(mark: Str, chords: Span, found: Analysis) -> FoundMark? {
   find_in_run(mark, chords, Span(start, end), in_table, found)
 }
 
-// `uses` has each place where the chords were written.
-pub fn joins(mark: Str, uses: [Span], found: Analysis) -> Joins {
+// Returns the joins that the mark has in the places where these chords stand for it.
+pub fn joins(mark: Str, outline: [Chord], found: Analysis) -> Joins {
   (final_words, gaps) = (found.session.final_words[..], found.session.gaps[..])
-  var possible = uses.filter_map(chords => find_mark(mark, chords, found))
+  var possible =
+    found.concordance.uses(outline).filter_map(chords => find_mark(mark, chords, found))
   if possible.any(one => one.is_sure) { possible.retain(one => one.is_sure) }
 
   positions = possible.map(one => one.at)

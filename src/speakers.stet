@@ -6,6 +6,7 @@ import ./analysis { Analysis }
 import ./causes
 import ./excerpt { Excerpt }
 import ./markup { capitalize_next }
+import ./repeats { min_places }
 import ./span { Span }
 import ./translation
 import ./unerased { Unerased }
@@ -252,7 +253,7 @@ fn Search.lacks_first_capital(self, row: Row) -> Bool {
 }
 
 // Returns the entry for the longest ending of this label that enough of the labels share.
-fn Search.speaker(self, whole: Span, labels: [Span], min_places: Size) -> Speaker? {
+fn Search.speaker(self, whole: Span, labels: [Span]) -> Speaker? {
   claim if result is some(speaker) { spells_label(speaker.definition, @final_words) }
 
   for start in whole.start..whole.end {
@@ -295,8 +296,8 @@ fn Search.lettered_label(self, stop: Size) -> Span? {
   Span(letter.start, stop + 1)
 }
 
-// Returns each place where a speaker is named who comes up in at least `min_places`.
-pub fn find(found: Analysis, min_places: Size) -> List<Speaker> {
+// Returns each place where a speaker is named who comes up repeatedly.
+pub fn find(found: Analysis) -> List<Speaker> {
   claim every speaker in result { spells_label(speaker.definition, found.session.final_words) }
 
   search = Search { found, unerased: found.unerased, final_words: found.session.final_words }
@@ -306,5 +307,5 @@ pub fn find(found: Analysis, min_places: Size) -> List<Speaker> {
     if word.text == "." and search.lettered_label(at) is some(label) { labels.push(label) }
   }
 
-  labels.filter_map(label => search.speaker(label, labels, min_places))
+  labels.filter_map(label => search.speaker(label, labels))
 }

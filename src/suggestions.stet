@@ -7,6 +7,7 @@ import ./comparison { Comparison }
 import ./dictionary { Dictionary }
 import ./draft
 import ./proposals { Proposed }
+import ./repeats
 import ./span
 import ./trial { Trial }
 
@@ -88,7 +89,7 @@ fn with_entry(found: Analysis, entry: trial.NewEntry) -> Comparison {
 
 fn is_worthwhile(tried: Trial, errors_before: Size) -> Bool {
   tried.errors < errors_before
-    and trial.count(tried.fixed) >= proposals.min_places
+    and trial.count(tried.fixed) >= repeats.min_places
     and tried.keeps_line_breaks
 }
 
