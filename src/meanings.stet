@@ -3,9 +3,12 @@
 import unicode
 import ./analysis { Analysis }
 import ./briefs
+import ./chords { Chord, Outline }
 import ./excerpt { Excerpt }
+import ./line_breaks { LineBreaks }
 import ./span { Span }
 import ./speakers
+import ./translation
 import ./words { Word }
 
 // Where corrections touch, an unexplained chord's words may have been dealt to its neighbors.
@@ -39,8 +42,9 @@ fn find_phrase(phrase: [Text], chords: Span, found: Analysis) -> Excerpt? {
   Excerpt { chords, words: Span(start, start + phrase.size) }
 }
 
-// Returns the uses that have the longest phrase that most of them do.
-fn usual_places(alone: [Excerpt], uses: [Span], found: Analysis) -> List<Excerpt> {
+// Returns the uses that have the longest phrase that most of them do. The phrases to try are those
+// of `alone`, which has the uses that are a row of their own.
+fn usual_excerpts(alone: [Excerpt], uses: [Span], found: Analysis) -> List<Excerpt> {
   phrases = Set.of(alone.map(excerpt => copy excerpt.words.of(found.session.lower_words))).keys()
   for phrase in phrases.sorted_by(phrase => -phrase.size) {
     excerpts = uses.filter_map(chords => find_phrase(phrase, chords, found))
@@ -112,10 +116,10 @@ fn with_marks(take excerpts: List<Excerpt>, found: Analysis) -> List<Excerpt> {
   }
 }
 
-// Returns the places that some chords' entry has to be made from, or none if any may be. `alone`
-// has the uses that are a row of their own with a word in it.
-pub fn whole_places(alone: [Excerpt], uses: [Span], found: Analysis) -> List<Excerpt>? {
-  usual = usual_places(alone, uses, found)
+// Returns the uses that an outline's entry has to be made from, each with all that it stands for.
+// Returns none if its uses show no more than the table does.
+fn guess_meaning(alone: [Excerpt], uses: [Span], found: Analysis) -> List<Excerpt>? {
+  usual = usual_excerpts(alone, uses, found)
   is_brief = usual.first() is some(first)
     and first.chords.size() == 1
     and first.words.size() > 1
@@ -130,4 +134,66 @@ pub fn whole_places(alone: [Excerpt], uses: [Span], found: Analysis) -> List<Exc
 
   usual_chords = Set.of(usual.map(excerpt => excerpt.chords))
   marked.filter(excerpt => usual_chords.has(excerpt.chords))
+}
+
+fn is_undefined(chords: Span, found: Analysis) -> Bool {
+  translation.has_undefined(found.compared.draft.translations_in(chords))
+}
+
+// Returns each row that has an undefined chord and a word, unless a new-line chord divides it.
+fn undefined_rows(found: Analysis, line_breaks: LineBreaks) -> List<Excerpt> {
+  var excerpts = List<Excerpt>()
+  for at in 0..found.unerased.rows.size {
+    [only] = line_breaks.divide(found.unerased.excerpt(Span(at, at + 1))) else continue
+    if not is_undefined(only.chords, found) { continue }
+    if only.words.of(found.session.final_words).any(word => not word.is_mark()) {
+      excerpts.push(only)
+    }
+  }
+
+  excerpts
+}
+
+// The undefined outlines that stand for a phrase, or for a stop or brackets too, and their uses.
+pub type Meanings {
+  by_outline: Map<Outline, List<Excerpt>> = Map(),
+  by_word: Map<Int, Excerpt> = Map(),  // The same uses, by each of their final words.
+}
+
+pub fn Meanings.new(found: Analysis, line_breaks: LineBreaks, left_out: Set<Outline>) -> Meanings {
+  var meanings = Meanings {}
+  by_outline = undefined_rows(found, line_breaks)
+    .group_by(excerpt => copy excerpt.chords.of(found.session.written))
+  for outline, alone in by_outline {
+    if left_out.has(outline) { continue }
+    uses = found.concordance.uses(outline).filter(chords => is_undefined(chords, found))
+    meanings.add(outline, guess_meaning(alone, uses, found) else continue)
+  }
+
+  meanings
+}
+
+fn Meanings.add(edit self, outline: [Chord], take uses: List<Excerpt>) {
+  for use in uses {
+    for at in use.words.start..use.words.end { @by_word[at] = use }
+  }
+
+  @by_outline[outline] = uses
+}
+
+pub fn Meanings.has(self, outline: [Chord]) -> Bool { @by_outline.has(outline) }
+
+// Returns what to make an entry from in place of this excerpt, if anything. An outline with a
+// meaning gets all of its words. Other chords get none of them, unless they take in that whole use.
+pub fn Meanings.fit(self, excerpt: Excerpt, found: Analysis) -> Excerpt? {
+  if @by_outline.get(excerpt.chords.of(found.session.written)) is some(uses) {
+    return copy try uses.first_where(use => use.chords == excerpt.chords)
+  }
+
+  for at in excerpt.words.start..excerpt.words.end {
+    use = @by_word.get(at) else continue
+    if not excerpt.holds(use) { return none }
+  }
+
+  excerpt
 }

@@ -6,30 +6,41 @@ import ./chords { Chord, Outline }
 import ./excerpt { Excerpt }
 import ./line_breaks { LineBreaks }
 import ./markup
-import ./meanings
+import ./meanings { Meanings }
 import ./repeats
 import ./spacing
 import ./span { Span }
 import ./speakers
-import ./translation
 import ./trial { NewEntry }
 import ./words { Word }
 
 // Enough for a correction and a neighbor on each side, as "their own" or "Yes, sir" need.
 const max_rows = 3
 
-pub data Proposed {
-  entries: List<NewEntry>,
-  speakers: Set<Outline>,  // Those that were taken for a speaker's in any place.
-  whole: Set<Outline>,     // The undefined ones whose words were settled by all of their uses.
+// What an outline's words were taken from. All of the entries for a speaker or a meaning stand for
+// the same thing, so half of one, or one with the wrong capitals or stop, fixes as many places as
+// the best. Only the errors can choose among those.
+pub table Basis | is_chosen_by_errors: Bool {
+  speaker       | true  // It was taken for a speaker's in some place.
+  meaning       | true  // It's undefined, and all of its uses show what it stands for.
+  corrections   | false
+}
+
+pub type Proposed {
+  pub readonly entries: List<NewEntry>,
+  speakers: Set<Outline>,
+  meanings: Meanings,
+}
+
+pub fn Proposed.basis(self, outline: [Chord]) -> Basis {
+  if @speakers.has(outline) { return :speaker }
+  if @meanings.has(outline) { :meaning } else { :corrections }
 }
 
 type Index {
   found: read Analysis,
   line_breaks: LineBreaks,
-  known: Set<Text>,                            // The words of the dictionary and of the final text.
-  whole: Map<Outline, List<Excerpt>> = Map(),  // See `settle`.
-  whole_at: Map<Int, Excerpt> = Map(),         // Those places, by each of their final words.
+  known: Set<Text>,  // The words of the dictionary and of the final text.
 }
 
 fn Index.new(found: Analysis) -> Index {
@@ -37,50 +48,6 @@ fn Index.new(found: Analysis) -> Index {
   for word in found.session.final_words { known.add(word.text) }
   line_breaks = LineBreaks(found)
   Index { found, line_breaks, known }
-}
-
-// Returns the parts of these rows that could each be an entry.
-fn Index.excerpts(self, rows: Span) -> List<Excerpt> {
-  @line_breaks.divide(@found.unerased.excerpt(rows))
-}
-
-fn Index.is_undefined(self, chords: Span) -> Bool {
-  translation.has_undefined(@found.compared.draft.translations_in(chords))
-}
-
-// Finds the undefined outlines whose words are settled by all of their uses, and their places.
-fn Index.settle(edit self, left_out: Set<Outline>) {
-  alone = List
-    .filled_by(@found.unerased.rows.size, at => @excerpts(Span(at, at + 1)))
-    .filter_map(parts => if parts is [only] { only } else { none })
-    .filter(excerpt => @is_undefined(excerpt.chords))
-    .filter(excerpt => not excerpt.words.of(@found.session.final_words).all(word => word.is_mark()))
-    .group_by(excerpt => copy excerpt.chords.of(@found.session.written))
-  for outline, own in alone {
-    if left_out.has(outline) { continue }
-    uses = @found.concordance.uses(outline).filter(chords => @is_undefined(chords))
-    excerpts = meanings.whole_places(own, uses, @found) else continue
-    for excerpt in excerpts {
-      for at in excerpt.words.start..excerpt.words.end { @whole_at[at] = excerpt }
-    }
-
-    @whole[outline] = excerpts
-  }
-}
-
-// Returns the place to make an entry from. A settled outline's has all of its words, and any other
-// has all of such a place or none of it.
-fn Index.completed(self, part: Excerpt) -> Excerpt? {
-  if @whole.get(part.chords.of(@found.session.written)) is some(excerpts) {
-    return copy try excerpts.first_where(excerpt => excerpt.chords == part.chords)
-  }
-
-  for at in part.words.start..part.words.end {
-    other = @whole_at.get(at) else continue
-    if not part.holds(other) { return none }
-  }
-
-  part
 }
 
 // Returns the definition with its joins, if these chords are for one mark that needs any.
@@ -171,6 +138,7 @@ fn Index.entry(self, excerpt: Excerpt, definition: Text) -> NewEntry {
 fn Index.definitions_for(
   self,
   excerpt: Excerpt,
+  meanings: Meanings,
   edit marks_done: Set<(Outline, Text)>,
 ) -> List<Text> {
   require not excerpt.words.is_empty()
@@ -188,7 +156,7 @@ fn Index.definitions_for(
   if speakers.keeping_capital(excerpt, @found) is some(definition) { return [definition] }
   needs_capital = @line_breaks.within(excerpt).any(one => one.at == 0 and one.takes_capital())
   ends_sentence = final_words.get(excerpt.words.end) is some(next) and next.is_capitalized()
-  if not (@whole.has(outline) and final_words[excerpt.words.end - 1].text == ".") {
+  if not (meanings.has(outline) and final_words[excerpt.words.end - 1].text == ".") {
     return definitions(excerpt.words, final_words, @known, needs_capital, ends_sentence)
   }
 
@@ -201,7 +169,7 @@ fn Index.definitions_for(
 pub fn propose(found: Analysis) -> Proposed {
   claim every entry in result.entries { spells_final_words(entry, found.session.final_words) }
 
-  var index = Index(found)
+  index = Index(found)
   var speaker_at = Map<Int, NewEntry>()  // By row.
   for speaker in speakers.find(found) {
     parts = index.line_breaks.divide(speaker.excerpt)
@@ -212,7 +180,7 @@ pub fn propose(found: Analysis) -> Proposed {
 
   prove every _, entry in speaker_at { spells_final_words(entry, found.session.final_words) }
   for_speakers = Set.of(speaker_at.map((_, entry) => entry.outline))
-  index.settle(left_out: for_speakers)
+  meanings = Meanings(found, index.line_breaks, left_out: for_speakers)
   var entries = Set<NewEntry>(), marks_done = Set<(Outline, Text)>()
   for size in 1..max_rows + 1 {
     invariant every entry in entries { spells_final_words(entry, found.session.final_words) }
@@ -230,14 +198,14 @@ pub fn propose(found: Analysis) -> Proposed {
         continue
       }
 
-      excerpts = index.excerpts(rows)
+      excerpts = index.line_breaks.divide(found.unerased.excerpt(rows))
       if size > 1 and excerpts.size > 1 { continue }  // Fewer rows have given each part.
       for part in excerpts {
         invariant every entry in entries { spells_final_words(entry, found.session.final_words) }
 
-        excerpt = index.completed(part) else continue
+        excerpt = meanings.fit(part, found) else continue
         if speakers.takes_in_speech(rows, excerpt.words, found) { continue }
-        for definition in index.definitions_for(excerpt, edit marks_done) {
+        for definition in index.definitions_for(excerpt, meanings, edit marks_done) {
           invariant every entry in entries { spells_final_words(entry, found.session.final_words) }
 
           entries.add(index.entry(excerpt, definition))
@@ -246,5 +214,5 @@ pub fn propose(found: Analysis) -> Proposed {
     }
   }
 
-  Proposed { entries: entries.keys(), speakers: for_speakers, whole: Set.of(index.whole.keys()) }
+  Proposed { entries: entries.keys(), speakers: for_speakers, meanings }
 }

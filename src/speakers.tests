@@ -158,7 +158,7 @@ fn expect_fewest_errors(label: Label, others: [Speech], is_first: Bool) {
   )
 
   // Where "THE COURT: McDonald" keeps having three undefined chords, the second may be "COURT:".
-  if proposals.propose(found).speakers.has(chords.parse_file("PH*BG")) {
+  if proposals.propose(found).basis(chords.parse_file("PH*BG")) is :speaker {
     expect label.text.contains(" ") and others.count(one => one is :undefined_long) > 1
     return
   }

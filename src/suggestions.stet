@@ -100,13 +100,10 @@ fn rank(tried: Trial, personal: Dictionary) -> (Int, Bool, Int) {
   (cost, personal.has(tried.entry.outline), tried.entry.outline.size)
 }
 
-// Half of a speaker's entry fixes as many places as the whole, and so does a phrase with the wrong
-// capitals or kind of stop, so there the errors have to decide.
 fn is_outdone(tried: Trial, trials: [Trial], proposed: Proposed) -> Bool {
-  (proposed.speakers.has(tried.entry.outline) or proposed.whole.has(tried.entry.outline))
-    and trials.any(
-      other => other.entry.outline == tried.entry.outline and other.errors < tried.errors
-    )
+  outline = tried.entry.outline[..]
+  proposed.basis(outline).is_chosen_by_errors
+    and trials.any(other => other.entry.outline == outline and other.errors < tried.errors)
 }
 
 // Returns the proposals that are worthwhile on their own, best first.
@@ -170,16 +167,17 @@ fn may_crowd_out(phrase: Trial, speaker: Trial, personal: Dictionary) -> Bool {
 }
 
 // Several proposals often mend the same places. This keeps each one that still helps on top of the
-// better ones. An undefined chord's whole phrase comes first, so that no longer entries patch its
+// better ones. An undefined chord's meaning comes first, so that no longer entries patch its
 // places one by one. Those that could crowd out a speaker's entry come last.
 fn choose_helpful(found: Analysis, ranked: [Trial], proposed: Proposed) -> List<Trial> {
   claim every tried in result { ranked.has(tried) }
 
-  for_speakers = ranked.filter(tried => proposed.speakers.has(tried.entry.outline))
+  for_speakers = ranked.filter(tried => proposed.basis(tried.entry.outline) is :speaker)
   in_turn = ranked.sorted_by(tried => {
-    is_last = not proposed.speakers.has(tried.entry.outline)
+    basis = proposed.basis(tried.entry.outline)
+    is_last = basis is not :speaker
       and for_speakers.any(speaker => may_crowd_out(tried, speaker, found.dictionary))
-    (is_last, not proposed.whole.has(tried.entry.outline))
+    (is_last, basis is not :meaning)
   })
 
   var chosen = List<Trial>(), errors = found.compared.errors
