@@ -5,9 +5,9 @@ import ./analysis { Analysis }
 import ./briefs
 import ./chords { Chord, Outline }
 import ./excerpt { Excerpt }
+import ./labels
 import ./line_breaks { LineBreaks }
 import ./span { Span }
-import ./speakers
 import ./translation
 import ./words { Word }
 
@@ -89,7 +89,7 @@ fn is_unwritten(side: Side, excerpts: [Excerpt], found: Analysis) -> Bool {
 // "Q." and "A." are left to the speakers.
 fn has_stop(phrase: Span, final_words: [Word]) -> Bool {
   final_words.get(phrase.end) == Word { text: ".", is_attached: true }
-    and not speakers.is_lettered(final_words[phrase.start..phrase.end + 1])
+    and not labels.is_lettered(final_words[phrase.start..phrase.end + 1])
 }
 
 fn has_brackets(phrase: Span, final_words: [Word]) -> Bool {
@@ -123,7 +123,7 @@ fn guess_meaning(alone: [Excerpt], uses: [Span], found: Analysis) -> List<Excerp
   is_brief = usual.first() is some(first)
     and first.chords.size() == 1
     and first.words.size() > 1
-    and not speakers.is_lettered(first.words.of(found.session.final_words))
+    and not labels.is_lettered(first.words.of(found.session.final_words))
 
   by_chords = Map.of(alone + usual, excerpt => (excerpt.chords, excerpt))
   excerpts = uses.filter_map(chords => copy try by_chords.get(chords))

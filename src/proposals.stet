@@ -4,6 +4,7 @@ import ./analysis { Analysis }
 import ./break_markup
 import ./chords { Chord, Outline }
 import ./excerpt { Excerpt }
+import ./labels
 import ./line_breaks { LineBreaks }
 import ./markup
 import ./meanings { Meanings }
@@ -75,7 +76,7 @@ spec fn spells(definition: [u8], phrase: [Word]) -> Bool {
 }
 
 spec fn spells_some(definition: [u8], final_words: [Word]) -> Bool {
-  speakers.spells_label(definition, final_words) or any phrase: Span {
+  labels.spells_label(definition, final_words) or any phrase: Span {
     phrase.end <= final_words.size and spells(definition, final_words[phrase.start..phrase.end])
   }
 }

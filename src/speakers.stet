@@ -1,11 +1,10 @@
-// Guesses which words name a speaker, and which chords were meant for them. A label is the words
-// that go into a speaker's entry, such as "THE COURT:", or the "A." that starts an answer.
+// Guesses which words name a speaker, and which chords were meant for them.
 import unicode
 import ./alignment { Row }
 import ./analysis { Analysis }
 import ./causes
 import ./excerpt { Excerpt }
-import ./markup { capitalize_next }
+import ./labels
 import ./repeats { min_places }
 import ./span { Span }
 import ./translation
@@ -15,57 +14,6 @@ import ./words { Word }
 // A speaker's definition, and one place that it's for, with the rows that it stands for there.
 pub data Speaker { definition: Text, excerpt: Excerpt, rows: Span }
 
-pub fn is_lettered(label: [Word]) -> Bool { words.join(label) is "Q." | "A." }
-
-// Whether these words end as a label does.
-fn ends_label(some_words: [Word]) -> Bool {
-  match some_words {
-    [.., _, last] if last.text == ":" => true
-    [.., before, _, _] if not before.is_punctuation() => false
-    else => is_lettered(some_words.last_items(2))
-  }
-}
-
-// Returns the last word in this part that comes straight after a label.
-fn last_speech(part: Span, some_words: [Word]) -> Size? {
-  for at in reverse part.start..part.end {
-    if not some_words[at].is_attached and ends_label(some_words[..at]) { return at }
-  }
-
-  none
-}
-
-fn is_label(some_words: [Word]) -> Bool {
-  ends_label(some_words)
-    and not some_words[0].is_punctuation()
-    and last_speech(Span(0, some_words.size), some_words) is none
-}
-
-// Whether the definition spells some of the final words, with or without a capital for the next.
-pub spec fn spells_label(definition: [u8], final_words: [Word]) -> Bool {
-  any label: Span {
-    label.end <= final_words.size and spells(definition, final_words[label.start..label.end])
-  }
-}
-
-spec fn spells(definition: [u8], label: [Word]) -> Bool {
-  markup.spells(definition, label)
-    or (definition.ends_with(capitalize_next)
-      and markup.spells(definition[..definition.size - capitalize_next.size], label))
-}
-
-fn definition_for(label: [Word]) -> Text {
-  claim spells(result, label)
-
-  text = markup.definition_for(label, ends_sentence: is_lettered(label))
-  if text.ends_with(":") { "{text}{capitalize_next}" } else { text }
-}
-
-fn is_in_capitals(word: Word) -> Bool {
-  letters = word.text.char_list()
-  letters.any(c => unicode.is_upper(c)) and not letters.any(c => unicode.is_lower(c))
-}
-
 fn has_cause(row: Row, cause: causes.Cause) -> Bool {
   row.verdict is :corrected(finding) and finding.cause == cause
 }
@@ -73,16 +21,16 @@ fn has_cause(row: Row, cause: causes.Cause) -> Bool {
 // Whether an entry for these rows would have a wrong speaker's chord and the start of the speech.
 pub fn takes_in_speech(rows: Span, phrase: Span, found: Analysis) -> Bool {
   (draft, final_words) = (found.compared.draft, found.session.final_words[..])
-  if ends_label(phrase.of(final_words)) { return false }
+  if labels.ends_label(phrase.of(final_words)) { return false }
 
   // The table may have some of the label as dropped, and its chord beside the first word.
-  speech = last_speech(phrase, final_words) else return false
+  speech = labels.last_speech(phrase, final_words) else return false
   rows.of(found.unerased.rows).filter(row => row.verdict is :corrected(_)).any(row => {
     draft.units_in(row.written).any(unit => {
       drafted = unit.words.of(draft.words)
-      is_name = drafted.all(word => is_in_capitals(word) or word.text == ".")
+      is_name = drafted.all(word => labels.is_in_capitals(word) or word.text == ".")
         and not translation.has_undefined(draft.translations_in(unit.chords))
-      ends_label(drafted) or (is_name and speech > phrase.start)
+      labels.ends_label(drafted) or (is_name and speech > phrase.start)
     })
   })
 }
@@ -90,11 +38,11 @@ pub fn takes_in_speech(rows: Span, phrase: Span, found: Analysis) -> Bool {
 // Returns a speaker's kind of definition, if these chords wrote one and the final words still end
 // with its colon. That keeps its capital even where the new words aren't taken for a speaker.
 pub fn keeping_capital(excerpt: Excerpt, found: Analysis) -> Text? {
-  claim if result is some(definition) { spells_label(definition, found.session.final_words) }
+  claim if result is some(definition) { labels.spells_label(definition, found.session.final_words) }
 
   (draft, phrase) = (found.compared.draft, excerpt.words.of(found.session.final_words))
   unit = try draft.units_in(Span(0, excerpt.chords.end)).last()
-  if phrase.last()?.text != ":" or not ends_label(unit.words.of(draft.words)) { return none }
+  if phrase.last()?.text != ":" or not labels.ends_label(unit.words.of(draft.words)) { return none }
 
   var gives_capital = false
   part = try draft.translations_in(excerpt.chords).last()
@@ -102,7 +50,7 @@ pub fn keeping_capital(excerpt: Excerpt, found: Analysis) -> Text? {
     gives_capital = action is :next_case(:capitalized)
   })
 
-  if gives_capital { definition_for(phrase) } else { none }
+  if gives_capital { labels.definition_for(phrase) } else { none }
 }
 
 type Search { found: read Analysis, unerased: read Unerased, final_words: [Word] }
@@ -127,7 +75,7 @@ fn Search.rows_of(self, label: Span) -> Span {
   if start > 0
       and has_cause(@unerased.rows[start], :slip)
       and has_cause(@unerased.rows[start - 1], :extra) {
-    if is_label(@unerased.rows[start - 1].draft_words.of(@found.compared.draft.words)) {
+    if labels.is_label(@unerased.rows[start - 1].draft_words.of(@found.compared.draft.words)) {
       start -= 1
     }
   }
@@ -150,7 +98,7 @@ fn Search.wrong_speaker(self, label: Span) -> Span? {
   rows
     .filter(row => has_dropped_word or row.verdict is :corrected(_))
     .flat_map(row => copy draft.units_in(row.written))
-    .last_where(unit => is_label(unit.words.of(draft.words)))?.chords
+    .last_where(unit => labels.is_label(unit.words.of(draft.words)))?.chords
 }
 
 // Whether a chord wrote the punctuation mark after this name, or was meant for it alone. A wrong
@@ -176,8 +124,8 @@ fn Search.is_before_name(self, at: Size, start: Size) -> Bool {
   row = @unerased.rows[at]
   if row.written.is_empty() or has_cause(row, :missing_entry) { return false }
 
+  if labels.is_lettered(@words_of(row)) { return true }
   match words.join(@words_of(row))[..] {
-    "Q." | "A." => true
     // After words with no chords, it may only have matched the stop of "MR." by chance.
     "." => not @unerased.rows[at - 1].written.is_empty()
     else => {
@@ -190,14 +138,8 @@ fn Search.is_before_name(self, at: Size, start: Size) -> Bool {
 // Returns the name that comes before this colon. Capitals that belong to the speech before it, as
 // in "the FBI. THE COURT:", are left out where the chords show that.
 fn Search.name_before(self, colon: Size) -> Span? {
+  var start = (try labels.capitals_before(colon, @final_words)).start
   last = try @final_words[..colon].find_last_where(word => word.text != ".")
-  if not is_in_capitals(@final_words[last]) { return none }
-
-  other =
-    @final_words[..last].find_last_where(word => not is_in_capitals(word) and word.text != ".")
-  var start = if other is some(at) { at + 1 } else { 0 }
-  while @final_words[start].text == "." { start += 1 }
-
   for at in @unerased.row_of_word(start)..@unerased.row_of_word(last) {
     if @is_before_name(at, start) { start = @unerased.rows[at].final_words.end }
   }
@@ -253,16 +195,16 @@ fn Search.lacks_first_capital(self, row: Row) -> Bool {
 }
 
 // Returns the entry for the longest ending of this label that enough of the labels share.
-fn Search.speaker(self, whole: Span, labels: [Span]) -> Speaker? {
-  claim if result is some(speaker) { spells_label(speaker.definition, @final_words) }
+fn Search.speaker(self, whole: Span, all_labels: [Span]) -> Speaker? {
+  claim if result is some(speaker) { labels.spells_label(speaker.definition, @final_words) }
 
   for start in whole.start..whole.end {
-    if not is_in_capitals(@final_words[start]) { continue }
+    if not labels.is_in_capitals(@final_words[start]) { continue }
     label = Span(start, whole.end)
     chords = @own_chords(label) else continue
 
     var places = 0
-    for other in labels {
+    for other in all_labels {
       if @repeats(label, chords, other) { places += 1 }
       if places == min_places { break }
     }
@@ -270,7 +212,7 @@ fn Search.speaker(self, whole: Span, labels: [Span]) -> Speaker? {
     if places < min_places { continue }
     var rows = @rows_of(label)
     if @unerased.rows.get(rows.end) is some(next) and @lacks_first_capital(next) { rows.end += 1 }
-    definition = definition_for(label.of(@final_words))
+    definition = labels.definition_for(label.of(@final_words))
     return Speaker { definition, excerpt: Excerpt { chords, words: label }, rows }
   }
 
@@ -287,25 +229,22 @@ fn Search.named_label(self, colon: Size) -> Span? {
 // Returns the "Q." or "A." that ends with this full stop, if it starts a speech and no chord wrote
 // the stop.
 fn Search.lettered_label(self, stop: Size) -> Span? {
-  if stop == 0 or not is_lettered(@final_words[stop - 1..stop + 1]) { return none }
-
-  letter = Span(stop - 1, stop)
-  starts_speech = @final_words[..letter.start].last_items(1).all(word => word.is_punctuation())
-  is_abbreviation = [letter.start, stop + 1].any(at => @final_words.get(at)?.is_attached == true)
-  if not starts_speech or is_abbreviation or @has_written_mark(letter) { return none }
-  Span(letter.start, stop + 1)
+  letter = try labels.letter_before(stop, @final_words)
+  if @has_written_mark(letter) { none } else { Span(letter.start, stop + 1) }
 }
 
 // Returns each place where a speaker is named who comes up repeatedly.
 pub fn find(found: Analysis) -> List<Speaker> {
-  claim every speaker in result { spells_label(speaker.definition, found.session.final_words) }
-
-  search = Search { found, unerased: found.unerased, final_words: found.session.final_words }
-  var labels = List<Span>()
-  for at, word in found.session.final_words {
-    if word.text == ":" and search.named_label(at) is some(label) { labels.push(label) }
-    if word.text == "." and search.lettered_label(at) is some(label) { labels.push(label) }
+  claim every speaker in result {
+    labels.spells_label(speaker.definition, found.session.final_words)
   }
 
-  labels.filter_map(label => search.speaker(label, labels))
+  search = Search { found, unerased: found.unerased, final_words: found.session.final_words }
+  var all_labels = List<Span>()
+  for at, word in found.session.final_words {
+    if word.text == ":" and search.named_label(at) is some(label) { all_labels.push(label) }
+    if word.text == "." and search.lettered_label(at) is some(label) { all_labels.push(label) }
+  }
+
+  all_labels.filter_map(label => search.speaker(label, all_labels))
 }
