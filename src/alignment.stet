@@ -23,6 +23,10 @@ pub data Row {
   verdict: Verdict,
 }
 
+pub fn Row.has_cause(self, cause: causes.Cause) -> Bool {
+  @verdict is :corrected(finding) and finding.cause == cause
+}
+
 pub fn Row.is_unexplained(self) -> Bool {
   @verdict is :corrected(finding)
     and finding.cause is :missing_entry | :wrong_word | :dropped | :extra

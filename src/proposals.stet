@@ -11,9 +11,10 @@ import ./meanings { Meanings }
 import ./repeats
 import ./spacing
 import ./span { Span }
-import ./speakers
+import ./speakers { Speakers }
 import ./trial { NewEntry }
 import ./words { Word }
+import ./wrong_speakers
 
 // Enough for a correction and a neighbor on each side, as "their own" or "Yes, sir" need.
 const max_rows = 3
@@ -154,7 +155,10 @@ fn Index.definitions_for(
     if @joined_mark(outline, mark) is some(definition) { return [definition] }
   }
 
-  if speakers.keeping_capital(excerpt, @found) is some(definition) { return [definition] }
+  if wrong_speakers.keeps_capital(excerpt, @found) {
+    return [labels.definition_for(excerpt.words.of(final_words))]
+  }
+
   needs_capital = @line_breaks.within(excerpt).any(one => one.at == 0 and one.takes_capital())
   ends_sentence = final_words.get(excerpt.words.end) is some(next) and next.is_capitalized()
   if not (meanings.has(outline) and final_words[excerpt.words.end - 1].text == ".") {
@@ -171,16 +175,8 @@ pub fn propose(found: Analysis) -> Proposed {
   claim every entry in result.entries { spells_final_words(entry, found.session.final_words) }
 
   index = Index(found)
-  var speaker_at = Map<Int, NewEntry>()  // By row.
-  for speaker in speakers.find(found) {
-    parts = index.line_breaks.divide(speaker.excerpt)
-    if not parts.any(part => part.chords == speaker.excerpt.chords) { continue }
-    entry = index.entry(speaker.excerpt, speaker.definition)
-    for at in speaker.rows.start..speaker.rows.end { speaker_at[at] = entry }
-  }
-
-  prove every _, entry in speaker_at { spells_final_words(entry, found.session.final_words) }
-  for_speakers = Set.of(speaker_at.map((_, entry) => entry.outline))
+  speakers = Speakers(found, index.line_breaks)
+  for_speakers = speakers.outlines(found)
   meanings = Meanings(found, index.line_breaks, left_out: for_speakers)
   var entries = Set<NewEntry>(), marks_done = Set<(Outline, Text)>()
   for size in 1..max_rows + 1 {
@@ -193,9 +189,9 @@ pub fn propose(found: Analysis) -> Proposed {
       if not found.unerased.has_correction(rows) { continue }
 
       // A speaker's entry takes the place of all others for the same rows.
-      named = List.filled_by(size, at => end - size + at).first_where(at => speaker_at.has(at))
-      if named is some(at) {
-        entries.add(speaker_at[at])
+      if speakers.first_in(rows) is some(speaker) {
+        label = speaker.words.of(found.session.final_words)
+        entries.add(index.entry(speaker, labels.definition_for(label)))
         continue
       }
 
@@ -205,7 +201,7 @@ pub fn propose(found: Analysis) -> Proposed {
         invariant every entry in entries { spells_final_words(entry, found.session.final_words) }
 
         excerpt = meanings.fit(part, found) else continue
-        if speakers.takes_in_speech(rows, excerpt.words, found) { continue }
+        if wrong_speakers.takes_in_speech(rows, excerpt.words, found) { continue }
         for definition in index.definitions_for(excerpt, meanings, edit marks_done) {
           invariant every entry in entries { spells_final_words(entry, found.session.final_words) }
 

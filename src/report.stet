@@ -67,7 +67,7 @@ fn summary(found: Analysis) -> Text {
   text.add("{counted(end.final_items, "final word")}\n")
   text.add("{counted(found.compared.errors, "error")} in {counted(corrections, "correction")}\n")
   for cause in Cause.all {
-    count = found.rows.count(row => row.verdict is :corrected(finding) and finding.cause == cause)
+    count = found.rows.count(row => row.has_cause(cause))
     if count > 0 { text.add("  {cause.label}: {count}\n") }
   }
 
