@@ -2,7 +2,7 @@ import server/scenarios { CommandResult }
 import ./chords
 import ./main { run_session }
 import ./proposals
-import ./samples { as_lines, scored, suggested }
+import ./samples { scored, suggested }
 import ./suggestions
 import ./trial
 
@@ -101,13 +101,6 @@ test "a full stop that was changed isn't taken for the one in a speaker's name" 
   expect entries_for("STPHAOFRPB KHR-PB", "DR.", speeches) == ["STPHAOFRPB=DR."]
 }
 
-test "a speaker's chord is told apart from an untranslated word beside it" {
-  expect scored(
-    "TKPWHR HRAOE SAT TP-PL HRAOE TKPWHR KWRE",
-    "THE COURT: Lee sat. Lee THE COURT: Yes",
-  ) == [`TKPWHR=THE COURT:{-|} +2 -0`]
-}
-
 test "a speaker's entry replaces a half-written one, and takes in a title that has a chord" {
   pressed = "PHR SKWROEPBS KWRE TP-PL PHR SKWROEPBS SAT"
   personal = samples.one_file(`{"PHR": "MR.", "KWRE": "yes", "SAT": "sat", "TP-PL": "{.}"}`)
@@ -125,16 +118,16 @@ test "a name that's also used in a sentence still gets its colon, if that leaves
 }
 
 // What starts a speech: its chords, its text, and the entry that the first chord should have.
-table Label | pressed: Str        | text: Str    | definition: Str {
-  question  | "STPHAOFRPB"        | "Q."         | `Q{.}`
-  answer    | "STPHAOFRPB"        | "A."         | `A{.}`
-  court     | "STPHAOFRPB"        | "THE COURT:" | `THE COURT:{-|}`
-  titled    | "STPHAOFRPB"        | "MR. JONES:" | `MR. JONES:{-|}`
-  own_colon | "STPHAOFRPB KHR-PB" | "THE COURT:" | "THE COURT"
+pub table Label | pressed: Str        | text: Str    | definition: Str {
+  question      | "STPHAOFRPB"        | "Q."         | `Q{.}`
+  answer        | "STPHAOFRPB"        | "A."         | `A{.}`
+  court         | "STPHAOFRPB"        | "THE COURT:" | `THE COURT:{-|}`
+  titled        | "STPHAOFRPB"        | "MR. JONES:" | `MR. JONES:{-|}`
+  own_colon     | "STPHAOFRPB KHR-PB" | "THE COURT:" | "THE COURT"
 }
 
 // How a speech goes on after its label.
-table Speech     | pressed: Str   | text: Str {
+pub table Speech | pressed: Str   | text: Str {
   right          | "KWRE SEUR"    | "Yes sir"
   number         | "12"           | "12"
   missed_first   | "SAT"          | "He sat"
@@ -147,7 +140,7 @@ table Speech     | pressed: Str   | text: Str {
 }
 
 // With `is_first` unset, every one of the speaker's chords comes after a full stop.
-fn expect_fewest_errors(label: Label, others: [Speech], is_first: Bool) {
+pub fn expect_fewest_errors(label: Label, others: [Speech], is_first: Bool) {
   speeches = [Speech.right] + others + [Speech.number]
   pressed = speeches.map(one => "{label.pressed} {one.pressed} TP-PL").join(" ")
   text = speeches.map(one => "{label.text} {one.text}.").join("\n")
@@ -224,75 +217,20 @@ test "words that aren't all in capitals don't get their colon" {
     == ["TKPWHR=Mr. Jones +2 -0"]
 }
 
-// What a speaker's chord wrote in the last job.
-table OldSpeaker | markup: Str {
-  titled         | `MR. SMITH:{-|}`
-  no_capital     | "MS. DE LA CRUZ:"
-  one_word       | `JUROR{:}{-|}`
-  small          | `Mr. Smith:{-|}`
-  question       | `Q{.}`
-  answer         | `A.{-|}`
+test "the first word of a speech gets no entry for the capital that the speaker's gives it" {
+  expect samples.proposed("STPHAO KWRE TP-PL STPHAO KWRE", "JONES: Yes. JONES: Yes")
+    == [`STPHAO=JONES:{-|}`]
 }
 
-// Returns the entries that have the speaker's chord, which starts each of these speeches.
-fn entries_with_speaker(label: Label, speeches: [Speech], more: [(Str, Str)] = []) -> List<Text> {
-  pressed = speeches.map(one => "{label.pressed} {one.pressed} TP-PL").join(" ")
-  text = speeches.map(one => "{label.text} {one.text}.").join("\n")
-  suggested(pressed, text, more).filter(entry => entry.contains("STPHAOFRPB"))
+test "a name keeps the colon that's in its own row" {
+  more = [("STPHAO", `{.}{#Return}MR. SMITH:{-|}`)]
+  expect suggested("STPHAO KWRE STPHAO SAT", "JONES: Yes JONES: Sat", more)
+    == [`STPHAO={#Return}JONES:{-|}`]
 }
 
-fn expect_speaker_mended(label: Label, old_speaker: OldSpeaker, speeches: [Speech], line: Str) {
-  is_right = label.text.size == 2 and old_speaker.markup[0] == label.text[0]
-  if is_right or label is :own_colon { return }
-
-  wanted = "STPHAOFRPB={label.definition}"
-  entries = entries_with_speaker(label, speeches, [("STPHAOFRPB", "{line}{old_speaker.markup}")])
-  expect entries.all(entry => entry == wanted.replace("=", "={line}"))
-  if speeches.count(one => one is :right | :number | :slipped) >= 2
-      and speeches.count(one => one is :missed_first) == 0 {
-    expect entries.size == 1 and entries_with_speaker(label, speeches).has(wanted)
-  }
-}
-
-test "a wrong speaker gets the entry that it would if undefined, and none with a first word" {
-  speech = each(Speech.all)
-  speeches = [speech, speech] + List.filled(each(0, 2), Speech.right)
-  expect_speaker_mended(each(Label.all), each(OldSpeaker.all), speeches, each("", "\{^\n^}"))
-}
-
-test "in a longer deposition, a wrong speaker gets the entry that it would if undefined" (
-  label: Label,
-  old_speaker: OldSpeaker,
-  drawn: List<Speech>,
-) {
-  expect_speaker_mended(label, old_speaker, drawn.first_items(12), `{#Return}`)
-}
-
-test "a wrong speaker keeps the rest of the entry, and its capital if the name is an odd one" {
-  (old_entry, label, wanted) = each(
-    ("\{.}\{^\n^}MR. SMITH:\{-|}", ".\nMR. JONES:", "\{.}\{^\n^}MR. JONES:\{-|}"),
-    ("BY MR. SMITH:\{^\n^}Q\{.}", " BY MR. JONES:\nQ.", "BY MR. JONES:\{^\n^}Q\{.}"),
-    ("MR. SMITH:\{^\n^}\{-|}", " THE COURT:\n", "THE COURT:\{^\n^}\{-|}"),
-    (`MR. SMITH:{-|}`, " MR. McDONALD:", `MR. McDONALD:{-|}`),
-    (`SMITH:{-|}`, " MR. SMITH:", `MR. SMITH:{-|}`),
-  )
-  text = "sat{label} Yes own{label} Yes"
-  expect suggested("SAT STPHAO KWRE OEPB STPHAO KWRE", text, [("STPHAO", old_entry)])
-    == ["STPHAO={wanted}"]
-}
-
-test "a wrong speaker takes in no first word where the stop before is matched with the label's" {
-  pressed = "STPHAO KWRE TP-PL STPHAO 1 TP-PL STPHAO 2 STOP TP-PL STPHAO SAT TP-PL STPHAO SAT"
-  text = "A. Yes.\nA. 1.\nA. 2 stop?\nA. He sat?\nA. He sat"
-  entries = suggested(pressed, text, [("STPHAO", `MR. SMITH:{-|}`)])
-  expect entries.filter(entry => entry.contains("STPHAO")) == [`STPHAO=A{.}`]
-}
-
-test "a speaker keeps their entry when the first word's chord is a key from another speaker's" {
-  expect_fewest_errors(:question, List.filled(5, Speech.undefined), false)
-  speeches = [Speech.missed_second, :undefined, :missed_second, :undefined]
-  expect_speaker_mended(:question, :small, speeches, `{#Return}`)
-  expect_speaker_mended(:question, each(OldSpeaker.all), [each(Speech.all), Speech.undefined], "")
+test "a name that a new-line chord divides gets no speaker's entry" {
+  pressed = "STPHAO R-R SKWRAO KWRE TP-PL STPHAO R-R SKWRAO SAT"
+  expect suggested(pressed, "THE\nCOURT: Yes. THE\nCOURT: Sat") == ["STPHAO=THE", "SKWRAO=COURT"]
 }
 
 test "an entry keeps the capital of the A. that starts an answer" with scenarios {
@@ -524,20 +462,4 @@ test "an answer's chord gets its full stop, though an answer's first word was mi
 
     """
   expect run_session(pressed, [("main.json", entries)], text) == CommandResult { stdout }
-}
-
-test "a speaker that's left from the last job is replaced, with the old entry's line break"
-    with scenarios {
-  line = each("", `{^\n^}`)
-  (first, second, text) = each(
-    ("HE", "SHE", "MR. JONES: He sat.\nMR. JONES: She left.\n"),
-    ("EU", "SPH", "MR. JONES: I sat.\nMR. JONES: Smith left.\n"),
-  )
-  pressed = "STPHAO {first} SAT TP-PL STPHAO {second} HREFT TP-PL"
-  job = `{"STPHAO": "_MR. SMITH:{-|}"}`.replace("_", line)
-  entry = `"STPHAO": "_MR. JONES:{-|}"`.replace("_", line)
-  result = run_session(pressed, [("job", job), ("main", samples.court_entries)], text, "--entries")
-  expect result.exit_code == 0 and result.stdout == as_lines([`{`, entry, `}`])
-  expect result.stderr.contains("1. Replace {entry}") and result.stderr.contains("MR. SMITH")
-  expect result.stderr.contains("It was part of 2 corrections:")
 }
