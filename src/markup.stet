@@ -89,6 +89,15 @@ fn find_brace(text: Str, brace: u8) -> Size? {
   none
 }
 
+// A definition's first command, with its braces, and the texts on its two sides.
+data Cut { before: Str, command: Str, after: Str }
+
+fn cut_at_command(definition: Str) -> Cut? {
+  open = try find_brace(definition, '{')
+  end = open + (try find_brace(definition[open..], '}')) + 1
+  Cut { before: definition[..open], command: definition[open..end], after: definition[end..] }
+}
+
 fn unescape(text: Str) -> Text { text.replace(`\{`, `{`).replace(`\}`, `}`) }
 
 // Only spaces are trimmed. A line break or a tab is written, so it divides words even after a join.
@@ -102,10 +111,10 @@ pub fn parse(definition: Str) -> List<Action> {
 
   unified = words.unify(definition)
   var actions = List<Action>(), rest = unified[..]
-  while find_brace(rest, '{') is some(open) and find_brace(rest[open..], '}') is some(length) {
-    add_plain(edit actions, rest[..open])
-    actions.append(parse_command(unescape(rest[open + 1..open + length])))
-    rest = rest[open + length + 1..]
+  while cut_at_command(rest) is some(cut) {
+    add_plain(edit actions, cut.before)
+    actions.append(parse_command(unescape(cut.command[1..cut.command.size - 1])))
+    rest = cut.after
   }
 
   add_plain(edit actions, rest)
@@ -115,9 +124,9 @@ pub fn parse(definition: Str) -> List<Action> {
 // Divides a definition into its commands, each with its braces, and the texts between them.
 pub fn divide(definition: Str) -> List<Str> {
   var parts = List<Str>(), rest = definition
-  while find_brace(rest, '{') is some(open) and find_brace(rest[open..], '}') is some(length) {
-    parts.extend([rest[..open], rest[open..open + length + 1]])
-    rest = rest[open + length + 1..]
+  while cut_at_command(rest) is some(cut) {
+    parts.extend([cut.before, cut.command])
+    rest = cut.after
   }
 
   parts.push(rest)
