@@ -211,7 +211,7 @@ fn drop_needless(found: Analysis, helpful: [Trial]) -> List<Trial> {
   chosen
 }
 
-fn keep_line_breaks(found: Analysis, trials: [Trial]) -> Bool {
+fn are_line_breaks_kept(found: Analysis, trials: [Trial]) -> Bool {
   with_all(found, trials).draft.keeps_line_breaks(found.compared.draft)
 }
 
@@ -224,11 +224,11 @@ fn drop_line_losers(found: Analysis, trials: [Trial]) -> List<Trial> {
       draft.are_kept(found.compared.draft.line_breaks, after.draft.line_breaks)
     }
 
-  if keep_line_breaks(found, trials) { return copy trials }
+  if are_line_breaks_kept(found, trials) { return copy trials }
   var chosen = List<Trial>()
   for tried in trials {
     more = chosen + [tried]
-    if keep_line_breaks(found, more) { chosen = more }
+    if are_line_breaks_kept(found, more) { chosen = more }
   }
 
   chosen

@@ -108,7 +108,8 @@ test "many entries are tried together in little time" {
   set_time_limit(20s)
   trials = List.filled_by(60_000, at => {
     outline = chords.parse_file("{at}".bytes.map(digit => "{Char(digit)}").join("/"))
-    Trial { entry: trial.NewEntry { outline, definition: "ox" }, errors: 0, fixed: [], damaged: [] }
+    entry = trial.NewEntry { outline, definition: "ox" }
+    Trial { entry, errors: 0, fixed: [], damaged: [], keeps_line_breaks: true }
   })
 
   expect errors_with(samples.analyze("5 9 9 9 9", "ox"), trials) == 0

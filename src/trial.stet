@@ -21,7 +21,7 @@ pub data Trial {
   errors: Size,  // In the whole session, with the entry.
   fixed: List<Place>,
   damaged: List<Place>,
-  keeps_line_breaks: Bool = true,
+  keeps_line_breaks: Bool,
 }
 
 pub fn count(places: [Place]) -> Int { places.sum(place => place.times) }
@@ -284,9 +284,13 @@ fn Trial.add_tries(edit self, drill: Passage, change: Int, found: Analysis, afte
 fn judge(entry: NewEntry, found: Analysis, after: Comparison) -> Trial {
   claim result.entry == entry and result.errors == after.errors
   claim lists_damage(result.damaged, found, after) and are_fixed(result.fixed, found, after)
+  claim if result.keeps_line_breaks {
+    draft.are_kept(found.compared.draft.line_breaks, after.draft.line_breaks)
+  }
 
   points = meetings(found.cuts, after.checkpoints)
-  var tried = Trial { entry, errors: after.errors, fixed: [], damaged: [] }
+  keeps_line_breaks = after.draft.keeps_line_breaks(found.compared.draft)
+  var tried = Trial { entry, errors: after.errors, fixed: [], damaged: [], keeps_line_breaks }
   for at in 1..points.size {
     // This covers longer passages too, since errors can't rise over several and not in any one.
     invariant every done in 1..at {
@@ -326,9 +330,5 @@ pub fn run(entry: NewEntry, found: Analysis) -> Trial {
   }
 
   changed = found.dictionary.with_pasted(entry.outline, entry.definition)
-  compared = comparison.compare(found.session, changed)
-  Trial {
-    ..judge(entry, found, compared),
-    keeps_line_breaks: compared.draft.keeps_line_breaks(found.compared.draft),
-  }
+  judge(entry, found, comparison.compare(found.session, changed))
 }
