@@ -2,23 +2,24 @@
 // entry can keep them there.
 import ./alignment { Row }
 import ./analysis { Analysis }
-import ./break_markup { Contents, LineBreak }
+import ./break_markup { Item, Markup }
 import ./excerpt { Excerpt }
 import ./markup
 import ./session { Session }
 import ./span { Span }
 import ./translation { Translation }
 
-data Placed {
-  chords: Span,
-  is_alone: Bool,  // Those chords write no word or mark.
-  at: Size,        // How many final words come before it.
-  markup: break_markup.Markup,
+pub data LineBreak {
+  chords: Span,     // Those that wrote it.
+  is_alone: Bool,   // They write no word or mark.
+  next_word: Size,  // The final word that it comes before.
+  markup: Markup,
 }
 
-pub type LineBreaks { placed: List<Placed> }
+// All that the session has, in order.
+pub type LineBreaks { all: List<LineBreak> }
 
-fn contents_of(part: Translation, found: Analysis) -> Contents {
+fn contents_of(part: Translation, found: Analysis) -> List<Item> {
   outlines = part.outlines(found.session.written)
   if outlines.is_empty() {
     return break_markup.read(found.session.written[part.chords.start].text())
@@ -66,7 +67,7 @@ fn position(before: [Text], after: [Text], row: Row, reach: Span, session: Sessi
   best else panic("there's at least one position")
 }
 
-fn placed_in(at: Size, found: Analysis) -> List<Placed> {
+fn breaks_in_row(at: Size, found: Analysis) -> List<LineBreak> {
   (rows, final_words) = (found.unerased.rows[..], found.session.final_words[..])
   row = rows[at]
   reach = Span(
@@ -77,74 +78,76 @@ fn placed_in(at: Size, found: Analysis) -> List<Placed> {
 
   parts = found.compared.draft.translations_in(row.written)
   contents = parts.map(part => contents_of(part, found))
-  old_words = contents.flat_map(one => one.lower_words)
-  var placed = List<Placed>(), count = 0
-  for index, one in contents {
-    for line_break in one.line_breaks {
-      cut = count + line_break.at
-      word = position(old_words[..cut], old_words[cut..], row, reach, found.session)
-      placed.push(Placed {
-        chords: parts[index].chords,
-        is_alone: one.lower_words.is_empty(),
-        at: word,
-        markup: line_break.before(final_words.get(word)),
-      })
+  old_words = contents.flat_map(items => break_markup.words_in(items))
+  var breaks = List<LineBreak>(), passed = 0
+  for index, items in contents {
+    for item in items {
+      match item {
+        :word(_) => passed += 1
+        :line_break(old_markup) => {
+          next_word = position(old_words[..passed], old_words[passed..], row, reach, found.session)
+          breaks.push(LineBreak {
+            chords: parts[index].chords,
+            is_alone: not items.any(other => other is :word(_)),
+            next_word,
+            markup: break_markup.suited_to(old_markup, final_words.get(next_word)),
+          })
+        }
+      }
     }
-
-    count += one.lower_words.size
   }
 
-  placed
+  breaks
 }
 
 pub fn LineBreaks.new(found: Analysis) -> LineBreaks {
   starts = Set.of(found.compared.draft.line_breaks.map(chords => chords.start))
-  var placed = List<Placed>()
+  var all = List<LineBreak>()
   for at, row in found.unerased.rows {
     parts = found.compared.draft.translations_in(row.written)
     if not parts.any(part => starts.has(part.chords.start)) { continue }
-    for one in placed_in(at, found) {
-      placed.push(Placed { ..one, at: max(one.at, placed.last()?.at else 0) })
+    for one in breaks_in_row(at, found) {
+      // Rows may share the words that were dropped between them, but their breaks stay in order.
+      all.push(LineBreak { ..one, next_word: max(one.next_word, all.last()?.next_word else 0) })
     }
   }
 
-  LineBreaks { placed }
+  LineBreaks { all }
 }
 
-// Returns the positions in `placed` of the breaks that these chords wrote.
-fn LineBreaks.written_by(self, chords: Span) -> Span {
+// Returns the positions in `all` of the breaks that these chords wrote.
+fn LineBreaks.range_for(self, chords: Span) -> Span {
   Span(
-    @placed.partition_point(one => one.chords.start < chords.start),
-    @placed.partition_point(one => one.chords.start < chords.end),
+    @all.partition_point(one => one.chords.start < chords.start),
+    @all.partition_point(one => one.chords.start < chords.end),
   )
 }
 
 // Leaves out the words that are beyond a break which other chords wrote.
 fn LineBreaks.trimmed(self, chords: Span, phrase: Span) -> Excerpt? {
-  own = @written_by(chords)
-  start = max(phrase.start, @placed.get(own.start - 1)?.at else 0)
-  end = min(phrase.end, @placed.get(own.end)?.at else phrase.end)
+  own = @range_for(chords)
+  start = max(phrase.start, @all.get(own.start - 1)?.next_word else 0)
+  end = min(phrase.end, @all.get(own.end)?.next_word else phrase.end)
   if chords.is_empty() or start >= end { none } else { Excerpt { chords, words: Span(start, end) } }
 }
 
 // Returns the parts of an excerpt that could each be an entry. A chord that only starts a line is
 // in none of them.
-pub fn LineBreaks.divide(self, whole: Excerpt) -> List<Excerpt> {
-  var runs = List<Span>(), start = whole.chords.start
-  for one in @written_by(whole.chords).of(@placed) {
+pub fn LineBreaks.divide(self, excerpt: Excerpt) -> List<Excerpt> {
+  var runs = List<Span>(), start = excerpt.chords.start
+  for one in @range_for(excerpt.chords).of(@all) {
     if not one.is_alone or one.chords.start < start { continue }
     runs.push(Span(start, one.chords.start))
     start = one.chords.end
   }
 
-  runs.push(Span(start, whole.chords.end))
-  runs.filter_map(chords => @trimmed(chords, whole.words))
+  runs.push(Span(start, excerpt.chords.end))
+  runs.filter_map(chords => @trimmed(chords, excerpt.words))
 }
 
-// Returns the breaks that an entry for this excerpt has to write, and where among its words.
-pub fn LineBreaks.within(self, part: Excerpt) -> List<break_markup.Insertion> {
-  @written_by(part.chords).of(@placed).map(one => {
-    at = one.at.clamp(part.words.start, part.words.end) - part.words.start
-    break_markup.Insertion { at, markup: one.markup }
+// Returns the breaks that an entry for this excerpt has to write, each among or beside its words.
+pub fn LineBreaks.within(self, excerpt: Excerpt) -> List<LineBreak> {
+  @range_for(excerpt.chords).of(@all).map(one => {
+    LineBreak { ..one, next_word: one.next_word.clamp(excerpt.words.start, excerpt.words.end) }
   })
 }

@@ -2,6 +2,7 @@
 import unicode
 import ./analysis { Analysis }
 import ./break_markup
+import ./break_writing
 import ./chords { Chord, Outline }
 import ./excerpt { Excerpt }
 import ./labels
@@ -86,7 +87,7 @@ spec fn spells_some(definition: [u8], final_words: [Word]) -> Bool {
 // for its line breaks.
 pub spec fn spells_final_words(entry: NewEntry, final_words: [Word]) -> Bool {
   any plain: Text {
-    spells_some(plain, final_words) and break_markup.adds_breaks(entry.definition, plain)
+    spells_some(plain, final_words) and break_writing.adds_breaks(entry.definition, plain)
   }
 }
 
@@ -126,12 +127,12 @@ fn definitions(
 
 // Returns the entry for these chords, with the line breaks that they wrote.
 fn Index.entry(self, excerpt: Excerpt, definition: Text) -> NewEntry {
-  claim break_markup.adds_breaks(result.definition, definition)
+  claim break_writing.adds_breaks(result.definition, definition)
 
-  phrase = excerpt.words.of(@found.session.final_words)
+  breaks = @line_breaks.within(excerpt)
   NewEntry {
     outline: copy excerpt.chords.of(@found.session.written),
-    definition: break_markup.insert(definition, phrase, @line_breaks.within(excerpt)),
+    definition: break_writing.insert(definition, excerpt.words, @found.session.final_words, breaks),
   }
 }
 
@@ -159,7 +160,8 @@ fn Index.definitions_for(
     return [labels.definition_for(excerpt.words.of(final_words))]
   }
 
-  needs_capital = @line_breaks.within(excerpt).any(one => one.at == 0 and one.takes_capital())
+  needs_capital = @line_breaks.within(excerpt)
+    .any(one => one.next_word == excerpt.words.start and break_markup.takes_capital(one.markup))
   ends_sentence = final_words.get(excerpt.words.end) is some(next) and next.is_capitalized()
   if not (meanings.has(outline) and final_words[excerpt.words.end - 1].text == ".") {
     return definitions(excerpt.words, final_words, @known, needs_capital, ends_sentence)

@@ -1,14 +1,17 @@
 // Returns the new definition with the old one's breaks, each after this many of the phrase's words.
 fn moved(old_definition: Str, phrase: Str, positions: [Size]) -> Text {
   final_words = words.split(phrase)
-  found = read(old_definition).line_breaks
+  found = break_markup.read(old_definition)
+    .filter_map(item => if item is :line_break(one) { one } else { none })
   expect found.size == positions.size
-  insertions = List.filled_by(found.size, index => {
-    at = positions[index]
-    Insertion { at, markup: found[index].before(final_words.get(at)) }
+  breaks = List.filled_by(found.size, index => {
+    next_word = positions[index]
+    suited = break_markup.suited_to(found[index], final_words.get(next_word))
+    LineBreak { chords: Span(0, 1), is_alone: false, next_word, markup: suited }
   })
 
-  insert(markup.definition_for(final_words, ends_sentence: true), final_words, insertions)
+  definition = markup.definition_for(final_words, ends_sentence: true)
+  insert(definition, Span(0, final_words.size), final_words, breaks)
 }
 
 test "a break keeps its markup, with the tabs and joins beside it" {
@@ -37,8 +40,9 @@ test "a break goes between just the right words, whatever marks are in them" {
         phrase = "{first}{second}{third}"
         wanted = words.split(phrase).map(word => word.text)
         for at in 0..=wanted.size {
-          contents = read(moved(`{#Return}`, phrase, [at]))
-          expect contents.lower_words == wanted and contents.line_breaks.map(one => one.at) == [at]
+          items = break_markup.read(moved(`{#Return}`, phrase, [at]))
+          expect break_markup.words_in(items) == wanted
+          expect items.size == wanted.size + 1 and items[at] is :line_break(_)
         }
       }
     }
