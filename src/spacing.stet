@@ -3,6 +3,7 @@ import ./analysis { Analysis }
 import ./chords { Chord }
 import ./markup { Joins }
 import ./span { Span }
+import ./words { Word }
 
 // Where a mark is in the final text. It isn't sure if the chords could as well be for another.
 data FoundMark { at: Size, is_sure: Bool }
@@ -50,6 +51,11 @@ fn find_mark(mark: Str, chords: Span, found: Analysis) -> FoundMark? {
   while start > 0 and rows[start - 1].is_unexplained() { start -= 1 }
   while end < rows.size and rows[end].is_unexplained() { end += 1 }
   find_in_run(mark, chords, Span(start, end), in_table, found)
+}
+
+// Only an entry that's one mark gets joins, and a dash gets none.
+pub fn is_lone_mark(phrase: [Word]) -> Bool {
+  phrase is [mark] and mark.is_mark() and not words.is_dash(mark.text)
 }
 
 // Returns the joins that the mark has in the places where these chords stand for it.

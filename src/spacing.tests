@@ -4,7 +4,6 @@ import ./draft { Draft, Setup }
 import ./main { run_session }
 import ./samples
 import ./suggestions
-import ./words
 
 // Returns the definitions that are proposed for TKPWHR alone.
 fn proposed(pressed: Str, text: Str) -> List<Text> {

@@ -9,6 +9,7 @@ import ./draft
 import ./proposals { Proposed }
 import ./repeats
 import ./span
+import ./spelling
 import ./trial { Trial }
 
 // An entry that a suggestion would replace, with the positions of all the rows that use it.
@@ -109,11 +110,11 @@ fn is_outdone(tried: Trial, trials: [Trial], proposed: Proposed) -> Bool {
 // Returns the proposals that are worthwhile on their own, best first.
 fn worthwhile_trials(found: Analysis, proposed: Proposed) -> List<Trial> {
   proved require every entry in proposed.entries {
-    proposals.spells_final_words(entry, found.session.final_words)
+    spelling.spells_final_words(entry, found.session.final_words)
   }
 
   claim every tried in result {
-    proposals.spells_final_words(tried.entry, found.session.final_words)
+    spelling.spells_final_words(tried.entry, found.session.final_words)
   }
 
   claim every tried in result {
@@ -264,7 +265,7 @@ pub fn advise(found: Analysis) -> Advice {
 
   // Each entry spells its words as the final text does.
   claim every suggestion in result.suggestions {
-    proposals.spells_final_words(suggestion.trial.entry, found.session.final_words)
+    spelling.spells_final_words(suggestion.trial.entry, found.session.final_words)
   }
 
   // No entry is replaced without the passages where it was right.
