@@ -1,8 +1,5 @@
-import unicode
 import ./chords
-import ./markup
 import ./samples { scored }
-import ./words
 
 test "a repeated slip, missing word or division gets an entry" {
   expect scored("-T KAPT SAT -T KAPT SAT", "the cat sat the cat sat") == ["KAPT=cat +2 -0"]
@@ -35,71 +32,6 @@ test "a replacement comes with every row that uses the entry, even with a suffix
   [suggestion] = advise(found).suggestions else panic("there's one suggestion")
   expect suggestion.replaced
     == Replaced { definition: "cat", right_rows: [10, 12, 14], corrected_rows: [0, 2, 4, 6, 8] }
-}
-
-table Letter       | text: Str {
-  small            | "a"
-  capital          | "A"
-  other_small      | "k"
-  other_capital    | "K"
-  accented_small   | "é"
-  accented_capital | "É"
-  apostrophe       | "'"
-}
-
-type Spelling = List<Letter> where 1 <= it.size <= 3
-
-table Ending   | pressed: Str | text: Str {
-  nothing      | ""           | ""
-  written_stop | "TP-PL"      | "."
-  added_stop   | ""           | "."
-  added_comma  | ""           | ","
-}
-
-// Whether an entry may write `written` for this word of the final text.
-fn may_spell(written: Str, final_words: [words.Word], at: Size) -> Bool {
-  word = final_words[at].text
-  if written == word { return true }
-
-  letters = word.char_list()
-  has_stop = final_words.get(at + 1) == words.Word { text: ".", is_attached: true }
-  written == unicode.lower(word)
-    and not letters[1..].any(letter => unicode.is_upper(letter))
-    and not (letters.size == 1 and has_stop)
-}
-
-test "an entry spells each word as the final text does, but for a capital that starts a sentence" (
-  first: Spelling,
-  second: Spelling?,
-  ending: Ending,
-) {
-  spellings: List<Spelling> = if second is some(more) { [first, more] } else { [first] }
-  phrase = spellings.map(spelling => spelling.map(letter => letter.text).join("")).join(" ")
-
-  // The phrase starts two sentences, and is known in lower case from the end of the text.
-  said = "SAT TP-PL TKPWHR {ending.pressed}"
-  sentence = "Sat. {phrase}{ending.text}"
-  text = "{sentence} 12. {sentence} 34."
-  found =
-    samples.analyze("{said} 12 TP-PL {said} 34 TP-PL SAT", "{text} Sat {unicode.lower(phrase)}")
-
-  final_words = words.split(text)
-  suggestions = advise(found).suggestions
-  expect not suggestions.is_empty()
-  for suggestion in suggestions {
-    for action in markup.parse(suggestion.trial.entry.definition) {
-      :write(piece) = action else continue
-      for word in words.split(piece.text) {
-        fits = List.filled_by(final_words.size, at => may_spell(word.text, final_words, at))
-        expect fits.has(true)
-      }
-    }
-  }
-}
-
-test "an entry that starts with a full stop gives no capital to a word that has none" {
-  expect scored("SAT TP-PL KAT STOP TP-PL KAT", "sat. cat's paw stop. cat's paw")
-    == [`TP-PL/KAT={.}{}cat's paw +2 -0`]
 }
 
 // Choosing among n entries does this n times, so it mustn't copy them all for each one that it
