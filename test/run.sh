@@ -34,11 +34,21 @@ expect_text err 'no such file or folder'
 expect_exit 0 "$PROGRAM" --help
 expect_text out usage
 
+# Checks that README.md shows all of a file, as an indented block.
+expect_in_readme() {
+  shown=$(sed 's/^./    &/' "$1")
+  case $(cat "$(dirname "$0")/../README.md") in
+    *"$shown"*) ;;
+    *) echo "README.md doesn't show: $(cat "$1")"; exit 1 ;;
+  esac
+}
+
 # README.md's example.
 example=$(dirname "$0")/../example
 expect_exit 0 "$PROGRAM" "$example/chords.txt" "$example/dictionary.json" "$example/text.txt"
 expect_text out '2. Add "THR/KHRAOEUPBT": "their client"'
 expect_text out 'With all of them, errors go from 13 to 3.'
+expect_in_readme out
 
 # A run that suggests entries leaves its files as they were, and makes no others.
 mkdir session
@@ -49,6 +59,7 @@ diff -r "$example" session
 
 # README.md's example of --entries.
 expect_exit 0 "$PROGRAM" --entries session/chords.txt session/dictionary.json session/text.txt
+expect_in_readme out
 mv out new.json
 expect_exit 0 "$PROGRAM" session/chords.txt new.json session/dictionary.json session/text.txt
 expect_text out '3 errors in'
